@@ -1,0 +1,108 @@
+// Reconstructs when the wire was busy, from the times at which frames ended.
+
+import ./can { Id, Length }
+
+// Nanoseconds on the caller's clock. The limit leaves room to add two of them, and is in 2096 if
+// they count from 1970.
+pub const max_time = 4_000_000_000_000_000_000
+pub type Time = Int where 0 <= it <= max_time
+
+// One frame's time on the wire, which includes `start` but not `end`.
+data Passage { id: Id, start: Int, end: Int }
+
+// A frame's sender queued it between `from` and `start`. The wire was busy for all of that time,
+// and if the frame had been queued any earlier it would have been sent sooner.
+pub data Wait { from: Int, start: Int }
+
+// A time when the wire carried frames back to back.
+pub data Stretch { from: Int, to: Int, frames: Int }
+
+// A frame that began at `start`, which shows that nothing more urgent was waiting then.
+data Marker { rank: Int, start: Int }
+
+pub type Wire {
+  timestamp_error: Time,
+  capacity: Size,
+  history: Deque<Passage> = Deque(),  // The latest frames, up to `capacity`.
+  pub readonly end: Time? = none,     // When the last frame ended.
+  stretch_start: Int = 0,
+
+  // The frames of the current stretch that are less urgent than all that came after them.
+  markers: List<Marker> = [],
+}
+
+pub fn Wire.new(timestamp_error: Time, capacity: Size) -> Wire {
+  Wire { timestamp_error, capacity }
+}
+
+// Whether the frame ends far enough after the last one to have fitted on the wire.
+pub fn Wire.has_room(self, end: Time, length: Length) -> Bool {
+  last_end = @end else return true
+  end > last_end and end - last_end + @timestamp_error >= length.shortest
+}
+
+// Records a frame, and returns how long it may have waited. It's taken to follow the last one back
+// to back if stuff bits and the timestamps' error could account for all of the gap.
+pub fn Wire.add(edit self, id: Id, end: Time, length: Length) -> Wait {
+  require @has_room(end, length)
+
+  var start = end - length.shortest
+  if @end is some(last_end) and end - last_end <= length.longest + @timestamp_error {
+    start = last_end
+  } else {
+    @stretch_start = start
+    @markers.clear()
+  }
+
+  rank = id.rank()
+  while @markers.last() is some(marker) and marker.rank <= rank { _ = @markers.pop() }
+  from = @held_from(rank)
+  @markers.push(Marker { rank, start })
+
+  @end = end
+  @history.push_back(Passage { id, start, end })
+  if @history.size > @capacity { @history.pop_front() }
+  Wait { from, start }
+}
+
+// The earliest that a frame of this rank could have been queued, if it's still waiting when the
+// last frame ends.
+fn Wire.held_from(self, rank: Int) -> Int {
+  marker = @markers.last_where(marker => marker.rank > rank) else return @stretch_start
+  marker.start
+}
+
+// The position in the history of the first frame that ends after `time`.
+fn Wire.first_after(self, time: Int) -> Size {
+  var low = 0, high = @history.size
+  while low < high {
+    middle = (low + high) / 2
+    if @history[middle].end > time { high = middle } else { low = middle + 1 }
+  }
+
+  low
+}
+
+// Visits the remembered frames between two times, cut to fit between them.
+fn Wire.visit(self, from: Int, to: Int, visitor: fn(Passage)) {
+  for at in @first_after(from)..@history.size {
+    passage = @history[at]
+    cut = Passage { ..passage, start: max(passage.start, from), end: min(passage.end, to) }
+    if cut.start >= cut.end { return }
+    visitor(cut)
+  }
+}
+
+pub fn Wire.stretches(self, from: Int, to: Int) -> List<Stretch> {
+  var found = List<Stretch>()
+  @visit(from, to, passage => {
+    if edit found.last() is some(last) and last.to == passage.start {
+      last.to = passage.end
+      last.frames += 1
+    } else {
+      found.push(Stretch { from: passage.start, to: passage.end, frames: 1 })
+    }
+  })
+
+  found
+}

@@ -1,0 +1,54 @@
+const length = Length { shortest: 100, longest: 120 }
+
+fn Wire.send(edit self, number: u32, end: Time) -> Wait { @add(Id { number }, end, length) }
+
+test "frames form one stretch if stuff bits and timestamp error could fill the gap" {
+  var wire = Wire(5, 100)
+  for end in [1000, 1100, 1225, 1351] { _ = wire.send(1, end) }
+  expect wire.stretches(0, 9999)
+    == [Stretch { from: 900, to: 1225, frames: 3 }, Stretch { from: 1251, to: 1351, frames: 1 }]
+
+  expect wire.stretches(1000, 1150) == [Stretch { from: 1000, to: 1150, frames: 2 }]
+  expect wire.stretches(1225, 1251).is_empty() and wire.stretches(1150, 1120).is_empty()
+}
+
+test "a frame can't end sooner after the last than its length allows" {
+  var wire = Wire(5, 100)
+  _ = wire.send(1, 1000)
+  expect wire.has_room(1095, length) and not wire.has_room(1094, length)
+  expect not wire.has_room(900, length)
+}
+
+test "a frame waits for more urgent frames, and for just one that's less urgent" {
+  var wire = Wire(0, 100)
+  expect wire.send(9, 1000) == Wait { from: 900, start: 900 }
+  expect wire.send(8, 1100) == Wait { from: 900, start: 1000 }
+  expect wire.send(1, 1200) == Wait { from: 1000, start: 1100 }
+  expect wire.send(5, 1300) == Wait { from: 1000, start: 1200 }
+  expect wire.send(20, 1400) == Wait { from: 900, start: 1300 }
+  expect wire.send(20, 2000) == Wait { from: 1900, start: 1900 }
+}
+
+test "a wait reaches back past the frames that are remembered" {
+  var wire = Wire(0, 2)
+  for end in 1000..2000 by 100 { _ = wire.send(1, end) }
+  expect wire.send(2, 2000) == Wait { from: 900, start: 1900 }
+  expect wire.stretches(0, 9999) == [Stretch { from: 1800, to: 2000, frames: 2 }]
+}
+
+type Priority = u32 where it < 4
+data Sent { number: Priority, is_after_gap: Bool }
+
+test "waits agree with walking back through the frames" (frames: List<Sent>) {
+  var wire = Wire(0, 3), end = 0, starts = List<Int>()
+  for at, frame in frames {
+    end += if frame.is_after_gap { 300 } else { 100 }
+    starts.push(end - 100)
+    var first = at
+    while first > 0 and not frames[first].is_after_gap and frames[first].number <= frame.number {
+      first -= 1
+    }
+
+    expect wire.send(frame.number, end) == Wait { from: starts[first], start: starts[at] }
+  }
+}
