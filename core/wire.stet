@@ -17,6 +17,13 @@ pub data Wait { from: Int, start: Int }
 // A time when the wire carried frames back to back.
 pub data Stretch { from: Int, to: Int, frames: Int }
 
+// What one message sent within some time. `busy` is in nanoseconds.
+pub data Share { id: Id, frames: Int, busy: Int }
+
+// What the wire carried between two times, with the message that held it longest first. If the
+// history didn't reach back far enough, `is_partial` is set and `from` is where it begins.
+pub data Traffic { from: Int, to: Int, is_partial: Bool, busy: Int, shares: List<Share> }
+
 // A frame that began at `start`, which shows that nothing more urgent was waiting then.
 data Marker { rank: Int, start: Int }
 
@@ -24,7 +31,8 @@ pub type Wire {
   timestamp_error: Time,
   capacity: Size,
   history: Deque<Passage> = Deque(),  // The latest frames, up to `capacity`.
-  pub readonly end: Time? = none,     // When the last frame ended.
+  forgotten_until: Int? = none,
+  pub readonly end: Time? = none,  // When the last frame ended.
   stretch_start: Int = 0,
 
   // The frames of the current stretch that are less urgent than all that came after them.
@@ -61,7 +69,10 @@ pub fn Wire.add(edit self, id: Id, end: Time, length: Length) -> Wait {
 
   @end = end
   @history.push_back(Passage { id, start, end })
-  if @history.size > @capacity { @history.pop_front() }
+  if @history.size > @capacity and @history.pop_front() is some(oldest) {
+    @forgotten_until = oldest.end
+  }
+
   Wait { from, start }
 }
 
@@ -105,4 +116,19 @@ pub fn Wire.stretches(self, from: Int, to: Int) -> List<Stretch> {
   })
 
   found
+}
+
+pub fn Wire.traffic(self, from: Int, to: Int) -> Traffic {
+  var by_id = Map<Id, Share>()
+  @visit(from, to, passage => {
+    edit share = by_id.get_or_insert(passage.id, Share { id: passage.id, frames: 0, busy: 0 })
+    share.frames += 1
+    share.busy += passage.end - passage.start
+  })
+
+  var shares = by_id.values()
+  shares.sort_by(share => (-share.busy, share.id.rank()))
+  known_from = if @forgotten_until is some(time) { max(from, min(time, to)) } else { from }
+  busy = shares.sum(share => share.busy)
+  Traffic { from: known_from, to, is_partial: known_from > from, busy, shares }
 }

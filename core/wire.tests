@@ -52,3 +52,27 @@ test "waits agree with walking back through the frames" (frames: List<Sent>) {
     expect wire.send(frame.number, end) == Wait { from: starts[first], start: starts[at] }
   }
 }
+
+test "traffic lists who held the wire, heaviest first" {
+  var wire = Wire(0, 100)
+  for (number, end) in [(u32(3), 1000), (7, 1100), (7, 1200), (2, 1500), (9, 1600)] {
+    _ = wire.send(number, end)
+  }
+
+  shares: List<Share> = [
+    Share { id: Id { number: 7 }, frames: 2, busy: 200 },
+    Share { id: Id { number: 2 }, frames: 1, busy: 100 },
+    Share { id: Id { number: 3 }, frames: 1, busy: 50 },
+  ]
+
+  expect wire.traffic(950, 1500)
+    == Traffic { from: 950, to: 1500, is_partial: false, busy: 350, shares }
+}
+
+test "traffic says so when some of it has been forgotten" {
+  var wire = Wire(0, 2)
+  for end in [1000, 2000, 3000] { _ = wire.send(1, end) }
+  expect wire.traffic(0, 3000) is Traffic { from: 1000, is_partial: true, busy: 200, .. }
+  expect wire.traffic(1000, 3000) is Traffic { from: 1000, is_partial: false, busy: 200, .. }
+  expect wire.traffic(0, 500) is Traffic { from: 500, is_partial: true, busy: 0, .. }
+}
