@@ -1,0 +1,68 @@
+import random
+
+fn unhindered(slot: Int, start: Int) -> Sample {
+  Sample { slot, wait: Wait { from: start, start } }
+}
+
+fn steady() -> List<Sample> {
+  List.filled_by(32, slot => unhindered(slot, 500 + slot * 10_000))
+}
+
+const exact = Schedule {
+  origin: 310_500,
+  period: Period { length: 10_000, error: 0 },
+  tolerance: 1000,
+}
+
+expect fit(steady(), 10) == exact
+expect fit([], 10) is none
+expect fit(steady()[..1], 10) is none
+
+test "missing frames don't change the period" {
+  expect fit(steady().filter(sample => sample.slot % 3 != 0), 10) == exact
+}
+
+test "waiting for the wire doesn't move the schedule, even for most of the frames" {
+  var samples = steady()
+  for edit sample in samples {
+    if sample.slot % 3 != 0 { sample.wait.start += 200 * sample.slot }
+  }
+
+  expect fit(samples, 10)
+    is some(Schedule { origin: 310_500, period: Period { length: 10_000, .. }, .. })
+}
+
+test "a sender may be late for a quarter of its frames, and no more" {
+  late = each(8, 9)
+  var samples = steady()
+  for at in 0..late {
+    samples[1 + 3 * at] = unhindered(1 + 3 * at, 5000 + (1 + 3 * at) * 10_000)
+  }
+
+  expect (fit(samples, 10) is not none) == (late == 8)
+}
+
+test "frames that flood the wire back to back have no period" {
+  flood = List.filled_by(32, slot => Sample { slot, wait: Wait { from: 0, start: slot * 250 } })
+  expect fit(flood, 10) is none
+}
+
+test "frames at random times have no period" (seed: u64) {
+  var rng = random.new(seed), samples = List<Sample>(), time = 0
+  for slot in 0..32 {
+    time += 1000 + rng.below(18_000)
+    samples.push(unhindered(slot, time))
+  }
+
+  expect fit(samples, 10) is none
+}
+
+test "with jitter, the true period is within the stated error" (seed: u64) {
+  var rng = random.new(seed), samples = List<Sample>()
+  for slot in 0..32 {
+    samples.push(unhindered(slot, slot * 10_000_000 + rng.below(500_000)))
+  }
+
+  schedule = fit(samples, 10) else panic("no period")
+  expect (schedule.period.length - 10_000_000).abs() <= schedule.period.error
+}
