@@ -2,3 +2,120 @@
 // were delayed by heavier traffic.
 
 pub module
+
+import ./core/can
+import ./core/counter
+import ./core/message { Message }
+import ./core/rhythm
+import ./core/wire { Wire }
+
+pub type Percent = rhythm.Percent
+
+pub type Time = wire.Time
+
+pub type BitRate = can.BitRate
+
+pub type Id = can.Id
+pub type Format = can.Format
+pub type Counter = counter.Counter
+pub type Stretch = wire.Stretch
+pub type Traffic = wire.Traffic
+pub type Share = wire.Share
+
+pub data Settings {
+  bit_rate: BitRate,
+
+  // The rate for the data in an `fd_switched` frame.
+  data_bit_rate: BitRate,
+
+  // How wrong the time between two frames' timestamps may be, in nanoseconds.
+  timestamp_error: Time = 5000,
+
+  // How much of its period a frame may be late by, and still be on time.
+  tolerance_percent: Percent = 10,
+
+  // How many of the latest frames are kept, for an episode's traffic and for `stretches`.
+  history_frames: Size = 250_000,
+}
+
+pub data Frame {
+  // When the frame ended, in nanoseconds.
+  time: Int,
+  id: Id,
+  format: Format = :classic,
+
+  // The size of its data in bytes, and not its length code.
+  length: u8,
+  counter: Counter? = none,
+}
+
+// What's known of one message. It has a `period`, in nanoseconds, only while it keeps a stable one.
+pub data Summary { id: Id, frames: Int, last_sent: Int, period: Int? }
+
+pub type Refusal = bad_time | bad_id | bad_length | bad_counter | out_of_order | overlaps
+
+Refusal is Shown {
+  fn text(self) -> Text { @explain() }
+}
+
+export fn Refusal.explain(self) -> Text {
+  match self {
+    :bad_time => "the time isn't from 0 to {wire.max_time} ns"
+    :bad_id => "the identifier doesn't fit in 11 bits, or in 29 if it's extended"
+    :bad_length => "a frame of this format can't have that many bytes"
+    :bad_counter => "the counter is outside its range, or the range has fewer than two values"
+    :out_of_order => "the time is before the last frame's"
+    :overlaps => "the frame overlaps the last one, so a bit rate or timestamp_error is too low"
+  }
+}
+
+// Reads one run of one wire.
+pub type Reader { settings: Settings, wire: Wire, messages: Map<Id, Message> = Map() }
+
+export fn default_settings(bit_rate: BitRate) -> Settings {
+  Settings { bit_rate, data_bit_rate: bit_rate }
+}
+
+export fn Reader.new(settings: Settings) -> Reader {
+  Reader { settings, wire: Wire(settings.timestamp_error, settings.history_frames) }
+}
+
+// Call this for every frame on the wire, in order. One that's left out makes the wire look idle.
+export fn Reader.push(edit self, frame: Frame) fails Refusal {
+  // A frame that's refused changes nothing.
+  claim if fails { identical(self, old self) }
+
+  time = @check_time(frame.time)
+  if not frame.id.is_valid() { fail :bad_id }
+  if not frame.format.can_carry(frame.length) { fail :bad_length }
+  if frame.counter is some(reading) and not reading.is_valid() { fail :bad_counter }
+  rates = can.Rates { nominal: @settings.bit_rate, data: @settings.data_bit_rate }
+  length = can.length(frame.id, frame.format, frame.length, rates)
+  if not @wire.has_room(time, length) { fail :overlaps }
+
+  wait = @wire.add(frame.id, time, length)
+  if edit @messages.get(frame.id) is some(known) {
+    known.observe(wait, frame.counter)
+  } else {
+    @messages[frame.id] = Message(frame.id, @settings.tolerance_percent, wait, frame.counter)
+  }
+}
+
+fn Reader.check_time(self, nanoseconds: Int) -> Time fails Refusal {
+  time = Time.of(nanoseconds) else fail :bad_time
+  if @wire.end is some(end) and time < end { fail :out_of_order }
+  time
+}
+
+// Lists the messages that have been seen, most urgent first.
+export fn Reader.summaries(self) -> List<Summary> {
+  var summaries = @messages.map((id, known) => {
+    Summary { id, frames: known.frames, last_sent: known.last_wait.start, period: known.period() }
+  })
+
+  summaries.sort_by(summary => summary.id.rank())
+  summaries
+}
+
+// Lists the stretches when the wire was busy between two times, as far back as the history goes.
+export fn Reader.stretches(self, from: Int, to: Int) -> List<Stretch> { @wire.stretches(from, to) }

@@ -1,0 +1,58 @@
+// A simulated bench. Frames are queued, and the most urgent one that's waiting gets the wire.
+
+import bustiming { Counter, Frame, Id, Reader }
+
+pub const us = 1000
+pub const ms = 1_000_000
+
+// Eight bytes at 500 kbit/s, with a few stuff bits.
+pub const frame_time = 230 * us
+
+pub data Queued { at: Int, number: u32, counter: Counter? = none }
+
+// A message that's queued every `period`, from `start`, with a counter from 0 to 15.
+pub fn cyclic(number: u32, start: Int, period: Int, frames: Size) -> List<Queued> {
+  List.filled_by(frames, at => {
+    Queued { at: start + at * period, number, counter: Counter { value: u32(at % 16), last: 15 } }
+  })
+}
+
+pub fn without_counters(queued: [Queued]) -> List<Queued> {
+  queued.map(each => Queued { ..each, counter: none })
+}
+
+// Frames that are all queued at once.
+pub fn burst(number: u32, at: Int, frames: Size) -> List<Queued> {
+  List.filled(frames, Queued { at, number })
+}
+
+pub fn transmit(queued: [Queued]) -> List<Frame> {
+  all = queued.sorted_by(each => each.at)
+  var sent = List<Frame>(), waiting = List<Queued>(), next = 0, now = 0
+  while sent.size < all.size {
+    if waiting.is_empty() { now = max(now, all[next].at) }
+    while next < all.size and all[next].at <= now {
+      waiting.push(all[next])
+      next += 1
+    }
+
+    winner = waiting.remove(waiting.find_min_by(each => each.number) else panic("none waiting"))
+    now += frame_time
+    sent.push(Frame {
+      time: now,
+      id: Id { number: winner.number },
+      length: 8,
+      counter: winner.counter,
+    })
+  }
+
+  sent
+}
+
+pub fn new_reader() -> Reader { Reader(bustiming.default_settings(500_000)) }
+
+pub fn reader_after(queued: [Queued]) -> Reader {
+  var reader = new_reader()
+  for frame in transmit(queued) { reader.push(frame) }
+  reader
+}

@@ -1,0 +1,44 @@
+import bustiming { Counter, Frame, Id, Stretch }
+import ./bench { burst, cyclic, ms, new_reader, reader_after, us }
+
+test "each message's period is learned, and they're listed most urgent first" {
+  reader =
+    reader_after(cyclic(9, 0, 10 * ms, 80) + cyclic(4, 3 * ms, 25 * ms, 32) + burst(6, 5 * ms, 40))
+  learned = reader.summaries().map(each => (Int(each.id.number), each.frames, each.period))
+  expect learned == [(4, 32, some(25 * ms)), (6, 40, none), (9, 80, some(10 * ms))]
+}
+
+test "a period takes 32 frames to learn" {
+  expect reader_after(cyclic(1, 0, 10 * ms, 31)).summaries()[0].period is none
+}
+
+test "a counter lets a period be learned while frames are being lost" {
+  lossy = cyclic(1, 0, 10 * ms, 60).filter(each => each.at % (50 * ms) != 0)
+  expect reader_after(lossy).summaries()[0].period == 10 * ms
+}
+
+test "busy stretches are reconstructed" {
+  reader = reader_after(burst(1, 1 * ms, 4) + burst(2, 3 * ms, 1))
+
+  // The first frame of each had 8 us of stuff bits, which the reader can't know.
+  expect reader.stretches(0, 9 * ms) == [
+    Stretch { from: 1008 * us, to: 1920 * us, frames: 4 },
+    Stretch { from: 3008 * us, to: 3230 * us, frames: 1 },
+  ]
+}
+
+test "a frame that can't have been on the wire is refused" {
+  var reader = new_reader()
+  good = Frame { time: 2 * ms, id: Id { number: 1 }, length: 8 }
+  reader.push(Frame { ..good, time: 1 * ms })
+  expect reader.push(Frame { ..good, time: -1 }) fails :bad_time
+  expect reader.push(Frame { ..good, time: Int.max_value() }) fails :bad_time
+  expect reader.push(Frame { ..good, time: 1 * ms - 1 }) fails :out_of_order
+  expect reader.push(Frame { ..good, time: 1200 * us }) fails :overlaps
+  expect reader.push(Frame { ..good, id: Id { number: 0x800 } }) fails :bad_id
+  expect reader.push(Frame { ..good, length: 12 }) fails :bad_length
+  expect reader.push(Frame { ..good, counter: Counter { value: 15, last: 14 } }) fails :bad_counter
+  expect reader.push(Frame { ..good, counter: Counter { value: 0, last: 0 } }) fails :bad_counter
+  reader.push(good)
+  expect reader.summaries()[0].frames == 2
+}
