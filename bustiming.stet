@@ -10,11 +10,8 @@ import ./core/rhythm
 import ./core/wire { Wire }
 
 pub type Percent = rhythm.Percent
-
 pub type Time = wire.Time
-
 pub type BitRate = can.BitRate
-
 pub type Id = can.Id
 pub type Format = can.Format
 pub type Counter = counter.Counter

@@ -1,0 +1,108 @@
+// A simulated bench at 500 kbit/s, which stands in for the interface that a real test program has.
+#pragma once
+
+#include <cstdint>
+#include <functional>
+#include <queue>
+#include <random>
+#include <tuple>
+#include <vector>
+
+#include "bustiming.hpp"
+
+namespace bench {
+
+constexpr int64_t us = 1000, ms = 1000 * us, second = 1000 * ms;
+constexpr int64_t bit_rate = 500'000, bit_time = second / bit_rate;
+
+// A frame that a sender is about to queue.
+struct Release {
+  int64_t at;
+  uint32_t counter;
+  bool is_lost = false;
+};
+
+struct Sender {
+  uint32_t id;
+  int64_t period;
+  int64_t phase = 0;
+  int64_t jitter = 0;
+  uint32_t counter_size = 16;  // Zero means that it has no counter.
+
+  // Called for each frame. It may change that frame, or `next`, which the schedule goes on from.
+  std::function<void(Release &frame, Release &next)> fault = nullptr;
+};
+
+// A frame as the interface reports it, and the truth about it, which the reader never sees.
+struct Sent {
+  bustiming::Frame frame;
+  int64_t queued, started;
+};
+
+// Runs the senders until `end`. Each time that the wire is free, the most urgent frame gets it.
+inline void run(const std::vector<Sender> &senders, int64_t end, uint64_t seed,
+                const std::function<void(const Sent &)> &receive) {
+  std::mt19937_64 random(seed);
+  auto up_to = [&](int64_t most) { return int64_t(random() % uint64_t(most + 1)); };
+
+  using Entry = std::tuple<int64_t, int64_t, uint32_t, size_t>;
+  using Queue = std::priority_queue<Entry, std::vector<Entry>, std::greater<>>;
+  Queue upcoming;  // The time, 0, the counter and the sender.
+  Queue waiting;   // The identifier, the time, the counter and the sender.
+  std::vector<Release> nexts;
+
+  auto plan = [&](size_t index, int64_t not_before) {
+    const Sender &sender = senders[index];
+    Release &next = nexts[index];
+    while (next.at < end) {
+      Release frame = next;
+      next = {frame.at + sender.period, frame.counter + 1};
+      if (sender.fault) sender.fault(frame, next);
+      if (frame.is_lost) continue;
+      upcoming.push({std::max(frame.at + up_to(sender.jitter), not_before), 0, frame.counter, index});
+      return;
+    }
+  };
+
+  for (const Sender &sender : senders) nexts.push_back({sender.phase, 0});
+  for (size_t index = 0; index < senders.size(); index++) plan(index, 0);
+
+  for (int64_t now = 0; !upcoming.empty() || !waiting.empty();) {
+    if (waiting.empty()) now = std::max(now, std::get<0>(upcoming.top()));
+    while (!upcoming.empty() && std::get<0>(upcoming.top()) <= now) {
+      auto [at, unused, counter, index] = upcoming.top();
+      upcoming.pop();
+      waiting.push({senders[index].id, at, counter, index});
+      plan(index, at + 1);
+    }
+
+    auto [id, queued, counter, index] = waiting.top();
+    waiting.pop();
+    Sent sent{{}, queued, now};
+    now += (111 + up_to(16)) * bit_time;  // Eight bytes, and their stuff bits.
+    sent.frame.time = now / us * us;      // The interface's clock counts microseconds.
+    sent.frame.id.number = uint32_t(id);
+    sent.frame.length = 8;
+    if (uint32_t size = senders[index].counter_size) {
+      sent.frame.counter = {true, {counter % size, 0, size - 1}};
+    }
+    receive(sent);
+  }
+}
+
+// Forty messages that fill about half of the wire. Each has a clock that's up to 100 ppm out.
+inline std::vector<Sender> car(uint64_t seed) {
+  std::mt19937_64 random(seed);
+  const int64_t periods[] = {10 * ms, 10 * ms, 20 * ms, 50 * ms, 100 * ms};
+  const uint32_t counter_sizes[] = {16, 15, 256, 0};
+  std::vector<Sender> senders;
+  for (uint32_t index = 0; index < 40; index++) {
+    int64_t period = periods[index / 8];
+    period += period / 1'000'000 * (int64_t(random() % 201) - 100);
+    int64_t phase = int64_t(random() % uint64_t(period));
+    senders.push_back({0x100 + 0x10 * index, period, phase, 200 * us, counter_sizes[index % 4]});
+  }
+  return senders;
+}
+
+}  // namespace bench

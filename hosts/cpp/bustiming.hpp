@@ -1,0 +1,90 @@
+// The library for C++17. This adds ownership and exceptions to bustiming.h, which is generated, and
+// has the comments on each type and call. Use a Reader from one thread at a time.
+#pragma once
+
+#include <cstdint>
+#include <stdexcept>
+#include <string>
+
+// Without this, g++ warns about every class that holds one of the library's structs.
+#ifndef STET_HIDES_NOTHING
+#define STET_HIDES_NOTHING
+#endif
+#include "bustiming.h"
+
+namespace bustiming {
+
+using Frame = bustiming_Frame;
+using Settings = bustiming_Settings;
+
+// A list that the library made. It may outlive the reader.
+template <typename Raw, void (*drop)(Raw *)>
+class List {
+ public:
+  explicit List(Raw raw) : raw_(raw) {}
+  List(const List &) = delete;
+  List &operator=(const List &) = delete;
+  ~List() { drop(&raw_); }
+
+  size_t size() const { return raw_.size; }
+  const auto *begin() const { return raw_.data; }
+  const auto *end() const { return raw_.data + raw_.size; }
+  const auto &operator[](size_t index) const { return raw_.data[index]; }
+
+ private:
+  Raw raw_;
+};
+
+using Summaries = List<bustiming_SummaryList, bustiming_drop_SummaryList>;
+using Stretches = List<bustiming_StretchList, bustiming_drop_StretchList>;
+
+// The reader didn't accept a call. It's unchanged, and can still be used.
+class Refused : public std::runtime_error {
+ public:
+  explicit Refused(bustiming_Refusal why) : std::runtime_error(explain(why)), reason(why) {}
+  bustiming_Refusal reason;
+
+ private:
+  static std::string explain(bustiming_Refusal why) {
+    List<bustiming_Text, bustiming_drop_Text> text(bustiming_Refusal_explain(why));
+    return {text.begin(), text.end()};
+  }
+};
+
+// Throws std::invalid_argument if the rate is out of range.
+inline Settings default_settings(int64_t bit_rate) {
+  Settings settings;
+  if (bustiming_try_default_settings(nullptr, bit_rate, &settings) != bustiming_RETURNED) {
+    throw std::invalid_argument(bustiming_stopped());
+  }
+  return settings;
+}
+
+class Reader {
+ public:
+  // Throws std::invalid_argument if a setting is out of range.
+  explicit Reader(const Settings &settings) {
+    if (bustiming_try_Reader_new(nullptr, &settings, &raw_) != bustiming_RETURNED) {
+      throw std::invalid_argument(bustiming_stopped());
+    }
+  }
+  Reader(const Reader &) = delete;
+  Reader &operator=(const Reader &) = delete;
+  ~Reader() { bustiming_drop_Reader(&raw_); }
+
+  void push(const Frame &frame) { check(bustiming_Reader_push(&raw_, &frame)); }
+
+  Summaries summaries() const { return Summaries(bustiming_Reader_summaries(&raw_)); }
+  Stretches stretches(int64_t from, int64_t to) const {
+    return Stretches(bustiming_Reader_stretches(&raw_, from, to));
+  }
+
+ private:
+  static void check(bustiming_NothingOrRefusal result) {
+    if (result.kind == bustiming_NothingOrRefusal_failed) throw Refused(result.failed);
+  }
+
+  bustiming_Reader raw_;
+};
+
+}  // namespace bustiming
