@@ -5,6 +5,7 @@ pub module
 
 import ./core/can
 import ./core/counter
+import ./core/episode
 import ./core/message { Message }
 import ./core/rhythm
 import ./core/wire { Wire }
@@ -18,6 +19,10 @@ pub type Counter = counter.Counter
 pub type Stretch = wire.Stretch
 pub type Traffic = wire.Traffic
 pub type Share = wire.Share
+pub type Episode = episode.Episode
+pub type Finding = episode.Finding
+pub type Cause = episode.Cause
+pub type Delay = episode.Delay
 
 pub data Settings {
   bit_rate: BitRate,
@@ -49,7 +54,7 @@ pub data Frame {
 // What's known of one message. It has a `period`, in nanoseconds, only while it keeps a stable one.
 pub data Summary { id: Id, frames: Int, last_sent: Int, period: Int? }
 
-pub type Refusal = bad_time | bad_id | bad_length | bad_counter | out_of_order | overlaps
+pub type Refusal = bad_time | bad_id | bad_length | bad_counter | out_of_order | overlaps | finished
 
 Refusal is Shown {
   fn text(self) -> Text { @explain() }
@@ -63,11 +68,18 @@ export fn Refusal.explain(self) -> Text {
     :bad_counter => "the counter is outside its range, or the range has fewer than two values"
     :out_of_order => "the time is before the last frame's"
     :overlaps => "the frame overlaps the last one, so a bit rate or timestamp_error is too low"
+    :finished => "the run has finished"
   }
 }
 
 // Reads one run of one wire.
-pub type Reader { settings: Settings, wire: Wire, messages: Map<Id, Message> = Map() }
+pub type Reader {
+  settings: Settings,
+  wire: Wire,
+  messages: Map<Id, Message> = Map(),
+  episodes: List<Episode> = [],
+  is_finished: Bool = false,
+}
 
 export fn default_settings(bit_rate: BitRate) -> Settings {
   Settings { bit_rate, data_bit_rate: bit_rate }
@@ -92,13 +104,26 @@ export fn Reader.push(edit self, frame: Frame) fails Refusal {
 
   wait = @wire.add(frame.id, time, length)
   if edit @messages.get(frame.id) is some(known) {
-    known.observe(wait, frame.counter)
+    known.observe(wait, frame.counter, @wire, edit @episodes)
   } else {
     @messages[frame.id] = Message(frame.id, @settings.tolerance_percent, wait, frame.counter)
   }
 }
 
+// Ends the run at `time`, along with the episodes that were still going on.
+export fn Reader.finish(edit self, time: Int) fails Refusal {
+  claim if fails { identical(self, old self) }
+
+  _ = @check_time(time)
+  @is_finished = true
+  for _, edit known in @messages { known.finish(edit @episodes) }
+}
+
+// Hands over the episodes that have ended since the last call.
+export fn Reader.take_episodes(edit self) -> List<Episode> { replace(edit @episodes, []) }
+
 fn Reader.check_time(self, nanoseconds: Int) -> Time fails Refusal {
+  if @is_finished { fail :finished }
   time = Time.of(nanoseconds) else fail :bad_time
   if @wire.end is some(end) and time < end { fail :out_of_order }
   time
@@ -107,7 +132,12 @@ fn Reader.check_time(self, nanoseconds: Int) -> Time fails Refusal {
 // Lists the messages that have been seen, most urgent first.
 export fn Reader.summaries(self) -> List<Summary> {
   var summaries = @messages.map((id, known) => {
-    Summary { id, frames: known.frames, last_sent: known.last_wait.start, period: known.period() }
+    Summary {
+      id,
+      frames: known.frames,
+      last_sent: known.previous.wait.start,
+      period: known.period(),
+    }
   })
 
   summaries.sort_by(summary => summary.id.rank())

@@ -2,42 +2,71 @@
 
 import ./can { Id }
 import ./counter { Counter, Step }
-import ./rhythm { Percent, Sample, Schedule }
-import ./wire { Wait }
+import ./drafts { Drafts, Incident }
+import ./episode { Episode }
+import ./rhythm { Percent, Sample }
+import ./tracker { Tracker }
+import ./verdict { Previous, Verdict }
+import ./wire { Wait, Wire }
 
 // A period is learned from this many frames.
 const learning_frames = 32
 
 pub type Message {
-  pub readonly id: Id,
   tolerance: Percent,
   pub readonly frames: Int = 1,
-  pub readonly last_wait: Wait,
+  pub readonly previous: Previous,
   last_counter: Counter?,
   recent: List<Sample>,  // The frames to learn from, numbered by their counters.
-  schedule: Schedule? = none,
+  tracker: Tracker? = none,
+  drafts: Drafts,
 }
 
 pub fn Message.new(id: Id, tolerance: Percent, wait: Wait, reading: Counter?) -> Message {
   Message {
-    id,
     tolerance,
-    last_wait: wait,
+    previous: Previous { wait },
     last_counter: reading,
     recent: [Sample { slot: 0, wait }],
+    drafts: Drafts(id),
   }
 }
 
-pub fn Message.period(self) -> Int? { @schedule?.period.length }
+pub fn Message.period(self) -> Int? { @tracker?.schedule.period.length }
 
-pub fn Message.observe(edit self, wait: Wait, reading: Counter?) {
+// Takes the frame that was last added to `wire`, and adds the episodes that it ends to `out`.
+pub fn Message.observe(
+  edit self,
+  wait: Wait,
+  reading: Counter?,
+  wire: Wire,
+  edit out: List<Episode>,
+) {
   step = counter.step(@last_counter, reading)
   @frames += 1
-  @last_wait = wait
   @last_counter = reading
   remember(edit @recent, step, wait)
-  if @schedule is none and @recent.size == learning_frames {
-    @schedule = rhythm.fit(@recent, @tolerance)
+  if edit @tracker is some(known) {
+    found = verdict.judge(known.schedule, @previous, wait, step)
+    known.follow(found.slots, wait)
+    @previous = @previous.followed_by(wait, found)
+    record(edit @drafts, found, wire)
+  } else {
+    @previous = Previous { wait }
+    if @recent.size == learning_frames { @tracker = tracker.learn(@recent, @tolerance) }
+  }
+
+  @drafts.end_frame(edit out)
+}
+
+pub fn Message.finish(edit self, edit out: List<Episode>) { @drafts.end_run(edit out) }
+
+fn record(edit drafts: Drafts, found: Verdict, wire: Wire) {
+  if found.delay is some(delay) {
+    drafts.add(
+      Incident { finding: :delay(delay), from: delay.due, to: delay.sent, frames: 1 },
+      wire,
+    )
   }
 }
 

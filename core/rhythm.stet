@@ -17,22 +17,43 @@ pub data Schedule { origin: Int, period: Period, tolerance: Int } where toleranc
 pub fn Schedule.due(self, slot: Int) -> Int { @origin + slot * @period.length }
 pub fn Schedule.deadline(self, slot: Int) -> Int { @due(slot) + @tolerance }
 
+// The slots, from 1 on, that a frame could belong to without its sender being early or late. If
+// `first` is after `last` there are none, and `last` is the slot that it's late for. A frame that's
+// too early for slot 1 has a `last` of 0.
+pub data Slots { first: Int, last: Int } where first >= 1 and last >= 0
+
+pub fn Slots.is_empty(self) -> Bool { @first > @last }
+pub fn Slots.nearest(self) -> Int { min(@first, @last) }
+
+pub fn Schedule.slots(self, wait: Wait) -> Slots {
+  Slots {
+    first: max(@first_due_from(wait.from - @tolerance), 1),
+    last: max((wait.start + @tolerance - @origin).floor_div(@period.length), 0),
+  }
+}
+
+// The first slot that's due at or after `time`.
+pub fn Schedule.first_due_from(self, time: Int) -> Int {
+  -(@origin - time).floor_div(@period.length)
+}
+
+// The frame found the wire idle, so its start shows just when it was queued.
+pub fn Sample.is_unhindered(self) -> Bool { @wait.from == @wait.start }
+
 // Returns the schedule whose slot 0 is the last sample's, or none if the samples have no stable
 // period. Their slots have to increase.
-//
-// Waiting can only make a frame later, so the schedule isn't fitted through the middle of the
-// starts. It's the line that's closest to them while passing under them all, which is the edge of
-// their lower hull that spans the mean slot.
 pub fn fit(samples: [Sample], tolerance: Percent) -> Schedule? {
-  (a, b) = try middle_edge(samples)
-  length = (b.wait.start - a.wait.start) / (b.slot - a.slot)
+  if samples.size < 2 { return none }
+  unhindered = samples.filter(sample => sample.is_unhindered())
+  best = if unhindered.size >= 8 { unhindered[..] } else { samples }
+  length = median_period(best)
   last = samples[samples.size - 1].slot
-  span = last - samples[0].slot
 
   // A schedule that's longer than the clock's whole range can't be the one that they keep.
-  if not 1 <= length <= max_time / span { return none }
+  if not 1 <= length <= max_time / (last - samples[0].slot) { return none }
 
-  origin = a.wait.start + (last - a.slot) * length
+  // Waiting can only make a frame later, so the schedule goes by the earliest.
+  origin = try samples.map(sample => origin_by(sample, last, length)).min()
   draft = Schedule {
     origin,
     period: Period { length, error: 0 },
@@ -41,44 +62,35 @@ pub fn fit(samples: [Sample], tolerance: Percent) -> Schedule? {
 
   if not is_kept_by(draft, samples, last) { return none }
 
-  // The more the starts scatter, and the fewer slots they span, the more the line could tilt.
-  var offsets = samples.map(sample => max(sample.wait.start - draft.due(sample.slot - last), 0))
-  offsets.sort()
-  error = 4 * min(offsets[offsets.size / 2], draft.tolerance) / span
+  // The more the starts scatter, and the fewer slots they span, the more the period could be out.
+  var origins = best.map(sample => origin_by(sample, last, length))
+  origins.sort()
+  scatter = origins[3 * best.size / 4] - origins[best.size / 4]
+  error = 6 * (scatter / (best[best.size - 1].slot - best[0].slot))
   Schedule { ..draft, period: Period { length, error } }
 }
 
-// Three quarters of the frames must have been on time or waiting for the wire. But any schedule
-// suits frames that waited long enough, so a quarter must be on time after a short wait.
-fn is_kept_by(schedule: Schedule, samples: [Sample], last: Int) -> Bool {
-  ready = samples.count(sample => sample.wait.from <= schedule.deadline(sample.slot - last))
-  prompt = samples.count(sample => {
-    sample.wait.start <= schedule.deadline(sample.slot - last)
-      and sample.wait.start - sample.wait.from < schedule.period.length / 2
+// Pairs each frame in the first half with one in the second, so that a few strays don't matter.
+fn median_period(samples: [Sample]) -> Int {
+  lag = (samples.size + 1) / 2
+  var periods = List.filled_by(samples.size - lag, at => {
+    (a, b) = (samples[at], samples[at + lag])
+    (b.wait.start - a.wait.start) / (b.slot - a.slot)
   })
 
-  4 * ready >= 3 * samples.size and 4 * prompt >= samples.size
+  periods.sort()
+  periods[periods.size / 2]
 }
 
-fn middle_edge(samples: [Sample]) -> (Sample, Sample)? {
-  if samples.size < 2 { return none }
-  var hull = List<Sample>()
-  hull.reserve(samples.size)
-  for sample in samples {
-    while hull.size >= 2 and not is_below(hull[hull.size - 1], hull[hull.size - 2], sample) {
-      _ = hull.pop()
-    }
-
-    hull.push(sample)
-  }
-
-  total = samples.sum(sample => i128(sample.slot))
-  right = try hull.find_where(sample => i128(sample.slot) * i128(samples.size) > total)
-  (hull[right - 1], hull[right])
+// When slot `last` is due, if this sample started just when it was due.
+fn origin_by(sample: Sample, last: Int, length: Int) -> Int {
+  sample.wait.start + (last - sample.slot) * length
 }
 
-// Whether `sample` starts before the line from `left` to `right` says that it would.
-fn is_below(sample: Sample, left: Sample, right: Sample) -> Bool {
-  i128(sample.wait.start - left.wait.start) * i128(right.slot - left.slot)
-    < i128(right.wait.start - left.wait.start) * i128(sample.slot - left.slot)
+// Three quarters of the frames must have been on time or waiting for the wire. But any schedule
+// suits frames that waited long enough, so half of the waits must be short.
+fn is_kept_by(schedule: Schedule, samples: [Sample], last: Int) -> Bool {
+  ready = samples.count(sample => sample.wait.from <= schedule.deadline(sample.slot - last))
+  brief = samples.count(sample => sample.wait.start - sample.wait.from < schedule.period.length / 2)
+  4 * ready >= 3 * samples.size and 2 * brief >= samples.size
 }

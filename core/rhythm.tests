@@ -66,3 +66,18 @@ test "with jitter, the true period is within the stated error" (seed: u64) {
   schedule = fit(samples, 10) else panic("no period")
   expect (schedule.period.length - 10_000_000).abs() <= schedule.period.error
 }
+
+// Slot 1 is due at 10,000, and its deadline is 11,000.
+fn slots_of(from: Int, start: Int) -> (Int, Int) {
+  slots = Schedule { ..exact, origin: 0 }.slots(Wait { from, start })
+  (slots.first, slots.last)
+}
+
+test slots_of {
+  8999, 8999     => (1, 0)
+  9000, 9000     => (1, 1)
+  11_000, 11_000 => (1, 1)
+  11_001, 11_001 => (2, 1)
+  11_000, 35_000 => (1, 3)
+  -50_000, 9000  => (1, 1)
+}

@@ -1,6 +1,6 @@
 // A simulated bench. Frames are queued, and the most urgent one that's waiting gets the wire.
 
-import bustiming { Counter, Frame, Id, Reader }
+import bustiming { Counter, Episode, Frame, Id, Reader }
 
 pub const us = 1000
 pub const ms = 1_000_000
@@ -55,4 +55,32 @@ pub fn reader_after(queued: [Queued]) -> Reader {
   var reader = new_reader()
   for frame in transmit(queued) { reader.push(frame) }
   reader
+}
+
+// The episodes of a run that ends with its last frame.
+pub fn episodes_of(queued: [Queued]) -> List<Episode> {
+  var reader = reader_after(queued)
+  reader.finish(transmit(queued).last()?.time else 0)
+  reader.take_episodes()
+}
+
+// Message 5, every 10 ms for two seconds.
+pub fn healthy() -> List<Queued> { cyclic(5, 0, 10 * ms, 200) }
+
+// Queues the frames from position `from` up to `to` later than they would have been.
+pub fn postponed(queued: [Queued], from: Size, to: Size, time: Int) -> List<Queued> {
+  var changed = copy queued
+  for at in from..to { changed[at].at += time }
+  changed
+}
+
+// Each episode in a few words, with times in milliseconds.
+pub fn story(queued: [Queued]) -> List<Text> {
+  episodes_of(queued).map(episode => {
+    what = match episode.finding {
+      :delay(delay) => "{episode.frames} late by {delay.cause.name}"
+    }
+
+    "{episode.id.number}: {what}, {episode.from / ms}-{episode.to / ms}"
+  })
 }

@@ -1,6 +1,7 @@
 // Tests the built library from C++, against a simulated bench that knows what really happened.
 #include <cstdio>
 #include <cstdlib>
+#include <map>
 
 #include "bench.hpp"
 
@@ -51,9 +52,11 @@ void periods_and_stretches_match_the_bench() {
   std::vector<Sender> senders = car(seed);
   Reader reader(bustiming::default_settings(bit_rate));
   std::vector<Sent> sent;
+  std::map<uint32_t, int> unhindered;
   run(senders, 10 * second, seed, [&](const Sent &each) {
     reader.push(each.frame);
     sent.push_back(each);
+    unhindered[each.frame.id.number] += each.started == each.queued;
   });
 
   auto summaries = reader.summaries();
@@ -61,7 +64,10 @@ void periods_and_stretches_match_the_bench() {
   for (size_t index = 0; index < senders.size(); index++) {
     int64_t period = senders[index].period;
     EXPECT(summaries[index].period.is_some);
-    EXPECT(std::abs(summaries[index].period.value - period) < period / 200);
+
+    // A message that seldom finds the wire idle can only be measured roughly.
+    bool is_rough = 2 * unhindered[senders[index].id] < summaries[index].frames;
+    EXPECT(std::abs(summaries[index].period.value - period) < period / (is_rough ? 500 : 2000));
   }
 
   // A stretch can be out by one frame's stuff bits and the timestamps' error, and by no more.

@@ -1,0 +1,66 @@
+// Keeps a message's schedule in step with its sender's clock, without letting traffic move it.
+
+import ./rhythm { Percent, Sample, Schedule }
+import ./wire { Wait }
+
+// The schedule is fitted to this many frames.
+pub const window_frames = 128
+
+pub type Tracker {
+  pub readonly schedule: Schedule,  // Its slot 0 is the last frame's.
+  tolerance: Percent,
+  slot: Int,  // That frame's slot, as `window` numbers them.
+  window: List<Sample>,
+  unfitted: Int = 0,
+  is_settled: Bool,  // Whether the schedule rests on frames that found the wire idle.
+}
+
+// Returns none if the samples have no stable period.
+pub fn learn(samples: [Sample], tolerance: Percent) -> Tracker? {
+  schedule = try rhythm.fit(samples, tolerance)
+  slot = samples[samples.size - 1].slot
+  window = samples.filter(sample => sample.wait.from <= schedule.deadline(sample.slot - slot))
+  Tracker { schedule, tolerance, slot, is_settled: has_enough_unhindered(window), window }
+}
+
+// Moves on to a frame that's `slots` after the last. An extra frame, between slots, has 0.
+pub fn Tracker.follow(edit self, slots: Int, wait: Wait) {
+  if slots == 0 { return }
+  due = @schedule.due(slots)
+  @slot += slots
+  @schedule.origin = due
+  if wait.from > @schedule.deadline(0) { return }
+  if @is_evidence(wait) {
+    @add_sample(wait)
+  } else if wait.from > due {
+    // A long spell of congestion gives nothing to fit to, but still shows if the schedule is early.
+    @schedule.origin += (wait.from - due) / 8
+  }
+}
+
+// The start of a frame that waited tells of the traffic's clock and not its sender's, so fitting to
+// it would hide congestion that builds slowly. But some messages are always queued behind others.
+// Their schedule is rough, and can only be put right by frames that seem a little late.
+fn Tracker.is_evidence(self, wait: Wait) -> Bool {
+  if not @is_settled {
+    return wait.start <= @schedule.deadline(0) + @schedule.tolerance
+  }
+
+  wait.from == wait.start or wait.start <= @schedule.due(0)
+}
+
+fn has_enough_unhindered(window: [Sample]) -> Bool {
+  window.count(sample => sample.is_unhindered()) >= 16
+}
+
+// A short window gives a rough schedule, so it's fitted more often.
+fn Tracker.add_sample(edit self, wait: Wait) {
+  @window.push(Sample { slot: @slot, wait })
+  @unfitted += 1
+  if 8 * @unfitted < min(@window.size, window_frames) { return }
+
+  @unfitted = 0
+  if @window.size > window_frames { @window.remove_range(0, @window.size - window_frames) }
+  @schedule = rhythm.fit(@window, @tolerance) else return
+  @is_settled = has_enough_unhindered(@window)
+}

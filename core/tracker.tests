@@ -1,0 +1,40 @@
+const period = 10_000_000
+
+fn waited(from: Int, time: Int) -> Wait { Wait { from, start: from + time } }
+
+// A tracker that has seen slots -31 to 0, each of which waited for `time`.
+fn learned(time: Int) -> Tracker {
+  samples = List.filled_by(32, slot => Sample { slot, wait: waited((slot - 31) * period, time) })
+  learn(samples, 10) else panic("no period")
+}
+
+test "the schedule follows a clock that's a little slow or fast" {
+  error = each(-3000, 3000)
+  time = each(0, 2_000_000)
+  var tracker = learned(time)
+  for slot in 1..=2000 { tracker.follow(1, waited(slot * (period + error), time)) }
+  expect tracker.schedule.period.length == period + error
+  expect tracker.schedule.origin == 2000 * (period + error) + time
+}
+
+test "congestion that builds slowly doesn't move the schedule" {
+  var tracker = learned(0)
+  for slot in 1..=2000 { tracker.follow(1, waited(slot * period - 500, 2000 * slot)) }
+  expect tracker.schedule.origin == 2000 * period
+}
+
+test "a slow clock is followed through a long spell of congestion" {
+  var tracker = learned(0)
+  for slot in 1..=2000 { tracker.follow(1, waited(slot * (period + 1000), 3_000_000)) }
+  expect (tracker.schedule.origin - 2000 * (period + 1000)).abs() < 10_000
+}
+
+test "late and extra frames don't move the schedule" {
+  var tracker = learned(0)
+  for slot in 1..=100 {
+    tracker.follow(1, waited(slot * period + 3_000_000, 0))
+    tracker.follow(0, waited(slot * period + 5_000_000, 0))
+  }
+
+  expect tracker.schedule.origin == 100 * period
+}

@@ -1,0 +1,86 @@
+import bustiming { Delay, Id, Share }
+import ./bench {
+  Queued, burst, cyclic, episodes_of, healthy, ms, postponed, reader_after, story, us,
+}
+
+expect story(healthy()) == []
+
+test "a frame that's stuck behind urgent traffic is blamed on congestion, and names the traffic" {
+  [episode] = episodes_of(healthy() + burst(1, 499 * ms, 12) + burst(2, 500 * ms, 5)) else {
+    panic("not one episode")
+  }
+
+  // Starts are taken to be as late as they could have been, which is 8 us after the real ones.
+  expect episode.finding == :delay(Delay {
+    cause: :congestion,
+    due: 500_008 * us,
+    deadline: 501_008 * us,
+    blocked_from: 499_008 * us,
+    sent: 502_910 * us,
+  })
+
+  expect episode.traffic.busy == episode.to - episode.from
+  expect episode.traffic.shares == [
+    Share { id: Id { number: 1 }, frames: 8, busy: 1752 * us },
+    Share { id: Id { number: 2 }, frames: 5, busy: 1150 * us },
+  ]
+}
+
+test "a frame that's late on an idle wire is blamed on its sender" {
+  late = postponed(healthy(), 50, 51, 3 * ms)
+  expect story(late) == ["5: 1 late by sender, 500-503"]
+  expect episodes_of(late)[0].traffic.shares.is_empty()
+}
+
+test "a frame may start up to a tenth of its period late" {
+  expect story(postponed(healthy(), 50, 51, 1 * ms)) == []
+  expect story(postponed(healthy(), 50, 51, 1 * ms + 1)) == ["5: 1 late by sender, 500-501"]
+}
+
+test "traffic is no excuse if it began after the deadline, or left a gap, or was less urgent" {
+  traffic = each(
+    burst(1, 502 * ms, 8),
+    burst(1, 499 * ms, 10) + burst(1, 501_500 * us, 10),
+    burst(9, 499 * ms, 20),
+  )
+
+  expect story(postponed(healthy(), 50, 51, 3 * ms) + traffic) == ["5: 1 late by sender, 500-503"]
+}
+
+test "consecutive late frames are one episode, which shows the worst" {
+  late = postponed(postponed(healthy(), 50, 55, 2 * ms), 52, 53, 4 * ms)
+  expect story(late) == ["5: 5 late by sender, 500-542"]
+  expect episodes_of(late)[0].finding is :delay(delay) and delay.sent - delay.due == 6 * ms
+}
+
+test "a change of cause begins a new episode" {
+  expect story(postponed(healthy(), 50, 51, 3 * ms) + burst(1, 509 * ms, 20))
+    == ["5: 1 late by sender, 500-503", "5: 1 late by congestion, 510-513"]
+}
+
+test "congestion that lasts for several periods delays each frame that's queued in it" {
+  expect story(healthy() + burst(1, 499 * ms, 150)) == ["5: 4 late by congestion, 500-534"]
+}
+
+test "a sender that stalls for whole periods is late once, whether or not it catches up" {
+  expect story(postponed(healthy(), 50, 200, 30 * ms)) == ["5: 1 late by sender, 500-530"]
+  caught_up = healthy().map(each => {
+    Queued { ..each, at: if 500 * ms <= each.at < 535 * ms { 535 * ms } else { each.at } }
+  })
+
+  expect story(caught_up) == ["5: 1 late by sender, 500-535"]
+}
+
+test "an early frame doesn't make the next one late" {
+  expect story(postponed(healthy(), 50, 51, -3 * ms)) == []
+  expect story(postponed(healthy(), 50, 200, -3 * ms)) == []
+}
+
+test "an episode is handed over once, and nothing follows the end of a run" {
+  var reader = reader_after(postponed(healthy(), 50, 51, 3 * ms))
+  expect reader.take_episodes().size == 1 and reader.take_episodes().is_empty()
+  expect reader.finish(1 * ms) fails :out_of_order
+  reader.finish(2000 * ms)
+  expect reader.finish(2000 * ms) fails :finished
+  expect reader.push(bench.transmit(cyclic(5, 3000 * ms, 1, 1))[0]) fails :finished
+}
