@@ -1,4 +1,5 @@
-// Gathers one message's findings into episodes, and keeps those until they're over.
+// Gathers one message's findings into episodes, and keeps those until they're over and
+// confirmed.
 
 import ./can { Id }
 import ./episode { Episode, Finding }
@@ -8,7 +9,7 @@ import ./wire { Wire }
 pub data Incident { finding: Finding, from: Int, to: Int, frames: Int }
 
 // The episode may still grow in the message's next `open_for` frames.
-data Draft { episode: Episode, open_for: Size }
+data Draft { episode: Episode, open_for: Size, is_confirmed: Bool = false }
 
 pub type Drafts { id: Id, drafts: List<Draft> = [] }
 
@@ -26,6 +27,7 @@ pub fn Drafts.add(edit self, incident: Incident, wire: Wire) {
 
   edit draft = @drafts[at]
   draft.open_for = open_for
+  draft.is_confirmed = false
   draft.episode.to = to
   draft.episode.frames += frames
   if finding.is_worse_than(draft.episode.finding) {
@@ -34,18 +36,24 @@ pub fn Drafts.add(edit self, incident: Incident, wire: Wire) {
   }
 }
 
-// Call this after adding a frame's incidents. It moves the episodes that are over to `out`.
+// The message has shown that it still has a stable period.
+pub fn Drafts.confirm(edit self) {
+  for edit draft in @drafts { draft.is_confirmed = true }
+}
+
+// The schedule that the message was judged by has turned out to be wrong.
+pub fn Drafts.withdraw(edit self) { @drafts.retain(draft => draft.is_confirmed) }
+
+// Call this after adding a frame's incidents. It moves the episodes that are ready to `out`.
 pub fn Drafts.end_frame(edit self, edit out: List<Episode>) {
-  if @drafts.is_empty() { return }
-  for draft in take replace(edit @drafts, []) {
-    if draft.open_for > 1 {
-      @drafts.push(Draft { ..draft, open_for: draft.open_for - 1 })
-    } else {
-      out.push(draft.episode)
-    }
-  }
+  for edit draft in @drafts { draft.open_for = max(draft.open_for - 1, 0) }
+  @release(draft => draft.open_for == 0 and draft.is_confirmed, edit out)
 }
 
 pub fn Drafts.end_run(edit self, edit out: List<Episode>) {
-  for draft in take replace(edit @drafts, []) { out.push(draft.episode) }
+  @release(draft => draft.is_confirmed, edit out)
+}
+
+fn Drafts.release(edit self, is_ready: pure fn(Draft) -> Bool, edit out: List<Episode>) {
+  while @drafts.find_where(is_ready) is some(at) { out.push(@drafts.remove(at).episode) }
 }

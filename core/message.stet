@@ -1,4 +1,7 @@
-// Follows one message from frame to frame.
+// Follows one message from frame to frame, and decides whether it still has a stable period.
+//
+// The first frames of a message that's turning irregular look just like late ones. So once a frame
+// leaves the schedule, what's found is held back until the frames after it have settled the doubt.
 
 import ./can { Id }
 import ./counter { Counter, Step }
@@ -12,6 +15,13 @@ import ./wire { Wait, Wire }
 // A period is learned from this many frames.
 const learning_frames = 32
 
+// This many frames in a row on the schedule settle a doubt. A message whose period has changed
+// passes through its old schedule now and then, but it's relearned before it can stay this long.
+const settling_frames = 16
+
+// A message that has been in doubt for this many frames has no stable period.
+const doubtful_frames = 96
+
 pub type Message {
   tolerance: Percent,
   pub readonly frames: Int = 1,
@@ -19,6 +29,8 @@ pub type Message {
   last_counter: Counter?,
   recent: List<Sample>,  // The frames to learn from, numbered by their counters.
   tracker: Tracker? = none,
+  kept: u32 = 0,    // A bit for each recent frame that kept the schedule. The lowest is the latest.
+  doubt: Size = 0,  // How many frames it has been in doubt for.
   drafts: Drafts,
 }
 
@@ -50,16 +62,54 @@ pub fn Message.observe(
     found = verdict.judge(known.schedule, @previous, wait, step)
     known.follow(found.slots, wait)
     @previous = @previous.followed_by(wait, found)
+    @kept = (@kept <<% 1) | u32(found.keeps_schedule)
     record(edit @drafts, found, wire)
+    @review()
   } else {
     @previous = Previous { wait }
-    if @recent.size == learning_frames { @tracker = tracker.learn(@recent, @tolerance) }
+    if @recent.size == learning_frames { _ = @learn(learning_frames) }
   }
 
   @drafts.end_frame(edit out)
 }
 
-pub fn Message.finish(edit self, edit out: List<Episode>) { @drafts.end_run(edit out) }
+// No more frames will come to settle a doubt, so it's judged by those that there are.
+pub fn Message.finish(edit self, edit out: List<Episode>) {
+  if @doubt > 0 and not @learn(settling_frames) and @mostly_keeps_schedule() { @trust() }
+  @drafts.end_run(edit out)
+}
+
+fn Message.review(edit self) {
+  if (~@kept).trailing_zeros() >= settling_frames {
+    @trust()
+    return
+  }
+
+  @doubt += 1
+  if @doubt < learning_frames or @learn(learning_frames) { return }
+  if @mostly_keeps_schedule() {
+    @trust()
+  } else if @doubt >= doubtful_frames {
+    @tracker = none
+    @doubt = 0
+    @drafts.withdraw()
+  }
+}
+
+fn Message.mostly_keeps_schedule(self) -> Bool { @kept.count_ones() >= 16 }
+
+fn Message.trust(edit self) {
+  @doubt = 0
+  @drafts.confirm()
+}
+
+// Takes up the schedule of the latest frames, and returns false if they have none.
+fn Message.learn(edit self, frames: Size) -> Bool {
+  @tracker = tracker.learn(@recent.last_items(frames), @tolerance) else return false
+  @kept = u32.max_value()
+  @trust()
+  true
+}
 
 fn record(edit drafts: Drafts, found: Verdict, wire: Wire) {
   if found.delay is some(delay) {

@@ -17,7 +17,8 @@ pub data Previous {
 }
 
 pub data Verdict {
-  slots: Int,  // How far the frame moves the schedule on.
+  slots: Int,                    // How far the frame moves the schedule on.
+  keeps_schedule: Bool = false,  // The sender did all that the schedule expects of it.
   delay: Delay? = none,
 }
 
@@ -28,12 +29,14 @@ pub fn Previous.followed_by(self, wait: Wait, verdict: Verdict) -> Previous {
 
 // Slot 0 of the schedule is the previous frame's.
 pub fn judge(schedule: Schedule, previous: Previous, wait: Wait, step: Step) -> Verdict {
-  slot = schedule.slots(wait).nearest()
+  slots = schedule.slots(wait)
+  slot = slots.nearest()
   if slot == 0 { return Verdict { slots: 0 } }
 
   // If the counter shows that nothing is missing, the frame is late however well it suits a slot.
   owed = if step is :next { min(slot, latest_owed(schedule, previous)) } else { slot }
-  Verdict { slots: slot, delay: find_delay(schedule, previous, wait, owed) }
+  keeps_schedule = not slots.is_empty() and owed == slot
+  Verdict { slots: slot, keeps_schedule, delay: find_delay(schedule, previous, wait, owed) }
 }
 
 // A sender may pass over the slots that came while its last frame was still waiting.

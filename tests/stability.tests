@@ -1,0 +1,57 @@
+import random
+import ./bench { Queued, cyclic, healthy, ms, postponed, reader_after, story, us, without_counters }
+
+// Message 5 keeps its period for `steady` frames. After that each gap is 10 ms, give or take
+// `spread`.
+fn wandering(seed: u64, steady: Size, spread: Int) -> List<Queued> {
+  var rng = random.new(seed), queued = cyclic(5, 0, 10 * ms, 600)
+  for at in steady..queued.size {
+    queued[at].at = queued[at - 1].at + 10 * ms - spread + rng.below(2 * spread)
+  }
+
+  queued
+}
+
+test "a message with no stable period is never called late" (seed: u64, has_counter: Bool) {
+  queued = wandering(seed, 1, 8 * ms)
+  expect story(if has_counter { queued } else { without_counters(queued) }) == []
+}
+
+test "nor is one that turns irregular, and it loses its period" (seed: u64, has_counter: Bool) {
+  queued = wandering(seed, 100, 8 * ms)
+  expect story(if has_counter { queued } else { without_counters(queued) }) == []
+  expect reader_after(queued).summaries()[0].period is none
+}
+
+test "nor is one that's timed from its last frame, and wanders a little each time" (seed: u64) {
+  expect not story(wandering(seed, 1, 400 * us)).any(line => line.contains("late"))
+}
+
+test "a late sender is reported once 16 frames have kept the schedule again" {
+  late = postponed(healthy(), 50, 51, 3 * ms)
+  var before = reader_after(late[..66]), after = reader_after(late[..67])
+  expect before.take_episodes().is_empty() and after.take_episodes().size == 1
+}
+
+test "a sender that's late for a long time and recovers is reported" {
+  frames = each(15, 20, 28, 31)
+  expect story(postponed(healthy(), 50, 50 + frames, 3 * ms))
+    == ["5: {frames} late by sender, 500-{493 + 10 * frames}"]
+}
+
+test "a schedule that slips for good is reported, and then relearned" {
+  expect story(postponed(postponed(healthy(), 50, 200, 3 * ms), 150, 151, 2 * ms))
+    == ["5: 32 late by sender, 500-813", "5: 1 late by sender, 1503-1505"]
+}
+
+test "a sender that's late for every third frame is reported each time" {
+  var queued = healthy()
+  for at in 50..200 by 3 { queued[at].at += 3 * ms }
+  expect story(queued).size == 50
+}
+
+test "a sender that's still late when the run ends is reported" {
+  frames = each(1, 10, 16, 17, 25)
+  expect story(postponed(healthy(), 200 - frames, 200, 3 * ms))
+    == ["5: {frames} late by sender, {2000 - 10 * frames}-1993"]
+}
