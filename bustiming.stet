@@ -23,6 +23,7 @@ pub type Episode = episode.Episode
 pub type Finding = episode.Finding
 pub type Cause = episode.Cause
 pub type Delay = episode.Delay
+pub type Loss = episode.Loss
 
 pub data Settings {
   bit_rate: BitRate,
@@ -110,13 +111,14 @@ export fn Reader.push(edit self, frame: Frame) fails Refusal {
   }
 }
 
-// Ends the run at `time`, along with the episodes that were still going on.
+// Ends the run at `time`, along with the episodes that were still going on. A message that has
+// fallen silent is reported now, as a loss.
 export fn Reader.finish(edit self, time: Int) fails Refusal {
   claim if fails { identical(self, old self) }
 
-  _ = @check_time(time)
+  end = @check_time(time)
   @is_finished = true
-  for _, edit known in @messages { known.finish(edit @episodes) }
+  for _, edit known in @messages { known.finish(end, @wire, edit @episodes) }
 }
 
 // Hands over the episodes that have ended since the last call.

@@ -9,25 +9,26 @@ import ./wire { Wire }
 pub data Incident { finding: Finding, from: Int, to: Int, frames: Int }
 
 // The episode may still grow in the message's next `open_for` frames.
-data Draft { episode: Episode, open_for: Size, is_confirmed: Bool = false }
+data Draft { episode: Episode, open_for: Size, is_confirmed: Bool }
 
-pub type Drafts { id: Id, drafts: List<Draft> = [] }
+pub type Drafts { pub readonly id: Id, drafts: List<Draft> = [] }
 
 pub fn Drafts.new(id: Id) -> Drafts { Drafts { id } }
 
 pub fn Drafts.add(edit self, incident: Incident, wire: Wire) {
   Incident { finding, from, to, frames } = incident
   open_for = 2  // This frame and the next.
+  is_confirmed = not finding.needs_schedule()
   found = @drafts.find_where(draft => draft.open_for > 0 and draft.episode.finding.is_like(finding))
   at = found else {
     episode = Episode { id: @id, from, to, frames, finding, traffic: wire.traffic(from, to) }
-    @drafts.push(Draft { episode, open_for })
+    @drafts.push(Draft { episode, open_for, is_confirmed })
     return
   }
 
   edit draft = @drafts[at]
   draft.open_for = open_for
-  draft.is_confirmed = false
+  draft.is_confirmed = is_confirmed
   draft.episode.to = to
   draft.episode.frames += frames
   if finding.is_worse_than(draft.episode.finding) {

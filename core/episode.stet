@@ -11,7 +11,10 @@ pub type Cause = congestion | sender
 // deadline its sender was late, and only the rest of the delay can be due to traffic.
 pub data Delay { cause: Cause, due: Int, deadline: Int, blocked_from: Int, sent: Int }
 
-pub type Finding = delay(Delay)
+// `missing` frames in a row never came. If the counter didn't show that, only their timing did.
+pub data Loss { cause: Cause, missing: Int, is_counted: Bool }
+
+pub type Finding = delay(Delay) | loss(Loss)
 
 // The same trouble, with the same cause, in consecutive frames of one message. `finding` and
 // `traffic` are those of the worst frame.
@@ -20,15 +23,25 @@ pub data Episode {
   from: Int,
   to: Int,
 
-  // How many frames were late.
+  // How many frames were late or missing.
   frames: Int,
   finding: Finding,
   traffic: Traffic,
 }
 
+// Whether it's only true if the message has a stable period.
+pub fn Finding.needs_schedule(self) -> Bool {
+  match self {
+    :delay(_) => true
+    :loss(loss) => not loss.is_counted
+  }
+}
+
 pub fn Finding.is_like(self, other: Finding) -> Bool {
   match (self, other) {
     (:delay(a), :delay(b)) => a.cause == b.cause
+    (:loss(a), :loss(b)) => a.cause == b.cause and a.is_counted == b.is_counted
+    else => false
   }
 }
 
@@ -36,5 +49,7 @@ pub fn Finding.is_like(self, other: Finding) -> Bool {
 pub fn Finding.is_worse_than(self, other: Finding) -> Bool {
   match (self, other) {
     (:delay(a), :delay(b)) => a.sent - a.due > b.sent - b.due
+    (:loss(a), :loss(b)) => a.missing > b.missing
+    else => false
   }
 }

@@ -60,12 +60,15 @@ pub fn Message.observe(
   remember(edit @recent, step, wait)
   if edit @tracker is some(known) {
     found = verdict.judge(known.schedule, @previous, wait, step)
+    gap_from = min(known.schedule.due(1), @previous.wait.start)
     known.follow(found.slots, wait)
+    record(edit @drafts, found, gap_from, wait, wire)
     @previous = @previous.followed_by(wait, found)
     @kept = (@kept <<% 1) | u32(found.keeps_schedule)
-    record(edit @drafts, found, wire)
     @review()
   } else {
+    found = verdict.judge_unscheduled(@previous, wait, step)
+    record(edit @drafts, found, @previous.wait.start, wait, wire)
     @previous = Previous { wait }
     if @recent.size == learning_frames { _ = @learn(learning_frames) }
   }
@@ -74,8 +77,19 @@ pub fn Message.observe(
 }
 
 // No more frames will come to settle a doubt, so it's judged by those that there are.
-pub fn Message.finish(edit self, edit out: List<Episode>) {
-  if @doubt > 0 and not @learn(settling_frames) and @mostly_keeps_schedule() { @trust() }
+pub fn Message.finish(edit self, end: Int, wire: Wire, edit out: List<Episode>) {
+  if @doubt > 0 and not @learn(settling_frames) {
+    if @mostly_keeps_schedule() { @trust() } else { @give_up() }
+  }
+
+  if @tracker is some(known)
+      and verdict.judge_silence(known.schedule, @previous, wire.wait_so_far(@drafts.id), end)
+        is some(loss) {
+    from = min(known.schedule.due(1), @previous.wait.start)
+    @drafts.add(Incident { finding: :loss(loss), from, to: end, frames: loss.missing }, wire)
+    @drafts.confirm()
+  }
+
   @drafts.end_run(edit out)
 }
 
@@ -87,13 +101,7 @@ fn Message.review(edit self) {
 
   @doubt += 1
   if @doubt < learning_frames or @learn(learning_frames) { return }
-  if @mostly_keeps_schedule() {
-    @trust()
-  } else if @doubt >= doubtful_frames {
-    @tracker = none
-    @doubt = 0
-    @drafts.withdraw()
-  }
+  if @mostly_keeps_schedule() { @trust() } else if @doubt >= doubtful_frames { @give_up() }
 }
 
 fn Message.mostly_keeps_schedule(self) -> Bool { @kept.count_ones() >= 16 }
@@ -101,6 +109,12 @@ fn Message.mostly_keeps_schedule(self) -> Bool { @kept.count_ones() >= 16 }
 fn Message.trust(edit self) {
   @doubt = 0
   @drafts.confirm()
+}
+
+fn Message.give_up(edit self) {
+  @tracker = none
+  @doubt = 0
+  @drafts.withdraw()
 }
 
 // Takes up the schedule of the latest frames, and returns false if they have none.
@@ -111,7 +125,14 @@ fn Message.learn(edit self, frames: Size) -> Bool {
   true
 }
 
-fn record(edit drafts: Drafts, found: Verdict, wire: Wire) {
+fn record(edit drafts: Drafts, found: Verdict, gap_from: Int, wait: Wait, wire: Wire) {
+  if found.loss is some(loss) {
+    drafts.add(
+      Incident { finding: :loss(loss), from: gap_from, to: wait.start, frames: loss.missing },
+      wire,
+    )
+  }
+
   if found.delay is some(delay) {
     drafts.add(
       Incident { finding: :delay(delay), from: delay.due, to: delay.sent, frames: 1 },

@@ -1,8 +1,8 @@
 // Judges one frame against its message's schedule.
 
 import ./counter { Step }
-import ./episode { Cause, Delay }
-import ./rhythm { Schedule }
+import ./episode { Cause, Delay, Loss }
+import ./rhythm { Schedule, Slots }
 import ./wire { Wait }
 
 // What has to be known of the message's last frame.
@@ -20,6 +20,7 @@ pub data Verdict {
   slots: Int,                    // How far the frame moves the schedule on.
   keeps_schedule: Bool = false,  // The sender did all that the schedule expects of it.
   delay: Delay? = none,
+  loss: Loss? = none,  // Of the frames before this one.
 }
 
 pub fn Previous.followed_by(self, wait: Wait, verdict: Verdict) -> Previous {
@@ -29,19 +30,79 @@ pub fn Previous.followed_by(self, wait: Wait, verdict: Verdict) -> Previous {
 
 // Slot 0 of the schedule is the previous frame's.
 pub fn judge(schedule: Schedule, previous: Previous, wait: Wait, step: Step) -> Verdict {
+  claim if step is :next { result.loss is none }
+
   slots = schedule.slots(wait)
-  slot = slots.nearest()
-  if slot == 0 { return Verdict { slots: 0 } }
+  slot = choose_slot(slots, step)
+  loss = find_loss(schedule, previous, wait, step, slot)
+  if slot == 0 { return Verdict { slots: 0, loss } }
 
   // If the counter shows that nothing is missing, the frame is late however well it suits a slot.
   owed = if step is :next { min(slot, latest_owed(schedule, previous)) } else { slot }
-  keeps_schedule = not slots.is_empty() and owed == slot
-  Verdict { slots: slot, keeps_schedule, delay: find_delay(schedule, previous, wait, owed) }
+
+  // A gap that only the timing shows may mean that the period has grown.
+  is_bare_gap = loss is some(Loss { cause: :sender, is_counted: false, .. })
+  keeps_schedule = not slots.is_empty() and owed == slot and not is_bare_gap
+  Verdict { slots: slot, keeps_schedule, delay: find_delay(schedule, previous, wait, owed), loss }
+}
+
+// Without a schedule only the counter can show a loss, and the frames may have been due at any
+// time.
+pub fn judge_unscheduled(previous: Previous, wait: Wait, step: Step) -> Verdict {
+  claim result.delay is none
+  claim if step is :next { result.loss is none }
+
+  :jump(jump) = step else return Verdict { slots: 1 }
+  cause: Cause = if wait.from <= previous.wait.start { :congestion } else { :sender }
+  Verdict { slots: 1, loss: Loss { cause, missing: jump.skipped, is_counted: true } }
+}
+
+// The frames that are missing when a run ends at `end`. One that's less than a period past its
+// deadline may still come. `wait` is how long the message could have been waiting.
+pub fn judge_silence(schedule: Schedule, previous: Previous, wait: Wait, end: Int) -> Loss? {
+  missing = schedule.first_due_from(end - schedule.tolerance) - 2 - Int(previous.was_early)
+  if missing < 1 { return none }
+  Loss { cause: cause_of_loss(schedule, previous, wait, missing), missing, is_counted: false }
+}
+
+// After a long wait a frame may suit several slots, and its counter can say which.
+fn choose_slot(slots: Slots, step: Step) -> Int {
+  :jump(jump) = step else return slots.nearest()
+  counted = slots.first + (jump.skipped + 1 - slots.first).floor_mod(jump.size)
+  if counted <= slots.last { counted } else { slots.nearest() }
+}
+
+fn find_loss(schedule: Schedule, previous: Previous, wait: Wait, step: Step, slot: Int) -> Loss? {
+  missing = match step {
+    :next => return none
+    :unknown => slot - 1 - Int(previous.was_early)
+    :jump(jump) if jump.agrees_with(slot - 1) => slot - 1
+    :jump(jump) => return Loss { cause: :sender, missing: jump.skipped, is_counted: true }
+  }
+
+  if missing < 1 { return none }
+  cause = cause_of_loss(schedule, previous, wait, missing)
+  Loss { cause, missing, is_counted: step is :jump(_) }
+}
+
+// A controller drops a frame if the one before it is still waiting, or replaces it with the next if
+// it's still waiting itself. Congestion is to blame if one or the other holds for each missing
+// slot.
+fn cause_of_loss(schedule: Schedule, previous: Previous, wait: Wait, missing: Int) -> Cause {
+  first_left = first_open(schedule, previous)
+  was_dropped = previous.wait.from <= schedule.deadline(1) and missing < first_left
+  was_replaced = wait.from <= schedule.deadline(first_left) and schedule.due(missing) < wait.start
+  if was_dropped or was_replaced { :congestion } else { :sender }
+}
+
+// The first slot that came due after the previous frame had got the wire.
+fn first_open(schedule: Schedule, previous: Previous) -> Int {
+  max(schedule.first_due_from(previous.wait.start), 1)
 }
 
 // A sender may pass over the slots that came while its last frame was still waiting.
 fn latest_owed(schedule: Schedule, previous: Previous) -> Int {
-  max(schedule.first_due_from(previous.wait.start), 1) + Int(previous.was_early)
+  first_open(schedule, previous) + Int(previous.was_early)
 }
 
 fn find_delay(schedule: Schedule, previous: Previous, wait: Wait, slot: Int) -> Delay? {

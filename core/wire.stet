@@ -76,6 +76,11 @@ pub fn Wire.add(edit self, id: Id, end: Time, length: Length) -> Wait {
   Wait { from, start }
 }
 
+// How long a message could have been waiting, if it still hasn't been sent.
+pub fn Wire.wait_so_far(self, id: Id) -> Wait {
+  Wait { from: @held_from(id.rank()), start: @end else @stretch_start }
+}
+
 // The earliest that a frame of this rank could have been queued, if it's still waiting when the
 // last frame ends.
 fn Wire.held_from(self, rank: Int) -> Int {

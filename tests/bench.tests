@@ -74,11 +74,16 @@ pub fn postponed(queued: [Queued], from: Size, to: Size, time: Int) -> List<Queu
   changed
 }
 
+pub fn without(queued: [Queued], from: Size, to: Size) -> List<Queued> {
+  queued[..from] + queued[to..]
+}
+
 // Each episode in a few words, with times in milliseconds.
 pub fn story(queued: [Queued]) -> List<Text> {
   episodes_of(queued).map(episode => {
     what = match episode.finding {
       :delay(delay) => "{episode.frames} late by {delay.cause.name}"
+      :loss(loss) => "{episode.frames} lost by {loss.cause.name}"
     }
 
     "{episode.id.number}: {what}, {episode.from / ms}-{episode.to / ms}"

@@ -1,0 +1,81 @@
+import bustiming { Counter, Id, Loss }
+import ./bench {
+  Queued, burst, cyclic, episodes_of, healthy, ms, postponed, story, without, without_counters,
+}
+
+test "a counter that wraps around is no loss, whatever its range and however late the frame" {
+  (first, last) = each((0, 1), (0, 14), (1, 14), (0, 255), (0xFFFFFF80, 0xFFFFFFFF))
+  late = each(0, 3 * ms, 40 * ms)
+  var queued = cyclic(5, 0, 10 * ms, 400)
+  for at in 0..queued.size {
+    value = first + (at + 100 * (last - first)) % (last - first + 1)
+    queued[at].counter = Counter { value: u32(value), first: u32(first), last: u32(last) }
+  }
+
+  expect queued[100].counter?.value == u32(first)
+  expect not story(postponed(queued, 100, 400, late)).any(line => line.contains("lost"))
+}
+
+test "missing frames are counted, even across a wrap or for more than a turn of the counter" {
+  missing = each(1, 3, 14, 15, 17, 40)
+  has_counter = each(true, false)
+  queued = without(healthy(), 62, 62 + missing)
+  expect story(if has_counter { queued } else { without_counters(queued) })
+    == ["5: {missing} lost by sender, 610-{620 + 10 * missing}"]
+}
+
+test "losing exactly one turn of the counter looks like a stall" {
+  expect story(without(healthy(), 62, 78)) == ["5: 1 late by sender, 620-780"]
+}
+
+test "a counter shows a loss in a message that has no period" {
+  [episode] = episodes_of(without(healthy()[..20], 5, 7)) else panic("not one episode")
+  expect episode.finding == :loss(Loss { cause: :sender, missing: 2, is_counted: true })
+}
+
+test "a counter that skips with no gap in time shows a loss" {
+  var queued = without(healthy(), 50, 51)
+  expect story(postponed(queued, 50, 199, -10 * ms)) == ["5: 1 lost by sender, 490-500"]
+}
+
+test "a frame that's repeated, or whose counter is stuck, is no loss" {
+  expect story(healthy() + [healthy()[50]]) == []
+  expect story(healthy().map(each => Queued { ..each, counter: Counter { value: 3, last: 15 } }))
+    == []
+}
+
+test "an early frame with no counter is no loss" {
+  expect story(without_counters(postponed(healthy(), 50, 51, -3 * ms))) == []
+}
+
+test "a frame can be late after a loss" {
+  expect story(without(postponed(healthy(), 52, 53, 3 * ms), 50, 52))
+    == ["5: 2 lost by sender, 490-523", "5: 1 late by sender, 520-523"]
+}
+
+test "frames that are replaced while they wait for the wire are lost to congestion" {
+  queued = without(healthy(), 50, 53) + burst(1, 499 * ms, 137)
+  expect story(queued) == ["5: 3 lost by congestion, 490-530"]
+  expect episodes_of(queued)[0].traffic.shares[0].id == Id { number: 1 }
+}
+
+test "so are frames that are dropped while an older one waits" {
+  queued = without(healthy(), 51, 54) + burst(1, 499 * ms, 150)
+  expect story(queued) == ["5: 1 late by congestion, 500-533", "5: 3 lost by congestion, 510-540"]
+}
+
+test "traffic that's less urgent, or has a gap, doesn't explain a loss" {
+  traffic = each(burst(9, 499 * ms, 137), burst(1, 499 * ms, 60) + burst(1, 515 * ms, 67))
+  expect story(without(healthy(), 50, 53) + traffic) == ["5: 3 lost by sender, 490-530"]
+}
+
+test "a message that falls silent is lost until the end of the run" {
+  other = cyclic(9, 5 * ms, 10 * ms, 200)
+  expect story(healthy()[..100] + other) == ["5: 99 lost by sender, 990-1995"]
+  expect story(healthy()[..199] + other) == []
+  expect story(healthy()[..20] + other) == []
+}
+
+test "a message that's kept off the wire to the end is lost to congestion" {
+  expect story(healthy()[..100] + burst(1, 999 * ms, 200)) == ["5: 4 lost by congestion, 990-1045"]
+}
