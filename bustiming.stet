@@ -24,6 +24,7 @@ pub type Finding = episode.Finding
 pub type Cause = episode.Cause
 pub type Delay = episode.Delay
 pub type Loss = episode.Loss
+pub type Restart = episode.Restart
 
 pub data Settings {
   bit_rate: BitRate,

@@ -14,7 +14,11 @@ pub data Delay { cause: Cause, due: Int, deadline: Int, blocked_from: Int, sent:
 // `missing` frames in a row never came. If the counter didn't show that, only their timing did.
 pub data Loss { cause: Cause, missing: Int, is_counted: Bool }
 
-pub type Finding = delay(Delay) | loss(Loss)
+// The sender began again. Either its counter showed that, or it came back from a silence with no
+// regard for its schedule.
+pub data Restart { is_counted: Bool }
+
+pub type Finding = delay(Delay) | loss(Loss) | restart(Restart)
 
 // The same trouble, with the same cause, in consecutive frames of one message. `finding` and
 // `traffic` are those of the worst frame.
@@ -34,6 +38,7 @@ pub fn Finding.needs_schedule(self) -> Bool {
   match self {
     :delay(_) => true
     :loss(loss) => not loss.is_counted
+    :restart(restart) => not restart.is_counted
   }
 }
 

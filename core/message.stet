@@ -61,7 +61,7 @@ pub fn Message.observe(
   if edit @tracker is some(known) {
     found = verdict.judge(known.schedule, @previous, wait, step)
     gap_from = min(known.schedule.due(1), @previous.wait.start)
-    known.follow(found.slots, wait)
+    if found.restart is none { known.follow(found.slots, wait) } else { known.restart(wait) }
     record(edit @drafts, found, gap_from, wait, wire)
     @previous = @previous.followed_by(wait, found)
     @kept = (@kept <<% 1) | u32(found.keeps_schedule)
@@ -126,6 +126,13 @@ fn Message.learn(edit self, frames: Size) -> Bool {
 }
 
 fn record(edit drafts: Drafts, found: Verdict, gap_from: Int, wait: Wait, wire: Wire) {
+  if found.restart is some(restart) {
+    drafts.add(
+      Incident { finding: :restart(restart), from: gap_from, to: wait.start, frames: 0 },
+      wire,
+    )
+  }
+
   if found.loss is some(loss) {
     drafts.add(
       Incident { finding: :loss(loss), from: gap_from, to: wait.start, frames: loss.missing },

@@ -3,8 +3,9 @@
 import ./rhythm { Percent, Sample, Schedule }
 import ./wire { Wait }
 
-// The schedule is fitted to this many frames.
+// The schedule is fitted to the latest frames, if there are enough.
 pub const window_frames = 128
+const min_window_frames = 24
 
 pub type Tracker {
   pub readonly schedule: Schedule,  // Its slot 0 is the last frame's.
@@ -38,6 +39,13 @@ pub fn Tracker.follow(edit self, slots: Int, wait: Wait) {
   }
 }
 
+// The sender has begun again with this frame, which sets a new phase for the same period.
+pub fn Tracker.restart(edit self, wait: Wait) {
+  @schedule.origin = wait.start
+  @window = [Sample { slot: @slot, wait }]
+  @is_settled = false
+}
+
 // The start of a frame that waited tells of the traffic's clock and not its sender's, so fitting to
 // it would hide congestion that builds slowly. But some messages are always queued behind others.
 // Their schedule is rough, and can only be put right by frames that seem a little late.
@@ -57,7 +65,7 @@ fn has_enough_unhindered(window: [Sample]) -> Bool {
 fn Tracker.add_sample(edit self, wait: Wait) {
   @window.push(Sample { slot: @slot, wait })
   @unfitted += 1
-  if 8 * @unfitted < min(@window.size, window_frames) { return }
+  if @window.size < min_window_frames or 8 * @unfitted < min(@window.size, window_frames) { return }
 
   @unfitted = 0
   if @window.size > window_frames { @window.remove_range(0, @window.size - window_frames) }

@@ -1,9 +1,12 @@
 // Judges one frame against its message's schedule.
 
 import ./counter { Step }
-import ./episode { Cause, Delay, Loss }
+import ./episode { Cause, Delay, Loss, Restart }
 import ./rhythm { Schedule, Slots }
 import ./wire { Wait }
+
+// A sender that stalls for this many periods has stopped and begun again, and isn't just late.
+const longest_stall = 32
 
 // What has to be known of the message's last frame.
 pub data Previous {
@@ -21,11 +24,12 @@ pub data Verdict {
   keeps_schedule: Bool = false,  // The sender did all that the schedule expects of it.
   delay: Delay? = none,
   loss: Loss? = none,  // Of the frames before this one.
+  restart: Restart? = none,
 }
 
 pub fn Previous.followed_by(self, wait: Wait, verdict: Verdict) -> Previous {
   is_behind = verdict.delay is some(delay) and (@is_behind or delay.cause is :sender)
-  Previous { wait, was_early: verdict.slots == 0, is_behind }
+  Previous { wait, was_early: verdict.slots == 0 and verdict.restart is none, is_behind }
 }
 
 // Slot 0 of the schedule is the previous frame's.
@@ -34,6 +38,10 @@ pub fn judge(schedule: Schedule, previous: Previous, wait: Wait, step: Step) -> 
 
   slots = schedule.slots(wait)
   slot = choose_slot(slots, step)
+  if is_restart(schedule, previous, slots, slot, step) {
+    return Verdict { slots: 0, restart: Restart { is_counted: step is :jump(_) } }
+  }
+
   loss = find_loss(schedule, previous, wait, step, slot)
   if slot == 0 { return Verdict { slots: 0, loss } }
 
@@ -53,6 +61,10 @@ pub fn judge_unscheduled(previous: Previous, wait: Wait, step: Step) -> Verdict 
   claim if step is :next { result.loss is none }
 
   :jump(jump) = step else return Verdict { slots: 1 }
+  if jump.looks_like_restart() {
+    return Verdict { slots: 1, restart: Restart { is_counted: true } }
+  }
+
   cause: Cause = if wait.from <= previous.wait.start { :congestion } else { :sender }
   Verdict { slots: 1, loss: Loss { cause, missing: jump.skipped, is_counted: true } }
 }
@@ -70,6 +82,21 @@ fn choose_slot(slots: Slots, step: Step) -> Int {
   :jump(jump) = step else return slots.nearest()
   counted = slots.first + (jump.skipped + 1 - slots.first).floor_mod(jump.size)
   if counted <= slots.last { counted } else { slots.nearest() }
+}
+
+fn is_restart(schedule: Schedule, previous: Previous, slots: Slots, slot: Int, step: Step) -> Bool {
+  passed_over = slot - latest_owed(schedule, previous)
+  was_silent = passed_over >= 2
+  match step {
+    :next => passed_over >= longest_stall
+    :unknown => was_silent and slots.is_empty()
+    :jump(jump) => {
+      // A fresh counter agrees with the gap by chance now and then, so it has to be on time too.
+      is_loss =
+        slot >= 1 and jump.agrees_with(slot - 1) and not (jump.is_to_first and slots.is_empty())
+      not is_loss and (was_silent or jump.looks_like_restart())
+    }
+  }
 }
 
 fn find_loss(schedule: Schedule, previous: Previous, wait: Wait, step: Step, slot: Int) -> Loss? {

@@ -84,6 +84,7 @@ pub fn story(queued: [Queued]) -> List<Text> {
     what = match episode.finding {
       :delay(delay) => "{episode.frames} late by {delay.cause.name}"
       :loss(loss) => "{episode.frames} lost by {loss.cause.name}"
+      :restart(_) => "restart"
     }
 
     "{episode.id.number}: {what}, {episode.from / ms}-{episode.to / ms}"
