@@ -11,6 +11,7 @@ import ./core/rhythm
 import ./core/wire { Wire }
 
 pub type Percent = rhythm.Percent
+pub type PartsPerMillion = rhythm.PartsPerMillion
 pub type Time = wire.Time
 pub type BitRate = can.BitRate
 pub type Id = can.Id
@@ -25,6 +26,7 @@ pub type Cause = episode.Cause
 pub type Delay = episode.Delay
 pub type Loss = episode.Loss
 pub type Restart = episode.Restart
+pub type Drift = episode.Drift
 
 pub data Settings {
   bit_rate: BitRate,
@@ -37,6 +39,9 @@ pub data Settings {
 
   // How much of its period a frame may be late by, and still be on time.
   tolerance_percent: Percent = 10,
+
+  // How much a period has to change by to have drifted.
+  drift_ppm: PartsPerMillion = 2000,
 
   // How many of the latest frames are kept, for an episode's traffic and for `stretches`.
   history_frames: Size = 250_000,
@@ -108,7 +113,8 @@ export fn Reader.push(edit self, frame: Frame) fails Refusal {
   if edit @messages.get(frame.id) is some(known) {
     known.observe(wait, frame.counter, @wire, edit @episodes)
   } else {
-    @messages[frame.id] = Message(frame.id, @settings.tolerance_percent, wait, frame.counter)
+    limits = message.Limits { tolerance: @settings.tolerance_percent, drift: @settings.drift_ppm }
+    @messages[frame.id] = Message(frame.id, limits, wait, frame.counter)
   }
 }
 

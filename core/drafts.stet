@@ -3,6 +3,7 @@
 
 import ./can { Id }
 import ./episode { Episode, Finding }
+import ./tracker { window_frames }
 import ./wire { Wire }
 
 // One frame's finding, with the time that it's about and the number of frames that it affects.
@@ -17,7 +18,9 @@ pub fn Drafts.new(id: Id) -> Drafts { Drafts { id } }
 
 pub fn Drafts.add(edit self, incident: Incident, wire: Wire) {
   Incident { finding, from, to, frames } = incident
-  open_for = 2  // This frame and the next.
+
+  // Most episodes go on only in the very next frame, but it takes many to measure more drift.
+  open_for = if finding is :drift(_) { 2 * window_frames } else { 2 }
   is_confirmed = not finding.needs_schedule()
   found = @drafts.find_where(draft => draft.open_for > 0 and draft.episode.finding.is_like(finding))
   at = found else {
@@ -31,10 +34,18 @@ pub fn Drafts.add(edit self, incident: Incident, wire: Wire) {
   draft.is_confirmed = is_confirmed
   draft.episode.to = to
   draft.episode.frames += frames
-  if finding.is_worse_than(draft.episode.finding) {
-    draft.episode.finding = finding
+  if draft.episode.finding.updated_by(finding) is some(updated) {
+    draft.episode.finding = updated
     draft.episode.traffic = wire.traffic(from, to)
   }
+}
+
+// A drift that's still open takes a better measurement of the period that it ended at.
+pub fn Drafts.refine_drift(edit self, period: Int) {
+  edit draft = @drafts.last_where(
+    draft => draft.open_for > 0 and draft.episode.finding is :drift(_)
+  ) else return
+  if edit draft.episode.finding is :drift(drift) { drift.new_period = period }
 }
 
 // The message has shown that it still has a stable period.

@@ -18,10 +18,13 @@ pub data Loss { cause: Cause, missing: Int, is_counted: Bool }
 // regard for its schedule.
 pub data Restart { is_counted: Bool }
 
-pub type Finding = delay(Delay) | loss(Loss) | restart(Restart)
+// The message's period has changed. Both are in nanoseconds.
+pub data Drift { old_period: Int, new_period: Int }
+
+pub type Finding = delay(Delay) | loss(Loss) | restart(Restart) | drift(Drift)
 
 // The same trouble, with the same cause, in consecutive frames of one message. `finding` and
-// `traffic` are those of the worst frame.
+// `traffic` are those of the worst frame, or for a drift that goes on, of its latest measurement.
 pub data Episode {
   id: Id,
   from: Int,
@@ -33,12 +36,13 @@ pub data Episode {
   traffic: Traffic,
 }
 
-// Whether it's only true if the message has a stable period.
+// Whether it's only true if the message still has the period that it's been judged by.
 pub fn Finding.needs_schedule(self) -> Bool {
   match self {
     :delay(_) => true
     :loss(loss) => not loss.is_counted
     :restart(restart) => not restart.is_counted
+    :drift(_) => false
   }
 }
 
@@ -46,15 +50,18 @@ pub fn Finding.is_like(self, other: Finding) -> Bool {
   match (self, other) {
     (:delay(a), :delay(b)) => a.cause == b.cause
     (:loss(a), :loss(b)) => a.cause == b.cause and a.is_counted == b.is_counted
+    (:drift(a), :drift(b)) => (a.new_period > a.old_period) == (b.new_period > b.old_period)
     else => false
   }
 }
 
-// Which of two findings that are alike should stand for their episode.
-pub fn Finding.is_worse_than(self, other: Finding) -> Bool {
-  match (self, other) {
-    (:delay(a), :delay(b)) => a.sent - a.due > b.sent - b.due
-    (:loss(a), :loss(b)) => a.missing > b.missing
-    else => false
+// What should stand for an episode that has this finding and then a like one. It's none if that's
+// still this one.
+pub fn Finding.updated_by(self, later: Finding) -> Finding? {
+  match (self, later) {
+    (:delay(a), :delay(b)) if b.sent - b.due > a.sent - a.due => later
+    (:loss(a), :loss(b)) if b.missing > a.missing => later
+    (:drift(a), :drift(b)) => :drift(Drift { ..b, old_period: a.old_period })
+    else => none
   }
 }

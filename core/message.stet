@@ -6,8 +6,8 @@
 import ./can { Id }
 import ./counter { Counter, Step }
 import ./drafts { Drafts, Incident }
-import ./episode { Episode }
-import ./rhythm { Percent, Sample }
+import ./episode { Drift, Episode, Finding }
+import ./rhythm { PartsPerMillion, Percent, Period, Sample }
 import ./tracker { Tracker }
 import ./verdict { Previous, Verdict }
 import ./wire { Wait, Wire }
@@ -22,21 +22,24 @@ const settling_frames = 16
 // A message that has been in doubt for this many frames has no stable period.
 const doubtful_frames = 96
 
+pub data Limits { tolerance: Percent, drift: PartsPerMillion }
+
 pub type Message {
-  tolerance: Percent,
+  limits: Limits,
   pub readonly frames: Int = 1,
   pub readonly previous: Previous,
   last_counter: Counter?,
   recent: List<Sample>,  // The frames to learn from, numbered by their counters.
   tracker: Tracker? = none,
-  kept: u32 = 0,    // A bit for each recent frame that kept the schedule. The lowest is the latest.
+  baseline: Period? = none,  // The period that drift is measured from.
+  kept: u32 = 0,  // A bit for each recent frame that kept the schedule. The lowest is the latest.
   doubt: Size = 0,  // How many frames it has been in doubt for.
   drafts: Drafts,
 }
 
-pub fn Message.new(id: Id, tolerance: Percent, wait: Wait, reading: Counter?) -> Message {
+pub fn Message.new(id: Id, limits: Limits, wait: Wait, reading: Counter?) -> Message {
   Message {
-    tolerance,
+    limits,
     previous: Previous { wait },
     last_counter: reading,
     recent: [Sample { slot: 0, wait }],
@@ -65,12 +68,13 @@ pub fn Message.observe(
     record(edit @drafts, found, gap_from, wait, wire)
     @previous = @previous.followed_by(wait, found)
     @kept = (@kept <<% 1) | u32(found.keeps_schedule)
-    @review()
+    _ = @check_drift(wire)
+    @review(wire)
   } else {
     found = verdict.judge_unscheduled(@previous, wait, step)
     record(edit @drafts, found, @previous.wait.start, wait, wire)
     @previous = Previous { wait }
-    if @recent.size == learning_frames { _ = @learn(learning_frames) }
+    if @recent.size == learning_frames { _ = @learn(learning_frames, wire) }
   }
 
   @drafts.end_frame(edit out)
@@ -78,7 +82,7 @@ pub fn Message.observe(
 
 // No more frames will come to settle a doubt, so it's judged by those that there are.
 pub fn Message.finish(edit self, end: Int, wire: Wire, edit out: List<Episode>) {
-  if @doubt > 0 and not @learn(settling_frames) {
+  if @doubt > 0 and not @learn(settling_frames, wire) {
     if @mostly_keeps_schedule() { @trust() } else { @give_up() }
   }
 
@@ -93,14 +97,14 @@ pub fn Message.finish(edit self, end: Int, wire: Wire, edit out: List<Episode>) 
   @drafts.end_run(edit out)
 }
 
-fn Message.review(edit self) {
+fn Message.review(edit self, wire: Wire) {
   if (~@kept).trailing_zeros() >= settling_frames {
     @trust()
     return
   }
 
   @doubt += 1
-  if @doubt < learning_frames or @learn(learning_frames) { return }
+  if @doubt < learning_frames or @learn(learning_frames, wire) { return }
   if @mostly_keeps_schedule() { @trust() } else if @doubt >= doubtful_frames { @give_up() }
 }
 
@@ -118,10 +122,41 @@ fn Message.give_up(edit self) {
 }
 
 // Takes up the schedule of the latest frames, and returns false if they have none.
-fn Message.learn(edit self, frames: Size) -> Bool {
-  @tracker = tracker.learn(@recent.last_items(frames), @tolerance) else return false
+fn Message.learn(edit self, frames: Size, wire: Wire) -> Bool {
+  @tracker = tracker.learn(@recent.last_items(frames), @limits.tolerance) else return false
   @kept = u32.max_value()
+
+  // If the period has changed, the frames that were in doubt were neither late nor lost.
+  if @check_drift(wire) { @drafts.withdraw() }
   @trust()
+  true
+}
+
+// Reports a change of period, and returns whether there was one.
+fn Message.check_drift(edit self, wire: Wire) -> Bool {
+  known = @tracker else return false
+  period = known.schedule.period
+  baseline = @baseline else {
+    @baseline = period
+    return false
+  }
+
+  if not period.differs_from(baseline, @limits.drift) {
+    // Only a much better measurement replaces the baseline, or it would follow a slow drift.
+    if period.error < baseline.error / 2 {
+      @baseline = period
+      @drafts.refine_drift(period.length)
+    }
+
+    return false
+  }
+
+  finding: Finding = :drift(Drift { old_period: baseline.length, new_period: period.length })
+  @drafts.add(
+    Incident { finding, from: known.measured_from(), to: @previous.wait.start, frames: 0 },
+    wire,
+  )
+  @baseline = period
   true
 }
 

@@ -3,12 +3,19 @@
 import ./wire { Wait, max_time }
 
 pub type Percent = Int where 1 <= it <= 25
+pub type PartsPerMillion = Int where 0 <= it <= 1_000_000
 
 // A frame, and its place in the message's sequence.
 pub data Sample { slot: Int, wait: Wait }
 
 // A measured period, which may be out by `error` either way. Both are in nanoseconds.
 pub data Period { length: Int, error: Int } where length >= 1 and error >= 0
+
+// Whether the two differ by more than `limit`, however wrong each may be.
+pub fn Period.differs_from(self, other: Period, limit: PartsPerMillion) -> Bool {
+  certain = i128((@length - other.length).abs()) - i128(@error) - i128(other.error)
+  certain * 1_000_000 > i128(other.length) * i128(limit)
+}
 
 // Slot 0 is due at `origin`, and each slot a period after the last. A frame is on time if it starts
 // within `tolerance` of that.

@@ -24,6 +24,9 @@ pub fn learn(samples: [Sample], tolerance: Percent) -> Tracker? {
   Tracker { schedule, tolerance, slot, is_settled: has_enough_unhindered(window), window }
 }
 
+// When the first of the frames that the schedule was fitted to started.
+pub fn Tracker.measured_from(self) -> Int { @window[0].wait.start }
+
 // Moves on to a frame that's `slots` after the last. An extra frame, between slots, has 0.
 pub fn Tracker.follow(edit self, slots: Int, wait: Wait) {
   if slots == 0 { return }

@@ -85,6 +85,7 @@ pub fn story(queued: [Queued]) -> List<Text> {
       :delay(delay) => "{episode.frames} late by {delay.cause.name}"
       :loss(loss) => "{episode.frames} lost by {loss.cause.name}"
       :restart(_) => "restart"
+      :drift(drift) => "drift from {drift.old_period / us} to {drift.new_period / us} us"
     }
 
     "{episode.id.number}: {what}, {episode.from / ms}-{episode.to / ms}"
