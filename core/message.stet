@@ -123,7 +123,8 @@ fn Message.give_up(edit self) {
 
 // Takes up the schedule of the latest frames, and returns false if they have none.
 fn Message.learn(edit self, frames: Size, wire: Wire) -> Bool {
-  @tracker = tracker.learn(@recent.last_items(frames), @limits.tolerance) else return false
+  @tracker =
+    tracker.learn(@recent.last_items(frames), @limits.tolerance, @baseline) else return false
   @kept = u32.max_value()
 
   // If the period has changed, the frames that were in doubt were neither late nor lost.

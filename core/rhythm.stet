@@ -19,7 +19,10 @@ pub fn Period.differs_from(self, other: Period, limit: PartsPerMillion) -> Bool 
 
 // Slot 0 is due at `origin`, and each slot a period after the last. A frame is on time if it starts
 // within `tolerance` of that.
-pub data Schedule { origin: Int, period: Period, tolerance: Int } where tolerance >= 0
+//
+// `origin` may be out by `uncertainty`, which grows with each slot until it's fitted again.
+pub data Schedule { origin: Int, period: Period, tolerance: Int, uncertainty: Int }
+  where tolerance >= 0
 
 pub fn Schedule.due(self, slot: Int) -> Int { @origin + slot * @period.length }
 pub fn Schedule.deadline(self, slot: Int) -> Int { @due(slot) + @tolerance }
@@ -48,45 +51,60 @@ pub fn Schedule.first_due_from(self, time: Int) -> Int {
 pub fn Sample.is_unhindered(self) -> Bool { @wait.from == @wait.start }
 
 // Returns the schedule whose slot 0 is the last sample's, or none if the samples have no stable
-// period. Their slots have to increase.
-pub fn fit(samples: [Sample], tolerance: Percent) -> Schedule? {
-  if samples.size < 2 { return none }
+// period. Their slots have to increase. A `known` period is kept over one that's much rougher and
+// doesn't contradict it, as when the samples span a change in the traffic.
+pub fn fit(samples: [Sample], tolerance: Percent, known: Period? = none) -> Schedule? {
+  var period = try measure(samples)
   unhindered = samples.filter(sample => sample.is_unhindered())
-  best = if unhindered.size >= 8 { unhindered[..] } else { samples }
-  length = median_period(best)
-  last = samples[samples.size - 1].slot
-
-  // A schedule that's longer than the clock's whole range can't be the one that they keep.
-  if not 1 <= length <= max_time / (last - samples[0].slot) { return none }
-
-  // Waiting can only make a frame later, so the schedule goes by the earliest.
-  origin = try samples.map(sample => origin_by(sample, last, length)).min()
-  draft = Schedule {
-    origin,
-    period: Period { length, error: 0 },
-    tolerance: length / 100 * tolerance,
+  if measure(unhindered) is some(other) and other.error <= period.error { period = other }
+  if known is some(other)
+      and other.error < period.error / 2
+      and (other.length - period.length).abs() <= period.error {
+    period = other
   }
 
-  if not is_kept_by(draft, samples, last) { return none }
+  last = samples[samples.size - 1].slot
+  if not is_plausible(period.length, samples) { return none }
 
-  // The more the starts scatter, and the fewer slots they span, the more the period could be out.
-  var origins = best.map(sample => origin_by(sample, last, length))
-  origins.sort()
-  scatter = origins[3 * best.size / 4] - origins[best.size / 4]
-  error = 6 * (scatter / (best[best.size - 1].slot - best[0].slot))
-  Schedule { ..draft, period: Period { length, error } }
+  // Waiting can only make a frame later, so the schedule goes by the earliest. Old frames are left
+  // out, since a small error in the period adds up over the slots since then.
+  fresh = samples.filter(sample => last - sample.slot < 64)
+  origin = try fresh.map(sample => origin_by(sample, last, period.length)).min()
+  schedule = Schedule {
+    origin,
+    period,
+    tolerance: period.length / 100 * tolerance,
+    uncertainty: 16 * period.error,
+  }
+
+  if is_kept_by(schedule, samples, last) { schedule } else { none }
 }
 
-// Pairs each frame in the first half with one in the second, so that a few strays don't matter.
-fn median_period(samples: [Sample]) -> Int {
-  lag = (samples.size + 1) / 2
-  var periods = List.filled_by(samples.size - lag, at => {
-    (a, b) = (samples[at], samples[at + lag])
-    (b.wait.start - a.wait.start) / (b.slot - a.slot)
-  })
+// Pairs each frame in the first half with one in the second, and takes the median of their periods,
+// so that a few strays don't matter.
+fn measure(samples: [Sample]) -> Period? {
+  if samples.size < 8 { return none }
+  half = (samples.size + 1) / 2
+  pairs = List.filled_by(samples.size - half, at => (samples[at], samples[at + half]))
+  length = median(pairs.map(((a, b)) => (b.wait.start - a.wait.start) / (b.slot - a.slot)))
+  if not is_plausible(length, samples) { return none }
 
-  periods.sort()
-  periods[periods.size / 2]
+  // The more the starts scatter, and the closer a pair's frames are, the more it could be out.
+  origins =
+    samples.map(sample => origin_by(sample, samples[samples.size - 1].slot, length)).sorted()
+  scatter = origins[3 * origins.size / 4] - origins[origins.size / 4]
+  error = 3 * (scatter / median(pairs.map(((a, b)) => b.slot - a.slot)))
+  if error < length { Period { length, error } } else { none }
+}
+
+fn median(take values: List<Int>) -> Int {
+  values.sort()
+  values[values.size / 2]
+}
+
+// A schedule that's longer than the clock's whole range can't be the one that the samples keep.
+fn is_plausible(length: Int, samples: [Sample]) -> Bool {
+  1 <= length <= max_time / (samples[samples.size - 1].slot - samples[0].slot)
 }
 
 // When slot `last` is due, if this sample started just when it was due.

@@ -12,6 +12,7 @@ const exact = Schedule {
   origin: 310_500,
   period: Period { length: 10_000, error: 0 },
   tolerance: 1000,
+  uncertainty: 0,
 }
 
 expect fit(steady(), 10) == exact

@@ -1,6 +1,6 @@
 // Keeps a message's schedule in step with its sender's clock, without letting traffic move it.
 
-import ./rhythm { Percent, Sample, Schedule }
+import ./rhythm { Percent, Period, Sample, Schedule }
 import ./wire { Wait }
 
 // The schedule is fitted to the latest frames, if there are enough.
@@ -17,8 +17,8 @@ pub type Tracker {
 }
 
 // Returns none if the samples have no stable period.
-pub fn learn(samples: [Sample], tolerance: Percent) -> Tracker? {
-  schedule = try rhythm.fit(samples, tolerance)
+pub fn learn(samples: [Sample], tolerance: Percent, known: Period? = none) -> Tracker? {
+  schedule = try rhythm.fit(samples, tolerance, known)
   slot = samples[samples.size - 1].slot
   window = samples.filter(sample => sample.wait.from <= schedule.deadline(sample.slot - slot))
   Tracker { schedule, tolerance, slot, is_settled: has_enough_unhindered(window), window }
@@ -33,6 +33,7 @@ pub fn Tracker.follow(edit self, slots: Int, wait: Wait) {
   due = @schedule.due(slots)
   @slot += slots
   @schedule.origin = due
+  @schedule.uncertainty += slots * @schedule.period.error
   if wait.from > @schedule.deadline(0) { return }
   if @is_evidence(wait) {
     @add_sample(wait)
@@ -45,15 +46,18 @@ pub fn Tracker.follow(edit self, slots: Int, wait: Wait) {
 // The sender has begun again with this frame, which sets a new phase for the same period.
 pub fn Tracker.restart(edit self, wait: Wait) {
   @schedule.origin = wait.start
+  @schedule.uncertainty = 0
   @window = [Sample { slot: @slot, wait }]
   @is_settled = false
 }
 
 // The start of a frame that waited tells of the traffic's clock and not its sender's, so fitting to
 // it would hide congestion that builds slowly. But some messages are always queued behind others.
-// Their schedule is rough, and can only be put right by frames that seem a little late.
+// Their schedule is rough, as is one that hasn't been fitted for a long time, and can only be put
+// right by frames that seem a little late.
 fn Tracker.is_evidence(self, wait: Wait) -> Bool {
-  if not @is_settled {
+  is_rough = not @is_settled or @schedule.uncertainty > @schedule.tolerance
+  if is_rough {
     return wait.start <= @schedule.deadline(0) + @schedule.tolerance
   }
 
@@ -72,6 +76,6 @@ fn Tracker.add_sample(edit self, wait: Wait) {
 
   @unfitted = 0
   if @window.size > window_frames { @window.remove_range(0, @window.size - window_frames) }
-  @schedule = rhythm.fit(@window, @tolerance) else return
+  @schedule = rhythm.fit(@window, @tolerance, @schedule.period) else return
   @is_settled = has_enough_unhindered(@window)
 }

@@ -12,7 +12,8 @@ const longest_stall = 32
 pub data Previous {
   wait: Wait,
 
-  // It came before its slot. That may have been an extra frame, or the slot's own.
+  // A frame came before its slot, and none has kept the schedule since. It may have been an extra
+  // frame or the slot's own, so the count of slots may be one short.
   was_early: Bool = false,
 
   // The sender was blamed for a delay, and no frame has been on time since.
@@ -29,7 +30,9 @@ pub data Verdict {
 
 pub fn Previous.followed_by(self, wait: Wait, verdict: Verdict) -> Previous {
   is_behind = verdict.delay is some(delay) and (@is_behind or delay.cause is :sender)
-  Previous { wait, was_early: verdict.slots == 0 and verdict.restart is none, is_behind }
+  was_early =
+    verdict.restart is none and (verdict.slots == 0 or (@was_early and not verdict.keeps_schedule))
+  Previous { wait, was_early, is_behind }
 }
 
 // Slot 0 of the schedule is the previous frame's.
@@ -147,11 +150,10 @@ fn find_delay(schedule: Schedule, previous: Previous, wait: Wait, slot: Int) -> 
 
 // Whether the frame is also late when it's timed from the previous one.
 fn is_sudden(schedule: Schedule, previous: Previous, wait: Wait, slot: Int) -> Bool {
-  (queued, periods) = if previous.was_early {
-    (previous.wait.start, max(slot - 1, 1))
-  } else {
-    (min(max(schedule.due(0), previous.wait.from), previous.wait.start), slot)
-  }
+  if previous.was_early { return false }
+  queued = min(max(schedule.due(0), previous.wait.from), previous.wait.start)
+  excess = wait.from - queued - slot * schedule.period.length - schedule.tolerance
 
-  wait.from - queued > periods * schedule.period.length + schedule.tolerance
+  // If the previous frame waited, it's only the schedule that says when it was queued.
+  excess > min(schedule.uncertainty, previous.wait.start - queued)
 }

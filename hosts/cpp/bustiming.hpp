@@ -14,6 +14,7 @@
 
 namespace bustiming {
 
+using Episode = bustiming_Episode;
 using Frame = bustiming_Frame;
 using Settings = bustiming_Settings;
 
@@ -35,6 +36,7 @@ class List {
   Raw raw_;
 };
 
+using Episodes = List<bustiming_EpisodeList, bustiming_drop_EpisodeList>;
 using Summaries = List<bustiming_SummaryList, bustiming_drop_SummaryList>;
 using Stretches = List<bustiming_StretchList, bustiming_drop_StretchList>;
 
@@ -73,7 +75,9 @@ class Reader {
   ~Reader() { bustiming_drop_Reader(&raw_); }
 
   void push(const Frame &frame) { check(bustiming_Reader_push(&raw_, &frame)); }
+  void finish(int64_t time) { check(bustiming_Reader_finish(&raw_, time)); }
 
+  Episodes take_episodes() { return Episodes(bustiming_Reader_take_episodes(&raw_)); }
   Summaries summaries() const { return Summaries(bustiming_Reader_summaries(&raw_)); }
   Stretches stretches(int64_t from, int64_t to) const {
     return Stretches(bustiming_Reader_stretches(&raw_, from, to));

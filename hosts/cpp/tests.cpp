@@ -1,4 +1,5 @@
 // Tests the built library from C++, against a simulated bench that knows what really happened.
+#include <algorithm>
 #include <cstdio>
 #include <cstdlib>
 #include <map>
@@ -11,6 +12,9 @@ using bustiming::Reader;
 namespace {
 
 uint64_t seed;
+
+// A frame's start can be out by its stuff bits and the timestamps' error, and by no more.
+constexpr int64_t unknowable = 24 * bit_time + 6 * us;
 
 #define EXPECT(condition)                                                                     \
   do {                                                                                        \
@@ -70,8 +74,6 @@ void periods_and_stretches_match_the_bench() {
     EXPECT(std::abs(summaries[index].period.value - period) < period / (is_rough ? 500 : 2000));
   }
 
-  // A stretch can be out by one frame's stuff bits and the timestamps' error, and by no more.
-  const int64_t unknowable = 24 * bit_time + 6 * us;
   size_t at = 0;
   for (const auto &stretch : reader.stretches(-second, 11 * second)) {
     EXPECT(std::abs(stretch.from - sent[at].started) <= unknowable);
@@ -84,6 +86,67 @@ void periods_and_stretches_match_the_bench() {
   EXPECT(at == sent.size());
 }
 
+// Whatever is said of a delay has to agree with when frames were really queued and sent.
+void check_blame(const bustiming::Episode &episode, const std::vector<Sent> &sent) {
+  const bustiming_Delay &delay = episode.finding.delay;
+  auto frame = std::partition_point(sent.begin(), sent.end(),
+                                    [&](const Sent &each) { return each.frame.time <= delay.sent; });
+  EXPECT(frame->frame.id.number == episode.id.number);
+  if (delay.cause == bustiming_Cause_sender) {
+    EXPECT(frame->queued > delay.deadline - unknowable);
+    return;
+  }
+  for (; frame->started > delay.deadline; frame--) {
+    EXPECT(frame->started - frame[-1].frame.time <= unknowable);
+  }
+  EXPECT(episode.traffic.busy >= delay.sent - delay.deadline);
+}
+
+// Runs the bench, and returns every episode apart from the delays that are blamed on congestion.
+// Their lists of shares aren't kept.
+std::vector<bustiming::Episode> faults_found(const std::vector<Sender> &senders, int64_t end) {
+  Reader reader(bustiming::default_settings(bit_rate));
+  std::vector<Sent> sent;
+  run(senders, end, seed, [&](const Sent &each) {
+    reader.push(each.frame);
+    sent.push_back(each);
+  });
+  reader.finish(sent.back().frame.time);
+
+  std::vector<bustiming::Episode> found;
+  for (bustiming::Episode episode : reader.take_episodes()) {
+    if (episode.finding.kind == bustiming_Finding_delay) {
+      check_blame(episode, sent);
+      if (episode.finding.delay.cause == bustiming_Cause_congestion) continue;
+    }
+    episode.traffic.shares = {};
+    found.push_back(episode);
+  }
+  return found;
+}
+
+// Clocks slide past each other, so a message's wait changes slowly, and then all at once.
+void healthy_senders_are_never_blamed() {
+  std::vector<Sender> crowded = car(seed), jittery = car(seed), grouped = car(seed);
+  for (int64_t index = 0; index < 12; index++) {
+    int64_t phase = index * int64_t(seed) * 7919 * us % (10 * ms);
+    crowded.push_back({uint32_t(0x50 + index), 10 * ms + (index * 37 % 11 - 5) * 100, phase, 100 * us});
+  }
+  for (Sender &sender : jittery) sender.jitter = sender.period / 20;
+
+  // Five controllers each queue all of their messages on one tick.
+  for (size_t index = 0; index < grouped.size(); index++) {
+    int64_t controller = int64_t(index % 5), period = (grouped[index].period + ms / 2) / ms * ms;
+    grouped[index].period = period + period / ms * ((int64_t(seed) * 31 + controller * 57) % 201 - 100);
+    grouped[index].phase = int64_t(seed) * (controller + 1) * 1237 * us % (10 * ms);
+    grouped[index].jitter = 20 * us;
+  }
+
+  for (const auto &senders : {car(seed), crowded, jittery, grouped}) {
+    EXPECT(faults_found(senders, 60 * second).empty());
+  }
+}
+
 }  // namespace
 
 // The argument is how many different cars to try.
@@ -93,6 +156,13 @@ int main(int argc, char **argv) {
   uint64_t cars = argc > 1 ? std::strtoull(argv[1], nullptr, 10) : 20;
   for (seed = 1; seed <= cars; seed++) {
     periods_and_stretches_match_the_bench();
+    healthy_senders_are_never_blamed();
+  }
+
+  // These cars have each had a healthy sender blamed.
+  for (uint64_t known : {21, 23, 33, 37, 45, 48, 53, 58, 74, 96}) {
+    seed = known;
+    healthy_senders_are_never_blamed();
   }
   std::puts("The C++ tests passed.");
 }
