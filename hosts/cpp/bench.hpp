@@ -33,6 +33,39 @@ struct Sender {
   std::function<void(Release &frame, Release &next)> fault = nullptr;
 };
 
+using Fault = decltype(Sender::fault);
+
+// Frames that are due between two times are queued `delay` late.
+inline Fault late(int64_t from, int64_t to, int64_t delay) {
+  return [=](Release &frame, Release &) {
+    if (from <= frame.at && frame.at < to) frame.at += delay;
+  };
+}
+
+inline Fault lossy(int64_t from, int64_t to) {
+  return [=](Release &frame, Release &) { frame.is_lost = from <= frame.at && frame.at < to; };
+}
+
+// The sender is silent between two times, and then begins again with its counter at 0.
+inline Fault reboot(int64_t from, int64_t to) {
+  return [=](Release &frame, Release &next) {
+    if (frame.at < from && from <= next.at) next = {to, 0};
+  };
+}
+
+inline Fault new_period(int64_t from, int64_t period) {
+  return [=](Release &frame, Release &next) {
+    if (frame.at >= from) next.at = frame.at + period;
+  };
+}
+
+// A message with no counter that's queued `frames` times at once, and at no other time.
+inline Sender burst(uint32_t id, int64_t at, uint32_t frames) {
+  return {id, 0, at, 0, 0, [=](Release &frame, Release &next) {
+            if (frame.counter + 1 == frames) next.at = INT64_MAX;
+          }};
+}
+
 // A frame as the interface reports it, and the truth about it, which the reader never sees.
 struct Sent {
   bustiming::Frame frame;

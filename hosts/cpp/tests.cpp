@@ -147,6 +147,37 @@ void healthy_senders_are_never_blamed() {
   }
 }
 
+// Each fault is put in a different message of a busy car, and is found there and nowhere else.
+void faults_are_found() {
+  std::vector<Sender> senders = car(seed);
+  auto victim = [&](uint64_t which) -> Sender & { return senders[(seed + 7 * which) % senders.size()]; };
+  Sender &slow = victim(0), &leaky = victim(1), &reset = victim(2), &hot = victim(3), &dead = victim(4);
+  slow.fault = late(6 * second, 6 * second + 10 * slow.period, slow.period * 6 / 10);
+  leaky.fault = lossy(7 * second, 7 * second + 3 * leaky.period);
+  hot.fault = new_period(9 * second, hot.period * 103 / 100);
+  dead.fault = lossy(15 * second, INT64_MAX);
+  senders.push_back(burst(0x10, 5 * second, 200));
+
+  // It stops away from a wrap and comes back off its schedule, so no stall or loss looks the same.
+  int64_t stop = reset.phase + 83 * reset.period;
+  reset.fault = reboot(stop, stop + reset.period * 15 / 2);
+
+  std::map<uint32_t, std::vector<bustiming::Episode>> found;
+  for (const auto &episode : faults_found(senders, 20 * second)) found[episode.id.number].push_back(episode);
+  EXPECT(found.size() == 5);
+  auto only = [&](const Sender &sender, uint8_t kind) {
+    EXPECT(found[sender.id].size() == 1 && found[sender.id][0].finding.kind == kind);
+    return found[sender.id][0];
+  };
+
+  EXPECT(only(slow, bustiming_Finding_delay).frames == 10);
+  EXPECT(only(leaky, bustiming_Finding_loss).frames == 3);
+  EXPECT(std::abs(only(reset, bustiming_Finding_restart).from - stop) < 2 * reset.period);
+  int64_t period = only(hot, bustiming_Finding_drift).finding.drift.new_period;
+  EXPECT(std::abs(period - hot.period * 103 / 100) < hot.period / 200);
+  EXPECT(std::abs(only(dead, bustiming_Finding_loss).frames - 5 * second / dead.period) <= 2);
+}
+
 }  // namespace
 
 // The argument is how many different cars to try.
@@ -157,6 +188,7 @@ int main(int argc, char **argv) {
   for (seed = 1; seed <= cars; seed++) {
     periods_and_stretches_match_the_bench();
     healthy_senders_are_never_blamed();
+    faults_are_found();
   }
 
   // These cars have each had a healthy sender blamed.
