@@ -13,3 +13,6 @@ build() {
 
 build tests
 dist/tests
+
+build demo
+dist/demo | diff test/expected/demo.txt -
