@@ -1,0 +1,75 @@
+// The rules, tried on generated runs, against what the bench really did.
+
+import bustiming { Counter, Frame, Id, Reader }
+import random
+import ./bench { burst, episodes_of, frame_time, healthy, ms, postponed, transmit, us }
+
+type Slot = Int where 40 <= it < 100
+type Micros = Int where 0 <= it < 8000
+type Frames = Int where 1 <= it <= 40
+
+// A frame of message 5 is postponed, and a burst of another message is queued near it.
+data Upset { slot: Slot, lateness: Micros, lead: Micros, frames: Frames, is_urgent: Bool }
+type Upsets = List<Upset> where it.size <= 6
+
+test "a delay is blamed on congestion just when the wire was held against the message" (
+  upsets: Upsets,
+) {
+  var queued = healthy()
+  for upset in upsets {
+    queued[upset.slot].at = upset.slot * 10 * ms + upset.lateness * us
+    at = upset.slot * 10 * ms + 4 * ms - upset.lead * us
+    queued.append(burst(if upset.is_urgent { 1 } else { 9 }, at, upset.frames))
+  }
+
+  sent = transmit(queued)
+  for episode in episodes_of(queued) {
+    :delay(delay) = episode.finding else continue
+
+    // The frames from the one that ended last before the deadline, up to the late one.
+    first = sent.partition_point(frame => frame.time <= delay.deadline)
+    late = sent.partition_point(frame => frame.time <= delay.sent)
+    expect sent[late].id == episode.id
+    var longest_gap = sent[first].time - frame_time - delay.deadline, was_passed = false
+    for at in first + 1..=late {
+      longest_gap = max(longest_gap, sent[at].time - frame_time - sent[at - 1].time)
+      if sent[at].id.number > episode.id.number { was_passed = true }
+    }
+
+    // Stuff bits and timestamp error could hide a gap of 45 us, or seem to make one of 8.
+    if delay.cause is :congestion {
+      expect longest_gap <= 45 * us and not was_passed
+    } else {
+      expect longest_gap > -8 * us or was_passed
+    }
+  }
+}
+
+type Power = Int where 0 <= it <= 61
+type Repeats = Int where 1 <= it <= 50
+
+// Some frames of one message, `2^gap` ns apart plus up to `2^jitter`, whose counter goes up by
+// `step`.
+data Spell { is_urgent: Bool, gap: Power, jitter: Power, step: u32?, repeats: Repeats }
+type Spells = List<Spell> where it.size <= 12
+
+test "no timing or counter is too strange to read" (spells: Spells, seed: u64, is_fast: Bool) {
+  var reader = Reader(bustiming.default_settings(if is_fast { 1_000_000_000 } else { 500_000 }))
+  var rng = random.new(seed), time = 0, value: u32 = 0
+  for spell in spells {
+    for _ in 0..spell.repeats {
+      gap = (if is_fast { 50 } else { 100 * us }) + (1 << spell.gap) + rng.below(1 << spell.jitter)
+      if gap > 4_000_000_000_000_000_000 - time { continue }
+      time += gap
+      value = value +% (spell.step else 0)
+      counter = spell.step.map(_ => Counter { value, last: u32.max_value() })
+      reader.push(Frame { time, id: Id { number: u32(spell.is_urgent) }, length: 0, counter })
+    }
+  }
+
+  reader.finish(4_000_000_000_000_000_000)
+  for episode in reader.take_episodes() {
+    expect episode.from <= episode.to and episode.frames >= 0
+    expect 0 <= episode.traffic.busy <= episode.traffic.to - episode.traffic.from
+  }
+}
