@@ -24,6 +24,8 @@ pub fn Drafts.add(edit self, incident: Incident, wire: Wire) {
   is_confirmed = not finding.needs_schedule()
   found = @drafts.find_where(draft => draft.open_for > 0 and draft.episode.finding.is_like(finding))
   at = found else {
+    // A drift the other way ends the last one.
+    if finding is :drift(_) and edit @open_drift() is some(last) { last.open_for = 0 }
     episode = Episode { id: @id, from, to, frames, finding, traffic: wire.traffic(from, to) }
     @drafts.push(Draft { episode, open_for, is_confirmed })
     return
@@ -42,10 +44,12 @@ pub fn Drafts.add(edit self, incident: Incident, wire: Wire) {
 
 // A drift that's still open takes a better measurement of the period that it ended at.
 pub fn Drafts.refine_drift(edit self, period: Int) {
-  edit draft = @drafts.last_where(
-    draft => draft.open_for > 0 and draft.episode.finding is :drift(_)
-  ) else return
+  edit draft = @open_drift() else return
   if edit draft.episode.finding is :drift(drift) { drift.new_period = period }
+}
+
+fn Drafts.open_drift(self) -> edit Draft? {
+  @drafts.last_where(draft => draft.open_for > 0 and draft.episode.finding is :drift(_))
 }
 
 // The message has shown that it still has a stable period.

@@ -43,9 +43,12 @@ test "a period that keeps on creeping is one drift" {
   expect line.starts_with("5: drift from 10000 to {(10 * ms + 600 * change) / us} us")
 }
 
-test "a period that changes and changes back is two drifts" {
-  expect story(retimed(at => if at < 60 { 12 * ms } else { 10 * ms }))
-    == ["5: drift from 10000 to 12000 us, 2002-2374", "5: drift from 12000 to 10000 us, 2720-3030"]
+test "a period that changes back and forth is a drift each time" {
+  expect story(retimed(at => if 60 <= at < 120 { 10 * ms } else { 12 * ms })) == [
+    "5: drift from 10000 to 12000 us, 2002-2374",
+    "5: drift from 12000 to 10000 us, 2720-3030",
+    "5: drift from 10000 to 12000 us, 3322-3694",
+  ]
 }
 
 test "a sender can come back from a restart with another period" {
