@@ -28,6 +28,9 @@ pub type Loss = episode.Loss
 pub type Restart = episode.Restart
 pub type Drift = episode.Drift
 
+// Only claims use this.
+pub type Passage = wire.Passage
+
 pub data Settings {
   bit_rate: BitRate,
 
@@ -87,6 +90,16 @@ pub type Reader {
   episodes: List<Episode> = [],
   is_finished: Bool = false,
 }
+  claim @wire.timestamp_error == @settings.timestamp_error
+  // A delay is blamed on congestion only if the wire was busy while the message was due.
+  claim every time: Int {
+    if episode.blame_wire_at(@episodes, time) { wire.is_busy_at(@wire.log, time) }
+  }
+  claim every _, known in @messages {
+    every time: Int {
+      if known.drafts.blame_wire_at(time) { wire.is_busy_at(@wire.log, time) }
+    }
+  }
 
 export fn default_settings(bit_rate: BitRate) -> Settings {
   Settings { bit_rate, data_bit_rate: bit_rate }
@@ -101,12 +114,36 @@ export fn Reader.push(edit self, frame: Frame) fails Refusal {
   // A frame that's refused changes nothing.
   claim if fails { identical(self, old self) }
 
+  // The log that congestion is proved against has just the frames that were pushed, and none is
+  // longer there than it could have been.
+  claim if succeeds {
+    @wire.log.last() is some(last)
+      and @wire.log == old @wire.log + [last]
+      and last.end == frame.time
+      and last.end - last.start <= length_of(frame, @settings).longest + @settings.timestamp_error
+  }
+
+  // A counter that goes up by one, or wraps around normally, never adds to the frames that are
+  // lost.
+  claim if old @messages.get(frame.id) is some(known)
+      and counter.follows(known.last_counter, frame.counter) {
+    @lost(frame.id) <= old @lost(frame.id)
+  }
+
+  claim if succeeds {
+    @messages.get(frame.id) is some(known) and known.last_counter == frame.counter
+  }
+
+  // A message is called late only if it has a stable period, both before this frame and after it.
+  claim if not (old @has_period(frame.id) and @has_period(frame.id)) {
+    episode.delays_in(@episodes) == episode.delays_in(old @episodes)
+  }
+
   time = @check_time(frame.time)
   if not frame.id.is_valid() { fail :bad_id }
   if not frame.format.can_carry(frame.length) { fail :bad_length }
   if frame.counter is some(reading) and not reading.is_valid() { fail :bad_counter }
-  rates = can.Rates { nominal: @settings.bit_rate, data: @settings.data_bit_rate }
-  length = can.length(frame.id, frame.format, frame.length, rates)
+  length = length_of(frame, @settings)
   if not @wire.has_room(time, length) { fail :overlaps }
 
   wait = @wire.add(frame.id, time, length)
@@ -130,6 +167,21 @@ export fn Reader.finish(edit self, time: Int) fails Refusal {
 
 // Hands over the episodes that have ended since the last call.
 export fn Reader.take_episodes(edit self) -> List<Episode> { replace(edit @episodes, []) }
+
+// The lost frames in the episodes that are ready, and in those of one message that aren't yet.
+spec fn Reader.lost(self, id: Id) -> Int {
+  episode.lost_in(@episodes)
+    + if @messages.get(id) is some(known) { known.drafts.lost() } else { 0 }
+}
+
+spec fn Reader.has_period(self, id: Id) -> Bool {
+  @messages.get(id) is some(known) and known.period() is not none
+}
+
+fn length_of(frame: Frame, settings: Settings) -> can.Length {
+  rates = can.Rates { nominal: settings.bit_rate, data: settings.data_bit_rate }
+  can.length(frame.id, frame.format, frame.length, rates)
+}
 
 fn Reader.check_time(self, nanoseconds: Int) -> Time fails Refusal {
   if @is_finished { fail :finished }

@@ -2,7 +2,7 @@
 // confirmed.
 
 import ./can { Id }
-import ./episode { Episode, Finding }
+import ./episode { Episode, Finding, blame_wire_at, delays_in, lost_in }
 import ./tracker { window_frames }
 import ./wire { Wire }
 
@@ -16,7 +16,33 @@ pub type Drafts { pub readonly id: Id, drafts: List<Draft> = [] }
 
 pub fn Drafts.new(id: Id) -> Drafts { Drafts { id } }
 
+pub spec fn Drafts.blame_wire_at(self, time: Int) -> Bool {
+  any draft in @drafts { draft.episode.finding.blames_wire_at(time) }
+}
+
+pub spec fn Drafts.lost(self) -> Int { @drafts.sum(draft => draft.episode.lost()) }
+
+pub spec fn Drafts.has_no_delay(self) -> Bool {
+  every draft in @drafts { draft.episode.finding is not :delay(_) }
+}
+
+// No delay and no lost frame has been added since `before`.
+pub spec fn Drafts.add_no_blame_to(self, before: Drafts) -> Bool {
+  @lost() <= before.lost() and (@has_no_delay() or not before.has_no_delay()) and every time: Int {
+    if @blame_wire_at(time) { before.blame_wire_at(time) }
+  }
+}
+
 pub fn Drafts.add(edit self, incident: Incident, wire: Wire) {
+  claim every time: Int {
+    if @blame_wire_at(time) {
+      (old self).blame_wire_at(time) or incident.finding.blames_wire_at(time)
+    }
+  }
+
+  claim if incident.finding is not :loss(_) { @lost() == (old self).lost() }
+  claim if incident.finding is not :delay(_) and (old self).has_no_delay() { @has_no_delay() }
+
   Incident { finding, from, to, frames } = incident
 
   // Most episodes go on only in the very next frame, but it takes many to measure more drift.
@@ -44,6 +70,8 @@ pub fn Drafts.add(edit self, incident: Incident, wire: Wire) {
 
 // A drift that's still open takes a better measurement of the period that it ended at.
 pub fn Drafts.refine_drift(edit self, period: Int) {
+  claim @add_no_blame_to(old self)
+
   edit draft = @open_drift() else return
   if edit draft.episode.finding is :drift(drift) { drift.new_period = period }
 }
@@ -54,22 +82,62 @@ fn Drafts.open_drift(self) -> edit Draft? {
 
 // The message has shown that it still has a stable period.
 pub fn Drafts.confirm(edit self) {
+  claim @add_no_blame_to(old self)
+
   for edit draft in @drafts { draft.is_confirmed = true }
 }
 
 // The schedule that the message was judged by has turned out to be wrong.
-pub fn Drafts.withdraw(edit self) { @drafts.retain(draft => draft.is_confirmed) }
+pub fn Drafts.withdraw(edit self) {
+  claim @add_no_blame_to(old self)
+
+  @drafts.retain(draft => draft.is_confirmed)
+}
+
+// The message has turned out to have no stable period.
+pub fn Drafts.withdraw_all_timing(edit self) {
+  claim @add_no_blame_to(old self) and @has_no_delay()
+
+  @drafts.retain(draft => not draft.episode.finding.needs_schedule())
+}
 
 // Call this after adding a frame's incidents. It moves the episodes that are ready to `out`.
 pub fn Drafts.end_frame(edit self, edit out: List<Episode>) {
+  claim only_moves(old self, old out, self, out)
+
   for edit draft in @drafts { draft.open_for = max(draft.open_for - 1, 0) }
   @release(draft => draft.open_for == 0 and draft.is_confirmed, edit out)
 }
 
 pub fn Drafts.end_run(edit self, edit out: List<Episode>) {
+  claim only_moves(old self, old out, self, out)
+
   @release(draft => draft.is_confirmed, edit out)
 }
 
 fn Drafts.release(edit self, is_ready: pure fn(Draft) -> Bool, edit out: List<Episode>) {
-  while @drafts.find_where(is_ready) is some(at) { out.push(@drafts.remove(at).episode) }
+  claim only_moves(old self, old out, self, out)
+
+  while @drafts.find_where(is_ready) is some(at) {
+    invariant only_moves(old self, old out, self, out)
+
+    out.push(@drafts.remove(at).episode)
+  }
+}
+
+// Drafts became episodes, and nothing was made up along the way.
+pub spec fn only_moves(
+  before: Drafts,
+  out_before: [Episode],
+  after: Drafts,
+  out: [Episode],
+) -> Bool {
+  after.add_no_blame_to(before)
+    and after.lost() + lost_in(out) <= before.lost() + lost_in(out_before)
+    and (delays_in(out) == delays_in(out_before) or not before.has_no_delay())
+    and every time: Int {
+      if blame_wire_at(out, time) {
+        blame_wire_at(out_before, time) or before.blame_wire_at(time)
+      }
+    }
 }

@@ -10,6 +10,7 @@ pub type Cause = congestion | sender
 // have been waiting for the wire since `blocked_from`, and no longer. So if that's after the
 // deadline its sender was late, and only the rest of the delay can be due to traffic.
 pub data Delay { cause: Cause, due: Int, deadline: Int, blocked_from: Int, sent: Int }
+  where deadline < sent
 
 // `missing` frames in a row never came. If the counter didn't show that, only their timing did.
 pub data Loss { cause: Cause, missing: Int, is_counted: Bool }
@@ -34,6 +35,25 @@ pub data Episode {
   frames: Int,
   finding: Finding,
   traffic: Traffic,
+}
+
+// It blames a delay on congestion, and the message was overdue at this moment.
+pub spec fn Finding.blames_wire_at(self, time: Int) -> Bool {
+  self is :delay(delay) and delay.cause is :congestion and delay.deadline <= time < delay.sent
+}
+
+pub spec fn blame_wire_at(episodes: [Episode], time: Int) -> Bool {
+  any episode in episodes { episode.finding.blames_wire_at(time) }
+}
+
+pub spec fn Episode.lost(self) -> Int {
+  if @finding is :loss(_) { max(@frames, 0) } else { 0 }
+}
+
+pub spec fn lost_in(episodes: [Episode]) -> Int { episodes.sum(episode => episode.lost()) }
+
+pub spec fn delays_in(episodes: [Episode]) -> Int {
+  episodes.count(episode => episode.finding is :delay(_))
 }
 
 // Whether it's only true if the message still has the period that it's been judged by.

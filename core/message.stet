@@ -4,9 +4,9 @@
 // leaves the schedule, what's found is held back until the frames after it have settled the doubt.
 
 import ./can { Id }
-import ./counter { Counter, Step }
+import ./counter { Counter, Step, follows }
 import ./drafts { Drafts, Incident }
-import ./episode { Drift, Episode, Finding }
+import ./episode { Drift, Episode, Finding, blame_wire_at, delays_in, lost_in }
 import ./rhythm { PartsPerMillion, Percent, Period, Sample }
 import ./tracker { Tracker }
 import ./verdict { Previous, Verdict }
@@ -28,14 +28,15 @@ pub type Message {
   limits: Limits,
   pub readonly frames: Int = 1,
   pub readonly previous: Previous,
-  last_counter: Counter?,
+  pub readonly last_counter: Counter?,
   recent: List<Sample>,  // The frames to learn from, numbered by their counters.
   tracker: Tracker? = none,
   baseline: Period? = none,  // The period that drift is measured from.
   kept: u32 = 0,  // A bit for each recent frame that kept the schedule. The lowest is the latest.
   doubt: Size = 0,  // How many frames it has been in doubt for.
-  drafts: Drafts,
+  pub readonly drafts: Drafts,
 }
+  claim if @tracker is none { @drafts.has_no_delay() }
 
 pub fn Message.new(id: Id, limits: Limits, wait: Wait, reading: Counter?) -> Message {
   Message {
@@ -49,6 +50,10 @@ pub fn Message.new(id: Id, limits: Limits, wait: Wait, reading: Counter?) -> Mes
 
 pub fn Message.period(self) -> Int? { @tracker?.schedule.period.length }
 
+pub spec fn Message.blames_wire_at(self, out: [Episode], time: Int) -> Bool {
+  @drafts.blame_wire_at(time) or blame_wire_at(out, time)
+}
+
 // Takes the frame that was last added to `wire`, and adds the episodes that it ends to `out`.
 pub fn Message.observe(
   edit self,
@@ -57,6 +62,20 @@ pub fn Message.observe(
   wire: Wire,
   edit out: List<Episode>,
 ) {
+  // Congestion can only be blamed for time that this frame may have spent waiting.
+  claim every time: Int {
+    if @blames_wire_at(out, time) {
+      (old self).blames_wire_at(old out, time) or wait.from <= time < wait.start
+    }
+  }
+
+  claim @last_counter == reading
+  claim if follows(old @last_counter, reading) {
+    @drafts.lost() + lost_in(out) <= old (@drafts.lost() + lost_in(out))
+  }
+
+  claim if old @period() is none or @period() is none { delays_in(out) == delays_in(old out) }
+
   step = counter.step(@last_counter, reading)
   @frames += 1
   @last_counter = reading
@@ -82,6 +101,12 @@ pub fn Message.observe(
 
 // No more frames will come to settle a doubt, so it's judged by those that there are.
 pub fn Message.finish(edit self, end: Int, wire: Wire, edit out: List<Episode>) {
+  claim every time: Int {
+    if @blames_wire_at(out, time) { (old self).blames_wire_at(old out, time) }
+  }
+
+  claim if old @period() is none or @period() is none { delays_in(out) == delays_in(old out) }
+
   if @doubt > 0 and not @learn(settling_frames, wire) {
     if @mostly_keeps_schedule() { @trust() } else { @give_up() }
   }
@@ -98,6 +123,9 @@ pub fn Message.finish(edit self, end: Int, wire: Wire, edit out: List<Episode>) 
 }
 
 fn Message.review(edit self, wire: Wire) {
+  claim @drafts.add_no_blame_to(old @drafts)
+  claim @last_counter == old @last_counter
+
   if (~@kept).trailing_zeros() >= settling_frames {
     @trust()
     return
@@ -111,6 +139,8 @@ fn Message.review(edit self, wire: Wire) {
 fn Message.mostly_keeps_schedule(self) -> Bool { @kept.count_ones() >= 16 }
 
 fn Message.trust(edit self) {
+  claim @drafts.add_no_blame_to(old @drafts)
+
   @doubt = 0
   @drafts.confirm()
 }
@@ -118,11 +148,14 @@ fn Message.trust(edit self) {
 fn Message.give_up(edit self) {
   @tracker = none
   @doubt = 0
-  @drafts.withdraw()
+  @drafts.withdraw_all_timing()
 }
 
 // Takes up the schedule of the latest frames, and returns false if they have none.
 fn Message.learn(edit self, frames: Size, wire: Wire) -> Bool {
+  claim @drafts.add_no_blame_to(old @drafts)
+  claim @last_counter == old @last_counter
+
   @tracker =
     tracker.learn(@recent.last_items(frames), @limits.tolerance, @baseline) else return false
   @kept = u32.max_value()
@@ -135,6 +168,8 @@ fn Message.learn(edit self, frames: Size, wire: Wire) -> Bool {
 
 // Reports a change of period, and returns whether there was one.
 fn Message.check_drift(edit self, wire: Wire) -> Bool {
+  claim @drafts.add_no_blame_to(old @drafts)
+
   known = @tracker else return false
   period = known.schedule.period
   baseline = @baseline else {
@@ -162,6 +197,16 @@ fn Message.check_drift(edit self, wire: Wire) -> Bool {
 }
 
 fn record(edit drafts: Drafts, found: Verdict, gap_from: Int, wait: Wait, wire: Wire) {
+  claim every time: Int {
+    if drafts.blame_wire_at(time) {
+      (old drafts).blame_wire_at(time)
+        or (found.delay is some(delay) and Finding.delay(delay).blames_wire_at(time))
+    }
+  }
+
+  claim if found.loss is none { drafts.lost() == (old drafts).lost() }
+  claim if found.delay is none and (old drafts).has_no_delay() { drafts.has_no_delay() }
+
   if found.restart is some(restart) {
     drafts.add(
       Incident { finding: :restart(restart), from: gap_from, to: wait.start, frames: 0 },

@@ -39,6 +39,13 @@ pub fn Previous.followed_by(self, wait: Wait, verdict: Verdict) -> Previous {
 pub fn judge(schedule: Schedule, previous: Previous, wait: Wait, step: Step) -> Verdict {
   claim if step is :next { result.loss is none }
 
+  // The sender is blamed just when the frame can't have been waiting at its deadline.
+  claim if result.delay is some(delay) {
+    delay.sent == wait.start
+      and delay.blocked_from == wait.from
+      and (delay.cause is :sender) == (delay.deadline < wait.from)
+  }
+
   slots = schedule.slots(wait)
   slot = choose_slot(slots, step)
   if is_restart(schedule, previous, slots, slot, step) {

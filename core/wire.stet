@@ -8,7 +8,7 @@ pub const max_time = 4_000_000_000_000_000_000
 pub type Time = Int where 0 <= it <= max_time
 
 // One frame's time on the wire, which includes `start` but not `end`.
-data Passage { id: Id, start: Int, end: Int }
+pub data Passage { id: Id, start: Int, end: Int }
 
 // A frame's sender queued it between `from` and `start`. The wire was busy for all of that time,
 // and if the frame had been queued any earlier it would have been sent sooner.
@@ -28,7 +28,7 @@ pub data Traffic { from: Int, to: Int, is_partial: Bool, busy: Int, shares: List
 data Marker { rank: Int, start: Int }
 
 pub type Wire {
-  timestamp_error: Time,
+  pub readonly timestamp_error: Time,
   capacity: Size,
   history: Deque<Passage> = Deque(),  // The latest frames, up to `capacity`.
   forgotten_until: Int? = none,
@@ -37,6 +37,20 @@ pub type Wire {
 
   // The frames of the current stretch that are less urgent than all that came after them.
   markers: List<Marker> = [],
+
+  // Every frame of the run, which only proofs see.
+  pub readonly log: ProofOnly<List<Passage>> = proof_only([]),
+}
+  claim if @end is some(end) { @stretch_start <= end and covers(@log, @stretch_start, end) }
+  claim every marker in @markers { marker.start >= @stretch_start }
+
+// At every moment from `from` until `to`, one of these frames was on the wire.
+pub spec fn covers(log: [Passage], from: Int, to: Int) -> Bool {
+  every time in from..to { is_busy_at(log, time) }
+}
+
+pub spec fn is_busy_at(log: [Passage], time: Int) -> Bool {
+  any passage in log { passage.start <= time < passage.end }
 }
 
 pub fn Wire.new(timestamp_error: Time, capacity: Size) -> Wire {
@@ -53,6 +67,12 @@ pub fn Wire.has_room(self, end: Time, length: Length) -> Bool {
 // to back if stuff bits and the timestamps' error could account for all of the gap.
 pub fn Wire.add(edit self, id: Id, end: Time, length: Length) -> Wait {
   require @has_room(end, length)
+  claim @log == old @log + [Passage { id, start: result.start, end }]
+  claim end - result.start <= length.longest + @timestamp_error
+  claim covers(@log, result.from, result.start)
+  claim every time: Int {
+    if is_busy_at(old @log, time) { is_busy_at(@log, time) }
+  }
 
   var start = end - length.shortest
   if @end is some(last_end) and end - last_end <= length.longest + @timestamp_error {
@@ -62,12 +82,14 @@ pub fn Wire.add(edit self, id: Id, end: Time, length: Length) -> Wait {
     @markers.clear()
   }
 
+  @end = end
+  @log = proof_only(@log + [Passage { id, start, end }])
+
   rank = id.rank()
   while @markers.last() is some(marker) and marker.rank <= rank { _ = @markers.pop() }
   from = @held_from(rank)
   @markers.push(Marker { rank, start })
 
-  @end = end
   @history.push_back(Passage { id, start, end })
   if @history.size > @capacity and @history.pop_front() is some(oldest) {
     @forgotten_until = oldest.end
