@@ -118,11 +118,7 @@ pub fn Drafts.end_run(edit self, edit out: List<Episode>) {
 fn Drafts.release(edit self, is_ready: pure fn(Draft) -> Bool, edit out: List<Episode>) {
   claim only_moves(old self, old out, self, out)
 
-  while @drafts.find_where(is_ready) is some(at) {
-    invariant only_moves(old self, old out, self, out)
-
-    out.push(@drafts.remove(at).episode)
-  }
+  while @drafts.find_where(is_ready) is some(at) { out.push(@drafts.remove(at).episode) }
 }
 
 // Drafts became episodes, and nothing was made up along the way.
