@@ -115,7 +115,11 @@ fn origin_by(sample: Sample, last: Int, length: Int) -> Int {
 // Three quarters of the frames must have been on time or waiting for the wire. But any schedule
 // suits frames that waited long enough, so half of the waits must be short.
 fn is_kept_by(schedule: Schedule, samples: [Sample], last: Int) -> Bool {
-  ready = samples.count(sample => sample.wait.from <= schedule.deadline(sample.slot - last))
+  ready = samples.count(sample => {
+    due = schedule.due(sample.slot - last)
+    sample.wait.from <= due + schedule.tolerance and sample.wait.start >= due - schedule.tolerance
+  })
+
   brief = samples.count(sample => sample.wait.start - sample.wait.from < schedule.period.length / 2)
   4 * ready >= 3 * samples.size and 2 * brief >= samples.size
 }

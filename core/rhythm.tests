@@ -82,3 +82,14 @@ test slots_of {
   11_000, 35_000 => (1, 3)
   -50_000, 9000  => (1, 1)
 }
+
+test "a long jump in the slots doesn't give irregular frames a period" (seed: u64) {
+  var rng = random.new(seed), samples = List<Sample>(), time = 0
+  for slot in 0..31 {
+    time += 1000 + rng.below(18_000)
+    samples.push(unhindered(slot, time))
+  }
+
+  samples.push(unhindered(230, time + 5_000_000))
+  expect fit(samples, 10) is none
+}
