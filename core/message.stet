@@ -229,9 +229,10 @@ fn record(edit drafts: Drafts, found: Verdict, gap_from: Int, wait: Wait, wire: 
   }
 }
 
+// The latest frame is always slot 0, so that no run of wild counters can make the slots overflow.
 fn remember(edit recent: List<Sample>, step: Step, wait: Wait) {
   skipped = if step is :jump(jump) { jump.skipped } else { 0 }
-  slot = if recent.last() is some(last) { last.slot + 1 + skipped } else { 0 }
   if recent.size >= learning_frames { recent.remove(0) }
-  recent.push(Sample { slot, wait })
+  for edit sample in recent { sample.slot -= 1 + skipped }
+  recent.push(Sample { slot: 0, wait })
 }
