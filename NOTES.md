@@ -2,16 +2,45 @@
 
 ## Open questions
 - **Which network?** The spec names none. This is CAN, classic or FD, where a message's identifier
-  is its priority.
+  is its priority. Error frames can't be pushed, so the wire looks idle during one, and a frame that
+  waited through it can be blamed on its sender.
 - **Where does a counter wrap?** From 14 to 0 is a wrap for some counters and a loss for others, so
   each frame gives its counter's first and last values, and nothing is guessed.
-- **A whole turn of a counter is lost.** It then goes up by one, just as if the sender had stalled.
-  A normal wrap is never a loss, so this is reported as a stall.
+- **What if a fault leaves the counter looking normal?** It goes up by one if exactly a whole turn
+  is lost, or if the sender restarts just as it would have wrapped. A normal wrap is never a loss, so
+  these are reported as a stall.
+- **Is a wait that a message always has a delay?** Not here. A message is due at the earliest that
+  it has lately been sent, so one that's always fifth in its controller's queue isn't late. A wait
+  that builds up over hundreds of frames can become normal in the same way.
 
 ## Rules that always hold
 1. A delay is blamed on congestion only if the wire was busy while the message was due.
 2. A sender isn't blamed for a delay if its message had to wait for the wire the whole time.
 3. A counter wrapping around normally never counts as a loss.
 4. Messages with no stable period are never called late.
-5. A healthy run reports nothing.
+5. Healthy senders are never blamed, however busy the wire is.
 6. A frame that's refused changes nothing.
+
+## Other rules
+- A gap between frames counts as busy if stuff bits and `timestamp_error` could account for it.
+- A period is stable if three quarters of 32 frames were on time or waiting for the wire, and half of
+  them waited for less than half a period. Those first frames aren't judged for timing.
+- A message loses its period if it's still off its schedule after 96 frames, and has no new one.
+  What its timing seemed to show in that time is dropped.
+- When a run ends, a message that has just left its schedule is reported if it kept it for half of
+  its last 32 frames, or if its last 16 have a stable period.
+- A sender is late only if it slips by more than the tolerance in one frame. It stays late until a
+  frame is on time. Sliding away a little at a time is drift, or nothing.
+- A schedule that slips for good gives one delay, of about 32 frames, and is then relearned.
+- Early and extra frames aren't reported. After one, the sender isn't called late until it has kept
+  its schedule again.
+- A counter that repeats its value or changes its range is ignored for that frame.
+- A counter's jump is a loss if it agrees with the time that has passed. Otherwise it's a restart if
+  it goes to the first value or backward, or follows two or more empty periods, and else a loss.
+- With no counter, an empty period is a loss. Two or more, and then a frame that's off the schedule,
+  are a restart.
+- A stall of 32 periods or more, with no break in the counter, is a restart and not a delay.
+- A loss is blamed on congestion if each missing frame was due while the message was being kept off
+  the wire. Otherwise its cause is `sender`, which takes in a frame that the interface missed.
+- A period has drifted if it has changed by `drift_ppm` more than the error in measuring it. Drift
+  in one direction is one episode, until 256 frames pass with no more of it.

@@ -1,4 +1,93 @@
 # Vehicle Bus Timing Reader
 
-A library for C++ that learns the rhythm of the messages on a CAN bus, and separates late senders
-from messages that were delayed by heavier traffic.
+A library for C++ that learns the rhythm of the messages on a CAN or CAN FD bus, and separates late
+senders from messages that were delayed by heavier traffic. Your test program keeps the interface,
+and pushes each frame. The reader gives back episodes, each with the traffic that could explain it.
+
+| Episode | What it means |
+|-|-|
+| delay | Frames started more than a tenth of a period late. The cause is `congestion` if, from its deadline on, the wire carried nothing but frames that it had to wait for. Otherwise it's `sender`. |
+| loss | Frames never came, by the rolling counter or by the timing. It has a cause too. |
+| restart | The counter began again, or the message came back from a silence on a new schedule. |
+| drift | The period changed. |
+
+## Build it, and run the demo
+```sh
+stet build --lib c bustiming.stet -o dist/c
+cc -O2 -c dist/c/bustiming_rt.c -o dist/rt.o
+cc -O2 -c dist/c/bustiming_try.c -o dist/try.o
+c++ -std=c++17 -O2 -Idist/c -Ihosts/cpp hosts/cpp/demo.cpp dist/rt.o dist/try.o dist/c/libbustiming.a -pthread -o dist/demo
+dist/demo
+```
+To ship it, write `release` in place of `build`. The demo simulates a bench with a few faults, and
+begins by printing this:
+```text
+1000.0 ms  100  3 late by up to 3.1 ms (sender), wire idle
+1500.0 ms  100  1 late by up to 3.7 ms (congestion), wire 100% busy, most of all with 050
+1501.0 ms  200  1 late by up to 2.9 ms (congestion), wire 100% busy, most of all with 050
+1981.0 ms  200  2 lost (sender), wire 6% busy, most of all with 100
+2995.0 ms  300  restarted after 217.0 ms, wire 5% busy, most of all with 100
+4109.1 ms  400  drifted from 20.00 to 20.40 ms, wire 7% busy, most of all with 100
+```
+`test/hosts.sh` builds all of that, and runs the C++ tests.
+
+## Call it
+```cpp
+#include <cstdio>
+#include "bustiming.hpp"
+
+int main() {
+  bustiming::Reader reader(bustiming::default_settings(500'000));  // Bits a second.
+  bustiming::Frame frame{};
+  frame.id.number = 0x123;
+  frame.length = 8;
+  for (uint32_t n = 1; n <= 100; n++) {
+    frame.time = n * 10'000'000 + (n == 50 ? 3'000'000 : 0);  // When it ended, in nanoseconds.
+    frame.counter = {true, {n % 16, 0, 15}};                  // Its value, first and last.
+    reader.push(frame);
+  }
+
+  reader.finish(frame.time);
+  for (const auto &episode : reader.take_episodes()) {
+    if (episode.finding.kind != bustiming_Finding_delay) continue;
+    const auto &delay = episode.finding.delay;
+    std::printf("%X was %.1f ms late because of %s\n", episode.id.number, (delay.sent - delay.due) / 1e6,
+                delay.cause == bustiming_Cause_congestion ? "congestion" : "its sender");
+  }
+}
+```
+This prints `123 was 3.0 ms late because of its sender`.
+
+- **Push every frame on the wire, in order,** since one that's left out makes the wire look idle. A
+  frame that can't have been there throws `bustiming::Refused`, and changes nothing.
+- **Call `take_episodes` whenever you like.** An episode is ready once it's over, so they aren't in
+  order of time. One that rests on timing alone also waits for the message to show that it still has
+  a period, which usually takes 16 frames.
+- **Call `finish` with the time that you stopped listening.** Messages that have fallen silent are
+  reported then.
+- `summaries()` lists the messages and their periods, and `stretches(from, to)` says when the wire
+  was busy. Stretches and traffic go back 250,000 frames.
+- The settings, such as the tolerance and the FD data rate, are described in dist/c/bustiming.h with
+  the other types. NOTES.md has the finer rules, and the cases that can't be told apart.
+
+Eight simulated hours of a half-full wire, which is 65 million frames, took 20 s and 10 MB.
+
+## What's proved, and what's tested
+These are proved:
+- If a delay is blamed on congestion, frames that you pushed filled the wire from the message's
+  deadline until it was sent. Each is taken to have held the wire for no longer than it could have,
+  with the most stuff bits and `timestamp_error`.
+- When a frame is judged late, its sender is blamed exactly if the reader finds that it can't have
+  been waiting at its deadline.
+- A frame whose counter goes up by one, or wraps from its last value to its first, adds no lost frames.
+- No delay is reported for a message while the reader has no period for it.
+- A call that's refused changes nothing.
+
+The rest is only tested. That includes a frame's length in time, how long it can have waited,
+deciding that a period is stable, working out the deadline, and that each fault is found at all.
+It also includes which frames are refused, the causes of losses, restarts, drift, the lists of
+traffic and the C++ wrapper. The tests use simulated benches that know the truth, and no capture
+from a real car.
+
+Indexes and arithmetic are checked at run time. If one of those checks fails, or memory runs out, the
+process aborts.
