@@ -106,13 +106,19 @@ export fn default_settings(bit_rate: BitRate) -> Settings {
 }
 
 export fn Reader.new(settings: Settings) -> Reader {
+  claim result.settings == settings and result.wire.log.is_empty() and not result.is_finished
+
   Reader { settings, wire: Wire(settings.timestamp_error, settings.history_frames) }
 }
 
 // Call this for every frame on the wire, in order. One that's left out makes the wire look idle.
 export fn Reader.push(edit self, frame: Frame) fails Refusal {
+  // A frame is refused only if it can't have been on the wire.
+  claim succeeds == (old self).can_take(frame)
+
   // A frame that's refused changes nothing.
   claim if fails { identical(self, old self) }
+  claim @settings == old @settings and @is_finished == old @is_finished
 
   // The log that congestion is proved against has just the frames that were pushed, and none is
   // longer there than it could have been.
@@ -158,6 +164,8 @@ export fn Reader.push(edit self, frame: Frame) fails Refusal {
 // Ends the run at `time`, along with the episodes that were still going on. A message that has
 // fallen silent is reported now, as a loss.
 export fn Reader.finish(edit self, time: Int) fails Refusal {
+  claim succeeds == (old self).is_open_at(time)
+  claim if succeeds { @is_finished }
   claim if fails { identical(self, old self) }
 
   end = @check_time(time)
@@ -167,6 +175,29 @@ export fn Reader.finish(edit self, time: Int) fails Refusal {
 
 // Hands over the episodes that have ended since the last call.
 export fn Reader.take_episodes(edit self) -> List<Episode> { replace(edit @episodes, []) }
+
+// The run hasn't finished, and no frame has been pushed with a later time.
+spec fn Reader.is_open_at(self, time: Int) -> Bool {
+  not @is_finished and (@wire.log.last()?.end else 0) <= time <= 4_000_000_000_000_000_000
+}
+
+// With no stuff bits, and timestamps as wrong as they may be, the frame fits in after the last one.
+spec fn Reader.can_take(self, frame: Frame) -> Bool {
+  @is_open_at(frame.time)
+    and is_well_formed(frame)
+    and if @wire.log.last() is some(last) {
+      frame.time - last.end + @settings.timestamp_error >= length_of(frame, @settings).shortest
+    }
+}
+
+spec fn is_well_formed(frame: Frame) -> Bool {
+  is_fd_size = frame.length is 12 | 16 | 20 | 24 | 32 | 48 | 64
+  frame.id.number <= (if frame.id.is_extended { 0x1FFF_FFFF } else { 0x7FF })
+    and (frame.length <= 8 or (is_fd_size and frame.format is :fd | :fd_switched))
+    and if frame.counter is some(Counter { value, first, last }) {
+      first <= value <= last and first != last
+    }
+}
 
 // The lost frames in the episodes that are ready, and in those of one message that aren't yet.
 spec fn Reader.lost(self, id: Id) -> Int {

@@ -41,6 +41,7 @@ pub type Wire {
   // Every frame of the run, which only proofs see.
   pub readonly log: ProofOnly<List<Passage>> = proof_only([]),
 }
+  claim @end.map(end => Int(end)) == @log.last()?.end
   claim if @end is some(end) { @stretch_start <= end and covers(@log, @stretch_start, end) }
   claim every marker in @markers { marker.start >= @stretch_start }
 
@@ -57,10 +58,11 @@ pub fn Wire.new(timestamp_error: Time, capacity: Size) -> Wire {
   Wire { timestamp_error, capacity }
 }
 
-// Whether the frame ends far enough after the last one to have fitted on the wire.
+// Whether the frame ends far enough after the last one to have fitted on the wire. A rough clock
+// may give them both the same time.
 pub fn Wire.has_room(self, end: Time, length: Length) -> Bool {
   last_end = @end else return true
-  end > last_end and end - last_end + @timestamp_error >= length.shortest
+  end >= last_end and end - last_end + @timestamp_error >= length.shortest
 }
 
 // Records a frame, and returns how long it may have waited. It's taken to follow the last one back
@@ -121,13 +123,14 @@ fn Wire.first_after(self, time: Int) -> Size {
   low
 }
 
-// Visits the remembered frames between two times, cut to fit between them.
+// Visits the remembered frames between two times, cut to fit between them. One that has the same
+// timestamp as the frame before it seems to take no time, and goes with that frame's end.
 fn Wire.visit(self, from: Int, to: Int, visitor: fn(Passage)) {
+  if from >= to { return }
   for at in @first_after(from)..@history.size {
     passage = @history[at]
-    cut = Passage { ..passage, start: max(passage.start, from), end: min(passage.end, to) }
-    if cut.start >= cut.end { return }
-    visitor(cut)
+    if passage.start >= to and passage.end > to { return }
+    visitor(Passage { ..passage, start: max(passage.start, from), end: min(passage.end, to) })
   }
 }
 

@@ -1,4 +1,4 @@
-import bustiming { Counter, Frame, Id, Stretch }
+import bustiming { Counter, Frame, Id, Reader, Settings, Stretch }
 import ./bench { burst, cyclic, ms, new_reader, reader_after, us }
 
 test "each message's period is learned, and they're listed most urgent first" {
@@ -41,4 +41,30 @@ test "a frame that can't have been on the wire is refused" {
   expect reader.push(Frame { ..good, counter: Counter { value: 0, last: 0 } }) fails :bad_counter
   reader.push(good)
   expect reader.summaries()[0].frames == 2
+}
+
+test "frames may have the same timestamp if the clock is rough enough" {
+  var reader = Reader(Settings { ..bustiming.default_settings(500_000), timestamp_error: 1 * ms })
+  frame = Frame { time: 0, id: Id { number: 1 }, length: 8 }
+  for time in [5, 5, 5, 6, 6, 9] { reader.push(Frame { ..frame, time: time * ms }) }
+  expect reader.push(Frame { ..frame, time: 9 * ms - 1 }) fails :out_of_order
+  expect reader.stretches(0, 9 * ms) == [
+    Stretch { from: 4778 * us, to: 6 * ms, frames: 5 },
+    Stretch { from: 8778 * us, to: 9 * ms, frames: 1 },
+  ]
+
+  expect reader.stretches(0, 5 * ms) == [Stretch { from: 4778 * us, to: 5 * ms, frames: 3 }]
+  expect reader.stretches(5 * ms, 6 * ms) == [Stretch { from: 5 * ms, to: 6 * ms, frames: 2 }]
+}
+
+test "and only if its error is as long as the frame" {
+  timestamp_error = each(0, 222 * us - 1, 222 * us)
+  var reader = Reader(Settings { ..bustiming.default_settings(500_000), timestamp_error })
+  frame = Frame { time: 1 * ms, id: Id { number: 1 }, length: 8 }
+  reader.push(frame)
+  if timestamp_error < 222 * us {
+    expect reader.push(frame) fails :overlaps
+  } else {
+    expect reader.push(frame) succeeds
+  }
 }
