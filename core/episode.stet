@@ -6,8 +6,8 @@ import ./wire { Traffic }
 // `sender` means that the wire had room, so traffic doesn't explain it.
 pub type Cause = congestion | sender
 
-// A frame was `due`, would have been on time until its `deadline`, and started at `sent`. It can
-// have been waiting for the wire since `blocked_from`, and no longer. So if that's after the
+// A frame was `due`, would have been on time until its `deadline`, and started at about `sent`.
+// It can have been waiting for the wire since `blocked_from`, and no longer. So if that's after the
 // deadline its sender was late, and only the rest of the delay can be due to traffic.
 pub data Delay { cause: Cause, due: Int, deadline: Int, blocked_from: Int, sent: Int }
   where deadline < sent

@@ -20,12 +20,30 @@ pub fn Period.differs_from(self, other: Period, limit: PartsPerMillion) -> Bool 
 // Slot 0 is due at `origin`, and each slot a period after the last. A frame is on time if it starts
 // within `tolerance` of that.
 //
-// `origin` may be out by `uncertainty`, which grows with each slot until it's fitted again.
-pub data Schedule { origin: Int, period: Period, tolerance: Int, uncertainty: Int }
-  where tolerance >= 0
+// No frame shows just when it was queued, so the sender's own origin may be up to `lead` earlier or
+// `lag` later. The sender gets the benefit of that doubt.
+pub data Schedule { origin: Int, period: Period, tolerance: Int, lead: Int = 0, lag: Int = 0 }
+  where tolerance >= 0 and lead >= 0 and lag >= 0
 
 pub fn Schedule.due(self, slot: Int) -> Int { @origin + slot * @period.length }
-pub fn Schedule.deadline(self, slot: Int) -> Int { @due(slot) + @tolerance }
+pub fn Schedule.deadline(self, slot: Int) -> Int { @due(slot) + @late_margin() }
+
+// How much later or earlier than it's due the next frame may be.
+pub fn Schedule.late_margin(self) -> Int { @tolerance + @lag + @period.error }
+fn Schedule.early_margin(self) -> Int { @tolerance + @lead + @period.error }
+
+// Renumbers the slots so that `slot` is 0. The error in the period adds up along the way.
+pub fn Schedule.advance(edit self, slot: Int) {
+  @origin = @due(slot)
+  @lead += slot * @period.error
+  @lag += slot * @period.error
+}
+
+// Narrows the doubt about the origin, by a frame that was queued on time `age` slots before slot 0.
+pub fn Schedule.narrow(edit self, age: Int, wait: Wait) {
+  @lead = min(@lead, max(@due(-age) - wait.from + age * @period.error, 0))
+  @lag = min(@lag, max(wait.latest - @due(-age) + age * @period.error, 0))
+}
 
 // The slots, from 1 on, that a frame could belong to without its sender being early or late. If
 // `first` is after `last` there are none, and `last` is the slot that it's late for. A frame that's
@@ -37,8 +55,8 @@ pub fn Slots.nearest(self) -> Int { min(@first, @last) }
 
 pub fn Schedule.slots(self, wait: Wait) -> Slots {
   Slots {
-    first: max(@first_due_from(wait.from - @tolerance), 1),
-    last: max((wait.start + @tolerance - @origin).floor_div(@period.length), 0),
+    first: max(@first_due_from(wait.from - @late_margin()), 1),
+    last: max((wait.latest + @early_margin() - @origin).floor_div(@period.length), 0),
   }
 }
 
@@ -47,15 +65,12 @@ pub fn Schedule.first_due_from(self, time: Int) -> Int {
   -(@origin - time).floor_div(@period.length)
 }
 
-// The frame found the wire idle, so its start shows just when it was queued.
-pub fn Sample.is_unhindered(self) -> Bool { @wait.from == @wait.start }
-
 // Returns the schedule whose slot 0 is the last sample's, or none if the samples have no stable
 // period. Their slots have to increase. A `known` period is kept over one that's much rougher and
 // doesn't contradict it, as when the samples span a change in the traffic.
 pub fn fit(samples: [Sample], tolerance: Percent, known: Period? = none) -> Schedule? {
   var period = try measure(samples)
-  unhindered = samples.filter(sample => sample.is_unhindered())
+  unhindered = samples.filter(sample => sample.wait.is_unhindered())
   if measure(unhindered) is some(other) and other.error <= period.error { period = other }
   if known is some(other)
       and other.error < period.error / 2
@@ -68,36 +83,45 @@ pub fn fit(samples: [Sample], tolerance: Percent, known: Period? = none) -> Sche
 
   // Waiting can only make a frame later, so the schedule goes by the earliest. Old frames are left
   // out, since a small error in the period adds up over the slots since then.
-  fresh = samples.filter(sample => last - sample.slot < 64)
+  fresh = samples[samples.partition_point(sample => last - sample.slot >= 64)..]
   origin = try fresh.map(sample => origin_by(sample, last, period.length)).min()
-  schedule = Schedule {
-    origin,
-    period,
-    tolerance: period.length / 100 * tolerance,
-    uncertainty: 16 * period.error,
+  var schedule = Schedule { origin, period, tolerance: period.length / 100 * tolerance }
+  if not is_kept_by(schedule, samples, last) { return none }
+
+  schedule.lead = period.length
+  schedule.lag = period.length
+  for sample in fresh {
+    age = last - sample.slot
+    if sample.wait.from <= schedule.due(-age) + schedule.tolerance {
+      schedule.narrow(age, sample.wait)
+    }
   }
 
-  if is_kept_by(schedule, samples, last) { schedule } else { none }
+  schedule
 }
 
 // Pairs each frame in the first half with one in the second, and takes the median of their periods,
 // so that a few strays don't matter.
 fn measure(samples: [Sample]) -> Period? {
   if samples.size < 8 { return none }
-  half = (samples.size + 1) / 2
-  pairs = List.filled_by(samples.size - half, at => (samples[at], samples[at + half]))
-  length = median(pairs.map(((a, b)) => (b.wait.start - a.wait.start) / (b.slot - a.slot)))
+  length = median_of_pairs(samples, (a, b) => (b.wait.latest - a.wait.latest) / (b.slot - a.slot))
   if not is_plausible(length, samples) { return none }
 
   // The more the starts scatter, and the closer a pair's frames are, the more it could be out.
-  origins =
-    samples.map(sample => origin_by(sample, samples[samples.size - 1].slot, length)).sorted()
+  var origins = samples.map(sample => origin_by(sample, samples[samples.size - 1].slot, length))
+  origins.sort()
   scatter = origins[3 * origins.size / 4] - origins[origins.size / 4]
-  error = 3 * (scatter / median(pairs.map(((a, b)) => b.slot - a.slot)))
+
+  // Starts that don't scatter can still mislead, if the waits or the rounding change steadily.
+  hidden = median_of_pairs(samples, (a, b) => max(a.wait.longest(), b.wait.longest()))
+  span = median_of_pairs(samples, (a, b) => b.slot - a.slot)
+  error = max(3 * (scatter / span), scatter / span + hidden.ceil_div(span))
   if error < length { Period { length, error } } else { none }
 }
 
-fn median(take values: List<Int>) -> Int {
+fn median_of_pairs(samples: [Sample], value: fn(Sample, Sample) -> Int) -> Int {
+  half = (samples.size + 1) / 2
+  var values = List.filled_by(samples.size - half, at => value(samples[at], samples[at + half]))
   values.sort()
   values[values.size / 2]
 }
@@ -109,7 +133,7 @@ fn is_plausible(length: Int, samples: [Sample]) -> Bool {
 
 // When slot `last` is due, if this sample started just when it was due.
 fn origin_by(sample: Sample, last: Int, length: Int) -> Int {
-  sample.wait.start + (last - sample.slot) * length
+  sample.wait.latest + (last - sample.slot) * length
 }
 
 // Three quarters of the frames must have been on time or waiting for the wire. But any schedule
@@ -117,9 +141,9 @@ fn origin_by(sample: Sample, last: Int, length: Int) -> Int {
 fn is_kept_by(schedule: Schedule, samples: [Sample], last: Int) -> Bool {
   ready = samples.count(sample => {
     due = schedule.due(sample.slot - last)
-    sample.wait.from <= due + schedule.tolerance and sample.wait.start >= due - schedule.tolerance
+    sample.wait.from <= due + schedule.tolerance and sample.wait.latest >= due - schedule.tolerance
   })
 
-  brief = samples.count(sample => sample.wait.start - sample.wait.from < schedule.period.length / 2)
+  brief = samples.count(sample => sample.wait.longest() < schedule.period.length / 2)
   4 * ready >= 3 * samples.size and 2 * brief >= samples.size
 }

@@ -1,8 +1,8 @@
 import random
 
-fn unhindered(slot: Int, start: Int) -> Sample {
-  Sample { slot, wait: Wait { from: start, start } }
-}
+fn waited(from: Int, start: Int) -> Wait { Wait { from, earliest: start, start, latest: start } }
+
+fn unhindered(slot: Int, start: Int) -> Sample { Sample { slot, wait: waited(start, start) } }
 
 fn steady() -> List<Sample> {
   List.filled_by(32, slot => unhindered(slot, 500 + slot * 10_000))
@@ -12,7 +12,6 @@ const exact = Schedule {
   origin: 310_500,
   period: Period { length: 10_000, error: 0 },
   tolerance: 1000,
-  uncertainty: 0,
 }
 
 expect fit(steady(), 10) == exact
@@ -26,7 +25,9 @@ test "missing frames don't change the period" {
 test "waiting for the wire doesn't move the schedule, even for most of the frames" {
   var samples = steady()
   for edit sample in samples {
-    if sample.slot % 3 != 0 { sample.wait.start += 200 * sample.slot }
+    if sample.slot % 3 != 0 {
+      sample.wait = waited(sample.wait.from, sample.wait.from + 200 * sample.slot)
+    }
   }
 
   expect fit(samples, 10)
@@ -44,7 +45,7 @@ test "a sender may be late for a quarter of its frames, and no more" {
 }
 
 test "frames that flood the wire back to back have no period" {
-  flood = List.filled_by(32, slot => Sample { slot, wait: Wait { from: 0, start: slot * 250 } })
+  flood = List.filled_by(32, slot => Sample { slot, wait: waited(0, slot * 250) })
   expect fit(flood, 10) is none
 }
 
@@ -70,7 +71,7 @@ test "with jitter, the true period is within the stated error" (seed: u64) {
 
 // Slot 1 is due at 10,000, and its deadline is 11,000.
 fn slots_of(from: Int, start: Int) -> (Int, Int) {
-  slots = Schedule { ..exact, origin: 0 }.slots(Wait { from, start })
+  slots = Schedule { ..exact, origin: 0 }.slots(waited(from, start))
   (slots.first, slots.last)
 }
 
@@ -92,4 +93,15 @@ test "a long jump in the slots doesn't give irregular frames a period" (seed: u6
 
   samples.push(unhindered(230, time + 5_000_000))
   expect fit(samples, 10) is none
+}
+
+test "the true schedule is within the stated doubt if the waits shrink or grow steadily" {
+  change = each(-100, -1, 1, 30)
+  samples = List.filled_by(32, slot => {
+    Sample { slot, wait: waited(slot * 10_000, slot * (10_000 + change) + 3500) }
+  })
+
+  schedule = fit(samples, 25) else panic("no period")
+  expect (schedule.period.length - 10_000).abs() <= schedule.period.error
+  expect schedule.origin - schedule.lead <= 310_000 <= schedule.origin + schedule.lag
 }

@@ -30,23 +30,26 @@ pub fn Tracker.measured_from(self) -> Int { @window[0].wait.start }
 // Moves on to a frame that's `slots` after the last. An extra frame, between slots, has 0.
 pub fn Tracker.follow(edit self, slots: Int, wait: Wait) {
   if slots == 0 { return }
-  due = @schedule.due(slots)
   @slot += slots
-  @schedule.origin = due
-  @schedule.uncertainty += slots * @schedule.period.error
+  @schedule.advance(slots)
   if wait.from > @schedule.deadline(0) { return }
-  if @is_evidence(wait) {
+  is_evidence = @is_evidence(wait)
+  @schedule.narrow(0, wait)
+  if is_evidence {
     @add_sample(wait)
-  } else if wait.from > due {
+  } else if wait.from > @schedule.origin {
     // A long spell of congestion gives nothing to fit to, but still shows if the schedule is early.
-    @schedule.origin += (wait.from - due) / 8
+    shift = (wait.from - @schedule.origin) / 8
+    @schedule.origin += shift
+    @schedule.lag = max(@schedule.lag - shift, 0)
   }
 }
 
 // The sender has begun again with this frame, which sets a new phase for the same period.
 pub fn Tracker.restart(edit self, wait: Wait) {
-  @schedule.origin = wait.start
-  @schedule.uncertainty = 0
+  @schedule.origin = wait.latest
+  @schedule.lead = wait.longest()
+  @schedule.lag = 0
   @window = [Sample { slot: @slot, wait }]
   @is_settled = false
 }
@@ -56,16 +59,16 @@ pub fn Tracker.restart(edit self, wait: Wait) {
 // Their schedule is rough, as is one that hasn't been fitted for a long time, and can only be put
 // right by frames that seem a little late.
 fn Tracker.is_evidence(self, wait: Wait) -> Bool {
-  is_rough = not @is_settled or @schedule.uncertainty > @schedule.tolerance
+  is_rough = not @is_settled or @schedule.lag > @schedule.tolerance
   if is_rough {
-    return wait.start <= @schedule.deadline(0) + @schedule.tolerance
+    return wait.earliest <= @schedule.deadline(0) + @schedule.tolerance
   }
 
-  wait.from == wait.start or wait.start <= @schedule.due(0)
+  wait.is_unhindered() or wait.earliest <= @schedule.due(0)
 }
 
 fn has_enough_unhindered(window: [Sample]) -> Bool {
-  window.count(sample => sample.is_unhindered()) >= 16
+  window.count(sample => sample.wait.is_unhindered()) >= 16
 }
 
 // A short window gives a rough schedule, so it's fitted more often.

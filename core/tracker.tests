@@ -1,6 +1,9 @@
 const period = 10_000_000
 
-fn waited(from: Int, time: Int) -> Wait { Wait { from, start: from + time } }
+fn waited(from: Int, time: Int) -> Wait {
+  start = from + time
+  Wait { from, earliest: start, start, latest: start }
+}
 
 // A tracker that has seen slots -31 to 0, each of which waited for `time`.
 fn learned(time: Int) -> Tracker {

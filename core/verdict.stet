@@ -82,7 +82,7 @@ pub fn judge_unscheduled(previous: Previous, wait: Wait, step: Step) -> Verdict 
 // The frames that are missing when a run ends at `end`. One that's less than a period past its
 // deadline may still come. `wait` is how long the message could have been waiting.
 pub fn judge_silence(schedule: Schedule, previous: Previous, wait: Wait, end: Int) -> Loss? {
-  missing = schedule.first_due_from(end - schedule.tolerance) - 2 - Int(previous.was_early)
+  missing = schedule.first_due_from(end - schedule.late_margin()) - 2 - Int(previous.was_early)
   if missing < 1 { return none }
   Loss { cause: cause_of_loss(schedule, previous, wait, missing), missing, is_counted: false }
 }
@@ -143,8 +143,10 @@ fn latest_owed(schedule: Schedule, previous: Previous) -> Int {
 }
 
 fn find_delay(schedule: Schedule, previous: Previous, wait: Wait, slot: Int) -> Delay? {
-  deadline = schedule.deadline(slot)
-  if wait.start <= deadline { return none }
+  // Doubt about the schedule only moves the deadline as far as the frame shows that it should, or a
+  // long spell of congestion would excuse itself.
+  deadline = min(max(schedule.due(slot), wait.from) + schedule.tolerance, schedule.deadline(slot))
+  if wait.earliest <= deadline { return none }
   cause: Cause = if wait.from <= deadline { :congestion } else { :sender }
 
   // A sender that slides away from its schedule a little at a time has drifted, and isn't late.
@@ -158,9 +160,10 @@ fn find_delay(schedule: Schedule, previous: Previous, wait: Wait, slot: Int) -> 
 // Whether the frame is also late when it's timed from the previous one.
 fn is_sudden(schedule: Schedule, previous: Previous, wait: Wait, slot: Int) -> Bool {
   if previous.was_early { return false }
-  queued = min(max(schedule.due(0), previous.wait.from), previous.wait.start)
-  excess = wait.from - queued - slot * schedule.period.length - schedule.tolerance
+  queued = min(max(schedule.due(0), previous.wait.from), previous.wait.latest)
+  longest_period = schedule.period.length + schedule.period.error
+  excess = wait.from - queued - slot * longest_period - schedule.tolerance
 
   // If the previous frame waited, it's only the schedule that says when it was queued.
-  excess > min(schedule.uncertainty, previous.wait.start - queued)
+  excess > min(schedule.lag, previous.wait.latest - queued)
 }

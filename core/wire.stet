@@ -10,9 +10,17 @@ pub type Time = Int where 0 <= it <= max_time
 // One frame's time on the wire, which includes `start` but not `end`.
 pub data Passage { id: Id, start: Int, end: Int }
 
-// A frame's sender queued it between `from` and `start`. The wire was busy for all of that time,
-// and if the frame had been queued any earlier it would have been sent sooner.
-pub data Wait { from: Int, start: Int }
+// A frame is taken to have got the wire at `start`. Only its end is stamped, so with stuff bits and
+// the timestamps' error it may really have been at any time from `earliest` to `latest`.
+//
+// Its sender didn't queue it before `from`, or it would have been sent sooner.
+pub data Wait { from: Int, earliest: Int, start: Int, latest: Int }
+
+// The longest that the frame can have waited.
+pub fn Wait.longest(self) -> Int { @latest - @from }
+
+// The frame found the wire idle, so its start shows when it was queued.
+pub fn Wait.is_unhindered(self) -> Bool { @from == @earliest }
 
 // A time when the wire carried frames back to back.
 pub data Stretch { from: Int, to: Int, frames: Int }
@@ -24,7 +32,7 @@ pub data Share { id: Id, frames: Int, busy: Int }
 // history didn't reach back far enough, `is_partial` is set and `from` is where it begins.
 pub data Traffic { from: Int, to: Int, is_partial: Bool, busy: Int, shares: List<Share> }
 
-// A frame that began at `start`, which shows that nothing more urgent was waiting then.
+// A frame that began no sooner than `start`, which shows that nothing more urgent was waiting then.
 data Marker { rank: Int, start: Int }
 
 pub type Wire {
@@ -38,11 +46,13 @@ pub type Wire {
   // The frames of the current stretch that are less urgent than all that came after them.
   markers: List<Marker> = [],
 
-  // Every frame of the run, which only proofs see.
+  // Every frame of the run, from the earliest that it can have started. Only proofs see this.
   pub readonly log: ProofOnly<List<Passage>> = proof_only([]),
 }
   claim @end.map(end => Int(end)) == @log.last()?.end
-  claim if @end is some(end) { @stretch_start <= end and covers(@log, @stretch_start, end) }
+  claim if @end is some(end) {
+    @stretch_start <= end - @timestamp_error and covers(@log, @stretch_start, end)
+  }
   claim every marker in @markers { marker.start >= @stretch_start }
 
 // At every moment from `from` until `to`, one of these frames was on the wire.
@@ -69,40 +79,43 @@ pub fn Wire.has_room(self, end: Time, length: Length) -> Bool {
 // to back if stuff bits and the timestamps' error could account for all of the gap.
 pub fn Wire.add(edit self, id: Id, end: Time, length: Length) -> Wait {
   require @has_room(end, length)
-  claim @log == old @log + [Passage { id, start: result.start, end }]
-  claim end - result.start <= length.longest + @timestamp_error
+  claim @log == old @log + [Passage { id, start: result.earliest, end }]
+  claim end - result.earliest <= length.longest + @timestamp_error
   claim covers(@log, result.from, result.start)
   claim every time: Int {
     if is_busy_at(old @log, time) { is_busy_at(@log, time) }
   }
 
-  var start = end - length.shortest
-  if @end is some(last_end) and end - last_end <= length.longest + @timestamp_error {
+  latest = end - length.shortest
+  var start = latest, earliest = end - length.longest - @timestamp_error
+  if @end is some(last_end) and earliest <= last_end {
     start = last_end
+    earliest = max(earliest, last_end - @timestamp_error)
   } else {
-    @stretch_start = start
+    @stretch_start = earliest
     @markers.clear()
   }
 
   @end = end
-  @log = proof_only(@log + [Passage { id, start, end }])
+  @log = proof_only(@log + [Passage { id, start: earliest, end }])
 
   rank = id.rank()
   while @markers.last() is some(marker) and marker.rank <= rank { _ = @markers.pop() }
   from = @held_from(rank)
-  @markers.push(Marker { rank, start })
+  @markers.push(Marker { rank, start: earliest })
 
   @history.push_back(Passage { id, start, end })
   if @history.size > @capacity and @history.pop_front() is some(oldest) {
     @forgotten_until = oldest.end
   }
 
-  Wait { from, start }
+  Wait { from, earliest, start, latest }
 }
 
 // How long a message could have been waiting, if it still hasn't been sent.
 pub fn Wire.wait_so_far(self, id: Id) -> Wait {
-  Wait { from: @held_from(id.rank()), start: @end else @stretch_start }
+  start = @end else @stretch_start
+  Wait { from: @held_from(id.rank()), earliest: start - @timestamp_error, start, latest: start }
 }
 
 // The earliest that a frame of this rank could have been queued, if it's still waiting when the

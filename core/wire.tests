@@ -1,6 +1,10 @@
 const length = Length { shortest: 100, longest: 120 }
 
-fn Wire.send(edit self, number: u32, end: Time) -> Wait { @add(Id { number }, end, length) }
+// Returns the earliest that the frame can have been queued, and when it's taken to have started.
+fn Wire.send(edit self, number: u32, end: Time) -> (Int, Int) {
+  wait = @add(Id { number }, end, length)
+  (wait.from, wait.start)
+}
 
 test "frames form one stretch if stuff bits and timestamp error could fill the gap" {
   var wire = Wire(5, 100)
@@ -21,18 +25,18 @@ test "a frame can't end sooner after the last than its length allows" {
 
 test "a frame waits for more urgent frames, and for just one that's less urgent" {
   var wire = Wire(0, 100)
-  expect wire.send(9, 1000) == Wait { from: 900, start: 900 }
-  expect wire.send(8, 1100) == Wait { from: 900, start: 1000 }
-  expect wire.send(1, 1200) == Wait { from: 1000, start: 1100 }
-  expect wire.send(5, 1300) == Wait { from: 1000, start: 1200 }
-  expect wire.send(20, 1400) == Wait { from: 900, start: 1300 }
-  expect wire.send(20, 2000) == Wait { from: 1900, start: 1900 }
+  expect wire.send(9, 1000) == (880, 900)
+  expect wire.send(8, 1100) == (880, 1000)
+  expect wire.send(1, 1200) == (1000, 1100)
+  expect wire.send(5, 1300) == (1000, 1200)
+  expect wire.send(20, 1400) == (880, 1300)
+  expect wire.send(20, 2000) == (1880, 1900)
 }
 
 test "a wait reaches back past the frames that are remembered" {
   var wire = Wire(0, 2)
   for end in 1000..2000 by 100 { _ = wire.send(1, end) }
-  expect wire.send(2, 2000) == Wait { from: 900, start: 1900 }
+  expect wire.send(2, 2000) == (880, 1900)
   expect wire.stretches(0, 9999) == [Stretch { from: 1800, to: 2000, frames: 2 }]
 }
 
@@ -49,7 +53,8 @@ test "waits agree with walking back through the frames" (frames: List<Sent>) {
       first -= 1
     }
 
-    expect wire.send(frame.number, end) == Wait { from: starts[first], start: starts[at] }
+    stuffing = if first == 0 or frames[first].is_after_gap { 20 } else { 0 }
+    expect wire.send(frame.number, end) == (starts[first] - stuffing, starts[at])
   }
 }
 
@@ -75,4 +80,14 @@ test "traffic says so when some of it has been forgotten" {
   expect wire.traffic(0, 3000) is Traffic { from: 1000, is_partial: true, busy: 200, .. }
   expect wire.traffic(1000, 3000) is Traffic { from: 1000, is_partial: false, busy: 200, .. }
   expect wire.traffic(0, 500) is Traffic { from: 500, is_partial: true, busy: 0, .. }
+}
+
+test "a start is only known to within its stuff bits and the timestamps' error" {
+  var wire = Wire(5, 100)
+  expect wire.add(Id { number: 1 }, 1000, length)
+    == Wait { from: 875, earliest: 875, start: 900, latest: 900 }
+  expect wire.add(Id { number: 3 }, 1110, length)
+    == Wait { from: 875, earliest: 995, start: 1000, latest: 1010 }
+  expect wire.add(Id { number: 2 }, 1233, length)
+    == Wait { from: 995, earliest: 1108, start: 1110, latest: 1133 }
 }

@@ -11,11 +11,12 @@ test "a frame that's stuck behind urgent traffic is blamed on congestion, and na
   }
 
   // Starts are taken to be as late as they could have been, which is 8 us after the real ones.
+  // But the burst may have begun 53 us sooner than that, with stuff bits and timestamp error.
   expect episode.finding == :delay(Delay {
     cause: :congestion,
     due: 500_008 * us,
     deadline: 501_008 * us,
-    blocked_from: 499_008 * us,
+    blocked_from: 498_955 * us,
     sent: 502_910 * us,
   })
 
@@ -34,7 +35,10 @@ test "a frame that's late on an idle wire is blamed on its sender" {
 
 test "a frame may start up to a tenth of its period late" {
   expect story(postponed(healthy(), 50, 51, 1 * ms)) == []
-  expect story(postponed(healthy(), 50, 51, 1 * ms + 1)) == ["5: 1 late by sender, 500-501"]
+
+  // Stuff bits and timestamp error can account for 53 us, and the error in the period for 2.12 us.
+  expect story(postponed(healthy(), 50, 51, 1 * ms + 55_120)) == []
+  expect story(postponed(healthy(), 50, 51, 1 * ms + 55_121)) == ["5: 1 late by sender, 500-501"]
 }
 
 test "traffic is no excuse if it began after the deadline, or left a gap, or was less urgent" {

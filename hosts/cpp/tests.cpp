@@ -96,10 +96,15 @@ void check_blame(const bustiming::Episode &episode, const std::vector<Sent> &sen
     EXPECT(frame->queued > delay.deadline - unknowable);
     return;
   }
-  for (; frame->started > delay.deadline; frame--) {
+  EXPECT(frame[-1].frame.time > delay.deadline);
+  for (; frame[-1].frame.time > delay.deadline; frame--) {
     EXPECT(frame->started - frame[-1].frame.time <= unknowable);
   }
-  EXPECT(episode.traffic.busy >= delay.sent - delay.deadline);
+  EXPECT(frame->started - delay.deadline <= unknowable);
+
+  // The traffic counts the first frame of a stretch as if it had no stuff bits.
+  int64_t counted_from = std::max(delay.deadline, frame->frame.time - 111 * bit_time);
+  EXPECT(episode.traffic.busy >= delay.sent - counted_from);
 }
 
 // Runs the bench, and returns every episode apart from the delays that are blamed on congestion.
