@@ -9,7 +9,7 @@ pub type PartsPerMillion = Int where 0 <= it <= 1_000_000
 pub data Sample { slot: Int, wait: Wait }
 
 // A measured period, which may be out by `error` either way. Both are in nanoseconds.
-pub data Period { length: Int, error: Int } where length >= 1 and error >= 0
+pub data Period { length: Int, error: Int } where 0 <= error < length
 
 // Whether the two differ by more than `limit`, however wrong each may be.
 pub fn Period.differs_from(self, other: Period, limit: PartsPerMillion) -> Bool {
@@ -58,6 +58,11 @@ pub fn Schedule.slots(self, wait: Wait) -> Slots {
     first: max(@first_due_from(wait.from - @late_margin()), 1),
     last: max((wait.latest + @early_margin() - @origin).floor_div(@period.length), 0),
   }
+}
+
+// The first slot that a sender who keeps the schedule can't have queued before `time`.
+pub fn Schedule.first_queued_from(self, time: Int) -> Int {
+  -(@origin - @lead - @tolerance - time).floor_div(@period.length - @period.error)
 }
 
 // The first slot that's due at or after `time`.

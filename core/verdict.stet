@@ -64,19 +64,27 @@ pub fn judge(schedule: Schedule, previous: Previous, wait: Wait, step: Step) -> 
   Verdict { slots: slot, keeps_schedule, delay: find_delay(schedule, previous, wait, owed), loss }
 }
 
-// Without a schedule only the counter can show a loss, and the frames may have been due at any
-// time.
+// Without a schedule only the counter can show a loss.
 pub fn judge_unscheduled(previous: Previous, wait: Wait, step: Step) -> Verdict {
   claim result.delay is none
   claim if step is :next { result.loss is none }
 
   :jump(jump) = step else return Verdict { slots: 1 }
-  if jump.looks_like_restart() {
+  cause = cause_by_waits(previous.wait, wait, jump.skipped)
+  if cause is :sender and jump.looks_like_restart() {
     return Verdict { slots: 1, restart: Restart { is_counted: true } }
   }
 
-  cause: Cause = if wait.from <= previous.wait.start { :congestion } else { :sender }
   Verdict { slots: 1, loss: Loss { cause, missing: jump.skipped, is_counted: true } }
+}
+
+// With no schedule to go by, congestion is to blame if the frames between two others may all have
+// come due while those two were waiting. Then nothing came due between the waits, so the period is
+// at least that long, less a quarter for jitter.
+fn cause_by_waits(before: Wait, after: Wait, missing: Int) -> Cause {
+  shortest_period = (i128(after.from) - i128(before.latest)) * 3 / 4
+  waited = i128(before.longest()) + i128(after.longest())
+  if shortest_period * i128(missing) <= waited { :congestion } else { :sender }
 }
 
 // The frames that are missing when a run ends at `end`. One that's less than a period past its
@@ -114,7 +122,10 @@ fn find_loss(schedule: Schedule, previous: Previous, wait: Wait, step: Step, slo
     :next => return none
     :unknown => slot - 1 - Int(previous.was_early)
     :jump(jump) if jump.agrees_with(slot - 1) => slot - 1
-    :jump(jump) => return Loss { cause: :sender, missing: jump.skipped, is_counted: true }
+    :jump(jump) => {
+      cause = cause_by_waits(previous.wait, wait, jump.skipped)
+      return Loss { cause, missing: jump.skipped, is_counted: true }
+    }
   }
 
   if missing < 1 { return none }
@@ -128,13 +139,14 @@ fn find_loss(schedule: Schedule, previous: Previous, wait: Wait, step: Step, slo
 fn cause_of_loss(schedule: Schedule, previous: Previous, wait: Wait, missing: Int) -> Cause {
   first_left = first_open(schedule, previous)
   was_dropped = previous.wait.from <= schedule.deadline(1) and missing < first_left
-  was_replaced = wait.from <= schedule.deadline(first_left) and schedule.due(missing) < wait.start
+  was_replaced =
+    wait.from <= schedule.deadline(first_left) and missing < schedule.first_queued_from(wait.latest)
   if was_dropped or was_replaced { :congestion } else { :sender }
 }
 
-// The first slot that came due after the previous frame had got the wire.
+// The first slot that surely came due after the previous frame had got the wire.
 fn first_open(schedule: Schedule, previous: Previous) -> Int {
-  max(schedule.first_due_from(previous.wait.start), 1)
+  max(schedule.first_queued_from(previous.wait.latest), 1)
 }
 
 // A sender may pass over the slots that came while its last frame was still waiting.

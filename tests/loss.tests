@@ -1,6 +1,7 @@
 import bustiming { Counter, Id, Loss }
 import ./bench {
-  Queued, burst, cyclic, episodes_of, healthy, ms, postponed, story, without, without_counters,
+  Queued, burst, cyclic, episodes_of, frame_time, healthy, ms, postponed, story, us, without,
+  without_counters,
 }
 
 test "a counter that wraps around is no loss, whatever its range and however late the frame" {
@@ -78,4 +79,24 @@ test "a message that falls silent is lost until the end of the run" {
 
 test "a message that's kept off the wire to the end is lost to congestion" {
   expect story(healthy()[..100] + burst(1, 999 * ms, 200)) == ["5: 4 lost by congestion, 990-1045"]
+}
+
+test "a frame that's dropped just before the older one gets the wire is lost to congestion" {
+  // The burst ends 4 us after the frame at 510 ms is queued, which is less than its stuff bits.
+  queued = without(healthy(), 51, 52) + burst(1, 510_004 * us - 48 * frame_time, 48)
+  expect story(queued) == ["5: 1 late by congestion, 500-510", "5: 1 lost by congestion, 510-520"]
+}
+
+test "congestion explains a loss before a period has been learned, and it's no restart" {
+  missing = each(1, 3, 10, 12)
+  from = each(5, 6)  // The newer frames replace the one at 50 ms, or are dropped.
+  traffic = burst(1, 49 * ms, (missing * 10 + 3) * ms / frame_time)
+  [episode] = episodes_of(without(healthy()[..25], from, from + missing) + traffic)
+    else panic("not one episode")
+  expect episode.finding == :loss(Loss { cause: :congestion, missing, is_counted: true })
+}
+
+test "but not if it was too short" {
+  expect story(without(healthy()[..25], 6, 9) + burst(1, 49 * ms, 60))
+    == ["5: 3 lost by sender, 62-90"]
 }
