@@ -170,7 +170,17 @@ export fn Reader.finish(edit self, time: Int) fails Refusal {
 
   end = @check_time(time)
   @is_finished = true
-  for _, edit known in @messages { known.finish(end, @wire, edit @episodes) }
+  heard_until = max(end - longest_unheard(@settings), @wire.end else 0)
+  for _, edit known in @messages { known.finish(end, heard_until, @wire, edit @episodes) }
+}
+
+// A frame that's still on the wire hasn't been pushed, and others may be waiting for it. This is
+// how long ago it can have begun.
+fn longest_unheard(settings: Settings) -> Int {
+  frame = Frame { time: 0, id: Id { number: 0, is_extended: true }, format: :fd, length: 64 }
+  switched = Frame { ..frame, format: :fd_switched }
+  max(length_of(frame, settings).longest, length_of(switched, settings).longest)
+    + settings.timestamp_error
 }
 
 // Hands over the episodes that have ended since the last call.

@@ -99,8 +99,9 @@ pub fn Message.observe(
   @drafts.end_frame(edit out)
 }
 
-// No more frames will come to settle a doubt, so it's judged by those that there are.
-pub fn Message.finish(edit self, end: Int, wire: Wire, edit out: List<Episode>) {
+// No more frames will come to settle a doubt, so it's judged by those that there are. A silence
+// is only counted up to `heard_until`.
+pub fn Message.finish(edit self, end: Int, heard_until: Int, wire: Wire, edit out: List<Episode>) {
   claim every time: Int {
     if @blames_wire_at(out, time) { (old self).blames_wire_at(old out, time) }
   }
@@ -112,8 +113,12 @@ pub fn Message.finish(edit self, end: Int, wire: Wire, edit out: List<Episode>) 
   }
 
   if @tracker is some(known)
-      and verdict.judge_silence(known.schedule, @previous, wire.wait_so_far(@drafts.id), end)
-        is some(loss) {
+      and verdict.judge_silence(
+        known.schedule,
+        @previous,
+        wire.wait_so_far(@drafts.id),
+        heard_until,
+      ) is some(loss) {
     from = min(known.schedule.due(1), @previous.wait.start)
     @drafts.add(Incident { finding: :loss(loss), from, to: end, frames: loss.missing }, wire)
     @drafts.confirm()

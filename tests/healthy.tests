@@ -27,3 +27,15 @@ test "timestamps that are rounded to a millisecond don't make a sender late, or 
   settings = Settings { ..defaults, timestamp_error: 1 * ms, tolerance_percent, drift_ppm: 0 }
   expect lone_message(settings, List.filled_by(1200, at => at * period / ms * ms)) == []
 }
+
+test "a message may be stuck behind a frame that's still on the wire when the run ends" {
+  (wait, episodes) = each((1400, 0), (3000, 1))
+  var reader = Reader(defaults)
+  for at in 1..=100 {
+    reader.push(Frame { time: at * 500 * us, id: Id { number: 5 }, length: 0 })
+  }
+
+  // An extended frame of 64 bytes can take 1,472 us.
+  reader.finish(50 * ms + wait * us)
+  expect reader.take_episodes().size == episodes
+}
