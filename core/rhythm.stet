@@ -118,9 +118,12 @@ fn measure(samples: [Sample]) -> Period? {
   scatter = origins[3 * origins.size / 4] - origins[origins.size / 4]
 
   // Starts that don't scatter can still mislead, if the waits or the rounding change steadily.
-  hidden = median_of_pairs(samples, (a, b) => max(a.wait.longest(), b.wait.longest()))
+  hidden = median_of_pairs(samples, (a, b) => {
+    max(a.wait.longest(), b.wait.longest()).ceil_div(b.slot - a.slot)
+  })
+
   span = median_of_pairs(samples, (a, b) => b.slot - a.slot)
-  error = max(3 * (scatter / span), scatter / span + hidden.ceil_div(span))
+  error = max(3 * (scatter / span), scatter / span + hidden)
   if error < length { Period { length, error } } else { none }
 }
 

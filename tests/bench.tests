@@ -26,9 +26,11 @@ pub fn burst(number: u32, at: Int, frames: Size) -> List<Queued> {
   List.filled(frames, Queued { at, number })
 }
 
-pub fn transmit(queued: [Queued]) -> List<Frame> {
+pub data Sent { queued: Queued, started: Int, ended: Int }
+
+pub fn arbitrate(queued: [Queued], duration: fn(Queued) -> Int) -> List<Sent> {
   all = queued.sorted_by(each => each.at)
-  var sent = List<Frame>(), waiting = List<Queued>(), next = 0, now = 0
+  var sent = List<Sent>(), waiting = List<Queued>(), next = 0, now = 0
   while sent.size < all.size {
     if waiting.is_empty() { now = max(now, all[next].at) }
     while next < all.size and all[next].at <= now {
@@ -37,16 +39,23 @@ pub fn transmit(queued: [Queued]) -> List<Frame> {
     }
 
     winner = waiting.remove(waiting.find_min_by(each => each.number) else panic("none waiting"))
-    now += frame_time
-    sent.push(Frame {
-      time: now,
-      id: Id { number: winner.number },
-      length: 8,
-      counter: winner.counter,
-    })
+    ended = now + duration(winner)
+    sent.push(Sent { queued: winner, started: now, ended })
+    now = ended
   }
 
   sent
+}
+
+pub fn transmit(queued: [Queued]) -> List<Frame> {
+  arbitrate(queued, _ => frame_time).map(sent => {
+    Frame {
+      time: sent.ended,
+      id: Id { number: sent.queued.number },
+      length: 8,
+      counter: sent.queued.counter,
+    }
+  })
 }
 
 pub fn new_reader() -> Reader { Reader(bustiming.default_settings(500_000)) }

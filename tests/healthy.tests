@@ -1,7 +1,8 @@
 // Healthy senders are never blamed, whatever the settings are.
 
-import bustiming { Episode, Frame, Id, Reader, Settings }
-import ./bench { ms, us }
+import bustiming { Episode, Frame, Id, Percent, Reader, Settings }
+import ./bench { Queued, burst, ms, us }
+import ./rig { Rig }
 
 const defaults = bustiming.default_settings(500_000)
 
@@ -38,4 +39,39 @@ test "a message may be stuck behind a frame that's still on the wire when the ru
   // An extended frame of 64 bytes can take 1,472 us.
   reader.finish(50 * ms + wait * us)
   expect reader.take_episodes().size == episodes
+}
+
+type Messages = Int where 1 <= it <= 6
+type LoadPercent = Int where 5 <= it <= 99
+
+test "no frame is refused and no sender is blamed, on any healthy bench" (
+  seed: u64,
+  tolerance: Percent,
+  messages: Messages,
+  load: LoadPercent,
+  is_in_step: Bool,
+  has_jitter: Bool,
+) {
+  var rig = Rig(seed, tolerance, 1 + messages), queued = List<Queued>()
+  period = (rig.round() - rig.duration(0, 100)) * 100 / load
+  jitter = if has_jitter { period * tolerance / 200 } else { 0 }
+  for number in 1..=messages {
+    start = if is_in_step { 0 } else { rig.rng.below(period) }
+    queued.append(rig.healthy(u32(number), start, period, 220))
+  }
+
+  for edit each in queued { each.at += rig.rng.below(jitter + 1) }
+  queued.append(burst(0, rig.rng.below(150 * period), rig.rng.below(12)))
+  sent = rig.transmit(queued).filter(each => each.ended < 210 * period)
+
+  // Over a few frames, jitter really can change the period by more than a tight limit.
+  may_drift = jitter * 1_000_000 > 4 * period * rig.settings.drift_ppm
+  for episode in rig.episodes_of(sent) {
+    expect match episode.finding {
+      :delay(delay) => delay.cause is :congestion
+      :loss(loss) => loss.cause is :congestion and episode.to >= sent[sent.size - 1].ended
+      :restart(_) => false
+      :drift(_) => may_drift
+    }
+  }
 }
