@@ -83,7 +83,7 @@ pub fn Message.observe(
   if edit @tracker is some(known) {
     found = verdict.judge(known.schedule, @previous, wait, step)
     gap_from = min(known.schedule.due(1), @previous.wait.start)
-    if found.restart is none { known.follow(found.slots, wait) } else { known.restart(wait) }
+    move_on(edit known, found, wait)
     record(edit @drafts, found, gap_from, wait, wire)
     @previous = @previous.followed_by(wait, found)
     @kept = (@kept <<% 1) | u32(found.keeps_schedule)
@@ -199,6 +199,17 @@ fn Message.check_drift(edit self, wire: Wire) -> Bool {
   )
   @baseline = period
   true
+}
+
+fn move_on(edit known: Tracker, found: Verdict, wait: Wait) {
+  if found.restart is not none {
+    known.restart(wait)
+  } else if found.delay is some(delay) and delay.cause is :sender {
+    // It may be so late that it seems a little early for the next slot.
+    known.skip(found.slots)
+  } else {
+    known.follow(found.slots, wait)
+  }
 }
 
 fn record(edit drafts: Drafts, found: Verdict, gap_from: Int, wait: Wait, wire: Wire) {

@@ -30,8 +30,7 @@ pub fn Tracker.measured_from(self) -> Int { @window[0].wait.start }
 // Moves on to a frame that's `slots` after the last. An extra frame, between slots, has 0.
 pub fn Tracker.follow(edit self, slots: Int, wait: Wait) {
   if slots == 0 { return }
-  @slot += slots
-  @schedule.advance(slots)
+  @skip(slots)
   if wait.from > @schedule.deadline(0) { return }
   is_evidence = @is_evidence(wait)
   @schedule.narrow(0, wait)
@@ -43,6 +42,12 @@ pub fn Tracker.follow(edit self, slots: Int, wait: Wait) {
     @schedule.origin += shift
     @schedule.lag = max(@schedule.lag - shift, 0)
   }
+}
+
+// Moves on to a frame that shows nothing about the sender's clock.
+pub fn Tracker.skip(edit self, slots: Int) {
+  @slot += slots
+  @schedule.advance(slots)
 }
 
 // The sender has begun again with this frame, which sets a new phase for the same period.

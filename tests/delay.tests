@@ -88,3 +88,9 @@ test "an episode is handed over once, and nothing follows the end of a run" {
   expect reader.finish(2000 * ms) fails :finished
   expect reader.push(bench.transmit(cyclic(5, 3000 * ms, 1, 1))[0]) fails :finished
 }
+
+test "a frame that's nearly a period late doesn't pull the schedule forward" {
+  slot = each(96..112)
+  queued = postponed(healthy(), slot, slot + 1, 9100 * us) + burst(1, 1_299_900 * us, 3)
+  expect story(queued) == ["5: 1 late by sender, {10 * slot}-{10 * slot + 9}"]
+}
