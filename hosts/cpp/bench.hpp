@@ -1,4 +1,4 @@
-// A simulated bench at 500 kbit/s, which stands in for the interface that a real test program has.
+// A simulated bench, which stands in for the interface that a real test program has.
 #pragma once
 
 #include <cstdint>
@@ -15,12 +15,22 @@ namespace bench {
 constexpr int64_t us = 1000, ms = 1000 * us, second = 1000 * ms;
 constexpr int64_t bit_rate = 500'000, bit_time = second / bit_rate;
 
+// The wire's bit rates, and the interface's clock. A frame is stamped up to `noise` after it ends,
+// and the stamp is rounded down to a `tick`.
+struct Bus {
+  int64_t nominal_rate = bit_rate, data_rate = bit_rate;
+  int64_t tick = us, noise = 0;
+};
+
 // A frame that a sender is about to queue.
 struct Release {
   int64_t at;
   uint32_t counter;
   bool is_lost = false;
 };
+
+// What a controller does with a new frame if the message's last one is still waiting.
+enum class Overrun { queues, drops, replaces };
 
 struct Sender {
   uint32_t id;
@@ -31,7 +41,19 @@ struct Sender {
 
   // Called for each frame. It may change that frame, or `next`, which the schedule goes on from.
   std::function<void(Release &frame, Release &next)> fault = nullptr;
+
+  bool is_extended = false;  // If so, `id` is the first 11 of its 29 bits.
+  bustiming_Format format = bustiming_Format_classic;
+  uint8_t length = 8;
+
+  // Each frame has no stuff bits or as many as it can. Otherwise it has up to two thirds of those.
+  bool has_extreme_stuffing = false;
+  Overrun overrun = Overrun::queues;
 };
+
+inline bustiming_Id id_of(const Sender &sender) {
+  return {sender.is_extended ? sender.id << 18 | 0x1234 : sender.id, sender.is_extended};
+}
 
 using Fault = decltype(Sender::fault);
 
@@ -72,9 +94,27 @@ struct Sent {
   int64_t queued, started;
 };
 
+// How long a frame holds the wire, field by field. `stuff` chooses how many of the possible stuff
+// bits a part of it has.
+inline int64_t duration(const Sender &sender, const Bus &bus, const std::function<int64_t(int64_t)> &stuff) {
+  int64_t arbitration = 1 + 11 + (sender.is_extended ? 2 + 18 : 0) + 1, data = 4 + 8 * sender.length;
+  int64_t trailer = 1 + 2 + 7 + 3;
+  if (sender.format == bustiming_Format_classic) {
+    int64_t bits = arbitration + 2 + data + 15;
+    return (bits + stuff((bits - 1) / 4) + trailer) * second / bus.nominal_rate;
+  }
+
+  int64_t head = arbitration + (sender.is_extended ? 3 : 4);
+  int64_t slow = head + stuff((head - 1) / 4) + trailer;
+  int64_t checksum = 4 + (sender.length <= 16 ? 17 + 6 : 21 + 7);
+  int64_t fast = 1 + data + stuff((head + data) / 4 - (head - 1) / 4) + checksum;
+  bool is_switched = sender.format == bustiming_Format_fd_switched;
+  return slow * second / bus.nominal_rate + fast * second / (is_switched ? bus.data_rate : bus.nominal_rate);
+}
+
 // Runs the senders until `end`. Each time that the wire is free, the most urgent frame gets it.
 inline void run(const std::vector<Sender> &senders, int64_t end, uint64_t seed,
-                const std::function<void(const Sent &)> &receive) {
+                const std::function<void(const Sent &)> &receive, const Bus &bus = {}) {
   std::mt19937_64 random(seed);
   auto up_to = [&](int64_t most) { return int64_t(random() % uint64_t(most + 1)); };
 
@@ -100,7 +140,7 @@ inline void run(const std::vector<Sender> &senders, int64_t end, uint64_t seed,
   for (const Sender &sender : senders) nexts.push_back({sender.phase, 0});
   for (size_t index = 0; index < senders.size(); index++) plan(index, 0);
 
-  for (int64_t now = 0; !upcoming.empty() || !waiting.empty();) {
+  for (int64_t now = 0, stamp = 0; !upcoming.empty() || !waiting.empty();) {
     if (waiting.empty()) now = std::max(now, std::get<0>(upcoming.top()));
     while (!upcoming.empty() && std::get<0>(upcoming.top()) <= now) {
       auto [at, unused, counter, index] = upcoming.top();
@@ -111,12 +151,22 @@ inline void run(const std::vector<Sender> &senders, int64_t end, uint64_t seed,
 
     auto [id, queued, counter, index] = waiting.top();
     waiting.pop();
+    const Sender &sender = senders[index];
+    while (sender.overrun != Overrun::queues && !waiting.empty() && std::get<3>(waiting.top()) == index) {
+      if (sender.overrun == Overrun::replaces) std::tie(id, queued, counter, index) = waiting.top();
+      waiting.pop();
+    }
+
     Sent sent{{}, queued, now};
-    now += (111 + up_to(16)) * bit_time;  // Eight bytes, and their stuff bits.
-    sent.frame.time = now / us * us;      // The interface's clock counts microseconds.
-    sent.frame.id.number = uint32_t(id);
-    sent.frame.length = 8;
-    if (uint32_t size = senders[index].counter_size) {
+    now += duration(sender, bus, [&](int64_t most) {
+      return sender.has_extreme_stuffing ? most * up_to(1) : up_to(most * 2 / 3);
+    });
+    stamp = std::max(stamp, (now + (bus.noise ? up_to(bus.noise) : 0)) / bus.tick * bus.tick);
+    sent.frame.time = stamp;
+    sent.frame.id = id_of(sender);
+    sent.frame.format = sender.format;
+    sent.frame.length = sender.length;
+    if (uint32_t size = sender.counter_size) {
       sent.frame.counter = {true, {counter % size, 0, size - 1}};
     }
     receive(sent);

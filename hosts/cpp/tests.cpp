@@ -3,6 +3,7 @@
 #include <cstdio>
 #include <cstdlib>
 #include <map>
+#include <set>
 
 #include "bench.hpp"
 
@@ -183,6 +184,64 @@ void faults_are_found() {
   EXPECT(std::abs(only(dead, bustiming_Finding_loss).frames - 5 * second / dead.period) <= 2);
 }
 
+// An identifier, and a kind of finding.
+using Findings = std::multiset<std::pair<uint32_t, int>>;
+
+bool blames_congestion(const bustiming_Finding &finding) {
+  return (finding.kind == bustiming_Finding_delay && finding.delay.cause == bustiming_Cause_congestion) ||
+         (finding.kind == bustiming_Finding_loss && finding.loss.cause == bustiming_Cause_congestion);
+}
+
+// Every field of Settings and Frame has to reach the library. This car has FD and extended frames,
+// a rough clock, and controllers that can only hold one frame of each message.
+void a_mixed_car_is_read_with_other_settings() {
+  const Bus buses[] = {{bit_rate, 2'000'000, 1, 0}, {1'000'000, 8'000'000, ms, 0}, {bit_rate, 4'000'000, us, 50 * us}};
+  const Bus &bus = buses[seed % 3];
+  bustiming::Settings settings = bustiming::default_settings(bus.nominal_rate);
+  settings.data_bit_rate = bus.data_rate;
+  settings.timestamp_error = bus.tick - 1 + bus.noise;
+  settings.tolerance_percent = 2;
+  settings.drift_ppm = 500;
+  settings.history_frames = 1000;
+
+  std::vector<Sender> senders = car(seed);
+  std::mt19937_64 random(seed);
+  for (Sender &sender : senders) {
+    const uint8_t lengths[3][3] = {{0, 3, 8}, {1, 8, 12}, {16, 20, 64}};
+    sender.format = bustiming_Format(random() % 3);
+    sender.length = lengths[sender.format][random() % 3];
+    sender.is_extended = random() % 2;
+    sender.overrun = Overrun(random() % 3);
+    sender.has_extreme_stuffing = true;
+    sender.jitter = 50 * us;
+  }
+
+  // Neither fault would be found with the default tolerance and drift limit. They're in urgent
+  // messages, since by a rough clock the others can seem to have been waiting all along.
+  senders.push_back({0x20, 100 * ms, 3 * ms, 0, 16, late(12 * second, 12'100 * ms, 9 * ms)});
+  senders.push_back({0x21, 100 * ms, 57 * ms, 0, 16, new_period(15 * second, 100'190 * us)});
+  const Findings planted = {{0x20, bustiming_Finding_delay}, {0x21, bustiming_Finding_drift}};
+  for (int64_t at : {200 * ms, 5 * second}) senders.push_back(burst(0x10, at, 200));
+
+  Reader reader(settings);
+  int64_t end = 0;
+  run(senders, 40 * second, seed, [&](const Sent &each) {
+    reader.push(each.frame);
+    end = each.frame.time;
+  }, bus);
+  reader.finish(end);
+
+  Findings found;
+  for (const auto &episode : reader.take_episodes()) {
+    if (!blames_congestion(episode.finding)) found.insert({episode.id.number, episode.finding.kind});
+  }
+  EXPECT(found == planted);
+
+  int64_t remembered = 0;
+  for (const auto &stretch : reader.stretches(0, end)) remembered += stretch.frames;
+  EXPECT(remembered == 1000);
+}
+
 }  // namespace
 
 // The argument is how many different cars to try.
@@ -194,6 +253,7 @@ int main(int argc, char **argv) {
     periods_and_stretches_match_the_bench();
     healthy_senders_are_never_blamed();
     faults_are_found();
+    a_mixed_car_is_read_with_other_settings();
   }
 
   // These cars have each had a healthy sender blamed.
