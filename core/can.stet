@@ -25,6 +25,23 @@ pub fn Id.rank(self) -> Int {
   (Int(@number >> 18) << 19) + (1 << 18) + Int(@number & 0x3FFFF)
 }
 
+// The first eleven bits decide, then a standard frame beats an extended one, and then the rest
+// decide.
+pub proof fn rank_follows_arbitration(a: Id, b: Id) {
+  claim (a.rank() < b.rank())
+    == if a.first_bits() != b.first_bits() {
+      a.first_bits() < b.first_bits()
+    } else if a.is_extended != b.is_extended {
+      b.is_extended
+    } else {
+      a.number < b.number
+    }
+}
+
+spec fn Id.first_bits(self) -> Int {
+  if @is_extended { Int(@number) / 262_144 } else { Int(@number) }
+}
+
 pub fn Format.can_carry(self, bytes: u8) -> Bool {
   bytes <= 8 or (self is not :classic and bytes is 12 | 16 | 20 | 24 | 32 | 48 | 64)
 }

@@ -53,7 +53,37 @@ pub type Wire {
   claim if @end is some(end) {
     @stretch_start <= end - @timestamp_error and covers(@log, @stretch_start, end)
   }
-  claim every marker in @markers { marker.start >= @stretch_start }
+  claim every passage in @log {
+    @end is some(end) and passage.start + @timestamp_error <= passage.end <= end
+  }
+  // Each marker is a frame of the current stretch, and they're in order.
+  claim every marker in @markers {
+    marker.start >= @stretch_start and any passage in @log {
+      passage.start == marker.start and passage.id.rank() == marker.rank
+    }
+  }
+  claim every later in 0..@markers.size {
+    every earlier in 0..later { @markers[earlier].start <= @markers[later].start }
+  }
+  // No frame of the current stretch shows more than a marker does.
+  claim every passage in @log {
+    passage.end < @stretch_start
+      or (passage.start >= @stretch_start and is_marked(@markers, passage))
+  }
+
+spec fn is_marked(markers: [Marker], passage: Passage) -> Bool {
+  any marker in markers {
+    marker.rank >= passage.id.rank() and marker.start >= passage.start
+  }
+}
+
+// A frame of this message that was queued at `from` would have had to wait until `to`. The wire was
+// never free, and no less urgent frame started, which it would have beaten.
+pub spec fn was_held(log: [Passage], id: Id, from: Int, to: Int) -> Bool {
+  covers(log, from, to) and every passage in log {
+    if passage.start > from { passage.id.rank() <= id.rank() }
+  }
+}
 
 // At every moment from `from` until `to`, one of these frames was on the wire.
 pub spec fn covers(log: [Passage], from: Int, to: Int) -> Bool {
@@ -81,17 +111,31 @@ pub fn Wire.add(edit self, id: Id, end: Time, length: Length) -> Wait {
   require @has_room(end, length)
   claim @log == old @log + [Passage { id, start: result.earliest, end }]
   claim end - result.earliest <= length.longest + @timestamp_error
+  claim result.from <= result.earliest <= result.start and result.latest == end - length.shortest
   claim covers(@log, result.from, result.start)
+
+  // It can have been waiting since `from`, and no longer.
+  claim every time: Int {
+    if time < result.earliest {
+      was_held(old @log, id, time, result.start) == (result.from <= time)
+    }
+  }
+
   claim every time: Int {
     if is_busy_at(old @log, time) { is_busy_at(@log, time) }
   }
 
+  rank = id.rank()
   latest = end - length.shortest
   var start = latest, earliest = end - length.longest - @timestamp_error
+  var from = earliest
   if @end is some(last_end) and earliest <= last_end {
     start = last_end
     earliest = max(earliest, last_end - @timestamp_error)
+    from = @held_from(rank)
+    prove not is_busy_at(@log, @stretch_start - 1)
   } else {
+    prove not is_busy_at(@log, earliest - 1)
     @stretch_start = earliest
     @markers.clear()
   }
@@ -99,9 +143,8 @@ pub fn Wire.add(edit self, id: Id, end: Time, length: Length) -> Wait {
   @end = end
   @log = proof_only(@log + [Passage { id, start: earliest, end }])
 
-  rank = id.rank()
-  while @markers.last() is some(marker) and marker.rank <= rank { _ = @markers.pop() }
-  from = @held_from(rank)
+  less_urgent = @markers.find_last_where(marker => marker.rank > rank)
+  @markers.truncate(if less_urgent is some(at) { at + 1 } else { 0 })
   @markers.push(Marker { rank, start: earliest })
 
   @history.push_back(Passage { id, start, end })
