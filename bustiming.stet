@@ -5,6 +5,7 @@ pub module
 
 import ./core/can
 import ./core/counter
+import ./core/diary
 import ./core/episode
 import ./core/message { Message }
 import ./core/rhythm
@@ -28,8 +29,10 @@ pub type Loss = episode.Loss
 pub type Restart = episode.Restart
 pub type Drift = episode.Drift
 
-// Only claims use this.
+// Only claims use these.
+pub type Entry = diary.Entry
 pub type Passage = wire.Passage
+pub type Wait = wire.Wait
 
 pub data Settings {
   bit_rate: BitRate,
@@ -91,14 +94,15 @@ pub type Reader {
   is_finished: Bool = false,
 }
   claim @wire.timestamp_error == @settings.timestamp_error
-  // A delay is blamed on congestion only if the wire was busy while the message was due.
-  claim every time: Int {
-    if episode.blame_wire_at(@episodes, time) { wire.is_busy_at(@wire.log, time) }
+  // Every frame that a delay counts is in its message's diary, as late for the episode's cause.
+  claim every episode in @episodes {
+    @messages.get(episode.id) is some(known) and diary.backs(known.drafts.entries, episode)
   }
-  claim every _, known in @messages {
-    every time: Int {
-      if known.drafts.blame_wire_at(time) { wire.is_busy_at(@wire.log, time) }
-    }
+  // Each of those is blamed on congestion if it had to wait for the wire for the whole time that it
+  // was overdue, and only then.
+  claim every id, known in @messages {
+    known.drafts.id == id
+      and every entry in known.drafts.entries { diary.is_fair(entry, id, @wire.log) }
   }
 
 export fn default_settings(bit_rate: BitRate) -> Settings {
@@ -120,13 +124,26 @@ export fn Reader.push(edit self, frame: Frame) fails Refusal {
   claim if fails { identical(self, old self) }
   claim @settings == old @settings and @is_finished == old @is_finished
 
-  // The log that congestion is proved against has just the frames that were pushed, and none is
-  // longer there than it could have been.
+  // The log that congestion is proved against has just the frames that were pushed, and each
+  // is as long there as it could have been.
   claim if succeeds {
     @wire.log.last() is some(last)
       and @wire.log == old @wire.log + [last]
       and last.end == frame.time
-      and last.end - last.start <= length_of(frame, @settings).longest + @settings.timestamp_error
+      and last.id == frame.id
+      and last.start == (old self).earliest_start(frame)
+  }
+
+  // So have the diaries.
+  claim if succeeds {
+    @entries(frame.id).last() is some(entry)
+      and @entries(frame.id) == old @entries(frame.id) + [entry]
+      and entry.position == old @wire.log.size
+      and entry.counter == frame.counter
+  }
+
+  claim every other: Id {
+    other == frame.id or identical(@messages.get(other), (old self).messages.get(other))
   }
 
   // A counter that goes up by one, or wraps around normally, never adds to the frames that are
@@ -153,11 +170,16 @@ export fn Reader.push(edit self, frame: Frame) fails Refusal {
   if not @wire.has_room(time, length) { fail :overlaps }
 
   wait = @wire.add(frame.id, time, length)
+  proof diary.still_fair(old @wire.log, @wire.log)
+  prove @wire.log[..@wire.log.size - 1] == old @wire.log
   if edit @messages.get(frame.id) is some(known) {
+    spec before = known.drafts.entries
     known.observe(wait, frame.counter, @wire, edit @episodes)
+    proof diary.still_backs(before, known.drafts.entries)
+    prove diary.is_fair(known.drafts.entries[before.size], frame.id, @wire.log)
   } else {
     limits = message.Limits { tolerance: @settings.tolerance_percent, drift: @settings.drift_ppm }
-    @messages[frame.id] = Message(frame.id, limits, wait, frame.counter)
+    @messages[frame.id] = Message(frame.id, limits, wait, frame.counter, @wire)
   }
 }
 
@@ -198,6 +220,18 @@ spec fn Reader.can_take(self, frame: Frame) -> Bool {
     and if @wire.log.last() is some(last) {
       frame.time - last.end + @settings.timestamp_error >= length_of(frame, @settings).shortest
     }
+}
+
+// It had the most stuff bits that would fit after the last frame, and was stamped as late as may
+// be.
+spec fn Reader.earliest_start(self, frame: Frame) -> Int {
+  alone = frame.time - length_of(frame, @settings).longest
+  (if @wire.log.last() is some(last) { max(alone, last.end) } else { alone })
+    - @settings.timestamp_error
+}
+
+spec fn Reader.entries(self, id: Id) -> [Entry] {
+  if @messages.get(id) is some(known) { known.drafts.entries } else { [] }
 }
 
 spec fn is_well_formed(frame: Frame) -> Bool {

@@ -2,7 +2,8 @@
 // confirmed.
 
 import ./can { Id }
-import ./episode { Episode, Finding, blame_wire_at, delays_in, lost_in }
+import ./diary { Entry, backs, ends_at }
+import ./episode { Delay, Episode, Finding, delays_in, lost_in }
 import ./tracker { window_frames }
 import ./wire { Wire }
 
@@ -12,12 +13,20 @@ pub data Incident { finding: Finding, from: Int, to: Int, frames: Int }
 // The episode may still grow in the message's next `open_for` frames.
 data Draft { episode: Episode, open_for: Size, is_confirmed: Bool }
 
-pub type Drafts { pub readonly id: Id, drafts: List<Draft> = [] }
+pub type Drafts {
+  pub readonly id: Id,
+  drafts: List<Draft> = [],
+  pub readonly entries: ProofOnly<List<Entry>>,
+}
+  claim every draft in @drafts { draft.episode.id == @id and backs(@entries, draft.episode) }
+  claim every draft in @drafts {
+    if draft.open_for > 0 and draft.episode.finding is :delay(_) {
+      ends_at(@entries, draft.episode, @entries.size)
+    }
+  }
 
-pub fn Drafts.new(id: Id) -> Drafts { Drafts { id } }
-
-pub spec fn Drafts.blame_wire_at(self, time: Int) -> Bool {
-  any draft in @drafts { draft.episode.finding.blames_wire_at(time) }
+pub fn Drafts.new(id: Id, first: ProofOnly<Entry>) -> Drafts {
+  Drafts { id, entries: proof_only([first]) }
 }
 
 pub spec fn Drafts.lost(self) -> Int { @drafts.sum(draft => draft.episode.lost()) }
@@ -26,38 +35,62 @@ pub spec fn Drafts.has_no_delay(self) -> Bool {
   every draft in @drafts { draft.episode.finding is not :delay(_) }
 }
 
-// No delay and no lost frame has been added since `before`.
+// No frame, no delay and no lost frame has been added since `before`.
 pub spec fn Drafts.add_no_blame_to(self, before: Drafts) -> Bool {
-  @lost() <= before.lost() and (@has_no_delay() or not before.has_no_delay()) and every time: Int {
-    if @blame_wire_at(time) { before.blame_wire_at(time) }
+  @has_frames_of(before)
+    and @lost() <= before.lost()
+    and (@has_no_delay() or not before.has_no_delay())
+}
+
+pub spec fn Drafts.has_frames_of(self, other: Drafts) -> Bool {
+  @id == other.id and @entries == other.entries
+}
+
+// Call this for each frame, whether it was late or not.
+pub fn Drafts.add_frame(edit self, entry: ProofOnly<Entry>, delay: Delay?, wire: Wire) {
+  proved require entry.delay == delay
+  claim @id == old @id and @entries == old @entries + [entry]
+  claim @lost() == (old self).lost()
+  claim if delay is none and (old self).has_no_delay() { @has_no_delay() }
+
+  @entries = proof_only(@entries + [entry])
+  var grown: Size? = none
+  if delay is some(late) {
+    incident = Incident { finding: :delay(late), from: late.due, to: late.sent, frames: 1 }
+    grown = gather(edit @drafts, @id, incident, wire)
+  }
+
+  for at, edit draft in @drafts {
+    if at != grown and draft.episode.finding is :delay(_) { draft.open_for = 0 }
   }
 }
 
 pub fn Drafts.add(edit self, incident: Incident, wire: Wire) {
-  claim every time: Int {
-    if @blame_wire_at(time) {
-      (old self).blame_wire_at(time) or incident.finding.blames_wire_at(time)
-    }
-  }
-
+  proved require incident.finding is not :delay(_)
+  claim @has_frames_of(old self)
   claim if incident.finding is not :loss(_) { @lost() == (old self).lost() }
-  claim if incident.finding is not :delay(_) and (old self).has_no_delay() { @has_no_delay() }
+  claim if (old self).has_no_delay() { @has_no_delay() }
 
+  _ = gather(edit @drafts, @id, incident, wire)
+}
+
+// Adds the incident to a like draft that's still open, or to a new one, and returns its position.
+fn gather(edit drafts: List<Draft>, id: Id, incident: Incident, wire: Wire) -> Size {
   Incident { finding, from, to, frames } = incident
 
   // Most episodes go on only in the very next frame, but it takes many to measure more drift.
   open_for = if finding is :drift(_) { 2 * window_frames } else { 2 }
   is_confirmed = not finding.needs_schedule()
-  found = @drafts.find_where(draft => draft.open_for > 0 and draft.episode.finding.is_like(finding))
+  found = drafts.find_where(draft => draft.open_for > 0 and draft.episode.finding.is_like(finding))
   at = found else {
     // A drift the other way ends the last one.
-    if finding is :drift(_) and edit @open_drift() is some(last) { last.open_for = 0 }
-    episode = Episode { id: @id, from, to, frames, finding, traffic: wire.traffic(from, to) }
-    @drafts.push(Draft { episode, open_for, is_confirmed })
-    return
+    if finding is :drift(_) and edit open_drift(edit drafts) is some(last) { last.open_for = 0 }
+    episode = Episode { id, from, to, frames, finding, traffic: wire.traffic(from, to) }
+    drafts.push(Draft { episode, open_for, is_confirmed })
+    return drafts.size - 1
   }
 
-  edit draft = @drafts[at]
+  edit draft = drafts[at]
   draft.open_for = open_for
   draft.is_confirmed = is_confirmed
   draft.episode.to = to
@@ -66,18 +99,20 @@ pub fn Drafts.add(edit self, incident: Incident, wire: Wire) {
     draft.episode.finding = updated
     draft.episode.traffic = wire.traffic(from, to)
   }
+
+  at
 }
 
 // A drift that's still open takes a better measurement of the period that it ended at.
 pub fn Drafts.refine_drift(edit self, period: Int) {
   claim @add_no_blame_to(old self)
 
-  edit draft = @open_drift() else return
+  edit draft = open_drift(edit @drafts) else return
   if edit draft.episode.finding is :drift(drift) { drift.new_period = period }
 }
 
-fn Drafts.open_drift(self) -> edit Draft? {
-  @drafts.last_where(draft => draft.open_for > 0 and draft.episode.finding is :drift(_))
+fn open_drift(drafts: [Draft]) -> edit Draft? {
+  drafts.last_where(draft => draft.open_for > 0 and draft.episode.finding is :drift(_))
 }
 
 // The message has shown that it still has a stable period.
@@ -131,9 +166,12 @@ pub spec fn only_moves(
   after.add_no_blame_to(before)
     and after.lost() + lost_in(out) <= before.lost() + lost_in(out_before)
     and (delays_in(out) == delays_in(out_before) or not before.has_no_delay())
-    and every time: Int {
-      if blame_wire_at(out, time) {
-        blame_wire_at(out_before, time) or before.blame_wire_at(time)
-      }
-    }
+    and before.accounts_for(out_before, out)
+}
+
+// Each episode that's new in `out` is this message's, and its diary backs it.
+pub spec fn Drafts.accounts_for(self, out_before: [Episode], out: [Episode]) -> Bool {
+  every episode in out {
+    out_before.has(episode) or (episode.id == @id and backs(@entries, episode))
+  }
 }

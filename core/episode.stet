@@ -37,15 +37,6 @@ pub data Episode {
   traffic: Traffic,
 }
 
-// It blames a delay on congestion, and the message was overdue at this moment.
-pub spec fn Finding.blames_wire_at(self, time: Int) -> Bool {
-  self is :delay(delay) and delay.cause is :congestion and delay.deadline <= time < delay.sent
-}
-
-pub spec fn blame_wire_at(episodes: [Episode], time: Int) -> Bool {
-  any episode in episodes { episode.finding.blames_wire_at(time) }
-}
-
 pub spec fn Episode.lost(self) -> Int {
   if @finding is :loss(_) { max(@frames, 0) } else { 0 }
 }

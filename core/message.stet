@@ -5,8 +5,9 @@
 
 import ./can { Id }
 import ./counter { Counter, Step, follows }
+import ./diary { Entry }
 import ./drafts { Drafts, Incident }
-import ./episode { Drift, Episode, Finding, blame_wire_at, delays_in, lost_in }
+import ./episode { Drift, Episode, Finding, delays_in, lost_in }
 import ./rhythm { PartsPerMillion, Percent, Period, Sample }
 import ./tracker { Tracker }
 import ./verdict { Previous, Verdict }
@@ -38,21 +39,20 @@ pub type Message {
 }
   claim if @tracker is none { @drafts.has_no_delay() }
 
-pub fn Message.new(id: Id, limits: Limits, wait: Wait, reading: Counter?) -> Message {
+pub fn Message.new(id: Id, limits: Limits, wait: Wait, reading: Counter?, wire: Wire) -> Message {
   Message {
     limits,
     previous: Previous { wait },
     last_counter: reading,
     recent: [Sample { slot: 0, wait }],
-    drafts: Drafts(id),
+    drafts: Drafts(
+      id,
+      proof_only(Entry { position: wire.log.size - 1, wait, counter: reading, delay: none }),
+    ),
   }
 }
 
 pub fn Message.period(self) -> Int? { @tracker?.schedule.period.length }
-
-pub spec fn Message.blames_wire_at(self, out: [Episode], time: Int) -> Bool {
-  @drafts.blame_wire_at(time) or blame_wire_at(out, time)
-}
 
 // Takes the frame that was last added to `wire`, and adds the episodes that it ends to `out`.
 pub fn Message.observe(
@@ -62,12 +62,13 @@ pub fn Message.observe(
   wire: Wire,
   edit out: List<Episode>,
 ) {
-  // Congestion can only be blamed for time that this frame may have spent waiting.
-  claim every time: Int {
-    if @blames_wire_at(out, time) {
-      (old self).blames_wire_at(old out, time) or wait.from <= time < wait.start
-    }
-  }
+  claim @drafts.id == old @drafts.id and @drafts.accounts_for(old out, out)
+  claim @drafts.entries.last() is some(entry)
+    and @drafts.entries == old @drafts.entries + [entry]
+    and entry.position == wire.log.size - 1
+    and entry.wait == wait
+    and entry.counter == reading
+    and if entry.delay is some(delay) { verdict.follows_from(delay, wait) }
 
   claim @last_counter == reading
   claim if follows(old @last_counter, reading) {
@@ -84,14 +85,14 @@ pub fn Message.observe(
     found = verdict.judge(known.schedule, @previous, wait, step)
     gap_from = min(known.schedule.due(1), @previous.wait.start)
     move_on(edit known, found, wait)
-    record(edit @drafts, found, gap_from, wait, wire)
+    record(edit @drafts, found, gap_from, wait, reading, wire)
     @previous = @previous.followed_by(wait, found)
     @kept = (@kept <<% 1) | u32(found.keeps_schedule)
     _ = @check_drift(wire)
     @review(wire)
   } else {
     found = verdict.judge_unscheduled(@previous, wait, step)
-    record(edit @drafts, found, @previous.wait.start, wait, wire)
+    record(edit @drafts, found, @previous.wait.start, wait, reading, wire)
     @previous = Previous { wait }
     if @recent.size == learning_frames { _ = @learn(learning_frames, wire) }
   }
@@ -102,10 +103,7 @@ pub fn Message.observe(
 // No more frames will come to settle a doubt, so it's judged by those that there are. A silence
 // is only counted up to `heard_until`.
 pub fn Message.finish(edit self, end: Int, heard_until: Int, wire: Wire, edit out: List<Episode>) {
-  claim every time: Int {
-    if @blames_wire_at(out, time) { (old self).blames_wire_at(old out, time) }
-  }
-
+  claim @drafts.has_frames_of(old @drafts) and @drafts.accounts_for(old out, out)
   claim if old @period() is none or @period() is none { delays_in(out) == delays_in(old out) }
 
   if @doubt > 0 and not @learn(settling_frames, wire) {
@@ -212,14 +210,17 @@ fn move_on(edit known: Tracker, found: Verdict, wait: Wait) {
   }
 }
 
-fn record(edit drafts: Drafts, found: Verdict, gap_from: Int, wait: Wait, wire: Wire) {
-  claim every time: Int {
-    if drafts.blame_wire_at(time) {
-      (old drafts).blame_wire_at(time)
-        or (found.delay is some(delay) and Finding.delay(delay).blames_wire_at(time))
-    }
-  }
+fn record(
+  edit drafts: Drafts,
+  found: Verdict,
+  gap_from: Int,
+  wait: Wait,
+  reading: Counter?,
+  wire: Wire,
+) {
+  spec entry = Entry { position: wire.log.size - 1, wait, counter: reading, delay: found.delay }
 
+  claim drafts.id == old drafts.id and drafts.entries == old drafts.entries + [entry]
   claim if found.loss is none { drafts.lost() == (old drafts).lost() }
   claim if found.delay is none and (old drafts).has_no_delay() { drafts.has_no_delay() }
 
@@ -237,12 +238,7 @@ fn record(edit drafts: Drafts, found: Verdict, gap_from: Int, wait: Wait, wire: 
     )
   }
 
-  if found.delay is some(delay) {
-    drafts.add(
-      Incident { finding: :delay(delay), from: delay.due, to: delay.sent, frames: 1 },
-      wire,
-    )
-  }
+  drafts.add_frame(proof_only(entry), found.delay, wire)
 }
 
 // The latest frame is always slot 0, so that no run of wild counters can make the slots overflow.

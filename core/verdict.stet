@@ -35,16 +35,19 @@ pub fn Previous.followed_by(self, wait: Wait, verdict: Verdict) -> Previous {
   Previous { wait, was_early, is_behind }
 }
 
+// The frame surely missed its deadline, and the sender is blamed just when it can't have been
+// waiting then.
+pub spec fn follows_from(delay: Delay, wait: Wait) -> Bool {
+  delay.deadline < wait.earliest
+    and delay.sent == wait.start
+    and delay.blocked_from == wait.from
+    and (delay.cause is :sender) == (delay.deadline < wait.from)
+}
+
 // Slot 0 of the schedule is the previous frame's.
 pub fn judge(schedule: Schedule, previous: Previous, wait: Wait, step: Step) -> Verdict {
   claim if step is :next { result.loss is none }
-
-  // The sender is blamed just when the frame can't have been waiting at its deadline.
-  claim if result.delay is some(delay) {
-    delay.sent == wait.start
-      and delay.blocked_from == wait.from
-      and (delay.cause is :sender) == (delay.deadline < wait.from)
-  }
+  claim if result.delay is some(delay) { follows_from(delay, wait) }
 
   slots = schedule.slots(wait)
   slot = choose_slot(slots, step)

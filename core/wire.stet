@@ -80,6 +80,7 @@ spec fn is_marked(markers: [Marker], passage: Passage) -> Bool {
 // A frame of this message that was queued at `from` would have had to wait until `to`. The wire was
 // never free, and no less urgent frame started, which it would have beaten.
 pub spec fn was_held(log: [Passage], id: Id, from: Int, to: Int) -> Bool {
+  opaque
   covers(log, from, to) and every passage in log {
     if passage.start > from { passage.id.rank() <= id.rank() }
   }
