@@ -104,6 +104,16 @@ pub type Reader {
     known.drafts.id == id
       and every entry in known.drafts.entries { diary.is_fair(entry, id, @wire.log) }
   }
+  // A message has a period, or is called late, only if 32 of its frames in a row have kept one.
+  claim every _, known in @messages {
+    known.limits.tolerance == @settings.tolerance_percent
+      and (known.period() is none or known.has_shown_period())
+  }
+  claim every episode in @episodes {
+    if episode.finding is :delay(_) {
+      @messages.get(episode.id) is some(known) and known.has_shown_period()
+    }
+  }
 
 export fn default_settings(bit_rate: BitRate) -> Settings {
   Settings { bit_rate, data_bit_rate: bit_rate }
@@ -140,6 +150,9 @@ export fn Reader.push(edit self, frame: Frame) fails Refusal {
       and @entries(frame.id) == old @entries(frame.id) + [entry]
       and entry.position == old @wire.log.size
       and entry.counter == frame.counter
+      and entry.wait.latest == frame.time - length_of(frame, @settings).shortest
+      and entry.wait.earliest == (old self).earliest_start(frame)
+      and entry.wait.is_behind(old @wire.log, frame.id)
   }
 
   claim every other: Id {

@@ -21,9 +21,19 @@ pub spec fn follows(before: Counter?, after: Counter?) -> Bool {
     and (Int(b.value) == Int(a.value) + 1 or (a.value == a.last and b.value == b.first))
 }
 
+// How many values the counter passed over on its way from `before` to `after`, if it shows that.
+pub spec fn passed_over(before: Counter?, after: Counter?) -> Int {
+  a = before else return 0
+  b = after else return 0
+  if not (a.is_valid() and b.is_valid() and a.first == b.first and a.last == b.last) { return 0 }
+  if b.value >= a.value { return max(Int(b.value) - Int(a.value) - 1, 0) }
+  (Int(a.last) - Int(a.value)) + (Int(b.value) - Int(b.first))
+}
+
 // A counter that's missing or stuck, or whose range has changed, says nothing.
 pub fn step(before: Counter?, after: Counter?) -> Step {
   claim (result is :next) == follows(before, after)
+  claim (if result is :jump(jump) { jump.skipped } else { 0 }) == passed_over(before, after)
 
   a = before else return :unknown
   b = after else return :unknown

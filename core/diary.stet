@@ -2,8 +2,9 @@
 // of all the frames that an episode counts, which the code doesn't keep.
 
 import ./can { Id }
-import ./counter { Counter }
+import ./counter { Counter, passed_over }
 import ./episode { Delay, Episode }
+import ./rhythm { Sample, is_stable }
 import ./wire { Passage, Wait, was_held }
 
 // `position` is the frame's place in the wire's log.
@@ -39,6 +40,29 @@ pub spec fn ends_at(diary: [Entry], episode: Episode, end: Int) -> Bool {
       diary[at].delay is some(delay)
         and delay.cause == worst.cause
         and delay.sent - delay.due <= worst.sent - worst.due
+    }
+}
+
+// The frames just before position `end`, and a schedule that they kept.
+pub spec data Evidence { samples: List<Sample>, end: Int, origin: Int, period: Int }
+
+// The message has had 32 frames in a row with a stable period.
+pub spec fn shows_period(diary: [Entry], evidence: Evidence?, tolerance: Int) -> Bool {
+  Evidence { samples, end, origin, period } = evidence else return false
+  samples.size == 32
+    and are_frames_of(samples, diary, end)
+    and is_stable(samples, origin, period, tolerance)
+}
+
+// The samples are the frames just before position `end`, numbered by their counters.
+pub spec fn are_frames_of(samples: [Sample], diary: [Entry], end: Int) -> Bool {
+  first = end - samples.size
+  0 <= first
+    and end <= diary.size
+    and (every at in 0..samples.size { samples[at].wait == diary[first + at].wait })
+    and every at in 1..samples.size {
+      samples[at].slot - samples[at - 1].slot
+        == 1 + passed_over(diary[first + at - 1].counter, diary[first + at].counter)
     }
 }
 

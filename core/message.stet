@@ -5,7 +5,7 @@
 
 import ./can { Id }
 import ./counter { Counter, Step, follows }
-import ./diary { Entry }
+import ./diary { Entry, Evidence }
 import ./drafts { Drafts, Incident }
 import ./episode { Drift, Episode, Finding, delays_in, lost_in }
 import ./rhythm { PartsPerMillion, Percent, Period, Sample }
@@ -26,7 +26,7 @@ const doubtful_frames = 96
 pub data Limits { tolerance: Percent, drift: PartsPerMillion }
 
 pub type Message {
-  limits: Limits,
+  pub readonly limits: Limits,
   pub readonly frames: Int = 1,
   pub readonly previous: Previous,
   pub readonly last_counter: Counter?,
@@ -36,8 +36,25 @@ pub type Message {
   kept: u32 = 0,  // A bit for each recent frame that kept the schedule. The lowest is the latest.
   doubt: Size = 0,  // How many frames it has been in doubt for.
   pub readonly drafts: Drafts,
+  evidence: ProofOnly<Evidence?> = proof_only(none),  // What a period was last learned from.
 }
-  claim if @tracker is none { @drafts.has_no_delay() }
+  claim if @tracker is none { @drafts.has_no_delay() and @doubt == 0 }
+  claim @drafts.entries.last() is some(entry) and entry.counter == @last_counter
+  claim @recent.last()?.slot == 0
+    and diary.are_frames_of(@recent, @drafts.entries, @drafts.entries.size)
+  claim @tracker is none or @evidence is not none
+  claim @evidence is none or diary.shows_period(@drafts.entries, @evidence, @limits.tolerance)
+
+pub spec fn Message.has_shown_period(self) -> Bool {
+  diary.shows_period(@drafts.entries, @evidence, @limits.tolerance)
+}
+
+// It has the frames that `before` had, no more blame, and no less evidence of a period.
+spec fn Message.is_review_of(self, before: Message) -> Bool {
+  @drafts.add_no_blame_to(before.drafts)
+    and @limits == before.limits
+    and (before.evidence is none or @evidence is not none)
+}
 
 pub fn Message.new(id: Id, limits: Limits, wait: Wait, reading: Counter?, wire: Wire) -> Message {
   Message {
@@ -70,6 +87,7 @@ pub fn Message.observe(
     and entry.counter == reading
     and if entry.delay is some(delay) { verdict.follows_from(delay, wait) }
 
+  claim @limits == old @limits and (@has_shown_period() or not (old self).has_shown_period())
   claim @last_counter == reading
   claim if follows(old @last_counter, reading) {
     @drafts.lost() + lost_in(out) <= old (@drafts.lost() + lost_in(out))
@@ -103,6 +121,7 @@ pub fn Message.observe(
 // No more frames will come to settle a doubt, so it's judged by those that there are. A silence
 // is only counted up to `heard_until`.
 pub fn Message.finish(edit self, end: Int, heard_until: Int, wire: Wire, edit out: List<Episode>) {
+  claim @limits == old @limits and (@has_shown_period() or not (old self).has_shown_period())
   claim @drafts.has_frames_of(old @drafts) and @drafts.accounts_for(old out, out)
   claim if old @period() is none or @period() is none { delays_in(out) == delays_in(old out) }
 
@@ -126,8 +145,8 @@ pub fn Message.finish(edit self, end: Int, heard_until: Int, wire: Wire, edit ou
 }
 
 fn Message.review(edit self, wire: Wire) {
-  claim @drafts.add_no_blame_to(old @drafts)
-  claim @last_counter == old @last_counter
+  proved require @tracker is not none
+  claim @is_review_of(old self)
 
   if (~@kept).trailing_zeros() >= settling_frames {
     @trust()
@@ -142,7 +161,7 @@ fn Message.review(edit self, wire: Wire) {
 fn Message.mostly_keeps_schedule(self) -> Bool { @kept.count_ones() >= 16 }
 
 fn Message.trust(edit self) {
-  claim @drafts.add_no_blame_to(old @drafts)
+  claim @is_review_of(old self)
 
   @doubt = 0
   @drafts.confirm()
@@ -156,11 +175,23 @@ fn Message.give_up(edit self) {
 
 // Takes up the schedule of the latest frames, and returns false if they have none.
 fn Message.learn(edit self, frames: Size, wire: Wire) -> Bool {
-  claim @drafts.add_no_blame_to(old @drafts)
-  claim @last_counter == old @last_counter
+  proved require @tracker is not none or (frames == learning_frames and @recent.size == frames)
+  claim @is_review_of(old self)
 
-  @tracker =
-    tracker.learn(@recent.last_items(frames), @limits.tolerance, @baseline) else return false
+  samples = @recent.last_items(frames)
+  learned = tracker.learn(samples, @limits.tolerance, @baseline) else return false
+  if samples.size == learning_frames {
+    @evidence = proof_only(
+      Evidence {
+        samples,
+        end: @drafts.entries.size,
+        origin: learned.schedule.origin,
+        period: learned.schedule.period.length,
+      }
+    )
+  }
+
+  @tracker = learned
   @kept = u32.max_value()
 
   // If the period has changed, the frames that were in doubt were neither late nor lost.
@@ -171,7 +202,7 @@ fn Message.learn(edit self, frames: Size, wire: Wire) -> Bool {
 
 // Reports a change of period, and returns whether there was one.
 fn Message.check_drift(edit self, wire: Wire) -> Bool {
-  claim @drafts.add_no_blame_to(old @drafts)
+  claim @is_review_of(old self)
 
   known = @tracker else return false
   period = known.schedule.period

@@ -70,10 +70,31 @@ pub fn Schedule.first_due_from(self, time: Int) -> Int {
   -(@origin - time).floor_div(@period.length)
 }
 
+// What it means for frames to have a stable period, if the last was due at `origin`. Three quarters
+// of them can have been queued within the tolerance of when they were due, and for half of them
+// that time is known to within half a period.
+pub spec fn is_stable(samples: [Sample], origin: Int, period: Int, percent: Int) -> Bool {
+  opaque
+  last = samples.last() else return false
+  tolerance = period / 100 * percent
+  punctual = samples.count(sample => {
+    sample.wait.from - tolerance
+      <= origin + (sample.slot - last.slot) * period
+      <= sample.wait.latest + tolerance
+  })
+
+  known = samples.count(sample => sample.wait.latest - sample.wait.from < period / 2)
+  4 * punctual >= 3 * samples.size and 2 * known >= samples.size
+}
+
 // Returns the schedule whose slot 0 is the last sample's, or none if the samples have no stable
 // period. Their slots have to increase. A `known` period is kept over one that's much rougher and
 // doesn't contradict it, as when the samples span a change in the traffic.
 pub fn fit(samples: [Sample], tolerance: Percent, known: Period? = none) -> Schedule? {
+  claim if result is some(found) {
+    is_stable(samples, found.origin, found.period.length, tolerance)
+  }
+
   var period = try measure(samples)
   unhindered = samples.filter(sample => sample.wait.is_unhindered())
   if measure(unhindered) is some(other) and other.error <= period.error { period = other }

@@ -86,6 +86,13 @@ pub spec fn was_held(log: [Passage], id: Id, from: Int, to: Int) -> Bool {
   }
 }
 
+// After these frames, one of this message can have been waiting since `from`, and no longer.
+pub spec fn Wait.is_behind(self, log: [Passage], id: Id) -> Bool {
+  @from <= @earliest <= @start and every time: Int {
+    if time < @earliest { was_held(log, id, time, @start) == (@from <= time) }
+  }
+}
+
 // At every moment from `from` until `to`, one of these frames was on the wire.
 pub spec fn covers(log: [Passage], from: Int, to: Int) -> Bool {
   every time in from..to { is_busy_at(log, time) }
@@ -111,20 +118,15 @@ pub fn Wire.has_room(self, end: Time, length: Length) -> Bool {
 pub fn Wire.add(edit self, id: Id, end: Time, length: Length) -> Wait {
   require @has_room(end, length)
   claim @log == old @log + [Passage { id, start: result.earliest, end }]
-  claim end - result.earliest <= length.longest + @timestamp_error
-  claim result.from <= result.earliest <= result.start and result.latest == end - length.shortest
-  claim covers(@log, result.from, result.start)
-
-  // It can have been waiting since `from`, and no longer.
-  claim every time: Int {
-    if time < result.earliest {
-      was_held(old @log, id, time, result.start) == (result.from <= time)
+  claim result.latest == end - length.shortest
+  claim result.earliest + @timestamp_error
+    == if old @end is some(last_end) {
+      max(end - length.longest, last_end)
+    } else {
+      end - length.longest
     }
-  }
 
-  claim every time: Int {
-    if is_busy_at(old @log, time) { is_busy_at(@log, time) }
-  }
+  claim result.is_behind(old @log, id)
 
   rank = id.rank()
   latest = end - length.shortest
