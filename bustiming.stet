@@ -114,6 +114,12 @@ pub type Reader {
       @messages.get(episode.id) is some(known) and known.has_shown_period()
     }
   }
+  // While the run lasts, a message whose counter only goes up by one or wraps has no losses.
+  claim every episode in @episodes {
+    if episode.finding is :loss(_) and not @is_finished {
+      @messages.get(episode.id) is some(known) and not diary.counts_normally(known.drafts.entries)
+    }
+  }
 
 export fn default_settings(bit_rate: BitRate) -> Settings {
   Settings { bit_rate, data_bit_rate: bit_rate }
@@ -202,11 +208,34 @@ export fn Reader.finish(edit self, time: Int) fails Refusal {
   claim succeeds == (old self).is_open_at(time)
   claim if succeeds { @is_finished }
   claim if fails { identical(self, old self) }
+  claim @wire.log == old @wire.log and @settings == old @settings
+  claim every id: Id { @entries(id) == (old self).entries(id) }
+
+  // No message is called late without a stable period, and no wrap is called a loss.
+  claim every episode in @episodes {
+    if not (old @episodes).has(episode) {
+      @messages.get(episode.id) is some(known) and known.may_end_with(episode, time)
+    }
+  }
+
+  claim every id: Id {
+    if @has_period(id) { (old self).has_period(id) }
+  }
 
   end = @check_time(time)
   @is_finished = true
   heard_until = max(end - longest_unheard(@settings), @wire.end else 0)
-  for _, edit known in @messages { known.finish(end, heard_until, @wire, edit @episodes) }
+  for _, edit known in @messages {
+    invariant every episode in @episodes {
+      if not (old @episodes).has(episode) {
+        not _rest.has(episode.id)
+          and @messages.get(episode.id) is some(done)
+          and done.may_end_with(episode, time)
+      }
+    }
+
+    known.finish(end, heard_until, @wire, edit @episodes)
+  }
 }
 
 // A frame that's still on the wire hasn't been pushed, and others may be waiting for it. This is
@@ -219,7 +248,12 @@ fn longest_unheard(settings: Settings) -> Int {
 }
 
 // Hands over the episodes that have ended since the last call.
-export fn Reader.take_episodes(edit self) -> List<Episode> { replace(edit @episodes, []) }
+export fn Reader.take_episodes(edit self) -> List<Episode> {
+  claim result == old @episodes
+  claim identical(self, Reader { ..old self, episodes: [] })
+
+  replace(edit @episodes, [])
+}
 
 // The run hasn't finished, and no frame has been pushed with a later time.
 spec fn Reader.is_open_at(self, time: Int) -> Bool {

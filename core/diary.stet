@@ -2,7 +2,7 @@
 // of all the frames that an episode counts, which the code doesn't keep.
 
 import ./can { Id }
-import ./counter { Counter, passed_over }
+import ./counter { Counter, follows, passed_over }
 import ./episode { Delay, Episode }
 import ./rhythm { Sample, is_stable }
 import ./wire { Passage, Wait, was_held }
@@ -41,6 +41,11 @@ pub spec fn ends_at(diary: [Entry], episode: Episode, end: Int) -> Bool {
         and delay.cause == worst.cause
         and delay.sent - delay.due <= worst.sent - worst.due
     }
+}
+
+// The counter has always gone up by one, or wrapped around normally.
+pub spec fn counts_normally(diary: [Entry]) -> Bool {
+  every at in 1..diary.size { follows(diary[at - 1].counter, diary[at].counter) }
 }
 
 // The frames just before position `end`, and a schedule that they kept.

@@ -35,11 +35,20 @@ pub spec fn Drafts.has_no_delay(self) -> Bool {
   every draft in @drafts { draft.episode.finding is not :delay(_) }
 }
 
+pub spec fn Drafts.has_no_loss(self) -> Bool {
+  every draft in @drafts { draft.episode.finding is not :loss(_) }
+}
+
+pub spec fn Drafts.holds(self, episode: Episode) -> Bool {
+  any draft in @drafts { draft.episode == episode }
+}
+
 // No frame, no delay and no lost frame has been added since `before`.
 pub spec fn Drafts.add_no_blame_to(self, before: Drafts) -> Bool {
   @has_frames_of(before)
     and @lost() <= before.lost()
     and (@has_no_delay() or not before.has_no_delay())
+    and (@has_no_loss() or not before.has_no_loss())
 }
 
 pub spec fn Drafts.has_frames_of(self, other: Drafts) -> Bool {
@@ -50,7 +59,7 @@ pub spec fn Drafts.has_frames_of(self, other: Drafts) -> Bool {
 pub fn Drafts.add_frame(edit self, entry: ProofOnly<Entry>, delay: Delay?, wire: Wire) {
   proved require entry.delay == delay
   claim @id == old @id and @entries == old @entries + [entry]
-  claim @lost() == (old self).lost()
+  claim @lost() == (old self).lost() and @has_no_loss() == (old self).has_no_loss()
   claim if delay is none and (old self).has_no_delay() { @has_no_delay() }
 
   @entries = proof_only(@entries + [entry])
@@ -70,6 +79,15 @@ pub fn Drafts.add(edit self, incident: Incident, wire: Wire) {
   claim @has_frames_of(old self)
   claim if incident.finding is not :loss(_) { @lost() == (old self).lost() }
   claim if (old self).has_no_delay() { @has_no_delay() }
+  claim if (old self).has_no_loss() {
+    every draft in @drafts {
+      if draft.episode.finding is :loss(_) {
+        draft.episode.finding == incident.finding
+          and draft.episode.to == incident.to
+          and draft.episode.frames == incident.frames
+      }
+    }
+  }
 
   _ = gather(edit @drafts, @id, incident, wire)
 }
@@ -148,6 +166,7 @@ pub fn Drafts.end_run(edit self, edit out: List<Episode>) {
   claim only_moves(old self, old out, self, out)
 
   @release(draft => draft.is_confirmed, edit out)
+  @drafts.clear()
 }
 
 fn Drafts.release(edit self, is_ready: pure fn(Draft) -> Bool, edit out: List<Episode>) {
@@ -166,7 +185,7 @@ pub spec fn only_moves(
   after.add_no_blame_to(before)
     and after.lost() + lost_in(out) <= before.lost() + lost_in(out_before)
     and (delays_in(out) == delays_in(out_before) or not before.has_no_delay())
-    and before.accounts_for(out_before, out)
+    and every episode in out { out_before.has(episode) or before.holds(episode) }
 }
 
 // Each episode that's new in `out` is this message's, and its diary backs it.

@@ -42,11 +42,29 @@ pub type Message {
   claim @drafts.entries.last() is some(entry) and entry.counter == @last_counter
   claim @recent.last()?.slot == 0
     and diary.are_frames_of(@recent, @drafts.entries, @drafts.entries.size)
+  claim if diary.counts_normally(@drafts.entries) { @drafts.has_no_loss() }
   claim @tracker is none or @evidence is not none
   claim @evidence is none or diary.shows_period(@drafts.entries, @evidence, @limits.tolerance)
 
 pub spec fn Message.has_shown_period(self) -> Bool {
   diary.shows_period(@drafts.entries, @evidence, @limits.tolerance)
+}
+
+// What a run may end with. A delay needs a period. If the counter has only ever gone up by one or
+// wrapped, the only frames that can be lost are those that were due after the last one, and never
+// came.
+pub spec fn Message.may_end_with(self, episode: Episode, end: Int) -> Bool {
+  match episode.finding {
+    :delay(_) => @period() is not none
+    :loss(loss) if diary.counts_normally(@drafts.entries) => {
+      known = @tracker else return false
+      not loss.is_counted
+        and episode.to == end
+        and episode.frames >= 1
+        and known.schedule.origin + (episode.frames + 1) * known.schedule.period.length < end
+    }
+    else => true
+  }
 }
 
 // It has the frames that `before` had, no more blame, and no less evidence of a period.
@@ -88,6 +106,12 @@ pub fn Message.observe(
     and if entry.delay is some(delay) { verdict.follows_from(delay, wait) }
 
   claim @limits == old @limits and (@has_shown_period() or not (old self).has_shown_period())
+  claim every episode in out {
+    if episode.finding is :loss(_) and diary.counts_normally(@drafts.entries) {
+      (old out).has(episode)
+    }
+  }
+
   claim @last_counter == reading
   claim if follows(old @last_counter, reading) {
     @drafts.lost() + lost_in(out) <= old (@drafts.lost() + lost_in(out))
@@ -121,9 +145,12 @@ pub fn Message.observe(
 // No more frames will come to settle a doubt, so it's judged by those that there are. A silence
 // is only counted up to `heard_until`.
 pub fn Message.finish(edit self, end: Int, heard_until: Int, wire: Wire, edit out: List<Episode>) {
+  proved require heard_until <= end
   claim @limits == old @limits and (@has_shown_period() or not (old self).has_shown_period())
   claim @drafts.has_frames_of(old @drafts) and @drafts.accounts_for(old out, out)
   claim if old @period() is none or @period() is none { delays_in(out) == delays_in(old out) }
+  claim old @period() is not none or @period() is none
+  claim every episode in out { (old out).has(episode) or @may_end_with(episode, end) }
 
   if @doubt > 0 and not @learn(settling_frames, wire) {
     if @mostly_keeps_schedule() { @trust() } else { @give_up() }
@@ -253,6 +280,7 @@ fn record(
 
   claim drafts.id == old drafts.id and drafts.entries == old drafts.entries + [entry]
   claim if found.loss is none { drafts.lost() == (old drafts).lost() }
+  claim if found.loss is none and (old drafts).has_no_loss() { drafts.has_no_loss() }
   claim if found.delay is none and (old drafts).has_no_delay() { drafts.has_no_delay() }
 
   if found.restart is some(restart) {
