@@ -12,6 +12,14 @@
 - **Is a wait that a message always has a delay?** Not here. A message is due at the earliest that
   it has lately been sent, so one that's always fifth in its controller's queue isn't late. A wait
   that builds up over hundreds of frames can become normal in the same way.
+- **Who gets the benefit of the doubt?** If traffic began so near a deadline that stuff bits and
+  `timestamp_error` hide which came first, rules 1 and 2 can't both be sure. It's called congestion.
+  A schedule that runs early can also make a short wait count as a delay by congestion, mostly when
+  the tolerance is small beside those errors.
+- **Are these two exceptions to rule 5 acceptable?** Each came up in 1 to 3 of 1,000 harsh simulated
+  runs. With `drift_ppm` at 500 or less, jitter can pass for drift. And a message with no counter,
+  whose controller drops frames on a wire that's 70% full or more, can be called late or lost by its
+  sender. That was only seen with a tolerance of 1% or 25%.
 
 ## Rules that always hold
 1. A delay is blamed on congestion only if the wire was busy while the message was due.
@@ -23,12 +31,17 @@
 
 ## Other rules
 - A gap between frames counts as busy if stuff bits and `timestamp_error` could account for it.
+- A frame is late only if stuff bits and `timestamp_error` can't account for it. Its sender is blamed
+  only if the error in the learned schedule can't either.
 - A period is stable if three quarters of 32 frames were on time or waiting for the wire, and half of
-  them waited for less than half a period. Those first frames aren't judged for timing.
+  them waited for less than half a period, counting what stuff bits and `timestamp_error` could hide.
+  Those first frames aren't judged for timing.
 - A message loses its period if it's still off its schedule after 96 frames, and has no new one.
   What its timing seemed to show in that time is dropped.
 - When a run ends, a message that has just left its schedule is reported if it kept it for half of
   its last 32 frames, or if its last 16 have a stable period.
+- A silence at the end of a run leaves out the time that one more frame, of the longest kind, could
+  still have been on the wire.
 - A sender is late only if it slips by more than the tolerance in one frame. It stays late until a
   frame is on time. Sliding away a little at a time is drift, or nothing.
 - A schedule that slips for good gives one delay, of about 32 frames, and is then relearned.
@@ -40,7 +53,10 @@
 - With no counter, an empty period is a loss. Two or more, and then a frame that's off the schedule,
   are a restart.
 - A stall of 32 periods or more, with no break in the counter, is a restart and not a delay.
-- A loss is blamed on congestion if each missing frame was due while the message was being kept off
-  the wire. Otherwise its cause is `sender`, which takes in a frame that the interface missed.
+- A loss is blamed on congestion if each missing frame may have been due while the message was being
+  kept off the wire. Otherwise its cause is `sender`, which takes in a frame that the interface missed.
+- With no period, a counter's jump is a loss to congestion, and no restart, if the frames on either
+  side of it may have waited for long enough.
+- A change of period that's over the tolerance, but under `drift_ppm`, can be reported as delays.
 - A period has drifted if it has changed by `drift_ppm` more than the error in measuring it. Drift
   in one direction is one episode, until 256 frames pass with no more of it.

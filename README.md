@@ -60,6 +60,8 @@ This prints `123 was 3.0 ms late because of its sender`.
 
 - **Push every frame on the wire, in order,** since one that's left out makes the wire look idle. A
   frame that can't have been there throws `bustiming::Refused`, and changes nothing.
+- **Set `timestamp_error` for your interface.** Two frames may have the same timestamp if it's at
+  least as long as the second. The larger it is, the later a sender has to be before it's blamed.
 - **Call `take_episodes` whenever you like.** An episode is ready once it's over, so they aren't in
   order of time. One that rests on timing alone also waits for the message to show that it still has
   a period, which usually takes 16 frames.
@@ -73,21 +75,31 @@ This prints `123 was 3.0 ms late because of its sender`.
 Eight simulated hours of a half-full wire, which is 65 million frames, took 20 s and 10 MB.
 
 ## What's proved, and what's tested
-These are proved:
-- If a delay is blamed on congestion, frames that you pushed filled the wire from the message's
-  deadline until it was sent. Each is taken to have held the wire for no longer than it could have,
-  with the most stuff bits and `timestamp_error`.
-- When a frame is judged late, its sender is blamed exactly if the reader finds that it can't have
-  been waiting at its deadline.
-- A frame whose counter goes up by one, or wraps from its last value to its first, adds no lost frames.
-- No delay is reported for a message while the reader has no period for it.
-- A call that's refused changes nothing.
+These are proved, for any settings and any frames:
+- A delay is made of consecutive frames of its message that were each late for the same cause, and
+  it shows the worst of them.
+- Each of those frames is blamed on congestion if, from its deadline until it was sent, frames that
+  you pushed before it filled the wire and no less urgent one started. Otherwise its sender is blamed.
+  Each frame is taken to have started as early as it could have, with the most stuff bits and
+  `timestamp_error`, and a late one missed its deadline even so.
+- A message has a period, or is called late, only if 32 of its frames in a row have kept one, as
+  NOTES.md defines that. No delay is reported for it once the reader has given that period up.
+- A frame whose counter goes up by one, or wraps from its last value to its first, adds no lost
+  frames. While the run lasts, a message whose counter has only done that has no losses.
+- For such a message, `finish` reports as lost only frames that were due after its last one, and
+  more than a period before the end. It reports no delay for a message that has no period.
+- A frame is accepted exactly if the run hasn't finished, its fields are valid, and it can fit after
+  the last frame with no stuff bits and all of `timestamp_error`. A call that's refused changes nothing.
 
-The rest is only tested. That includes a frame's length in time, how long it can have waited,
-deciding that a period is stable, working out the deadline, and that each fault is found at all.
-It also includes which frames are refused, the causes of losses, restarts, drift, the lists of
-traffic and the C++ wrapper. The tests use simulated benches that know the truth, and no capture
-from a real car.
+The proofs take the reader's word for two things, which are only tested: a frame's length in time,
+and when it was due, with its deadline. So it's only tested that healthy senders are never blamed,
+and NOTES.md has the known exceptions.
+
+The rest is only tested too. That includes noticing that a message has a period or has lost it, and
+that each fault is found at all. It also includes the causes of losses, restarts, drift, the lists of
+traffic and the C++ wrapper. The tests use simulated benches that know the truth, and no capture from
+a real car. They vary every setting, the kind of frame, its length, its stuff bits and the errors in
+the timestamps.
 
 Indexes and arithmetic are checked at run time. If one of those checks fails, or memory runs out, the
 process aborts.
