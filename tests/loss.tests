@@ -77,6 +77,18 @@ test "a message that falls silent is lost until the end of the run" {
   expect story(healthy()[..20] + other) == []
 }
 
+test "so is one that was late by uneven amounts just before" {
+  var struggling = cyclic(5, 0, 10 * ms, 100)
+  for at in 80..100 { struggling[at].at += (3 + at * at % 5) * ms }
+  expect story(struggling + cyclic(9, 0, 10 * ms, 200)) == ["5: 98 lost by sender, 994-1990"]
+}
+
+test "a silence is reported even if the message comes back with another period" {
+  (back, line) = each((3000, "5: 200 lost by sender, 990-3000"), (3004, "5: restart, 990-3004"))
+  queued = without_counters(healthy()[..100] + cyclic(5, back * ms, 20 * ms, 100))
+  expect story(queued) == [line, "5: drift from 10000 to 20000 us, {back}-{back + 620}"]
+}
+
 test "a message that's kept off the wire to the end is lost to congestion" {
   expect story(healthy()[..100] + burst(1, 999 * ms, 200)) == ["5: 4 lost by congestion, 990-1045"]
 }
