@@ -1,0 +1,64 @@
+// A message that has a period can't be silent for long unnoticed, whatever else it does.
+
+import bustiming { Counter }
+import random { Rng }
+import ./bench { Queued, healthy, ms, reader_after }
+
+type Manner = steady | uneven | irregular | retimed
+type Frames = Int where 0 <= it <= 120
+data Spell { manner: Manner, frames: Frames }
+
+// What the counter does while the message is silent.
+type Counting = absent | stands_still | counts_on | begins_again
+
+type Periods = Int where 100 <= it <= 1000
+
+// The times of the spell's frames. The first is due at `start`, and no gap is over 30 ms.
+fn times_of(spell: Spell, start: Int, edit rng: Rng) -> List<Int> {
+  period = if spell.manner is :retimed { 3 * ms + rng.below(27 * ms) } else { 10 * ms }
+  var times = List<Int>(), due = start
+  for _ in 0..spell.frames {
+    times.push(due + if spell.manner is :uneven { rng.below(8 * ms) } else { 0 })
+    due += if spell.manner is :irregular { 1 * ms + rng.below(29 * ms) } else { period }
+  }
+
+  times
+}
+
+fn numbered(times: [Int], first: Int, counting: Counting) -> List<Queued> {
+  List.filled_by(times.size, at => {
+    counter = Counter { value: u32((first + at) % 16), last: 15 }
+    Queued { at: times[at], number: 5, counter: if counting is :absent { none } else { counter } }
+  })
+}
+
+test "a long silence is reported once, whatever comes before and after it" (
+  before: Spell,
+  after: Spell,
+  counting: Counting,
+  periods: Periods,
+  seed: u64,
+) {
+  var rng = random.new(seed)
+  earlier = healthy().map(each => each.at) + times_of(before, 2000 * ms, edit rng)
+  if reader_after(numbered(earlier, 0, counting)).summaries()[0].period is none { return }
+
+  stop = earlier[earlier.size - 1]
+  back = stop + periods * 10 * ms + rng.below(10 * ms)
+  later = times_of(after, back, edit rng)
+  first = match counting {
+    :absent | :begins_again => 0
+    :stands_still => earlier.size
+    :counts_on => earlier.size + periods
+  }
+
+  var reader = reader_after(numbered(earlier, 0, counting) + numbered(later, first, counting))
+  reader.finish((later.last() else back) + 1 * ms)
+  reports = reader.take_episodes().count(episode => {
+    episode.finding is :loss(_) | :restart(_)
+      and episode.from < stop + 1 * ms
+      and episode.to > back - 1 * ms
+  })
+
+  expect reports == 1
+}
