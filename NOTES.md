@@ -37,7 +37,9 @@
   them waited for less than half a period, counting what stuff bits and `timestamp_error` could hide.
   Those first frames aren't judged for timing.
 - A message loses its period if it's still off its schedule after 96 frames, and has no new one.
-  What its timing seemed to show in that time is dropped.
+  What its timing seemed to show in that time is dropped, as it is if the period has changed.
+- But a silence is reported if the message had a period when it began, and it lasts for 32 of those
+  periods and 32 of the usual gaps between the message's latest frames. It's an episode by itself.
 - When a run ends, a message that has just left its schedule is reported if it kept it for half of
   its last 32 frames, or if its last 16 have a stable period.
 - A silence at the end of a run leaves out the time that one more frame, of the longest kind, could

@@ -140,18 +140,20 @@ pub fn Drafts.confirm(edit self) {
   for edit draft in @drafts { draft.is_confirmed = true }
 }
 
-// The schedule that the message was judged by has turned out to be wrong.
-pub fn Drafts.withdraw(edit self) {
+// The schedule that the message was judged by has turned out to be wrong, and its period is now
+// `period`. Only a long outage still stands.
+pub fn Drafts.withdraw(edit self, period: Int) {
   claim @add_no_blame_to(old self)
 
-  @drafts.retain(draft => draft.is_confirmed)
+  @drafts.retain(draft => draft.is_confirmed or draft.episode.outlasts(period))
 }
 
-// The message has turned out to have no stable period.
-pub fn Drafts.withdraw_all_timing(edit self) {
+// The message has turned out to have no stable period, and its frames come about `gap` apart.
+pub fn Drafts.withdraw_all_timing(edit self, gap: Int) {
   claim @add_no_blame_to(old self) and @has_no_delay()
 
-  @drafts.retain(draft => not draft.episode.finding.needs_schedule())
+  @drafts.retain(draft => not draft.episode.finding.needs_schedule() or draft.episode.outlasts(gap))
+  @confirm()
 }
 
 // Call this after adding a frame's incidents. It moves the episodes that are ready to `out`.

@@ -3,6 +3,9 @@
 import ./can { Id }
 import ./wire { Traffic }
 
+// A sender that's silent for this many periods has stopped, and isn't just late.
+pub const longest_stall = 32
+
 // `sender` means that the wire had room, so traffic doesn't explain it.
 pub type Cause = congestion | sender
 
@@ -47,6 +50,11 @@ pub spec fn delays_in(episodes: [Episode]) -> Int {
   episodes.count(episode => episode.finding is :delay(_))
 }
 
+// Whether it's an outage that's too long to be a gap between frames that come `gap` apart.
+pub fn Episode.outlasts(self, gap: Int) -> Bool {
+  @finding.is_outage() and (@to - @from) / longest_stall >= gap
+}
+
 // Whether it's only true if the message still has the period that it's been judged by.
 pub fn Finding.needs_schedule(self) -> Bool {
   match self {
@@ -57,7 +65,17 @@ pub fn Finding.needs_schedule(self) -> Bool {
   }
 }
 
+// Whether only the timing shows it, and it says that the sender stopped. It's about a single gap.
+pub fn Finding.is_outage(self) -> Bool {
+  match self {
+    :loss(loss) => not loss.is_counted and loss.cause is :sender and loss.missing >= longest_stall
+    :restart(restart) => not restart.is_counted
+    else => false
+  }
+}
+
 pub fn Finding.is_like(self, other: Finding) -> Bool {
+  if @is_outage() or other.is_outage() { return false }
   match (self, other) {
     (:delay(a), :delay(b)) => a.cause == b.cause
     (:loss(a), :loss(b)) => a.cause == b.cause and a.is_counted == b.is_counted

@@ -7,7 +7,7 @@ import ./can { Id }
 import ./counter { Counter, Step, follows }
 import ./diary { Entry, Evidence }
 import ./drafts { Drafts, Incident }
-import ./episode { Drift, Episode, Finding, delays_in, lost_in }
+import ./episode { Drift, Episode, Finding, delays_in, longest_stall, lost_in }
 import ./rhythm { PartsPerMillion, Percent, Period, Sample }
 import ./tracker { Tracker }
 import ./verdict { Previous, Verdict }
@@ -153,7 +153,14 @@ pub fn Message.finish(edit self, end: Int, heard_until: Int, wire: Wire, edit ou
   claim every episode in out { (old out).has(episode) or @may_end_with(episode, end) }
 
   if @doubt > 0 and not @learn(settling_frames, wire) {
-    if @mostly_keeps_schedule() { @trust() } else { @give_up() }
+    if @mostly_keeps_schedule() {
+      @trust()
+    } else if (heard_until - @previous.wait.start) / longest_stall >= @usual_gap() {
+      // However irregular it had become, it has stopped. Its last period counts what's missing.
+      @drafts.withdraw_all_timing(@usual_gap())
+    } else {
+      @give_up()
+    }
   }
 
   if @tracker is some(known)
@@ -195,9 +202,17 @@ fn Message.trust(edit self) {
 }
 
 fn Message.give_up(edit self) {
+  @drafts.withdraw_all_timing(@usual_gap())
   @tracker = none
   @doubt = 0
-  @drafts.withdraw_all_timing()
+}
+
+// The median time between its latest frames.
+fn Message.usual_gap(self) -> Int {
+  var gaps =
+    List.filled_by(@recent.size - 1, at => @recent[at + 1].wait.latest - @recent[at].wait.latest)
+  gaps.sort()
+  gaps[gaps.size / 2]
 }
 
 // Takes up the schedule of the latest frames, and returns false if they have none.
@@ -222,7 +237,7 @@ fn Message.learn(edit self, frames: Size, wire: Wire) -> Bool {
   @kept = u32.max_value()
 
   // If the period has changed, the frames that were in doubt were neither late nor lost.
-  if @check_drift(wire) { @drafts.withdraw() }
+  if @check_drift(wire) { @drafts.withdraw(learned.schedule.period.length) }
   @trust()
   true
 }

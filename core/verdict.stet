@@ -1,12 +1,9 @@
 // Judges one frame against its message's schedule.
 
 import ./counter { Step }
-import ./episode { Cause, Delay, Loss, Restart }
+import ./episode { Cause, Delay, Loss, Restart, longest_stall }
 import ./rhythm { Schedule, Slots }
 import ./wire { Wait }
-
-// A sender that stalls for this many periods has stopped and begun again, and isn't just late.
-const longest_stall = 32
 
 // What has to be known of the message's last frame.
 pub data Previous {
