@@ -112,3 +112,13 @@ test "but not if it was too short" {
   expect story(without(healthy()[..25], 6, 9) + burst(1, 49 * ms, 60))
     == ["5: 3 lost by sender, 62-90"]
 }
+
+test "a message that's still being sent when the run ends hasn't fallen silent" {
+  expect story(postponed(healthy(), 197, 200, 100 * ms)) == ["5: 1 late by sender, 1970-2070"]
+  expect story(without_counters(without(healthy(), 190, 197))) == ["5: 7 lost by sender, 1890-1970"]
+}
+
+test "frames aren't called lost between two that are a period apart" {
+  queued = without_counters(without(healthy(), 28, 31))
+  expect story(queued) == []
+}
