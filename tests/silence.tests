@@ -2,7 +2,7 @@
 
 import bustiming { Counter }
 import random { Rng }
-import ./bench { Queued, healthy, ms, reader_after }
+import ./bench { Queued, episodes_of, healthy, ms, reader_after }
 
 type Manner = steady | uneven | irregular | retimed
 type Frames = Int where 0 <= it <= 120
@@ -61,4 +61,29 @@ test "a long silence is reported once, whatever comes before and after it" (
   })
 
   expect reports == 1
+}
+
+// The frame at `position` and all that follow it come `periods` later.
+type Position = Int where 1 <= it < 80
+type Skipped = Int where 1 <= it <= 40
+data Gap { position: Position, periods: Skipped }
+type Gaps = List<Gap> where it.size <= 3
+
+test "a loss counts only the empty periods between its two times, wherever they are in a run" (
+  gaps: Gaps,
+  has_counter: Bool,
+) {
+  var times = List.filled_by(80, at => at * 10 * ms)
+  for gap in gaps {
+    for edit time in times[gap.position..] { time += gap.periods * 10 * ms }
+  }
+
+  for episode in episodes_of(
+    numbered(times, 0, if has_counter { :stands_still } else { :absent })
+  ) {
+    if episode.finding is not :loss(_) { continue }
+    inside = times.filter(time => episode.from - 1 * ms < time < episode.to + 1 * ms)
+    empty = (inside[inside.size - 1] - inside[0]) / (10 * ms) + 1 - inside.size
+    expect not has_counter and episode.frames == empty
+  }
 }
