@@ -221,7 +221,7 @@ fn Message.learn(edit self, frames: Size, wire: Wire) -> Bool {
   claim @is_review_of(old self)
 
   samples = @recent.last_items(frames)
-  learned = tracker.learn(samples, @limits.tolerance, @baseline) else return false
+  var learned = tracker.learn(samples, @limits.tolerance, @baseline) else return false
   if samples.size == learning_frames {
     @evidence = proof_only(
       Evidence {
@@ -233,6 +233,7 @@ fn Message.learn(edit self, frames: Size, wire: Wire) -> Bool {
     )
   }
 
+  learned.catch_up(@previous.wait)
   @tracker = learned
   @kept = u32.max_value()
 

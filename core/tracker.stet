@@ -24,6 +24,12 @@ pub fn learn(samples: [Sample], tolerance: Percent, known: Period? = none) -> Tr
   Tracker { schedule, tolerance, slot, is_settled: has_enough_unhindered(window), window }
 }
 
+// A schedule that's just been learned numbers its frames one after another, but the last of them
+// may have come whole periods late. This moves on to the slot that it came in.
+pub fn Tracker.catch_up(edit self, last: Wait) {
+  if last.from > @schedule.deadline(0) { @skip(@schedule.slots(last).nearest()) }
+}
+
 // When the first of the frames that the schedule was fitted to started.
 pub fn Tracker.measured_from(self) -> Int { @window[0].wait.start }
 
