@@ -20,6 +20,17 @@ test "the tolerance and the timestamps' error decide how late a frame may be" {
   expect episodes_with(settings, postponed(healthy(), 150, 151, allowed + 20 * us)).size == 1
 }
 
+test "rough timestamps don't make congestion out of an idle wire" {
+  slot = each(10, 100)  // Before and after the period has been learned.
+  queued =
+    without(postponed(cyclic(5, 0, 2 * ms, 200), slot, slot + 1, 700 * us), slot + 1, slot + 2)
+  [episode] = episodes_with(
+    Settings { ..defaults, timestamp_error: 1 * ms, tolerance_percent: 25 },
+    queued,
+  ) else panic("not one episode")
+  expect episode.finding is :loss(loss) and loss.cause is :sender
+}
+
 test "the drift limit decides how much a period may change" {
   (drift_ppm, small, large) = each((500, 4, 9), (20_000, 190, 210), (200_000, 1900, 2100))
   direction = each(1, -1)
