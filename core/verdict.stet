@@ -41,10 +41,18 @@ pub spec fn follows_from(delay: Delay, wait: Wait) -> Bool {
     and (delay.cause is :sender) == (delay.deadline < wait.from)
 }
 
+// Traffic can't have cost a frame if those on either side of it both found the wire idle.
+spec fn is_fair_to_traffic(loss: Loss?, before: Wait, after: Wait) -> Bool {
+  loss is not some(Loss { cause: :congestion, .. })
+    or before.from < before.earliest
+    or after.from < after.earliest
+}
+
 // Slot 0 of the schedule is the previous frame's.
 pub fn judge(schedule: Schedule, previous: Previous, wait: Wait, step: Step) -> Verdict {
   claim if step is :next { result.loss is none }
   claim if result.delay is some(delay) { follows_from(delay, wait) }
+  claim is_fair_to_traffic(result.loss, previous.wait, wait)
 
   slots = schedule.slots(wait)
   slot = choose_slot(slots, step)
@@ -68,6 +76,7 @@ pub fn judge(schedule: Schedule, previous: Previous, wait: Wait, step: Step) -> 
 pub fn judge_unscheduled(previous: Previous, wait: Wait, step: Step) -> Verdict {
   claim result.delay is none
   claim if step is :next { result.loss is none }
+  claim is_fair_to_traffic(result.loss, previous.wait, wait)
 
   :jump(jump) = step else return Verdict { slots: 1 }
   cause = cause_by_waits(previous.wait, wait, jump.skipped)
@@ -90,6 +99,8 @@ fn cause_by_waits(before: Wait, after: Wait, missing: Int) -> Cause {
 // The frames that are missing when a run ends at `end`. One that's less than a period past its
 // deadline may still come. `wait` is how long the message could have been waiting.
 pub fn judge_silence(schedule: Schedule, previous: Previous, wait: Wait, end: Int) -> Loss? {
+  claim is_fair_to_traffic(result, previous.wait, wait)
+
   missing = schedule.first_due_from(end - schedule.late_margin()) - 2 - Int(previous.was_early)
   if missing < 1 { return none }
   Loss { cause: cause_of_loss(schedule, previous, wait, missing), missing, is_counted: false }
