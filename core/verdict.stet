@@ -91,6 +91,7 @@ pub fn judge_unscheduled(previous: Previous, wait: Wait, step: Step) -> Verdict 
 // come due while those two were waiting. Then nothing came due between the waits, so the period is
 // at least that long, less a quarter for jitter.
 fn cause_by_waits(before: Wait, after: Wait, missing: Int) -> Cause {
+  if before.is_unhindered() and after.is_unhindered() { return :sender }
   shortest_period = (i128(after.from) - i128(before.latest)) * 3 / 4
   waited = i128(before.longest()) + i128(after.longest())
   if shortest_period * i128(missing) <= waited { :congestion } else { :sender }
@@ -148,6 +149,7 @@ fn find_loss(schedule: Schedule, previous: Previous, wait: Wait, step: Step, slo
 // it's still waiting itself. Congestion is to blame if one or the other holds for each missing
 // slot.
 fn cause_of_loss(schedule: Schedule, previous: Previous, wait: Wait, missing: Int) -> Cause {
+  if previous.wait.is_unhindered() and wait.is_unhindered() { return :sender }
   first_left = first_open(schedule, previous)
   was_dropped = previous.wait.from <= schedule.deadline(1) and missing < first_left
   was_replaced =

@@ -20,7 +20,7 @@ pub data Wait { from: Int, earliest: Int, start: Int, latest: Int }
 pub fn Wait.longest(self) -> Int { @latest - @from }
 
 // The frame found the wire idle, so its start shows when it was queued.
-pub fn Wait.is_unhindered(self) -> Bool { @from == @earliest }
+pub fn Wait.is_unhindered(self) -> Bool { @from >= @earliest }
 
 // A time when the wire carried frames back to back.
 pub data Stretch { from: Int, to: Int, frames: Int }
