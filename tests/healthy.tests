@@ -1,7 +1,9 @@
 // Healthy senders are never blamed, whatever the settings are.
 
 import bustiming { Episode, Frame, Id, Percent, Reader, Settings }
-import ./bench { Queued, burst, ms, us }
+import ./bench {
+  Queued, burst, cyclic, frame_time, healthy, ms, story, us, without, without_counters,
+}
 import ./rig { Rig }
 
 const defaults = bustiming.default_settings(500_000)
@@ -39,6 +41,23 @@ test "a message may be stuck behind a frame that's still on the wire when the ru
   // An extended frame of 64 bytes can take 1,472 us.
   reader.finish(50 * ms + wait * us)
   expect reader.take_episodes().size == episodes
+}
+
+test "a sender isn't blamed for where its clock has got to during a long flood" {
+  has_counter = each(true, false)
+
+  // Its clock runs 200 ppm slow for the ten seconds that it's kept off the wire.
+  flood = without_counters(cyclic(1, 1999 * ms, frame_time, 10_005 * ms / frame_time))
+  queued = cyclic(5, 0, 10 * ms, 201)
+    + cyclic(5, 0, 10_002 * us, 1250)[1201..].map(each => Queued { ..each, at: each.at - 400 * us })
+  expect story(flood + if has_counter { queued } else { without_counters(queued) })
+    == ["5: 1 late by congestion, 2000-12004", "5: 1000 lost by congestion, 2010-12012"]
+}
+
+test "a controller that drops a whole turn of its counter while it waits hasn't restarted" {
+  queued = without(without(healthy(), 117, 125), 101, 116)
+  traffic = burst(1, 999 * ms, 690) + burst(1, 1_157_800 * us, 390)
+  expect story(queued + traffic).all(line => line.contains("by congestion"))
 }
 
 type Messages = Int where 1 <= it <= 6
