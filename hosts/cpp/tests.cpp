@@ -192,6 +192,46 @@ bool blames_congestion(const bustiming_Finding &finding) {
          (finding.kind == bustiming_Finding_loss && finding.loss.cause == bustiming_Cause_congestion);
 }
 
+// What's found in a run, apart from what's blamed on congestion.
+Findings blamed_on_senders(const std::vector<Sender> &senders, int64_t end, const bustiming::Settings &settings) {
+  Reader reader(settings);
+  int64_t last = 0;
+  run(senders, end, seed, [&](const Sent &each) {
+    if (each.frame.time > end) return;
+    reader.push(each.frame);
+    last = each.frame.time;
+  });
+  reader.finish(last);
+
+  Findings found;
+  for (const auto &episode : reader.take_episodes()) {
+    if (!blames_congestion(episode.finding)) found.insert({episode.id.number, episode.finding.kind});
+  }
+  return found;
+}
+
+// For up to 45 seconds the wire is flooded, or is so full that messages only get through now and then.
+void no_sender_is_blamed_however_long_the_wire_is_full() {
+  std::mt19937_64 random(seed);
+  int64_t from = 5 * second, to = from + int64_t(random() % (45 * second));
+  std::vector<Sender> flooded = car(seed);
+  for (Sender &sender : flooded) sender.overrun = random() % 2 ? Overrun::drops : Overrun::replaces;
+  std::vector<Sender> overloaded = flooded;
+
+  flooded.push_back(burst(0x10, from, uint32_t((to - from) / (240 * us))));
+  for (int64_t index = 0; index < 12; index++) {
+    int64_t period = 5 * ms + index * 100, phase = from + index * 411 * us;
+    overloaded.push_back({uint32_t(0x10 + index), period, phase, 0, 16, lossy(to, INT64_MAX)});
+  }
+
+  for (const auto &senders : {flooded, overloaded}) {
+    // The urgent messages do fall silent.
+    for (auto [id, kind] : blamed_on_senders(senders, to + 10 * second, bustiming::default_settings(bit_rate))) {
+      EXPECT(id < 0x100 && kind == bustiming_Finding_loss);
+    }
+  }
+}
+
 // Every field of Settings and Frame has to reach the library. This car has FD and extended frames,
 // a rough clock, and controllers that can only hold one frame of each message.
 void a_mixed_car_is_read_with_other_settings() {
@@ -254,6 +294,7 @@ int main(int argc, char **argv) {
     healthy_senders_are_never_blamed();
     faults_are_found();
     a_mixed_car_is_read_with_other_settings();
+    no_sender_is_blamed_however_long_the_wire_is_full();
   }
 
   // These cars have each had a healthy sender blamed.
