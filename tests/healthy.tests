@@ -43,15 +43,15 @@ test "a message may be stuck behind a frame that's still on the wire when the ru
   expect reader.take_episodes().size == episodes
 }
 
-test "a sender isn't blamed for where its clock has got to during a long flood" {
+test "a sender isn't blamed for the error that its schedule gathers during a long flood" {
   has_counter = each(true, false)
 
-  // Its clock runs 200 ppm slow for the ten seconds that it's kept off the wire.
-  flood = without_counters(cyclic(1, 1999 * ms, frame_time, 10_005 * ms / frame_time))
-  queued = cyclic(5, 0, 10 * ms, 201)
-    + cyclic(5, 0, 10_002 * us, 1250)[1201..].map(each => Queued { ..each, at: each.at - 400 * us })
+  // Its first frames are up to 80 us late, so its period is measured 2 us long.
+  var queued = without(cyclic(5, 0, 10 * ms, 1100), 41, 1041)
+  for at in 0..=40 { queued[at].at += at * 2 * us }
+  flood = without_counters(cyclic(1, 399 * ms, frame_time, 10_005 * ms / frame_time))
   expect story(flood + if has_counter { queued } else { without_counters(queued) })
-    == ["5: 1 late by congestion, 2000-12004", "5: 1000 lost by congestion, 2010-12012"]
+    == ["5: 1 late by congestion, 400-10404", "5: 1000 lost by congestion, 410-10410"]
 }
 
 test "a controller that drops a whole turn of its counter while it waits hasn't restarted" {
