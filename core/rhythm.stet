@@ -26,11 +26,16 @@ pub data Schedule { origin: Int, period: Period, tolerance: Int, lead: Int = 0, 
   where tolerance >= 0 and lead >= 0 and lag >= 0
 
 pub fn Schedule.due(self, slot: Int) -> Int { @origin + slot * @period.length }
-pub fn Schedule.deadline(self, slot: Int) -> Int { @due(slot) + @late_margin() }
+pub fn Schedule.deadline(self, slot: Int) -> Int { @due(slot) + @late_margin(slot) }
 
-// How much later or earlier than it's due the next frame may be.
-pub fn Schedule.late_margin(self) -> Int { @tolerance + @lag + @period.error }
-fn Schedule.early_margin(self) -> Int { @tolerance + @lead + @period.error }
+// How much later or earlier than it's due this slot's frame may be.
+pub fn Schedule.late_margin(self, slot: Int) -> Int {
+  @tolerance + @lag + max(slot, 1) * @period.error
+}
+
+fn Schedule.early_margin(self, slot: Int) -> Int {
+  @tolerance + @lead + max(slot, 1) * @period.error
+}
 
 // Renumbers the slots so that `slot` is 0. The error in the period adds up along the way.
 pub fn Schedule.advance(edit self, slot: Int) {
@@ -48,16 +53,26 @@ pub fn Schedule.narrow(edit self, age: Int, wait: Wait) {
 // The slots, from 1 on, that a frame could belong to without its sender being early or late. If
 // `first` is after `last` there are none, and `last` is the slot that it's late for. A frame that's
 // too early for slot 1 has a `last` of 0.
-pub data Slots { first: Int, last: Int } where first >= 1 and last >= 0
+//
+// The error in the period adds up over a long gap. If it didn't, `likely` would be the first.
+pub data Slots { first: Int, last: Int, likely: Int } where first >= 1 and last >= 0
 
 pub fn Slots.is_empty(self) -> Bool { @first > @last }
-pub fn Slots.nearest(self) -> Int { min(@first, @last) }
+pub fn Slots.nearest(self) -> Int { min(max(@likely, @first), @last) }
 
 pub fn Schedule.slots(self, wait: Wait) -> Slots {
+  longest_period = @period.length + @period.error
+  early_margin = @early_margin(@first_due_from(wait.latest))
   Slots {
-    first: max(@first_due_from(wait.from - @late_margin()), 1),
-    last: max((wait.latest + @early_margin() - @origin).floor_div(@period.length), 0),
+    first: max(-(@origin + @lag + @tolerance - wait.from).floor_div(longest_period), 1),
+    last: max((wait.latest + early_margin - @origin).floor_div(@period.length), 0),
+    likely: @first_due_from(wait.from - @late_margin(1)),
   }
+}
+
+// Whether the frame is on time for this slot without counting on the period's error to add up.
+pub fn Schedule.plainly_suits(self, slot: Int, wait: Wait) -> Bool {
+  wait.from - @late_margin(1) <= @due(slot) <= wait.latest + @early_margin(1)
 }
 
 // The first slot that a sender who keeps the schedule can't have queued before `time`.

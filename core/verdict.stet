@@ -56,7 +56,7 @@ pub fn judge(schedule: Schedule, previous: Previous, wait: Wait, step: Step) -> 
 
   slots = schedule.slots(wait)
   slot = choose_slot(slots, step)
-  if is_restart(schedule, previous, slots, slot, step) {
+  if is_restart(schedule, previous, wait, slot, step) {
     return Verdict { slots: 0, restart: Restart { is_counted: step is :jump(_) } }
   }
 
@@ -102,7 +102,7 @@ fn cause_by_waits(before: Wait, after: Wait, missing: Int) -> Cause {
 pub fn judge_silence(schedule: Schedule, previous: Previous, wait: Wait, end: Int) -> Loss? {
   claim is_fair_to_traffic(result, previous.wait, wait)
 
-  missing = schedule.first_due_from(end - schedule.late_margin()) - 2 - Int(previous.was_early)
+  missing = schedule.first_due_from(end - schedule.late_margin(1)) - 2 - Int(previous.was_early)
   if missing < 1 { return none }
   Loss { cause: cause_of_loss(schedule, previous, wait, missing), missing, is_counted: false }
 }
@@ -114,16 +114,21 @@ fn choose_slot(slots: Slots, step: Step) -> Int {
   if counted <= slots.last { counted } else { slots.nearest() }
 }
 
-fn is_restart(schedule: Schedule, previous: Previous, slots: Slots, slot: Int, step: Step) -> Bool {
+fn is_restart(schedule: Schedule, previous: Previous, wait: Wait, slot: Int, step: Step) -> Bool {
   passed_over = slot - latest_owed(schedule, previous)
   was_silent = passed_over >= 2
+
+  // After a long gap the margins are so wide that any frame suits some slot. That only counts as
+  // being on time if traffic kept the message away.
+  is_on_time = slot >= 1
+    and (schedule.plainly_suits(slot, wait)
+      or (slot >= 2 and cause_of_loss(schedule, previous, wait, slot - 1) is :congestion))
   match step {
     :next => passed_over >= longest_stall
-    :unknown => was_silent and slots.is_empty()
+    :unknown => was_silent and not is_on_time
     :jump(jump) => {
       // A fresh counter agrees with the gap by chance now and then, so it has to be on time too.
-      is_loss =
-        slot >= 1 and jump.agrees_with(slot - 1) and not (jump.is_to_first and slots.is_empty())
+      is_loss = slot >= 1 and jump.agrees_with(slot - 1) and (is_on_time or not jump.is_to_first)
       not is_loss and (was_silent or jump.looks_like_restart())
     }
   }
