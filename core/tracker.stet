@@ -38,6 +38,9 @@ pub fn Tracker.follow(edit self, slots: Int, wait: Wait) {
   if slots == 0 { return }
   @skip(slots)
   if wait.from > @schedule.deadline(0) { return }
+
+  // A frame that waited for about a period may be a later slot's, if the controller drops frames.
+  if wait.longest() + 2 * @schedule.tolerance >= @schedule.period.length { return }
   is_evidence = @is_evidence(wait)
   @schedule.narrow(0, wait)
   if is_evidence {

@@ -129,7 +129,11 @@ fn is_restart(schedule: Schedule, previous: Previous, wait: Wait, slot: Int, ste
     :jump(jump) => {
       // A fresh counter agrees with the gap by chance now and then, so it has to be on time too.
       is_loss = slot >= 1 and jump.agrees_with(slot - 1) and (is_on_time or not jump.is_to_first)
-      not is_loss and (was_silent or jump.looks_like_restart())
+
+      // A long wait hides which slot the last frame had, so the count of slots may be wrong.
+      was_crowded_out = jump.skipped <= (wait.latest - previous.wait.from) / schedule.period.length
+        and cause_by_waits(previous.wait, wait, jump.skipped) is :congestion
+      not is_loss and not was_crowded_out and (was_silent or jump.looks_like_restart())
     }
   }
 }

@@ -1,4 +1,5 @@
-import ./bench { Queued, cyclic, healthy, ms, postponed, story, without_counters }
+import bustiming { Counter }
+import ./bench { Queued, burst, cyclic, healthy, ms, postponed, story, without_counters }
 
 // The sender stops after its frame at 490 ms, whose counter is 1, and begins again from 0 at
 // `back`.
@@ -39,4 +40,13 @@ test "a sender is judged by its new schedule straight after a restart" {
 test "a sender that struggles and then restarts is reported for both" {
   expect story(postponed(rebooted(703 * ms), 47, 50, 3 * ms))
     == ["5: restart, 493-703", "5: 3 late by sender, 470-493"]
+}
+
+test "a counter that goes back by more than congestion could have cost is still a restart" {
+  var queued = rebooted(503 * ms)
+  for at, edit each in queued {
+    each.counter = Counter { value: u32(if at < 50 { at } else { at - 50 }), last: 0xFFFF }
+  }
+
+  expect story(queued + burst(1, 489 * ms, 100)).has("5: restart, 500-512")
 }
