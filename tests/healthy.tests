@@ -60,6 +60,20 @@ test "a controller that drops a whole turn of its counter while it waits hasn't 
   expect story(queued + traffic).all(line => line.contains("by congestion"))
 }
 
+test "jitter isn't drift, though the few frames that find the wire idle may happen to line up" {
+  jitter = [0, 120, 240, 360, 480, 600, 0, 900]
+  var queued = healthy()
+  for at in 0..32 {
+    if at % 4 == 0 {
+      queued[at].at += jitter[at / 4] * us
+    } else {
+      queued.append(burst(1, at * 10 * ms - 100 * us, 12))
+    }
+  }
+
+  expect story(queued).filter(line => line.starts_with("5:")) == []
+}
+
 type Messages = Int where 1 <= it <= 6
 type LoadPercent = Int where 5 <= it <= 99
 
