@@ -96,15 +96,11 @@ test "no frame is refused and no sender is blamed, on any healthy bench" (
   for edit each in queued { each.at += rig.rng.below(jitter + 1) }
   queued.append(burst(0, rig.rng.below(150 * period), rig.rng.below(12)))
   sent = rig.transmit(queued).filter(each => each.ended < 210 * period)
-
-  // Over a few frames, jitter really can change the period by more than a tight limit.
-  may_drift = jitter * 1_000_000 > 4 * period * rig.settings.drift_ppm
   for episode in rig.episodes_of(sent) {
     expect match episode.finding {
       :delay(delay) => delay.cause is :congestion
       :loss(loss) => loss.cause is :congestion and episode.to >= sent[sent.size - 1].ended
-      :restart(_) => false
-      :drift(_) => may_drift
+      :restart(_) | :drift(_) => false
     }
   }
 }

@@ -232,6 +232,19 @@ void no_sender_is_blamed_however_long_the_wire_is_full() {
   }
 }
 
+// Each sender uses most of its tolerance, and few frames find the wire idle.
+void jitter_is_no_drift_however_tight_the_limit_is() {
+  bustiming::Settings settings = bustiming::default_settings(bit_rate);
+  settings.tolerance_percent = seed % 2 ? 10 : 25;
+  settings.drift_ppm = 0;
+  std::vector<Sender> senders = car(seed);
+  for (const Sender &sender : car(seed + 1)) {
+    if (sender.id % 0x20 == 0) senders.push_back({sender.id + 1, sender.period, sender.phase});
+  }
+  for (Sender &sender : senders) sender.jitter = sender.period * settings.tolerance_percent * 9 / 1000;
+  EXPECT(blamed_on_senders(senders, 20 * second, settings).empty());
+}
+
 // Every field of Settings and Frame has to reach the library. This car has FD and extended frames,
 // a rough clock, and controllers that can only hold one frame of each message.
 void a_mixed_car_is_read_with_other_settings() {
@@ -295,6 +308,7 @@ int main(int argc, char **argv) {
     faults_are_found();
     a_mixed_car_is_read_with_other_settings();
     no_sender_is_blamed_however_long_the_wire_is_full();
+    jitter_is_no_drift_however_tight_the_limit_is();
   }
 
   // These cars have each had a healthy sender blamed.
