@@ -141,6 +141,9 @@ pub fn fit(samples: [Sample], tolerance: Percent, known: Period? = none) -> Sche
   schedule
 }
 
+// With fewer samples than this, half of them may line up by chance, so none is taken for a stray.
+const enough_for_strays = 24
+
 // Pairs each frame in the first half with one in the second, and takes the median of their periods,
 // so that a few strays don't matter.
 fn measure(samples: [Sample]) -> Period? {
@@ -151,7 +154,11 @@ fn measure(samples: [Sample]) -> Period? {
   // The more the starts scatter, and the closer a pair's frames are, the more it could be out.
   var origins = samples.map(sample => origin_by(sample, samples[samples.size - 1].slot, length))
   origins.sort()
-  scatter = origins[3 * origins.size / 4] - origins[origins.size / 4]
+  scatter = if origins.size < enough_for_strays {
+    origins[origins.size - 1] - origins[0]
+  } else {
+    origins[3 * origins.size / 4] - origins[origins.size / 4]
+  }
 
   // Starts that don't scatter can still mislead, if the waits or the rounding change steadily.
   hidden = median_of_pairs(samples, (a, b) => {
