@@ -53,6 +53,13 @@ void a_refused_frame_leaves_the_reader_usable() {
   EXPECT(reader.summaries()[0].frames == 2);
 }
 
+void an_unknown_format_throws() {
+  Reader reader(bustiming::default_settings(bit_rate));
+  bustiming::Frame frame{};
+  frame.format = 3;
+  EXPECT(throws<std::invalid_argument>([&] { reader.push(frame); }));
+}
+
 void periods_and_stretches_match_the_bench() {
   std::vector<Sender> senders = car(seed);
   Reader reader(bustiming::default_settings(bit_rate));
@@ -301,6 +308,7 @@ void a_mixed_car_is_read_with_other_settings() {
 int main(int argc, char **argv) {
   bad_settings_throw();
   a_refused_frame_leaves_the_reader_usable();
+  an_unknown_format_throws();
   uint64_t cars = argc > 1 ? std::strtoull(argv[1], nullptr, 10) : 20;
   for (seed = 1; seed <= cars; seed++) {
     periods_and_stretches_match_the_bench();
