@@ -60,6 +60,26 @@ void an_unknown_format_throws() {
   EXPECT(throws<std::invalid_argument>([&] { reader.push(frame); }));
 }
 
+// Whatever C++ puts in a frame's fields, it's accepted or it throws and changes nothing.
+void no_frame_aborts_the_program() {
+  std::mt19937_64 random(1);
+  auto any = [&] { return random() >> random() % 64; };
+  Reader reader(bustiming::default_settings(bit_rate));
+  int64_t accepted = 0, counted = 0;
+  for (int64_t at = 0; at < 20'000; at++) {
+    bustiming::Frame frame{};
+    frame.time = at % 2 ? at * 2 * ms : -int64_t(any() >> 1);
+    frame.id = {uint32_t(any()), bool(random() % 2)};
+    frame.format = uint8_t(any());
+    frame.length = uint8_t(any());
+    frame.counter = {bool(random() % 2), {uint32_t(any()), uint32_t(any()), uint32_t(any())}};
+    accepted += !throws<std::exception>([&] { reader.push(frame); });
+  }
+
+  for (const auto &message : reader.summaries()) counted += message.frames;
+  EXPECT(accepted > 0 && counted == accepted);
+}
+
 void periods_and_stretches_match_the_bench() {
   std::vector<Sender> senders = car(seed);
   Reader reader(bustiming::default_settings(bit_rate));
@@ -309,6 +329,7 @@ int main(int argc, char **argv) {
   bad_settings_throw();
   a_refused_frame_leaves_the_reader_usable();
   an_unknown_format_throws();
+  no_frame_aborts_the_program();
   uint64_t cars = argc > 1 ? std::strtoull(argv[1], nullptr, 10) : 20;
   for (seed = 1; seed <= cars; seed++) {
     periods_and_stretches_match_the_bench();
