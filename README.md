@@ -59,7 +59,8 @@ int main() {
 This prints `123 was 3.0 ms late because of its sender`.
 
 - **Push every frame on the wire, in order,** since one that's left out makes the wire look idle. A
-  frame that can't have been there throws `bustiming::Refused`, and changes nothing.
+  frame that can't have been there throws `bustiming::Refused`, and changes nothing. An unknown
+  `format` throws `std::invalid_argument`.
 - **Set `timestamp_error` for your interface.** Two frames may have the same timestamp if it's at
   least as long as the second. The larger it is, the later a sender has to be before it's blamed.
 - **Call `take_episodes` whenever you like.** An episode is ready once it's over, so they aren't in

@@ -74,7 +74,12 @@ class Reader {
   Reader &operator=(const Reader &) = delete;
   ~Reader() { bustiming_drop_Reader(&raw_); }
 
-  void push(const Frame &frame) { check(bustiming_Reader_push(&raw_, &frame)); }
+  // Throws std::invalid_argument if the format is unknown, since the library would abort.
+  void push(const Frame &frame) {
+    if (frame.format > bustiming_Format_fd_switched) throw std::invalid_argument("the frame's format is unknown");
+    check(bustiming_Reader_push(&raw_, &frame));
+  }
+
   void finish(int64_t time) { check(bustiming_Reader_finish(&raw_, time)); }
 
   Episodes take_episodes() { return Episodes(bustiming_Reader_take_episodes(&raw_)); }
