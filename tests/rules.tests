@@ -73,3 +73,15 @@ test "no timing or counter is too strange to read" (spells: Spells, seed: u64, i
     expect 0 <= episode.traffic.busy <= episode.traffic.to - episode.traffic.from
   }
 }
+
+test "a period whose error is nearly as long as itself can be read" {
+  var reader = Reader(bustiming.default_settings(500_000)), time = 0, value: u32 = 0
+  for at in 0..32 {
+    time += 100 * us + if at < 9 { 1 << 14 } else { 1 << 41 }
+    value += if at < 9 { 15 } else { 2 }
+    counter = Counter { value, last: u32.max_value() }
+    reader.push(Frame { time, id: Id { number: 0 }, length: 0, counter })
+  }
+
+  expect reader.finish(4_000_000_000_000_000_000) succeeds
+}
