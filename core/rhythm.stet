@@ -119,6 +119,9 @@ pub fn fit(samples: [Sample], tolerance: Percent, known: Period? = none) -> Sche
     period = other
   }
 
+  // So rough a period says nothing, and its error would add up to more than the clock's range.
+  if period.error > period.length / 4 { return none }
+
   last = samples[samples.size - 1].slot
   if not is_plausible(period.length, samples) { return none }
 
