@@ -59,7 +59,7 @@ test "frames at random times have no period" (seed: u64) {
   expect fit(samples, 10) is none
 }
 
-test "with jitter, the true period is within the stated error" (seed: u64) {
+fn expect_honest_error(seed: u64) {
   var rng = random.new(seed), samples = List<Sample>()
   for slot in 0..32 {
     samples.push(unhindered(slot, slot * 10_000_000 + rng.below(500_000)))
@@ -67,6 +67,14 @@ test "with jitter, the true period is within the stated error" (seed: u64) {
 
   schedule = fit(samples, 10) else panic("no period")
   expect (schedule.period.length - 10_000_000).abs() <= schedule.period.error
+}
+
+test "with jitter, the true period is within the stated error" (seed: u64) {
+  expect_honest_error(seed)
+}
+
+test "even if the middle half of the frames happen to scatter very little" {
+  expect_honest_error(1308404268474148847)
 }
 
 // Slot 1 is due at 10,000, and its deadline is 11,000.
