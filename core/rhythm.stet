@@ -169,7 +169,7 @@ fn measure(samples: [Sample]) -> Period? {
   })
 
   span = median_of_pairs(samples, (a, b) => b.slot - a.slot)
-  error = max(3 * (scatter / span), scatter / span + hidden)
+  error = max(4 * (scatter / span), scatter / span + hidden)
   if error < length { Period { length, error } } else { none }
 }
 
