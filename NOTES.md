@@ -16,10 +16,21 @@
   `timestamp_error` hide which came first, rules 1 and 2 can't both be sure. It's called congestion.
   A schedule that runs early can also make a short wait count as a delay by congestion, mostly when
   the tolerance is small beside those errors.
-- **Are these two exceptions to rule 5 acceptable?** Each came up in 1 to 3 of 1,000 harsh simulated
-  runs. With `drift_ppm` at 500 or less, jitter can pass for drift. And a message with no counter,
-  whose controller drops frames on a wire that's 70% full or more, can be called late or lost by its
-  sender. That was only seen with a tolerance of 1% or 25%.
+- **Is this exception to rule 5 acceptable?** On a wire that's about 75% full or more, a healthy
+  message that nearly always waits can get a wrong schedule, and then be called late, lost or
+  drifting. Usually it has no counter and its controller drops frames, so 5 ms is learned as 6.7. It
+  came up in 17 of 3,000 harsh simulated runs, and in 10 of 600 where the wire was overloaded for up
+  to 45 s. The alternative is not to judge such messages, which would hide their real faults too.
+- **Should a sender that slides late, and then recovers, be reported?** One that slips by 9% of its
+  period in each frame, until it's 80% late, gives no episode. Reporting it would also call a message
+  late that only wanders, against rule 4.
+- **Should losing a period be an episode?** A sender that's late by uneven amounts for more than 96
+  frames loses its period. None of that is reported, and nor is it if the message then dies. Only
+  `summaries` shows it. The spec has no such kind of episode.
+- **Is a message late if it turns irregular just before the run ends?** Within about 20 frames of the
+  end it's called late, since it looks just like a late sender. The alternative is to drop both.
+- **With no counter, is a frame that's nearly a period late a loss?** Here it is, since it looks
+  like the next frame. A stall that's made up for with a rush of frames is a loss or a restart too.
 
 ## Rules that always hold
 1. A delay is blamed on congestion only if the wire was busy while the message was due.
@@ -51,14 +62,17 @@
   its schedule again.
 - A counter that repeats its value or changes its range is ignored for that frame.
 - A counter's jump is a loss if it agrees with the time that has passed. Otherwise it's a restart if
-  it goes to the first value or backward, or follows two or more empty periods, and else a loss.
+  it goes to the first value or backward, or follows two or more empty periods, and else a loss. It's
+  no restart if congestion could have cost that many frames.
 - With no counter, an empty period is a loss. Two or more, and then a frame that's off the schedule,
   are a restart.
 - A stall of 32 periods or more, with no break in the counter, is a restart and not a delay.
 - A loss is blamed on congestion if each missing frame may have been due while the message was being
-  kept off the wire. Otherwise its cause is `sender`, which takes in a frame that the interface missed.
+  kept off the wire, and a frame on one side of it had to wait. Otherwise its cause is `sender`, which
+  takes in a frame that the interface missed.
 - With no period, a counter's jump is a loss to congestion, and no restart, if the frames on either
   side of it may have waited for long enough.
 - A change of period that's over the tolerance, but under `drift_ppm`, can be reported as delays.
 - A period has drifted if it has changed by `drift_ppm` more than the error in measuring it. Drift
-  in one direction is one episode, until 256 frames pass with no more of it.
+  in one direction is one episode, until 256 frames pass with no more of it. That error is estimated
+  from how the frames scatter, and a period isn't taken up if it's over a quarter of its length.

@@ -66,8 +66,10 @@ This prints `123 was 3.0 ms late because of its sender`.
 - **Call `take_episodes` whenever you like.** An episode is ready once it's over, so they aren't in
   order of time. One that rests on timing alone also waits for the message to show that it still has
   a period, which usually takes 16 frames.
-- **Call `finish` with the time that you stopped listening.** Messages that have fallen silent are
-  reported then.
+- **Keep the list while you use an episode's `traffic.shares`.** The list owns them, so copy them too
+  if you copy an episode out of it.
+- **Call `finish` with the time that you stopped listening.** Messages that have a period and have
+  fallen silent are reported then.
 - `summaries()` lists the messages and their periods, and `stretches(from, to)` says when the wire
   was busy. Stretches and traffic go back 250,000 frames.
 - The settings, such as the tolerance and the FD data rate, are described in dist/c/bustiming.h with
@@ -83,12 +85,13 @@ These are proved, for any settings and any frames:
   you pushed before it filled the wire and no less urgent one started. Otherwise its sender is blamed.
   Each frame is taken to have started as early as it could have, with the most stuff bits and
   `timestamp_error`, and a late one missed its deadline even so.
-- A message has a period, or is called late, only if 32 of its frames in a row have kept one, as
-  NOTES.md defines that. No delay is reported for it once the reader has given that period up.
+- A message has a period, or is called late, only if 32 of its frames in a row have kept one at some
+  time in the run, as NOTES.md defines that. No delay is reported for it while it has no period.
 - A frame whose counter goes up by one, or wraps from its last value to its first, adds no lost
   frames. While the run lasts, a message whose counter has only done that has no losses.
-- For such a message, `finish` reports as lost only frames that were due after its last one, and
-  more than a period before the end. It reports no delay for a message that has no period.
+- For such a message, the only loss that `finish` reports is a silence at the end, of frames that
+  were due more than a period before it. That they really never came is only tested.
+- When a loss is judged, congestion isn't blamed if the frames on both sides found the wire idle.
 - A frame is accepted exactly if the run hasn't finished, its fields are valid, and it can fit after
   the last frame with no stuff bits and all of `timestamp_error`. A call that's refused changes nothing.
 
@@ -97,10 +100,10 @@ and when it was due, with its deadline. So it's only tested that healthy senders
 and NOTES.md has the known exceptions.
 
 The rest is only tested too. That includes noticing that a message has a period or has lost it, and
-that each fault is found at all. It also includes the causes of losses, restarts, drift, the lists of
-traffic and the C++ wrapper. The tests use simulated benches that know the truth, and no capture from
-a real car. They vary every setting, the kind of frame, its length, its stuff bits and the errors in
-the timestamps.
+that each fault is found at all. It also includes the rest of what decides a loss's cause, restarts,
+drift, the lists of traffic and the C++ wrapper. The tests use simulated benches that know the
+truth, and no capture from a real car. They vary every setting, the kind of frame, its length, its
+stuff bits and the errors in the timestamps.
 
 Indexes and arithmetic are checked at run time. If one of those checks fails, or memory runs out, the
 process aborts.
