@@ -85,6 +85,4 @@ pub proof fn still_fair(log: [Passage], longer: [Passage]) {
       if is_fair(entry, id, log) { is_fair(entry, id, longer) }
     }
   }
-
-  prove every at in 0..log.size { longer[..at] == log[..at] }
 }
