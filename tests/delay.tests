@@ -51,6 +51,14 @@ test "traffic is no excuse if it began after the deadline, or left a gap, or was
   expect story(postponed(healthy(), 50, 51, 3 * ms) + traffic) == ["5: 1 late by sender, 500-503"]
 }
 
+test "a less urgent frame is an excuse if timestamp error hides that it began after the deadline" {
+  // The error is 5 us, and the error in the period moves the deadline by 2.12 us.
+  (after_deadline, cause) = each((7, "congestion"), (8, "sender"))
+  traffic = burst(9, (500_088 + after_deadline) * us, 5)
+  expect story(postponed(healthy(), 50, 51, 1020 * us) + traffic)
+    == ["5: 1 late by {cause}, 500-501"]
+}
+
 test "consecutive late frames are one episode, which shows the worst" {
   late = postponed(postponed(healthy(), 50, 55, 2 * ms), 52, 53, 4 * ms)
   expect story(late) == ["5: 5 late by sender, 500-542"]

@@ -31,14 +31,20 @@ test "a delay is blamed on congestion just when the wire was held against the me
     late = sent.partition_point(frame => frame.time <= delay.sent)
     expect sent[late].id == episode.id
     var longest_gap = sent[first].time - frame_time - delay.deadline, was_passed = false
+    var was_surely_passed = false
     for at in first + 1..=late {
       longest_gap = max(longest_gap, sent[at].time - frame_time - sent[at - 1].time)
-      if sent[at].id.number > episode.id.number { was_passed = true }
+      if sent[at].id.number > episode.id.number {
+        was_passed = true
+
+        // Timestamp error could hide that it began before the deadline.
+        if sent[at - 1].time > delay.deadline + 5 * us { was_surely_passed = true }
+      }
     }
 
     // Stuff bits and timestamp error could hide a gap of 45 us, or seem to make one of 8.
     if delay.cause is :congestion {
-      expect longest_gap <= 45 * us and not was_passed
+      expect longest_gap <= 45 * us and not was_surely_passed
     } else {
       expect longest_gap > -8 * us or was_passed
     }
