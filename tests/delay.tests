@@ -83,6 +83,17 @@ test "a sender that stalls for whole periods is late once, whether or not it cat
   expect story(caught_up) == ["5: 1 late by sender, 500-535"]
 }
 
+test "a few frames that are nearly late in heavy traffic don't excuse a late one" {
+  first = each(100..104)
+  late = first + 11
+  var queued = postponed(postponed(healthy(), first, first + 10, 900 * us), late, late + 1, 3 * ms)
+  for slot in first..first + 10 { queued.append(burst(1, slot * 10 * ms + 800 * us, 5)) }
+
+  // The wire is idle until 0.3 ms after the last one's deadline.
+  lines = story(queued + burst(1, late * 10 * ms + 1300 * us, 10))
+  expect lines.has("5: 1 late by sender, {10 * late}-{10 * late + 3}")
+}
+
 test "an early frame doesn't make the next one late" {
   expect story(postponed(healthy(), 50, 51, -3 * ms)) == []
   expect story(postponed(healthy(), 50, 200, -3 * ms)) == []
