@@ -47,7 +47,9 @@ pub fn Tracker.follow(edit self, slots: Int, wait: Wait) {
     @add_sample(wait)
   } else if wait.from > @schedule.origin {
     // A long spell of congestion gives nothing to fit to, but still shows if the schedule is early.
-    shift = (wait.from - @schedule.origin) / 8
+    // A clock slides slowly, so more than that is its sender being nearly late.
+    most = @schedule.lag + @schedule.period.length / 1000
+    shift = min((wait.from - @schedule.origin) / 8, most)
     @schedule.origin += shift
     @schedule.lag = max(@schedule.lag - shift, 0)
   }
