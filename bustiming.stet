@@ -28,6 +28,7 @@ pub type Delay = episode.Delay
 pub type Loss = episode.Loss
 pub type Restart = episode.Restart
 pub type Drift = episode.Drift
+pub type Irregular = episode.Irregular
 
 // Only claims use these.
 pub type Entry = diary.Entry
@@ -181,6 +182,15 @@ export fn Reader.push(edit self, frame: Frame) fails Refusal {
     episode.delays_in(@episodes) == episode.delays_in(old @episodes)
   }
 
+  // A message that loses its period gets one episode that says so, and no other message does.
+  claim if old @period_of(frame.id) is some(period) and not @has_period(frame.id) {
+    @episodes.last() is some(last)
+      and last.says_lost(frame.id, period)
+      and episode.irregulars_in(@episodes) == episode.irregulars_in(old @episodes) + 1
+  } else {
+    episode.irregulars_in(@episodes) == episode.irregulars_in(old @episodes)
+  }
+
   time = @check_time(frame.time)
   if not frame.id.is_valid() { fail :bad_id }
   if not frame.format.can_carry(frame.length) { fail :bad_length }
@@ -220,6 +230,13 @@ export fn Reader.finish(edit self, time: Int) fails Refusal {
 
   claim every id: Id {
     if @has_period(id) { (old self).has_period(id) }
+  }
+
+  // No message loses its period without an episode that says so.
+  claim every id: Id {
+    if (old self).period_of(id) is some(period) and not @has_period(id) {
+      any episode in @episodes { episode.says_lost(id, period) }
+    }
   }
 
   end = @check_time(time)
@@ -296,9 +313,11 @@ spec fn Reader.lost(self, id: Id) -> Int {
     + if @messages.get(id) is some(known) { known.drafts.lost() } else { 0 }
 }
 
-spec fn Reader.has_period(self, id: Id) -> Bool {
-  @messages.get(id) is some(known) and known.period() is not none
+spec fn Reader.period_of(self, id: Id) -> Int? {
+  if @messages.get(id) is some(known) { known.period() } else { none }
 }
+
+spec fn Reader.has_period(self, id: Id) -> Bool { @period_of(id) is not none }
 
 fn length_of(frame: Frame, settings: Settings) -> can.Length {
   rates = can.Rates { nominal: settings.bit_rate, data: settings.data_bit_rate }

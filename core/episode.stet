@@ -25,7 +25,16 @@ pub data Restart { is_counted: Bool }
 // The message's period has changed. Both are in nanoseconds.
 pub data Drift { old_period: Int, new_period: Int }
 
-pub type Finding = delay(Delay) | loss(Loss) | restart(Restart) | drift(Drift)
+// The message has lost its stable `period`, which is in nanoseconds. The episode runs from when the
+// first frame that left the schedule was due, to the frame at which the period was given up.
+pub data Irregular { period: Int }
+
+pub type Finding =
+  | delay(Delay)
+  | loss(Loss)
+  | restart(Restart)
+  | drift(Drift)
+  | irregular(Irregular)
 
 // The same trouble, with the same cause, in consecutive frames of one message. `finding` and
 // `traffic` are those of the worst frame, or for a drift that goes on, of its latest measurement.
@@ -34,7 +43,7 @@ pub data Episode {
   from: Int,
   to: Int,
 
-  // How many frames were late or missing.
+  // How many frames were late or missing, in a delay or a loss. It's 0 for the other kinds.
   frames: Int,
   finding: Finding,
   traffic: Traffic,
@@ -50,6 +59,14 @@ pub spec fn delays_in(episodes: [Episode]) -> Int {
   episodes.count(episode => episode.finding is :delay(_))
 }
 
+pub spec fn irregulars_in(episodes: [Episode]) -> Int {
+  episodes.count(episode => episode.finding is :irregular(_))
+}
+
+pub spec fn Episode.says_lost(self, id: Id, period: Int) -> Bool {
+  @id == id and @finding == :irregular(Irregular { period })
+}
+
 // Whether it's an outage that's too long to be a gap between frames that come `gap` apart.
 pub fn Episode.outlasts(self, gap: Int) -> Bool {
   @finding.is_outage() and (@to - @from) / longest_stall >= gap
@@ -61,7 +78,7 @@ pub fn Finding.needs_schedule(self) -> Bool {
     :delay(_) => true
     :loss(loss) => not loss.is_counted
     :restart(restart) => not restart.is_counted
-    :drift(_) => false
+    :drift(_) | :irregular(_) => false
   }
 }
 

@@ -95,6 +95,7 @@ pub fn story(queued: [Queued]) -> List<Text> {
       :loss(loss) => "{episode.frames} lost by {loss.cause.name}"
       :restart(_) => "restart"
       :drift(drift) => "drift from {drift.old_period / us} to {drift.new_period / us} us"
+      :irregular(irregular) => "lost its period of {irregular.period / us} us"
     }
 
     "{episode.id.number}: {what}, {episode.from / ms}-{episode.to / ms}"

@@ -100,7 +100,7 @@ test "no frame is refused and no sender is blamed, on any healthy bench" (
     expect match episode.finding {
       :delay(delay) => delay.cause is :congestion
       :loss(loss) => loss.cause is :congestion and episode.to >= sent[sent.size - 1].ended
-      :restart(_) | :drift(_) => false
+      :restart(_) | :drift(_) | :irregular(_) => false
     }
   }
 }
