@@ -24,9 +24,6 @@
 - **Should a sender that slides late, and then recovers, be reported?** One that slips by 9% of its
   period in each frame, until it's 80% late, gives no episode. Reporting it would also call a message
   late that only wanders, against rule 4.
-- **Should losing a period be an episode?** A sender that's late by uneven amounts for more than 96
-  frames loses its period. None of that is reported, and nor is it if the message then dies. Only
-  `summaries` shows it. The spec has no such kind of episode.
 - **Is a message late if it turns irregular just before the run ends?** Within about 20 frames of the
   end it's called late, since it looks just like a late sender. The alternative is to drop both.
 - **With no counter, is a frame that's nearly a period late a loss?** Here it is, since it looks
@@ -39,6 +36,7 @@
 4. Messages with no stable period are never called late.
 5. Healthy senders are never blamed, however busy the wire is.
 6. A frame that's refused changes nothing.
+7. A message never loses its period without an episode that says so.
 
 ## Other rules
 - A gap between frames counts as busy if stuff bits and `timestamp_error` could account for it.
@@ -47,12 +45,16 @@
 - A period is stable if three quarters of 32 frames were on time or waiting for the wire, and half of
   them waited for less than half a period, counting what stuff bits and `timestamp_error` could hide.
   Those first frames aren't judged for timing.
-- A message loses its period if it's still off its schedule after 96 frames, and has no new one.
+- A message loses its period if, 96 frames after it left its schedule, it has kept it for under half
+  of its last 32 and has no new one. So 80 unevenly late frames are a delay, and 81 are irregular.
   What its timing seemed to show in that time is dropped, as it is if the period has changed.
+- An irregular episode counts no `frames`. If a rush of frames loses the period before the first of
+  them was due, the episode begins where it ends.
 - But a silence is reported if the message had a period when it began, and it lasts for 32 of those
   periods and 32 of the usual gaps between the message's latest frames. It's an episode by itself.
 - When a run ends, a message that has just left its schedule is reported if it kept it for half of
-  its last 32 frames, or if its last 16 have a stable period.
+  its last 32 frames, or if its last 16 have a stable period. Otherwise it loses its period, unless
+  it has fallen into a long silence, which is then the only episode.
 - A silence at the end of a run leaves out the time that one more frame, of the longest kind, could
   still have been on the wire.
 - A sender is late only if it slips by more than the tolerance in one frame. It stays late until a

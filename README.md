@@ -9,7 +9,8 @@ and pushes each frame. The reader gives back episodes, each with the traffic tha
 | delay | Frames started more than a tenth of a period late. The cause is `congestion` if, from its deadline on, the wire carried nothing but frames that it had to wait for. Otherwise it's `sender`. |
 | loss | Frames never came, by the rolling counter or by the timing. It has a cause too. |
 | restart | The counter began again, or the message came back from a silence on a new schedule. |
-| drift | The period changed. |
+| drift | The period changed to another steady one. |
+| irregular | The message lost its period, as when it's late by uneven amounts for a long time. It names no cause, and gives the period that was lost. It runs from when the first frame that left the schedule was due, to the frame at which the period was given up, and is ready at once. |
 
 ## Build it, and run the demo
 ```sh
@@ -87,6 +88,8 @@ These are proved, for any settings and any frames:
   `timestamp_error`, and a late one missed its deadline even so.
 - A message has a period, or is called late, only if 32 of its frames in a row have kept one at some
   time in the run, as NOTES.md defines that. No delay is reported for it while it has no period.
+- A message never loses its period, in `push` or `finish`, without an irregular episode that gives that
+  period. `push` adds just one for it, and none otherwise. The episode's times are only tested.
 - A frame whose counter goes up by one, or wraps from its last value to its first, adds no lost
   frames. While the run lasts, a message whose counter has only done that has no losses.
 - For such a message, the only loss that `finish` reports is a silence at the end, of frames that

@@ -251,6 +251,12 @@ export fn Reader.finish(edit self, time: Int) fails Refusal {
       }
     }
 
+    invariant every id: Id {
+      if (old self).period_of(id) is some(period) and not @has_period(id) {
+        any episode in @episodes { episode.says_lost(id, period) }
+      }
+    }
+
     known.finish(end, heard_until, @wire, edit @episodes)
   }
 }

@@ -3,7 +3,7 @@
 
 import ./can { Id }
 import ./diary { Entry, backs, ends_at }
-import ./episode { Delay, Episode, Finding, delays_in, lost_in }
+import ./episode { Delay, Episode, Finding, delays_in, irregulars_in, lost_in }
 import ./tracker { window_frames }
 import ./wire { Wire }
 
@@ -19,6 +19,7 @@ pub type Drafts {
   pub readonly entries: ProofOnly<List<Entry>>,
 }
   claim every draft in @drafts { draft.episode.id == @id and backs(@entries, draft.episode) }
+  claim every draft in @drafts { draft.episode.finding is not :irregular(_) }
   claim every draft in @drafts {
     if draft.open_for > 0 and draft.episode.finding is :delay(_) {
       ends_at(@entries, draft.episode, @entries.size)
@@ -75,7 +76,7 @@ pub fn Drafts.add_frame(edit self, entry: ProofOnly<Entry>, delay: Delay?, wire:
 }
 
 pub fn Drafts.add(edit self, incident: Incident, wire: Wire) {
-  proved require incident.finding is not :delay(_)
+  proved require incident.finding is :loss(_) | :restart(_) | :drift(_)
   claim @has_frames_of(old self)
   claim if incident.finding is not :loss(_) { @lost() == (old self).lost() }
   claim if (old self).has_no_delay() { @has_no_delay() }
@@ -187,6 +188,8 @@ pub spec fn only_moves(
   after.add_no_blame_to(before)
     and after.lost() + lost_in(out) <= before.lost() + lost_in(out_before)
     and (delays_in(out) == delays_in(out_before) or not before.has_no_delay())
+    and irregulars_in(out) == irregulars_in(out_before)
+    and out_before.is_prefix_of(out)
     and every episode in out { out_before.has(episode) or before.holds(episode) }
 }
 

@@ -7,8 +7,10 @@ import ./can { Id }
 import ./counter { Counter, Step, follows }
 import ./diary { Entry, Evidence }
 import ./drafts { Drafts, Incident }
-import ./episode { Drift, Episode, Finding, delays_in, longest_stall, lost_in }
-import ./rhythm { PartsPerMillion, Percent, Period, Sample }
+import ./episode {
+  Drift, Episode, Finding, Irregular, delays_in, irregulars_in, longest_stall, lost_in,
+}
+import ./rhythm { PartsPerMillion, Percent, Period, Sample, Schedule }
 import ./tracker { Tracker }
 import ./verdict { Previous, Verdict }
 import ./wire { Wait, Wire }
@@ -35,6 +37,8 @@ pub type Message {
   baseline: Period? = none,  // The period that drift is measured from.
   kept: u32 = 0,  // A bit for each recent frame that kept the schedule. The lowest is the latest.
   doubt: Size = 0,  // How many frames it has been in doubt for.
+  off_since: Int = 0,  // When its latest run of frames that were off the schedule was due to begin.
+  left_at: Int? = none,  // The same for the first such run that's still in doubt.
   pub readonly drafts: Drafts,
   evidence: ProofOnly<Evidence?> = proof_only(none),  // What a period was last learned from.
 }
@@ -65,6 +69,17 @@ pub spec fn Message.may_end_with(self, episode: Episode, end: Int) -> Bool {
     }
     else => true
   }
+}
+
+// If it `had` a period and has lost it, `out` has gained one episode that says so, and else none.
+spec fn Message.owns_up_to(self, had: Int?, out_before: [Episode], out: [Episode]) -> Bool {
+  added = irregulars_in(out) - irregulars_in(out_before)
+  out_before.is_prefix_of(out)
+    and if had is some(period) and @period() is none {
+      added == 1 and out.last() is some(last) and last.says_lost(@drafts.id, period)
+    } else {
+      added == 0
+    }
 }
 
 // It has the frames that `before` had, no more blame, and no less evidence of a period.
@@ -118,7 +133,9 @@ pub fn Message.observe(
   }
 
   claim if old @period() is none or @period() is none { delays_in(out) == delays_in(old out) }
+  claim @owns_up_to(old @period(), old out, out)
 
+  period = @period()
   step = counter.step(@last_counter, reading)
   @frames += 1
   @last_counter = reading
@@ -126,10 +143,11 @@ pub fn Message.observe(
   if edit @tracker is some(known) {
     found = verdict.judge(known.schedule, @previous, wait, step)
     gap_from = min(known.schedule.due(1), @previous.wait.start)
+    due = first_unexcused(known.schedule, found)
     move_on(edit known, found, wait)
     record(edit @drafts, found, gap_from, wait, reading, wire)
     @previous = @previous.followed_by(wait, found)
-    @kept = (@kept <<% 1) | u32(found.keeps_schedule)
+    @score(found.keeps_schedule, due)
     _ = @check_drift(wire)
     @review(wire)
   } else {
@@ -140,6 +158,7 @@ pub fn Message.observe(
   }
 
   @drafts.end_frame(edit out)
+  @report_if_lost(period, wire, edit out)
 }
 
 // No more frames will come to settle a doubt, so it's judged by those that there are. A silence
@@ -150,8 +169,10 @@ pub fn Message.finish(edit self, end: Int, heard_until: Int, wire: Wire, edit ou
   claim @drafts.has_frames_of(old @drafts) and @drafts.accounts_for(old out, out)
   claim if old @period() is none or @period() is none { delays_in(out) == delays_in(old out) }
   claim old @period() is not none or @period() is none
+  claim @owns_up_to(old @period(), old out, out)
   claim every episode in out { (old out).has(episode) or @may_end_with(episode, end) }
 
+  period = @period()
   if @doubt > 0 and not @learn(settling_frames, wire) {
     if @mostly_keeps_schedule() {
       @trust()
@@ -176,6 +197,37 @@ pub fn Message.finish(edit self, end: Int, heard_until: Int, wire: Wire, edit ou
   }
 
   @drafts.end_run(edit out)
+  @report_if_lost(period, wire, edit out)
+}
+
+// Notes whether a frame that was `due` kept the schedule.
+fn Message.score(edit self, is_kept: Bool, due: Int) {
+  if not is_kept {
+    if (@kept & 1) == 1 { @off_since = due }
+    @left_at = @left_at else @off_since
+  }
+
+  @kept = (@kept <<% 1) | u32(is_kept)
+}
+
+// Adds an episode to `out` if the message had a period, and has now given it up.
+fn Message.report_if_lost(self, had: Int?, wire: Wire, edit out: List<Episode>) {
+  period = had else return
+  if @tracker is not none { return }
+  left_at = @left_at else panic("a period is only given up once frames have left its schedule")
+
+  // A rush of early frames can be over before the first of them was due.
+  to = @previous.wait.start
+  from = min(left_at, to)
+  finding: Finding = :irregular(Irregular { period })
+  out.push(Episode {
+    id: @drafts.id,
+    from,
+    to,
+    frames: 0,
+    finding,
+    traffic: wire.traffic(from, to),
+  })
 }
 
 fn Message.review(edit self, wire: Wire) {
@@ -198,6 +250,7 @@ fn Message.trust(edit self) {
   claim @is_review_of(old self)
 
   @doubt = 0
+  @left_at = none
   @drafts.confirm()
 }
 
@@ -271,6 +324,11 @@ fn Message.check_drift(edit self, wire: Wire) -> Bool {
   )
   @baseline = period
   true
+}
+
+// When this frame was due, or the first of those before it that traffic doesn't account for.
+fn first_unexcused(schedule: Schedule, found: Verdict) -> Int {
+  schedule.due(if found.loss?.cause is some(:congestion) { max(found.slots, 1) } else { 1 })
 }
 
 fn move_on(edit known: Tracker, found: Verdict, wait: Wait) {

@@ -1,5 +1,7 @@
 import random
-import ./bench { Queued, cyclic, healthy, ms, postponed, reader_after, story, us, without_counters }
+import ./bench {
+  Queued, cyclic, episodes_of, healthy, ms, postponed, reader_after, story, us, without_counters,
+}
 
 // Message 5 keeps its period for `steady` frames. After that each gap is 10 ms, give or take
 // `spread`.
@@ -19,7 +21,11 @@ test "a message with no stable period is never called late" (seed: u64, has_coun
 
 test "nor is one that turns irregular, and it loses its period" (seed: u64, has_counter: Bool) {
   queued = wandering(seed, 100, 8 * ms)
-  expect story(if has_counter { queued } else { without_counters(queued) }) == []
+  [episode] = episodes_of(if has_counter { queued } else { without_counters(queued) }) else {
+    panic("not one episode")
+  }
+
+  expect episode.finding is :irregular(_)
   expect reader_after(queued).summaries()[0].period is none
 }
 

@@ -30,6 +30,9 @@ static void print(const bustiming::Episode &episode) {
       std::printf("drifted from %.2f to %.2f ms", in_ms(finding.drift.old_period),
                   in_ms(finding.drift.new_period));
       break;
+    case bustiming_Finding_irregular:
+      std::printf("lost its period of %.2f ms", in_ms(finding.irregular.period));
+      break;
   }
 
   const bustiming_Traffic &traffic = episode.traffic;
