@@ -1,3 +1,4 @@
+import bustiming { Episode }
 import random
 import ./bench {
   Queued, cyclic, episodes_of, healthy, ms, postponed, reader_after, story, us, without_counters,
@@ -5,8 +6,8 @@ import ./bench {
 
 // Message 5 keeps its period for `steady` frames. After that each gap is 10 ms, give or take
 // `spread`.
-fn wandering(seed: u64, steady: Size, spread: Int) -> List<Queued> {
-  var rng = random.new(seed), queued = cyclic(5, 0, 10 * ms, 600)
+fn wandering(seed: u64, steady: Size, spread: Int, frames: Size = 600) -> List<Queued> {
+  var rng = random.new(seed), queued = cyclic(5, 0, 10 * ms, frames)
   for at in steady..queued.size {
     queued[at].at = queued[at - 1].at + 10 * ms - spread + rng.below(2 * spread)
   }
@@ -31,6 +32,18 @@ test "nor is one that turns irregular, and it loses its period" (seed: u64, has_
 
 test "nor is one that's timed from its last frame, and wanders a little each time" (seed: u64) {
   expect not story(wandering(seed, 1, 400 * us)).any(line => line.contains("late"))
+}
+
+fn delays_among(episodes: [Episode]) -> Int {
+  episodes.count(episode => episode.id.number == 5 and episode.finding is :delay(_))
+}
+
+test "one whose gaps vary by just over the tolerance is seldom called late" {
+  set_time_limit(120s)
+  delays =
+    List.filled_by(100, seed => delays_among(episodes_of(wandering(u64(seed), 1, 1200 * us, 6001))))
+  runs = delays.count(count => count > 0)
+  expect runs <= 15 and delays.sum() <= 100
 }
 
 test "a late sender is reported once 16 frames have kept the schedule again" {
