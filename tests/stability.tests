@@ -1,7 +1,8 @@
-import bustiming { Episode }
+import bustiming { Episode, Reader, Settings }
 import random
 import ./bench {
-  Queued, cyclic, episodes_of, healthy, ms, postponed, reader_after, story, us, without_counters,
+  Queued, burst, cyclic, episodes_of, healthy, ms, postponed, reader_after, story, transmit, us,
+  without_counters,
 }
 
 // Message 5 keeps its period for `steady` frames. After that each gap is 10 ms, give or take
@@ -44,6 +45,27 @@ test "one whose gaps vary by just over the tolerance is seldom called late" {
     List.filled_by(100, seed => delays_among(episodes_of(wandering(u64(seed), 1, 1200 * us, 6001))))
   runs = delays.count(count => count > 0)
   expect runs <= 15 and delays.sum() <= 100
+}
+
+// Only a message that has a period can be called late.
+test "a period that's gained by luck is soon lost, whatever the tolerance and however it waits" {
+  set_time_limit(120s)
+  tolerance_percent = each(2, 10, 25)
+  has_counter = each(true, false)
+  traffic = List.filled_by(each(0, 200), at => burst(1, at * 300 * ms, 40)).flat_map(all => all)
+  var frames_with_period = 0
+  for seed in 0..10 {
+    own = wandering(u64(seed), 1, tolerance_percent * 120 * us, 6000)
+    var reader = Reader(Settings { ..bustiming.default_settings(500_000), tolerance_percent })
+    for frame in transmit(traffic + if has_counter { own } else { without_counters(own) }) {
+      reader.push(frame)
+      if frame.id.number == 5 and reader.summaries().last()?.period is not none {
+        frames_with_period += 1
+      }
+    }
+  }
+
+  expect frames_with_period < 10 * 6000 / 3
 }
 
 test "a late sender is reported once 16 frames have kept the schedule again" {
