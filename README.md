@@ -28,7 +28,7 @@ begins by printing this:
 1501.0 ms  200  1 late by up to 2.9 ms (congestion), wire 100% busy, most of all with 050
 1981.0 ms  200  2 lost (sender), wire 6% busy, most of all with 100
 2995.0 ms  300  restarted after 217.0 ms, wire 5% busy, most of all with 100
-4129.4 ms  400  drifted from 20.00 to 20.40 ms, wire 7% busy, most of all with 100
+4109.1 ms  400  drifted from 20.00 to 20.40 ms, wire 7% busy, most of all with 100
 ```
 `test/hosts.sh` builds all of that, and runs the C++ tests.
 
@@ -77,6 +77,16 @@ This prints `123 was 3.0 ms late because of its sender`.
   the other types. NOTES.md has the finer rules, and the cases that can't be told apart.
 
 Eight simulated hours of a half-full wire, which is 65 million frames, took 20 s and 10 MB.
+
+## Limits
+**A message with no stable period can line up by luck,** for long enough to be given one. The worst
+case is gaps that vary by about the tolerance. If a lone message's 6,000 gaps are drawn evenly from
+8.8 to 11.2 ms, it's called late in about 9 runs of 100, with about 25 delays in all. A test holds
+that to 15 runs and 100 delays. Each time that it loses such a period is an irregular episode.
+
+Waiting hides how much a message wanders. On a half-full wire the same message gets about 50 delays
+in each run, and nine in ten of them are blamed on congestion. With gaps from 8 to 12 ms it gets
+about one.
 
 ## What's proved, and what's tested
 These are proved, for any settings and any frames:

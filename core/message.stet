@@ -144,10 +144,11 @@ pub fn Message.observe(
     found = verdict.judge(known.schedule, @previous, wait, step)
     gap_from = min(known.schedule.due(1), @previous.wait.start)
     due = first_unexcused(known.schedule, found)
+    is_kept = keeps(known.schedule, found, wait, @recent)
     move_on(edit known, found, wait)
     record(edit @drafts, found, gap_from, wait, reading, wire)
     @previous = @previous.followed_by(wait, found)
-    @score(found.keeps_schedule, due)
+    @score(is_kept, due)
     _ = @check_drift(wire)
     @review(wire)
   } else {
@@ -308,12 +309,10 @@ fn Message.check_drift(edit self, wire: Wire) -> Bool {
   }
 
   if not period.differs_from(baseline, @limits.drift) {
-    // Only a much better measurement replaces the baseline, or it would follow a slow drift.
-    if period.error < baseline.error / 2 {
-      @baseline = period
-      @drafts.refine_drift(period.length)
-    }
+    if period.error < baseline.error { @drafts.refine_drift(period.length) }
 
+    // Only a much better measurement replaces the baseline, or it would follow a slow drift.
+    if period.error < baseline.error / 2 { @baseline = period }
     return false
   }
 
@@ -324,6 +323,15 @@ fn Message.check_drift(edit self, wire: Wire) -> Bool {
   )
   @baseline = period
   true
+}
+
+// The allowance for error in a schedule grows until it's fitted again, so it would follow a message
+// that wanders anywhere. It saves a sender from blame, but only counts toward keeping the period
+// while so many frames wait long that the schedule may not be put right by learning it afresh.
+fn keeps(schedule: Schedule, found: Verdict, wait: Wait, recent: [Sample]) -> Bool {
+  found.keeps_schedule
+    and (schedule.exactly_suits(found.slots, wait)
+      or recent.count(sample => schedule.is_long(sample.wait)) >= learning_frames / 4)
 }
 
 // When this frame was due, or the first of those before it that traffic doesn't account for.

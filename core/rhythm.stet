@@ -75,6 +75,14 @@ pub fn Schedule.plainly_suits(self, slot: Int, wait: Wait) -> Bool {
   wait.from - @late_margin(1) <= @due(slot) <= wait.latest + @early_margin(1)
 }
 
+// Whether it's on time for this slot, or was waiting then, with no allowance for any error at all.
+pub fn Schedule.exactly_suits(self, slot: Int, wait: Wait) -> Bool {
+  wait.from - @tolerance <= @due(slot) <= wait.latest + @tolerance
+}
+
+// Whether the frame may have waited for half a period or more.
+pub fn Schedule.is_long(self, wait: Wait) -> Bool { wait.longest() >= @period.length / 2 }
+
 // The first slot that a sender who keeps the schedule can't have queued before `time`.
 pub fn Schedule.first_queued_from(self, time: Int) -> Int {
   -(@origin - @lead - @tolerance - time).floor_div(@period.length - @period.error)
@@ -193,11 +201,7 @@ fn origin_by(sample: Sample, last: Int, length: Int) -> Int {
 // Three quarters of the frames must have been on time or waiting for the wire. But any schedule
 // suits frames that waited long enough, so half of the waits must be short.
 fn is_kept_by(schedule: Schedule, samples: [Sample], last: Int) -> Bool {
-  ready = samples.count(sample => {
-    due = schedule.due(sample.slot - last)
-    sample.wait.from <= due + schedule.tolerance and sample.wait.latest >= due - schedule.tolerance
-  })
-
-  brief = samples.count(sample => sample.wait.longest() < schedule.period.length / 2)
+  ready = samples.count(sample => schedule.exactly_suits(sample.slot - last, sample.wait))
+  brief = samples.count(sample => not schedule.is_long(sample.wait))
   4 * ready >= 3 * samples.size and 2 * brief >= samples.size
 }
