@@ -8,7 +8,10 @@ pub const ms = 1_000_000
 // Eight bytes at 500 kbit/s, with a few stuff bits.
 pub const frame_time = 230 * us
 
-pub data Queued { at: Int, number: u32, counter: Counter? = none }
+// What a controller does with a new frame if the message's last one is still waiting.
+pub type Overrun = queues | drops | replaces
+
+pub data Queued { at: Int, number: u32, counter: Counter? = none, overrun: Overrun = :queues }
 
 // A message that's queued every `period`, from `start`, with a counter from 0 to 15.
 pub fn cyclic(number: u32, start: Int, period: Int, frames: Size) -> List<Queued> {
@@ -21,6 +24,10 @@ pub fn without_counters(queued: [Queued]) -> List<Queued> {
   queued.map(each => Queued { ..each, counter: none })
 }
 
+pub fn with_overrun(queued: [Queued], overrun: Overrun) -> List<Queued> {
+  queued.map(each => Queued { ..each, overrun })
+}
+
 // Frames that are all queued at once.
 pub fn burst(number: u32, at: Int, frames: Size) -> List<Queued> {
   List.filled(frames, Queued { at, number })
@@ -31,10 +38,10 @@ pub data Sent { queued: Queued, started: Int, ended: Int }
 pub fn arbitrate(queued: [Queued], duration: fn(Queued) -> Int) -> List<Sent> {
   all = queued.sorted_by(each => each.at)
   var sent = List<Sent>(), waiting = List<Queued>(), next = 0, now = 0
-  while sent.size < all.size {
+  while next < all.size or not waiting.is_empty() {
     if waiting.is_empty() { now = max(now, all[next].at) }
     while next < all.size and all[next].at <= now {
-      waiting.push(all[next])
+      enqueue(edit waiting, all[next])
       next += 1
     }
 
@@ -47,8 +54,18 @@ pub fn arbitrate(queued: [Queued], duration: fn(Queued) -> Int) -> List<Sent> {
   sent
 }
 
-pub fn transmit(queued: [Queued]) -> List<Frame> {
-  arbitrate(queued, _ => frame_time).map(sent => {
+fn enqueue(edit waiting: List<Queued>, frame: Queued) {
+  match frame.overrun {
+    :queues => {}
+    :drops => if waiting.any(each => each.number == frame.number) { return }
+    :replaces => waiting.retain(each => each.number != frame.number)
+  }
+
+  waiting.push(frame)
+}
+
+pub fn transmit(queued: [Queued], duration: Int = frame_time) -> List<Frame> {
+  arbitrate(queued, _ => duration).map(sent => {
     Frame {
       time: sent.ended,
       id: Id { number: sent.queued.number },

@@ -345,5 +345,9 @@ int main(int argc, char **argv) {
     seed = known;
     healthy_senders_are_never_blamed();
   }
+  for (uint64_t known : {95, 145, 255, 488}) {
+    seed = known;
+    no_sender_is_blamed_however_long_the_wire_is_full();
+  }
   std::puts("The C++ tests passed.");
 }
