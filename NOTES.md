@@ -16,11 +16,6 @@
   `timestamp_error` hide which came first, rules 1 and 2 can't both be sure. It's called congestion.
   A schedule that runs early can also make a short wait count as a delay by congestion, mostly when
   the tolerance is small beside those errors.
-- **Is this exception to rule 5 acceptable?** On a wire that's about 75% full or more, a healthy
-  message that nearly always waits can get a wrong schedule, and then be called late, lost or
-  drifting. Usually it has no counter and its controller drops frames, so 5 ms is learned as 6.7. It
-  came up in 17 of 3,000 harsh simulated runs, and in 10 of 600 where the wire was overloaded for up
-  to 45 s. The alternative is not to judge such messages, which would hide their real faults too.
 - **Should a sender that slides late, and then recovers, be reported?** One that slips by 9% of its
   period in each frame, until it's 80% late, gives no episode. Reporting it would also call a message
   late that only wanders, against rule 4.

@@ -78,6 +78,25 @@ This prints `123 was 3.0 ms late because of its sender`.
 
 Eight simulated hours of a half-full wire, which is 65 million frames, took 20 s and 10 MB.
 
+## The benefit of the doubt
+With no counter, nothing shows the frames that a controller drops while it waits for the wire. A
+healthy 10 ms message can then look just like a faulty 12.5 ms one. So there's one more rule:
+
+**Once a message with no counter may have waited for half a period, its sender is only blamed for
+queuing a frame more than a period, plus the tolerance, after the last one got the wire.** No drift is
+reported either. That lapses when 32 frames in a row have had no such wait, and the period has been
+learned afresh from them. If they show no period, it lapses once none has waited for a tenth of one.
+
+While it lasts, it can hide:
+- A frame that's late by no more than the one before it waited, and the late frames that follow it.
+- A loss or a restart during a long wait, which is put down to congestion.
+- A change of period. That's reported as drift when the benefit lapses, but only if the message had a
+  period before the long waits began.
+
+The period in `summaries()` may be too long in that time, and delays and losses are put down to
+congestion by that period. If the reader gives it up, that's an irregular episode, though the sender
+may be healthy. A long silence on a wire that had room is still reported.
+
 ## Limits
 **A message with no stable period can line up by luck,** for long enough to be given one. The worst
 case is gaps that vary by about the tolerance. If a lone message's 6,000 gaps are drawn evenly from

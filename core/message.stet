@@ -149,6 +149,7 @@ pub fn Message.observe(
     record(edit @drafts, found, gap_from, wait, reading, wire)
     @previous = @previous.followed_by(wait, found)
     @score(is_kept, due)
+    @review_benefit(wire)
     _ = @check_drift(wire)
     @review(wire)
   } else {
@@ -231,6 +232,21 @@ fn Message.report_if_lost(self, had: Int?, wire: Wire, edit out: List<Episode>) 
   })
 }
 
+// With no counter, a long wait gives the sender the benefit of the doubt. Once the long waits are
+// over, the schedule that they may have spoiled is learned afresh, which ends it. A faulty sender
+// may not allow that, so it also ends if the frames have hardly waited at all.
+fn Message.review_benefit(edit self, wire: Wire) {
+  claim @is_review_of(old self) and (old @tracker is none or @tracker is not none)
+
+  schedule = @tracker?.schedule else return
+  if @last_counter is not none or not @previous.has_benefit {
+    @previous.has_benefit = @last_counter is none and schedule.is_long(@previous.wait)
+  } else if long_waits(schedule, @recent) == 0 and not @learn(learning_frames, wire) {
+    @previous.has_benefit =
+      @recent.any(sample => sample.wait.longest() >= schedule.period.length / 10)
+  }
+}
+
 fn Message.review(edit self, wire: Wire) {
   proved require @tracker is not none
   claim @is_review_of(old self)
@@ -288,11 +304,17 @@ fn Message.learn(edit self, frames: Size, wire: Wire) -> Bool {
   }
 
   learned.catch_up(@previous.wait)
+  period = learned.schedule.period
+  has_benefit = @last_counter is none and long_waits(learned.schedule, @recent) > 0
+  has_changed_unreported = (has_benefit or @previous.has_benefit)
+    and @tracker is some(known)
+    and period.differs_from(known.schedule.period, @limits.drift)
   @tracker = learned
+  @previous.has_benefit = has_benefit
   @kept = u32.max_value()
 
   // If the period has changed, the frames that were in doubt were neither late nor lost.
-  if @check_drift(wire) { @drafts.withdraw(learned.schedule.period.length) }
+  if @check_drift(wire) or has_changed_unreported { @drafts.withdraw(period.length) }
   @trust()
   true
 }
@@ -301,6 +323,8 @@ fn Message.learn(edit self, frames: Size, wire: Wire) -> Bool {
 fn Message.check_drift(edit self, wire: Wire) -> Bool {
   claim @is_review_of(old self)
 
+  // Dropped frames may have stretched the period, so it's neither drift nor a baseline for drift.
+  if @previous.has_benefit { return false }
   known = @tracker else return false
   period = known.schedule.period
   baseline = @baseline else {
@@ -331,7 +355,11 @@ fn Message.check_drift(edit self, wire: Wire) -> Bool {
 fn keeps(schedule: Schedule, found: Verdict, wait: Wait, recent: [Sample]) -> Bool {
   found.keeps_schedule
     and (schedule.exactly_suits(found.slots, wait)
-      or recent.count(sample => schedule.is_long(sample.wait)) >= learning_frames / 4)
+      or long_waits(schedule, recent) >= learning_frames / 4)
+}
+
+fn long_waits(schedule: Schedule, samples: [Sample]) -> Int {
+  samples.count(sample => schedule.is_long(sample.wait))
 }
 
 // When this frame was due, or the first of those before it that traffic doesn't account for.

@@ -15,6 +15,10 @@ pub data Previous {
 
   // The sender was blamed for a delay, and no frame has been on time since.
   is_behind: Bool = false,
+
+  // The sender has the benefit of the doubt. With no counter, a long wait may have cost it frames
+  // unseen, and left the schedule wrong.
+  has_benefit: Bool = false,
 }
 
 pub data Verdict {
@@ -29,7 +33,7 @@ pub fn Previous.followed_by(self, wait: Wait, verdict: Verdict) -> Previous {
   is_behind = verdict.delay is some(delay) and (@is_behind or delay.cause is :sender)
   was_early =
     verdict.restart is none and (verdict.slots == 0 or (@was_early and not verdict.keeps_schedule))
-  Previous { wait, was_early, is_behind }
+  Previous { wait, was_early, is_behind, has_benefit: @has_benefit }
 }
 
 // The frame surely missed its deadline, and the sender is blamed just when it can't have been
@@ -151,6 +155,7 @@ fn find_loss(schedule: Schedule, previous: Previous, wait: Wait, step: Step, slo
 
   if missing < 1 { return none }
   cause = cause_of_loss(schedule, previous, wait, missing)
+  if cause is :sender and is_excused(schedule, previous, wait) { return none }
   Loss { cause, missing, is_counted: step is :jump(_) }
 }
 
@@ -161,9 +166,16 @@ fn cause_of_loss(schedule: Schedule, previous: Previous, wait: Wait, missing: In
   if previous.wait.is_unhindered() and wait.is_unhindered() { return :sender }
   first_left = first_open(schedule, previous)
   was_dropped = previous.wait.from <= schedule.deadline(1) and missing < first_left
-  was_replaced =
-    wait.from <= schedule.deadline(first_left) and missing < schedule.first_queued_from(wait.latest)
+  was_ready = wait.from <= schedule.deadline(first_left) or is_excused(schedule, previous, wait)
+  was_replaced = was_ready and missing < schedule.first_queued_from(wait.latest)
   if was_dropped or was_replaced { :congestion } else { :sender }
+}
+
+// Whatever a healthy sender has dropped, it queues a frame within a period of its last one getting
+// the wire. Dropped frames only make a period seem longer, so this holds by a wrong schedule too.
+fn is_excused(schedule: Schedule, previous: Previous, wait: Wait) -> Bool {
+  longest_gap = schedule.period.length + schedule.period.error + schedule.tolerance
+  previous.has_benefit and wait.from - previous.wait.latest <= longest_gap
 }
 
 // The first slot that surely came due after the previous frame had got the wire.
@@ -193,7 +205,7 @@ fn find_delay(schedule: Schedule, previous: Previous, wait: Wait, slot: Int) -> 
 
 // Whether the frame is also late when it's timed from the previous one.
 fn is_sudden(schedule: Schedule, previous: Previous, wait: Wait, slot: Int) -> Bool {
-  if previous.was_early { return false }
+  if previous.was_early or is_excused(schedule, previous, wait) { return false }
   queued = min(max(schedule.due(0), previous.wait.from), previous.wait.latest)
   longest_period = schedule.period.length + schedule.period.error
   excess = wait.from - queued - slot * longest_period - schedule.tolerance

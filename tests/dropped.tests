@@ -3,7 +3,8 @@
 import bustiming { Episode, Percent, Settings }
 import random { Rng }
 import ./bench {
-  Overrun, Queued, burst, cyclic, frame_time, ms, transmit, us, with_overrun, without_counters,
+  Overrun, Queued, burst, cyclic, frame_time, ms, postponed, story, without, transmit, us,
+  with_overrun, without_counters,
 }
 import ./rig { finished_reader }
 
@@ -39,6 +40,69 @@ test "a healthy sender that drops frames on a half-empty wire isn't blamed" {
   var reader = finished_reader(defaults, transmit(own + crowd(400), duration))
   expect reader.take_episodes().count(episode => not is_congestion(episode)) == 0
   if has_counter { expect reader.summaries().last()?.period == 10 * ms }
+}
+
+// What's said of message 200, apart from what's blamed on congestion.
+fn blame(queued: [Queued]) -> List<Text> {
+  story(queued).filter(line => line.starts_with("512:") and not line.contains("by congestion"))
+}
+
+// The frame at 1,000 ms waits until 1,091, and the last to have that among its 32 is due at 1,400.
+fn flood() -> List<Queued> { burst(0x10, 999 * ms, 400) }
+
+test "a late frame is blamed on its sender once the long waits are over" {
+  expect blame(postponed(dropper(0, 400), 300, 301, 3 * ms) + flood())
+    == ["512: 1 late by sender, 3000-3003"]
+}
+
+test "so is one that only ever waits briefly" {
+  ahead = [0x100, 0x101, 0x102].flat_map(number => cyclic(u32(number), 0, 10 * ms, 400))
+  expect story(postponed(dropper(0, 400), 300, 301, 3 * ms) + ahead)
+    == ["512: 1 late by sender, 3000-3003"]
+}
+
+// The frame at `slot` is 3 ms late, and the one before it waits for as long.
+fn masked(queued: [Queued], slot: Size) -> List<Queued> {
+  postponed(queued, slot, slot + 1, 3 * ms) + burst(1, (slot - 1) * 10 * ms - 1, 13)
+}
+
+test "the benefit hides a frame that's no later than the last one waited, for 32 frames" {
+  expect blame(masked(dropper(0, 400), 141) + flood()) == []
+  expect blame(masked(dropper(0, 400), 142) + flood()) == ["512: 1 late by sender, 1420-1423"]
+}
+
+test "it takes a wait of half a period, and no counter" {
+  late: List<Text> = ["512: 1 late by sender, 1200-1203"]
+  expect blame(masked(dropper(0, 400), 120) + burst(0x10, 1000 * ms - 1, 22)) == []
+  expect blame(masked(dropper(0, 400), 120) + burst(0x10, 1000 * ms - 1, 21)) == late
+  expect blame(masked(with_overrun(cyclic(0x200, 0, 10 * ms, 400), :drops), 120) + flood()) == late
+}
+
+test "it doesn't hide a frame that's late or lost when timed from the last one" {
+  expect blame(postponed(dropper(0, 400), 120, 123, 3 * ms) + flood())
+    == ["512: 3 late by sender, 1200-1223"]
+  expect blame(without(dropper(0, 400), 120, 122) + flood()) == ["512: 2 lost by sender, 1190-1220"]
+}
+
+test "nor a long silence on a wire that had room, whether or not the message comes back" {
+  back = each(600, 1000)
+  [line] = blame(without(dropper(1 * ms, 1000), 500, back) + crowd(400)) else {
+    panic("not one episode")
+  }
+
+  expect line.contains("lost by sender") or line.contains("restart")
+}
+
+test "a change of period during the long waits is a drift once they're over, and nothing else" {
+  own = dropper(0, 150) + without_counters(cyclic(0x200, 1500 * ms, 20 * ms, 200))
+  traffic = List.filled_by(10, at => burst(1, (999 + 200 * at) * ms, 55)).flat_map(all => all)
+  expect blame(own + traffic) == ["512: drift from 10000 to 20000 us, 2820-3440"]
+}
+
+test "the benefit lapses for a sender that loses too many frames to be learned afresh" {
+  var queued = masked(dropper(0, 400), 202)
+  for tenth in reverse 11..40 { queued.remove(10 * tenth + 5) }
+  expect blame(queued + flood()).has("512: 1 late by sender, 2020-2023")
 }
 
 // For a second or so, urgent frames come in regular bursts that fill part of the wire.
