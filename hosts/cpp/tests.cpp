@@ -345,7 +345,7 @@ int main(int argc, char **argv) {
     seed = known;
     healthy_senders_are_never_blamed();
   }
-  for (uint64_t known : {95, 145, 255, 488}) {
+  for (uint64_t known : {95, 145, 255, 258, 488}) {
     seed = known;
     no_sender_is_blamed_however_long_the_wire_is_full();
   }
