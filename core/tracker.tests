@@ -41,3 +41,22 @@ test "late and extra frames don't move the schedule" {
 
   expect tracker.schedule.origin == 100 * period
 }
+
+type Gap = Int where 1 <= it <= 100_000
+type Micros = Int where 0 <= it <= 4000
+
+test "the true period stays within the stated error, however a long gap's slots were counted" (
+  gap: Gap,
+  time: Micros,
+) {
+  var tracker = learned(time * 1000)
+  for slot in 1..=100 { tracker.follow(1, waited(slot * period, time * 1000)) }
+
+  // The count may fall short by as many periods as the error can add up to.
+  miscount = gap * tracker.schedule.period.error / period
+  tracker.follow(gap - miscount, waited((100 + gap) * period, time * 1000))
+  for slot in 1..=200 {
+    tracker.follow(1, waited((100 + gap + slot) * period, time * 1000))
+    expect (tracker.schedule.period.length - period).abs() <= tracker.schedule.period.error
+  }
+}
