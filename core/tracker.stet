@@ -89,6 +89,11 @@ fn has_enough_unhindered(window: [Sample]) -> Bool {
 
 // A short window gives a rough schedule, so it's fitted more often.
 fn Tracker.add_sample(edit self, wait: Wait) {
+  // If the error in the period adds up to half a slot, those since the last sample may have been
+  // miscounted, and a period mustn't be measured across them.
+  gap = @slot - @window[@window.size - 1].slot
+  if gap * @schedule.period.error >= @schedule.period.length / 2 { @window.clear() }
+
   @window.push(Sample { slot: @slot, wait })
   @unfitted += 1
   if @window.size < min_window_frames or 8 * @unfitted < min(@window.size, window_frames) { return }
