@@ -42,6 +42,8 @@
   Those first frames aren't judged for timing.
 - The error in the learned schedule saves a sender from blame, but a frame that needs it hasn't kept
   the schedule, unless 8 of the last 32 frames may have waited for half a period.
+- The benefit of the doubt, which README.md gives, doesn't lapse while a frame that left the schedule
+  is still being held back. That usually adds 16 frames.
 - A message loses its period if, 96 frames after it left its schedule, it has kept it for under half
   of its last 32 and has no new one. So 80 unevenly late frames are a delay, and 81 are irregular.
   What its timing seemed to show in that time is dropped, as it is if the period has changed.

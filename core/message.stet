@@ -241,7 +241,12 @@ fn Message.review_benefit(edit self, wire: Wire) {
   schedule = @tracker?.schedule else return
   if @last_counter is not none or not @previous.has_benefit {
     @previous.has_benefit = @last_counter is none and schedule.is_long(@previous.wait)
-  } else if long_waits(schedule, @recent) == 0 and not @learn(learning_frames, wire) {
+    return
+  }
+
+  // Learning would settle a doubt too soon, so that's left to `review`.
+  if @left_at is not none or long_waits(schedule, @recent) > 0 { return }
+  if not @learn(learning_frames, wire) {
     @previous.has_benefit =
       @recent.any(sample => sample.wait.longest() >= schedule.period.length / 10)
   }

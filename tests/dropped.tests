@@ -105,6 +105,14 @@ test "the benefit lapses for a sender that loses too many frames to be learned a
   expect blame(queued + flood()).has("512: 1 late by sender, 2020-2023")
 }
 
+test "a message that turns irregular as the benefit lapses is reported from its first late frame" {
+  first = each(130..145)
+  var own = dropper(0, 300)
+  for at in first..300 { own[at].at += [3, 7, 4][(at - first) % 3] * ms }
+  [line] = blame(own + flood()) else panic("not one episode")
+  expect line.starts_with("512: lost its period of 10000 us, {10 * first}-")
+}
+
 // For a second or so, urgent frames come in regular bursts that fill part of the wire.
 fn any_spell(from: Int, to: Int, edit rng: Rng) -> List<Queued> {
   every_ms = if rng.below(2) == 0 { 10 } else { 5 + 5 * rng.below(8) }
