@@ -80,6 +80,20 @@ void no_frame_aborts_the_program() {
   EXPECT(accepted > 0 && counted == accepted);
 }
 
+void a_lost_period_is_reported() {
+  Fault uneven = [](Release &frame, Release &) {
+    const int64_t delays[] = {3 * ms, 7 * ms, 4 * ms};
+    if (200 <= frame.counter && frame.counter < 400) frame.at += delays[(frame.counter - 200) % 3];
+  };
+
+  Reader reader(bustiming::default_settings(bit_rate));
+  run({{0x200, 10 * ms, 0, 0, 16, uneven}}, 6 * second, 1, [&](const Sent &each) { reader.push(each.frame); });
+  auto episodes = reader.take_episodes();
+  EXPECT(episodes.size() == 1 && episodes[0].finding.kind == bustiming_Finding_irregular);
+  EXPECT(std::abs(episodes[0].finding.irregular.period - 10 * ms) < us);
+  EXPECT(std::abs(episodes[0].from - 2000 * ms) <= unknowable && episodes[0].to <= 3000 * ms);
+}
+
 void periods_and_stretches_match_the_bench() {
   std::vector<Sender> senders = car(seed);
   Reader reader(bustiming::default_settings(bit_rate));
@@ -330,6 +344,7 @@ int main(int argc, char **argv) {
   a_refused_frame_leaves_the_reader_usable();
   an_unknown_format_throws();
   no_frame_aborts_the_program();
+  a_lost_period_is_reported();
   uint64_t cars = argc > 1 ? std::strtoull(argv[1], nullptr, 10) : 20;
   for (seed = 1; seed <= cars; seed++) {
     periods_and_stretches_match_the_bench();
