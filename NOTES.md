@@ -1,37 +1,47 @@
 # Notes
 
 ## Open questions
-- **Which network?** The spec names none. This is CAN, classic or FD, where a message's identifier
-  is its priority. Error frames can't be pushed, so the wire looks idle during one, and a frame that
-  waited through it can be blamed on its sender.
-- **Where does a counter wrap?** From 14 to 0 is a wrap for some counters and a loss for others, so
-  each frame gives its counter's first and last values, and nothing is guessed.
-- **What if a fault leaves the counter looking normal?** It goes up by one if exactly a whole turn
-  is lost, or if the sender restarts just as it would have wrapped. A normal wrap is never a loss, so
-  these are reported as a stall.
-- **Is a wait that a message always has a delay?** Not here. A message is due at the earliest that
-  it has lately been sent, so one that's always fifth in its controller's queue isn't late. A wait
-  that builds up over hundreds of frames can become normal in the same way.
-- **Who gets the benefit of the doubt?** If traffic began so near a deadline that stuff bits and
-  `timestamp_error` hide which came first, rules 1 and 2 can't both be sure. It's called congestion.
-  A schedule that runs early can also make a short wait count as a delay by congestion, mostly when
-  the tolerance is small beside those errors.
-- **Should a sender that slides late, and then recovers, be reported?** One that slips by 9% of its
-  period in each frame, until it's 80% late, gives no episode. Reporting it would also call a message
-  late that only wanders, against rule 4.
-- **Is a message late if it turns irregular just before the run ends?** Within about 20 frames of the
-  end it's called late, since it looks just like a late sender. The alternative is to drop both.
-- **With no counter, is a frame that's nearly a period late a loss?** Here it is, since it looks
-  like the next frame. A stall that's made up for with a rush of frames is a loss or a restart too.
+- **Should a counter that only counts the frames that were sent get the benefit of the doubt?** Such a
+  counter doesn't show dropped frames. Messages with counters don't get it, so a healthy sender of
+  that kind is still blamed if it drops frames for long, against rule 5.
+- **Is rule 4 strong enough on a busy wire?** A message that wanders is given a period far more often
+  there than alone, as README.md says under Limits. Asking more of a period would leave some healthy
+  messages on a busy wire unjudged.
+- **May a healthy sender get an irregular episode?** It names no cause, and rule 7 asks for it when a
+  period that was learned wrong during long waits is given up. That came up in about 1 of 1,000 harsh
+  simulated runs, nearly always with no counter.
 
 ## Rules that always hold
 1. A delay is blamed on congestion only if the wire was busy while the message was due.
 2. A sender isn't blamed for a delay if its message had to wait for the wire the whole time.
 3. A counter wrapping around normally never counts as a loss.
-4. Messages with no stable period are never called late.
+4. Messages with no stable period are never called late. README.md says how often luck gives one a period.
 5. Healthy senders are never blamed, however busy the wire is.
 6. A frame that's refused changes nothing.
 7. A message never loses its period without an episode that says so.
+
+## Known limits
+The owner has accepted these.
+- The network is CAN, classic or FD, where a message's identifier is its priority. Error frames can't
+  be pushed, so the wire looks idle during one, and a frame that waited through it can be blamed on its
+  sender.
+- From 14 to 0 is a wrap for some counters and a loss for others, so each frame gives its counter's
+  first and last values, and nothing is guessed.
+- A counter goes up by one if exactly a whole turn is lost, or if the sender restarts just as it would
+  have wrapped. A normal wrap is never a loss, so these are reported as a stall.
+- A wait that a message always has isn't a delay. A message is due at the earliest that it has lately
+  been sent, so one that's always fifth in its controller's queue isn't late. A wait that builds up
+  over hundreds of frames can become normal in the same way.
+- If traffic began so near a deadline that stuff bits and `timestamp_error` hide which came first, rules
+  1 and 2 can't both be sure, and it's called congestion. A schedule that runs early can also make a
+  short wait count as a delay by congestion, mostly when the tolerance is small beside those errors.
+- A sender that slides late and recovers isn't reported. One that slips by 9% of its period in each
+  frame, until it's 80% late, gives no episode.
+- A message that turns irregular in a run's last 20 frames or so is called late, since it looks just
+  like a late sender. If none of those frames is on time, the limit is 16.
+- With no counter, a frame that's nearly a period late is a loss, since it looks like the next frame. A
+  stall that's made up for with a rush of frames is a loss or a restart too.
+- Once a message has lost its period, and that's been reported, its silence isn't an episode.
 
 ## Other rules
 - A gap between frames counts as busy if stuff bits and `timestamp_error` could account for it.

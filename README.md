@@ -74,7 +74,7 @@ This prints `123 was 3.0 ms late because of its sender`.
 - `summaries()` lists the messages and their periods, and `stretches(from, to)` says when the wire
   was busy. Stretches and traffic go back 250,000 frames.
 - The settings, such as the tolerance and the FD data rate, are described in dist/c/bustiming.h with
-  the other types. NOTES.md has the finer rules, and the cases that can't be told apart.
+  the other types. NOTES.md has the finer rules, and the known limits.
 
 Eight simulated hours of a half-full wire, which is 65 million frames, took 20 s and 10 MB.
 
@@ -98,8 +98,8 @@ congestion by that period. If the reader gives it up, that's an irregular episod
 may be healthy. A long silence on a wire that had room is still reported.
 
 ## Limits
-**A message with no stable period can line up by luck,** for long enough to be given one. The worst
-case is gaps that vary by about the tolerance. If a lone message's 6,000 gaps are drawn evenly from
+**A message with no stable period can line up by luck,** for long enough to be given one. Alone, that
+mostly takes gaps that vary by about the tolerance. If a lone message's 6,000 gaps are drawn evenly from
 8.8 to 11.2 ms, it's called late in about 9 runs of 100, with about 25 delays in all. A test holds
 that to 15 runs and 100 delays. Each time that it loses such a period is an irregular episode.
 
@@ -118,7 +118,8 @@ These are proved, for any settings and any frames:
 - A message has a period, or is called late, only if 32 of its frames in a row have kept one at some
   time in the run, as NOTES.md defines that. No delay is reported for it while it has no period.
 - A message never loses its period, in `push` or `finish`, without an irregular episode that gives that
-  period. `push` adds just one for it, and none otherwise. The episode's times are only tested.
+  period. `push` adds just one for it, and none otherwise. That `finish` does the same, and the
+  episode's times and traffic, are only tested.
 - A frame whose counter goes up by one, or wraps from its last value to its first, adds no lost
   frames. While the run lasts, a message whose counter has only done that has no losses.
 - For such a message, the only loss that `finish` reports is a silence at the end, of frames that
@@ -129,7 +130,7 @@ These are proved, for any settings and any frames:
 
 The proofs take the reader's word for two things, which are only tested: a frame's length in time,
 and when it was due, with its deadline. So it's only tested that healthy senders are never blamed,
-and NOTES.md has the known exceptions.
+and NOTES.md has the known exceptions. The benefit of the doubt is only tested as well.
 
 The rest is only tested too. That includes noticing that a message has a period or has lost it, and
 that each fault is found at all. It also includes the rest of what decides a loss's cause, restarts,
