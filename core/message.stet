@@ -143,7 +143,7 @@ pub fn Message.observe(
   if edit @tracker is some(known) {
     found = verdict.judge(known.schedule, @previous, wait, step)
     gap_from = min(known.schedule.due(1), @previous.wait.start)
-    due = first_unexcused(known.schedule, found)
+    due = first_due(known.schedule, found)
     is_kept = keeps(known.schedule, found, wait, @recent)
     move_on(edit known, found, wait)
     record(edit @drafts, found, gap_from, wait, reading, wire)
@@ -368,7 +368,7 @@ fn long_waits(schedule: Schedule, samples: [Sample]) -> Int {
 }
 
 // When this frame was due, or the first of those before it that traffic doesn't account for.
-fn first_unexcused(schedule: Schedule, found: Verdict) -> Int {
+fn first_due(schedule: Schedule, found: Verdict) -> Int {
   schedule.due(if found.loss?.cause is some(:congestion) { max(found.slots, 1) } else { 1 })
 }
 
