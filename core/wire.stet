@@ -138,6 +138,7 @@ pub fn Wire.add(edit self, id: Id, end: Time, length: Length) -> Wait {
     from = @held_from(rank)
     prove not is_busy_at(@log, @stretch_start - 1)
   } else {
+    // The wire was idle just before this frame, so it begins a stretch.
     prove not is_busy_at(@log, earliest - 1)
     @stretch_start = earliest
     @markers.clear()
