@@ -8,8 +8,8 @@
   there than alone, as README.md says under Limits. Asking more of a period would leave some healthy
   messages on a busy wire unjudged.
 - **May a healthy sender get an irregular episode?** It names no cause, and rule 7 asks for it when a
-  period that was learned wrong during long waits is given up. That came up in about 1 of 1,000 harsh
-  simulated runs, nearly always with no counter.
+  period that was learned wrong during long waits is given up. That came up in 37 of 221,000 harsh
+  simulated runs, most often among random bursts, and always with no counter.
 
 ## Rules that always hold
 1. A delay is blamed on congestion only if the wire was busy while the message was due.
@@ -51,7 +51,7 @@ The owner has accepted these.
   them waited for less than half a period, counting what stuff bits and `timestamp_error` could hide.
   Those first frames aren't judged for timing.
 - The error in the learned schedule saves a sender from blame, but a frame that needs it hasn't kept
-  the schedule, unless 8 of the last 32 frames may have waited for half a period.
+  the schedule, unless 8 of the last 32 frames may have waited for a quarter of a period.
 - The benefit of the doubt, which README.md gives, doesn't lapse while a frame that left the schedule
   is still being held back. That usually adds 16 frames.
 - A message loses its period if, 96 frames after it left its schedule, it has kept it for under half

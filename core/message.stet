@@ -245,7 +245,7 @@ fn Message.review_benefit(edit self, wire: Wire) {
   }
 
   // Learning would settle a doubt too soon, so that's left to `review`.
-  if @left_at is not none or long_waits(schedule, @recent) > 0 { return }
+  if @left_at is not none or has_long_wait(schedule, @recent) { return }
   if not @learn(learning_frames, wire) {
     @previous.has_benefit =
       @recent.any(sample => sample.wait.longest() >= schedule.period.length / 10)
@@ -310,7 +310,7 @@ fn Message.learn(edit self, frames: Size, wire: Wire) -> Bool {
 
   learned.catch_up(@previous.wait)
   period = learned.schedule.period
-  has_benefit = @last_counter is none and long_waits(learned.schedule, @recent) > 0
+  has_benefit = @last_counter is none and has_long_wait(learned.schedule, @recent)
   has_changed_unreported = (has_benefit or @previous.has_benefit)
     and @tracker is some(known)
     and period.differs_from(known.schedule.period, @limits.drift)
@@ -356,15 +356,16 @@ fn Message.check_drift(edit self, wire: Wire) -> Bool {
 
 // The allowance for error in a schedule grows until it's fitted again, so it would follow a message
 // that wanders anywhere. It saves a sender from blame, but only counts toward keeping the period
-// while so many frames wait long that the schedule may not be put right by learning it afresh.
+// while so many frames wait that the schedule may not be put right by learning it afresh.
 fn keeps(schedule: Schedule, found: Verdict, wait: Wait, recent: [Sample]) -> Bool {
-  found.keeps_schedule
-    and (schedule.exactly_suits(found.slots, wait)
-      or long_waits(schedule, recent) >= learning_frames / 4)
+  if not found.keeps_schedule { return false }
+  if schedule.exactly_suits(found.slots, wait) { return true }
+  hindered = recent.count(sample => sample.wait.longest() >= schedule.period.length / 4)
+  hindered >= learning_frames / 4
 }
 
-fn long_waits(schedule: Schedule, samples: [Sample]) -> Int {
-  samples.count(sample => schedule.is_long(sample.wait))
+fn has_long_wait(schedule: Schedule, samples: [Sample]) -> Bool {
+  samples.any(sample => schedule.is_long(sample.wait))
 }
 
 // When this frame was due, or the first of those before it that traffic doesn't account for.

@@ -77,7 +77,7 @@ test "jitter isn't drift, though the few frames that find the wire idle may happ
 type Messages = Int where 1 <= it <= 6
 type LoadPercent = Int where 5 <= it <= 99
 
-test "no frame is refused and no sender is blamed, on any healthy bench" (
+fn expect_no_blame(
   seed: u64,
   tolerance: Percent,
   messages: Messages,
@@ -103,4 +103,19 @@ test "no frame is refused and no sender is blamed, on any healthy bench" (
       :restart(_) | :drift(_) | :irregular(_) => false
     }
   }
+}
+
+test "no frame is refused and no sender is blamed, on any healthy bench" (
+  seed: u64,
+  tolerance: Percent,
+  messages: Messages,
+  load: LoadPercent,
+  is_in_step: Bool,
+  has_jitter: Bool,
+) {
+  expect_no_blame(seed, tolerance, messages, load, is_in_step, has_jitter)
+}
+
+test "a healthy message keeps a rough period if it waits just too long to be learned afresh" {
+  expect_no_blame(7, 1, 6, 60, is_in_step: true, has_jitter: false)
 }
