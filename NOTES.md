@@ -9,7 +9,8 @@
   messages on a busy wire unjudged.
 - **May a healthy sender get an irregular episode?** It names no cause, and rule 7 asks for it when a
   period that was learned wrong during long waits is given up. That came up in 37 of 221,000 harsh
-  simulated runs, most often among random bursts, and always with no counter.
+  simulated runs, most often among random bursts, and always with no counter. A period that was only
+  measured roughly was also given up in 1 of 1.2 million generated healthy benches.
 
 ## Rules that always hold
 1. A delay is blamed on congestion only if the wire was busy while the message was due.
@@ -51,7 +52,7 @@ The owner has accepted these.
   them waited for less than half a period, counting what stuff bits and `timestamp_error` could hide.
   Those first frames aren't judged for timing.
 - The error in the learned schedule saves a sender from blame, but a frame that needs it hasn't kept
-  the schedule, unless 8 of the last 32 frames may have waited for a quarter of a period.
+  the schedule, unless 8 of the last 32 frames may have waited for 2.5 tolerances or a quarter of a period.
 - The benefit of the doubt, which README.md gives, doesn't lapse while a frame that left the schedule
   is still being held back. That usually adds 16 frames.
 - A message loses its period if, 96 frames after it left its schedule, it has kept it for under half
@@ -62,7 +63,7 @@ The owner has accepted these.
 - But a silence is reported if the message had a period when it began, and it lasts for 32 of those
   periods and 32 of the usual gaps between the message's latest frames. It's an episode by itself.
 - When a run ends, a message that has just left its schedule is reported if it kept it for half of
-  its last 32 frames, or if its last 16 have a stable period. Otherwise it loses its period, unless
+  its last 32 frames, or if its last 16 or 32 have a stable period. Otherwise it loses its period, unless
   it has fallen into a long silence, which is then the only episode.
 - A silence at the end of a run leaves out the time that one more frame, of the longest kind, could
   still have been on the wire.

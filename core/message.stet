@@ -181,7 +181,7 @@ pub fn Message.finish(edit self, end: Int, heard_until: Int, wire: Wire, edit ou
     } else if (heard_until - @previous.wait.start) / longest_stall >= @usual_gap() {
       // However irregular it had become, it has stopped. Its last period counts what's missing.
       @drafts.withdraw_all_timing(@usual_gap())
-    } else {
+    } else if not @learn(learning_frames, wire) {
       @give_up()
     }
   }
@@ -360,8 +360,8 @@ fn Message.check_drift(edit self, wire: Wire) -> Bool {
 fn keeps(schedule: Schedule, found: Verdict, wait: Wait, recent: [Sample]) -> Bool {
   if not found.keeps_schedule { return false }
   if schedule.exactly_suits(found.slots, wait) { return true }
-  hindered = recent.count(sample => sample.wait.longest() >= schedule.period.length / 4)
-  hindered >= learning_frames / 4
+  hindrance = min(schedule.period.length / 4, schedule.tolerance * 5 / 2)
+  recent.count(sample => sample.wait.longest() >= hindrance) >= learning_frames / 4
 }
 
 fn has_long_wait(schedule: Schedule, samples: [Sample]) -> Bool {

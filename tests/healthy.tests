@@ -119,3 +119,11 @@ test "no frame is refused and no sender is blamed, on any healthy bench" (
 test "a healthy message keeps a rough period if it waits just too long to be learned afresh" {
   expect_no_blame(7, 1, 6, 60, is_in_step: true, has_jitter: false)
 }
+
+test "or if its waits are short, but long beside a tight tolerance" {
+  expect_no_blame(1011, 2, 3, 46, is_in_step: each(true, false), has_jitter: each(true, false))
+}
+
+test "or if the run ends just before it would have been learned afresh" {
+  expect_no_blame(412_862, 22, 5, 77, is_in_step: false, has_jitter: false)
+}
