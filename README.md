@@ -89,6 +89,7 @@ learned afresh from them. If they show no period, it lapses once none has waited
 
 While it lasts, it can hide:
 - A frame that's late by no more than the one before it waited, and the late frames that follow it.
+  If the period was learned too long, it can be later still by the difference.
 - A loss or a restart during a long wait, which is put down to congestion.
 - A change of period. That's reported as drift when the benefit lapses, but only if the message had a
   period before the long waits began.
