@@ -1,25 +1,19 @@
 # Notes
 
 ## Open questions
-- **Should a counter that only counts the frames that were sent get the benefit of the doubt?** Such a
-  counter doesn't show dropped frames. Messages with counters don't get it, so a healthy sender of
-  that kind is still blamed if it drops frames for long, against rule 5.
-- **Is rule 4 strong enough on a busy wire?** A message that wanders is given a period far more often
-  there than alone, as README.md says under Limits. Asking more of a period would leave some healthy
-  messages on a busy wire unjudged.
-- **May a healthy sender get an irregular episode?** It names no cause, and rule 7 asks for it when a
-  period that was learned wrong during long waits is given up. That came up in 37 of 221,000 harsh
-  simulated runs, most often among random bursts, and always with no counter. A period that was only
-  measured roughly was also given up in 1 of 1.2 million generated healthy benches.
+None.
 
 ## Rules that always hold
-1. A delay is blamed on congestion only if the wire was busy while the message was due.
+1. A delay or a timeout is blamed on congestion only if the wire was busy while the message was due.
 2. A sender isn't blamed for a delay if its message had to wait for the wire the whole time.
 3. A counter wrapping around normally never counts as a loss.
 4. Messages with no stable period are never called late. README.md says how often luck gives one a period.
 5. Healthy senders are never blamed, however busy the wire is.
-6. A frame that's refused changes nothing.
+6. A call that's refused changes nothing.
 7. A message never loses its period without an episode that says so.
+8. A cyclic message is never away for longer than its timeout without an episode that says so, allowing
+   for timestamps and an unfinished frame.
+9. An event-driven message never has a period.
 
 ## Known limits
 The owner has accepted these.
@@ -42,7 +36,13 @@ The owner has accepted these.
   like a late sender. If none of those frames is on time, the limit is 16.
 - With no counter, a frame that's nearly a period late is a loss, since it looks like the next frame. A
   stall that's made up for with a rush of frames is a loss or a restart too.
-- Once a message has lost its period, and that's been reported, its silence isn't an episode.
+- Once a message has lost its period, and that's been reported, its silence isn't an episode, unless
+  it's declared as cyclic and times out.
+- A counter is taken to count the frames that were queued. One that only counts those that were sent
+  hides dropped frames and gets no benefit of the doubt, so its frames have to be pushed without it.
+- A message that wanders is given a period far more often on a busy wire than alone. README.md has the
+  figures for rule 4.
+- A healthy sender may rarely get an irregular episode, which names no cause.
 
 ## Other rules
 - A gap between frames counts as busy if stuff bits and `timestamp_error` could account for it.
@@ -88,3 +88,15 @@ The owner has accepted these.
 - A period has drifted if it has changed by `drift_ppm` more than the error in measuring it. Drift
   in one direction is one episode, until 256 frames pass with no more of it. That error is estimated
   from how the frames scatter, and a period isn't taken up if it's over a quarter of its length.
+- A frame that comes before its message is expected doesn't start the timer, but the message has then
+  come, and its period is judged.
+- The wire next has room for a message at the end of the last frame that it had to wait for. A timer
+  that starts then blames the sender however busy the wire gets, since the sender passed up that room.
+- A timeout or a wrong cycle counts no `frames`.
+- A clock call may repeat the last time, and a frame may have a clock call's time. The call only brings
+  out timeouts, and other episodes wait for their message's frames or the end of the run.
+- A wrong cycle runs from the start of the first frame that was measured to the latest one's timestamp.
+  A period that's learned as the run ends can give one too.
+- Losing a period doesn't allow a second wrong cycle. Nor does a period that's within the tolerance only
+  while the sender has the benefit of the doubt, since dropped frames may have stretched it.
+- A summary has no longest gap until its message has two frames. With no frames, its `last_sent` is 0.
