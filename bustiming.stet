@@ -5,6 +5,7 @@ pub module
 
 import ./core/can
 import ./core/counter
+import ./core/declaration
 import ./core/diary
 import ./core/episode
 import ./core/message { Message }
@@ -18,6 +19,8 @@ pub type BitRate = can.BitRate
 pub type Id = can.Id
 pub type Format = can.Format
 pub type Counter = counter.Counter
+pub type Declaration = declaration.Declaration
+pub type Cyclic = declaration.Cyclic
 pub type Stretch = wire.Stretch
 pub type Traffic = wire.Traffic
 pub type Share = wire.Share
@@ -65,10 +68,31 @@ pub data Frame {
   counter: Counter? = none,
 }
 
-// What's known of one message. It has a `period`, in nanoseconds, only while it keeps a stable one.
-pub data Summary { id: Id, frames: Int, last_sent: Int, period: Int? }
+// What's known of one message. Its times are in nanoseconds.
+pub data Summary {
+  id: Id,
+  frames: Int = 0,
 
-pub type Refusal = bad_time | bad_id | bad_length | bad_counter | out_of_order | overlaps | finished
+  // When its last frame started. It's 0 if it has no frames.
+  last_sent: Int = 0,
+
+  // It has a period only while it keeps a stable one.
+  period: Int? = none,
+  declaration: Declaration? = none,
+}
+
+pub type Refusal =
+  | bad_time
+  | bad_id
+  | bad_length
+  | bad_counter
+  | out_of_order
+  | overlaps
+  | finished
+  | started
+  | already_declared
+  | bad_cycle_time
+  | bad_timeout
 
 Refusal is Shown {
   fn text(self) -> Text { @explain() }
@@ -83,6 +107,10 @@ export fn Refusal.explain(self) -> Text {
     :out_of_order => "the time is before the last frame's"
     :overlaps => "the frame overlaps the last one, so a bit rate or timestamp_error is too low"
     :finished => "the run has finished"
+    :started => "the run has started, so it's too late to declare a message"
+    :already_declared => "the message has already been declared"
+    :bad_cycle_time => "the cycle time isn't positive"
+    :bad_timeout => "the timeout is under one and a half cycles, or over an hour"
   }
 }
 
@@ -90,6 +118,7 @@ export fn Refusal.explain(self) -> Text {
 pub type Reader {
   settings: Settings,
   wire: Wire,
+  declarations: Map<Id, Declaration> = Map(),
   messages: Map<Id, Message> = Map(),
   episodes: List<Episode> = [],
   is_finished: Bool = false,
@@ -130,6 +159,28 @@ export fn Reader.new(settings: Settings) -> Reader {
   claim result.settings == settings and result.wire.log.is_empty() and not result.is_finished
 
   Reader { settings, wire: Wire(settings.timestamp_error, settings.history_frames) }
+}
+
+// Says what's expected of a message. Call this before the first frame.
+export fn Reader.declare(edit self, id: Id, expected: Declaration) fails Refusal {
+  claim succeeds == (old self).can_declare(id, expected)
+  claim if succeeds { @declarations.get(id) == expected }
+  claim if fails { identical(self, old self) }
+  claim every other: Id {
+    other == id or @declarations.get(other) == (old @declarations).get(other)
+  }
+
+  if @is_finished { fail :finished }
+  if @wire.end is not none { fail :started }
+  if not id.is_valid() { fail :bad_id }
+  if @declarations.has(id) { fail :already_declared }
+  if expected is :cyclic(cyclic) {
+    if Time.of(cyclic.expected_from) is none { fail :bad_time }
+    if cyclic.cycle_time <= 0 { fail :bad_cycle_time }
+    if not cyclic.has_valid_timeout() { fail :bad_timeout }
+  }
+
+  @declarations[id] = expected
 }
 
 // Call this for every frame on the wire, in order. One that's left out makes the wire look idle.
@@ -208,7 +259,8 @@ export fn Reader.push(edit self, frame: Frame) fails Refusal {
     prove diary.is_fair(known.drafts.entries[before.size], frame.id, @wire.log)
   } else {
     limits = message.Limits { tolerance: @settings.tolerance_percent, drift: @settings.drift_ppm }
-    @messages[frame.id] = Message(frame.id, limits, wait, frame.counter, @wire)
+    declared = @declarations.get(frame.id)
+    @messages[frame.id] = Message(frame.id, limits, declared, wait, frame.counter, @wire)
   }
 }
 
@@ -283,6 +335,20 @@ spec fn Reader.is_open_at(self, time: Int) -> Bool {
   not @is_finished and (@wire.log.last()?.end else 0) <= time <= 4_000_000_000_000_000_000
 }
 
+// Nothing but declarations has been accepted yet, and none of them was for this message.
+spec fn Reader.can_declare(self, id: Id, expected: Declaration) -> Bool {
+  not @is_finished
+    and @wire.log.is_empty()
+    and not @declarations.has(id)
+    and id.number <= (if id.is_extended { 0x1FFF_FFFF } else { 0x7FF })
+    and if expected is :cyclic(Cyclic { cycle_time, timeout, expected_from }) {
+      0 <= expected_from <= 4_000_000_000_000_000_000
+        and cycle_time > 0
+        and 3 * cycle_time <= 2 * timeout
+        and timeout <= 60 * 60 * 1_000_000_000
+    }
+}
+
 // With no stuff bits, and timestamps as wrong as they may be, the frame fits in after the last one.
 spec fn Reader.can_take(self, frame: Frame) -> Bool {
   @is_open_at(frame.time)
@@ -337,7 +403,7 @@ fn Reader.check_time(self, nanoseconds: Int) -> Time fails Refusal {
   time
 }
 
-// Lists the messages that have been seen, most urgent first.
+// Lists the messages that have been seen or declared, most urgent first.
 export fn Reader.summaries(self) -> List<Summary> {
   var summaries = @messages.map((id, known) => {
     Summary {
@@ -345,8 +411,13 @@ export fn Reader.summaries(self) -> List<Summary> {
       frames: known.frames,
       last_sent: known.previous.wait.start,
       period: known.period(),
+      declaration: known.declaration,
     }
   })
+
+  for id, declared in @declarations {
+    if not @messages.has(id) { summaries.push(Summary { id, declaration: declared }) }
+  }
 
   summaries.sort_by(summary => summary.id.rank())
   summaries

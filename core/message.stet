@@ -5,6 +5,7 @@
 
 import ./can { Id }
 import ./counter { Counter, Step, follows }
+import ./declaration { Declaration }
 import ./diary { Entry, Evidence }
 import ./drafts { Drafts, Incident }
 import ./episode {
@@ -29,6 +30,7 @@ pub data Limits { tolerance: Percent, drift: PartsPerMillion }
 
 pub type Message {
   pub readonly limits: Limits,
+  pub readonly declaration: Declaration?,
   pub readonly frames: Int = 1,
   pub readonly previous: Previous,
   pub readonly last_counter: Counter?,
@@ -89,9 +91,17 @@ spec fn Message.is_review_of(self, before: Message) -> Bool {
     and (before.evidence is none or @evidence is not none)
 }
 
-pub fn Message.new(id: Id, limits: Limits, wait: Wait, reading: Counter?, wire: Wire) -> Message {
+pub fn Message.new(
+  id: Id,
+  limits: Limits,
+  declaration: Declaration?,
+  wait: Wait,
+  reading: Counter?,
+  wire: Wire,
+) -> Message {
   Message {
     limits,
+    declaration,
     previous: Previous { wait },
     last_counter: reading,
     recent: [Sample { slot: 0, wait }],
@@ -156,7 +166,9 @@ pub fn Message.observe(
     found = verdict.judge_unscheduled(@previous, wait, step)
     record(edit @drafts, found, @previous.wait.start, wait, reading, wire)
     @previous = Previous { wait }
-    if @recent.size == learning_frames { _ = @learn(learning_frames, wire) }
+    if @recent.size == learning_frames and @declaration is not some(:event_driven) {
+      _ = @learn(learning_frames, wire)
+    }
   }
 
   @drafts.end_frame(edit out)

@@ -105,8 +105,10 @@ pub fn without(queued: [Queued], from: Size, to: Size) -> List<Queued> {
 }
 
 // Each episode in a few words, with times in milliseconds.
-pub fn story(queued: [Queued]) -> List<Text> {
-  episodes_of(queued).map(episode => {
+pub fn story(queued: [Queued]) -> List<Text> { told(episodes_of(queued)) }
+
+pub fn told(episodes: [Episode]) -> List<Text> {
+  episodes.map(episode => {
     what = match episode.finding {
       :delay(delay) => "{episode.frames} late by {delay.cause.name}"
       :loss(loss) => "{episode.frames} lost by {loss.cause.name}"

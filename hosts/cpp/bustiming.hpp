@@ -16,6 +16,7 @@ namespace bustiming {
 
 using Episode = bustiming_Episode;
 using Frame = bustiming_Frame;
+using Id = bustiming_Id;
 using Settings = bustiming_Settings;
 
 // A list that the library made. It may outlive the reader.
@@ -73,6 +74,20 @@ class Reader {
   Reader(const Reader &) = delete;
   Reader &operator=(const Reader &) = delete;
   ~Reader() { bustiming_drop_Reader(&raw_); }
+
+  // Messages have to be declared before the first frame. Times are in nanoseconds.
+  void declare_cyclic(Id id, int64_t cycle_time, int64_t timeout, int64_t expected_from) {
+    bustiming_Declaration declaration{};
+    declaration.kind = bustiming_Declaration_cyclic;
+    declaration.cyclic = {cycle_time, timeout, expected_from};
+    check(bustiming_Reader_declare(&raw_, &id, &declaration));
+  }
+
+  void declare_event_driven(Id id) {
+    bustiming_Declaration declaration{};
+    declaration.kind = bustiming_Declaration_event_driven;
+    check(bustiming_Reader_declare(&raw_, &id, &declaration));
+  }
 
   // Throws std::invalid_argument if the format is unknown, since the library would abort.
   void push(const Frame &frame) {

@@ -80,6 +80,20 @@ void no_frame_aborts_the_program() {
   EXPECT(accepted > 0 && counted == accepted);
 }
 
+void declarations_are_listed_or_refused() {
+  Reader reader(bustiming::default_settings(bit_rate));
+  reader.declare_cyclic({0x200, false}, 10 * ms, 30 * ms, 500 * ms);
+  reader.declare_event_driven({0x7E8, false});
+  EXPECT(throws<bustiming::Refused>([&] { reader.declare_event_driven({0x200, false}); }));
+  EXPECT(throws<bustiming::Refused>([&] { reader.declare_cyclic({1, false}, INT64_MAX, INT64_MIN, 0); }));
+
+  auto summaries = reader.summaries();
+  EXPECT(summaries.size() == 2 && summaries[0].frames == 0 && summaries[0].declaration.is_some);
+  const bustiming_Cyclic &cyclic = summaries[0].declaration.value.cyclic;
+  EXPECT(cyclic.cycle_time == 10 * ms && cyclic.timeout == 30 * ms && cyclic.expected_from == 500 * ms);
+  EXPECT(summaries[1].declaration.value.kind == bustiming_Declaration_event_driven);
+}
+
 void a_lost_period_is_reported() {
   Fault uneven = [](Release &frame, Release &) {
     const int64_t delays[] = {3 * ms, 7 * ms, 4 * ms};
@@ -344,6 +358,7 @@ int main(int argc, char **argv) {
   a_refused_frame_leaves_the_reader_usable();
   an_unknown_format_throws();
   no_frame_aborts_the_program();
+  declarations_are_listed_or_refused();
   a_lost_period_is_reported();
   uint64_t cars = argc > 1 ? std::strtoull(argv[1], nullptr, 10) : 20;
   for (seed = 1; seed <= cars; seed++) {

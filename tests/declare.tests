@@ -1,0 +1,107 @@
+import bustiming { Cyclic, Declaration, Id, Refusal, Summary }
+import ./bench { ms, new_reader, us }
+import ./expected { counted, every_10_ms, expecting, hear, hear_all, stamped, times, watched }
+
+const hour = 3_600_000 * ms
+
+test "a timeout may be from one and a half cycles to an hour" {
+  timeout = each(15 * ms, hour)
+  expect expecting(every_10_ms(timeout)).summaries()
+    == [Summary { id: watched, frames: 0, period: none, declaration: every_10_ms(timeout) }]
+}
+
+fn with_cycle(cycle_time: Int, timeout: Int) -> Declaration {
+  :cyclic(Cyclic { cycle_time, timeout, expected_from: 0 })
+}
+
+test "a bad declaration is refused with its reason, and the run goes on without it" {
+  (number, declaration, reason) = each(
+    (0x200, every_10_ms(15 * ms - 1), Refusal.bad_timeout),
+    (0x200, every_10_ms(hour + 1), Refusal.bad_timeout),
+    (0x200, every_10_ms(Int.min_value()), Refusal.bad_timeout),
+    (0x200, with_cycle(3, 4), Refusal.bad_timeout),
+    (0x200, with_cycle(Int.max_value(), hour), Refusal.bad_timeout),
+    (0x200, with_cycle(0, 30 * ms), Refusal.bad_cycle_time),
+    (0x200, with_cycle(-1, 30 * ms), Refusal.bad_cycle_time),
+    (0x800, every_10_ms(), Refusal.bad_id),
+    (0x800, Declaration.event_driven, Refusal.bad_id),
+    (0x200, every_10_ms(expected_from: -1), Refusal.bad_time),
+    (0x200, every_10_ms(expected_from: Int.max_value()), Refusal.bad_time),
+  )
+
+  var reader = new_reader(), refusal: Refusal? = none
+  reader.declare(Id { number: u32(number) }, declaration) catch e { refusal = e }
+  expect refusal == reason
+  expect reader.summaries() == []
+  reader.declare(watched, :event_driven)
+  expect hear_all(edit reader, [], end: 2 * hour) == []
+}
+
+test "a message is declared once, but an extended identifier is another message" {
+  var reader = expecting()
+  expect reader.declare(watched, :event_driven) fails :already_declared
+  expect reader.declare(watched, every_10_ms()) fails :already_declared
+  extended = Id { number: 0x200, is_extended: true }
+  reader.declare(extended, :event_driven)
+  expect reader.summaries() == [
+    Summary { id: extended, declaration: :event_driven },
+    Summary { id: watched, declaration: every_10_ms() },
+  ]
+}
+
+test "nothing can be declared after a frame or after finishing" {
+  declaration = each(every_10_ms(), Declaration.event_driven)
+  var reader = new_reader()
+  _ = hear(edit reader, stamped(0x100, [0]))
+  expect reader.declare(watched, declaration) fails :started
+  expect reader.summaries().size == 1
+
+  reader = new_reader()
+  reader.finish(0)
+  expect reader.declare(watched, declaration) fails :finished
+}
+
+test "a frame that's refused doesn't start the run" {
+  var reader = new_reader()
+  expect hear(edit reader, stamped(0x100, [-1])) fails :bad_time
+  expect reader.declare(watched, every_10_ms()) succeeds
+}
+
+test "summaries give each message's declaration, whether or not it came" {
+  var reader = expecting()
+  reader.declare(Id { number: 0x050 }, :event_driven)
+  _ = hear(edit reader, counted(0x200, [10 * ms]) + stamped(0x100, [5 * ms, 15 * ms]))
+  expect reader.summaries().map(each => (Int(each.id.number), each.frames, each.declaration)) == [
+    (0x050, 0, some(Declaration.event_driven)),
+    (0x100, 2, none),
+    (0x200, 1, some(every_10_ms())),
+  ]
+}
+
+// Ten bursts of 100 frames, 1 ms apart.
+fn transfers() -> List<Int> {
+  times(1_000_500 * us, 10_005 * ms, 1_000_500 * us).flat_map(at => times(at, at + 99 * ms, 1 * ms))
+}
+
+test "pauses between diagnostic transfers aren't episodes if the message is event-driven" {
+  var reader = new_reader()
+  expect hear_all(edit reader, stamped(0x7E8, transfers()), end: 20_000 * ms).size == 10
+
+  reader = new_reader()
+  reader.declare(Id { number: 0x7E8 }, :event_driven)
+  expect hear_all(edit reader, stamped(0x7E8, transfers()), end: 20_000 * ms) == []
+  expect reader.summaries()[0].period is none
+}
+
+test "an event-driven message's counter still shows a loss" {
+  var reader = new_reader(), frames = counted(0x7E8, transfers())
+  frames.remove(5)
+  reader.declare(Id { number: 0x7E8 }, :event_driven)
+  expect hear_all(edit reader, frames, end: 20_000 * ms) == ["2024: 1 lost by sender, 1004-1006"]
+}
+
+test "and a restart" {
+  var reader = expecting(:event_driven)
+  frames = counted(0x200, transfers()[..100]) + counted(0x200, transfers()[100..])
+  expect hear_all(edit reader, frames) == ["512: restart, 1099-2000"]
+}

@@ -1,0 +1,46 @@
+// Runs with declared messages, whose frames are given by their timestamps.
+
+import bustiming { Counter, Cyclic, Declaration, Frame, Id, Reader }
+import ./bench { ms, new_reader, told }
+
+// Message 200 (hex) is the one that most tests watch. Episodes are told with its number as 512.
+pub const watched = Id { number: 0x200 }
+
+pub fn every_10_ms(timeout: Int = 30 * ms, expected_from: Int = 0) -> Declaration {
+  :cyclic(Cyclic { cycle_time: 10 * ms, timeout, expected_from })
+}
+
+pub fn expecting(declaration: Declaration = every_10_ms()) -> Reader {
+  var reader = new_reader()
+  reader.declare(watched, declaration)
+  reader
+}
+
+// The times from `first` to `last` that are `gap` apart.
+pub fn times(first: Int, last: Int, gap: Int) -> List<Int> {
+  List.filled_by((last - first) / gap + 1, at => first + at * gap)
+}
+
+pub fn stamped(number: u32, stamps: [Int]) -> List<Frame> {
+  stamps.map(time => Frame { time, id: Id { number }, length: 8 })
+}
+
+// The frames have a counter from 0 to 15.
+pub fn counted(number: u32, stamps: [Int]) -> List<Frame> {
+  var frames = stamped(number, stamps)
+  for at, edit frame in frames { frame.counter = Counter { value: u32(at % 16), last: 15 } }
+  frames
+}
+
+// Pushes the frames in order of time, and tells the episodes that are then ready.
+pub fn hear(edit reader: Reader, frames: [Frame]) -> List<Text> {
+  for frame in frames.sorted_by(frame => frame.time) { reader.push(frame) }
+  told(reader.take_episodes())
+}
+
+// The same, for a run that then finishes at `end`, or else 1 ms after its last frame.
+pub fn hear_all(edit reader: Reader, frames: [Frame], end: Int? = none) -> List<Text> {
+  during = hear(edit reader, frames)
+  reader.finish(end else ((frames.map(frame => frame.time).max() else 0) + 1 * ms))
+  during + told(reader.take_episodes())
+}
