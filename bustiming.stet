@@ -79,6 +79,9 @@ pub data Summary {
   // It has a period only while it keeps a stable one.
   period: Int? = none,
   declaration: Declaration? = none,
+
+  // The longest time between two of its frames' timestamps, once it has two.
+  longest_gap: Int? = none,
 }
 
 pub type Refusal =
@@ -254,13 +257,13 @@ export fn Reader.push(edit self, frame: Frame) fails Refusal {
   prove @wire.log[..@wire.log.size - 1] == old @wire.log
   if edit @messages.get(frame.id) is some(known) {
     spec before = known.drafts.entries
-    known.observe(wait, frame.counter, @wire, edit @episodes)
+    known.observe(time, wait, frame.counter, @wire, edit @episodes)
     proof diary.still_backs(before, known.drafts.entries)
     prove diary.is_fair(known.drafts.entries[before.size], frame.id, @wire.log)
   } else {
     limits = message.Limits { tolerance: @settings.tolerance_percent, drift: @settings.drift_ppm }
     declared = @declarations.get(frame.id)
-    @messages[frame.id] = Message(frame.id, limits, declared, wait, frame.counter, @wire)
+    @messages[frame.id] = Message(frame.id, limits, declared, time, wait, frame.counter, @wire)
   }
 }
 
@@ -412,6 +415,7 @@ export fn Reader.summaries(self) -> List<Summary> {
       last_sent: known.previous.wait.start,
       period: known.period(),
       declaration: known.declaration,
+      longest_gap: known.longest_gap,
     }
   })
 

@@ -14,7 +14,7 @@ import ./episode {
 import ./rhythm { PartsPerMillion, Percent, Period, Sample, Schedule }
 import ./tracker { Tracker }
 import ./verdict { Previous, Verdict }
-import ./wire { Wait, Wire }
+import ./wire { Time, Wait, Wire }
 
 // A period is learned from this many frames.
 const learning_frames = 32
@@ -32,6 +32,8 @@ pub type Message {
   pub readonly limits: Limits,
   pub readonly declaration: Declaration?,
   pub readonly frames: Int = 1,
+  last_stamp: Time,
+  pub readonly longest_gap: Int? = none,
   pub readonly previous: Previous,
   pub readonly last_counter: Counter?,
   recent: List<Sample>,  // The frames to learn from, numbered by their counters.
@@ -95,6 +97,7 @@ pub fn Message.new(
   id: Id,
   limits: Limits,
   declaration: Declaration?,
+  stamp: Time,
   wait: Wait,
   reading: Counter?,
   wire: Wire,
@@ -102,6 +105,7 @@ pub fn Message.new(
   Message {
     limits,
     declaration,
+    last_stamp: stamp,
     previous: Previous { wait },
     last_counter: reading,
     recent: [Sample { slot: 0, wait }],
@@ -117,6 +121,7 @@ pub fn Message.period(self) -> Int? { @tracker?.schedule.period.length }
 // Takes the frame that was last added to `wire`, and adds the episodes that it ends to `out`.
 pub fn Message.observe(
   edit self,
+  stamp: Time,
   wait: Wait,
   reading: Counter?,
   wire: Wire,
@@ -148,6 +153,9 @@ pub fn Message.observe(
   period = @period()
   step = counter.step(@last_counter, reading)
   @frames += 1
+  gap = stamp - @last_stamp
+  @longest_gap = max(@longest_gap else gap, gap)
+  @last_stamp = stamp
   @last_counter = reading
   remember(edit @recent, step, wait)
   if edit @tracker is some(known) {

@@ -105,3 +105,13 @@ test "and a restart" {
   frames = counted(0x200, transfers()[..100]) + counted(0x200, transfers()[100..])
   expect hear_all(edit reader, frames) == ["512: restart, 1099-2000"]
 }
+
+test "summaries give the longest gap between a message's timestamps, declared or not" {
+  var reader = expecting()
+  _ = hear(edit reader, counted(0x200, [40 * ms]) + stamped(0x100, [5 * ms]))
+  expect reader.summaries().all(each => each.longest_gap is none)
+
+  later = counted(0x200, [50 * ms, 80_005 * us, 90 * ms]) + stamped(0x100, [45 * ms, 46 * ms])
+  _ = hear(edit reader, later)
+  expect reader.summaries().map(each => each.longest_gap) == [some(40 * ms), some(30_005 * us)]
+}
