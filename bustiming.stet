@@ -32,6 +32,7 @@ pub type Loss = episode.Loss
 pub type Restart = episode.Restart
 pub type Drift = episode.Drift
 pub type Irregular = episode.Irregular
+pub type WrongCycle = episode.WrongCycle
 
 // Only claims use these.
 pub type Entry = diary.Entry

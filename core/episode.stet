@@ -29,12 +29,17 @@ pub data Drift { old_period: Int, new_period: Int }
 // first frame that left the schedule was due, to the frame at which the period was given up.
 pub data Irregular { period: Int }
 
+// The message's learned `period` isn't the `cycle_time` that was declared. Both are in nanoseconds.
+// The episode spans the frames that were measured.
+pub data WrongCycle { cycle_time: Int, period: Int }
+
 pub type Finding =
   | delay(Delay)
   | loss(Loss)
   | restart(Restart)
   | drift(Drift)
   | irregular(Irregular)
+  | wrong_cycle(WrongCycle)
 
 // The same trouble, with the same cause, in consecutive frames of one message. `finding` and
 // `traffic` are those of the worst frame, or for a drift that goes on, of its latest measurement.
@@ -78,7 +83,7 @@ pub fn Finding.needs_schedule(self) -> Bool {
     :delay(_) => true
     :loss(loss) => not loss.is_counted
     :restart(restart) => not restart.is_counted
-    :drift(_) | :irregular(_) => false
+    :drift(_) | :irregular(_) | :wrong_cycle(_) => false
   }
 }
 

@@ -9,7 +9,7 @@ import ./declaration { Declaration }
 import ./diary { Entry, Evidence }
 import ./drafts { Drafts, Incident }
 import ./episode {
-  Drift, Episode, Finding, Irregular, delays_in, irregulars_in, longest_stall, lost_in,
+  Drift, Episode, Finding, Irregular, WrongCycle, delays_in, irregulars_in, longest_stall, lost_in,
 }
 import ./rhythm { PartsPerMillion, Percent, Period, Sample, Schedule }
 import ./tracker { Tracker }
@@ -43,6 +43,7 @@ pub type Message {
   doubt: Size = 0,  // How many frames it has been in doubt for.
   off_since: Int = 0,  // When its latest run of frames that were off the schedule was due to begin.
   left_at: Int? = none,  // The same for the first such run that's still in doubt.
+  has_wrong_cycle: Bool = false,  // That's been reported, and the period hasn't been right since.
   pub readonly drafts: Drafts,
   evidence: ProofOnly<Evidence?> = proof_only(none),  // What a period was last learned from.
 }
@@ -180,6 +181,7 @@ pub fn Message.observe(
   }
 
   @drafts.end_frame(edit out)
+  @check_cycle(wire, edit out)
   @report_if_lost(period, wire, edit out)
 }
 
@@ -219,6 +221,7 @@ pub fn Message.finish(edit self, end: Int, heard_until: Int, wire: Wire, edit ou
   }
 
   @drafts.end_run(edit out)
+  @check_cycle(wire, edit out)
   @report_if_lost(period, wire, edit out)
 }
 
@@ -249,6 +252,32 @@ fn Message.report_if_lost(self, had: Int?, wire: Wire, edit out: List<Episode>) 
     frames: 0,
     finding,
     traffic: wire.traffic(from, to),
+  })
+}
+
+// Adds an episode to `out` if the period has just been found to differ from the declared cycle
+// time.
+fn Message.check_cycle(edit self, wire: Wire, edit out: List<Episode>) {
+  some(:cyclic(cyclic)) = @declaration else return
+  known = @tracker else return
+
+  // Dropped frames may have stretched the period, so it shows neither a wrong cycle nor a right
+  // one.
+  if @previous.has_benefit { return }
+  period = known.schedule.period
+  excess = (period.length - cyclic.cycle_time).abs() - cyclic.tolerance(@limits.tolerance)
+  if excess <= 0 { @has_wrong_cycle = false }
+  if @has_wrong_cycle or excess <= period.error { return }
+
+  @has_wrong_cycle = true
+  from = known.measured_from()
+  out.push(Episode {
+    id: @drafts.id,
+    from,
+    to: @last_stamp,
+    frames: 0,
+    finding: :wrong_cycle(WrongCycle { cycle_time: cyclic.cycle_time, period: period.length }),
+    traffic: wire.traffic(from, @last_stamp),
   })
 }
 

@@ -11,12 +11,12 @@ import ./rig { finished_reader }
 const defaults = bustiming.default_settings(500_000)
 
 // Message 200 (hex) is queued every 10 ms, and drops a new frame while its last is still waiting.
-fn dropper(start: Int, frames: Size) -> List<Queued> {
+pub fn dropper(start: Int, frames: Size) -> List<Queued> {
   with_overrun(without_counters(cyclic(0x200, start, 10 * ms, frames)), :drops)
 }
 
 // Fifty more urgent messages are all queued every 25 ms.
-fn crowd(rounds: Size) -> List<Queued> {
+pub fn crowd(rounds: Size) -> List<Queued> {
   List.filled_by(50, at => cyclic(u32(0x100 + at), 0, 25 * ms, rounds)).flat_map(all => all)
 }
 

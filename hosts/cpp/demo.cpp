@@ -33,6 +33,10 @@ static void print(const bustiming::Episode &episode) {
     case bustiming_Finding_irregular:
       std::printf("lost its period of %.2f ms", in_ms(finding.irregular.period));
       break;
+    case bustiming_Finding_wrong_cycle:
+      std::printf("comes every %.2f ms instead of %.2f", in_ms(finding.wrong_cycle.period),
+                  in_ms(finding.wrong_cycle.cycle_time));
+      break;
   }
 
   const bustiming_Traffic &traffic = episode.traffic;

@@ -1,0 +1,92 @@
+// A cyclic message's learned period is compared with its cycle time.
+
+import bustiming { Frame, Reader, Settings, WrongCycle }
+import ./bench { burst, cyclic, ms, transmit, us, without_counters }
+import ./dropped { crowd, dropper }
+import ./expected { counted, every_10_ms, expecting, hear, hear_all, stamped, times, watched }
+
+// Message 200 comes at 10 ms, and then after each spell's gap in microseconds, that many times.
+fn in_spells(spells: [(Int, Int)]) -> List<Frame> {
+  var stamps: List<Int> = [10 * ms]
+  for (gap, frames) in spells {
+    for _ in 0..frames { stamps.push(stamps[stamps.size - 1] + gap * us) }
+  }
+
+  counted(0x200, stamps)
+}
+
+fn story_of(frames: [Frame]) -> List<Text> {
+  var reader = expecting()
+  hear_all(edit reader, frames)
+}
+
+fn wrong_cycles(frames: [Frame]) -> List<Text> {
+  story_of(frames).filter(line => line.contains("cycle of"))
+}
+
+test "a wrong cycle is reported once, as soon as the period is learned" {
+  var reader = expecting()
+  frames = in_spells([(20_000, 199)])
+  expect hear(edit reader, frames[..31]) == []
+  reader.push(frames[31])
+  [episode] = reader.take_episodes() else panic("not one episode")
+  expect episode.finding == :wrong_cycle(WrongCycle { cycle_time: 10 * ms, period: 20 * ms })
+  expect (episode.id, episode.from, episode.to, episode.frames) == (watched, 9778 * us, 630 * ms, 0)
+  expect episode.traffic.shares.map(share => (share.id, share.frames)) == [(watched, 32)]
+  expect hear_all(edit reader, frames[32..]) == []
+}
+
+test "a period may differ by the tolerance, and by the error in measuring it" {
+  (gap, episodes) = each((10_900, 0), (11_003, 0), (11_004, 1), (9100, 0), (8997, 0), (8996, 1))
+  expect story_of(in_spells([(gap, 31)])).size == episodes
+  expect story_of(in_spells([(10_900, 199)])) == []
+}
+
+test "the tolerance is the one in the settings" {
+  (tolerance_percent, gap, episodes) = each((1, 10_099, 0), (1, 10_110, 1), (25, 12_499, 0))
+  var reader = Reader(Settings { ..bustiming.default_settings(500_000), tolerance_percent })
+  reader.declare(watched, every_10_ms())
+  expect hear_all(edit reader, in_spells([(gap, 199)])).size == episodes
+}
+
+test "a period that drifts out of the tolerance is a drift and a wrong cycle" {
+  expect story_of(in_spells([(10_000, 199), (12_000, 200)])) == [
+    "512: cycle of 12000 for 10000 us, 2011-2384",
+    "512: drift from 10000 to 12000 us, 2011-2383",
+  ]
+}
+
+test "there's no second until the period has been within the tolerance" {
+  (between, episodes) = each((10_000, 2), (11_000, 2), (11_001, 1), (8000, 1), (20_000, 1))
+  expect wrong_cycles(in_spells([(12_000, 100), (between, 300), (13_000, 100)])).size == episodes
+}
+
+test "losing the period doesn't allow a second" {
+  uneven = List.filled_by(200, at => (3000 + at * at * 7919 % 20_000, 1))
+  story = story_of(in_spells([(12_000, 100)] + uneven + [(12_000, 100)]))
+  expect story.count(line => line.contains("lost its period")) == 1
+  expect story.count(line => line.contains("cycle of")) == 1
+}
+
+test "a period that's learned as the run ends is compared too" {
+  expect wrong_cycles(in_spells([(10_000, 199), (12_000, 20)]))
+    == ["512: cycle of 12000 for 10000 us, 2059-2240"]
+}
+
+test "a message that isn't declared has no wrong cycle" {
+  expect wrong_cycles(stamped(0x100, times(10 * ms, 2000 * ms, 20 * ms))) == []
+}
+
+test "a period that's stretched by dropped frames isn't a wrong cycle" {
+  duration = each(222 * us, 270 * us)
+  expect wrong_cycles(transmit(dropper(1 * ms, 1000) + crowd(400), duration)) == []
+}
+
+test "a wrong cycle is held back while the sender has the benefit of the doubt" {
+  // The frame at 200 ms waits for 11 ms, and is the oldest of the 32 that end at 820.
+  own = cyclic(0x200, 0, 20 * ms, 100)
+  flood = burst(1, 200 * ms - 1, 48)
+  expect wrong_cycles(transmit(own + flood)) == ["512: cycle of 20000 for 10000 us, 0-620"]
+  expect wrong_cycles(transmit(without_counters(own) + flood))
+    == ["512: cycle of 20000 for 10000 us, 220-840"]
+}
