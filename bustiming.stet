@@ -10,6 +10,8 @@ import ./core/diary
 import ./core/episode
 import ./core/message { Message }
 import ./core/rhythm
+import ./core/timer { Timer }
+import ./core/timers { Timers }
 import ./core/wire { Wire }
 
 pub type Percent = rhythm.Percent
@@ -32,6 +34,7 @@ pub type Loss = episode.Loss
 pub type Restart = episode.Restart
 pub type Drift = episode.Drift
 pub type Irregular = episode.Irregular
+pub type Timeout = episode.Timeout
 pub type WrongCycle = episode.WrongCycle
 
 // Only claims use these.
@@ -123,6 +126,7 @@ pub type Reader {
   settings: Settings,
   wire: Wire,
   declarations: Map<Id, Declaration> = Map(),
+  timers: Timers = Timers(),
   messages: Map<Id, Message> = Map(),
   episodes: List<Episode> = [],
   is_finished: Bool = false,
@@ -182,6 +186,7 @@ export fn Reader.declare(edit self, id: Id, expected: Declaration) fails Refusal
     if Time.of(cyclic.expected_from) is none { fail :bad_time }
     if cyclic.cycle_time <= 0 { fail :bad_cycle_time }
     if not cyclic.has_valid_timeout() { fail :bad_timeout }
+    @timers.add(Timer(id, cyclic, @settings.tolerance_percent))
   }
 
   @declarations[id] = expected
@@ -253,7 +258,9 @@ export fn Reader.push(edit self, frame: Frame) fails Refusal {
   length = length_of(frame, @settings)
   if not @wire.has_room(time, length) { fail :overlaps }
 
+  last_end = @wire.heard_to()
   wait = @wire.add(frame.id, time, length)
+  @timers.observe(frame.id, last_end, @wire, edit @episodes)
   proof diary.still_fair(old @wire.log, @wire.log)
   prove @wire.log[..@wire.log.size - 1] == old @wire.log
   if edit @messages.get(frame.id) is some(known) {
@@ -297,7 +304,9 @@ export fn Reader.finish(edit self, time: Int) fails Refusal {
 
   end = @check_time(time)
   @is_finished = true
-  heard_until = max(end - longest_unheard(@settings), @wire.end else 0)
+  unheard_from = end - longest_frame(@settings)
+  @timers.advance(unheard_from, @wire, edit @episodes)
+  heard_until = max(unheard_from - @settings.timestamp_error, @wire.heard_to())
   for _, edit known in @messages {
     invariant every episode in @episodes {
       if not (old @episodes).has(episode) {
@@ -318,12 +327,11 @@ export fn Reader.finish(edit self, time: Int) fails Refusal {
 }
 
 // A frame that's still on the wire hasn't been pushed, and others may be waiting for it. This is
-// how long ago it can have begun.
-fn longest_unheard(settings: Settings) -> Int {
+// how long it can take.
+fn longest_frame(settings: Settings) -> Int {
   frame = Frame { time: 0, id: Id { number: 0, is_extended: true }, format: :fd, length: 64 }
   switched = Frame { ..frame, format: :fd_switched }
   max(length_of(frame, settings).longest, length_of(switched, settings).longest)
-    + settings.timestamp_error
 }
 
 // Hands over the episodes that have ended since the last call.

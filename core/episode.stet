@@ -29,6 +29,10 @@ pub data Drift { old_period: Int, new_period: Int }
 // first frame that left the schedule was due, to the frame at which the period was given up.
 pub data Irregular { period: Int }
 
+// A cyclic message was away for longer than its timeout. The episode runs from its timer's start
+// for the length of the timeout. `has_come` says whether it had ever come before that.
+pub data Timeout { cause: Cause, has_come: Bool }
+
 // The message's learned `period` isn't the `cycle_time` that was declared. Both are in nanoseconds.
 // The episode spans the frames that were measured.
 pub data WrongCycle { cycle_time: Int, period: Int }
@@ -39,6 +43,7 @@ pub type Finding =
   | restart(Restart)
   | drift(Drift)
   | irregular(Irregular)
+  | timeout(Timeout)
   | wrong_cycle(WrongCycle)
 
 // The same trouble, with the same cause, in consecutive frames of one message. `finding` and
@@ -83,7 +88,7 @@ pub fn Finding.needs_schedule(self) -> Bool {
     :delay(_) => true
     :loss(loss) => not loss.is_counted
     :restart(restart) => not restart.is_counted
-    :drift(_) | :irregular(_) | :wrong_cycle(_) => false
+    :drift(_) | :irregular(_) | :timeout(_) | :wrong_cycle(_) => false
   }
 }
 

@@ -165,6 +165,16 @@ pub fn Wire.wait_so_far(self, id: Id) -> Wait {
   Wait { from: @held_from(id.rank()), earliest: start - @timestamp_error, start, latest: start }
 }
 
+// When the last frame ended, or 0 if there's been none.
+pub fn Wire.heard_to(self) -> Time { @end else 0 }
+
+// Whether a frame of this message that was queued at `from` would still be waiting when the last
+// frame ended.
+pub fn Wire.has_held(self, id: Id, from: Int) -> Bool { @held_from(id.rank()) <= from }
+
+// Whether the wire surely fell idle after its last frame, if no other began before `time`.
+pub fn Wire.is_idle_by(self, time: Int) -> Bool { time > @heard_to() + @timestamp_error }
+
 // The earliest that a frame of this rank could have been queued, if it's still waiting when the
 // last frame ends.
 fn Wire.held_from(self, rank: Int) -> Int {

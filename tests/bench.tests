@@ -115,6 +115,7 @@ pub fn told(episodes: [Episode]) -> List<Text> {
       :restart(_) => "restart"
       :drift(drift) => "drift from {drift.old_period / us} to {drift.new_period / us} us"
       :irregular(irregular) => "lost its period of {irregular.period / us} us"
+      :timeout(timeout) => "timeout by {timeout.cause.name}"
       :wrong_cycle(wrong) => "cycle of {wrong.period / us} for {wrong.cycle_time / us} us"
     }
 

@@ -100,6 +100,7 @@ fn expect_no_blame(
     expect match episode.finding {
       :delay(delay) => delay.cause is :congestion
       :loss(loss) => loss.cause is :congestion and episode.to >= sent[sent.size - 1].ended
+      :timeout(timeout) => timeout.cause is :congestion
       :restart(_) | :drift(_) | :irregular(_) | :wrong_cycle(_) => false
     }
   }

@@ -33,6 +33,10 @@ static void print(const bustiming::Episode &episode) {
     case bustiming_Finding_irregular:
       std::printf("lost its period of %.2f ms", in_ms(finding.irregular.period));
       break;
+    case bustiming_Finding_timeout:
+      std::printf("%s for %.1f ms (%s)", finding.timeout.has_come ? "away" : "not yet come",
+                  in_ms(episode.to - episode.from), name_of(finding.timeout.cause));
+      break;
     case bustiming_Finding_wrong_cycle:
       std::printf("comes every %.2f ms instead of %.2f", in_ms(finding.wrong_cycle.period),
                   in_ms(finding.wrong_cycle.cycle_time));
