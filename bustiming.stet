@@ -111,7 +111,7 @@ export fn Refusal.explain(self) -> Text {
     :bad_id => "the identifier doesn't fit in 11 bits, or in 29 if it's extended"
     :bad_length => "a frame of this format can't have that many bytes"
     :bad_counter => "the counter is outside its range, or the range has fewer than two values"
-    :out_of_order => "the time is before the last frame's"
+    :out_of_order => "the time is before the last frame's or the last clock call's"
     :overlaps => "the frame overlaps the last one, so a bit rate or timestamp_error is too low"
     :finished => "the run has finished"
     :started => "the run has started, so it's too late to declare a message"
@@ -129,6 +129,7 @@ pub type Reader {
   timers: Timers = Timers(),
   messages: Map<Id, Message> = Map(),
   episodes: List<Episode> = [],
+  clock: Time? = none,  // The time of the last clock call.
   is_finished: Bool = false,
 }
   claim @wire.timestamp_error == @settings.timestamp_error
@@ -165,11 +166,12 @@ export fn default_settings(bit_rate: BitRate) -> Settings {
 
 export fn Reader.new(settings: Settings) -> Reader {
   claim result.settings == settings and result.wire.log.is_empty() and not result.is_finished
+  claim result.clock is none and result.declarations.is_empty()
 
   Reader { settings, wire: Wire(settings.timestamp_error, settings.history_frames) }
 }
 
-// Says what's expected of a message. Call this before the first frame.
+// Says what's expected of a message. Call this before the first frame or clock call.
 export fn Reader.declare(edit self, id: Id, expected: Declaration) fails Refusal {
   claim succeeds == (old self).can_declare(id, expected)
   claim if succeeds { @declarations.get(id) == expected }
@@ -179,7 +181,7 @@ export fn Reader.declare(edit self, id: Id, expected: Declaration) fails Refusal
   }
 
   if @is_finished { fail :finished }
-  if @wire.end is not none { fail :started }
+  if @wire.end is not none or @clock is not none { fail :started }
   if not id.is_valid() { fail :bad_id }
   if @declarations.has(id) { fail :already_declared }
   if expected is :cyclic(cyclic) {
@@ -199,7 +201,7 @@ export fn Reader.push(edit self, frame: Frame) fails Refusal {
 
   // A frame that's refused changes nothing.
   claim if fails { identical(self, old self) }
-  claim @settings == old @settings and @is_finished == old @is_finished
+  claim @settings == old @settings and @is_finished == old @is_finished and @clock == old @clock
 
   // The log that congestion is proved against has just the frames that were pushed, and each
   // is as long there as it could have been.
@@ -275,6 +277,19 @@ export fn Reader.push(edit self, frame: Frame) fails Refusal {
   }
 }
 
+// The clock call. It says that every frame up to `time` has been pushed, so that timeouts are
+// reported on a quiet wire too.
+export fn Reader.advance(edit self, time: Int) fails Refusal {
+  claim succeeds == (old self).is_open_at(time)
+  claim if succeeds { @clock == time }
+  claim if fails { identical(self, old self) }
+  claim identical(self, Reader { ..old self, clock: @clock, timers: @timers, episodes: @episodes })
+
+  now = @check_time(time)
+  @clock = now
+  @timers.advance(now - longest_frame(@settings), @wire, edit @episodes)
+}
+
 // Ends the run at `time`, along with the episodes that were still going on. A message that has
 // fallen silent is reported now, as a loss.
 export fn Reader.finish(edit self, time: Int) fails Refusal {
@@ -342,15 +357,17 @@ export fn Reader.take_episodes(edit self) -> List<Episode> {
   replace(edit @episodes, [])
 }
 
-// The run hasn't finished, and no frame has been pushed with a later time.
+// The run hasn't finished, and no frame or clock call has had a later time.
 spec fn Reader.is_open_at(self, time: Int) -> Bool {
-  not @is_finished and (@wire.log.last()?.end else 0) <= time <= 4_000_000_000_000_000_000
+  not @is_finished
+    and max(@wire.log.last()?.end else 0, @clock else 0) <= time <= 4_000_000_000_000_000_000
 }
 
 // Nothing but declarations has been accepted yet, and none of them was for this message.
 spec fn Reader.can_declare(self, id: Id, expected: Declaration) -> Bool {
   not @is_finished
     and @wire.log.is_empty()
+    and @clock is none
     and not @declarations.has(id)
     and id.number <= (if id.is_extended { 0x1FFF_FFFF } else { 0x7FF })
     and if expected is :cyclic(Cyclic { cycle_time, timeout, expected_from }) {
@@ -411,7 +428,7 @@ fn length_of(frame: Frame, settings: Settings) -> can.Length {
 fn Reader.check_time(self, nanoseconds: Int) -> Time fails Refusal {
   if @is_finished { fail :finished }
   time = Time.of(nanoseconds) else fail :bad_time
-  if @wire.end is some(end) and time < end { fail :out_of_order }
+  if time < max(@wire.heard_to(), @clock else 0) { fail :out_of_order }
   time
 }
 

@@ -95,6 +95,9 @@ class Reader {
     check(bustiming_Reader_push(&raw_, &frame));
   }
 
+  // Says that every frame up to `time` has been pushed.
+  void advance(int64_t time) { check(bustiming_Reader_advance(&raw_, time)); }
+
   void finish(int64_t time) { check(bustiming_Reader_finish(&raw_, time)); }
 
   Episodes take_episodes() { return Episodes(bustiming_Reader_take_episodes(&raw_)); }

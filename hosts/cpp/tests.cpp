@@ -94,6 +94,17 @@ void declarations_are_listed_or_refused() {
   EXPECT(summaries[1].declaration.value.kind == bustiming_Declaration_event_driven);
 }
 
+void a_clock_call_reports_a_message_that_never_came() {
+  Reader reader(bustiming::default_settings(bit_rate));
+  reader.declare_cyclic({0x200, false}, 10 * ms, 30 * ms, 500 * ms);
+  reader.advance(532 * ms);
+  EXPECT(throws<bustiming::Refused>([&] { reader.advance(531 * ms); }));
+  auto episodes = reader.take_episodes();
+  EXPECT(episodes.size() == 1 && episodes[0].finding.kind == bustiming_Finding_timeout);
+  EXPECT(episodes[0].from == 500 * ms && episodes[0].to == 530 * ms);
+  EXPECT(episodes[0].finding.timeout.cause == bustiming_Cause_sender && !episodes[0].finding.timeout.has_come);
+}
+
 void a_lost_period_is_reported() {
   Fault uneven = [](Release &frame, Release &) {
     const int64_t delays[] = {3 * ms, 7 * ms, 4 * ms};
@@ -359,6 +370,7 @@ int main(int argc, char **argv) {
   an_unknown_format_throws();
   no_frame_aborts_the_program();
   declarations_are_listed_or_refused();
+  a_clock_call_reports_a_message_that_never_came();
   a_lost_period_is_reported();
   uint64_t cars = argc > 1 ? std::strtoull(argv[1], nullptr, 10) : 20;
   for (seed = 1; seed <= cars; seed++) {
