@@ -262,7 +262,7 @@ export fn Reader.push(edit self, frame: Frame) fails Refusal {
 
   last_end = @wire.heard_to()
   wait = @wire.add(frame.id, time, length)
-  @timers.observe(frame.id, last_end, @wire, edit @episodes)
+  @timers.observe(frame.id, wait, last_end, @wire, edit @episodes)
   proof diary.still_fair(old @wire.log, @wire.log)
   prove @wire.log[..@wire.log.size - 1] == old @wire.log
   if edit @messages.get(frame.id) is some(known) {

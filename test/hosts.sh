@@ -16,3 +16,6 @@ dist/tests
 
 build demo
 dist/demo | diff test/expected/demo.txt -
+
+build speed
+dist/speed
