@@ -1,11 +1,12 @@
 // With no counter, nothing shows the frames that a controller drops while it waits for the wire.
 
-import bustiming { Episode, Percent, Settings }
+import bustiming { Episode, Percent, Reader, Settings }
 import random { Rng }
 import ./bench {
   Overrun, Queued, burst, cyclic, frame_time, ms, postponed, story, without, transmit, us,
   with_overrun, without_counters,
 }
+import ./expected { every_10_ms, watched }
 import ./rig { finished_reader }
 
 const defaults = bustiming.default_settings(500_000)
@@ -24,6 +25,7 @@ fn is_congestion(episode: Episode) -> Bool {
   match episode.finding {
     :delay(delay) => delay.cause is :congestion
     :loss(loss) => loss.cause is :congestion
+    :timeout(timeout) => timeout.cause is :congestion
     else => false
   }
 }
@@ -146,8 +148,16 @@ test "no healthy sender is blamed, whatever it drops and however the bursts arou
   last = own[own.size - 1].at
   for overrun in Overrun.all {
     frames = transmit(traffic + with_overrun(own, overrun)).filter(frame => frame.time <= last)
-    var reader = finished_reader(Settings { ..defaults, tolerance_percent }, frames)
-    for episode in reader.take_episodes() {
+    settings = Settings { ..defaults, tolerance_percent }
+    var reader = finished_reader(settings, frames), declared = Reader(settings)
+    declared.declare(watched, every_10_ms(15 * ms))
+    for frame in frames { declared.push(frame) }
+    declared.finish(frames.last()?.time else 0)
+
+    // Declaring the message adds nothing but timeouts.
+    episodes = declared.take_episodes()
+    expect episodes.filter(episode => episode.finding is not :timeout(_)) == reader.take_episodes()
+    for episode in episodes {
       // A period that was learned wrong may be given up, which names no cause.
       expect episode.id.number != 0x200
         or is_congestion(episode)

@@ -255,12 +255,18 @@ using Findings = std::multiset<std::pair<uint32_t, int>>;
 
 bool blames_congestion(const bustiming_Finding &finding) {
   return (finding.kind == bustiming_Finding_delay && finding.delay.cause == bustiming_Cause_congestion) ||
+         (finding.kind == bustiming_Finding_timeout && finding.timeout.cause == bustiming_Cause_congestion) ||
          (finding.kind == bustiming_Finding_loss && finding.loss.cause == bustiming_Cause_congestion);
 }
 
-// What's found in a run, apart from what's blamed on congestion.
+// What's found in a run, apart from what's blamed on congestion. The car's own messages are declared,
+// with the shortest timeouts that are allowed.
 Findings blamed_on_senders(const std::vector<Sender> &senders, int64_t end, const bustiming::Settings &settings) {
   Reader reader(settings);
+  for (const Sender &sender : senders) {
+    if (sender.id >= 0x100) reader.declare_cyclic(id_of(sender), sender.period, (3 * sender.period + 1) / 2, 0);
+  }
+
   int64_t last = 0;
   run(senders, end, seed, [&](const Sent &each) {
     if (each.frame.time > end) return;
