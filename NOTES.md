@@ -1,7 +1,10 @@
 # Notes
 
 ## Open questions
-None.
+- **May a wrong cycle be held back for a message that has a counter?** A healthy controller that drops
+  a whole turn of its counter in each long wait is given too long a period, and the ticket would have
+  that reported, against rule 5. So it's held back, as Other rules says. The same sender can still be
+  blamed for a drift, a loss or a restart, as it could before.
 
 ## Rules that always hold
 1. A delay or a timeout is blamed on congestion only if the wire was busy while the message was due.
@@ -99,4 +102,7 @@ The owner has accepted these.
   A period that's learned as the run ends can give one too.
 - Losing a period doesn't allow a second wrong cycle. Nor does a period that's within the tolerance only
   while the sender has the benefit of the doubt, since dropped frames may have stretched it.
+- With a counter, a period that's too long isn't a wrong cycle while a sender that keeps the cycle could
+  have sent the last 32 frames. Each may have been queued within a cycle, plus the tolerance, of the last
+  one getting the wire, and either one may have waited for a turn of the counter or they kept pace.
 - A summary has no longest gap until its message has two frames. With no frames, its `last_sent` is 0.

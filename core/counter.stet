@@ -10,6 +10,8 @@ pub data Jump { skipped: Int, size: Int, is_to_first: Bool } where 1 <= skipped 
 
 pub fn Counter.is_valid(self) -> Bool { @first < @last and @first <= @value <= @last }
 
+pub fn Counter.size(self) -> Int { Int(@last) - Int(@first) + 1 }
+
 // Whether a healthy sender would put `after` in the frame that follows one with `before`.
 pub spec fn follows(before: Counter?, after: Counter?) -> Bool {
   a = before else return false
@@ -40,7 +42,7 @@ pub fn step(before: Counter?, after: Counter?) -> Step {
   if not (a.is_valid() and b.is_valid()) { return :unknown }
   if a.first != b.first or a.last != b.last or a.value == b.value { return :unknown }
 
-  size = Int(b.last) - Int(b.first) + 1
+  size = b.size()
   distance = Int(b.value) - Int(a.value) + if b.value < a.value { size } else { 0 }
   if distance == 1 { return :next }
   :jump(Jump { skipped: distance - 1, size, is_to_first: b.value == b.first })

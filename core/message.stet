@@ -5,7 +5,7 @@
 
 import ./can { Id }
 import ./counter { Counter, Step, follows }
-import ./declaration { Declaration }
+import ./declaration { Declaration, could_send }
 import ./diary { Entry, Evidence }
 import ./drafts { Drafts, Incident }
 import ./episode {
@@ -268,6 +268,13 @@ fn Message.check_cycle(edit self, wire: Wire, edit out: List<Episode>) {
   excess = (period.length - cyclic.cycle_time).abs() - cyclic.tolerance(@limits.tolerance)
   if excess <= 0 { @has_wrong_cycle = false }
   if @has_wrong_cycle or excess <= period.error { return }
+
+  // A message with a counter gets no benefit of the doubt, but can still drop frames unseen.
+  if period.length > cyclic.cycle_time
+      and @last_counter is some(reading)
+      and could_send(cyclic, @recent, reading.size(), @limits.tolerance) {
+    return
+  }
 
   @has_wrong_cycle = true
   from = known.measured_from()

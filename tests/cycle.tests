@@ -1,7 +1,9 @@
 // A cyclic message's learned period is compared with its cycle time.
 
-import bustiming { Frame, Reader, Settings, WrongCycle }
-import ./bench { burst, cyclic, ms, transmit, us, without_counters }
+import bustiming { Counter, Frame, Reader, Settings, WrongCycle }
+import ./bench {
+  Queued, burst, cyclic, frame_time, ms, transmit, us, with_overrun, without_counters,
+}
 import ./dropped { crowd, dropper }
 import ./expected { counted, every_10_ms, expecting, hear, hear_all, stamped, times, watched }
 
@@ -89,4 +91,37 @@ test "a wrong cycle is held back while the sender has the benefit of the doubt" 
   expect wrong_cycles(transmit(own + flood)) == ["512: cycle of 20000 for 10000 us, 0-620"]
   expect wrong_cycles(transmit(without_counters(own) + flood))
     == ["512: cycle of 20000 for 10000 us, 220-840"]
+}
+
+// Twenty bursts, each of which holds the wire for `length`.
+fn bursts(first: Int, gap: Int, length: Int) -> List<Queued> {
+  times(first, first + 19 * gap, gap).flat_map(at => burst(1, at, length / frame_time))
+}
+
+test "a healthy sender that drops whole turns of its counter has no wrong cycle" {
+  size = each(2, 4, 16)
+  var own = with_overrun(cyclic(0x200, 0, 10 * ms, 1000), each(:drops, :replaces))
+  for at, edit frame in own {
+    frame.counter = Counter { value: u32(at % size), last: u32(size - 1) }
+  }
+
+  // Only two frames get through between bursts, so the period seems to be half of the bursts'.
+  gap = (size + 2) * 10 * ms
+  turns = bursts(5 * ms, gap, gap - 13 * ms)
+
+  // Shorter bursts may follow, which keep that period alive.
+  later = each(List<Queued>(), bursts(20 * gap + 5 * ms, gap / 2, gap / 2 - 3 * ms))
+  expect wrong_cycles(transmit(own + turns + later)) == []
+}
+
+test "but a long flood doesn't hide a sender that's too slow when the wire has room" {
+  own = with_overrun(cyclic(0x200, 0, 20 * ms, 100), :drops)
+  expect wrong_cycles(transmit(own + burst(1, 200 * ms - 1, 900)))
+    == ["512: cycle of 20000 for 10000 us, 0-820"]
+}
+
+test "nor do waits that are too short to hide a turn" {
+  ahead = times(0, 1200 * ms, 12 * ms).flat_map(at => burst(1, at, 13))
+  expect wrong_cycles(transmit(cyclic(0x200, 0, 12 * ms, 100) + ahead))
+    == ["512: cycle of 12000 for 10000 us, 2-375"]
 }
