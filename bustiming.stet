@@ -135,7 +135,8 @@ pub type Reader {
   claim @wire.timestamp_error == @settings.timestamp_error
   // Every frame that a delay counts is in its message's diary, as late for the episode's cause.
   claim every episode in @episodes {
-    @messages.get(episode.id) is some(known) and diary.backs(known.drafts.entries, episode)
+    episode.finding is :timeout(_)
+      or (@messages.get(episode.id) is some(known) and diary.backs(known.drafts.entries, episode))
   }
   // Each of those is blamed on congestion if it had to wait for the wire for the whole time that it
   // was overdue, and only then.
@@ -152,6 +153,11 @@ pub type Reader {
     if episode.finding is :delay(_) {
       @messages.get(episode.id) is some(known) and known.has_shown_period()
     }
+  }
+  // An event-driven message never has a period.
+  claim every id, known in @messages {
+    known.declaration == @declarations.get(id)
+      and if known.declaration is some(:event_driven) { known.period() is none }
   }
   // While the run lasts, a message whose counter only goes up by one or wraps has no losses.
   claim every episode in @episodes {
@@ -202,6 +208,7 @@ export fn Reader.push(edit self, frame: Frame) fails Refusal {
   // A frame that's refused changes nothing.
   claim if fails { identical(self, old self) }
   claim @settings == old @settings and @is_finished == old @is_finished and @clock == old @clock
+  claim identical(@declarations, old @declarations)
 
   // The log that congestion is proved against has just the frames that were pushed, and each
   // is as long there as it could have been.
@@ -263,6 +270,12 @@ export fn Reader.push(edit self, frame: Frame) fails Refusal {
   last_end = @wire.heard_to()
   wait = @wire.add(frame.id, time, length)
   @timers.observe(frame.id, wait, last_end, @wire, edit @episodes)
+  prove every episode in @episodes {
+    if episode.finding is :delay(_) {
+      @messages.get(episode.id) is some(known) and known.has_shown_period()
+    }
+  }
+
   proof diary.still_fair(old @wire.log, @wire.log)
   prove @wire.log[..@wire.log.size - 1] == old @wire.log
   if edit @messages.get(frame.id) is some(known) {
@@ -284,6 +297,7 @@ export fn Reader.advance(edit self, time: Int) fails Refusal {
   claim if succeeds { @clock == time }
   claim if fails { identical(self, old self) }
   claim identical(self, Reader { ..old self, clock: @clock, timers: @timers, episodes: @episodes })
+  claim episode.only_adds_timeouts(old @episodes, @episodes)
 
   now = @check_time(time)
   @clock = now
@@ -301,7 +315,7 @@ export fn Reader.finish(edit self, time: Int) fails Refusal {
 
   // No message is called late without a stable period, and no wrap is called a loss.
   claim every episode in @episodes {
-    if not (old @episodes).has(episode) {
+    if not (old @episodes).has(episode) and episode.finding is not :timeout(_) {
       @messages.get(episode.id) is some(known) and known.may_end_with(episode, time)
     }
   }
@@ -324,7 +338,7 @@ export fn Reader.finish(edit self, time: Int) fails Refusal {
   heard_until = max(unheard_from - @settings.timestamp_error, @wire.heard_to())
   for _, edit known in @messages {
     invariant every episode in @episodes {
-      if not (old @episodes).has(episode) {
+      if not (old @episodes).has(episode) and episode.finding is not :timeout(_) {
         not _rest.has(episode.id)
           and @messages.get(episode.id) is some(done)
           and done.may_end_with(episode, time)

@@ -73,6 +73,14 @@ pub spec fn irregulars_in(episodes: [Episode]) -> Int {
   episodes.count(episode => episode.finding is :irregular(_))
 }
 
+pub spec fn only_adds_timeouts(before: [Episode], after: [Episode]) -> Bool {
+  before.is_prefix_of(after)
+    and lost_in(after) == lost_in(before)
+    and delays_in(after) == delays_in(before)
+    and irregulars_in(after) == irregulars_in(before)
+    and every episode in after { before.has(episode) or episode.finding is :timeout(_) }
+}
+
 pub spec fn Episode.says_lost(self, id: Id, period: Int) -> Bool {
   @id == id and @finding == :irregular(Irregular { period })
 }

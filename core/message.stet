@@ -53,6 +53,7 @@ pub type Message {
     and diary.are_frames_of(@recent, @drafts.entries, @drafts.entries.size)
   claim if diary.counts_normally(@drafts.entries) { @drafts.has_no_loss() }
   claim @tracker is none or @evidence is not none
+  claim @tracker is none or @declaration is not some(:event_driven)
   claim @evidence is none or diary.shows_period(@drafts.entries, @evidence, @limits.tolerance)
 
 pub spec fn Message.has_shown_period(self) -> Bool {
@@ -91,6 +92,7 @@ spec fn Message.owns_up_to(self, had: Int?, out_before: [Episode], out: [Episode
 spec fn Message.is_review_of(self, before: Message) -> Bool {
   @drafts.add_no_blame_to(before.drafts)
     and @limits == before.limits
+    and @declaration == before.declaration
     and (before.evidence is none or @evidence is not none)
 }
 
@@ -143,7 +145,7 @@ pub fn Message.observe(
     }
   }
 
-  claim @last_counter == reading
+  claim @last_counter == reading and @declaration == old @declaration
   claim if follows(old @last_counter, reading) {
     @drafts.lost() + lost_in(out) <= old (@drafts.lost() + lost_in(out))
   }
@@ -193,6 +195,7 @@ pub fn Message.finish(edit self, end: Int, heard_until: Int, wire: Wire, edit ou
   claim @drafts.has_frames_of(old @drafts) and @drafts.accounts_for(old out, out)
   claim if old @period() is none or @period() is none { delays_in(out) == delays_in(old out) }
   claim old @period() is not none or @period() is none
+  claim @declaration == old @declaration
   claim @owns_up_to(old @period(), old out, out)
   claim every episode in out { (old out).has(episode) or @may_end_with(episode, end) }
 
@@ -349,6 +352,7 @@ fn Message.usual_gap(self) -> Int {
 // Takes up the schedule of the latest frames, and returns false if they have none.
 fn Message.learn(edit self, frames: Size, wire: Wire) -> Bool {
   proved require @tracker is not none or (frames == learning_frames and @recent.size == frames)
+  proved require @declaration is not some(:event_driven)
   claim @is_review_of(old self)
 
   samples = @recent.last_items(frames)

@@ -2,7 +2,7 @@
 
 import ./can { Id }
 import ./declaration { Cyclic }
-import ./episode { Cause, Episode, Timeout }
+import ./episode { Cause, Episode, Timeout, only_adds_timeouts }
 import ./rhythm { Percent }
 import ./wire { Wire }
 
@@ -44,6 +44,8 @@ pub fn Timer.restart(edit self, stamp: Int) {
 // just been added to `wire`, or else the earliest that a frame that's still on the wire can have
 // begun. `last_end` is when the wire's last frame ended before that.
 pub fn Timer.check(edit self, now: Int, last_end: Int, wire: Wire, edit out: List<Episode>) {
+  claim only_adds_timeouts(old out, out)
+
   if @room is none and @finds_room(now, wire) { @room = last_end }
   if @state is :running and @has_run_out(now, wire) {
     was_held = (@room else wire.heard_to()) >= @end()

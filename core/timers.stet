@@ -2,7 +2,7 @@
 // happened to, so that a frame costs little however many there are.
 
 import ./can { Id }
-import ./episode { Episode }
+import ./episode { Episode, only_adds_timeouts }
 import ./timer { Timer }
 import ./wire { Wait, Wire }
 
@@ -38,6 +38,8 @@ pub fn Timers.observe(
   wire: Wire,
   edit out: List<Episode>,
 ) {
+  claim only_adds_timeouts(old out, out)
+
   // The wire had room for every message if it was idle, and else for those that beat this one.
   now = wire.heard_to()
   freed = if wait.is_unhindered() { Int.max_value() } else { id.rank() - 1 }
@@ -52,6 +54,8 @@ pub fn Timers.observe(
 
 // Every frame that began before `now` has been added to `wire`.
 pub fn Timers.advance(edit self, now: Int, wire: Wire, edit out: List<Episode>) {
+  claim only_adds_timeouts(old out, out)
+
   freed = if wire.is_idle_by(now) { Int.max_value() } else { -1 }
   @check(now, freed, wire.heard_to(), wire, edit out)
 }
@@ -65,10 +69,14 @@ fn Timers.check(
   wire: Wire,
   edit out: List<Episode>,
 ) {
+  claim only_adds_timeouts(old out, out)
+
   var due = List<Id>()
   take_up_to(edit @running, now, edit due)
   take_up_to(edit @held, freed, edit due)
   for id in due {
+    invariant only_adds_timeouts(old out, out)
+
     edit timer = @timers.get(id) else panic("a timer is never removed")
     timer.check(now, last_end, wire, edit out)
     enqueue(timer, edit @running, edit @held)
