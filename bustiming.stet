@@ -154,6 +154,16 @@ pub type Reader {
       @messages.get(episode.id) is some(known) and known.has_shown_period()
     }
   }
+  // Just the cyclic messages have timers, and none has been overlooked.
+  claim every id: Id {
+    if @declarations.get(id) is some(:cyclic(cyclic)) {
+      @timers.timers.get(id) is some(own) and is_set_by(own, cyclic, @settings)
+    } else {
+      not @timers.timers.has(id)
+    }
+  }
+  claim @timers.are_current(@wire.log, @wire.heard_to())
+  claim @is_finished or @timers.now <= max(@wire.heard_to(), @clock else 0)
   // An event-driven message never has a period.
   claim every id, known in @messages {
     known.declaration == @declarations.get(id)
@@ -180,7 +190,10 @@ export fn Reader.new(settings: Settings) -> Reader {
 // Says what's expected of a message. Call this before the first frame or clock call.
 export fn Reader.declare(edit self, id: Id, expected: Declaration) fails Refusal {
   claim succeeds == (old self).can_declare(id, expected)
-  claim if succeeds { @declarations.get(id) == expected }
+  claim if succeeds {
+    @declarations.get(id) == expected and @timers.timers.get(id)?.last_stamp is none
+  }
+
   claim if fails { identical(self, old self) }
   claim every other: Id {
     other == id or @declarations.get(other) == (old @declarations).get(other)
@@ -194,7 +207,7 @@ export fn Reader.declare(edit self, id: Id, expected: Declaration) fails Refusal
     if Time.of(cyclic.expected_from) is none { fail :bad_time }
     if cyclic.cycle_time <= 0 { fail :bad_cycle_time }
     if not cyclic.has_valid_timeout() { fail :bad_timeout }
-    @timers.add(Timer(id, cyclic, @settings.tolerance_percent))
+    @timers.add(Timer(id, cyclic, @settings.tolerance_percent, @settings.timestamp_error))
   }
 
   @declarations[id] = expected
@@ -260,6 +273,8 @@ export fn Reader.push(edit self, frame: Frame) fails Refusal {
     episode.irregulars_in(@episodes) == episode.irregulars_in(old @episodes)
   }
 
+  claim if succeeds { @has_timed(old self, frame.time, frame.id) }
+
   time = @check_time(frame.time)
   if not frame.id.is_valid() { fail :bad_id }
   if not frame.format.can_carry(frame.length) { fail :bad_length }
@@ -269,6 +284,7 @@ export fn Reader.push(edit self, frame: Frame) fails Refusal {
 
   last_end = @wire.heard_to()
   wait = @wire.add(frame.id, time, length)
+  proof wire.still_held_through(old @wire.log, @wire.log)
   @timers.observe(frame.id, wait, last_end, @wire, edit @episodes)
   prove every episode in @episodes {
     if episode.finding is :delay(_) {
@@ -298,6 +314,7 @@ export fn Reader.advance(edit self, time: Int) fails Refusal {
   claim if fails { identical(self, old self) }
   claim identical(self, Reader { ..old self, clock: @clock, timers: @timers, episodes: @episodes })
   claim episode.only_adds_timeouts(old @episodes, @episodes)
+  claim if succeeds { @has_timed(old self, time - longest_frame(@settings), none) }
 
   now = @check_time(time)
   @clock = now
@@ -331,6 +348,8 @@ export fn Reader.finish(edit self, time: Int) fails Refusal {
     }
   }
 
+  claim if succeeds { @has_timed(old self, time - longest_frame(@settings), none) }
+
   end = @check_time(time)
   @is_finished = true
   unheard_from = end - longest_frame(@settings)
@@ -350,6 +369,9 @@ export fn Reader.finish(edit self, time: Int) fails Refusal {
         any episode in @episodes { episode.says_lost(id, period) }
       }
     }
+
+    invariant @timers.have_reported(old @timers, @episodes)
+    invariant (old @timers).back(old @episodes, @episodes, @wire.log, unheard_from)
 
     known.finish(end, heard_until, @wire, edit @episodes)
   }
@@ -407,6 +429,21 @@ spec fn Reader.earliest_start(self, frame: Frame) -> Int {
   alone = frame.time - length_of(frame, @settings).longest
   (if @wire.log.last() is some(last) { max(alone, last.end) } else { alone })
     - @settings.timestamp_error
+}
+
+// The time has moved on to `now`, when a frame came from any `sender`. Each silence that has become
+// too long by then has a timeout, and each new timeout is true and fairly blamed.
+spec fn Reader.has_timed(self, before: Reader, now: Int, sender: Id?) -> Bool {
+  @timers.now == max(before.timers.now, now)
+    and @timers.follow_on_from(before.timers, sender)
+    and @timers.have_reported(before.timers, @episodes)
+    and before.timers.back(before.episodes, @episodes, @wire.log, now)
+}
+
+spec fn is_set_by(own: Timer, cyclic: Cyclic, settings: Settings) -> Bool {
+  own.cyclic == cyclic
+    and own.longest_cycle == cyclic.cycle_time * (100 + settings.tolerance_percent) / 100
+    and own.longest_gap == cyclic.timeout + settings.timestamp_error
 }
 
 spec fn Reader.entries(self, id: Id) -> [Entry] {

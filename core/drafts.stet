@@ -19,7 +19,7 @@ pub type Drafts {
   pub readonly entries: ProofOnly<List<Entry>>,
 }
   claim every draft in @drafts { draft.episode.id == @id and backs(@entries, draft.episode) }
-  claim every draft in @drafts { draft.episode.finding is not :irregular(_) }
+  claim every draft in @drafts { draft.episode.finding is not :irregular(_) | :timeout(_) }
   claim every draft in @drafts {
     if draft.open_for > 0 and draft.episode.finding is :delay(_) {
       ends_at(@entries, draft.episode, @entries.size)
@@ -193,9 +193,10 @@ pub spec fn only_moves(
     and every episode in out { out_before.has(episode) or before.holds(episode) }
 }
 
-// Each episode that's new in `out` is this message's, and its diary backs it.
+// Each episode that's new in `out` is this message's and no timeout, and its diary backs it.
 pub spec fn Drafts.accounts_for(self, out_before: [Episode], out: [Episode]) -> Bool {
   every episode in out {
-    out_before.has(episode) or (episode.id == @id and backs(@entries, episode))
+    out_before.has(episode)
+      or (episode.id == @id and backs(@entries, episode) and episode.finding is not :timeout(_))
   }
 }

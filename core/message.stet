@@ -145,6 +145,10 @@ pub fn Message.observe(
     }
   }
 
+  claim every episode in out {
+    if episode.finding is :delay(_) { (old out).has(episode) or @has_shown_period() }
+  }
+
   claim @last_counter == reading and @declaration == old @declaration
   claim if follows(old @last_counter, reading) {
     @drafts.lost() + lost_in(out) <= old (@drafts.lost() + lost_in(out))

@@ -86,6 +86,27 @@ pub spec fn was_held(log: [Passage], id: Id, from: Int, to: Int) -> Bool {
   }
 }
 
+// The same, up to the end of the first frame that ended at or after `to`. There has to be one.
+pub spec fn was_held_through(log: [Passage], id: Id, from: Int, to: Int) -> Bool {
+  opaque
+  at = log.find_where(passage => passage.end >= to) else return false
+  was_held(log[..at + 1], id, from, log[at].end)
+}
+
+// Another frame changes nothing about a time that the frames before it had reached.
+pub proof fn still_held_through(log: [Passage], longer: [Passage]) {
+  require log.is_prefix_of(longer)
+  claim every id: Id {
+    every from: Int {
+      every to: Int {
+        if log.last() is some(last) and last.end >= to {
+          was_held_through(longer, id, from, to) == was_held_through(log, id, from, to)
+        }
+      }
+    }
+  }
+}
+
 // After these frames, one of this message can have been waiting since `from`, and no longer.
 pub spec fn Wait.is_behind(self, log: [Passage], id: Id) -> Bool {
   @from <= @earliest <= @start and every time: Int {
@@ -170,7 +191,19 @@ pub fn Wire.heard_to(self) -> Time { @end else 0 }
 
 // Whether a frame of this message that was queued at `from` would still be waiting when the last
 // frame ended.
-pub fn Wire.has_held(self, id: Id, from: Int) -> Bool { @held_from(id.rank()) <= from }
+pub fn Wire.has_held(self, id: Id, from: Int) -> Bool {
+  claim if @end is some(end) and from < end { result == was_held(@log, id, from, end) }
+
+  prove not is_busy_at(@log, @stretch_start - 1)
+  @held_from(id.rank()) <= from
+}
+
+// Since the last frame ended at `last_end`, either one more has ended at `now`, or none has.
+pub spec fn Wire.has_moved_on(self, last_end: Int, now: Int) -> Bool {
+  last_end <= @heard_to()
+    and (last_end == @heard_to() or now == @heard_to())
+    and every at in 0..@log.size - 1 { @log[at].end <= last_end }
+}
 
 // Whether the wire surely fell idle after its last frame, if no other began before `time`.
 pub fn Wire.is_idle_by(self, time: Int) -> Bool { time > @heard_to() + @timestamp_error }
