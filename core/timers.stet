@@ -184,6 +184,7 @@ fn take_up_to(edit queue: Heap<Place>, key: Int, edit taken: List<Id>) {
     queue.pop(is_ahead)
   }
 
+  // The first place has the lowest key, so the rest are over `key` too.
   proof heap_root_is_minimum(queue.items(), is_ahead)
 }
 
