@@ -80,3 +80,12 @@ test "but it doesn't take a long frame that's still on the wire for room" {
   long = Frame { time: 31 * ms, id: Id { number: 0x010 }, format: :fd, length: 64 }
   expect hear(edit reader, [long]) == ["512: timeout by congestion, 0-30"]
 }
+
+test "a message may be expected from the end of time, by the roughest clock" {
+  last = 4_000_000_000_000_000_000
+  var reader = Reader(Settings { ..bustiming.default_settings(1), timestamp_error: last })
+  reader.declare(watched, every_10_ms(3_600_000 * ms, expected_from: last))
+  reader.advance(0)
+  expect hear(edit reader, stamped(0x100, [0, last])) == []
+  expect at_time(edit reader, last) == []
+}

@@ -1,6 +1,6 @@
 // The rules, tried on generated runs, against what the bench really did.
 
-import bustiming { Counter, Frame, Id, Reader }
+import bustiming { Counter, Cyclic, Frame, Id, Reader }
 import random
 import ./bench { burst, episodes_of, frame_time, healthy, ms, postponed, transmit, us }
 
@@ -59,8 +59,22 @@ type Repeats = Int where 1 <= it <= 50
 data Spell { is_urgent: Bool, gap: Power, jitter: Power, step: u32?, repeats: Repeats }
 type Spells = List<Spell> where it.size <= 12
 
-test "no timing or counter is too strange to read" (spells: Spells, seed: u64, is_fast: Bool) {
+// A cycle time of `2^cycle` ns, from the time `2^from`.
+type CyclePower = Int where 0 <= it <= 40
+data Expectation { cycle: CyclePower, from: Power }
+
+test "no timing or counter is too strange to read" (
+  spells: Spells,
+  seed: u64,
+  is_fast: Bool,
+  expectation: Expectation?,
+) {
   var reader = Reader(bustiming.default_settings(if is_fast { 1_000_000_000 } else { 500_000 }))
+  if expectation is some(Expectation { cycle, from }) {
+    cyclic = Cyclic { cycle_time: 1 << cycle, timeout: 3 << cycle, expected_from: 1 << from }
+    reader.declare(Id { number: 0 }, :cyclic(cyclic))
+  }
+
   var rng = random.new(seed), time = 0, value: u32 = 0
   for spell in spells {
     for _ in 0..spell.repeats {

@@ -105,6 +105,17 @@ void a_clock_call_reports_a_message_that_never_came() {
   EXPECT(episodes[0].finding.timeout.cause == bustiming_Cause_sender && !episodes[0].finding.timeout.has_come);
 }
 
+void a_wrong_cycle_is_reported() {
+  Reader reader(bustiming::default_settings(bit_rate));
+  reader.declare_cyclic({0x200, false}, 10 * ms, 30 * ms, 0);
+  run({{0x200, 20 * ms}}, 4 * second, 1, [&](const Sent &each) { reader.push(each.frame); });
+  auto episodes = reader.take_episodes();
+  EXPECT(episodes.size() == 1 && episodes[0].finding.kind == bustiming_Finding_wrong_cycle);
+  const bustiming_WrongCycle &wrong = episodes[0].finding.wrong_cycle;
+  EXPECT(wrong.cycle_time == 10 * ms && std::abs(wrong.period - 20 * ms) < 5 * us);
+  EXPECT(std::abs(reader.summaries()[0].longest_gap.value - 20 * ms) <= unknowable);
+}
+
 void a_lost_period_is_reported() {
   Fault uneven = [](Release &frame, Release &) {
     const int64_t delays[] = {3 * ms, 7 * ms, 4 * ms};
@@ -377,6 +388,7 @@ int main(int argc, char **argv) {
   no_frame_aborts_the_program();
   declarations_are_listed_or_refused();
   a_clock_call_reports_a_message_that_never_came();
+  a_wrong_cycle_is_reported();
   a_lost_period_is_reported();
   uint64_t cars = argc > 1 ? std::strtoull(argv[1], nullptr, 10) : 20;
   for (seed = 1; seed <= cars; seed++) {
