@@ -4,7 +4,10 @@
 - **May a wrong cycle be held back for a message that has a counter?** A healthy controller that drops
   a whole turn of its counter in each long wait is given too long a period, and the ticket would have
   that reported, against rule 5. So it's held back, as Other rules says. The same sender can still be
-  blamed for a drift, a loss or a restart, as it could before.
+  blamed for a drift, a loss or a restart, as it could before. A healthy sender was blamed in 2.7% of
+  160,000 harsh simulated runs where some counters had 2 or 3 values, and in 0.04% where none had under 4.
+- **Does the limit on the time that declaring adds cover a run that's full of timeouts?** It's taken not
+  to. Each timeout lists its traffic, and README.md says what that costs.
 
 ## Rules that always hold
 1. A delay or a timeout is blamed on congestion only if the wire was busy while the message was due.

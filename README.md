@@ -11,6 +11,8 @@ and pushes each frame. The reader gives back episodes, each with the traffic tha
 | restart | The counter began again, or the message came back from a silence on a new schedule. |
 | drift | The period changed to another steady one. |
 | irregular | The message lost its period, as when it's late by uneven amounts for a long time. It names no cause, and gives the period that was lost. It runs from when the first frame that left the schedule was due, to the frame at which the period was given up, and is ready at once. |
+| timeout | A message that you declared as cyclic was away for longer than its timeout. It has a cause, and says whether the message had ever come. |
+| wrong_cycle | Such a message's learned period isn't its cycle time. It gives both, spans the frames that were measured, and is ready at once. |
 
 ## Build it, and run the demo
 ```sh
@@ -62,6 +64,8 @@ This prints `123 was 3.0 ms late because of its sender`.
 - **Push every frame on the wire, in order,** since one that's left out makes the wire look idle. A
   frame that can't have been there throws `bustiming::Refused`, and changes nothing. An unknown
   `format` throws `std::invalid_argument`.
+- **Give a counter only if it counts the frames that were queued.** If it only counts those that were
+  sent, push the frames without it, or a healthy sender that drops frames may be blamed.
 - **Set `timestamp_error` for your interface.** Two frames may have the same timestamp if it's at
   least as long as the second. The larger it is, the later a sender has to be before it's blamed.
 - **Call `take_episodes` whenever you like.** An episode is ready once it's over, so they aren't in
@@ -71,21 +75,70 @@ This prints `123 was 3.0 ms late because of its sender`.
   if you copy an episode out of it.
 - **Call `finish` with the time that you stopped listening.** Messages that have a period and have
   fallen silent are reported then.
-- `summaries()` lists the messages and their periods, and `stretches(from, to)` says when the wire
-  was busy. Stretches and traffic go back 250,000 frames.
+- `summaries()` lists the messages, with their periods, declarations and longest gaps. It includes
+  declared messages that never came. `stretches(from, to)` says when the wire was busy. Stretches and
+  traffic go back 250,000 frames.
 - The settings, such as the tolerance and the FD data rate, are described in dist/c/bustiming.h with
   the other types. NOTES.md has the finer rules, and the known limits.
 
 Eight simulated hours of a half-full wire, which is 65 million frames, took 20 s and 10 MB.
+
+## Declare the messages that you expect
+```cpp
+#include <cstdio>
+#include "bustiming.hpp"
+
+int main() {
+  constexpr int64_t ms = 1'000'000;
+  bustiming::Reader reader(bustiming::default_settings(500'000));
+
+  // Standard identifier 200 comes every 10 ms, with a timeout of 30 ms, from 500 ms on.
+  reader.declare_cyclic({0x200, false}, 10 * ms, 30 * ms, 500 * ms);
+  reader.declare_event_driven({0x7E8, false});
+
+  reader.advance(532 * ms);  // Every frame up to this time has been pushed.
+  for (const auto &episode : reader.take_episodes()) {
+    if (episode.finding.kind != bustiming_Finding_timeout) continue;
+    std::printf("%X %s by %.0f ms\n", episode.id.number,
+                episode.finding.timeout.has_come ? "had stopped" : "had never come", episode.to / 1e6);
+  }
+}
+```
+This prints `200 had never come by 530 ms`.
+
+- **Declare each message once, before the first frame or clock call.** A timeout may be from one and a
+  half cycles to an hour. A bad declaration throws `bustiming::Refused`, and changes nothing.
+- **An event-driven message never gets a period,** so its pauses aren't episodes. Its counter still
+  shows losses and restarts, and its frames are still traffic.
+- **A cyclic message's timer** starts when it's first expected, and again at each later frame's
+  timestamp. If more than the timeout plus `timestamp_error` passes with no frame, that's a timeout. It
+  needs no learned period, and runs from the timer's start for the length of the timeout.
+- **A timeout's cause** is `congestion` if, from a cycle plus the tolerance after the start until the
+  end, the wire carried only the message's own frame and those that it had to wait for. The timer then
+  starts once more when the wire has room, and running out again blames the sender. Otherwise the cause
+  is `sender`, and the silence has no other timeout. It can still be a loss or a restart as well.
+- **Call `advance` when the wire is quiet.** Any frame with a late enough time makes a timeout ready,
+  and so does this clock call. An earlier time is then out of order. A frame may still be on the wire, so
+  `advance` and `finish` leave out the time that the longest takes, which is 1.5 ms at 500 kbit/s.
+- **A cycle is wrong** if the period differs from it by more than the tolerance plus the error in
+  measuring it. There's no second episode until the period has been within the tolerance again. It's
+  held back during the benefit of the doubt, or while whole turns of a counter that were dropped in long
+  waits could explain it.
+
+Declaring 200 messages took eight hours of a half-full wire from 21 s to 23 s, and a test checks that it
+adds at most half to six kinds of run. But listing a timeout's traffic takes time, so a run that's full of
+them is slower. One with a flood in every second took up to 1.5 times as long, and one with a timeout for
+every frame took 8 times as long, which was 3 µs a frame.
 
 ## The benefit of the doubt
 With no counter, nothing shows the frames that a controller drops while it waits for the wire. A
 healthy 10 ms message can then look just like a faulty 12.5 ms one. So there's one more rule:
 
 **Once a message with no counter may have waited for half a period, its sender is only blamed for
-queuing a frame more than a period, plus the tolerance, after the last one got the wire.** No drift is
-reported either. That lapses when 32 frames in a row have had no such wait, and the period has been
-learned afresh from them. If they show no period, it lapses once none has waited for a tenth of one.
+queuing a frame more than a period, plus the tolerance, after the last one got the wire.** No drift or
+wrong cycle is reported either. That lapses when 32 frames in a row have had no such wait, and the period
+has been learned afresh from them. If they show no period, it lapses once none has waited for a tenth of
+one.
 
 While it lasts, it can hide:
 - A frame that's late by no more than the one before it waited, and the late frames that follow it.
@@ -93,6 +146,7 @@ While it lasts, it can hide:
 - A loss or a restart during a long wait, which is put down to congestion.
 - A change of period. That's reported as drift when the benefit lapses, but only if the message had a
   period before the long waits began.
+- A wrong cycle, until the benefit lapses.
 
 The period in `summaries()` may be too long in that time, and delays and losses are put down to
 congestion by that period. If the reader gives it up, that's an irregular episode, though the sender
@@ -128,6 +182,16 @@ These are proved, for any settings and any frames:
 - When a loss is judged, congestion isn't blamed if the frames on both sides found the wire idle.
 - A frame is accepted exactly if the run hasn't finished, its fields are valid, and it can fit after
   the last frame with no stuff bits and all of `timestamp_error`. A call that's refused changes nothing.
+- A declaration is accepted exactly if it's valid, is its message's first, and comes before any frame,
+  clock call or `finish`. An event-driven message never has a period.
+- When a cyclic message has been away for more than its timeout plus `timestamp_error`, the first call
+  that shows it reports a timeout. `advance` and `finish` leave out the time of the longest frame. No
+  other message has a timeout, and none is reported early. Each is as long as the message's timeout, and
+  says rightly whether it had come.
+- A silence's first timeout is blamed on congestion exactly if, from a cycle plus the tolerance after
+  its start, frames that you pushed filled the wire and no less urgent one started, until one of them
+  reached its end. A second never is. That a second comes when it should, and that there are no more, is
+  only tested, against a slow model.
 
 The proofs take the reader's word for two things, which are only tested: a frame's length in time,
 and when it was due, with its deadline. So it's only tested that healthy senders are never blamed,
@@ -135,9 +199,9 @@ and NOTES.md has the known exceptions. The benefit of the doubt is only tested a
 
 The rest is only tested too. That includes noticing that a message has a period or has lost it, and
 that each fault is found at all. It also includes the rest of what decides a loss's cause, restarts,
-drift, the lists of traffic and the C++ wrapper. The tests use simulated benches that know the
-truth, and no capture from a real car. They vary every setting, the kind of frame, its length, its
-stuff bits and the errors in the timestamps.
+drift, wrong cycles, the summaries, the lists of traffic and the C++ wrapper. The tests use simulated
+benches that know the truth, and no capture from a real car. They vary every setting, the kind of frame,
+its length, its stuff bits and the errors in the timestamps.
 
 Indexes and arithmetic are checked at run time. If one of those checks fails, or memory runs out, the
 process aborts.
