@@ -196,8 +196,13 @@ export fn Reader.declare(edit self, id: Id, expected: Declaration) fails Refusal
 
   claim if fails { identical(self, old self) }
   claim every other: Id {
-    other == id or @declarations.get(other) == (old @declarations).get(other)
+    other == id
+      or (@declarations.get(other) == (old @declarations).get(other)
+        and @timers.timers.get(other) == (old @timers).timers.get(other))
   }
+
+  claim identical(self, Reader { ..old self, declarations: @declarations, timers: @timers })
+  claim @timers.now == old @timers.now
 
   if @is_finished { fail :finished }
   if @wire.end is not none or @clock is not none { fail :started }
