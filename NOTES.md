@@ -1,13 +1,9 @@
 # Notes
 
 ## Open questions
-- **May a wrong cycle be held back for a message that has a counter?** A healthy controller that drops
-  a whole turn of its counter in each long wait is given too long a period, and the ticket would have
-  that reported, against rule 5. So it's held back, as Other rules says. The same sender can still be
-  blamed for a drift, a loss or a restart, as it could before. A healthy sender was blamed in 2.7% of
-  160,000 harsh simulated runs where some counters had 2 or 3 values, and in 0.04% where none had under 4.
-- **Does the limit on the time that declaring adds cover a run that's full of timeouts?** It's taken not
-  to. Each timeout lists its traffic, and README.md says what that costs.
+- **Should it be an episode when a message that has a period is declared as event-driven?** The ticket
+  takes the period away and mentions none, but rule 7 needs one. So it's an irregular episode, which
+  names no cause, though the change was planned.
 
 ## Rules that always hold
 1. A delay or a timeout is blamed on congestion only if the wire was busy while the message was due.
@@ -17,8 +13,8 @@
 5. Healthy senders are never blamed, however busy the wire is.
 6. A call that's refused changes nothing.
 7. A message never loses its period without an episode that says so.
-8. A cyclic message is never away for longer than its timeout without an episode that says so, allowing
-   for timestamps and an unfinished frame.
+8. From the time that its latest declaration expects it, a cyclic message is never away for longer than
+   its timeout without an episode that says so, allowing for timestamps and an unfinished frame.
 9. An event-driven message never has a period.
 
 ## Known limits
@@ -49,6 +45,11 @@ The owner has accepted these.
 - A message that wanders is given a period far more often on a busy wire than alone. README.md has the
   figures for rule 4.
 - A healthy sender may rarely get an irregular episode, which names no cause.
+- A wrong cycle may be held back for a message with a counter, as Other rules says. A healthy controller
+  that drops a whole turn of its counter in each long wait can still be blamed for a drift, a loss or a
+  restart. One was blamed in 2.7% of 160,000 harsh simulated runs where some counters had 2 or 3 values,
+  and in 0.04% where none had under 4.
+- A run that's full of timeouts may be slower, since each lists its traffic. README.md has the figures.
 
 ## Other rules
 - A gap between frames counts as busy if stuff bits and `timestamp_error` could account for it.
@@ -109,3 +110,14 @@ The owner has accepted these.
   have sent the last 32 frames. Each may have been queued within a cycle, plus the tolerance, of the last
   one getting the wire, and either one may have waited for a turn of the counter or they kept pace.
 - A summary has no longest gap until its message has two frames. With no frames, its `last_sent` is 0.
+- A declaration is accepted until the run finishes, and replaces its message's last one. A cyclic one is
+  out of order if it's expected from before the last frame or clock call, but a bad value is named first.
+- A declaration drops the old timer, with any timeout that wasn't ready yet. It doesn't move the clock.
+- When a message that has had frames is given a new cycle time, it has no wrong cycle until its 100th
+  frame after that, even if the run ends. One that was undeclared or event-driven had no cycle time.
+  Declaring the same cycle time again neither ends that wait nor starts it afresh.
+- When a message becomes event-driven, its episodes that were still going on are ready at once. What was
+  in doubt is dropped, as for any lost period. The irregular episode runs from when its first frame in
+  doubt was due, or else its next one, to the wire's last frame or clock call.
+- When an event-driven message becomes cyclic, its period is learned from the frames after that alone. It
+  isn't a drift from any period that it once had.
