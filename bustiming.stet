@@ -187,12 +187,10 @@ export fn Reader.new(settings: Settings) -> Reader {
   Reader { settings, wire: Wire(settings.timestamp_error, settings.history_frames) }
 }
 
-// Says what's expected of a message. Call this before the first frame or clock call.
+// Says what's expected of a message from now on, in place of any earlier declaration.
 export fn Reader.declare(edit self, id: Id, expected: Declaration) fails Refusal {
   claim succeeds == (old self).can_declare(id, expected)
-  claim if succeeds {
-    @declarations.get(id) == expected and @timers.timers.get(id)?.last_stamp is none
-  }
+  claim if succeeds { @declarations.get(id) == expected }
 
   claim if fails { identical(self, old self) }
   claim every other: Id {
@@ -201,21 +199,33 @@ export fn Reader.declare(edit self, id: Id, expected: Declaration) fails Refusal
         and @timers.timers.get(other) == (old @timers).timers.get(other))
   }
 
-  claim identical(self, Reader { ..old self, declarations: @declarations, timers: @timers })
+  claim identical(self, Reader {
+    ..old self,
+    declarations: @declarations,
+    timers: @timers,
+    messages: @messages,
+  })
+
   claim @timers.now == old @timers.now
 
   if @is_finished { fail :finished }
-  if @wire.end is not none or @clock is not none { fail :started }
   if not id.is_valid() { fail :bad_id }
-  if @declarations.has(id) { fail :already_declared }
   if expected is :cyclic(cyclic) {
     if Time.of(cyclic.expected_from) is none { fail :bad_time }
     if cyclic.cycle_time <= 0 { fail :bad_cycle_time }
     if not cyclic.has_valid_timeout() { fail :bad_timeout }
-    @timers.add(Timer(id, cyclic, @settings.tolerance_percent, @settings.timestamp_error))
+    if cyclic.expected_from < @now() { fail :out_of_order }
+    last_stamp = @messages.get(id)?.last_stamp
+    @timers.add(
+      Timer(id, cyclic, @settings.tolerance_percent, @settings.timestamp_error, last_stamp)
+    )
+  } else {
+    if @wire.end is not none or @clock is not none { fail :started }
+    if @declarations.has(id) { fail :already_declared }
   }
 
   @declarations[id] = expected
+  if edit @messages.get(id) is some(known) { known.declare(expected) }
 }
 
 // Call this for every frame on the wire, in order. One that's left out makes the wire look idle.
@@ -404,18 +414,16 @@ spec fn Reader.is_open_at(self, time: Int) -> Bool {
     and max(@wire.log.last()?.end else 0, @clock else 0) <= time <= 4_000_000_000_000_000_000
 }
 
-// Nothing but declarations has been accepted yet, and none of them was for this message.
 spec fn Reader.can_declare(self, id: Id, expected: Declaration) -> Bool {
   not @is_finished
-    and @wire.log.is_empty()
-    and @clock is none
-    and not @declarations.has(id)
     and id.number <= (if id.is_extended { 0x1FFF_FFFF } else { 0x7FF })
     and if expected is :cyclic(Cyclic { cycle_time, timeout, expected_from }) {
-      0 <= expected_from <= 4_000_000_000_000_000_000
+      @is_open_at(expected_from)
         and cycle_time > 0
         and 3 * cycle_time <= 2 * timeout
         and timeout <= 60 * 60 * 1_000_000_000
+    } else {
+      @wire.log.is_empty() and @clock is none and not @declarations.has(id)
     }
 }
 
@@ -484,9 +492,12 @@ fn length_of(frame: Frame, settings: Settings) -> can.Length {
 fn Reader.check_time(self, nanoseconds: Int) -> Time fails Refusal {
   if @is_finished { fail :finished }
   time = Time.of(nanoseconds) else fail :bad_time
-  if time < max(@wire.heard_to(), @clock else 0) { fail :out_of_order }
+  if time < @now() { fail :out_of_order }
   time
 }
+
+// The time of the last frame or clock call.
+fn Reader.now(self) -> Time { max(@wire.heard_to(), @clock else 0) }
 
 // Lists the messages that have been seen or declared, most urgent first.
 export fn Reader.summaries(self) -> List<Summary> {

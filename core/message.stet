@@ -32,7 +32,7 @@ pub type Message {
   pub readonly limits: Limits,
   pub readonly declaration: Declaration?,
   pub readonly frames: Int = 1,
-  last_stamp: Time,
+  pub readonly last_stamp: Time,
   pub readonly longest_gap: Int? = none,
   pub readonly previous: Previous,
   pub readonly last_counter: Counter?,
@@ -120,6 +120,9 @@ pub fn Message.new(
 }
 
 pub fn Message.period(self) -> Int? { @tracker?.schedule.period.length }
+
+// Replaces its declaration, if it has one.
+pub fn Message.declare(edit self, expected: Declaration) { @declaration = expected }
 
 // Takes the frame that was last added to `wire`, and adds the episodes that it ends to `out`.
 pub fn Message.observe(

@@ -23,7 +23,14 @@ pub type Timer {
 }
   claim @cyclic.expected_from >= 0 and 0 < @longest_cycle < @cyclic.timeout <= @longest_gap
 
-pub fn Timer.new(id: Id, cyclic: Cyclic, tolerance: Percent, timestamp_error: Time) -> Timer {
+// `last_stamp` is that of the message's latest frame, if it has come already.
+pub fn Timer.new(
+  id: Id,
+  cyclic: Cyclic,
+  tolerance: Percent,
+  timestamp_error: Time,
+  last_stamp: Time?,
+) -> Timer {
   proved require cyclic.expected_from >= 0 and cyclic.cycle_time > 0 and cyclic.has_valid_timeout()
 
   Timer {
@@ -31,6 +38,7 @@ pub fn Timer.new(id: Id, cyclic: Cyclic, tolerance: Percent, timestamp_error: Ti
     cyclic,
     longest_cycle: cyclic.cycle_time + cyclic.tolerance(tolerance),
     longest_gap: cyclic.timeout + timestamp_error,
+    last_stamp,
   }
 }
 

@@ -83,14 +83,22 @@ pub spec fn Timers.follow_on_from(self, before: Timers, sender: Id?) -> Bool {
 
 pub fn Timers.new() -> Timers { Timers {} }
 
+// It replaces any timer that the message had.
 pub fn Timers.add(edit self, timer: Timer) {
   claim @timers.get(timer.id) == timer and @now == old @now
   claim every other: Id {
     other == timer.id or @timers.get(other) == (old @timers).get(other)
   }
 
+  @remove(timer.id)
   @timers[timer.id] = timer
   enqueue(timer, edit @running, edit @held)
+}
+
+fn Timers.remove(edit self, id: Id) {
+  if @timers.swap_remove(id) is none { return }
+  @running.retain(place => place.id != id, is_ahead)
+  @held.retain(place => place.id != id, is_ahead)
 }
 
 // Takes the frame that was last added to `wire`. The one before it ended at `last_end`.
@@ -164,7 +172,7 @@ fn Timers.check(
       }
     }
 
-    edit timer = @timers.get(id) else panic("a timer is never removed")
+    edit timer = @timers.get(id) else panic("a timer is removed along with its place")
     timer.check(now, last_end, wire, @now, edit out)
     enqueue(timer, edit @running, edit @held)
   }

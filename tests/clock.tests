@@ -1,13 +1,8 @@
 // The clock call reports timeouts on a quiet wire.
 
 import bustiming { Frame, Id, Reader, Settings, Summary, Timeout }
-import ./bench { ms, new_reader, told, us }
-import ./expected { counted, every_10_ms, expecting, hear, stamped, times, watched }
-
-fn at_time(edit reader: Reader, time: Int) -> List<Text> {
-  reader.advance(time)
-  told(reader.take_episodes())
-}
+import ./bench { ms, new_reader, us }
+import ./expected { at_time, counted, every_10_ms, expecting, hear, stamped, times, watched }
 
 test "a message that never comes is reported, though nothing is ever pushed" {
   declaration = every_10_ms(expected_from: 500 * ms)
@@ -56,12 +51,13 @@ test "after a clock call an earlier time is out of order, and its own isn't" {
   expect reader.push(stamped(0x100, [5 * ms])[0]) succeeds
 }
 
-test "nothing can be declared after a clock call, unless that was refused" {
+test "a message can't be expected before a clock call, unless that was refused" {
   var reader = new_reader()
   expect reader.advance(-1) fails :bad_time
-  reader.declare(watched, :event_driven)
-  reader.advance(0)
-  expect reader.declare(Id { number: 1 }, :event_driven) fails :started
+  reader.declare(watched, every_10_ms())
+  reader.advance(5 * ms)
+  expect reader.declare(watched, every_10_ms(expected_from: 5 * ms - 1)) fails :out_of_order
+  expect reader.declare(watched, every_10_ms(expected_from: 5 * ms)) succeeds
 }
 
 test "a clock call shows that the wire has had room since a flood" {

@@ -37,10 +37,9 @@ test "a bad declaration is refused with its reason, and the run goes on without 
   expect hear_all(edit reader, [], end: 2 * hour) == []
 }
 
-test "a message is declared once, but an extended identifier is another message" {
-  var reader = expecting()
-  expect reader.declare(watched, :event_driven) fails :already_declared
-  expect reader.declare(watched, every_10_ms()) fails :already_declared
+test "a declaration replaces the last, but an extended identifier is another message" {
+  var reader = expecting(each(every_10_ms(15 * ms), Declaration.event_driven))
+  reader.declare(watched, every_10_ms())
   extended = Id { number: 0x200, is_extended: true }
   reader.declare(extended, :event_driven)
   expect reader.summaries() == [
@@ -49,11 +48,11 @@ test "a message is declared once, but an extended identifier is another message"
   ]
 }
 
-test "nothing can be declared after a frame or after finishing" {
+test "a message can't be expected before the last frame, or declared after finishing" {
   declaration = each(every_10_ms(), Declaration.event_driven)
   var reader = new_reader()
-  _ = hear(edit reader, stamped(0x100, [0]))
-  expect reader.declare(watched, declaration) fails :started
+  _ = hear(edit reader, stamped(0x100, [1]))
+  expect reader.declare(watched, every_10_ms()) fails :out_of_order
   expect reader.summaries().size == 1
 
   reader = new_reader()

@@ -44,3 +44,9 @@ pub fn hear_all(edit reader: Reader, frames: [Frame], end: Int? = none) -> List<
   reader.finish(end else ((frames.map(frame => frame.time).max() else 0) + 1 * ms))
   during + told(reader.take_episodes())
 }
+
+// Makes a clock call, and tells the episodes that are then ready.
+pub fn at_time(edit reader: Reader, time: Int) -> List<Text> {
+  reader.advance(time)
+  told(reader.take_episodes())
+}
