@@ -9,6 +9,10 @@ pub data Cyclic { cycle_time: Int, timeout: Int, expected_from: Int }
 // An `event_driven` message comes whenever it has something to say, so it never gets a period.
 pub type Declaration = event_driven | cyclic(Cyclic)
 
+pub fn Declaration.cycle_time(self) -> Int? {
+  if self is :cyclic(cyclic) { cyclic.cycle_time } else { none }
+}
+
 const hour = 3_600_000_000_000
 
 pub fn Cyclic.has_valid_timeout(self) -> Bool {

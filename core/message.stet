@@ -26,6 +26,9 @@ const settling_frames = 16
 // A message that has been in doubt for this many frames has no stable period.
 const doubtful_frames = 96
 
+// A sender has this many frames to change to a new cycle time.
+const changing_frames = 100
+
 pub data Limits { tolerance: Percent, drift: PartsPerMillion }
 
 pub type Message {
@@ -44,6 +47,7 @@ pub type Message {
   off_since: Int = 0,  // When its latest run of frames that were off the schedule was due to begin.
   left_at: Int? = none,  // The same for the first such run that's still in doubt.
   has_wrong_cycle: Bool = false,  // That's been reported, and the period hasn't been right since.
+  checks_cycle_from: Int = 0,  // How many frames it needs to have had for a wrong cycle.
   pub readonly drafts: Drafts,
   evidence: ProofOnly<Evidence?> = proof_only(none),  // What a period was last learned from.
 }
@@ -122,7 +126,14 @@ pub fn Message.new(
 pub fn Message.period(self) -> Int? { @tracker?.schedule.period.length }
 
 // Replaces its declaration, if it has one.
-pub fn Message.declare(edit self, expected: Declaration) { @declaration = expected }
+pub fn Message.declare(edit self, expected: Declaration) {
+  if expected.cycle_time() != @declaration?.cycle_time() {
+    @has_wrong_cycle = false
+    @checks_cycle_from = @frames + changing_frames
+  }
+
+  @declaration = expected
+}
 
 // Takes the frame that was last added to `wire`, and adds the episodes that it ends to `out`.
 pub fn Message.observe(
@@ -270,6 +281,7 @@ fn Message.report_if_lost(self, had: Int?, wire: Wire, edit out: List<Episode>) 
 fn Message.check_cycle(edit self, wire: Wire, edit out: List<Episode>) {
   some(:cyclic(cyclic)) = @declaration else return
   known = @tracker else return
+  if @frames < @checks_cycle_from { return }
 
   // Dropped frames may have stretched the period, so it shows neither a wrong cycle nor a right
   // one.
