@@ -96,8 +96,6 @@ pub type Refusal =
   | out_of_order
   | overlaps
   | finished
-  | started
-  | already_declared
   | bad_cycle_time
   | bad_timeout
 
@@ -114,8 +112,6 @@ export fn Refusal.explain(self) -> Text {
     :out_of_order => "the time is before the last frame's or the last clock call's"
     :overlaps => "the frame overlaps the last one, so a bit rate or timestamp_error is too low"
     :finished => "the run has finished"
-    :started => "the run has started, so it's too late to declare a message"
-    :already_declared => "the message has already been declared"
     :bad_cycle_time => "the cycle time isn't positive"
     :bad_timeout => "the timeout is under one and a half cycles, or over an hour"
   }
@@ -187,7 +183,8 @@ export fn Reader.new(settings: Settings) -> Reader {
   Reader { settings, wire: Wire(settings.timestamp_error, settings.history_frames) }
 }
 
-// Says what's expected of a message from now on, in place of any earlier declaration.
+// Says what's expected of a message from now on, in place of any earlier declaration. If that
+// takes its period away, there's an irregular episode.
 export fn Reader.declare(edit self, id: Id, expected: Declaration) fails Refusal {
   claim succeeds == (old self).can_declare(id, expected)
   claim if succeeds { @declarations.get(id) == expected }
@@ -204,28 +201,29 @@ export fn Reader.declare(edit self, id: Id, expected: Declaration) fails Refusal
     declarations: @declarations,
     timers: @timers,
     messages: @messages,
+    episodes: @episodes,
   })
 
   claim @timers.now == old @timers.now
 
   if @is_finished { fail :finished }
   if not id.is_valid() { fail :bad_id }
+  now = @now()
   if expected is :cyclic(cyclic) {
     if Time.of(cyclic.expected_from) is none { fail :bad_time }
     if cyclic.cycle_time <= 0 { fail :bad_cycle_time }
     if not cyclic.has_valid_timeout() { fail :bad_timeout }
-    if cyclic.expected_from < @now() { fail :out_of_order }
+    if cyclic.expected_from < now { fail :out_of_order }
     last_stamp = @messages.get(id)?.last_stamp
     @timers.add(
       Timer(id, cyclic, @settings.tolerance_percent, @settings.timestamp_error, last_stamp)
     )
   } else {
-    if @wire.end is not none or @clock is not none { fail :started }
-    if @declarations.has(id) { fail :already_declared }
+    @timers.remove(id)
   }
 
   @declarations[id] = expected
-  if edit @messages.get(id) is some(known) { known.declare(expected) }
+  if edit @messages.get(id) is some(known) { known.declare(expected, now, @wire, edit @episodes) }
 }
 
 // Call this for every frame on the wire, in order. One that's left out makes the wire look idle.
@@ -422,8 +420,6 @@ spec fn Reader.can_declare(self, id: Id, expected: Declaration) -> Bool {
         and cycle_time > 0
         and 3 * cycle_time <= 2 * timeout
         and timeout <= 60 * 60 * 1_000_000_000
-    } else {
-      @wire.log.is_empty() and @clock is none and not @declarations.has(id)
     }
 }
 

@@ -165,7 +165,8 @@ pub fn Drafts.end_frame(edit self, edit out: List<Episode>) {
   @release(draft => draft.open_for == 0 and draft.is_confirmed, edit out)
 }
 
-pub fn Drafts.end_run(edit self, edit out: List<Episode>) {
+// It moves the confirmed episodes to `out`, though they could have grown, and drops the rest.
+pub fn Drafts.end_all(edit self, edit out: List<Episode>) {
   claim only_moves(old self, old out, self, out)
 
   @release(draft => draft.is_confirmed, edit out)

@@ -26,7 +26,8 @@ pub data Restart { is_counted: Bool }
 pub data Drift { old_period: Int, new_period: Int }
 
 // The message has lost its stable `period`, which is in nanoseconds. The episode runs from when the
-// first frame that left the schedule was due, to the frame at which the period was given up.
+// first frame that left the schedule was due, to the frame at which the period was given up. If a
+// declaration took the period away, it runs to the wire's last frame or clock call before that.
 pub data Irregular { period: Int }
 
 // A cyclic message was away for longer than its timeout. The episode runs from its timer's start

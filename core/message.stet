@@ -47,6 +47,7 @@ pub type Message {
   off_since: Int = 0,  // When its latest run of frames that were off the schedule was due to begin.
   left_at: Int? = none,  // The same for the first such run that's still in doubt.
   has_wrong_cycle: Bool = false,  // That's been reported, and the period hasn't been right since.
+  learns_from: Int = 0,  // How many frames it needs to have had for a period.
   checks_cycle_from: Int = 0,  // How many frames it needs to have had for a wrong cycle.
   pub readonly drafts: Drafts,
   evidence: ProofOnly<Evidence?> = proof_only(none),  // What a period was last learned from.
@@ -125,14 +126,40 @@ pub fn Message.new(
 
 pub fn Message.period(self) -> Int? { @tracker?.schedule.period.length }
 
-// Replaces its declaration, if it has one.
-pub fn Message.declare(edit self, expected: Declaration) {
+// Replaces any declaration that it has at the time `now`, and adds the episodes that end then to
+// `out`.
+pub fn Message.declare(
+  edit self,
+  expected: Declaration,
+  now: Time,
+  wire: Wire,
+  edit out: List<Episode>,
+) {
+  if @declaration is some(:event_driven) {
+    // Its bursts say nothing about a period that it keeps later.
+    @learns_from = @frames + learning_frames
+  } else if expected is :event_driven {
+    @forget_period(now, wire, edit out)
+  }
+
   if expected.cycle_time() != @declaration?.cycle_time() {
     @has_wrong_cycle = false
     @checks_cycle_from = @frames + changing_frames
   }
 
   @declaration = expected
+}
+
+// What's been confirmed still stands, but no more frames will settle a doubt.
+fn Message.forget_period(edit self, now: Time, wire: Wire, edit out: List<Episode>) {
+  if @tracker is not none { @drafts.withdraw(@usual_gap()) }
+  @drafts.confirm()
+  @drafts.end_all(edit out)
+  @baseline = none
+  schedule = @tracker?.schedule else return
+  out.push(@irregular(schedule.period.length, @left_at else schedule.due(1), now, wire))
+  @tracker = none
+  @doubt = 0
 }
 
 // Takes the frame that was last added to `wire`, and adds the episodes that it ends to `out`.
@@ -195,7 +222,9 @@ pub fn Message.observe(
     found = verdict.judge_unscheduled(@previous, wait, step)
     record(edit @drafts, found, @previous.wait.start, wait, reading, wire)
     @previous = Previous { wait }
-    if @recent.size == learning_frames and @declaration is not some(:event_driven) {
+    if @recent.size == learning_frames
+        and @frames >= @learns_from
+        and @declaration is not some(:event_driven) {
       _ = @learn(learning_frames, wire)
     }
   }
@@ -241,7 +270,7 @@ pub fn Message.finish(edit self, end: Int, heard_until: Int, wire: Wire, edit ou
     @drafts.confirm()
   }
 
-  @drafts.end_run(edit out)
+  @drafts.end_all(edit out)
   @check_cycle(wire, edit out)
   @report_if_lost(period, wire, edit out)
 }
@@ -261,19 +290,14 @@ fn Message.report_if_lost(self, had: Int?, wire: Wire, edit out: List<Episode>) 
   period = had else return
   if @tracker is not none { return }
   left_at = @left_at else panic("a period is only given up once frames have left its schedule")
+  out.push(@irregular(period, left_at, @previous.wait.start, wire))
+}
 
+fn Message.irregular(self, period: Int, left_at: Int, to: Int, wire: Wire) -> Episode {
   // A rush of early frames can be over before the first of them was due.
-  to = @previous.wait.start
   from = min(left_at, to)
   finding: Finding = :irregular(Irregular { period })
-  out.push(Episode {
-    id: @drafts.id,
-    from,
-    to,
-    frames: 0,
-    finding,
-    traffic: wire.traffic(from, to),
-  })
+  Episode { id: @drafts.id, from, to, frames: 0, finding, traffic: wire.traffic(from, to) }
 }
 
 // Adds an episode to `out` if the period has just been found to differ from the declared cycle

@@ -95,7 +95,7 @@ pub fn Timers.add(edit self, timer: Timer) {
   enqueue(timer, edit @running, edit @held)
 }
 
-fn Timers.remove(edit self, id: Id) {
+pub fn Timers.remove(edit self, id: Id) {
   if @timers.swap_remove(id) is none { return }
   @running.retain(place => place.id != id, is_ahead)
   @held.retain(place => place.id != id, is_ahead)

@@ -1,6 +1,6 @@
 import bustiming { Cyclic, Declaration, Id, Refusal, Summary }
 import ./bench { ms, new_reader, us }
-import ./expected { counted, every_10_ms, expecting, hear, hear_all, stamped, times, watched }
+import ./expected { counted, every_10_ms, expecting, hear, hear_all, stamped, transfers, watched }
 
 const hour = 3_600_000 * ms
 
@@ -75,11 +75,6 @@ test "summaries give each message's declaration, whether or not it came" {
     (0x100, 2, none),
     (0x200, 1, some(every_10_ms())),
   ]
-}
-
-// Ten bursts of 100 frames, 1 ms apart.
-fn transfers() -> List<Int> {
-  times(1_000_500 * us, 10_005 * ms, 1_000_500 * us).flat_map(at => times(at, at + 99 * ms, 1 * ms))
 }
 
 test "pauses between diagnostic transfers aren't episodes if the message is event-driven" {

@@ -1,7 +1,7 @@
 // Runs with declared messages, whose frames are given by their timestamps.
 
 import bustiming { Counter, Cyclic, Declaration, Frame, Id, Reader }
-import ./bench { ms, new_reader, told }
+import ./bench { ms, new_reader, told, us }
 
 // Message 200 (hex) is the one that most tests watch. Episodes are told with its number as 512.
 pub const watched = Id { number: 0x200 }
@@ -49,4 +49,16 @@ pub fn hear_all(edit reader: Reader, frames: [Frame], end: Int? = none) -> List<
 pub fn at_time(edit reader: Reader, time: Int) -> List<Text> {
   reader.advance(time)
   told(reader.take_episodes())
+}
+
+// Message 200 has come every 10 ms up to `time`.
+pub fn awake_until(time: Int) -> Reader {
+  var reader = expecting()
+  expect hear(edit reader, counted(0x200, times(10 * ms, time, 10 * ms))) == []
+  reader
+}
+
+// Ten bursts of 100 frames, 1 ms apart.
+pub fn transfers() -> List<Int> {
+  times(1_000_500 * us, 10_005 * ms, 1_000_500 * us).flat_map(at => times(at, at + 99 * ms, 1 * ms))
 }

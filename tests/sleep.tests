@@ -1,16 +1,9 @@
 // A cyclic declaration during the run replaces its message's timer.
 
-import bustiming { Id, Reader, Timeout }
+import bustiming { Id, Timeout }
 import ./bench { ms, new_reader, us }
 import ./expected {
-  at_time, counted, every_10_ms, expecting, hear, hear_all, stamped, times, watched,
-}
-
-// Message 200 has come every 10 ms up to `time`.
-fn awake_until(time: Int) -> Reader {
-  var reader = expecting()
-  expect hear(edit reader, counted(0x200, times(10 * ms, time, 10 * ms))) == []
-  reader
+  at_time, awake_until, counted, every_10_ms, expecting, hear, hear_all, stamped, times, watched,
 }
 
 test "a planned sleep is no timeout, and waking is a restart" {
@@ -52,9 +45,8 @@ test "a timeout that's ready stays so, and the same silence can have another" {
 }
 
 test "a timer that's waiting for the wire to have room is dropped too" {
-  var reader = expecting()
+  var reader = awake_until(100 * ms)
   reader.declare(Id { number: 0x010 }, :event_driven)
-  expect hear(edit reader, counted(0x200, times(10 * ms, 100 * ms, 10 * ms))) == []
   expect hear(edit reader, stamped(0x010, times(105 * ms, 150 * ms, 250 * us)))
     == ["512: timeout by congestion, 100-130"]
   reader.declare(watched, every_10_ms(expected_from: 1000 * ms))

@@ -75,7 +75,7 @@ class Reader {
   Reader &operator=(const Reader &) = delete;
   ~Reader() { bustiming_drop_Reader(&raw_); }
 
-  // Messages have to be declared before the first frame. Times are in nanoseconds.
+  // A declaration replaces the message's last one, at any point in the run. Times are in nanoseconds.
   void declare_cyclic(Id id, int64_t cycle_time, int64_t timeout, int64_t expected_from) {
     bustiming_Declaration declaration{};
     declaration.kind = bustiming_Declaration_cyclic;

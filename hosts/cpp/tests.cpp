@@ -84,7 +84,7 @@ void declarations_are_listed_or_refused() {
   Reader reader(bustiming::default_settings(bit_rate));
   reader.declare_cyclic({0x200, false}, 10 * ms, 30 * ms, 500 * ms);
   reader.declare_event_driven({0x7E8, false});
-  EXPECT(throws<bustiming::Refused>([&] { reader.declare_event_driven({0x200, false}); }));
+  EXPECT(throws<bustiming::Refused>([&] { reader.declare_event_driven({0x800, false}); }));
   EXPECT(throws<bustiming::Refused>([&] { reader.declare_cyclic({1, false}, INT64_MAX, INT64_MIN, 0); }));
 
   auto summaries = reader.summaries();
