@@ -55,8 +55,17 @@ type Power = Int where 0 <= it <= 61
 type Repeats = Int where 1 <= it <= 50
 
 // Some frames of one message, `2^gap` ns apart plus up to `2^jitter`, whose counter goes up by
-// `step`.
-data Spell { is_urgent: Bool, gap: Power, jitter: Power, step: u32?, repeats: Repeats }
+// `step`. It may be declared afresh before them.
+data Spell {
+  is_urgent: Bool,
+  gap: Power,
+  jitter: Power,
+  step: u32?,
+  repeats: Repeats,
+  change: Change,
+}
+
+type Change = same | event_driven | cyclic(CyclePower)
 type Spells = List<Spell> where it.size <= 12
 
 // A cycle time of `2^cycle` ns, from the time `2^from`.
@@ -68,6 +77,7 @@ test "no timing or counter is too strange to read" (
   seed: u64,
   is_fast: Bool,
   expectation: Expectation?,
+  has_changes: Bool,
 ) {
   var reader = Reader(bustiming.default_settings(if is_fast { 1_000_000_000 } else { 500_000 }))
   if expectation is some(Expectation { cycle, from }) {
@@ -77,13 +87,24 @@ test "no timing or counter is too strange to read" (
 
   var rng = random.new(seed), time = 0, value: u32 = 0
   for spell in spells {
+    id = Id { number: u32(spell.is_urgent) }
+    match if has_changes { spell.change } else { :same } {
+      :same => {}
+      :event_driven => reader.declare(id, :event_driven)
+      :cyclic(cycle) => reader.declare(id, :cyclic(Cyclic {
+        cycle_time: 1 << cycle,
+        timeout: 3 << cycle,
+        expected_from: time,
+      }))
+    }
+
     for _ in 0..spell.repeats {
       gap = (if is_fast { 50 } else { 100 * us }) + (1 << spell.gap) + rng.below(1 << spell.jitter)
       if gap > 4_000_000_000_000_000_000 - time { continue }
       time += gap
       value = value +% (spell.step else 0)
       counter = spell.step.map(_ => Counter { value, last: u32.max_value() })
-      reader.push(Frame { time, id: Id { number: u32(spell.is_urgent) }, length: 0, counter })
+      reader.push(Frame { time, id, length: 0, counter })
     }
   }
 

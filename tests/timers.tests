@@ -72,25 +72,27 @@ fn longest_frame(rig: Rig) -> Int {
 
 const messages = 6
 
+// It's expected from `now` or later.
+fn any_cyclic(edit rig: Rig, now: Int) -> Cyclic {
+  round = rig.round()
+  cycle_time = 1 + rig.rng.below(3 * round)
+  timeout = (3 * cycle_time + 1) / 2 + rig.rng.below(2) * rig.rng.below(2 * cycle_time)
+  Cyclic { cycle_time, timeout, expected_from: now + rig.rng.below(2) * rig.rng.below(20 * round) }
+}
+
 test "timeouts agree with a slow model, and each is ready as soon as it can be" (
   seed: u64,
   tolerance: Percent,
+  has_changes: Bool,
 ) {
   var rig = Rig(seed, tolerance, messages), queued = List<Queued>()
-  var reader = Reader(rig.settings), declared = List<(u32, Cyclic)>()
+  var reader = Reader(rig.settings), declared = List<Cyclic?>.filled(messages, none)
   round = rig.round()
   for number in 0..messages {
-    cycle_time = 1 + rig.rng.below(3 * round)
-    timeout = (3 * cycle_time + 1) / 2 + rig.rng.below(2) * rig.rng.below(2 * cycle_time)
-    cyclic = Cyclic {
-      cycle_time,
-      timeout,
-      expected_from: rig.rng.below(2) * rig.rng.below(20 * round),
-    }
-
+    cyclic = any_cyclic(edit rig, 0)
     if rig.rng.below(4) > 0 {
       reader.declare(rig.id(u32(number)), :cyclic(cyclic))
-      declared.push((u32(number), cyclic))
+      declared[number] = cyclic
     }
 
     for _ in 0..rig.rng.below(12) {
@@ -106,12 +108,26 @@ test "timeouts agree with a slow model, and each is ready as soon as it can be" 
 
   sent = rig.transmit(queued)
   frames = rig.stamp(sent)
-  var found = List<Report>(), known_until = 0, time = 0
-  for frame in frames {
+  var found = List<Report>(), wanted = List<Report>(), known_until = 0, time = 0
+  for at, frame in frames {
     while rig.rng.below(3) == 0 {
       time += rig.rng.below(frame.time - time + 1)
       reader.advance(time)
       take_reports(edit reader, rig, time - longest_frame(rig), edit known_until, edit found)
+    }
+
+    // A declaration ends the last one's run, as far as that's known, and begins another.
+    while has_changes and rig.rng.below(8) == 0 {
+      number = u32(rig.rng.below(messages))
+      if declared[number] is some(last) {
+        wanted.append(model(rig, frames[..at], number, last, known_until))
+      }
+
+      declared[number] = if rig.rng.below(4) > 0 { any_cyclic(edit rig, time) } else { none }
+      reader.declare(
+        rig.id(number),
+        if declared[number] is some(next) { :cyclic(next) } else { :event_driven },
+      )
     }
 
     time = frame.time
@@ -122,8 +138,14 @@ test "timeouts agree with a slow model, and each is ready as soon as it can be" 
   time += rig.rng.below(10 * round)
   reader.finish(time)
   take_reports(edit reader, rig, time - longest_frame(rig), edit known_until, edit found)
+  for number, cyclic in declared {
+    if cyclic is some(last) {
+      wanted.append(model(rig, frames, u32(number), last, known_until))
+    }
+  }
+
   expect found.sorted_by(report => number_of(report.id))
-    == declared.flat_map(((number, cyclic)) => model(rig, frames, number, cyclic, known_until))
+    == wanted.sorted_by(report => number_of(report.id))
 }
 
 // The run is now known up to `time`. The timeouts that are ready must have passed since the last
