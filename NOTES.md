@@ -4,6 +4,9 @@
 - **Should it be an episode when a message that has a period is declared as event-driven?** The ticket
   takes the period away and mentions none, but rule 7 needs one. So it's an irregular episode, which
   names no cause, though the change was planned.
+- **May a wrong cycle be held back past the 100th frame after a new cycle time?** Frames that wait for long
+  enough suit any schedule, so the old period can live on. That gave a healthy sender a wrong cycle in about
+  1 of 50 harsh simulated runs, against rule 5. So it's held back, as Other rules says, and 100,000 had none.
 
 ## Rules that always hold
 1. A delay or a timeout is blamed on congestion only if the wire was busy while the message was due.
@@ -116,6 +119,9 @@ The owner has accepted these.
 - When a message that has had frames is given a new cycle time, it has no wrong cycle until its 100th
   frame after that, even if the run ends. One that was undeclared or event-driven had no cycle time.
   Declaring the same cycle time again neither ends that wait nor starts it afresh.
+- Once a message has been declared after its first frame, it has no wrong cycle while a sender that keeps
+  the cycle could have sent the first or the second half of its last 32 frames, with or without a counter.
+  To be too fast, they have to gain over half the tolerance a frame, however long they waited.
 - When a message becomes event-driven, its episodes that were still going on are ready at once. What was
   in doubt is dropped, as for any lost period. The irregular episode runs from when its first frame in
   doubt was due, or else its next one, to the wire's last frame or clock call.

@@ -44,3 +44,12 @@ pub fn could_send(cyclic: Cyclic, samples: [Sample], size: Int, percent: Percent
   i128(last.wait.from - first.wait.latest)
     <= i128(last.slot - first.slot) * i128(cyclic.cycle_time + tolerance / 2)
 }
+
+// Whether the frames came faster than the cycle allows, however long they waited. Half of the
+// tolerance allows for the sender's clock.
+pub fn are_too_close(cyclic: Cyclic, samples: [Sample], percent: Percent) -> Bool {
+  first = samples[0]
+  last = samples[samples.size - 1]
+  i128(last.wait.latest - first.wait.from)
+    < i128(last.slot - first.slot) * i128(cyclic.cycle_time - cyclic.tolerance(percent) / 2)
+}

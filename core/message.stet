@@ -5,7 +5,7 @@
 
 import ./can { Id }
 import ./counter { Counter, Step, follows }
-import ./declaration { Declaration, could_send }
+import ./declaration { Cyclic, Declaration, are_too_close, could_send }
 import ./diary { Entry, Evidence }
 import ./drafts { Drafts, Incident }
 import ./episode {
@@ -49,6 +49,7 @@ pub type Message {
   has_wrong_cycle: Bool = false,  // That's been reported, and the period hasn't been right since.
   learns_from: Int = 0,  // How many frames it needs to have had for a period.
   checks_cycle_from: Int = 0,  // How many frames it needs to have had for a wrong cycle.
+  was_declared_late: Bool = false,  // It's been declared since its first frame.
   pub readonly drafts: Drafts,
   evidence: ProofOnly<Evidence?> = proof_only(none),  // What a period was last learned from.
 }
@@ -148,6 +149,7 @@ pub fn Message.declare(
   }
 
   @declaration = expected
+  @was_declared_late = true
 }
 
 // What's been confirmed still stands, but no more frames will settle a doubt.
@@ -315,6 +317,14 @@ fn Message.check_cycle(edit self, wire: Wire, edit out: List<Episode>) {
   if excess <= 0 { @has_wrong_cycle = false }
   if @has_wrong_cycle or excess <= period.error { return }
 
+  // Frames that wait for long enough suit any schedule, so an earlier mode's period can live on.
+  // The frames have to show the fault in both of their halves, since a planned sleep may be in
+  // either.
+  if @was_declared_late
+      and @recent.chunks(learning_frames / 2).any(half => @could_keep(cyclic, period, half)) {
+    return
+  }
+
   // A message with a counter gets no benefit of the doubt, but can still drop frames unseen.
   if period.length > cyclic.cycle_time
       and @last_counter is some(reading)
@@ -332,6 +342,16 @@ fn Message.check_cycle(edit self, wire: Wire, edit out: List<Episode>) {
     finding: :wrong_cycle(WrongCycle { cycle_time: cyclic.cycle_time, period: period.length }),
     traffic: wire.traffic(from, @last_stamp),
   })
+}
+
+// Whether a sender that keeps the cycle could have sent these frames, whatever `period` says.
+fn Message.could_keep(self, cyclic: Cyclic, period: Period, samples: [Sample]) -> Bool {
+  if period.length < cyclic.cycle_time {
+    return not are_too_close(cyclic, samples, @limits.tolerance)
+  }
+
+  // Having no counter hides as much as the smallest does.
+  could_send(cyclic, samples, @last_counter?.size() else 2, @limits.tolerance)
 }
 
 // With no counter, a long wait gives the sender the benefit of the doubt. Once the long waits are

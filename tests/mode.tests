@@ -1,7 +1,7 @@
 // A sender that's given a new cycle time has 100 frames to change to it.
 
 import bustiming { Cyclic, Declaration, Frame, Reader, WrongCycle }
-import ./bench { ms, new_reader }
+import ./bench { burst, cyclic, ms, new_reader, transmit, us, without_counters }
 import ./expected { counted, every_10_ms, expecting, hear, hear_all, times, watched }
 
 fn every_50_ms(expected_from: Int) -> Declaration {
@@ -47,7 +47,31 @@ test "one that doesn't has a wrong cycle at its 100th frame" {
   expect hear_all(edit reader, frames[300..]) == []
 }
 
-test "a run that ends before then has none" {
+test "so does one that's only just too fast or too slow, though each of its frames waits" {
+  gap = each(8500 * us, 11_500 * us)
+  own = cyclic(0x200, 0, gap, 400)
+  ahead = own.flat_map(queued => burst(1, queued.at, 8))
+  frames = transmit(each(own, without_counters(own)) + ahead)
+  var reader = expecting(:cyclic(Cyclic { cycle_time: gap, timeout: 30 * ms, expected_from: 0 }))
+  expect hear(edit reader, frames[..9 * 200]).all(line => not line.starts_with("512:"))
+
+  // It may also be expected from a time among the frames that show it.
+  reader.declare(watched, every_10_ms(expected_from: each(200, 290, 299, 350) * gap))
+  expect wrong_at(edit reader, frames[9 * 200..]) == [frames[9 * 300 - 1].time / ms]
+}
+
+test "a sender that changes late has none, if its last 16 frames keep the new cycle" {
+  (slow_from, wrong) = each((284, 0), (285, 0), (286, 1))
+  change = slow_from * 10 * ms
+  frames =
+    counted(0x200, times(10 * ms, change, 10 * ms) + times(change + 50 * ms, 9000 * ms, 50 * ms))
+  var reader = expecting()
+  _ = hear(edit reader, frames[..200])
+  reader.declare(watched, every_50_ms(2000 * ms))
+  expect wrong_at(edit reader, frames[200..]).size == wrong
+}
+
+test "a run that ends before the 100th frame has none" {
   frames = two_speeds(10 * ms, 10 * ms)
   var reader = expecting()
   _ = hear(edit reader, frames[..200])
