@@ -158,6 +158,7 @@ pub type Reader {
       not @timers.timers.has(id)
     }
   }
+  claim every _, known in @messages { known.last_stamp <= @wire.heard_to() }
   claim @timers.are_current(@wire.log, @wire.heard_to())
   claim @is_finished or @timers.now <= max(@wire.heard_to(), @clock else 0)
   // An event-driven message never has a period.
@@ -188,12 +189,50 @@ export fn Reader.new(settings: Settings) -> Reader {
 export fn Reader.declare(edit self, id: Id, expected: Declaration) fails Refusal {
   claim succeeds == (old self).can_declare(id, expected)
   claim if succeeds { @declarations.get(id) == expected }
-
   claim if fails { identical(self, old self) }
+
+  // A new timer runs from when the message is expected, and knows whether it has come.
+  claim if succeeds and expected is :cyclic(cyclic) {
+    @timers.timers.get(id) is some(own)
+      and own.since() == cyclic.expected_from
+      and not own.is_overdue(@timers.now)
+      and (own.last_stamp is not none) == @messages.has(id)
+  }
+
+  // What's known of the message carries on.
+  claim if old @messages.get(id) is some(before) {
+    @messages.get(id) is some(known) and known.carries_on_from(before)
+  } else {
+    not @messages.has(id)
+  }
+
+  // Only an event-driven message loses its period, and it gets one episode that says so.
+  claim if expected is :cyclic(_) {
+    @period_of(id) == old @period_of(id) and @episodes == old @episodes
+  }
+
+  claim if old @period_of(id) is some(period) and not @has_period(id) {
+    @episodes.last() is some(last)
+      and last.says_lost(id, period)
+      and episode.irregulars_in(@episodes) == episode.irregulars_in(old @episodes) + 1
+  } else {
+    episode.irregulars_in(@episodes) == episode.irregulars_in(old @episodes)
+  }
+
+  // The episodes that were ready stay so. No new one is a timeout, or a delay without a period.
+  claim (old @episodes).is_prefix_of(@episodes)
+  claim every episode in @episodes {
+    (old @episodes).has(episode) or (episode.id == id and episode.finding is not :timeout(_))
+  }
+
+  claim old @has_period(id) or episode.delays_in(@episodes) == episode.delays_in(old @episodes)
+
+  // Nothing else changes.
   claim every other: Id {
     other == id
       or (@declarations.get(other) == (old @declarations).get(other)
-        and @timers.timers.get(other) == (old @timers).timers.get(other))
+        and @timers.timers.get(other) == (old @timers).timers.get(other)
+        and identical(@messages.get(other), (old self).messages.get(other)))
   }
 
   claim identical(self, Reader {

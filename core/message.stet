@@ -99,7 +99,17 @@ spec fn Message.is_review_of(self, before: Message) -> Bool {
   @drafts.add_no_blame_to(before.drafts)
     and @limits == before.limits
     and @declaration == before.declaration
+    and @last_stamp == before.last_stamp
     and (before.evidence is none or @evidence is not none)
+}
+
+// It has the frames that `before` had, with the same counter and longest gap.
+pub spec fn Message.carries_on_from(self, before: Message) -> Bool {
+  @drafts.has_frames_of(before.drafts)
+    and @frames == before.frames
+    and @last_stamp == before.last_stamp
+    and @last_counter == before.last_counter
+    and @longest_gap == before.longest_gap
 }
 
 pub fn Message.new(
@@ -136,6 +146,24 @@ pub fn Message.declare(
   wire: Wire,
   edit out: List<Episode>,
 ) {
+  claim @declaration == expected and @carries_on_from(old self)
+  claim @limits == old @limits and @has_shown_period() == (old self).has_shown_period()
+  claim if expected is :cyclic(_) {
+    @period() == old @period() and out == old out
+  } else {
+    @period() is none
+  }
+
+  claim @drafts.accounts_for(old out, out) and @owns_up_to(old @period(), old out, out)
+  claim if old @period() is none { delays_in(out) == delays_in(old out) }
+  claim every episode in out {
+    (old out).has(episode) or match episode.finding {
+      :delay(_) => @has_shown_period()
+      :loss(_) => not diary.counts_normally(@drafts.entries)
+      else => true
+    }
+  }
+
   if @declaration is some(:event_driven) {
     // Its bursts say nothing about a period that it keeps later.
     @learns_from = @frames + learning_frames
@@ -192,7 +220,7 @@ pub fn Message.observe(
     if episode.finding is :delay(_) { (old out).has(episode) or @has_shown_period() }
   }
 
-  claim @last_counter == reading and @declaration == old @declaration
+  claim @last_stamp == stamp and @last_counter == reading and @declaration == old @declaration
   claim if follows(old @last_counter, reading) {
     @drafts.lost() + lost_in(out) <= old (@drafts.lost() + lost_in(out))
   }
@@ -244,7 +272,7 @@ pub fn Message.finish(edit self, end: Int, heard_until: Int, wire: Wire, edit ou
   claim @drafts.has_frames_of(old @drafts) and @drafts.accounts_for(old out, out)
   claim if old @period() is none or @period() is none { delays_in(out) == delays_in(old out) }
   claim old @period() is not none or @period() is none
-  claim @declaration == old @declaration
+  claim @declaration == old @declaration and @last_stamp == old @last_stamp
   claim @owns_up_to(old @period(), old out, out)
   claim every episode in out { (old out).has(episode) or @may_end_with(episode, end) }
 
@@ -305,6 +333,13 @@ fn Message.irregular(self, period: Int, left_at: Int, to: Int, wire: Wire) -> Ep
 // Adds an episode to `out` if the period has just been found to differ from the declared cycle
 // time.
 fn Message.check_cycle(edit self, wire: Wire, edit out: List<Episode>) {
+  claim identical(self, Message { ..old self, has_wrong_cycle: @has_wrong_cycle })
+  claim out == old out
+    or (out.last() is some(last)
+      and out == old out + [last]
+      and last.id == @drafts.id
+      and last.finding is :wrong_cycle(_))
+
   some(:cyclic(cyclic)) = @declaration else return
   known = @tracker else return
   if @frames < @checks_cycle_from { return }

@@ -96,6 +96,11 @@ pub fn Timers.add(edit self, timer: Timer) {
 }
 
 pub fn Timers.remove(edit self, id: Id) {
+  claim not @timers.has(id) and @now == old @now
+  claim every other: Id {
+    other == id or @timers.get(other) == (old @timers).get(other)
+  }
+
   if @timers.swap_remove(id) is none { return }
   @running.retain(place => place.id != id, is_ahead)
   @held.retain(place => place.id != id, is_ahead)
