@@ -261,6 +261,44 @@ void faults_are_found() {
   EXPECT(std::abs(only(dead, bustiming_Finding_loss).frames - 5 * second / dead.period) <= 2);
 }
 
+// The whole car sleeps from 5 to 8 s. One controller never wakes, and one wakes as event-driven.
+void a_planned_sleep_only_times_out_what_fails_to_wake() {
+  std::vector<Sender> senders = car(seed);
+  for (Sender &sender : senders) sender.fault = reboot(5 * second, 8 * second + sender.phase);
+  Sender &dead = senders[seed % senders.size()], &chatty = senders[(seed + 7) % senders.size()];
+  dead.fault = lossy(5 * second, INT64_MAX);
+
+  Reader reader(bustiming::default_settings(bit_rate));
+  auto expect_from = [&](int64_t time) {
+    for (const Sender &sender : senders) reader.declare_cyclic(id_of(sender), sender.period, 3 * sender.period, time);
+  };
+
+  expect_from(0);
+  bool has_slept = false;
+  run(senders, 12 * second, seed, [&](const Sent &each) {
+    if (each.frame.time > 5 * second && !has_slept) {
+      EXPECT(throws<bustiming::Refused>([&] { expect_from(4 * second); }));
+      expect_from(8 * second);
+      reader.declare_event_driven(id_of(chatty));
+      has_slept = true;
+    }
+    reader.push(each.frame);
+  });
+
+  int timeouts = 0, irregulars = 0;
+  for (const auto &episode : reader.take_episodes()) {
+    EXPECT(episode.finding.kind != bustiming_Finding_wrong_cycle);
+    if (episode.finding.kind == bustiming_Finding_timeout) {
+      timeouts++;
+      EXPECT(episode.id.number == dead.id && episode.from == 8 * second && episode.finding.timeout.has_come);
+    } else if (episode.finding.kind == bustiming_Finding_irregular) {
+      irregulars++;
+      EXPECT(episode.id.number == chatty.id);
+    }
+  }
+  EXPECT(timeouts == 1 && irregulars == 1);
+}
+
 // An identifier, and a kind of finding.
 using Findings = std::multiset<std::pair<uint32_t, int>>;
 
@@ -395,6 +433,7 @@ int main(int argc, char **argv) {
     periods_and_stretches_match_the_bench();
     healthy_senders_are_never_blamed();
     faults_are_found();
+    a_planned_sleep_only_times_out_what_fails_to_wake();
     a_mixed_car_is_read_with_other_settings();
     no_sender_is_blamed_however_long_the_wire_is_full();
     jitter_is_no_drift_however_tight_the_limit_is();
