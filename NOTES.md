@@ -124,6 +124,7 @@ The owner has accepted these.
   To be too fast, they have to gain over half the tolerance a frame, however long they waited.
 - When a message becomes event-driven, its episodes that were still going on are ready at once. What was
   in doubt is dropped, as for any lost period. The irregular episode runs from when its first frame in
-  doubt was due, or else its next one, to the wire's last frame or clock call.
+  doubt was due, or else its next one, to the wire's last frame or clock call. A silence that's still
+  going on then is only part of that episode, however long it is.
 - When an event-driven message becomes cyclic, its period is learned from the frames after that alone. It
   isn't a drift from any period that it once had.

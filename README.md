@@ -10,7 +10,7 @@ and pushes each frame. The reader gives back episodes, each with the traffic tha
 | loss | Frames never came, by the rolling counter or by the timing. It has a cause too. |
 | restart | The counter began again, or the message came back from a silence on a new schedule. |
 | drift | The period changed to another steady one. |
-| irregular | The message lost its period, as when it's late by uneven amounts for a long time. It names no cause, and gives the period that was lost. It runs from when the first frame that left the schedule was due, to the frame at which the period was given up, and is ready at once. |
+| irregular | The message lost its period, as when it's late by uneven amounts for a long time. It names no cause, and gives the period that was lost. It runs from when the first frame that left the schedule was due, to the frame at which the period was given up, and is ready at once. Declaring the message as event-driven also takes its period. |
 | timeout | A message that you declared as cyclic was away for longer than its timeout. It has a cause, and says whether the message had ever come. |
 | wrong_cycle | Such a message's learned period isn't its cycle time. It gives both, spans the frames that were measured, and is ready at once. |
 
@@ -106,11 +106,11 @@ int main() {
 ```
 This prints `200 had never come by 530 ms`.
 
-- **Declare each message once, before the first frame or clock call.** A timeout may be from one and a
-  half cycles to an hour. A bad declaration throws `bustiming::Refused`, and changes nothing.
+- **Declare a message at any time before finishing.** A timeout may be from one and a half cycles to an
+  hour. A bad declaration throws `bustiming::Refused`, and changes nothing.
 - **An event-driven message never gets a period,** so its pauses aren't episodes. Its counter still
   shows losses and restarts, and its frames are still traffic.
-- **A cyclic message's timer** starts when it's first expected, and again at each later frame's
+- **A cyclic message's timer** starts when it's expected, and again at each later frame's
   timestamp. If more than the timeout plus `timestamp_error` passes with no frame, that's a timeout. It
   needs no learned period, and runs from the timer's start for the length of the timeout.
 - **A timeout's cause** is `congestion` if, from a cycle plus the tolerance after the start until the
@@ -121,14 +121,55 @@ This prints `200 had never come by 530 ms`.
   and so does this clock call. An earlier time is then out of order. A frame may still be on the wire, so
   `advance` and `finish` leave out the time that the longest takes, which is 1.5 ms at 500 kbit/s.
 - **A cycle is wrong** if the period differs from it by more than the tolerance plus the error in
-  measuring it. There's no second episode until the period has been within the tolerance again. It's
-  held back during the benefit of the doubt, or while whole turns of a counter that were dropped in long
-  waits could explain it.
+  measuring it. There's no second episode until the period has been within the tolerance again, or
+  there's a new cycle time. It's held back during the benefit of the doubt, or while whole turns of a
+  counter that were dropped in long waits could explain it.
 
 Declaring 200 messages took eight hours of a half-full wire from 21 s to 23 s, and a test checks that it
 adds at most half to six kinds of run. But listing a timeout's traffic takes time, so a run that's full of
 them is slower. One with a flood in every second took up to 1.5 times as long, and one with a timeout for
 every frame took 8 times as long, which was 3 µs a frame.
+
+## Plan a sleep, or change a mode
+To put a message to sleep, declare it again, expected from when it should wake.
+```cpp
+#include <cstdio>
+#include "bustiming.hpp"
+
+int main() {
+  constexpr int64_t ms = 1'000'000;
+  bustiming::Reader reader(bustiming::default_settings(500'000));
+  bustiming::Frame frame{};
+  frame.id.number = 0x200;
+  frame.length = 8;
+
+  reader.declare_cyclic(frame.id, 10 * ms, 30 * ms, 0);
+  for (frame.time = 10 * ms; frame.time <= 2000 * ms; frame.time += 10 * ms) reader.push(frame);
+
+  // The car sleeps for five seconds, and this controller fails to wake.
+  reader.declare_cyclic(frame.id, 10 * ms, 30 * ms, 7000 * ms);
+  reader.advance(7032 * ms);
+  for (const auto &episode : reader.take_episodes()) {
+    if (episode.finding.kind != bustiming_Finding_timeout) continue;
+    std::printf("%X timed out from %.0f to %.0f ms\n", episode.id.number, episode.from / 1e6, episode.to / 1e6);
+  }
+}
+```
+This prints `200 timed out from 7000 to 7030 ms`, and nothing about the sleep.
+
+- **A declaration replaces the message's last one,** and drops its timer. Its count of frames, its counter
+  and its longest gap carry on, and episodes that are ready stay so.
+- **A cyclic one can't be expected from before the last frame or clock call.** Frames that come before
+  it's expected don't start its timer.
+- **A sleep only spares the message a timeout.** It keeps its learned period, so the silence is still a
+  restart or a loss when it wakes, or a loss if the run finishes first.
+- **A new cycle time gives the sender time to change.** If the message has had frames, it has no wrong
+  cycle until its 100th frame after that. The change itself is still a drift. A busy wire can keep the
+  old period alive for longer, so the latest frames have to show a wrong cycle too, as NOTES.md says.
+- **Declaring it as event-driven takes away any period,** and an irregular episode says so at once. If
+  it's made cyclic again, it learns a new one from its next 32 frames.
+
+Replacing a timer takes longer the more messages are cyclic. It took 0.5 µs with 200, and 4 µs with 2,048.
 
 ## The benefit of the doubt
 With no counter, nothing shows the frames that a controller drops while it waits for the wire. A
@@ -171,10 +212,10 @@ These are proved, for any settings and any frames:
   Each frame is taken to have started as early as it could have, with the most stuff bits and
   `timestamp_error`, and a late one missed its deadline even so.
 - A message has a period, or is called late, only if 32 of its frames in a row have kept one at some
-  time in the run, as NOTES.md defines that. No delay is reported for it while it has no period.
-- A message never loses its period, in `push` or `finish`, without an irregular episode that gives that
-  period. `push` adds just one for it, and none otherwise. That `finish` does the same, and the
-  episode's times and traffic, are only tested.
+  time in the run, as NOTES.md defines that. No call reports a delay for it if it had no period.
+- A message never loses its period without an irregular episode that gives that period. `push` and
+  `declare` add just one for it, and none otherwise. That `finish` does the same, and the episode's
+  times and traffic, are only tested.
 - A frame whose counter goes up by one, or wraps from its last value to its first, adds no lost
   frames. While the run lasts, a message whose counter has only done that has no losses.
 - For such a message, the only loss that `finish` reports is a silence at the end, of frames that
@@ -182,12 +223,14 @@ These are proved, for any settings and any frames:
 - When a loss is judged, congestion isn't blamed if the frames on both sides found the wire idle.
 - A frame is accepted exactly if the run hasn't finished, its fields are valid, and it can fit after
   the last frame with no stuff bits and all of `timestamp_error`. A call that's refused changes nothing.
-- A declaration is accepted exactly if it's valid, is its message's first, and comes before any frame,
-  clock call or `finish`. An event-driven message never has a period.
-- When a cyclic message has been away for more than its timeout plus `timestamp_error`, the first call
-  that shows it reports a timeout. `advance` and `finish` leave out the time of the longest frame. No
-  other message has a timeout, and none is reported early. Each is as long as the message's timeout, and
-  says rightly whether it had come.
+- A declaration is accepted exactly if it's valid, the run hasn't finished, and it doesn't expect its
+  message from before the last frame or clock call. An event-driven message never has a period.
+- A declaration keeps its message's count of frames, counter and longest gap, and a cyclic one keeps its
+  period. Episodes that are ready stay so, and what's known of other messages doesn't change.
+- When a cyclic message has been away for more than its timeout plus `timestamp_error`, since its latest
+  declaration expected it, the first call that shows it reports a timeout. `advance` and `finish` leave
+  out the time of the longest frame. No other message has a timeout, and none is reported early. Each is
+  as long as the message's timeout, and says rightly whether it had come.
 - A silence's first timeout is blamed on congestion exactly if, from a cycle plus the tolerance after
   its start, frames that you pushed filled the wire and no less urgent one started, until one of them
   reached its end. A second never is. That a second comes when it should, and that there are no more, is
@@ -199,9 +242,9 @@ and NOTES.md has the known exceptions. The benefit of the doubt is only tested a
 
 The rest is only tested too. That includes noticing that a message has a period or has lost it, and
 that each fault is found at all. It also includes the rest of what decides a loss's cause, restarts,
-drift, wrong cycles, the summaries, the lists of traffic and the C++ wrapper. The tests use simulated
-benches that know the truth, and no capture from a real car. They vary every setting, the kind of frame,
-its length, its stuff bits and the errors in the timestamps.
+drift, wrong cycles and the wait for them, the summaries, the lists of traffic and the C++ wrapper. The
+tests use simulated benches that know the truth, and no capture from a real car. They vary every setting,
+the kind of frame, its length, its stuff bits and the errors in the timestamps.
 
 Indexes and arithmetic are checked at run time. If one of those checks fails, or memory runs out, the
 process aborts.
