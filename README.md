@@ -204,41 +204,52 @@ in each run, and nine in ten of them are blamed on congestion. With gaps from 8 
 about one.
 
 ## What's proved, and what's tested
-These are proved, for any settings and any frames:
-- A delay is made of consecutive frames of its message that were each late for the same cause, and
-  it shows the worst of them.
-- Each of those frames is blamed on congestion if, from its deadline until it was sent, frames that
-  you pushed before it filled the wire and no less urgent one started. Otherwise its sender is blamed.
-  Each frame is taken to have started as early as it could have, with the most stuff bits and
-  `timestamp_error`, and a late one missed its deadline even so.
-- A message has a period, or is called late, only if 32 of its frames in a row have kept one at some
-  time in the run, as NOTES.md defines that. No call reports a delay for it if it had no period.
-- A message never loses its period without an irregular episode that gives that period. `push` and
-  `declare` add just one for it, and none otherwise. That `finish` does the same, and the episode's
+These are proved, for any settings and any frames. Each frame is taken to have started as early as it
+could have, with the most stuff bits and all of `timestamp_error`. The wire is *held* against a message
+while frames that you pushed fill it, and no less urgent one starts. Its own frames count too.
+
+Delays and periods:
+- A delay is made of consecutive frames of its message that each missed their deadline for the same cause,
+  and it shows the worst of them.
+- Each of those frames is blamed on congestion if the wire was held from its deadline until it was sent.
+  Otherwise its sender is blamed.
+- A message has a period, or is called late, only if 32 of its frames in a row have kept some period at
+  some time in the run, as NOTES.md defines that. That it's the period in a summary or an episode, and that
+  the sender still keeps it, are only tested.
+- No call reports a delay for a message that had no period, and an event-driven message never has one.
+- The reader never gives up a period without an irregular episode that gives that period. `push` and
+  `declare` add just one, and none at any other time. That `finish` adds no extra ones, and the episode's
   times and traffic, are only tested.
-- A frame whose counter goes up by one, or wraps from its last value to its first, adds no lost
-  frames. While the run lasts, a message whose counter has only done that has no losses.
-- For such a message, the only loss that `finish` reports is a silence at the end, of frames that
-  were due more than a period before it. That they really never came is only tested.
+
+Losses:
+- A frame whose counter goes up by one, or wraps from its last value to its first, adds no lost frames.
+- A message whose counter has only done that has no losses while the run lasts. `finish` can only add a
+  silence at the end, of frames that were due more than a period before it. That they really never came
+  is only tested.
 - When a loss is judged, congestion isn't blamed if the frames on both sides found the wire idle.
-- A frame is accepted exactly if the run hasn't finished, its fields are valid, and it can fit after
-  the last frame with no stuff bits and all of `timestamp_error`. A call that's refused changes nothing.
+
+Timeouts:
+- When a cyclic message has been away for more than its timeout plus `timestamp_error`, the first frame,
+  clock call or `finish` that shows it reports a timeout. The last two leave out the time of the longest
+  frame. Time away only counts from when the latest declaration expects the message.
+- No other message has a timeout, and none is reported early. Each is as long as the message's timeout, and
+  says rightly whether it had come.
+- A silence's first timeout is blamed on congestion exactly if the wire was held from a cycle plus the
+  tolerance after its start, until a frame reached its end. A second never is. That a second comes when it
+  should, and that there are no more, is only tested, against a slow model.
+
+Calls:
+- A frame is accepted exactly if the run hasn't finished, its fields are valid, it isn't before the last
+  frame or clock call, and it can fit after the last frame with no stuff bits and all of `timestamp_error`.
 - A declaration is accepted exactly if it's valid, the run hasn't finished, and it doesn't expect its
-  message from before the last frame or clock call. An event-driven message never has a period.
+  message from before the last frame or clock call.
 - A declaration keeps its message's count of frames, counter and longest gap, and a cyclic one keeps its
   period. Episodes that are ready stay so, and what's known of other messages doesn't change.
-- When a cyclic message has been away for more than its timeout plus `timestamp_error`, since its latest
-  declaration expected it, the first call that shows it reports a timeout. `advance` and `finish` leave
-  out the time of the longest frame. No other message has a timeout, and none is reported early. Each is
-  as long as the message's timeout, and says rightly whether it had come.
-- A silence's first timeout is blamed on congestion exactly if, from a cycle plus the tolerance after
-  its start, frames that you pushed filled the wire and no less urgent one started, until one of them
-  reached its end. A second never is. That a second comes when it should, and that there are no more, is
-  only tested, against a slow model.
+- A call that's refused changes nothing.
 
 The proofs take the reader's word for two things, which are only tested: a frame's length in time,
-and when it was due, with its deadline. So it's only tested that healthy senders are never blamed,
-and NOTES.md has the known exceptions. The benefit of the doubt is only tested as well.
+and when it was due, with its deadline. So it's only tested that healthy senders are never blamed.
+NOTES.md and REVIEWS.md have the known exceptions. The benefit of the doubt is only tested as well.
 
 The rest is only tested too. That includes noticing that a message has a period or has lost it, and
 that each fault is found at all. It also includes the rest of what decides a loss's cause, restarts,
