@@ -32,6 +32,17 @@ pub fn counted(number: u32, stamps: [Int]) -> List<Frame> {
   frames
 }
 
+// Message 200's frames.
+pub fn frames_at(stamps: [Int], has_counter: Bool) -> List<Frame> {
+  if has_counter { counted(0x200, stamps) } else { stamped(0x200, stamps) }
+}
+
+// Whether message 200's period is within 0.1% of this one.
+pub fn has_period(reader: Reader, period: Int) -> Bool {
+  summary = reader.summaries().first_where(each => each.id == watched) else return false
+  summary.period is some(found) and (found - period).abs() <= period / 1000
+}
+
 // Pushes the frames in order of time, and tells the episodes that are then ready.
 pub fn hear(edit reader: Reader, frames: [Frame]) -> List<Text> {
   for frame in frames.sorted_by(frame => frame.time) { reader.push(frame) }
