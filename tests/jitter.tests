@@ -1,8 +1,10 @@
 // A sender whose frames jitter, and whose period changes.
 
 import bustiming { Frame }
+import random { Rng }
 import ./bench { ms, new_reader, us }
-import ./expected { frames_at, has_period, hear_all, stamped, times }
+import ./expected { frames_at, has_period, hear, hear_all, stamped, times }
+import ./rig { one_of }
 
 // 1,000 frames every 10 ms and then 5,000 every 10.1 ms, with the `jitter` added to them in turn.
 fn slowing(jitter: [Int]) -> List<Int> {
@@ -40,4 +42,40 @@ test "with no counter, it has only lost the frames that are missing" {
   frames = stamped(0x200, slowing([500, 250, 0]))
   expect after_drift(frames) == []
   expect after_drift(frames[..5000] + frames[5020..]) == ["512: 20 lost by sender, 50400-50612"]
+}
+
+// Each frame is up to `most` late, at random or in a pattern that repeats.
+pub fn jittered(edit rng: Rng, stamps: [Int], most: Int) -> List<Int> {
+  turn = one_of(edit rng, [1, 2, 3, 7])
+  List.filled_by(stamps.size, at => {
+    stamps[at] + if turn == 1 { rng.below(most + 1) } else { most * (at % turn) / (turn - 1) }
+  })
+}
+
+fn period_after(frames: [Frame]) -> Int? {
+  var reader = new_reader()
+  _ = hear(edit reader, frames)
+  reader.summaries()[0].period
+}
+
+test "a lone message that settles on a period gets it, as it would have from the start" (
+  seed: u64,
+  has_counter: Bool,
+) {
+  var rng = random.new(seed)
+  steady = times(10 * ms, (1 + rng.below(400)) * 10 * ms, 10 * ms)
+  var before = jittered(edit rng, steady, rng.below(2) * rng.below(900 * us))
+  for _ in 0..rng.below(2) * rng.below(150) {
+    before.push(before[before.size - 1] + 1 * ms + rng.below(20 * ms))
+  }
+
+  change = one_of(edit rng, [20, 50, 200, 8000]) * us
+  period = 10 * ms - change + rng.below(2 * change)
+  start = before[before.size - 1] + period + rng.below(2) * rng.below(period)
+  settled = jittered(edit rng, times(start, start + 1000 * period, period), rng.below(period / 12))
+
+  // Jitter makes either measurement a little rough, but the past mustn't add to that.
+  fresh = period_after(frames_at(settled, has_counter)) else return
+  expect period_after(frames_at(before + settled, has_counter)) is some(found)
+    and (found - period).abs() <= max((fresh - period).abs(), period / 1000)
 }
