@@ -498,8 +498,8 @@ fn Message.check_drift(edit self, wire: Wire) -> Bool {
   if not period.differs_from(baseline, @limits.drift) {
     if period.error < baseline.error { @drafts.refine_drift(period.length) }
 
-    // Only a much better measurement replaces the baseline, or it would follow a slow drift.
-    if period.error < baseline.error / 2 { @baseline = period }
+    // Only a clearly better measurement replaces the baseline, or it would follow a slow drift.
+    if period.error < baseline.error - baseline.error / 16 { @baseline = period }
     return false
   }
 

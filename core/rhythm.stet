@@ -111,20 +111,35 @@ pub spec fn is_stable(samples: [Sample], origin: Int, period: Int, percent: Int)
 }
 
 // Returns the schedule whose slot 0 is the last sample's, or none if the samples have no stable
-// period. Their slots have to increase. A `known` period is kept over one that's much rougher and
-// doesn't contradict it, as when the samples span a change in the traffic.
+// period. Their slots have to increase. If waits leave their own period much rougher than a `known`
+// one, and they keep that, it's used instead. Frames that all found the wire idle speak for
+// themselves, since their sender may have changed by less than they can prove.
 pub fn fit(samples: [Sample], tolerance: Percent, known: Period? = none) -> Schedule? {
   claim if result is some(found) {
     is_stable(samples, found.origin, found.period.length, tolerance)
   }
 
-  var period = try measure(samples)
+  var period = try measure(samples, tolerance)
   unhindered = samples.filter(sample => sample.wait.is_unhindered())
-  if measure(unhindered) is some(other) and other.error <= period.error { period = other }
-  if known is some(other)
-      and other.error < period.error / 2
-      and (other.length - period.length).abs() <= period.error {
+  if measure(unhindered, tolerance) is some(other) and other.error <= period.error {
     period = other
+  }
+
+  if known is some(other)
+      and unhindered.size < samples.size
+      and other.error < period.error / 2
+      and (other.length - period.length).abs() <= period.error
+      and fit_period(samples, other, tolerance) is some(schedule) {
+    return schedule
+  }
+
+  fit_period(samples, period, tolerance)
+}
+
+// Returns the schedule with this period, or none if the samples don't keep it.
+fn fit_period(samples: [Sample], period: Period, tolerance: Percent) -> Schedule? {
+  claim if result is some(found) {
+    is_stable(samples, found.origin, found.period.length, tolerance)
   }
 
   // So rough a period says nothing, and its error would add up to more than the clock's range.
@@ -157,9 +172,10 @@ const enough_for_strays = 24
 
 // Pairs each frame in the first half with one in the second, and takes the median of their periods,
 // so that a few strays don't matter.
-fn measure(samples: [Sample]) -> Period? {
+fn measure(samples: [Sample], tolerance: Percent) -> Period? {
   if samples.size < 8 { return none }
-  length = median_of_pairs(samples, (a, b) => (b.wait.latest - a.wait.latest) / (b.slot - a.slot))
+  lengths = sorted_pairs(samples, (a, b) => (b.wait.latest - a.wait.latest) / (b.slot - a.slot))
+  var length = median(lengths)
   if not is_plausible(length, samples) { return none }
 
   // The more the starts scatter, and the closer a pair's frames are, the more it could be out.
@@ -172,20 +188,35 @@ fn measure(samples: [Sample]) -> Period? {
   }
 
   // Starts that don't scatter can still mislead, if the waits or the rounding change steadily.
-  hidden = median_of_pairs(samples, (a, b) => {
+  hidden = median(sorted_pairs(samples, (a, b) => {
     max(a.wait.longest(), b.wait.longest()).ceil_div(b.slot - a.slot)
-  })
+  }))
 
-  span = median_of_pairs(samples, (a, b) => b.slot - a.slot)
+  span = median(sorted_pairs(samples, (a, b) => b.slot - a.slot))
   error = max(4 * (scatter / span), scatter / span + hidden)
+
+  // Jitter that repeats can leave no pair near the true period, so those that differ only by jitter
+  // are averaged. That would let waits count too, so then the median stands.
+  if samples.all(sample => sample.wait.is_unhindered()) {
+    length = mean_near(lengths, length, min(4 * (scatter / span), length / 50 * tolerance / span))
+  }
+
   if error < length { Period { length, error } } else { none }
 }
 
-fn median_of_pairs(samples: [Sample], value: fn(Sample, Sample) -> Int) -> Int {
+fn median(sorted: [Int]) -> Int { sorted[sorted.size / 2] }
+
+// The mean of the values that are within `reach` of `middle`, which has to be one of them.
+fn mean_near(values: [Int], middle: Int, reach: Int) -> Int {
+  near = values.filter(value => (value - middle).abs() <= reach)
+  middle + near.sum(value => value - middle) / near.size
+}
+
+fn sorted_pairs(samples: [Sample], value: fn(Sample, Sample) -> Int) -> List<Int> {
   half = (samples.size + 1) / 2
   var values = List.filled_by(samples.size - half, at => value(samples[at], samples[at + half]))
   values.sort()
-  values[values.size / 2]
+  values
 }
 
 // A schedule that's longer than the clock's whole range can't be the one that the samples keep.

@@ -2,8 +2,8 @@
 
 import bustiming { Frame }
 import random { Rng }
-import ./bench { ms, new_reader, us }
-import ./expected { frames_at, has_period, hear, hear_all, stamped, times }
+import ./bench { ms, new_reader, told, us }
+import ./expected { frames_at, has_period, hear, stamped, times }
 import ./rig { one_of }
 
 // 1,000 frames every 10 ms and then 5,000 every 10.1 ms, with the `jitter` added to them in turn.
@@ -17,10 +17,14 @@ fn slowing(jitter: [Int]) -> List<Int> {
 // The first episode has to be a drift to 10.1 ms. This tells the rest.
 fn after_drift(frames: [Frame], end: Int? = none) -> List<Text> {
   var reader = new_reader()
-  lines = hear_all(edit reader, frames, end)
-  expect lines[0].starts_with("512: drift from 10000 to 10100 us")
+  for frame in frames { reader.push(frame) }
+  reader.finish(end else (frames[frames.size - 1].time + 1 * ms))
+  episodes = reader.take_episodes()
+  expect episodes[0].finding is :drift(drift)
+    and (drift.old_period - 10 * ms).abs() <= 10 * us
+    and (drift.new_period - 10_100 * us).abs() <= 10 * us
   expect has_period(reader, 10_100 * us)
-  lines[1..]
+  told(episodes[1..])
 }
 
 test "a sender that slows while every other frame is a little later has drifted" {
