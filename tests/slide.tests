@@ -1,0 +1,41 @@
+// A sender whose clock slides through other traffic isn't late when it comes out.
+
+import ./bench { Queued, burst, cyclic, ms, new_reader, postponed, transmit, us, without_counters }
+import ./expected { has_period, hear_all, times }
+
+// Message 200 is queued every 10 ms up to 3 s, and then every 10.01 ms.
+fn sliding() -> List<Queued> {
+  var queued = cyclic(0x200, 10 * ms, 10 * ms, 1000)
+  for at in 300..1000 { queued[at].at += (at - 299) * 10 * us }
+  queued
+}
+
+// What's said of message 200, which has to end with this period.
+fn own_story(own: [Queued], traffic: [Queued], has_counter: Bool, period: Int) -> List<Text> {
+  frames = transmit(traffic + if has_counter { own } else { without_counters(own) }, 250 * us)
+  var reader = new_reader()
+  lines = hear_all(edit reader, frames)
+  expect has_period(reader, period)
+  lines.filter(line => line.starts_with("512:"))
+}
+
+fn eight_every_10_ms() -> List<Queued> {
+  times(10_250 * us, 10_000_250 * us, 10 * ms).flat_map(at => burst(0x100, at, 8))
+}
+
+test "a clock that slows by 0.1% has only its delays by congestion" {
+  expect own_story(sliding(), eight_every_10_ms(), each(true, false), 10_010 * us)
+    == ["512: 203 late by congestion, 3250-5272"]
+}
+
+test "and a frame that's really late afterward is found" {
+  late = postponed(sliding(), 799, 800, 3 * ms)
+  expect own_story(late, eight_every_10_ms(), each(true, false), 10_010 * us)
+    == ["512: 203 late by congestion, 3250-5272", "512: 1 late by sender, 8005-8008"]
+}
+
+test "so is one that follows a single long wait" {
+  late = postponed(cyclic(0x200, 10 * ms, 10 * ms, 200), 100, 101, 3 * ms)
+  expect own_story(late, burst(0x010, 999 * ms, 30), true, 10 * ms)
+    == ["512: 1 late by congestion, 1000-1006", "512: 1 late by sender, 1010-1013"]
+}
