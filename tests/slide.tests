@@ -1,7 +1,13 @@
 // A sender whose clock slides through other traffic isn't late when it comes out.
 
-import ./bench { Queued, burst, cyclic, ms, new_reader, postponed, transmit, us, without_counters }
-import ./expected { has_period, hear_all, times }
+import bustiming { Delay, Episode }
+import random
+import ./bench {
+  Queued, burst, cyclic, episodes_of, ms, new_reader, postponed, transmit, us, without_counters,
+}
+import ./expected { has_period, hear_all, times, watched }
+import ./jitter { jittered }
+import ./rig { one_of }
 
 // Message 200 is queued every 10 ms up to 3 s, and then every 10.01 ms.
 fn sliding() -> List<Queued> {
@@ -38,4 +44,33 @@ test "so is one that follows a single long wait" {
   late = postponed(cyclic(0x200, 10 * ms, 10 * ms, 200), 100, 101, 3 * ms)
   expect own_story(late, burst(0x010, 999 * ms, 30), true, 10 * ms)
     == ["512: 1 late by congestion, 1000-1006", "512: 1 late by sender, 1010-1013"]
+}
+
+// Its period changes by up to 2%, with up to 5% of jitter, among bursts that have about that
+// period.
+fn episodes_of_slide(seed: u64, has_counter: Bool) -> List<Episode> {
+  var rng = random.new(seed)
+  change = (33 + rng.below(200)) * 10 * ms
+  period = 10 * ms + (rng.below(401) - 200) * us / one_of(edit rng, [1, 1, 4, 20])
+  due = times(0, change, 10 * ms) + times(change + period, 7000 * ms, period)
+  var own = cyclic(0x200, 0, 10 * ms, due.size), traffic = List<Queued>()
+  most = one_of(edit rng, [0, 100, 490]) * us
+  for at, time in jittered(edit rng, due, most) { own[at].at = time }
+  for _ in 0..1 + rng.below(2) {
+    frames = 1 + rng.below(16)
+    gap = 10 * ms + rng.below(2) * (rng.below(201) - 100) * us
+    traffic.append(times(rng.below(10 * ms), 6900 * ms, gap).flat_map(at => burst(1, at, frames)))
+  }
+
+  episodes_of(traffic + if has_counter { own } else { without_counters(own) })
+    .filter(episode => episode.id == watched)
+}
+
+test "no sender whose period changes by up to 2% is blamed for a delay, whatever it slides through" (
+  seed: u64,
+  has_counter: Bool,
+) {
+  for episode in episodes_of_slide(seed, has_counter) {
+    expect episode.finding is not :delay(Delay { cause: :sender, .. })
+  }
 }
