@@ -125,7 +125,7 @@ pub fn Message.new(
     limits,
     declaration,
     last_stamp: stamp,
-    previous: Previous { wait },
+    previous: Previous(wait),
     last_counter: reading,
     recent: [Sample { slot: 0, wait }],
     drafts: Drafts(
@@ -241,9 +241,9 @@ pub fn Message.observe(
     gap_from = min(known.schedule.due(1), @previous.wait.start)
     due = first_due(known.schedule, found)
     is_kept = keeps(known.schedule, found, wait, @recent)
+    @previous = @previous.followed_by(known.schedule, wait, found)
     move_on(edit known, found, wait)
     record(edit @drafts, found, gap_from, wait, reading, wire)
-    @previous = @previous.followed_by(wait, found)
     @score(is_kept, due)
     @review_benefit(wire)
     _ = @check_drift(wire)
@@ -251,7 +251,7 @@ pub fn Message.observe(
   } else {
     found = verdict.judge_unscheduled(@previous, wait, step)
     record(edit @drafts, found, @previous.wait.start, wait, reading, wire)
-    @previous = Previous { wait }
+    @previous = Previous(wait)
     if @recent.size == learning_frames
         and @frames >= @learns_from
         and @declaration is not some(:event_driven) {

@@ -37,6 +37,9 @@ fn Schedule.early_margin(self, slot: Int) -> Int {
   @tolerance + @lead + max(slot, 1) * @period.error
 }
 
+// The longest period of a sender that's sliding. The rest of the tolerance is left for its jitter.
+pub fn Schedule.slowest_period(self) -> Int { @period.length + @period.error + @tolerance / 5 }
+
 // Renumbers the slots so that `slot` is 0. The error in the period adds up along the way.
 pub fn Schedule.advance(edit self, slot: Int) {
   @origin = @due(slot)

@@ -9,6 +9,10 @@ import ./wire { Wait }
 pub data Previous {
   wait: Wait,
 
+  // The latest that it can have been queued, if its sender slid away from the schedule while waits
+  // hid that.
+  queued_by: Int,
+
   // A frame came before its slot, and none has kept the schedule since. It may have been an extra
   // frame or the slot's own, so the count of slots may be one short.
   was_early: Bool = false,
@@ -29,11 +33,17 @@ pub data Verdict {
   restart: Restart? = none,
 }
 
-pub fn Previous.followed_by(self, wait: Wait, verdict: Verdict) -> Previous {
+// A frame that had no schedule.
+pub fn Previous.new(wait: Wait) -> Previous { Previous { wait, queued_by: wait.latest } }
+
+// The next frame got this verdict from `schedule`.
+pub fn Previous.followed_by(self, schedule: Schedule, wait: Wait, verdict: Verdict) -> Previous {
   is_behind = verdict.delay is some(delay) and (@is_behind or delay.cause is :sender)
   was_early =
     verdict.restart is none and (verdict.slots == 0 or (@was_early and not verdict.keeps_schedule))
-  Previous { wait, was_early, is_behind, has_benefit: @has_benefit }
+  slid_to = @queued_by + max(verdict.slots, 1) * schedule.slowest_period()
+  queued_by = slid_to.clamp(wait.from, wait.latest)
+  Previous { wait, queued_by, was_early, is_behind, has_benefit: @has_benefit }
 }
 
 // The frame surely missed its deadline, and the sender is blamed just when it can't have been
@@ -210,6 +220,7 @@ fn is_sudden(schedule: Schedule, previous: Previous, wait: Wait, slot: Int) -> B
   longest_period = schedule.period.length + schedule.period.error
   excess = wait.from - queued - slot * longest_period - schedule.tolerance
 
-  // If the previous frame waited, it's only the schedule that says when it was queued.
-  excess > min(schedule.lag, previous.wait.latest - queued)
+  // If the previous frame waited, it's only the schedule that says when it was queued, and the
+  // sender may have left that.
+  excess > max(min(schedule.lag, previous.wait.latest - queued), previous.queued_by - queued)
 }
