@@ -1,6 +1,6 @@
 // A sender whose clock slides through other traffic isn't late when it comes out.
 
-import bustiming { Delay, Episode }
+import bustiming { Delay, Episode, Loss }
 import random
 import ./bench {
   Queued, burst, cyclic, episodes_of, ms, new_reader, postponed, transmit, us, without_counters,
@@ -73,4 +73,14 @@ test "no sender whose period changes by up to 2% is blamed for a delay, whatever
   for episode in episodes_of_slide(seed, has_counter) {
     expect episode.finding is not :delay(Delay { cause: :sender, .. })
   }
+}
+
+fn expect_no_loss(seed: u64, has_counter: Bool) {
+  for episode in episodes_of_slide(seed, has_counter) {
+    expect episode.finding is not :loss(Loss { cause: :sender, .. }) | :restart(_)
+  }
+}
+
+test "with no counter, one that slides a whole period between schedules has lost nothing" {
+  expect_no_loss(u64(each(64, 185, 212, 542, 563)), has_counter: false)
 }
