@@ -68,6 +68,11 @@ pub fn judge(schedule: Schedule, previous: Previous, wait: Wait, step: Step) -> 
   claim if result.delay is some(delay) { follows_from(delay, wait) }
   claim is_fair_to_traffic(result.loss, previous.wait, wait)
 
+  // With no counter, a sender hasn't lost a frame if this one came a period after the last.
+  claim if step is :unknown and result.loss?.cause is some(:sender) {
+    wait.from - previous.queued_by > schedule.period.length + schedule.tolerance
+  }
+
   slots = schedule.slots(wait)
   slot = choose_slot(slots, step)
   if is_restart(schedule, previous, wait, slot, step) {

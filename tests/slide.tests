@@ -84,3 +84,7 @@ fn expect_no_loss(seed: u64, has_counter: Bool) {
 test "with no counter, one that slides a whole period between schedules has lost nothing" {
   expect_no_loss(u64(each(64, 185, 212, 542, 563)), has_counter: false)
 }
+
+test "nor is any of them blamed for a loss" (seed: u64, has_counter: Bool) {
+  expect_no_loss(seed, has_counter)
+}
