@@ -171,6 +171,12 @@ fn find_loss(schedule: Schedule, previous: Previous, wait: Wait, step: Step, slo
   if missing < 1 { return none }
   cause = cause_of_loss(schedule, previous, wait, missing)
   if cause is :sender and is_excused(schedule, previous, wait) { return none }
+
+  // A sender that slides passes from one slot to the next with no gap.
+  if cause is :sender and step is :unknown and may_have_slid(schedule, previous, wait) {
+    return none
+  }
+
   Loss { cause, missing, is_counted: step is :jump(_) }
 }
 
@@ -191,6 +197,10 @@ fn cause_of_loss(schedule: Schedule, previous: Previous, wait: Wait, missing: In
 fn is_excused(schedule: Schedule, previous: Previous, wait: Wait) -> Bool {
   longest_gap = schedule.period.length + schedule.period.error + schedule.tolerance
   previous.has_benefit and wait.from - previous.wait.latest <= longest_gap
+}
+
+fn may_have_slid(schedule: Schedule, previous: Previous, wait: Wait) -> Bool {
+  wait.from - previous.queued_by <= schedule.slowest_period() + schedule.tolerance
 }
 
 // The first slot that surely came due after the previous frame had got the wire.
