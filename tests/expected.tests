@@ -10,6 +10,11 @@ pub fn every_10_ms(timeout: Int = 30 * ms, expected_from: Int = 0) -> Declaratio
   :cyclic(Cyclic { cycle_time: 10 * ms, timeout, expected_from })
 }
 
+// Its timeout is three cycles.
+pub fn every_cycle(cycle_time: Int, expected_from: Int = 0) -> Declaration {
+  :cyclic(Cyclic { cycle_time, timeout: 3 * cycle_time, expected_from })
+}
+
 pub fn expecting(declaration: Declaration = every_10_ms()) -> Reader {
   var reader = new_reader()
   reader.declare(watched, declaration)
