@@ -1,9 +1,14 @@
 // A message that wakes isn't late, on whatever schedule it wakes.
 
+import bustiming { Counter }
+import random
 import ./bench {
-  burst, cyclic, ms, new_reader, postponed, story, transmit, us, without, without_counters,
+  Queued, burst, cyclic, frame_time, ms, new_reader, postponed, story, transmit, us, without,
+  without_counters,
 }
 import ./expected { counted, every_cycle, expecting, has_period, hear, hear_all, times, watched }
+import ./jitter { jittered }
+import ./rig { one_of }
 
 // Message 200 comes every second up to 40 s, and 100 more times from 45.5 s.
 fn napping() -> List<Int> {
@@ -53,4 +58,65 @@ test "nor if it comes back from a loss on a new schedule" {
   queued = without(postponed(cyclic(5, 0, 10 * ms, 200), 50, 200, 3 * ms), 50, 50 + missing)
   expect story(if has_counter { queued } else { without_counters(queued) })
     == ["5: {missing} lost by sender, 490-{503 + 10 * missing}"]
+}
+
+// What the counter does while the message is silent.
+type Counting = absent | stands_still | counts_on | begins_again
+
+fn expect_clean_waking(seed: u64, counting: Counting, is_planned: Bool, has_to_wait: Bool) {
+  var rng = random.new(seed)
+  period = one_of(edit rng, [10, 20, 100]) * ms
+  before = 16 * (3 + rng.below(5)) + 5
+  missing = one_of(edit rng, [1, 1, 2, 3, 7, 25, 40, 100])
+  back = (before + missing) * period + rng.below(period * 8 / 10)
+  due = times(0, (before - 1) * period, period) + times(back, back + 99 * period, period)
+  var queued = List<Queued>()
+  for at, time in jittered(edit rng, due, rng.below(2) * period / 21) {
+    value = match counting {
+      :counts_on if at >= before => at + missing
+      :begins_again if at >= before => at - before
+      else => at
+    }
+
+    counter = Counter { value: u32(value % 16), last: 15 }
+    queued.push(Queued {
+      at: time,
+      number: 0x200,
+      counter: if counting is :absent { none } else { counter },
+    })
+  }
+
+  // Its new schedule has to be the one that it's judged by.
+  late = queued[before + 20].at + period * 4 / 10
+  queued[before + 20].at = late
+  if has_to_wait {
+    lead = rng.below(period * 9 / 10)
+    queued.append(burst(1, back - lead, 1 + (lead + rng.below(period / 5)) / frame_time))
+  }
+
+  frames = transmit(queued)
+  var reader = if is_planned { expecting(every_cycle(period)) } else { new_reader() }
+  expect hear(edit reader, frames[..before]) == []
+  if is_planned {
+    reader.declare(watched, every_cycle(period, back - period / 2 + rng.below(period)))
+  }
+
+  lines = hear_all(edit reader, frames[before..]).filter(line => line.starts_with("512:"))
+
+  // Only the frame that waited may have been held up.
+  [silence, delay] =
+    lines.filter(line => not line.contains(": 1 late by congestion")) else panic("{lines}")
+  expect silence.contains("restart")
+    or (silence.contains("lost by") and counting is not :stands_still)
+  expect delay.starts_with("512: 1 late by sender") and delay.ends_with("-{(late + 8 * us) / ms}")
+}
+
+test "a silence is one episode, and then only a frame that leaves the new schedule is late" (
+  seed: u64,
+  counting: Counting,
+  is_planned: Bool,
+  has_to_wait: Bool,
+) {
+  // With no plan, a counter that stands still shows a stall.
+  expect_clean_waking(seed, counting, is_planned or counting is :stands_still, has_to_wait)
 }
