@@ -13,6 +13,10 @@ pub fn Declaration.cycle_time(self) -> Int? {
   if self is :cyclic(cyclic) { cyclic.cycle_time } else { none }
 }
 
+pub fn Declaration.expected_from(self) -> Int? {
+  if self is :cyclic(cyclic) { cyclic.expected_from } else { none }
+}
+
 const hour = 3_600_000_000_000
 
 pub fn Cyclic.has_valid_timeout(self) -> Bool {

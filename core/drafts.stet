@@ -149,6 +149,15 @@ pub fn Drafts.withdraw(edit self, period: Int) {
   @drafts.retain(draft => draft.is_confirmed or draft.episode.outlasts(period))
 }
 
+// The frames that were due from `time` on have turned out to keep another schedule.
+pub fn Drafts.withdraw_delays_from(edit self, time: Int) {
+  claim @add_no_blame_to(old self)
+
+  @drafts.retain(draft => {
+    draft.is_confirmed or draft.episode.finding is not :delay(_) or draft.episode.from < time
+  })
+}
+
 // The message has turned out to have no stable period, and its frames come about `gap` apart.
 pub fn Drafts.withdraw_all_timing(edit self, gap: Int) {
   claim @add_no_blame_to(old self) and @has_no_delay()

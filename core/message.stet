@@ -230,6 +230,7 @@ pub fn Message.observe(
 
   period = @period()
   step = counter.step(@last_counter, reading)
+  @review_waking(wait, step)
   @frames += 1
   gap = stamp - @last_stamp
   @longest_gap = max(@longest_gap else gap, gap)
@@ -237,7 +238,7 @@ pub fn Message.observe(
   @last_counter = reading
   remember(edit @recent, step, wait)
   if edit @tracker is some(known) {
-    found = verdict.judge(known.schedule, @previous, wait, step)
+    found = verdict.judge(known.schedule, @previous, wait, step, @declaration?.expected_from())
     gap_from = min(known.schedule.due(1), @previous.wait.start)
     due = first_due(known.schedule, found)
     is_kept = keeps(known.schedule, found, wait, @recent)
@@ -303,6 +304,17 @@ pub fn Message.finish(edit self, end: Int, heard_until: Int, wire: Wire, edit ou
   @drafts.end_all(edit out)
   @check_cycle(wire, edit out)
   @report_if_lost(period, wire, edit out)
+}
+
+// The first frame after a silence can't show whether it's late, or has begun a new schedule, or
+// when it was queued. So the next frame that can decides.
+fn Message.review_waking(edit self, wait: Wait, step: Step) {
+  woke_at = @previous.woke_at else return
+  edit known = @tracker else return
+  if not verdict.keeps_waking_schedule(known.schedule, @previous, wait, step) { return }
+  known.restart(@previous.wait)
+  @drafts.withdraw_delays_from(woke_at)
+  @previous = Previous { ..Previous(@previous.wait), has_benefit: @previous.has_benefit }
 }
 
 // Notes whether a frame that was `due` kept the schedule.

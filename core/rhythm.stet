@@ -47,6 +47,11 @@ pub fn Schedule.advance(edit self, slot: Int) {
   @lag += slot * @period.error
 }
 
+// The same period, with a new phase that this frame sets.
+pub fn Schedule.begun_by(self, wait: Wait) -> Schedule {
+  Schedule { ..self, origin: wait.latest, lead: wait.longest(), lag: 0 }
+}
+
 // Narrows the doubt about the origin, by a frame that was queued on time `age` slots before slot 0.
 pub fn Schedule.narrow(edit self, age: Int, wait: Wait) {
   @lead = min(@lead, max(@due(-age) - wait.from + age * @period.error, 0))

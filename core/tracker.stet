@@ -39,6 +39,12 @@ pub fn Tracker.follow(edit self, slots: Int, wait: Wait) {
   @skip(slots)
   if wait.from > @schedule.deadline(0) { return }
 
+  // The frame that it began again with had been waiting, and this one shows its phase better.
+  if @window.size < min_window_frames and wait.latest < @schedule.origin - @schedule.tolerance {
+    @restart(wait)
+    return
+  }
+
   // A frame that waited for about a period may be a later slot's, if the controller drops frames.
   if wait.longest() + 2 * @schedule.tolerance >= @schedule.period.length { return }
   is_evidence = @is_evidence(wait)
@@ -63,9 +69,7 @@ pub fn Tracker.skip(edit self, slots: Int) {
 
 // The sender has begun again with this frame, which sets a new phase for the same period.
 pub fn Tracker.restart(edit self, wait: Wait) {
-  @schedule.origin = wait.latest
-  @schedule.lead = wait.longest()
-  @schedule.lag = 0
+  @schedule = @schedule.begun_by(wait)
   @window = [Sample { slot: @slot, wait }]
   @is_settled = false
 }

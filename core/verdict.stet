@@ -9,8 +9,8 @@ import ./wire { Wait }
 pub data Previous {
   wait: Wait,
 
-  // The latest that it can have been queued, if its sender slid away from the schedule while waits
-  // hid that.
+  // The latest that it can have been queued, if its sender has slid away from the schedule, or come
+  // back on a new one, while waits hid that.
   queued_by: Int,
 
   // A frame came before its slot, and none has kept the schedule since. It may have been an extra
@@ -19,6 +19,10 @@ pub data Previous {
 
   // The sender was blamed for a delay, and no frame has been on time since.
   is_behind: Bool = false,
+
+  // When the first frame after a silence was due, if none has been on time since. The sender may
+  // have woken on a new schedule.
+  woke_at: Int? = none,
 
   // The sender has the benefit of the doubt. With no counter, a long wait may have cost it frames
   // unseen, and left the schedule wrong.
@@ -31,6 +35,7 @@ pub data Verdict {
   delay: Delay? = none,
   loss: Loss? = none,  // Of the frames before this one.
   restart: Restart? = none,
+  ends_silence: Bool = false,  // It follows a planned sleep, or a loss that isn't just traffic's.
 }
 
 // A frame that had no schedule.
@@ -41,9 +46,21 @@ pub fn Previous.followed_by(self, schedule: Schedule, wait: Wait, verdict: Verdi
   is_behind = verdict.delay is some(delay) and (@is_behind or delay.cause is :sender)
   was_early =
     verdict.restart is none and (verdict.slots == 0 or (@was_early and not verdict.keeps_schedule))
-  slid_to = @queued_by + max(verdict.slots, 1) * schedule.slowest_period()
-  queued_by = slid_to.clamp(wait.from, wait.latest)
-  Previous { wait, queued_by, was_early, is_behind, has_benefit: @has_benefit }
+  queued_by = if verdict.loss is none and verdict.restart is none and not verdict.ends_silence {
+    (@queued_by + schedule.slowest_period()).clamp(wait.from, wait.latest)
+  } else {
+    wait.latest
+  }
+
+  woke_at: Int? = if verdict.ends_silence {
+    schedule.due(verdict.slots)
+  } else if verdict.delay?.cause is some(:congestion) {
+    @woke_at
+  } else {
+    none
+  }
+
+  Previous { wait, queued_by, was_early, is_behind, woke_at, has_benefit: @has_benefit }
 }
 
 // The frame surely missed its deadline, and the sender is blamed just when it can't have been
@@ -62,8 +79,14 @@ spec fn is_fair_to_traffic(loss: Loss?, before: Wait, after: Wait) -> Bool {
     or after.from < after.earliest
 }
 
-// Slot 0 of the schedule is the previous frame's.
-pub fn judge(schedule: Schedule, previous: Previous, wait: Wait, step: Step) -> Verdict {
+// Slot 0 of the schedule is the previous frame's. A declared message is `expected_from` some time.
+pub fn judge(
+  schedule: Schedule,
+  previous: Previous,
+  wait: Wait,
+  step: Step,
+  expected_from: Int? = none,
+) -> Verdict {
   claim if step is :next { result.loss is none }
   claim if result.delay is some(delay) { follows_from(delay, wait) }
   claim is_fair_to_traffic(result.loss, previous.wait, wait)
@@ -73,6 +96,43 @@ pub fn judge(schedule: Schedule, previous: Previous, wait: Wait, step: Step) -> 
     wait.from - previous.queued_by > schedule.period.length + schedule.tolerance
   }
 
+  // A silence that leaves a period empty before the message is expected is no delay by its sender.
+  claim if expected_from is some(time)
+      and schedule.due(1) <= time
+      and result.slots > latest_owed(schedule, previous) {
+    result.delay?.cause is not some(:sender)
+  }
+
+  found = judge_awake(schedule, previous, wait, step)
+  time = expected_from else return found
+  if found.restart is not none or time < schedule.due(1) { return found }
+
+  // A frame that's only late, long before it's expected, hasn't been asleep.
+  has_empty_period = found.slots > latest_owed(schedule, previous)
+  if not has_empty_period and time > wait.latest + schedule.period.length { return found }
+  is_off_schedule = found.delay?.cause is some(:sender) or (step is :next and has_empty_period)
+  if not is_off_schedule { return Verdict { ..found, ends_silence: true } }
+  if step is :jump(_) { return Verdict { ..found, delay: none } }
+  Verdict { slots: 0, restart: Restart { is_counted: false } }
+}
+
+// Whether the message woke on a new schedule, which this frame keeps. That has to make the
+// difference, either to this frame or to the last.
+pub fn keeps_waking_schedule(
+  schedule: Schedule,
+  previous: Previous,
+  wait: Wait,
+  step: Step,
+) -> Bool {
+  by_old = judge_awake(schedule, previous, wait, step)
+  by_new = judge_awake(schedule.begun_by(previous.wait), previous, wait, step)
+  suits_old = by_old.keeps_schedule
+    and schedule.exactly_suits(by_old.slots, wait)
+    and (by_old.loss is none or by_new.loss is not none)
+  by_new.keeps_schedule and (previous.is_behind or not suits_old)
+}
+
+fn judge_awake(schedule: Schedule, previous: Previous, wait: Wait, step: Step) -> Verdict {
   slots = schedule.slots(wait)
   slot = choose_slot(slots, step)
   if is_restart(schedule, previous, wait, slot, step) {
@@ -88,7 +148,9 @@ pub fn judge(schedule: Schedule, previous: Previous, wait: Wait, step: Step) -> 
   // A gap that only the timing shows may mean that the period has grown.
   is_bare_gap = loss is some(Loss { cause: :sender, is_counted: false, .. })
   keeps_schedule = not slots.is_empty() and owed == slot and not is_bare_gap
-  Verdict { slots: slot, keeps_schedule, delay: find_delay(schedule, previous, wait, owed), loss }
+  delay = find_delay(schedule, previous, wait, owed)
+  ends_silence = loss is some(lost) and (lost.cause is :sender or delay?.cause is some(:sender))
+  Verdict { slots: slot, keeps_schedule, delay, loss, ends_silence }
 }
 
 // Without a schedule only the counter can show a loss.

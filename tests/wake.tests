@@ -49,8 +49,7 @@ test "a message isn't late if its first frame after a silence has to wait" {
   var reader = if is_planned { expecting(every_cycle(20 * ms)) } else { new_reader() }
   expect hear(edit reader, frames[..100]) == []
   if is_planned { reader.declare(watched, every_cycle(20 * ms, 7000 * ms)) }
-  expect hear_all(edit reader, frames[100..])
-    == ["512: 250 lost by sender, 1980-7006", "512: 1 late by congestion, 7000-7006"]
+  expect hear_all(edit reader, frames[100..]) == ["512: 250 lost by sender, 1980-7006"]
 }
 
 test "nor if it comes back from a loss on a new schedule" {
@@ -90,7 +89,8 @@ fn expect_clean_waking(seed: u64, counting: Counting, is_planned: Bool, has_to_w
   late = queued[before + 20].at + period * 4 / 10
   queued[before + 20].at = late
   if has_to_wait {
-    lead = rng.below(period * 9 / 10)
+    // A frame that may have waited since a missing one was due could be that one.
+    lead = min(rng.below(period * 9 / 10), back - before * period - period / 5)
     queued.append(burst(1, back - lead, 1 + (lead + rng.below(period / 5)) / frame_time))
   }
 
@@ -119,4 +119,20 @@ test "a silence is one episode, and then only a frame that leaves the new schedu
 ) {
   // With no plan, a counter that stands still shows a stall.
   expect_clean_waking(seed, counting, is_planned or counting is :stands_still, has_to_wait)
+}
+
+test "even if the error in its old schedule, or a frame lost in the wait, could explain the new one" {
+  expect_clean_waking(u64(each(17, 1_245_216)), :absent, is_planned: false, has_to_wait: true)
+}
+
+test "a frame that's late before its message is expected, with no period empty, is a delay" {
+  var stamps = times(1000 * ms, 100_000 * ms, 1000 * ms)
+  stamps[40] += 300 * ms
+  expect planned(stamps, each(40_000, 40_500, 60_000) * ms)
+    == ["512: 1 late by sender, 40999-41299"]
+}
+
+test "sleeping through one whole period is enough for a restart" {
+  stamps = times(1000 * ms, 40_000 * ms, 1000 * ms) + times(41_500 * ms, 99_500 * ms, 1000 * ms)
+  expect planned(stamps, each(41_000, 41_500, 42_000) * ms) == ["512: restart, 39999-41499"]
 }
