@@ -1,10 +1,12 @@
 // A sender that takes up a new cycle time isn't blamed for that, however brief the mode is.
 
-import bustiming { Frame }
+import bustiming { Counter, Frame, Loss, Reader }
+import random { Rng }
 import ./bench { ms, new_reader }
 import ./expected {
   counted, every_cycle, expecting, frames_at, has_period, hear, hear_all, times, watched,
 }
+import ./rig { one_of }
 
 // Message 200 comes every 100 ms up to 20 s, every second up to 40 s, and every 100 ms from `back`.
 fn slow_spell(back: Int = 40_100 * ms) -> List<Int> {
@@ -53,4 +55,68 @@ test "with no declarations, the same frames are late or lost" {
   [found] =
     hear_all(edit reader, frames_at(slow_spell(), has_counter)) else panic("not one episode")
   expect found.starts_with(line)
+}
+
+// The sender may be slow to take up each mode, and begins it on any schedule. Some of its frames go
+// missing if it has a counter. The run ends at any point before its next frame.
+fn expect_only_missing_frames(seed: u64, has_counter: Bool) {
+  var rng = random.new(seed), cycles: List<Int> = [10, 12, 20, 30, 50, 100, 1000]
+  var cycle = cycles.remove(rng.below(cycles.size)) * ms
+  var reader = if rng.below(4) > 0 { expecting(every_cycle(cycle)) } else { new_reader() }
+  var sender = Sender { jitter: rng.below(2) * 5, has_counter }, missing = 0
+  for _ in 0..40 + rng.below(40) { sender.send(edit rng, cycle, cycle, edit reader) }
+  for _ in 0..1 + rng.below(6) {
+    before = cycle
+    cycle = cycles.remove(rng.below(cycles.size)) * ms
+    cycles.push(before / ms)
+    reader.declare(watched, every_cycle(cycle, sender.last))
+    for _ in 0..one_of(edit rng, [0, 0, 0, 1, 5, 40, 120]) {
+      sender.send(edit rng, before, before, edit reader)
+    }
+
+    gap = if rng.below(2) == 0 { cycle } else { rng.below(2 * cycle) }
+    sender.send(edit rng, max(gap, before / 20 + 1 * ms), cycle, edit reader)
+    for _ in 0..rng.below(one_of(edit rng, [3, 31, 70])) {
+      is_missing = has_counter and missing == 0 and rng.below(30) == 0
+      missing += Int(is_missing)
+      sender.count += Int(is_missing)
+      sender.send(edit rng, cycle * (1 + Int(is_missing)), cycle, edit reader)
+    }
+  }
+
+  reader.finish(sender.last + rng.below(cycle))
+  var lost = 0
+  for episode in reader.take_episodes() {
+    lost += episode.frames
+    expect episode.finding is :drift(_)
+      | :timeout(_)
+      | :wrong_cycle(_)
+      | :loss(Loss { is_counted: true, .. })
+  }
+
+  expect lost == missing
+}
+
+// `jitter` is a percentage of the cycle. `last` is its last frame's timestamp.
+data Sender { jitter: Int, has_counter: Bool, due: Int = 0, last: Int = 0, count: Int = 0 }
+
+fn Sender.send(edit self, edit rng: Rng, gap: Int, cycle: Int, edit reader: Reader) {
+  @due += gap
+  @last = @due + rng.below(cycle * @jitter / 100 + 1)
+  counter = Counter { value: u32(@count % 16), last: 15 }
+  reader.push(Frame {
+    time: @last,
+    id: watched,
+    length: 8,
+    counter: if @has_counter { counter } else { none },
+  })
+
+  @count += 1
+}
+
+test "a sender that keeps to each declared mode is only blamed for frames that are missing" (
+  seed: u64,
+  has_counter: Bool,
+) {
+  expect_only_missing_frames(seed, has_counter)
 }
