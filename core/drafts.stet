@@ -149,6 +149,15 @@ pub fn Drafts.withdraw(edit self, period: Int) {
   @drafts.retain(draft => draft.is_confirmed or draft.episode.outlasts(period))
 }
 
+// The same, but only for what has been found since `time`.
+pub fn Drafts.withdraw_since(edit self, time: Int, period: Int) {
+  claim @add_no_blame_to(old self)
+
+  @drafts.retain(draft => {
+    draft.is_confirmed or draft.episode.to < time or draft.episode.outlasts(period)
+  })
+}
+
 // The frames that were due from `time` on have turned out to keep another schedule.
 pub fn Drafts.withdraw_delays_from(edit self, time: Int) {
   claim @add_no_blame_to(old self)

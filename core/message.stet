@@ -4,6 +4,7 @@
 // leaves the schedule, what's found is held back until the frames after it have settled the doubt.
 
 import ./can { Id }
+import ./change { Change }
 import ./counter { Counter, Step, follows }
 import ./declaration { Cyclic, Declaration, are_too_close, could_send }
 import ./diary { Entry, Evidence }
@@ -50,6 +51,7 @@ pub type Message {
   learns_from: Int = 0,  // How many frames it needs to have had for a period.
   checks_cycle_from: Int = 0,  // How many frames it needs to have had for a wrong cycle.
   was_declared_late: Bool = false,  // It's been declared since its first frame.
+  change: Change? = none,
   pub readonly drafts: Drafts,
   evidence: ProofOnly<Evidence?> = proof_only(none),  // What a period was last learned from.
 }
@@ -164,6 +166,10 @@ pub fn Message.declare(
     }
   }
 
+  if expected.cycle_time() != @declaration?.cycle_time() {
+    @begin_change(expected.cycle_time(), now)
+  }
+
   if @declaration is some(:event_driven) {
     // Its bursts say nothing about a period that it keeps later.
     @learns_from = @frames + learning_frames
@@ -178,6 +184,72 @@ pub fn Message.declare(
 
   @declaration = expected
   @was_declared_late = true
+}
+
+// The message is given a new cycle time, or has none from `now` on. That ends any mode that was too
+// brief to be learned.
+fn Message.begin_change(edit self, cycle_time: Int?, now: Time) {
+  claim @is_review_of(old self) and @carries_on_from(old self) and @period() == old @period()
+
+  last = @open_change()
+  had_left = @excuse_change()
+  @change = none
+  cycle = cycle_time else return
+  if had_left {
+    @begin_again()
+    @kept = u32.max_value()
+    @trust()
+  }
+
+  former = @declaration?.cycle_time()
+  longest = max(max(cycle, @period() else former else 0), last?.longest else 0)
+  asked = Change {
+    since: now,
+    frames_before: @frames,
+    cycle_time: cycle,
+    longest,
+    tolerance: @limits.tolerance,
+  }
+
+  // A declaration that only catches up with what the sender does asks for no change.
+  catches_up = last is none and (former is none or @has_wrong_cycle)
+  if not (catches_up and @period() is some(period) and asked.is_met_by(period)) { @change = asked }
+}
+
+// A change that the sender may be making. Once it has a wrong cycle, its frames have to show that,
+// unless only the last has left its schedule.
+fn Message.open_change(self) -> Change? {
+  asked = try @change
+  period = @period() else return asked
+  if @has_wrong_cycle and @doubt != 1 and not asked.is_shown_by(@recent, period) { return none }
+  asked
+}
+
+// If the sender may have left its schedule for a new cycle time, this drops what the timing has
+// seemed to show since the declaration, and returns true.
+fn Message.excuse_change(edit self) -> Bool {
+  claim identical(self, Message { ..old self, drafts: @drafts, previous: @previous })
+  claim @drafts.add_no_blame_to(old @drafts)
+
+  if @doubt == 0 { return false }
+  asked = @open_change() else return false
+  period = @period() else return false
+  if asked.is_ignored_by(@recent, period) { return false }
+  @drafts.withdraw_since(asked.since, asked.longest)
+  @previous.is_behind = false
+  true
+}
+
+// A sender that's slow to change can seem for a while to keep a cycle that's near its last one.
+fn Message.end_change_if_made(edit self) {
+  claim identical(self, Message { ..old self, change: @change })
+
+  asked = @change else return
+  period = @period() else return
+  needed = if asked.is_met_by(period) { settling_frames } else { changing_frames }
+  if @frames >= asked.frames_before + needed and asked.is_made_by(@recent, period) {
+    @change = none
+  }
 }
 
 // What's been confirmed still stands, but no more frames will settle a doubt.
@@ -231,6 +303,11 @@ pub fn Message.observe(
   period = @period()
   step = counter.step(@last_counter, reading)
   @review_waking(wait, step)
+  asked = @open_change()
+  expected_from = @declaration?.expected_from()
+  has_slept = asked is some(open) and open.leaves_sleep(@previous.wait, wait, step, expected_from)
+  if has_slept { _ = @excuse_change() }
+
   @frames += 1
   gap = stamp - @last_stamp
   @longest_gap = max(@longest_gap else gap, gap)
@@ -238,13 +315,24 @@ pub fn Message.observe(
   @last_counter = reading
   remember(edit @recent, step, wait)
   if edit @tracker is some(known) {
-    found = verdict.judge(known.schedule, @previous, wait, step, @declaration?.expected_from())
+    var found = verdict.judge(known.schedule, @previous, wait, step, expected_from)
+    if has_slept {
+      found = verdict.woken()
+    } else if @change is some(latest)
+        and step is :jump(jump)
+        and latest.suits_loss(@previous.wait, wait, jump, is_open: asked is not none) {
+      found = verdict.counted_loss(known.schedule, @previous.wait, wait, jump, found)
+    }
+
     gap_from = min(known.schedule.due(1), @previous.wait.start)
     due = first_due(known.schedule, found)
     is_kept = keeps(known.schedule, found, wait, @recent)
     @previous = @previous.followed_by(known.schedule, wait, found)
     move_on(edit known, found, wait)
     record(edit @drafts, found, gap_from, wait, reading, wire)
+
+    // Learning the new period would take it away.
+    if has_slept { @drafts.confirm() }
     @score(is_kept, due)
     @review_benefit(wire)
     _ = @check_drift(wire)
@@ -278,8 +366,9 @@ pub fn Message.finish(edit self, end: Int, heard_until: Int, wire: Wire, edit ou
   claim every episode in out { (old out).has(episode) or @may_end_with(episode, end) }
 
   period = @period()
+  asked = @open_change()
   if @doubt > 0 and not @learn(settling_frames, wire) {
-    if @mostly_keeps_schedule() {
+    if @excuse_change() or @mostly_keeps_schedule() {
       @trust()
     } else if (heard_until - @previous.wait.start) / longest_stall >= @usual_gap() {
       // However irregular it had become, it has stopped. Its last period counts what's missing.
@@ -289,12 +378,15 @@ pub fn Message.finish(edit self, end: Int, heard_until: Int, wire: Wire, edit ou
     }
   }
 
+  // A sender that may be changing its cycle time is only silent by the longest that it may have.
+  longest = if @change is none { 0 } else { asked?.longest else 0 }
   if @tracker is some(known)
       and verdict.judge_silence(
         known.schedule,
         @previous,
         wire.wait_so_far(@drafts.id),
         heard_until,
+        longest,
       ) is some(loss) {
     from = min(known.schedule.due(1), @previous.wait.start)
     @drafts.add(Incident { finding: :loss(loss), from, to: end, frames: loss.missing }, wire)
@@ -310,10 +402,15 @@ pub fn Message.finish(edit self, end: Int, heard_until: Int, wire: Wire, edit ou
 // when it was queued. So the next frame that can decides.
 fn Message.review_waking(edit self, wait: Wait, step: Step) {
   woke_at = @previous.woke_at else return
-  edit known = @tracker else return
+  known = @tracker else return
   if not verdict.keeps_waking_schedule(known.schedule, @previous, wait, step) { return }
-  known.restart(@previous.wait)
   @drafts.withdraw_delays_from(woke_at)
+  @begin_again()
+}
+
+// The last frame began a new schedule, and wasn't early or late.
+fn Message.begin_again(edit self) {
+  if edit @tracker is some(known) { known.restart(@previous.wait) }
   @previous = Previous { ..Previous(@previous.wait), has_benefit: @previous.has_benefit }
 }
 
@@ -426,13 +523,21 @@ fn Message.review(edit self, wire: Wire) {
   claim @is_review_of(old self)
 
   if (~@kept).trailing_zeros() >= settling_frames {
+    _ = @excuse_change()
+    @end_change_if_made()
     @trust()
     return
   }
 
   @doubt += 1
   if @doubt < learning_frames or @learn(learning_frames, wire) { return }
-  if @mostly_keeps_schedule() { @trust() } else if @doubt >= doubtful_frames { @give_up() }
+  if @mostly_keeps_schedule() {
+    _ = @excuse_change()
+    @trust()
+  } else if @doubt >= doubtful_frames {
+    _ = @excuse_change()
+    @give_up()
+  }
 }
 
 fn Message.mostly_keeps_schedule(self) -> Bool { @kept.count_ones() >= 16 }
@@ -478,6 +583,7 @@ fn Message.learn(edit self, frames: Size, wire: Wire) -> Bool {
     )
   }
 
+  _ = @excuse_change()
   learned.catch_up(@previous.wait)
   period = learned.schedule.period
   has_benefit = @last_counter is none and has_long_wait(learned.schedule, @recent)
@@ -490,6 +596,7 @@ fn Message.learn(edit self, frames: Size, wire: Wire) -> Bool {
 
   // If the period has changed, the frames that were in doubt were neither late nor lost.
   if @check_drift(wire) or has_changed_unreported { @drafts.withdraw(period.length) }
+  @end_change_if_made()
   @trust()
   true
 }

@@ -1,8 +1,8 @@
 // Judges one frame against its message's schedule.
 
-import ./counter { Step }
+import ./counter { Jump, Step }
 import ./episode { Cause, Delay, Loss, Restart, longest_stall }
-import ./rhythm { Schedule, Slots }
+import ./rhythm { Period, Schedule, Slots }
 import ./wire { Wait }
 
 // What has to be known of the message's last frame.
@@ -98,14 +98,14 @@ pub fn judge(
 
   // A silence that leaves a period empty before the message is expected is no delay by its sender.
   claim if expected_from is some(time)
-      and schedule.due(1) <= time
+      and next_due(schedule, previous) <= time
       and result.slots > latest_owed(schedule, previous) {
     result.delay?.cause is not some(:sender)
   }
 
   found = judge_awake(schedule, previous, wait, step)
   time = expected_from else return found
-  if found.restart is not none or time < schedule.due(1) { return found }
+  if found.restart is not none or time < next_due(schedule, previous) { return found }
 
   // A frame that's only late, long before it's expected, hasn't been asleep.
   has_empty_period = found.slots > latest_owed(schedule, previous)
@@ -113,7 +113,31 @@ pub fn judge(
   is_off_schedule = found.delay?.cause is some(:sender) or (step is :next and has_empty_period)
   if not is_off_schedule { return Verdict { ..found, ends_silence: true } }
   if step is :jump(_) { return Verdict { ..found, delay: none } }
-  Verdict { slots: 0, restart: Restart { is_counted: false } }
+  woken()
+}
+
+// The first frame after a planned sleep.
+pub fn woken() -> Verdict { Verdict { slots: 0, restart: Restart { is_counted: false } } }
+
+// When the next frame was due, by the schedule and by the last frame, if that had left it.
+fn next_due(schedule: Schedule, previous: Previous) -> Int {
+  max(schedule.due(1), previous.wait.from + schedule.period.length - schedule.tolerance)
+}
+
+// The counter's jump is a loss of just the frames that it skipped, whatever the schedule `found`.
+pub fn counted_loss(
+  schedule: Schedule,
+  before: Wait,
+  wait: Wait,
+  jump: Jump,
+  found: Verdict,
+) -> Verdict {
+  claim result == found or result.delay is none
+
+  if found.loss?.missing == jump.skipped { return found }
+  cause = cause_by_waits(before, wait, jump.skipped)
+  loss = Loss { cause, missing: jump.skipped, is_counted: true }
+  Verdict { slots: schedule.slots(wait).nearest(), loss, ends_silence: true }
 }
 
 // Whether the message woke on a new schedule, which this frame keeps. That has to make the
@@ -179,10 +203,22 @@ fn cause_by_waits(before: Wait, after: Wait, missing: Int) -> Cause {
 }
 
 // The frames that are missing when a run ends at `end`. One that's less than a period past its
-// deadline may still come. `wait` is how long the message could have been waiting.
-pub fn judge_silence(schedule: Schedule, previous: Previous, wait: Wait, end: Int) -> Loss? {
+// deadline may still come. `wait` is how long the message could have been waiting. If its period
+// may have become as long as `longest`, they're counted by that.
+pub fn judge_silence(
+  learned: Schedule,
+  previous: Previous,
+  wait: Wait,
+  end: Int,
+  longest: Int,
+) -> Loss? {
   claim is_fair_to_traffic(result, previous.wait, wait)
+  claim if result is some(loss) {
+    not loss.is_counted and loss.missing >= 1 and learned.due(loss.missing + 1) < end
+  }
 
+  length = max(learned.period.length, longest)
+  schedule = Schedule { ..learned, period: Period { ..learned.period, length } }
   missing = schedule.first_due_from(end - schedule.late_margin(1)) - 2 - Int(previous.was_early)
   if missing < 1 { return none }
   Loss { cause: cause_of_loss(schedule, previous, wait, missing), missing, is_counted: false }

@@ -57,6 +57,65 @@ test "with no declarations, the same frames are late or lost" {
   expect found.starts_with(line)
 }
 
+test "a late frame is found once the sender is back on a schedule" {
+  (back, slot) = each((40_100, 20), (40_137, 40))
+  var stamps = slow_spell(back * ms)
+  stamps[220 + slot] += 30 * ms
+  due = back + slot * 100 - 1
+  expect faults_among(frames_at(stamps, each(true, false)))
+    == ["512: 1 late by sender, {due}-{due + 30}"]
+}
+
+test "so is one that came just before the change" {
+  var stamps = slow_spell()
+  stamps[195] += 30 * ms
+  expect faults_among(frames_at(stamps, each(true, false)))
+    == ["512: 1 late by sender, 19599-19629"]
+}
+
+// What's said of 200 frames every 10 ms and then of these, if `cycle_time` is declared in between.
+fn after_declaring(
+  cycle_time: Int,
+  expected_from: Int,
+  stamps: [Int],
+  has_counter: Bool,
+  end: Int? = none,
+) -> List<Text> {
+  frames = frames_at(times(10 * ms, 2000 * ms, 10 * ms) + stamps, has_counter)
+  var reader = expecting()
+  expect hear(edit reader, frames[..200]) == []
+  reader.declare(watched, every_cycle(cycle_time, expected_from))
+  hear_all(edit reader, frames[200..], end)
+    .filter(line => not line.contains("drift") and not line.contains("cycle of"))
+}
+
+test "a sender that ignores its new cycle time is still blamed for its faults" {
+  slot = each(5, 50, 150)
+  var stamps = times(2010 * ms, 5000 * ms, 10 * ms)
+  for at in slot..slot + 3 { stamps[at] += 3 * ms }
+  stamps.remove(slot + 8)
+  due = 2009 + 10 * slot
+  expect after_declaring(each(5, 20, 50) * ms, 2000 * ms, stamps, false, end: 6000 * ms)
+      .filter(line => not line.contains("timeout"))
+    == [
+      "512: 3 late by sender, {due}-{due + 23}",
+      "512: 1 lost by sender, {due + 70}-{due + 90}",
+      "512: 98 lost by sender, 4999-6000",
+    ]
+}
+
+test "a sender that dies in a brief mode times out, and is missed by its new cycle" {
+  stamps = times(2100 * ms, 2500 * ms, 100 * ms)
+  expect after_declaring(100 * ms, 2000 * ms, stamps, each(true, false), end: 3550 * ms)
+    == ["512: timeout by sender, 2500-2800", "512: 9 lost by sender, 2499-3550"]
+}
+
+test "a sleep that's too long for the change to explain is a restart" {
+  stamps = times(2503 * ms, 2503 * ms + each(0, 10, 100) * 50 * ms, 50 * ms)
+  expect after_declaring(50 * ms, 2500 * ms, stamps, each(true, false))
+    == ["512: restart, 1999-2502"]
+}
+
 // The sender may be slow to take up each mode, and begins it on any schedule. Some of its frames go
 // missing if it has a counter. The run ends at any point before its next frame.
 fn expect_only_missing_frames(seed: u64, has_counter: Bool) {
@@ -70,13 +129,14 @@ fn expect_only_missing_frames(seed: u64, has_counter: Bool) {
     cycle = cycles.remove(rng.below(cycles.size)) * ms
     cycles.push(before / ms)
     reader.declare(watched, every_cycle(cycle, sender.last))
-    for _ in 0..one_of(edit rng, [0, 0, 0, 1, 5, 40, 120]) {
-      sender.send(edit rng, before, before, edit reader)
-    }
+    lag = one_of(edit rng, [0, 0, 0, 1, 5, 40, 120])
+    for _ in 0..lag { sender.send(edit rng, before, before, edit reader) }
 
     gap = if rng.below(2) == 0 { cycle } else { rng.below(2 * cycle) }
     sender.send(edit rng, max(gap, before / 20 + 1 * ms), cycle, edit reader)
-    for _ in 0..rng.below(one_of(edit rng, [3, 31, 70])) {
+
+    // After a wrong cycle, it takes two frames to show that the sender has changed at all.
+    for _ in 0..Int(lag >= 100) + rng.below(one_of(edit rng, [3, 31, 70])) {
       is_missing = has_counter and missing == 0 and rng.below(30) == 0
       missing += Int(is_missing)
       sender.count += Int(is_missing)
@@ -119,4 +179,12 @@ test "a sender that keeps to each declared mode is only blamed for frames that a
   has_counter: Bool,
 ) {
   expect_only_missing_frames(seed, has_counter)
+}
+
+test "nor has it lost its period if the run ends after several brief ones" {
+  expect_only_missing_frames(8733409905465639671, has_counter: true)
+}
+
+test "a missing frame is no restart, even if the sender only changes after a wrong cycle" {
+  expect_only_missing_frames(10242842816306521928, has_counter: true)
 }

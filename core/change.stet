@@ -1,0 +1,80 @@
+// A new cycle time, from its declaration until the message has a period that agrees with it.
+//
+// All that time its frames are judged by the old schedule, since the sender may ignore the change.
+// This says what the gaps between them show, so that what the change explains can be withdrawn.
+
+import ./counter { Jump, Step }
+import ./episode { longest_stall }
+import ./rhythm { Percent, Sample }
+import ./wire { Wait }
+
+pub data Change {
+  since: Int,          // When it was declared.
+  frames_before: Int,  // How many frames the message had had by then.
+  cycle_time: Int,
+  longest: Int,  // The longest of that, and any cycle that the sender may not have left yet.
+  tolerance: Percent,
+}
+
+// Whether the latest frames keep the new cycle time, and not the old `period`.
+pub fn Change.is_shown_by(self, recent: [Sample], period: Int) -> Bool {
+  @keeps(recent.last_items(2), @cycle_time) and not @keeps(recent.last_items(2), period)
+}
+
+// Whether it's the other way round. One gap isn't enough, as the new schedule may begin anywhere.
+pub fn Change.is_ignored_by(self, recent: [Sample], period: Int) -> Bool {
+  @keeps(recent.last_items(3), period) and not @keeps(recent.last_items(2), @cycle_time)
+}
+
+fn Change.keeps(self, samples: [Sample], cycle: Int) -> Bool {
+  for at in 1..samples.size {
+    cycles = samples[at].slot - samples[at - 1].slot
+    if not @are_apart(samples[at - 1].wait, samples[at].wait, cycles, cycle) { return false }
+  }
+
+  true
+}
+
+// Whether two frames may have been queued this many cycles apart. A fifth of the tolerance in each
+// further cycle allows for the sender's clock.
+fn Change.are_apart(self, before: Wait, after: Wait, cycles: Int, cycle: Int) -> Bool {
+  gap = i128(cycles) * i128(cycle)
+  margin = i128(cycles + 4) * i128(cycle / 500 * @tolerance)
+  i128(after.from - before.latest) - margin <= gap <= i128(after.latest - before.from) + margin
+}
+
+// Whether the sender has this period, its last gap suits the cycle, and that isn't a wrong cycle.
+pub fn Change.is_made_by(self, recent: [Sample], period: Int) -> Bool {
+  (period - @cycle_time).abs() <= @cycle_time * @tolerance / 100
+    and @keeps(recent.last_items(2), @cycle_time)
+}
+
+// Whether a sender with this period is so near the cycle time that it has nothing to change.
+pub fn Change.is_met_by(self, period: Int) -> Bool {
+  (period - @cycle_time).abs() < @cycle_time * @tolerance / 1000
+}
+
+// Whether the frames that a counter skipped would fill the gap at the new cycle time. While the
+// sender `is_open` to change, they may also be from an earlier mode, or from between two.
+pub fn Change.suits_loss(self, before: Wait, wait: Wait, jump: Jump, is_open: Bool) -> Bool {
+  cycles = jump.skipped + 1
+  if @are_apart(before, wait, cycles, @cycle_time) { return true }
+  is_open
+    and (@are_apart(before, wait, cycles, @longest)
+      or (not jump.looks_like_restart() and (wait.from - before.latest) / @longest < cycles + 2))
+}
+
+// Whether the message slept by plan for longer than the change explains, but too briefly for the
+// silence to stand as an outage, and with no jump in its counter to show it.
+pub fn Change.leaves_sleep(
+  self,
+  before: Wait,
+  wait: Wait,
+  step: Step,
+  expected_from: Int?,
+) -> Bool {
+  time = expected_from else return false
+  step is not :jump(_)
+    and (min(wait.from, time) - before.latest) / @longest >= 2
+    and (wait.start - before.start) / longest_stall < @longest
+}
