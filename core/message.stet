@@ -51,7 +51,7 @@ pub type Message {
   learns_from: Int = 0,  // How many frames it needs to have had for a period.
   checks_cycle_from: Int = 0,  // How many frames it needs to have had for a wrong cycle.
   was_declared_late: Bool = false,  // It's been declared since its first frame.
-  change: Change? = none,
+  change: Change? = none,  // A new cycle time that it doesn't have the period for yet.
   pub readonly drafts: Drafts,
   evidence: ProofOnly<Evidence?> = proof_only(none),  // What a period was last learned from.
 }
@@ -168,6 +168,8 @@ pub fn Message.declare(
 
   if expected.cycle_time() != @declaration?.cycle_time() {
     @begin_change(expected.cycle_time(), now)
+    @has_wrong_cycle = false
+    @checks_cycle_from = @frames + changing_frames
   }
 
   if @declaration is some(:event_driven) {
@@ -175,11 +177,6 @@ pub fn Message.declare(
     @learns_from = @frames + learning_frames
   } else if expected is :event_driven {
     @forget_period(now, wire, edit out)
-  }
-
-  if expected.cycle_time() != @declaration?.cycle_time() {
-    @has_wrong_cycle = false
-    @checks_cycle_from = @frames + changing_frames
   }
 
   @declaration = expected
@@ -331,7 +328,7 @@ pub fn Message.observe(
     move_on(edit known, found, wait)
     record(edit @drafts, found, gap_from, wait, reading, wire)
 
-    // Learning the new period would take it away.
+    // Otherwise the restart would be withdrawn along with what the change explains.
     if has_slept { @drafts.confirm() }
     @score(is_kept, due)
     @review_benefit(wire)
@@ -367,6 +364,7 @@ pub fn Message.finish(edit self, end: Int, heard_until: Int, wire: Wire, edit ou
 
   period = @period()
   asked = @open_change()
+  if @previous.is_behind and @previous.woke_at is some(time) { @drafts.withdraw_delays_from(time) }
   if @doubt > 0 and not @learn(settling_frames, wire) {
     if @excuse_change() or @mostly_keeps_schedule() {
       @trust()

@@ -59,6 +59,11 @@ test "nor if it comes back from a loss on a new schedule" {
     == ["5: {missing} lost by sender, 490-{503 + 10 * missing}"]
 }
 
+test "or if the run ends before a second frame can show which schedule that is" {
+  expect story(without(postponed(cyclic(5, 0, 10 * ms, 53), 52, 53, 3 * ms), 50, 52))
+    == ["5: 2 lost by sender, 490-523"]
+}
+
 // What the counter does while the message is silent.
 type Counting = absent | stands_still | counts_on | begins_again
 
