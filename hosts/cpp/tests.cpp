@@ -299,6 +299,59 @@ void a_planned_sleep_only_times_out_what_fails_to_wake() {
   EXPECT(timeouts == 1 && irregulars == 1);
 }
 
+// Every clock changes by up to 2%, so the messages slide through each other in new ways.
+void a_car_whose_clocks_change_only_drifts() {
+  const int64_t changes_ppm[] = {1000, 5000, 20'000, -20'000};
+  std::vector<Sender> senders = car(seed);
+  for (Sender &sender : senders) {
+    sender.fault = new_period(10 * second, sender.period + sender.period * changes_ppm[seed % 4] / 1'000'000);
+    if (seed % 3 == 0) sender.jitter = sender.period / 20;
+  }
+  for (const auto &episode : faults_found(senders, 40 * second)) {
+    EXPECT(episode.finding.kind == bustiming_Finding_drift);
+  }
+}
+
+// The car sleeps for half a second and its counters carry on. Later it runs at a third of its speed
+// for as long. Each message wakes, and begins each mode, at its own phase.
+void a_car_that_keeps_to_a_short_sleep_and_a_brief_mode_is_not_late() {
+  struct Step { int64_t at, expected_from, slowness; };
+  const Step steps[] = {{0, 0, 1}, {5 * second, 5500 * ms, 1}, {10 * second, 10 * second, 3}, {10'500 * ms, 10'500 * ms, 1}};
+  std::vector<Sender> senders = car(seed);
+  for (Sender &sender : senders) {
+    sender.fault = [&steps, period = sender.period, phase = sender.phase](Release &frame, Release &next) {
+      for (const Step &step : steps) {
+        if (step.at <= frame.at) next.at = frame.at + period * step.slowness;
+        if (frame.at < step.at && step.at <= next.at) next.at = step.expected_from + phase;
+      }
+    };
+  }
+
+  Reader reader(bustiming::default_settings(bit_rate));
+  const Step *step = steps;
+  run(senders, 15 * second, seed, [&](const Sent &each) {
+    for (; step != std::end(steps) && step->at < each.frame.time; step++) {
+      for (const Sender &sender : senders) {
+        int64_t cycle = sender.period * step->slowness;
+        reader.declare_cyclic(id_of(sender), cycle, 3 * cycle, step->expected_from);
+      }
+    }
+    reader.push(each.frame);
+  });
+
+  size_t sleeps = 0;
+  for (const auto &episode : reader.take_episodes()) {
+    if (episode.finding.kind == bustiming_Finding_delay) {
+      EXPECT(episode.finding.delay.cause == bustiming_Cause_congestion);
+    } else {
+      EXPECT(episode.finding.kind == bustiming_Finding_restart || episode.finding.kind == bustiming_Finding_loss);
+      EXPECT(episode.from < 5250 * ms && 5250 * ms < episode.to);
+      sleeps++;
+    }
+  }
+  EXPECT(sleeps == senders.size());
+}
+
 // An identifier, and a kind of finding.
 using Findings = std::multiset<std::pair<uint32_t, int>>;
 
@@ -434,6 +487,8 @@ int main(int argc, char **argv) {
     healthy_senders_are_never_blamed();
     faults_are_found();
     a_planned_sleep_only_times_out_what_fails_to_wake();
+    a_car_whose_clocks_change_only_drifts();
+    a_car_that_keeps_to_a_short_sleep_and_a_brief_mode_is_not_late();
     a_mixed_car_is_read_with_other_settings();
     no_sender_is_blamed_however_long_the_wire_is_full();
     jitter_is_no_drift_however_tight_the_limit_is();
