@@ -132,7 +132,7 @@ pub fn counted_loss(
   jump: Jump,
   found: Verdict,
 ) -> Verdict {
-  claim result == found or result.delay is none
+  claim result == found or (result.delay is none and is_fair_to_traffic(result.loss, before, wait))
 
   if found.loss?.missing == jump.skipped { return found }
   cause = cause_by_waits(before, wait, jump.skipped)
