@@ -1,12 +1,9 @@
 # Notes
 
 ## Open questions
-- **Should it be an episode when a message that has a period is declared as event-driven?** The ticket
-  takes the period away and mentions none, but rule 7 needs one. So it's an irregular episode, which
-  names no cause, though the change was planned.
-- **May a wrong cycle be held back past the 100th frame after a new cycle time?** Frames that wait for long
-  enough suit any schedule, so the old period can live on. That gave a healthy sender a wrong cycle in about
-  1 of 50 harsh simulated runs, against rule 5. So it's held back, as Other rules says, and 100,000 had none.
+- **Is a silence of just over one period a sleep?** The ticket spares one that "leaves a period empty". If
+  a 1 s message last came at 40 s, is expected from 41 s and comes at 41.5 s, that's taken for a restart,
+  which spares the sender, though its frame could be called half a period late.
 
 ## Rules that always hold
 1. A delay or a timeout is blamed on congestion only if the wire was busy while the message was due.
@@ -19,6 +16,10 @@
 8. From the time that its latest declaration expects it, a cyclic message is never away for longer than
    its timeout without an episode that says so, allowing for timestamps and an unfinished frame.
 9. An event-driven message never has a period.
+10. At the default tolerance, a sender whose period changes by up to 2%, with up to 5% jitter, isn't blamed
+    for a delay or a loss.
+11. A lone message that settles on a steady period gets it, as it would have from the start.
+12. Obeying a new cycle time, or sleeping by plan through a whole period, doesn't make a sender late.
 
 ## Known limits
 The owner has accepted these.
@@ -53,6 +54,24 @@ The owner has accepted these.
   restart. One was blamed in 2.7% of 160,000 harsh simulated runs where some counters had 2 or 3 values,
   and in 0.04% where none had under 4.
 - A run that's full of timeouts may be slower, since each lists its traffic. README.md has the figures.
+- Declaring a message as event-driven gives an irregular episode if it had a period, though the change was
+  planned. Its latest faults, which were still in doubt, are only part of that episode.
+- A wrong cycle may be held back past the 100th frame after a new cycle time, as Other rules says.
+- A sender that halves its cycle time, and jitters by more than the new tolerance, can keep its old period
+  and be given a wrong cycle.
+- Sleeps with under 25 frames between them can give a drift to a sender whose period never changed, mostly
+  if it has no counter. If it's woken regularly for one frame, the sleeps become its period.
+- A run that finishes during a planned sleep blames the sender for a loss.
+- An outage isn't reported if the message comes back so much slower that it lasted under 32 new periods.
+- A jump in the counter within a burst of an event-driven message can be a loss by congestion, even with no
+  other message on the wire.
+- A frozen counter is never reported, and one wrong value is both a loss and a restart.
+- A counter only goes backward if it skips half of its values or more. So one that begins again at 1, from
+  the top half of its range, is a loss, even of more frames than the wire could carry.
+- With a counter, a loss of many minutes can be counted short by whole turns. With none, and some jitter,
+  it's mostly a restart, which counts no frames.
+- Jitter can hide a drift for good, if the change is within about an eighth of the jitter of `drift_ppm`.
+- With no counter, a sender that loses frames all along, such as every 20th, gets no period and no episode.
 
 ## Other rules
 - A gap between frames counts as busy if stuff bits and `timestamp_error` could account for it.
@@ -78,7 +97,8 @@ The owner has accepted these.
 - A silence at the end of a run leaves out the time that one more frame, of the longest kind, could
   still have been on the wire.
 - A sender is late only if it slips by more than the tolerance in one frame. It stays late until a
-  frame is on time. Sliding away a little at a time is drift, or nothing.
+  frame is on time. Sliding away a little at a time is drift, or nothing, even behind other traffic, as
+  README.md says.
 - A schedule that slips for good gives one delay, of about 32 frames, and is then relearned.
 - Early and extra frames aren't reported. After one, the sender isn't called late until it has kept
   its schedule again.
@@ -86,9 +106,14 @@ The owner has accepted these.
 - A counter's jump is a loss if it agrees with the time that has passed. Otherwise it's a restart if
   it goes to the first value or backward, or follows two or more empty periods, and else a loss. It's
   no restart if congestion could have cost that many frames.
-- With no counter, an empty period is a loss. Two or more, and then a frame that's off the schedule,
-  are a restart.
+- With no counter, an empty period is a loss, unless a sliding sender could have left that gap. Two or
+  more, and then a frame that's off the schedule, are a restart.
 - A stall of 32 periods or more, with no break in the counter, is a restart and not a delay.
+- A message has slept by plan if its next frame was due by the time that it's expected from, and either a
+  period is empty or the frame comes no sooner than a period before that time. Where its sender would have
+  been late, that's a restart, or only a loss if the counter shows one.
+- The first frame after a loss is only late if there's a next one, and that doesn't keep its schedule.
+  After a restart or a loss, the next frame may be as late as the first one waited.
 - A loss is blamed on congestion if each missing frame may have been due while the message was being
   kept off the wire, and a frame on one side of it had to wait. Otherwise its cause is `sender`, which
   takes in a frame that the interface missed.
@@ -119,6 +144,15 @@ The owner has accepted these.
 - When a message that has had frames is given a new cycle time, it has no wrong cycle until its 100th
   frame after that, even if the run ends. One that was undeclared or event-driven had no cycle time.
   Declaring the same cycle time again neither ends that wait nor starts it afresh.
+- A new cycle time is pending until the message's period is within the tolerance of it, and it has had 100
+  frames since, or 16 if the period is within a tenth of the tolerance. There's nothing pending if the
+  message had that period already, and had no cycle time or a wrong cycle.
+- While one is pending, what the timing alone shows since the declaration is dropped, unless the last two
+  gaps before it's settled keep the old period, and the last doesn't keep the new. After a wrong cycle, it's
+  only dropped if the last gap keeps the new cycle and not the old period, or is the only one in doubt.
+- While one is pending, a silence is measured by the longest cycle that the sender may have. It's still
+  reported if it lasts for 32 of those, or for two by plan, or for over two at the end of the run. A jump
+  in the counter is a loss of the frames that it skipped, if they could fill the gap.
 - Once a message has been declared after its first frame, it has no wrong cycle while a sender that keeps
   the cycle could have sent the first or the second half of its last 32 frames, with or without a counter.
   To be too fast, they have to gain over half the tolerance a frame, however long they waited.

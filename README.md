@@ -162,10 +162,15 @@ This prints `200 timed out from 7000 to 7030 ms`, and nothing about the sleep.
 - **A cyclic one can't be expected from before the last frame or clock call.** Frames that come before
   it's expected don't start its timer.
 - **A sleep only spares the message a timeout.** It keeps its learned period, so the silence is still a
-  restart or a loss when it wakes, or a loss if the run finishes first.
+  restart or a loss when it wakes, or a loss if the run finishes first. If it lasts for a whole period it's
+  never a delay by the sender, and with no break in the counter it's a restart. The message is then judged
+  by the schedule on which it woke.
 - **A new cycle time gives the sender time to change.** If the message has had frames, it has no wrong
   cycle until its 100th frame after that. The change itself is still a drift. A busy wire can keep the
   old period alive for longer, so the latest frames have to show a wrong cycle too, as NOTES.md says.
+- **Taking up a new cycle time is no delay, loss or restart,** on whatever schedule it begins. A mode of under
+  32 frames may give drifts or nothing, and only timeouts and the counter show its faults. A sender that
+  ignores the change is judged by its old period.
 - **Declaring it as event-driven takes away any period,** and an irregular episode says so at once. If
   it's made cyclic again, it learns a new one from its next 32 frames.
 
@@ -193,15 +198,31 @@ The period in `summaries()` may be too long in that time, and delays and losses 
 congestion by that period. If the reader gives it up, that's an irregular episode, though the sender
 may be healthy. A long silence on a wire that had room is still reported.
 
+## Senders that slide
+A frame that waits doesn't show when it was queued, so its sender's clock may be sliding unseen.
+
+**For each frame in a row that waits, its sender may have slid by a fifth of the tolerance, which is 2% of a
+period by default, though never past when the frame started. It's only blamed for slipping by more than the
+tolerance beyond that.**
+
+So after one frame of a 10 ms message has waited for 3 ms, the next is blamed if it's over 1.2 ms late. After
+15 in a row have, it has to be over 4 ms late. A real delay that's less than that isn't reported, and nor are
+the late frames that follow it. The first frame after a restart or a loss may have been queued at any time
+in its wait, so it gives that whole allowance at once.
+
 ## Limits
 **A message with no stable period can line up by luck,** for long enough to be given one. Alone, that
 mostly takes gaps that vary by about the tolerance. If a lone message's 6,000 gaps are drawn evenly from
-8.8 to 11.2 ms, it's called late in about 9 runs of 100, with about 25 delays in all. A test holds
+8.8 to 11.2 ms, it's called late in about 7 runs of 100, with about 20 delays in all. A test holds
 that to 15 runs and 100 delays. Each time that it loses such a period is an irregular episode.
 
 Waiting hides how much a message wanders. On a half-full wire the same message gets about 50 delays
 in each run, and nine in ten of them are blamed on congestion. With gaps from 8 to 12 ms it gets
 about one.
+
+**A new cycle time can hide a fault** in the frames around the change, as can a run that ends there. A sender
+that has ignored it for 100 frames may be blamed when it does change, if the new cycle is within the
+tolerance of the old one, or if the run ends before two frames have shown the change.
 
 ## What's proved, and what's tested
 These are proved, for any settings and any frames. Each frame is taken to have started as early as it
@@ -249,13 +270,13 @@ Calls:
 
 The proofs take the reader's word for two things, which are only tested: a frame's length in time,
 and when it was due, with its deadline. So it's only tested that healthy senders are never blamed.
-NOTES.md and REVIEWS.md have the known exceptions. The benefit of the doubt is only tested as well.
+NOTES.md has the known exceptions. The benefit of the doubt is only tested as well.
 
 The rest is only tested too. That includes noticing that a message has a period or has lost it, and
 that each fault is found at all. It also includes the rest of what decides a loss's cause, restarts,
-drift, wrong cycles and the wait for them, the summaries, the lists of traffic and the C++ wrapper. The
-tests use simulated benches that know the truth, and no capture from a real car. They vary every setting,
-the kind of frame, its length, its stuff bits and the errors in the timestamps.
+drift, wrong cycles and the wait for them, sliding, waking, changes of mode, the summaries, the lists of
+traffic and the C++ wrapper. The tests use simulated benches that know the truth, and no capture from a real
+car. They vary every setting, the kind of frame, its length, its stuff bits and the errors in the timestamps.
 
 Indexes and arithmetic are checked at run time. If one of those checks fails, or memory runs out, the
 process aborts.

@@ -18,8 +18,8 @@ pub data Delay { cause: Cause, due: Int, deadline: Int, blocked_from: Int, sent:
 // `missing` frames in a row never came. If the counter didn't show that, only their timing did.
 pub data Loss { cause: Cause, missing: Int, is_counted: Bool }
 
-// The sender began again. Either its counter showed that, or it came back from a silence with no
-// regard for its schedule.
+// The sender began again. Either its counter showed that, or it woke from a planned sleep, or it
+// came back from a silence with no regard for its schedule.
 pub data Restart { is_counted: Bool }
 
 // The message's period has changed. Both are in nanoseconds.

@@ -46,6 +46,14 @@ test "so is one that follows a single long wait" {
     == ["512: 1 late by congestion, 1000-1006", "512: 1 late by sender, 1010-1013"]
 }
 
+test "each frame in a row that waits lets its sender slide by 2% unseen" {
+  (waits, spared, blamed) = each((1, 1200, 1300), (15, 3950, 4100))
+  (lateness, delays) = each((spared, 0), (blamed, 1))
+  traffic = times(1000 * ms, (990 + 10 * waits) * ms, 10 * ms).flat_map(at => burst(1, at, 12))
+  late = postponed(cyclic(0x200, 0, 10 * ms, 200), 100 + waits, 101 + waits, lateness * us)
+  expect own_story(late, traffic, true, 10 * ms).count(line => line.contains("by sender")) == delays
+}
+
 // Its period changes by up to 2%, with up to 5% of jitter, among bursts that have about that
 // period.
 fn episodes_of_slide(seed: u64, has_counter: Bool) -> List<Episode> {
