@@ -1,10 +1,5 @@
 # Notes
 
-## Open questions
-- **Is a silence of just over one period a sleep?** The ticket spares one that "leaves a period empty". If
-  a 1 s message last came at 40 s, is expected from 41 s and comes at 41.5 s, that's taken for a restart,
-  which spares the sender, though its frame could be called half a period late.
-
 ## Rules that always hold
 1. A delay or a timeout is blamed on congestion only if the wire was busy while the message was due.
 2. A sender isn't blamed for a delay if its message had to wait for the wire the whole time.
@@ -61,6 +56,10 @@ The owner has accepted these.
   and be given a wrong cycle.
 - Sleeps with under 25 frames between them can give a drift to a sender whose period never changed, mostly
   if it has no counter. If it's woken regularly for one frame, the sleeps become its period.
+- A silence of just over one period, up to when the message is expected, is a sleep. If a 1 s message last
+  came at 40 s, is expected from 41 s and comes at 41.5 s, that's a restart and not a delay.
+- A sender that lags a whole mode behind its declarations can get a false restart.
+- A message that comes before it's expected can get different delays by congestion than it would undeclared.
 - A run that finishes during a planned sleep blames the sender for a loss.
 - An outage isn't reported if the message comes back so much slower that it lasted under 32 new periods.
 - A jump in the counter within a burst of an event-driven message can be a loss by congestion, even with no
