@@ -2,7 +2,7 @@
 
 import bustiming { Counter, Frame, Loss, Reader }
 import random { Rng }
-import ./bench { ms, new_reader }
+import ./bench { ms, new_reader, us }
 import ./expected {
   counted, every_cycle, expecting, frames_at, has_period, hear, hear_all, times, watched,
 }
@@ -82,10 +82,7 @@ fn after_declaring(
   end: Int? = none,
 ) -> List<Text> {
   frames = frames_at(times(10 * ms, 2000 * ms, 10 * ms) + stamps, has_counter)
-  var reader = expecting()
-  expect hear(edit reader, frames[..200]) == []
-  reader.declare(watched, every_cycle(cycle_time, expected_from))
-  hear_all(edit reader, frames[200..], end)
+  told_to_change(frames, cycle_time, expected_from, end)
     .filter(line => not line.contains("drift") and not line.contains("cycle of"))
 }
 
@@ -187,4 +184,44 @@ test "nor has it lost its period if the run ends after several brief ones" {
 
 test "a missing frame is no restart, even if the sender only changes after a wrong cycle" {
   expect_only_missing_frames(10242842816306521928, has_counter: true)
+}
+
+test "declaring the cycle that a sender already keeps doesn't excuse its next frame" {
+  var frames = frames_at(times(10 * ms, 4000 * ms, 10 * ms), each(true, false))
+  frames[200].time += 3 * ms
+  var reader = new_reader()
+  expect hear(edit reader, frames[..200]) == []
+  reader.declare(watched, every_cycle(10 * ms, 2000 * ms))
+  expect hear_all(edit reader, frames[200..]) == ["512: 1 late by sender, 2009-2012"]
+}
+
+// Message 200 is declared with a cycle of 10 ms, and again with `cycle_time` after its 200th frame.
+fn told_to_change(
+  frames: [Frame],
+  cycle_time: Int,
+  expected_from: Int,
+  end: Int? = none,
+) -> List<Text> {
+  var reader = expecting()
+  expect hear(edit reader, frames[..200]) == []
+  reader.declare(watched, every_cycle(cycle_time, expected_from))
+  hear_all(edit reader, frames[200..], end)
+}
+
+test "a sender may take 40 frames to change to a cycle that's within the tolerance of its last" {
+  stamps = times(10 * ms, 2400 * ms, 10 * ms) + times(2414 * ms, 2_508_500 * us, 10_500 * us)
+  expect told_to_change(frames_at(stamps, each(true, false)), 10_500 * us, 2000 * ms) == []
+}
+
+test "a planned sleep of just over two new cycles is a restart" {
+  stamps = times(10 * ms, 2000 * ms, 10 * ms) + times(2123 * ms, 7073 * ms, 50 * ms)
+  expect told_to_change(frames_at(stamps, each(true, false)), 50 * ms, 2120 * ms)
+    == ["512: restart, 1999-2122", "512: drift from 10000 to 50000 us, 2122-3672"]
+}
+
+test "a counter that begins again with a new mode is a restart, and no loss" {
+  frames = counted(0x200, times(10 * ms, 2000 * ms, 10 * ms))
+    + counted(0x200, times(2050 * ms, 7000 * ms, 50 * ms))
+  expect told_to_change(frames, 50 * ms, 2000 * ms)
+    == ["512: restart, 1999-2049", "512: drift from 10000 to 50000 us, 2049-3599"]
 }

@@ -125,3 +125,11 @@ test "nor do waits that are too short to hide a turn" {
   expect wrong_cycles(transmit(cyclic(0x200, 0, 12 * ms, 100) + ahead))
     == ["512: cycle of 12000 for 10000 us, 2-375"]
 }
+
+test "waits of a third of a turn don't hide a slow sender whose counter has two values" {
+  var own = cyclic(0x200, 12 * ms, 12 * ms, 100)
+  for at, edit frame in own { frame.counter = Counter { value: u32(at % 2), last: 1 } }
+  ahead = own.flat_map(queued => burst(0x010, queued.at, 12))
+  expect story_of(transmit(own + ahead, 250 * us)).filter(line => line.starts_with("512:"))
+    == ["512: cycle of 12000 for 10000 us, 15-387"]
+}

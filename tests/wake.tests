@@ -141,3 +141,13 @@ test "sleeping through one whole period is enough for a restart" {
   stamps = times(1000 * ms, 40_000 * ms, 1000 * ms) + times(41_500 * ms, 99_500 * ms, 1000 * ms)
   expect planned(stamps, each(41_000, 41_500, 42_000) * ms) == ["512: restart, 39999-41499"]
 }
+
+test "a late frame shortly before a loss stays late when the message wakes on a new schedule" {
+  var frames =
+    counted(0x200, times(10 * ms, 1020 * ms, 10 * ms) + times(1033 * ms, 2023 * ms, 10 * ms))
+  frames[94].time += 3 * ms
+  frames.remove_range(100, 102)
+  var reader = new_reader()
+  expect hear_all(edit reader, frames)
+    == ["512: 2 lost by sender, 999-1032", "512: 1 late by sender, 949-952"]
+}
