@@ -158,7 +158,7 @@ pub type Reader {
       not @timers.timers.has(id)
     }
   }
-  claim every _, known in @messages { known.last_stamp <= @wire.heard_to() }
+  claim every _, known in @messages { known.history.last_stamp <= @wire.heard_to() }
   claim @timers.are_current(@wire.log, @wire.heard_to())
   claim @is_finished or @timers.now <= max(@wire.heard_to(), @clock else 0)
   // An event-driven message never has a period.
@@ -253,7 +253,7 @@ export fn Reader.declare(edit self, id: Id, expected: Declaration) fails Refusal
     if cyclic.cycle_time <= 0 { fail :bad_cycle_time }
     if not cyclic.has_valid_timeout() { fail :bad_timeout }
     if cyclic.expected_from < now { fail :out_of_order }
-    last_stamp = @messages.get(id)?.last_stamp
+    last_stamp = @messages.get(id)?.history.last_stamp
     @timers.add(
       Timer(id, cyclic, @settings.tolerance_percent, @settings.timestamp_error, last_stamp)
     )
@@ -303,12 +303,12 @@ export fn Reader.push(edit self, frame: Frame) fails Refusal {
   // A counter that goes up by one, or wraps around normally, never adds to the frames that are
   // lost.
   claim if old @messages.get(frame.id) is some(known)
-      and counter.follows(known.last_counter, frame.counter) {
+      and counter.follows(known.history.last_counter, frame.counter) {
     @lost(frame.id) <= old @lost(frame.id)
   }
 
   claim if succeeds {
-    @messages.get(frame.id) is some(known) and known.last_counter == frame.counter
+    @messages.get(frame.id) is some(known) and known.history.last_counter == frame.counter
   }
 
   // A message is called late only if it has a stable period, both before this frame and after it.
@@ -539,11 +539,11 @@ export fn Reader.summaries(self) -> List<Summary> {
   var summaries = @messages.map((id, known) => {
     Summary {
       id,
-      frames: known.frames,
+      frames: known.history.frames,
       last_sent: known.previous.wait.start,
       period: known.period(),
       declaration: known.declaration,
-      longest_gap: known.longest_gap,
+      longest_gap: known.history.longest_gap,
     }
   })
 

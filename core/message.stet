@@ -12,13 +12,11 @@ import ./drafts { Drafts, Incident }
 import ./episode {
   Drift, Episode, Finding, Irregular, WrongCycle, delays_in, irregulars_in, longest_stall, lost_in,
 }
+import ./history { History, learning_frames }
 import ./rhythm { PartsPerMillion, Percent, Period, Sample, Schedule }
 import ./tracker { Tracker }
 import ./verdict { Previous, Verdict }
 import ./wire { Time, Wait, Wire }
-
-// A period is learned from this many frames.
-const learning_frames = 32
 
 // This many frames in a row on the schedule settle a doubt. A message whose period has changed
 // passes through its old schedule now and then, but it's relearned before it can stay this long.
@@ -35,12 +33,8 @@ pub data Limits { tolerance: Percent, drift: PartsPerMillion }
 pub type Message {
   pub readonly limits: Limits,
   pub readonly declaration: Declaration?,
-  pub readonly frames: Int = 1,
-  pub readonly last_stamp: Time,
-  pub readonly longest_gap: Int? = none,
+  pub readonly history: History,
   pub readonly previous: Previous,
-  pub readonly last_counter: Counter?,
-  recent: List<Sample>,  // The frames to learn from, numbered by their counters.
   tracker: Tracker? = none,
   baseline: Period? = none,  // The period that drift is measured from.
   kept: u32 = 0,  // A bit for each recent frame that kept the schedule. The lowest is the latest.
@@ -56,9 +50,9 @@ pub type Message {
   evidence: ProofOnly<Evidence?> = proof_only(none),  // What a period was last learned from.
 }
   claim if @tracker is none { @drafts.has_no_delay() and @doubt == 0 }
-  claim @drafts.entries.last() is some(entry) and entry.counter == @last_counter
-  claim @recent.last()?.slot == 0
-    and diary.are_frames_of(@recent, @drafts.entries, @drafts.entries.size)
+  claim @drafts.entries.last() is some(entry) and entry.counter == @history.last_counter
+  claim @history.recent.last()?.slot == 0
+    and diary.are_frames_of(@history.recent, @drafts.entries, @drafts.entries.size)
   claim if diary.counts_normally(@drafts.entries) { @drafts.has_no_loss() }
   claim @tracker is none or @evidence is not none
   claim @tracker is none or @declaration is not some(:event_driven)
@@ -101,17 +95,13 @@ spec fn Message.is_review_of(self, before: Message) -> Bool {
   @drafts.add_no_blame_to(before.drafts)
     and @limits == before.limits
     and @declaration == before.declaration
-    and @last_stamp == before.last_stamp
+    and @history.last_stamp == before.history.last_stamp
     and (before.evidence is none or @evidence is not none)
 }
 
 // It has the frames that `before` had, with the same counter and longest gap.
 pub spec fn Message.carries_on_from(self, before: Message) -> Bool {
-  @drafts.has_frames_of(before.drafts)
-    and @frames == before.frames
-    and @last_stamp == before.last_stamp
-    and @last_counter == before.last_counter
-    and @longest_gap == before.longest_gap
+  @drafts.has_frames_of(before.drafts) and @history == before.history
 }
 
 pub fn Message.new(
@@ -126,10 +116,8 @@ pub fn Message.new(
   Message {
     limits,
     declaration,
-    last_stamp: stamp,
+    history: History(stamp, wait, reading),
     previous: Previous(wait),
-    last_counter: reading,
-    recent: [Sample { slot: 0, wait }],
     drafts: Drafts(
       id,
       proof_only(Entry { position: wire.log.size - 1, wait, counter: reading, delay: none }),
@@ -169,12 +157,12 @@ pub fn Message.declare(
   if expected.cycle_time() != @declaration?.cycle_time() {
     @begin_change(expected.cycle_time(), now)
     @has_wrong_cycle = false
-    @checks_cycle_from = @frames + changing_frames
+    @checks_cycle_from = @history.frames + changing_frames
   }
 
   if @declaration is some(:event_driven) {
     // Its bursts say nothing about a period that it keeps later.
-    @learns_from = @frames + learning_frames
+    @learns_from = @history.frames + learning_frames
   } else if expected is :event_driven {
     @forget_period(now, wire, edit out)
   }
@@ -202,7 +190,7 @@ fn Message.begin_change(edit self, cycle_time: Int?, now: Time) {
   longest = max(max(cycle, @period() else former else 0), last?.longest else 0)
   asked = Change {
     since: now,
-    frames_before: @frames,
+    frames_before: @history.frames,
     cycle_time: cycle,
     longest,
     tolerance: @limits.tolerance,
@@ -218,7 +206,10 @@ fn Message.begin_change(edit self, cycle_time: Int?, now: Time) {
 fn Message.open_change(self) -> Change? {
   asked = try @change
   period = @period() else return asked
-  if @has_wrong_cycle and @doubt != 1 and not asked.is_shown_by(@recent, period) { return none }
+  if @has_wrong_cycle and @doubt != 1 and not asked.is_shown_by(@history.recent, period) {
+    return none
+  }
+
   asked
 }
 
@@ -231,7 +222,7 @@ fn Message.excuse_change(edit self) -> Bool {
   if @doubt == 0 { return false }
   asked = @open_change() else return false
   period = @period() else return false
-  if asked.is_ignored_by(@recent, period) { return false }
+  if asked.is_ignored_by(@history.recent, period) { return false }
   @drafts.withdraw_since(asked.since, asked.longest)
   @previous.is_behind = false
   true
@@ -244,14 +235,14 @@ fn Message.end_change_if_made(edit self) {
   asked = @change else return
   period = @period() else return
   needed = if asked.is_met_by(period) { settling_frames } else { changing_frames }
-  if @frames >= asked.frames_before + needed and asked.is_made_by(@recent, period) {
+  if @history.frames >= asked.frames_before + needed and asked.is_made_by(@history.recent, period) {
     @change = none
   }
 }
 
 // What's been confirmed still stands, but no more frames will settle a doubt.
 fn Message.forget_period(edit self, now: Time, wire: Wire, edit out: List<Episode>) {
-  if @tracker is not none { @drafts.withdraw(@usual_gap()) }
+  if @tracker is not none { @drafts.withdraw(@history.usual_gap()) }
   @drafts.confirm()
   @drafts.end_all(edit out)
   @baseline = none
@@ -289,8 +280,10 @@ pub fn Message.observe(
     if episode.finding is :delay(_) { (old out).has(episode) or @has_shown_period() }
   }
 
-  claim @last_stamp == stamp and @last_counter == reading and @declaration == old @declaration
-  claim if follows(old @last_counter, reading) {
+  claim @history.last_stamp == stamp
+    and @history.last_counter == reading
+    and @declaration == old @declaration
+  claim if follows(old @history.last_counter, reading) {
     @drafts.lost() + lost_in(out) <= old (@drafts.lost() + lost_in(out))
   }
 
@@ -298,19 +291,14 @@ pub fn Message.observe(
   claim @owns_up_to(old @period(), old out, out)
 
   period = @period()
-  step = counter.step(@last_counter, reading)
+  step = counter.step(@history.last_counter, reading)
   @review_waking(wait, step)
   asked = @open_change()
   expected_from = @declaration?.expected_from()
   has_slept = asked is some(open) and open.leaves_sleep(@previous.wait, wait, step, expected_from)
   if has_slept { _ = @excuse_change() }
 
-  @frames += 1
-  gap = stamp - @last_stamp
-  @longest_gap = max(@longest_gap else gap, gap)
-  @last_stamp = stamp
-  @last_counter = reading
-  remember(edit @recent, step, wait)
+  @history.add(stamp, wait, reading, step)
   if edit @tracker is some(known) {
     var found = verdict.judge(known.schedule, @previous, wait, step, expected_from)
     if has_slept {
@@ -323,7 +311,7 @@ pub fn Message.observe(
 
     gap_from = min(known.schedule.due(1), @previous.wait.start)
     due = first_due(known.schedule, found)
-    is_kept = keeps(known.schedule, found, wait, @recent)
+    is_kept = keeps(known.schedule, found, wait, @history.recent)
     @previous = @previous.followed_by(known.schedule, wait, found)
     move_on(edit known, found, wait)
     record(edit @drafts, found, gap_from, wait, reading, wire)
@@ -338,8 +326,8 @@ pub fn Message.observe(
     found = verdict.judge_unscheduled(@previous, wait, step)
     record(edit @drafts, found, @previous.wait.start, wait, reading, wire)
     @previous = Previous(wait)
-    if @recent.size == learning_frames
-        and @frames >= @learns_from
+    if @history.recent.size == learning_frames
+        and @history.frames >= @learns_from
         and @declaration is not some(:event_driven) {
       _ = @learn(learning_frames, wire)
     }
@@ -358,7 +346,7 @@ pub fn Message.finish(edit self, end: Int, heard_until: Int, wire: Wire, edit ou
   claim @drafts.has_frames_of(old @drafts) and @drafts.accounts_for(old out, out)
   claim if old @period() is none or @period() is none { delays_in(out) == delays_in(old out) }
   claim old @period() is not none or @period() is none
-  claim @declaration == old @declaration and @last_stamp == old @last_stamp
+  claim @declaration == old @declaration and @history.last_stamp == old @history.last_stamp
   claim @owns_up_to(old @period(), old out, out)
   claim every episode in out { (old out).has(episode) or @may_end_with(episode, end) }
 
@@ -368,9 +356,9 @@ pub fn Message.finish(edit self, end: Int, heard_until: Int, wire: Wire, edit ou
   if @doubt > 0 and not @learn(settling_frames, wire) {
     if @excuse_change() or @mostly_keeps_schedule() {
       @trust()
-    } else if (heard_until - @previous.wait.start) / longest_stall >= @usual_gap() {
+    } else if (heard_until - @previous.wait.start) / longest_stall >= @history.usual_gap() {
       // However irregular it had become, it has stopped. Its last period counts what's missing.
-      @drafts.withdraw_all_timing(@usual_gap())
+      @drafts.withdraw_all_timing(@history.usual_gap())
     } else if not @learn(learning_frames, wire) {
       @give_up()
     }
@@ -449,7 +437,7 @@ fn Message.check_cycle(edit self, wire: Wire, edit out: List<Episode>) {
 
   some(:cyclic(cyclic)) = @declaration else return
   known = @tracker else return
-  if @frames < @checks_cycle_from { return }
+  if @history.frames < @checks_cycle_from { return }
 
   // Dropped frames may have stretched the period, so it shows neither a wrong cycle nor a right
   // one.
@@ -463,14 +451,15 @@ fn Message.check_cycle(edit self, wire: Wire, edit out: List<Episode>) {
   // The frames have to show the fault in both of their halves, since a planned sleep may be in
   // either.
   if @was_declared_late
-      and @recent.chunks(learning_frames / 2).any(half => @could_keep(cyclic, period, half)) {
+      and @history.recent.chunks(learning_frames / 2)
+        .any(half => @could_keep(cyclic, period, half)) {
     return
   }
 
   // A message with a counter gets no benefit of the doubt, but can still drop frames unseen.
   if period.length > cyclic.cycle_time
-      and @last_counter is some(reading)
-      and could_send(cyclic, @recent, reading.size(), @limits.tolerance) {
+      and @history.last_counter is some(reading)
+      and could_send(cyclic, @history.recent, reading.size(), @limits.tolerance) {
     return
   }
 
@@ -479,10 +468,10 @@ fn Message.check_cycle(edit self, wire: Wire, edit out: List<Episode>) {
   out.push(Episode {
     id: @drafts.id,
     from,
-    to: @last_stamp,
+    to: @history.last_stamp,
     frames: 0,
     finding: :wrong_cycle(WrongCycle { cycle_time: cyclic.cycle_time, period: period.length }),
-    traffic: wire.traffic(from, @last_stamp),
+    traffic: wire.traffic(from, @history.last_stamp),
   })
 }
 
@@ -493,7 +482,7 @@ fn Message.could_keep(self, cyclic: Cyclic, period: Period, samples: [Sample]) -
   }
 
   // Having no counter hides as much as the smallest does.
-  could_send(cyclic, samples, @last_counter?.size() else 2, @limits.tolerance)
+  could_send(cyclic, samples, @history.last_counter?.size() else 2, @limits.tolerance)
 }
 
 // With no counter, a long wait gives the sender the benefit of the doubt. Once the long waits are
@@ -503,16 +492,16 @@ fn Message.review_benefit(edit self, wire: Wire) {
   claim @is_review_of(old self) and (old @tracker is none or @tracker is not none)
 
   schedule = @tracker?.schedule else return
-  if @last_counter is not none or not @previous.has_benefit {
-    @previous.has_benefit = @last_counter is none and schedule.is_long(@previous.wait)
+  if @history.last_counter is not none or not @previous.has_benefit {
+    @previous.has_benefit = @history.last_counter is none and schedule.is_long(@previous.wait)
     return
   }
 
   // Learning would settle a doubt too soon, so that's left to `review`.
-  if @left_at is not none or has_long_wait(schedule, @recent) { return }
+  if @left_at is not none or has_long_wait(schedule, @history.recent) { return }
   if not @learn(learning_frames, wire) {
     @previous.has_benefit =
-      @recent.any(sample => sample.wait.longest() >= schedule.period.length / 10)
+      @history.recent.any(sample => sample.wait.longest() >= schedule.period.length / 10)
   }
 }
 
@@ -549,26 +538,19 @@ fn Message.trust(edit self) {
 }
 
 fn Message.give_up(edit self) {
-  @drafts.withdraw_all_timing(@usual_gap())
+  @drafts.withdraw_all_timing(@history.usual_gap())
   @tracker = none
   @doubt = 0
 }
 
-// The median time between its latest frames.
-fn Message.usual_gap(self) -> Int {
-  var gaps =
-    List.filled_by(@recent.size - 1, at => @recent[at + 1].wait.latest - @recent[at].wait.latest)
-  gaps.sort()
-  gaps[gaps.size / 2]
-}
-
 // Takes up the schedule of the latest frames, and returns false if they have none.
 fn Message.learn(edit self, frames: Size, wire: Wire) -> Bool {
-  proved require @tracker is not none or (frames == learning_frames and @recent.size == frames)
+  proved require @tracker is not none
+    or (frames == learning_frames and @history.recent.size == frames)
   proved require @declaration is not some(:event_driven)
   claim @is_review_of(old self)
 
-  samples = @recent.last_items(frames)
+  samples = @history.recent.last_items(frames)
   var learned = tracker.learn(samples, @limits.tolerance, @baseline) else return false
   if samples.size == learning_frames {
     @evidence = proof_only(
@@ -584,7 +566,7 @@ fn Message.learn(edit self, frames: Size, wire: Wire) -> Bool {
   _ = @excuse_change()
   learned.catch_up(@previous.wait)
   period = learned.schedule.period
-  has_benefit = @last_counter is none and has_long_wait(learned.schedule, @recent)
+  has_benefit = @history.last_counter is none and has_long_wait(learned.schedule, @history.recent)
   has_changed_unreported = (has_benefit or @previous.has_benefit)
     and @tracker is some(known)
     and period.differs_from(known.schedule.period, @limits.drift)
@@ -689,12 +671,4 @@ fn record(
   }
 
   drafts.add_frame(proof_only(entry), found.delay, wire)
-}
-
-// The latest frame is always slot 0, so that no run of wild counters can make the slots overflow.
-fn remember(edit recent: List<Sample>, step: Step, wait: Wait) {
-  skipped = if step is :jump(jump) { jump.skipped } else { 0 }
-  if recent.size >= learning_frames { recent.remove(0) }
-  for edit sample in recent { sample.slot -= 1 + skipped }
-  recent.push(Sample { slot: 0, wait })
 }
