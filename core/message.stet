@@ -1,13 +1,11 @@
 // Follows one message from frame to frame, and decides whether it still has a stable period.
-//
-// The first frames of a message that's turning irregular look just like late ones. So once a frame
-// leaves the schedule, what's found is held back until the frames after it have settled the doubt.
 
 import ./can { Id }
 import ./change { Change }
 import ./counter { Counter, Step, follows }
 import ./declaration { Cyclic, Declaration, are_too_close, could_send }
 import ./diary { Entry, Evidence }
+import ./doubt { Doubt, settling_frames }
 import ./drafts { Drafts, Incident }
 import ./episode {
   Drift, Episode, Finding, Irregular, WrongCycle, delays_in, irregulars_in, longest_stall, lost_in,
@@ -17,13 +15,6 @@ import ./rhythm { PartsPerMillion, Percent, Period, Sample, Schedule }
 import ./tracker { Tracker }
 import ./verdict { Previous, Verdict }
 import ./wire { Time, Wait, Wire }
-
-// This many frames in a row on the schedule settle a doubt. A message whose period has changed
-// passes through its old schedule now and then, but it's relearned before it can stay this long.
-const settling_frames = 16
-
-// A message that has been in doubt for this many frames has no stable period.
-const doubtful_frames = 96
 
 // A sender has this many frames to change to a new cycle time.
 const changing_frames = 100
@@ -37,19 +28,16 @@ pub type Message {
   pub readonly previous: Previous,
   tracker: Tracker? = none,
   baseline: Period? = none,  // The period that drift is measured from.
-  kept: u32 = 0,  // A bit for each recent frame that kept the schedule. The lowest is the latest.
-  doubt: Size = 0,  // How many frames it has been in doubt for.
-  off_since: Int = 0,  // When its latest run of frames that were off the schedule was due to begin.
-  left_at: Int? = none,  // The same for the first such run that's still in doubt.
-  has_wrong_cycle: Bool = false,  // That's been reported, and the period hasn't been right since.
-  learns_from: Int = 0,  // How many frames it needs to have had for a period.
-  checks_cycle_from: Int = 0,  // How many frames it needs to have had for a wrong cycle.
+  doubt: Doubt = Doubt(),
+  has_wrong_cycle: Bool = false,    // That's been reported, and the period hasn't been right since.
+  learns_from: Int = 0,             // How many frames it needs to have had for a period.
+  checks_cycle_from: Int = 0,       // How many frames it needs to have had for a wrong cycle.
   was_declared_late: Bool = false,  // It's been declared since its first frame.
-  change: Change? = none,  // A new cycle time that it doesn't have the period for yet.
+  change: Change? = none,           // A new cycle time that it doesn't have the period for yet.
   pub readonly drafts: Drafts,
   evidence: ProofOnly<Evidence?> = proof_only(none),  // What a period was last learned from.
 }
-  claim if @tracker is none { @drafts.has_no_delay() and @doubt == 0 }
+  claim if @tracker is none { @drafts.has_no_delay() and @doubt.frames == 0 }
   claim @drafts.entries.last() is some(entry) and entry.counter == @history.last_counter
   claim @history.recent.last()?.slot == 0
     and diary.are_frames_of(@history.recent, @drafts.entries, @drafts.entries.size)
@@ -182,7 +170,7 @@ fn Message.begin_change(edit self, cycle_time: Int?, now: Time) {
   cycle = cycle_time else return
   if had_left {
     @begin_again()
-    @kept = u32.max_value()
+    @doubt = Doubt()
     @trust()
   }
 
@@ -206,7 +194,7 @@ fn Message.begin_change(edit self, cycle_time: Int?, now: Time) {
 fn Message.open_change(self) -> Change? {
   asked = try @change
   period = @period() else return asked
-  if @has_wrong_cycle and @doubt != 1 and not asked.is_shown_by(@history.recent, period) {
+  if @has_wrong_cycle and @doubt.frames != 1 and not asked.is_shown_by(@history.recent, period) {
     return none
   }
 
@@ -219,7 +207,7 @@ fn Message.excuse_change(edit self) -> Bool {
   claim identical(self, Message { ..old self, drafts: @drafts, previous: @previous })
   claim @drafts.add_no_blame_to(old @drafts)
 
-  if @doubt == 0 { return false }
+  if @doubt.frames == 0 { return false }
   asked = @open_change() else return false
   period = @period() else return false
   if asked.is_ignored_by(@history.recent, period) { return false }
@@ -247,9 +235,9 @@ fn Message.forget_period(edit self, now: Time, wire: Wire, edit out: List<Episod
   @drafts.end_all(edit out)
   @baseline = none
   schedule = @tracker?.schedule else return
-  out.push(@irregular(schedule.period.length, @left_at else schedule.due(1), now, wire))
+  out.push(@irregular(schedule.period.length, @doubt.left_at else schedule.due(1), now, wire))
   @tracker = none
-  @doubt = 0
+  @doubt.abandon()
 }
 
 // Takes the frame that was last added to `wire`, and adds the episodes that it ends to `out`.
@@ -310,15 +298,13 @@ pub fn Message.observe(
     }
 
     gap_from = min(known.schedule.due(1), @previous.wait.start)
-    due = first_due(known.schedule, found)
-    is_kept = keeps(known.schedule, found, wait, @history.recent)
+    @doubt.score(known.schedule, found, wait, @history.recent)
     @previous = @previous.followed_by(known.schedule, wait, found)
     move_on(edit known, found, wait)
     record(edit @drafts, found, gap_from, wait, reading, wire)
 
     // Otherwise the restart would be withdrawn along with what the change explains.
     if has_slept { @drafts.confirm() }
-    @score(is_kept, due)
     @review_benefit(wire)
     _ = @check_drift(wire)
     @review(wire)
@@ -353,8 +339,8 @@ pub fn Message.finish(edit self, end: Int, heard_until: Int, wire: Wire, edit ou
   period = @period()
   asked = @open_change()
   if @previous.is_behind and @previous.woke_at is some(time) { @drafts.withdraw_delays_from(time) }
-  if @doubt > 0 and not @learn(settling_frames, wire) {
-    if @excuse_change() or @mostly_keeps_schedule() {
+  if @doubt.frames > 0 and not @learn(settling_frames, wire) {
+    if @excuse_change() or @doubt.is_mostly_on_schedule() {
       @trust()
     } else if (heard_until - @previous.wait.start) / longest_stall >= @history.usual_gap() {
       // However irregular it had become, it has stopped. Its last period counts what's missing.
@@ -400,21 +386,12 @@ fn Message.begin_again(edit self) {
   @previous = Previous { ..Previous(@previous.wait), has_benefit: @previous.has_benefit }
 }
 
-// Notes whether a frame that was `due` kept the schedule.
-fn Message.score(edit self, is_kept: Bool, due: Int) {
-  if not is_kept {
-    if (@kept & 1) == 1 { @off_since = due }
-    @left_at = @left_at else @off_since
-  }
-
-  @kept = (@kept <<% 1) | u32(is_kept)
-}
-
 // Adds an episode to `out` if the message had a period, and has now given it up.
 fn Message.report_if_lost(self, had: Int?, wire: Wire, edit out: List<Episode>) {
   period = had else return
   if @tracker is not none { return }
-  left_at = @left_at else panic("a period is only given up once frames have left its schedule")
+  left_at =
+    @doubt.left_at else panic("a period is only given up once frames have left its schedule")
   out.push(@irregular(period, left_at, @previous.wait.start, wire))
 }
 
@@ -498,7 +475,7 @@ fn Message.review_benefit(edit self, wire: Wire) {
   }
 
   // Learning would settle a doubt too soon, so that's left to `review`.
-  if @left_at is not none or has_long_wait(schedule, @history.recent) { return }
+  if @doubt.left_at is not none or has_long_wait(schedule, @history.recent) { return }
   if not @learn(learning_frames, wire) {
     @previous.has_benefit =
       @history.recent.any(sample => sample.wait.longest() >= schedule.period.length / 10)
@@ -509,38 +486,35 @@ fn Message.review(edit self, wire: Wire) {
   proved require @tracker is not none
   claim @is_review_of(old self)
 
-  if (~@kept).trailing_zeros() >= settling_frames {
+  if @doubt.is_back_on_schedule() {
     _ = @excuse_change()
     @end_change_if_made()
     @trust()
     return
   }
 
-  @doubt += 1
-  if @doubt < learning_frames or @learn(learning_frames, wire) { return }
-  if @mostly_keeps_schedule() {
+  @doubt.prolong()
+  if @doubt.frames < learning_frames or @learn(learning_frames, wire) { return }
+  if @doubt.is_mostly_on_schedule() {
     _ = @excuse_change()
     @trust()
-  } else if @doubt >= doubtful_frames {
+  } else if @doubt.has_lasted_too_long() {
     _ = @excuse_change()
     @give_up()
   }
 }
 
-fn Message.mostly_keeps_schedule(self) -> Bool { @kept.count_ones() >= 16 }
-
 fn Message.trust(edit self) {
   claim @is_review_of(old self)
 
-  @doubt = 0
-  @left_at = none
+  @doubt.end()
   @drafts.confirm()
 }
 
 fn Message.give_up(edit self) {
   @drafts.withdraw_all_timing(@history.usual_gap())
   @tracker = none
-  @doubt = 0
+  @doubt.abandon()
 }
 
 // Takes up the schedule of the latest frames, and returns false if they have none.
@@ -572,7 +546,7 @@ fn Message.learn(edit self, frames: Size, wire: Wire) -> Bool {
     and period.differs_from(known.schedule.period, @limits.drift)
   @tracker = learned
   @previous.has_benefit = has_benefit
-  @kept = u32.max_value()
+  @doubt = Doubt()
 
   // If the period has changed, the frames that were in doubt were neither late nor lost.
   if @check_drift(wire) or has_changed_unreported { @drafts.withdraw(period.length) }
@@ -611,23 +585,8 @@ fn Message.check_drift(edit self, wire: Wire) -> Bool {
   true
 }
 
-// The allowance for error in a schedule grows until it's fitted again, so it would follow a message
-// that wanders anywhere. It saves a sender from blame, but only counts toward keeping the period
-// while so many frames wait that the schedule may not be put right by learning it afresh.
-fn keeps(schedule: Schedule, found: Verdict, wait: Wait, recent: [Sample]) -> Bool {
-  if not found.keeps_schedule { return false }
-  if schedule.exactly_suits(found.slots, wait) { return true }
-  hindrance = min(schedule.period.length / 4, schedule.tolerance * 5 / 2)
-  recent.count(sample => sample.wait.longest() >= hindrance) >= learning_frames / 4
-}
-
 fn has_long_wait(schedule: Schedule, samples: [Sample]) -> Bool {
   samples.any(sample => schedule.is_long(sample.wait))
-}
-
-// When this frame was due, or the first of those before it that traffic doesn't account for.
-fn first_due(schedule: Schedule, found: Verdict) -> Int {
-  schedule.due(if found.loss?.cause is some(:congestion) { max(found.slots, 1) } else { 1 })
 }
 
 fn move_on(edit known: Tracker, found: Verdict, wait: Wait) {
