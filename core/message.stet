@@ -1,5 +1,7 @@
 // Follows one message from frame to frame, and decides whether it still has a stable period.
 
+import ./baseline { Baseline }
+import ./benefit
 import ./can { Id }
 import ./change { Change }
 import ./counter { Counter, Step, follows }
@@ -27,7 +29,7 @@ pub type Message {
   pub readonly history: History,
   pub readonly previous: Previous,
   tracker: Tracker? = none,
-  baseline: Period? = none,  // The period that drift is measured from.
+  baseline: Baseline = Baseline(),
   doubt: Doubt = Doubt(),
   has_wrong_cycle: Bool = false,    // That's been reported, and the period hasn't been right since.
   learns_from: Int = 0,             // How many frames it needs to have had for a period.
@@ -233,7 +235,7 @@ fn Message.forget_period(edit self, now: Time, wire: Wire, edit out: List<Episod
   if @tracker is not none { @drafts.withdraw(@history.usual_gap()) }
   @drafts.confirm()
   @drafts.end_all(edit out)
-  @baseline = none
+  @baseline = Baseline()
   schedule = @tracker?.schedule else return
   out.push(@irregular(schedule.period.length, @doubt.left_at else schedule.due(1), now, wire))
   @tracker = none
@@ -462,23 +464,17 @@ fn Message.could_keep(self, cyclic: Cyclic, period: Period, samples: [Sample]) -
   could_send(cyclic, samples, @history.last_counter?.size() else 2, @limits.tolerance)
 }
 
-// With no counter, a long wait gives the sender the benefit of the doubt. Once the long waits are
-// over, the schedule that they may have spoiled is learned afresh, which ends it. A faulty sender
-// may not allow that, so it also ends if the frames have hardly waited at all.
+// Gives the sender the benefit of the doubt, or takes it away.
 fn Message.review_benefit(edit self, wire: Wire) {
   claim @is_review_of(old self) and (old @tracker is none or @tracker is not none)
 
   schedule = @tracker?.schedule else return
-  if @history.last_counter is not none or not @previous.has_benefit {
-    @previous.has_benefit = @history.last_counter is none and schedule.is_long(@previous.wait)
-    return
-  }
-
-  // Learning would settle a doubt too soon, so that's left to `review`.
-  if @doubt.left_at is not none or has_long_wait(schedule, @history.recent) { return }
-  if not @learn(learning_frames, wire) {
-    @previous.has_benefit =
-      @history.recent.any(sample => sample.wait.longest() >= schedule.period.length / 10)
+  match benefit.standing(schedule, @previous, @history, @doubt.left_at is not none) {
+    :absent => @previous.has_benefit = false
+    :given => @previous.has_benefit = true
+    :lapsing => if not @learn(learning_frames, wire) {
+      @previous.has_benefit = benefit.lingers(schedule, @history)
+    }
   }
 }
 
@@ -525,7 +521,7 @@ fn Message.learn(edit self, frames: Size, wire: Wire) -> Bool {
   claim @is_review_of(old self)
 
   samples = @history.recent.last_items(frames)
-  var learned = tracker.learn(samples, @limits.tolerance, @baseline) else return false
+  var learned = tracker.learn(samples, @limits.tolerance, @baseline.period) else return false
   if samples.size == learning_frames {
     @evidence = proof_only(
       Evidence {
@@ -540,7 +536,7 @@ fn Message.learn(edit self, frames: Size, wire: Wire) -> Bool {
   _ = @excuse_change()
   learned.catch_up(@previous.wait)
   period = learned.schedule.period
-  has_benefit = @history.last_counter is none and has_long_wait(learned.schedule, @history.recent)
+  has_benefit = benefit.is_earned(learned.schedule, @history)
   has_changed_unreported = (has_benefit or @previous.has_benefit)
     and @tracker is some(known)
     and period.differs_from(known.schedule.period, @limits.drift)
@@ -559,34 +555,8 @@ fn Message.learn(edit self, frames: Size, wire: Wire) -> Bool {
 fn Message.check_drift(edit self, wire: Wire) -> Bool {
   claim @is_review_of(old self)
 
-  // Dropped frames may have stretched the period, so it's neither drift nor a baseline for drift.
-  if @previous.has_benefit { return false }
   known = @tracker else return false
-  period = known.schedule.period
-  baseline = @baseline else {
-    @baseline = period
-    return false
-  }
-
-  if not period.differs_from(baseline, @limits.drift) {
-    if period.error < baseline.error { @drafts.refine_drift(period.length) }
-
-    // Only a clearly better measurement replaces the baseline, or it would follow a slow drift.
-    if period.error < baseline.error - baseline.error / 16 { @baseline = period }
-    return false
-  }
-
-  finding: Finding = :drift(Drift { old_period: baseline.length, new_period: period.length })
-  @drafts.add(
-    Incident { finding, from: known.measured_from(), to: @previous.wait.start, frames: 0 },
-    wire,
-  )
-  @baseline = period
-  true
-}
-
-fn has_long_wait(schedule: Schedule, samples: [Sample]) -> Bool {
-  samples.any(sample => schedule.is_long(sample.wait))
+  @baseline.check(known, @previous, @limits.drift, wire, edit @drafts)
 }
 
 fn move_on(edit known: Tracker, found: Verdict, wait: Wait) {
