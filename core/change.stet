@@ -1,12 +1,17 @@
-// A new cycle time, from its declaration until the message has a period that agrees with it.
+// A new cycle time. It's pending from its declaration until the message has a period that agrees.
 //
 // All that time its frames are judged by the old schedule, since the sender may ignore the change.
 // This says what the gaps between them show, so that what the change explains can be withdrawn.
 
 import ./counter { Jump, Step }
+import ./doubt { settling_frames }
 import ./episode { longest_stall }
+import ./history { History }
 import ./rhythm { Percent, Sample }
 import ./wire { Wait }
+
+// A sender has this many frames to change to a new cycle time.
+const changing_frames = 100
 
 pub data Change {
   since: Int,          // When it was declared.
@@ -14,6 +19,12 @@ pub data Change {
   cycle_time: Int,
   longest: Int,  // The longest of that, and any cycle that the sender may not have left yet.
   tolerance: Percent,
+  is_pending: Bool = true,
+}
+
+// Until it has, the message has no wrong cycle, even if the change is no longer pending.
+pub fn Change.has_had_its_time(self, history: History) -> Bool {
+  history.frames - @frames_before >= changing_frames
 }
 
 // Whether the latest frames keep the new cycle time, and not the old `period`.
@@ -44,9 +55,12 @@ fn Change.are_apart(self, before: Wait, after: Wait, cycles: Int, cycle: Int) ->
 }
 
 // Whether the sender has this period, its last gap suits the cycle, and that isn't a wrong cycle.
-pub fn Change.is_made_by(self, recent: [Sample], period: Int) -> Bool {
-  (period - @cycle_time).abs() <= @cycle_time * @tolerance / 100
-    and @keeps(recent.last_items(2), @cycle_time)
+// One that's slow to change can seem for a while to keep a cycle that's near its last one.
+pub fn Change.is_made_by(self, history: History, period: Int) -> Bool {
+  needed = if @is_met_by(period) { settling_frames } else { changing_frames }
+  history.frames - @frames_before >= needed
+    and (period - @cycle_time).abs() <= @cycle_time * @tolerance / 100
+    and @keeps(history.recent.last_items(2), @cycle_time)
 }
 
 // Whether a sender with this period is so near the cycle time that it has nothing to change.

@@ -5,7 +5,8 @@ import ./benefit
 import ./can { Id }
 import ./change { Change }
 import ./counter { Counter, Step, follows }
-import ./declaration { Cyclic, Declaration, are_too_close, could_send }
+import ./cycle { Cycle }
+import ./declaration { Declaration }
 import ./diary { Entry, Evidence }
 import ./doubt { Doubt, settling_frames }
 import ./drafts { Drafts, Incident }
@@ -18,9 +19,6 @@ import ./tracker { Tracker }
 import ./verdict { Previous, Verdict }
 import ./wire { Time, Wait, Wire }
 
-// A sender has this many frames to change to a new cycle time.
-const changing_frames = 100
-
 pub data Limits { tolerance: Percent, drift: PartsPerMillion }
 
 pub type Message {
@@ -31,11 +29,8 @@ pub type Message {
   tracker: Tracker? = none,
   baseline: Baseline = Baseline(),
   doubt: Doubt = Doubt(),
-  has_wrong_cycle: Bool = false,    // That's been reported, and the period hasn't been right since.
-  learns_from: Int = 0,             // How many frames it needs to have had for a period.
-  checks_cycle_from: Int = 0,       // How many frames it needs to have had for a wrong cycle.
-  was_declared_late: Bool = false,  // It's been declared since its first frame.
-  change: Change? = none,           // A new cycle time that it doesn't have the period for yet.
+  learns_from: Int = 0,  // How many frames it needs to have had for a period.
+  cycle: Cycle = Cycle(),
   pub readonly drafts: Drafts,
   evidence: ProofOnly<Evidence?> = proof_only(none),  // What a period was last learned from.
 }
@@ -144,64 +139,37 @@ pub fn Message.declare(
     }
   }
 
-  if expected.cycle_time() != @declaration?.cycle_time() {
-    @begin_change(expected.cycle_time(), now)
-    @has_wrong_cycle = false
-    @checks_cycle_from = @history.frames + changing_frames
-  }
-
-  if @declaration is some(:event_driven) {
-    // Its bursts say nothing about a period that it keeps later.
-    @learns_from = @history.frames + learning_frames
-  } else if expected is :event_driven {
-    @forget_period(now, wire, edit out)
+  was_event_driven = @declaration is some(:event_driven)
+  match expected {
+    :event_driven => if not was_event_driven { @forget_period(now, wire, edit out) }
+    :cyclic(cyclic) => {
+      // Its bursts say nothing about a period that it keeps later.
+      if was_event_driven { @learns_from = @history.frames + learning_frames }
+      if cyclic.cycle_time != @declaration?.cycle_time() { @change_mode(cyclic.cycle_time, now) }
+      @cycle.note_late_declaration()
+    }
   }
 
   @declaration = expected
-  @was_declared_late = true
 }
 
-// The message is given a new cycle time, or has none from `now` on. That ends any mode that was too
-// brief to be learned.
-fn Message.begin_change(edit self, cycle_time: Int?, now: Time) {
+// The message is given a new cycle time at `now`. That ends any mode that was too brief to be
+// learned.
+fn Message.change_mode(edit self, cycle_time: Int, now: Time) {
   claim @is_review_of(old self) and @carries_on_from(old self) and @period() == old @period()
 
   last = @open_change()
-  had_left = @excuse_change()
-  @change = none
-  cycle = cycle_time else return
-  if had_left {
+  if @excuse_change() {
     @begin_again()
     @doubt = Doubt()
     @trust()
   }
 
   former = @declaration?.cycle_time()
-  longest = max(max(cycle, @period() else former else 0), last?.longest else 0)
-  asked = Change {
-    since: now,
-    frames_before: @history.frames,
-    cycle_time: cycle,
-    longest,
-    tolerance: @limits.tolerance,
-  }
-
-  // A declaration that only catches up with what the sender does asks for no change.
-  catches_up = last is none and (former is none or @has_wrong_cycle)
-  if not (catches_up and @period() is some(period) and asked.is_met_by(period)) { @change = asked }
+  @cycle.begin_change(cycle_time, now, former, last, @period(), @history, @limits.tolerance)
 }
 
-// A change that the sender may be making. Once it has a wrong cycle, its frames have to show that,
-// unless only the last has left its schedule.
-fn Message.open_change(self) -> Change? {
-  asked = try @change
-  period = @period() else return asked
-  if @has_wrong_cycle and @doubt.frames != 1 and not asked.is_shown_by(@history.recent, period) {
-    return none
-  }
-
-  asked
-}
+fn Message.open_change(self) -> Change? { @cycle.open_change(@history, @period(), @doubt) }
 
 // If the sender may have left its schedule for a new cycle time, this drops what the timing has
 // seemed to show since the declaration, and returns true.
@@ -209,29 +177,17 @@ fn Message.excuse_change(edit self) -> Bool {
   claim identical(self, Message { ..old self, drafts: @drafts, previous: @previous })
   claim @drafts.add_no_blame_to(old @drafts)
 
-  if @doubt.frames == 0 { return false }
-  asked = @open_change() else return false
   period = @period() else return false
-  if asked.is_ignored_by(@history.recent, period) { return false }
+  asked = @cycle.change_behind(@history, period, @doubt) else return false
   @drafts.withdraw_since(asked.since, asked.longest)
   @previous.is_behind = false
   true
 }
 
-// A sender that's slow to change can seem for a while to keep a cycle that's near its last one.
-fn Message.end_change_if_made(edit self) {
-  claim identical(self, Message { ..old self, change: @change })
-
-  asked = @change else return
-  period = @period() else return
-  needed = if asked.is_met_by(period) { settling_frames } else { changing_frames }
-  if @history.frames >= asked.frames_before + needed and asked.is_made_by(@history.recent, period) {
-    @change = none
-  }
-}
-
 // What's been confirmed still stands, but no more frames will settle a doubt.
 fn Message.forget_period(edit self, now: Time, wire: Wire, edit out: List<Episode>) {
+  _ = @excuse_change()
+  @cycle = Cycle()
   if @tracker is not none { @drafts.withdraw(@history.usual_gap()) }
   @drafts.confirm()
   @drafts.end_all(edit out)
@@ -293,7 +249,7 @@ pub fn Message.observe(
     var found = verdict.judge(known.schedule, @previous, wait, step, expected_from)
     if has_slept {
       found = verdict.woken()
-    } else if @change is some(latest)
+    } else if @cycle.pending_change() is some(latest)
         and step is :jump(jump)
         and latest.suits_loss(@previous.wait, wait, jump, is_open: asked is not none) {
       found = verdict.counted_loss(known.schedule, @previous.wait, wait, jump, found)
@@ -353,7 +309,7 @@ pub fn Message.finish(edit self, end: Int, heard_until: Int, wire: Wire, edit ou
   }
 
   // A sender that may be changing its cycle time is only silent by the longest that it may have.
-  longest = if @change is none { 0 } else { asked?.longest else 0 }
+  longest = if @cycle.pending_change() is none { 0 } else { asked?.longest else 0 }
   if @tracker is some(known)
       and verdict.judge_silence(
         known.schedule,
@@ -399,15 +355,13 @@ fn Message.report_if_lost(self, had: Int?, wire: Wire, edit out: List<Episode>) 
 
 fn Message.irregular(self, period: Int, left_at: Int, to: Int, wire: Wire) -> Episode {
   // A rush of early frames can be over before the first of them was due.
-  from = min(left_at, to)
-  finding: Finding = :irregular(Irregular { period })
-  Episode { id: @drafts.id, from, to, frames: 0, finding, traffic: wire.traffic(from, to) }
+  @episode(:irregular(Irregular { period }), min(left_at, to), to, wire)
 }
 
 // Adds an episode to `out` if the period has just been found to differ from the declared cycle
 // time.
 fn Message.check_cycle(edit self, wire: Wire, edit out: List<Episode>) {
-  claim identical(self, Message { ..old self, has_wrong_cycle: @has_wrong_cycle })
+  claim identical(self, Message { ..old self, cycle: @cycle })
   claim out == old out
     or (out.last() is some(last)
       and out == old out + [last]
@@ -416,52 +370,17 @@ fn Message.check_cycle(edit self, wire: Wire, edit out: List<Episode>) {
 
   some(:cyclic(cyclic)) = @declaration else return
   known = @tracker else return
-  if @history.frames < @checks_cycle_from { return }
 
   // Dropped frames may have stretched the period, so it shows neither a wrong cycle nor a right
   // one.
   if @previous.has_benefit { return }
-  period = known.schedule.period
-  excess = (period.length - cyclic.cycle_time).abs() - cyclic.tolerance(@limits.tolerance)
-  if excess <= 0 { @has_wrong_cycle = false }
-  if @has_wrong_cycle or excess <= period.error { return }
-
-  // Frames that wait for long enough suit any schedule, so an earlier mode's period can live on.
-  // The frames have to show the fault in both of their halves, since a planned sleep may be in
-  // either.
-  if @was_declared_late
-      and @history.recent.chunks(learning_frames / 2)
-        .any(half => @could_keep(cyclic, period, half)) {
-    return
-  }
-
-  // A message with a counter gets no benefit of the doubt, but can still drop frames unseen.
-  if period.length > cyclic.cycle_time
-      and @history.last_counter is some(reading)
-      and could_send(cyclic, @history.recent, reading.size(), @limits.tolerance) {
-    return
-  }
-
-  @has_wrong_cycle = true
-  from = known.measured_from()
-  out.push(Episode {
-    id: @drafts.id,
-    from,
-    to: @history.last_stamp,
-    frames: 0,
-    finding: :wrong_cycle(WrongCycle { cycle_time: cyclic.cycle_time, period: period.length }),
-    traffic: wire.traffic(from, @history.last_stamp),
-  })
+  wrong = @cycle.check(cyclic, known.schedule.period, @history, @limits.tolerance) else return
+  out.push(@episode(:wrong_cycle(wrong), known.measured_from(), @history.last_stamp, wire))
 }
 
-// Whether a sender that keeps the cycle could have sent these frames, whatever `period` says.
-fn Message.could_keep(self, cyclic: Cyclic, period: Period, samples: [Sample]) -> Bool {
-  if period.length < cyclic.cycle_time {
-    return not are_too_close(cyclic, samples, @limits.tolerance)
-  }
-
-  // Having no counter hides as much as the smallest does.
-  could_send(cyclic, samples, @history.last_counter?.size() else 2, @limits.tolerance)
+// An episode that counts no frames.
+fn Message.episode(self, finding: Finding, from: Int, to: Int, wire: Wire) -> Episode {
+  Episode { id: @drafts.id, from, to, frames: 0, finding, traffic: wire.traffic(from, to) }
 }
 
 // Gives the sender the benefit of the doubt, or takes it away.
@@ -484,7 +403,7 @@ fn Message.review(edit self, wire: Wire) {
 
   if @doubt.is_back_on_schedule() {
     _ = @excuse_change()
-    @end_change_if_made()
+    if @period() is some(period) { @cycle.end_change_if_made(@history, period) }
     @trust()
     return
   }
@@ -546,7 +465,7 @@ fn Message.learn(edit self, frames: Size, wire: Wire) -> Bool {
 
   // If the period has changed, the frames that were in doubt were neither late nor lost.
   if @check_drift(wire) or has_changed_unreported { @drafts.withdraw(period.length) }
-  @end_change_if_made()
+  @cycle.end_change_if_made(@history, period.length)
   @trust()
   true
 }
