@@ -3,9 +3,8 @@
 // All that time its frames are judged by the old schedule, since the sender may ignore the change.
 // This says what the gaps between them show, so that what the change explains can be withdrawn.
 
-import ./counter { Jump, Step }
+import ./counter { Jump }
 import ./doubt { settling_frames }
-import ./episode { longest_stall }
 import ./history { History }
 import ./rhythm { Percent, Sample }
 import ./wire { Wait }
@@ -76,19 +75,4 @@ pub fn Change.suits_loss(self, before: Wait, wait: Wait, jump: Jump, is_open: Bo
   is_open
     and (@are_apart(before, wait, cycles, @longest)
       or (not jump.looks_like_restart() and (wait.from - before.latest) / @longest < cycles + 2))
-}
-
-// Whether the message slept by plan for longer than the change explains, but too briefly for the
-// silence to stand as an outage, and with no jump in its counter to show it.
-pub fn Change.leaves_sleep(
-  self,
-  before: Wait,
-  wait: Wait,
-  step: Step,
-  expected_from: Int?,
-) -> Bool {
-  time = expected_from else return false
-  step is not :jump(_)
-    and (min(wait.from, time) - before.latest) / @longest >= 2
-    and (wait.start - before.start) / longest_stall < @longest
 }

@@ -16,7 +16,7 @@ import ./episode {
 import ./history { History, learning_frames }
 import ./rhythm { PartsPerMillion, Percent, Period, Sample, Schedule }
 import ./tracker { Tracker }
-import ./verdict { Previous, Verdict }
+import ./verdict { Plan, Previous, Verdict }
 import ./wire { Time, Wait, Wire }
 
 pub data Limits { tolerance: Percent, drift: PartsPerMillion }
@@ -239,47 +239,75 @@ pub fn Message.observe(
   period = @period()
   step = counter.step(@history.last_counter, reading)
   @review_waking(wait, step)
-  asked = @open_change()
-  expected_from = @declaration?.expected_from()
-  has_slept = asked is some(open) and open.leaves_sleep(@previous.wait, wait, step, expected_from)
-  if has_slept { _ = @excuse_change() }
+  found = @judge(wait, step)
 
+  // This goes by the frames before the sleep, so it comes before this one is taken.
+  if found.ends_mode { _ = @excuse_change() }
+  @take_frame(stamp, wait, reading, step, found, wire)
+  @review(wire)
+  @drafts.end_frame(edit out)
+  @check_cycle(wire, edit out)
+  @report_if_lost(period, wire, edit out)
+}
+
+fn Message.judge(self, wait: Wait, step: Step) -> Verdict {
+  known = @tracker else return verdict.judge_unscheduled(@previous, wait, step)
+  plan = Plan {
+    expected_from: @declaration?.expected_from(),
+    change: @cycle.pending_change(),
+    is_open: @open_change() is not none,
+  }
+
+  verdict.judge(known.schedule, @previous, wait, step, plan)
+}
+
+// Moves every part on to a frame that has this verdict.
+fn Message.take_frame(
+  edit self,
+  stamp: Time,
+  wait: Wait,
+  reading: Counter?,
+  step: Step,
+  found: Verdict,
+  wire: Wire,
+) {
+  record(edit @drafts, found, @gap_from(), wait, reading, wire)
   @history.add(stamp, wait, reading, step)
-  if edit @tracker is some(known) {
-    var found = verdict.judge(known.schedule, @previous, wait, step, expected_from)
-    if has_slept {
-      found = verdict.woken()
-    } else if @cycle.pending_change() is some(latest)
-        and step is :jump(jump)
-        and latest.suits_loss(@previous.wait, wait, jump, is_open: asked is not none) {
-      found = verdict.counted_loss(known.schedule, @previous.wait, wait, jump, found)
-    }
-
-    gap_from = min(known.schedule.due(1), @previous.wait.start)
-    @doubt.score(known.schedule, found, wait, @history.recent)
-    @previous = @previous.followed_by(known.schedule, wait, found)
-    move_on(edit known, found, wait)
-    record(edit @drafts, found, gap_from, wait, reading, wire)
-
-    // Otherwise the restart would be withdrawn along with what the change explains.
-    if has_slept { @drafts.confirm() }
-    @review_benefit(wire)
-    _ = @check_drift(wire)
-    @review(wire)
-  } else {
-    found = verdict.judge_unscheduled(@previous, wait, step)
-    record(edit @drafts, found, @previous.wait.start, wait, reading, wire)
+  edit known = @tracker else {
     @previous = Previous(wait)
+    return
+  }
+
+  // These two go by the schedule that the frame was judged by, so the tracker moves on last.
+  @doubt.score(known.schedule, found, wait, @history.recent)
+  @previous = @previous.followed_by(known.schedule, wait, found)
+  move_on(edit known, found, wait)
+}
+
+// Where a loss or a restart after the last frame begins.
+fn Message.gap_from(self) -> Int {
+  known = @tracker else return @previous.wait.start
+  min(known.schedule.due(1), @previous.wait.start)
+}
+
+// Looks at the period again, after a frame.
+fn Message.review(edit self, wire: Wire) {
+  claim @is_review_of(old self)
+
+  if @tracker is none {
     if @history.recent.size == learning_frames
         and @history.frames >= @learns_from
         and @declaration is not some(:event_driven) {
       _ = @learn(learning_frames, wire)
     }
+
+    return
   }
 
-  @drafts.end_frame(edit out)
-  @check_cycle(wire, edit out)
-  @report_if_lost(period, wire, edit out)
+  // The benefit holds drift back, so it comes first. The doubt is last, as it may take the period.
+  @review_benefit(wire)
+  _ = @check_drift(wire)
+  @review_doubt(wire)
 }
 
 // No more frames will come to settle a doubt, so it's judged by those that there are. A silence
@@ -309,7 +337,7 @@ pub fn Message.finish(edit self, end: Int, heard_until: Int, wire: Wire, edit ou
   }
 
   // A sender that may be changing its cycle time is only silent by the longest that it may have.
-  longest = if @cycle.pending_change() is none { 0 } else { asked?.longest else 0 }
+  longest = if @cycle.pending_change() is none { none } else { asked?.longest }
   if @tracker is some(known)
       and verdict.judge_silence(
         known.schedule,
@@ -318,7 +346,7 @@ pub fn Message.finish(edit self, end: Int, heard_until: Int, wire: Wire, edit ou
         heard_until,
         longest,
       ) is some(loss) {
-    from = min(known.schedule.due(1), @previous.wait.start)
+    from = @gap_from()
     @drafts.add(Incident { finding: :loss(loss), from, to: end, frames: loss.missing }, wire)
     @drafts.confirm()
   }
@@ -397,7 +425,7 @@ fn Message.review_benefit(edit self, wire: Wire) {
   }
 }
 
-fn Message.review(edit self, wire: Wire) {
+fn Message.review_doubt(edit self, wire: Wire) {
   proved require @tracker is not none
   claim @is_review_of(old self)
 
@@ -519,4 +547,7 @@ fn record(
   }
 
   drafts.add_frame(proof_only(entry), found.delay, wire)
+
+  // Otherwise the restart would be withdrawn along with what the change explains.
+  if found.ends_mode { drafts.confirm() }
 }

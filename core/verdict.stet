@@ -1,9 +1,13 @@
-// Judges one frame against its message's schedule.
+// Gives one frame its verdict, by its message's schedule and by what has been declared.
 
+import ./change { Change }
 import ./counter { Jump, Step }
 import ./episode { Cause, Delay, Loss, Restart, longest_stall }
 import ./rhythm { Period, Schedule, Slots }
 import ./wire { Wait }
+
+// A gap that leaves this many periods empty is a silence. A shorter one may be a late frame's.
+const silent_periods = 2
 
 // What has to be known of the message's last frame.
 pub data Previous {
@@ -36,7 +40,22 @@ pub data Verdict {
   loss: Loss? = none,  // Of the frames before this one.
   restart: Restart? = none,
   ends_silence: Bool = false,  // It follows a planned sleep, or a loss that isn't just traffic's.
+  ends_mode: Bool = false,     // It follows a planned sleep that a new cycle time can't explain.
 }
+
+// What has been declared about the time since the last frame.
+pub data Plan {
+  expected_from: Int?,
+  change: Change?,  // A new cycle time that's pending.
+  is_open: Bool,    // The sender may be making that change, as Cycle.open_change decides.
+}
+
+// How a planned sleep before a frame shows, if there was one.
+type Sleep =
+  | awake
+  | on_schedule  // The frame isn't late by its sender, and its counter agrees with the gap.
+  | off_schedule
+  | outlasts_change  // It's too long to be a gap between frames, even at a new cycle time.
 
 // A frame that had no schedule.
 pub fn Previous.new(wait: Wait) -> Previous { Previous { wait, queued_by: wait.latest } }
@@ -79,13 +98,14 @@ spec fn is_fair_to_traffic(loss: Loss?, before: Wait, after: Wait) -> Bool {
     or after.from < after.earliest
 }
 
-// Slot 0 of the schedule is the previous frame's. A declared message is `expected_from` some time.
+// Slot 0 of the schedule is the previous frame's. The schedule decides, unless the plan explains
+// the gap before the frame better, as a loss at a new cycle time or as a sleep.
 pub fn judge(
   schedule: Schedule,
   previous: Previous,
   wait: Wait,
   step: Step,
-  expected_from: Int? = none,
+  plan: Plan,
 ) -> Verdict {
   claim if step is :next { result.loss is none }
   claim if result.delay is some(delay) { follows_from(delay, wait) }
@@ -97,47 +117,68 @@ pub fn judge(
   }
 
   // A silence that leaves a period empty before the message is expected is no delay by its sender.
-  claim if expected_from is some(time)
+  claim if plan.expected_from is some(time)
       and next_due(schedule, previous) <= time
       and result.slots > latest_owed(schedule, previous) {
     result.delay?.cause is not some(:sender)
   }
 
-  found = judge_awake(schedule, previous, wait, step)
-  time = expected_from else return found
-  if found.restart is not none or time < next_due(schedule, previous) { return found }
+  timed = judge_by_schedule(schedule, previous, wait, step)
 
-  // A frame that's only late, long before it's expected, hasn't been asleep.
-  has_empty_period = found.slots > latest_owed(schedule, previous)
-  if not has_empty_period and time > wait.latest + schedule.period.length { return found }
-  is_off_schedule = found.delay?.cause is some(:sender) or (step is :next and has_empty_period)
-  if not is_off_schedule { return Verdict { ..found, ends_silence: true } }
-  if step is :jump(_) { return Verdict { ..found, delay: none } }
-  woken()
+  // At a new cycle time, a counter's jump is a loss of just the frames that it skipped.
+  if plan.change is some(asked)
+      and step is :jump(jump)
+      and timed.loss?.missing != jump.skipped
+      and asked.suits_loss(previous.wait, wait, jump, plan.is_open) {
+    loss = counted_loss(previous.wait, wait, jump)
+    return Verdict { slots: schedule.slots(wait).nearest(), loss, ends_silence: true }
+  }
+
+  // A sender that has slept isn't late. It has restarted, unless its counter shows a loss.
+  restart = Restart { is_counted: false }
+  match find_sleep(schedule, previous, wait, step, plan, timed) {
+    :awake => timed
+    :on_schedule => Verdict { ..timed, ends_silence: true }
+    :off_schedule if step is :jump(_) => Verdict { ..timed, delay: none }
+    :off_schedule => Verdict { slots: 0, restart }
+    :outlasts_change => Verdict { slots: 0, restart, ends_mode: true }
+  }
 }
 
-// The first frame after a planned sleep.
-pub fn woken() -> Verdict { Verdict { slots: 0, restart: Restart { is_counted: false } } }
+// Whether the message slept by plan before this frame, which the schedule alone finds `timed`.
+fn find_sleep(
+  schedule: Schedule,
+  previous: Previous,
+  wait: Wait,
+  step: Step,
+  plan: Plan,
+  timed: Verdict,
+) -> Sleep {
+  time = plan.expected_from else return :awake
+
+  // While the sender may be changing, a silence is measured by the longest cycle that it may have.
+  // A jump in the counter shows a silence anyway, and one that's longer than a stall is an outage.
+  if plan.is_open
+      and plan.change is some(asked)
+      and step is not :jump(_)
+      and (min(wait.from, time) - previous.wait.latest) / asked.longest >= silent_periods
+      and (wait.start - previous.wait.start) / longest_stall < asked.longest {
+    return :outlasts_change
+  }
+
+  // Otherwise its next frame has to have been due by the time that it's expected from.
+  if timed.restart is not none or time < next_due(schedule, previous) { return :awake }
+
+  // A frame that's only late, long before it's expected, hasn't been asleep.
+  has_empty_period = timed.slots > latest_owed(schedule, previous)
+  if not has_empty_period and time > wait.latest + schedule.period.length { return :awake }
+  is_off_schedule = timed.delay?.cause is some(:sender) or (step is :next and has_empty_period)
+  if is_off_schedule { :off_schedule } else { :on_schedule }
+}
 
 // When the next frame was due, by the schedule and by the last frame, if that had left it.
 fn next_due(schedule: Schedule, previous: Previous) -> Int {
   max(schedule.due(1), previous.wait.from + schedule.period.length - schedule.tolerance)
-}
-
-// The counter's jump is a loss of just the frames that it skipped, whatever the schedule `found`.
-pub fn counted_loss(
-  schedule: Schedule,
-  before: Wait,
-  wait: Wait,
-  jump: Jump,
-  found: Verdict,
-) -> Verdict {
-  claim result == found or (result.delay is none and is_fair_to_traffic(result.loss, before, wait))
-
-  if found.loss?.missing == jump.skipped { return found }
-  cause = cause_by_waits(before, wait, jump.skipped)
-  loss = Loss { cause, missing: jump.skipped, is_counted: true }
-  Verdict { slots: schedule.slots(wait).nearest(), loss, ends_silence: true }
 }
 
 // Whether the message woke on a new schedule, which this frame keeps. That has to make the
@@ -148,15 +189,16 @@ pub fn keeps_waking_schedule(
   wait: Wait,
   step: Step,
 ) -> Bool {
-  by_old = judge_awake(schedule, previous, wait, step)
-  by_new = judge_awake(schedule.begun_by(previous.wait), previous, wait, step)
+  by_old = judge_by_schedule(schedule, previous, wait, step)
+  by_new = judge_by_schedule(schedule.begun_by(previous.wait), previous, wait, step)
   suits_old = by_old.keeps_schedule
     and schedule.exactly_suits(by_old.slots, wait)
     and (by_old.loss is none or by_new.loss is not none)
   by_new.keeps_schedule and (previous.is_behind or not suits_old)
 }
 
-fn judge_awake(schedule: Schedule, previous: Previous, wait: Wait, step: Step) -> Verdict {
+// What the timing and the counter show, whatever has been declared.
+fn judge_by_schedule(schedule: Schedule, previous: Previous, wait: Wait, step: Step) -> Verdict {
   slots = schedule.slots(wait)
   slot = choose_slot(slots, step)
   if is_restart(schedule, previous, wait, slot, step) {
@@ -184,12 +226,23 @@ pub fn judge_unscheduled(previous: Previous, wait: Wait, step: Step) -> Verdict 
   claim is_fair_to_traffic(result.loss, previous.wait, wait)
 
   :jump(jump) = step else return Verdict { slots: 1 }
-  cause = cause_by_waits(previous.wait, wait, jump.skipped)
-  if cause is :sender and jump.looks_like_restart() {
+  loss = counted_loss(previous.wait, wait, jump)
+  if loss.cause is :sender and jump.looks_like_restart() {
     return Verdict { slots: 1, restart: Restart { is_counted: true } }
   }
 
-  Verdict { slots: 1, loss: Loss { cause, missing: jump.skipped, is_counted: true } }
+  Verdict { slots: 1, loss }
+}
+
+// A loss of just the frames that the counter skipped between two others.
+fn counted_loss(before: Wait, after: Wait, jump: Jump) -> Loss {
+  claim is_fair_to_traffic(result, before, after)
+
+  Loss {
+    cause: cause_by_waits(before, after, jump.skipped),
+    missing: jump.skipped,
+    is_counted: true,
+  }
 }
 
 // With no schedule to go by, congestion is to blame if the frames between two others may all have
@@ -210,14 +263,14 @@ pub fn judge_silence(
   previous: Previous,
   wait: Wait,
   end: Int,
-  longest: Int,
+  longest: Int?,
 ) -> Loss? {
   claim is_fair_to_traffic(result, previous.wait, wait)
   claim if result is some(loss) {
     not loss.is_counted and loss.missing >= 1 and learned.due(loss.missing + 1) < end
   }
 
-  length = max(learned.period.length, longest)
+  length = max(learned.period.length, longest else learned.period.length)
   schedule = Schedule { ..learned, period: Period { ..learned.period, length } }
   missing = schedule.first_due_from(end - schedule.late_margin(1)) - 2 - Int(previous.was_early)
   if missing < 1 { return none }
@@ -233,7 +286,7 @@ fn choose_slot(slots: Slots, step: Step) -> Int {
 
 fn is_restart(schedule: Schedule, previous: Previous, wait: Wait, slot: Int, step: Step) -> Bool {
   passed_over = slot - latest_owed(schedule, previous)
-  was_silent = passed_over >= 2
+  was_silent = passed_over >= silent_periods
 
   // After a long gap the margins are so wide that any frame suits some slot. That only counts as
   // being on time if traffic kept the message away.
@@ -260,10 +313,7 @@ fn find_loss(schedule: Schedule, previous: Previous, wait: Wait, step: Step, slo
     :next => return none
     :unknown => slot - 1 - Int(previous.was_early)
     :jump(jump) if jump.agrees_with(slot - 1) => slot - 1
-    :jump(jump) => {
-      cause = cause_by_waits(previous.wait, wait, jump.skipped)
-      return Loss { cause, missing: jump.skipped, is_counted: true }
-    }
+    :jump(jump) => return counted_loss(previous.wait, wait, jump)
   }
 
   if missing < 1 { return none }
