@@ -17,6 +17,7 @@ import ./history { History, learning_frames }
 import ./rhythm { PartsPerMillion, Percent, Period, Sample, Schedule }
 import ./tracker { Tracker }
 import ./verdict { Plan, Previous, Verdict }
+import ./waking
 import ./wire { Time, Wait, Wire }
 
 pub data Limits { tolerance: Percent, drift: PartsPerMillion }
@@ -160,7 +161,7 @@ fn Message.change_mode(edit self, cycle_time: Int, now: Time) {
 
   last = @open_change()
   if @excuse_change() {
-    @begin_again()
+    if edit @tracker is some(known) { waking.begin_again(edit known, edit @previous) }
     @doubt = Doubt()
     @trust()
   }
@@ -238,7 +239,12 @@ pub fn Message.observe(
 
   period = @period()
   step = counter.step(@history.last_counter, reading)
-  @review_waking(wait, step)
+
+  // The last frame may turn out to have begun the schedule that this one has to be judged by.
+  if edit @tracker is some(known) {
+    waking.before_frame(edit known, edit @previous, wait, step, edit @drafts)
+  }
+
   found = @judge(wait, step)
 
   // This goes by the frames before the sleep, so it comes before this one is taken.
@@ -281,7 +287,7 @@ fn Message.take_frame(
   // These two go by the schedule that the frame was judged by, so the tracker moves on last.
   @doubt.score(known.schedule, found, wait, @history.recent)
   @previous = @previous.followed_by(known.schedule, wait, found)
-  move_on(edit known, found, wait)
+  waking.after_frame(edit known, found, wait)
 }
 
 // Where a loss or a restart after the last frame begins.
@@ -324,7 +330,7 @@ pub fn Message.finish(edit self, end: Int, heard_until: Int, wire: Wire, edit ou
 
   period = @period()
   asked = @open_change()
-  if @previous.is_behind and @previous.woke_at is some(time) { @drafts.withdraw_delays_from(time) }
+  waking.at_end(@previous, edit @drafts)
   if @doubt.frames > 0 and not @learn(settling_frames, wire) {
     if @excuse_change() or @doubt.is_mostly_on_schedule() {
       @trust()
@@ -354,22 +360,6 @@ pub fn Message.finish(edit self, end: Int, heard_until: Int, wire: Wire, edit ou
   @drafts.end_all(edit out)
   @check_cycle(wire, edit out)
   @report_if_lost(period, wire, edit out)
-}
-
-// The first frame after a silence can't show whether it's late, or has begun a new schedule, or
-// when it was queued. So the next frame that can decides.
-fn Message.review_waking(edit self, wait: Wait, step: Step) {
-  woke_at = @previous.woke_at else return
-  known = @tracker else return
-  if not verdict.keeps_waking_schedule(known.schedule, @previous, wait, step) { return }
-  @drafts.withdraw_delays_from(woke_at)
-  @begin_again()
-}
-
-// The last frame began a new schedule, and wasn't early or late.
-fn Message.begin_again(edit self) {
-  if edit @tracker is some(known) { known.restart(@previous.wait) }
-  @previous = Previous { ..Previous(@previous.wait), has_benefit: @previous.has_benefit }
 }
 
 // Adds an episode to `out` if the message had a period, and has now given it up.
@@ -504,17 +494,6 @@ fn Message.check_drift(edit self, wire: Wire) -> Bool {
 
   known = @tracker else return false
   @baseline.check(known, @previous, @limits.drift, wire, edit @drafts)
-}
-
-fn move_on(edit known: Tracker, found: Verdict, wait: Wait) {
-  if found.restart is not none {
-    known.restart(wait)
-  } else if found.delay is some(delay) and delay.cause is :sender {
-    // It may be so late that it seems a little early for the next slot.
-    known.skip(found.slots)
-  } else {
-    known.follow(found.slots, wait)
-  }
 }
 
 fn record(

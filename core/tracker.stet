@@ -33,17 +33,14 @@ pub fn Tracker.catch_up(edit self, last: Wait) {
 // When the first of the frames that the schedule was fitted to started.
 pub fn Tracker.measured_from(self) -> Int { @window[0].wait.start }
 
+// Whether too few frames have come since a restart or a long gap to fit the schedule to.
+pub fn Tracker.has_just_begun(self) -> Bool { @window.size < min_window_frames }
+
 // Moves on to a frame that's `slots` after the last. An extra frame, between slots, has 0.
 pub fn Tracker.follow(edit self, slots: Int, wait: Wait) {
   if slots == 0 { return }
   @skip(slots)
   if wait.from > @schedule.deadline(0) { return }
-
-  // The frame that it began again with had been waiting, and this one shows its phase better.
-  if @window.size < min_window_frames and wait.latest < @schedule.origin - @schedule.tolerance {
-    @restart(wait)
-    return
-  }
 
   // A frame that waited for about a period may be a later slot's, if the controller drops frames.
   if wait.longest() + 2 * @schedule.tolerance >= @schedule.period.length { return }

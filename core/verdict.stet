@@ -181,24 +181,13 @@ fn next_due(schedule: Schedule, previous: Previous) -> Int {
   max(schedule.due(1), previous.wait.from + schedule.period.length - schedule.tolerance)
 }
 
-// Whether the message woke on a new schedule, which this frame keeps. That has to make the
-// difference, either to this frame or to the last.
-pub fn keeps_waking_schedule(
+// What the timing and the counter show, whatever has been declared.
+pub fn judge_by_schedule(
   schedule: Schedule,
   previous: Previous,
   wait: Wait,
   step: Step,
-) -> Bool {
-  by_old = judge_by_schedule(schedule, previous, wait, step)
-  by_new = judge_by_schedule(schedule.begun_by(previous.wait), previous, wait, step)
-  suits_old = by_old.keeps_schedule
-    and schedule.exactly_suits(by_old.slots, wait)
-    and (by_old.loss is none or by_new.loss is not none)
-  by_new.keeps_schedule and (previous.is_behind or not suits_old)
-}
-
-// What the timing and the counter show, whatever has been declared.
-fn judge_by_schedule(schedule: Schedule, previous: Previous, wait: Wait, step: Step) -> Verdict {
+) -> Verdict {
   slots = schedule.slots(wait)
   slot = choose_slot(slots, step)
   if is_restart(schedule, previous, wait, slot, step) {
