@@ -45,6 +45,8 @@ pub fn Cycle.begin_change(
 }
 
 pub fn Cycle.end_change_if_made(edit self, history: History, period: Int) {
+  claim identical(self, Cycle { ..old self, change: @change })
+
   if edit @change is some(asked) and asked.is_pending and asked.is_made_by(history, period) {
     asked.is_pending = false
   }
@@ -82,6 +84,8 @@ pub fn Cycle.check(
   history: History,
   percent: Percent,
 ) -> WrongCycle? {
+  claim identical(self, Cycle { ..old self, is_wrong: @is_wrong })
+
   if @change is some(asked) and not asked.has_had_its_time(history) { return none }
   excess = (period.length - cyclic.cycle_time).abs() - cyclic.tolerance(percent)
   if excess <= 0 { @is_wrong = false }
