@@ -129,12 +129,13 @@ pub fn fit(samples: [Sample], tolerance: Percent, known: Period? = none) -> Sche
 
   var period = try measure(samples, tolerance)
   unhindered = samples.filter(sample => sample.wait.is_unhindered())
-  if measure(unhindered, tolerance) is some(other) and other.error <= period.error {
+  has_waits = unhindered.size < samples.size
+  if has_waits and measure(unhindered, tolerance) is some(other) and other.error <= period.error {
     period = other
   }
 
   if known is some(other)
-      and unhindered.size < samples.size
+      and has_waits
       and other.error < period.error / 2
       and (other.length - period.length).abs() <= period.error
       and fit_period(samples, other, tolerance) is some(schedule) {
