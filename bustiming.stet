@@ -142,7 +142,7 @@ pub type Reader {
   }
   // A message has a period, or is called late, only if 32 of its frames in a row have kept one.
   claim every _, known in @messages {
-    known.limits.tolerance == @settings.tolerance_percent
+    known.limits.tolerance_percent == @settings.tolerance_percent
       and (known.period() is none or known.has_shown_period())
   }
   claim every episode in @episodes {
@@ -352,7 +352,11 @@ export fn Reader.push(edit self, frame: Frame) fails Refusal {
     proof diary.still_backs(before, known.drafts.entries)
     prove diary.is_fair(known.drafts.entries[before.size], frame.id, @wire.log)
   } else {
-    limits = message.Limits { tolerance: @settings.tolerance_percent, drift: @settings.drift_ppm }
+    limits = message.Limits {
+      tolerance_percent: @settings.tolerance_percent,
+      drift_ppm: @settings.drift_ppm,
+    }
+
     declared = @declarations.get(frame.id)
     @messages[frame.id] = Message(frame.id, limits, declared, time, wait, frame.counter, @wire)
   }

@@ -17,7 +17,7 @@ pub data Change {
   frames_before: Int,  // How many frames the message had had by then.
   cycle_time: Int,
   longest: Int,  // The longest of that, and any cycle that the sender may not have left yet.
-  tolerance: Percent,
+  tolerance_percent: Percent,
   is_pending: Bool = true,
 }
 
@@ -28,15 +28,16 @@ pub fn Change.has_had_its_time(self, history: History) -> Bool {
 
 // Whether the latest frames keep the new cycle time, and not the old `period`.
 pub fn Change.is_shown_by(self, recent: [Sample], period: Int) -> Bool {
-  @keeps(recent.last_items(2), @cycle_time) and not @keeps(recent.last_items(2), period)
+  @gaps_suit(recent.last_items(2), @cycle_time) and not @gaps_suit(recent.last_items(2), period)
 }
 
 // Whether it's the other way round. One gap isn't enough, as the new schedule may begin anywhere.
 pub fn Change.is_ignored_by(self, recent: [Sample], period: Int) -> Bool {
-  @keeps(recent.last_items(3), period) and not @keeps(recent.last_items(2), @cycle_time)
+  @gaps_suit(recent.last_items(3), period) and not @gaps_suit(recent.last_items(2), @cycle_time)
 }
 
-fn Change.keeps(self, samples: [Sample], cycle: Int) -> Bool {
+// Whether each gap between the frames may have been a whole number of this cycle.
+fn Change.gaps_suit(self, samples: [Sample], cycle: Int) -> Bool {
   for at in 1..samples.size {
     cycles = samples[at].slot - samples[at - 1].slot
     if not @are_apart(samples[at - 1].wait, samples[at].wait, cycles, cycle) { return false }
@@ -49,22 +50,22 @@ fn Change.keeps(self, samples: [Sample], cycle: Int) -> Bool {
 // further cycle allows for the sender's clock.
 fn Change.are_apart(self, before: Wait, after: Wait, cycles: Int, cycle: Int) -> Bool {
   gap = i128(cycles) * i128(cycle)
-  margin = i128(cycles + 4) * i128(cycle / 500 * @tolerance)
+  margin = i128(cycles + 4) * i128(cycle / 500 * @tolerance_percent)
   i128(after.from - before.latest) - margin <= gap <= i128(after.latest - before.from) + margin
 }
 
 // Whether the sender has this period, its last gap suits the cycle, and that isn't a wrong cycle.
 // One that's slow to change can seem for a while to keep a cycle that's near its last one.
-pub fn Change.is_made_by(self, history: History, period: Int) -> Bool {
-  needed = if @is_met_by(period) { settling_frames } else { changing_frames }
+pub fn Change.is_complete(self, history: History, period: Int) -> Bool {
+  needed = if @is_close_to(period) { settling_frames } else { changing_frames }
   history.frames - @frames_before >= needed
-    and (period - @cycle_time).abs() <= @cycle_time * @tolerance / 100
-    and @keeps(history.recent.last_items(2), @cycle_time)
+    and (period - @cycle_time).abs() <= @cycle_time * @tolerance_percent / 100
+    and @gaps_suit(history.recent.last_items(2), @cycle_time)
 }
 
 // Whether a sender with this period is so near the cycle time that it has nothing to change.
-pub fn Change.is_met_by(self, period: Int) -> Bool {
-  (period - @cycle_time).abs() < @cycle_time * @tolerance / 1000
+pub fn Change.is_close_to(self, period: Int) -> Bool {
+  (period - @cycle_time).abs() < @cycle_time * @tolerance_percent / 1000
 }
 
 // Whether the frames that a counter skipped would fill the gap at the new cycle time. While the

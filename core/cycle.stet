@@ -30,24 +30,30 @@ pub fn Cycle.begin_change(
   last: Change?,
   period: Int?,
   history: History,
-  tolerance: Percent,
+  tolerance_percent: Percent,
 ) {
   longest = max(max(cycle_time, period else former else 0), last?.longest else 0)
-  asked = Change { since: now, frames_before: history.frames, cycle_time, longest, tolerance }
+  asked = Change {
+    since: now,
+    frames_before: history.frames,
+    cycle_time,
+    longest,
+    tolerance_percent,
+  }
 
   // A declaration that only catches up with what the sender does asks for no change.
   catches_up = last is none
     and (former is none or @is_wrong)
     and period is some(length)
-    and asked.is_met_by(length)
+    and asked.is_close_to(length)
   @change = Change { ..asked, is_pending: not catches_up }
   @is_wrong = false
 }
 
-pub fn Cycle.end_change_if_made(edit self, history: History, period: Int) {
+pub fn Cycle.end_change_if_complete(edit self, history: History, period: Int) {
   claim identical(self, Cycle { ..old self, change: @change })
 
-  if edit @change is some(asked) and asked.is_pending and asked.is_made_by(history, period) {
+  if edit @change is some(asked) and asked.is_pending and asked.is_complete(history, period) {
     asked.is_pending = false
   }
 }
@@ -82,12 +88,12 @@ pub fn Cycle.check(
   cyclic: Cyclic,
   period: Period,
   history: History,
-  percent: Percent,
+  tolerance_percent: Percent,
 ) -> WrongCycle? {
   claim identical(self, Cycle { ..old self, is_wrong: @is_wrong })
 
   if @change is some(asked) and not asked.has_had_its_time(history) { return none }
-  excess = (period.length - cyclic.cycle_time).abs() - cyclic.tolerance(percent)
+  excess = (period.length - cyclic.cycle_time).abs() - cyclic.tolerance(tolerance_percent)
   if excess <= 0 { @is_wrong = false }
   if @is_wrong or excess <= period.error { return none }
 
@@ -99,9 +105,9 @@ pub fn Cycle.check(
   if @was_declared_late {
     for half in history.recent.chunks(learning_frames / 2) {
       shows_fault = if is_slow {
-        are_too_far_apart(cyclic, half, counter_size else smallest_counter, percent)
+        are_too_far_apart(cyclic, half, counter_size else smallest_counter, tolerance_percent)
       } else {
-        are_too_close(cyclic, half, percent)
+        are_too_close(cyclic, half, tolerance_percent)
       }
 
       if not shows_fault { return none }
@@ -111,7 +117,7 @@ pub fn Cycle.check(
   // A message with a counter gets no benefit of the doubt, but can still drop frames unseen.
   if is_slow
       and counter_size is some(size)
-      and not are_too_far_apart(cyclic, history.recent, size, percent) {
+      and not are_too_far_apart(cyclic, history.recent, size, tolerance_percent) {
     return none
   }
 
@@ -121,8 +127,13 @@ pub fn Cycle.check(
 
 // Whether the frames came slower than the cycle allows, whatever their sender dropped. They're
 // numbered by a counter with `size` values, which can't show a whole turn that's dropped in a wait.
-fn are_too_far_apart(cyclic: Cyclic, samples: [Sample], size: Int, percent: Percent) -> Bool {
-  tolerance = cyclic.tolerance(percent)
+fn are_too_far_apart(
+  cyclic: Cyclic,
+  samples: [Sample],
+  size: Int,
+  tolerance_percent: Percent,
+) -> Bool {
+  tolerance = cyclic.tolerance(tolerance_percent)
 
   // Whatever a sender drops, it queues a frame within a cycle of its last one getting the wire.
   for at in 1..samples.size {
@@ -144,9 +155,10 @@ fn are_too_far_apart(cyclic: Cyclic, samples: [Sample], size: Int, percent: Perc
 
 // Whether the frames came faster than the cycle allows, however long they waited. Half of the
 // tolerance allows for the sender's clock.
-fn are_too_close(cyclic: Cyclic, samples: [Sample], percent: Percent) -> Bool {
+fn are_too_close(cyclic: Cyclic, samples: [Sample], tolerance_percent: Percent) -> Bool {
   first = samples[0]
   last = samples[samples.size - 1]
   i128(last.wait.latest - first.wait.from)
-    < i128(last.slot - first.slot) * i128(cyclic.cycle_time - cyclic.tolerance(percent) / 2)
+    < i128(last.slot - first.slot)
+      * i128(cyclic.cycle_time - cyclic.tolerance(tolerance_percent) / 2)
 }

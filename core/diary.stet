@@ -52,11 +52,11 @@ pub spec fn counts_normally(diary: [Entry]) -> Bool {
 pub spec data Evidence { samples: List<Sample>, end: Int, origin: Int, period: Int }
 
 // The message has had 32 frames in a row with a stable period.
-pub spec fn shows_period(diary: [Entry], evidence: Evidence?, tolerance: Int) -> Bool {
+pub spec fn shows_period(diary: [Entry], evidence: Evidence?, tolerance_percent: Int) -> Bool {
   Evidence { samples, end, origin, period } = evidence else return false
   samples.size == 32
     and are_frames_of(samples, diary, end)
-    and is_stable(samples, origin, period, tolerance)
+    and is_stable(samples, origin, period, tolerance_percent)
 }
 
 // The samples are the frames just before position `end`, numbered by their counters.

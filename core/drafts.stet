@@ -141,25 +141,25 @@ pub fn Drafts.confirm(edit self) {
   for edit draft in @drafts { draft.is_confirmed = true }
 }
 
-// The schedule that the message was judged by has turned out to be wrong, and its period is now
-// `period`. Only a long outage still stands.
-pub fn Drafts.withdraw(edit self, period: Int) {
+// The schedule that the message was judged by has turned out to be wrong, and its frames come about
+// `gap` apart. Of what was still in doubt, only an outage that's long beside that stands.
+pub fn Drafts.withdraw_unconfirmed(edit self, gap: Int) {
   claim @add_no_blame_to(old self)
 
-  @drafts.retain(draft => draft.is_confirmed or draft.episode.outlasts(period))
+  @drafts.retain(draft => draft.is_confirmed or draft.episode.outlasts(gap))
 }
 
 // The same, but only for what has been found since `time`.
-pub fn Drafts.withdraw_since(edit self, time: Int, period: Int) {
+pub fn Drafts.withdraw_unconfirmed_since(edit self, time: Int, gap: Int) {
   claim @add_no_blame_to(old self)
 
   @drafts.retain(draft => {
-    draft.is_confirmed or draft.episode.to < time or draft.episode.outlasts(period)
+    draft.is_confirmed or draft.episode.to < time or draft.episode.outlasts(gap)
   })
 }
 
 // The frames that were due from `time` on have turned out to keep another schedule.
-pub fn Drafts.withdraw_delays_from(edit self, time: Int) {
+pub fn Drafts.withdraw_unconfirmed_delays_from(edit self, time: Int) {
   claim @add_no_blame_to(old self)
 
   @drafts.retain(draft => {
@@ -167,8 +167,9 @@ pub fn Drafts.withdraw_delays_from(edit self, time: Int) {
   })
 }
 
-// The message has turned out to have no stable period, and its frames come about `gap` apart.
-pub fn Drafts.withdraw_all_timing(edit self, gap: Int) {
+// The message has turned out to have no stable period, and its frames come about `gap` apart. All
+// that only the timing showed goes, apart from a long outage, and what's left is confirmed.
+pub fn Drafts.withdraw_even_confirmed(edit self, gap: Int) {
   claim @add_no_blame_to(old self) and @has_no_delay()
 
   @drafts.retain(draft => not draft.episode.finding.needs_schedule() or draft.episode.outlasts(gap))

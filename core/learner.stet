@@ -29,12 +29,12 @@ pub fn Learner.learn(
   edit self,
   history: History,
   frames: Size,
-  tolerance: Percent,
+  tolerance_percent: Percent,
   known: Period?,
   entries: ProofOnly<List<Entry>>,
 ) -> Tracker? {
   samples = history.recent.last_items(frames)
-  var learned = try tracker.learn(samples, tolerance, known)
+  var learned = try tracker.learn(samples, tolerance_percent, known)
   if samples.size == learning_frames {
     @evidence = proof_only(
       Evidence {

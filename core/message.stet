@@ -20,7 +20,7 @@ import ./verdict { Plan, Previous, Verdict }
 import ./waking
 import ./wire { Time, Wait, Wire }
 
-pub data Limits { tolerance: Percent, drift: PartsPerMillion }
+pub data Limits { tolerance_percent: Percent, drift_ppm: PartsPerMillion }
 
 pub type Message {
   pub readonly limits: Limits,
@@ -42,7 +42,7 @@ pub type Message {
   claim @tracker is none or @learner.evidence is not none
   claim @tracker is none or @declaration is not some(:event_driven)
   claim @learner.evidence is none
-    or diary.shows_period(@drafts.entries, @learner.evidence, @limits.tolerance)
+    or diary.shows_period(@drafts.entries, @learner.evidence, @limits.tolerance_percent)
 
 // What the message turns out to have done, which settles what was held back in doubt.
 type Ruling =
@@ -222,7 +222,7 @@ fn Message.change_mode(edit self, cycle_time: Int, now: Time, wire: Wire) {
   last = @open_change()  // Settling the doubt may close it.
   if @change_behind_doubt() is not none { @settle(:changed_mode, wire) }
   former = @declaration?.cycle_time()
-  @cycle.begin_change(cycle_time, now, former, last, @period(), @history, @limits.tolerance)
+  @cycle.begin_change(cycle_time, now, former, last, @period(), @history, @limits.tolerance_percent)
 }
 
 // The message becomes event-driven at `now`. Its episodes that have been confirmed are ready.
@@ -356,7 +356,7 @@ fn Message.review_doubt(edit self, wire: Wire) {
 
   if @doubt.is_back_on_schedule() {
     @settle(:kept_schedule, wire)
-    if @period() is some(period) { @cycle.end_change_if_made(@history, period) }
+    if @period() is some(period) { @cycle.end_change_if_complete(@history, period) }
     return
   }
 
@@ -391,8 +391,9 @@ fn Message.learn(edit self, frames: Size, wire: Wire) -> Bool {
   proved require @declaration is not some(:event_driven)
   claim @is_review_of(old self)
 
-  learned = @learner.learn(@history, frames, @limits.tolerance, @baseline.period, @drafts.entries)
-    else return false
+  learned = @learner.learn(
+    @history, frames, @limits.tolerance_percent, @baseline.period, @drafts.entries,
+  ) else return false
   @settle(:found_schedule(learned), wire)
   true
 }
@@ -418,10 +419,10 @@ fn Message.settle(edit self, take ruling: Ruling, wire: Wire) {
       @doubt = Doubt()
       @trust()
     }
-    :became_event_driven => @drafts.withdraw(@history.usual_gap())
-    :stopped => @drafts.withdraw_all_timing(@history.usual_gap())
+    :became_event_driven => @drafts.withdraw_unconfirmed(@history.usual_gap())
+    :stopped => @drafts.withdraw_even_confirmed(@history.usual_gap())
     :lost_period => {
-      @drafts.withdraw_all_timing(@history.usual_gap())
+      @drafts.withdraw_even_confirmed(@history.usual_gap())
       @tracker = none
       @doubt.abandon()
     }
@@ -443,14 +444,14 @@ fn Message.take_up(edit self, take learned: Tracker, wire: Wire) {
   has_benefit = benefit.is_earned(learned.schedule, @history)
   has_changed_unreported = (has_benefit or @previous.has_benefit)
     and @tracker is some(known)
-    and period.differs_from(known.schedule.period, @limits.drift)
+    and period.differs_from(known.schedule.period, @limits.drift_ppm)
   @tracker = learned
   @previous.has_benefit = has_benefit
   @doubt = Doubt()
 
   // If the period has changed, the frames that were in doubt were neither late nor lost.
-  if @check_drift(wire) or has_changed_unreported { @drafts.withdraw(period.length) }
-  @cycle.end_change_if_made(@history, period.length)
+  if @check_drift(wire) or has_changed_unreported { @drafts.withdraw_unconfirmed(period.length) }
+  @cycle.end_change_if_complete(@history, period.length)
 }
 
 // If the sender may have left its schedule for a new cycle time, this drops what the timing has
@@ -460,7 +461,7 @@ fn Message.excuse_change(edit self) {
   claim @drafts.add_no_blame_to(old @drafts)
 
   asked = @change_behind_doubt() else return
-  @drafts.withdraw_since(asked.since, asked.longest)
+  @drafts.withdraw_unconfirmed_since(asked.since, asked.longest)
   @previous.is_behind = false
 }
 
@@ -475,7 +476,7 @@ fn Message.check_drift(edit self, wire: Wire) -> Bool {
   claim @is_review_of(old self)
 
   known = @tracker else return false
-  @baseline.check(known, @previous, @limits.drift, wire, edit @drafts)
+  @baseline.check(known, @previous, @limits.drift_ppm, wire, edit @drafts)
 }
 
 // Adds an episode to `out` if the period has just been found to differ from the declared cycle
@@ -494,7 +495,8 @@ fn Message.check_cycle(edit self, wire: Wire, edit out: List<Episode>) {
   // Dropped frames may have stretched the period, so it shows neither a wrong cycle nor a right
   // one.
   if @previous.has_benefit { return }
-  wrong = @cycle.check(cyclic, known.schedule.period, @history, @limits.tolerance) else return
+  wrong =
+    @cycle.check(cyclic, known.schedule.period, @history, @limits.tolerance_percent) else return
   out.push(@episode(:wrong_cycle(wrong), known.measured_from(), @history.last_stamp, wire))
 }
 
@@ -518,7 +520,7 @@ fn Message.episode(self, finding: Finding, from: Int, to: Int, wire: Wire) -> Ep
 }
 
 pub spec fn Message.has_shown_period(self) -> Bool {
-  diary.shows_period(@drafts.entries, @learner.evidence, @limits.tolerance)
+  diary.shows_period(@drafts.entries, @learner.evidence, @limits.tolerance_percent)
 }
 
 // What a run may end with. A delay needs a period. If the counter has only ever gone up by one or

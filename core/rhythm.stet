@@ -122,15 +122,17 @@ pub spec fn is_stable(samples: [Sample], origin: Int, period: Int, percent: Int)
 // period. Their slots have to increase. If waits leave their own period much rougher than a `known`
 // one, and they keep that, it's used instead. Frames that all found the wire idle speak for
 // themselves, since their sender may have changed by less than they can prove.
-pub fn fit(samples: [Sample], tolerance: Percent, known: Period? = none) -> Schedule? {
+pub fn fit(samples: [Sample], tolerance_percent: Percent, known: Period? = none) -> Schedule? {
   claim if result is some(found) {
-    is_stable(samples, found.origin, found.period.length, tolerance)
+    is_stable(samples, found.origin, found.period.length, tolerance_percent)
   }
 
-  var period = try measure(samples, tolerance)
+  var period = try measure(samples, tolerance_percent)
   unhindered = samples.filter(sample => sample.wait.is_unhindered())
   has_waits = unhindered.size < samples.size
-  if has_waits and measure(unhindered, tolerance) is some(other) and other.error <= period.error {
+  if has_waits
+      and measure(unhindered, tolerance_percent) is some(other)
+      and other.error <= period.error {
     period = other
   }
 
@@ -138,17 +140,17 @@ pub fn fit(samples: [Sample], tolerance: Percent, known: Period? = none) -> Sche
       and has_waits
       and other.error < period.error / 2
       and (other.length - period.length).abs() <= period.error
-      and fit_period(samples, other, tolerance) is some(schedule) {
+      and fit_period(samples, other, tolerance_percent) is some(schedule) {
     return schedule
   }
 
-  fit_period(samples, period, tolerance)
+  fit_period(samples, period, tolerance_percent)
 }
 
 // Returns the schedule with this period, or none if the samples don't keep it.
-fn fit_period(samples: [Sample], period: Period, tolerance: Percent) -> Schedule? {
+fn fit_period(samples: [Sample], period: Period, tolerance_percent: Percent) -> Schedule? {
   claim if result is some(found) {
-    is_stable(samples, found.origin, found.period.length, tolerance)
+    is_stable(samples, found.origin, found.period.length, tolerance_percent)
   }
 
   // So rough a period says nothing, and its error would add up to more than the clock's range.
@@ -161,7 +163,7 @@ fn fit_period(samples: [Sample], period: Period, tolerance: Percent) -> Schedule
   // out, since a small error in the period adds up over the slots since then.
   fresh = samples[samples.partition_point(sample => last - sample.slot >= 64)..]
   origin = try fresh.map(sample => origin_by(sample, last, period.length)).min()
-  var schedule = Schedule { origin, period, tolerance: period.length / 100 * tolerance }
+  var schedule = Schedule { origin, period, tolerance: period.length / 100 * tolerance_percent }
   if not is_kept_by(schedule, samples, last) { return none }
 
   schedule.lead = period.length
@@ -181,7 +183,7 @@ const enough_for_strays = 24
 
 // Pairs each frame in the first half with one in the second, and takes the median of their periods,
 // so that a few strays don't matter.
-fn measure(samples: [Sample], tolerance: Percent) -> Period? {
+fn measure(samples: [Sample], tolerance_percent: Percent) -> Period? {
   if samples.size < 8 { return none }
   lengths = sorted_pairs(samples, (a, b) => (b.wait.latest - a.wait.latest) / (b.slot - a.slot))
   var length = median(lengths)
@@ -207,7 +209,8 @@ fn measure(samples: [Sample], tolerance: Percent) -> Period? {
   // Jitter that repeats can leave no pair near the true period, so those that differ only by jitter
   // are averaged. That would let waits count too, so then the median stands.
   if samples.all(sample => sample.wait.is_unhindered()) {
-    length = mean_near(lengths, length, min(4 * (scatter / span), length / 50 * tolerance / span))
+    length =
+      mean_near(lengths, length, min(4 * (scatter / span), length / 50 * tolerance_percent / span))
   }
 
   if error < length { Period { length, error } } else { none }

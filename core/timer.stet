@@ -27,7 +27,7 @@ pub type Timer {
 pub fn Timer.new(
   id: Id,
   cyclic: Cyclic,
-  tolerance: Percent,
+  tolerance_percent: Percent,
   timestamp_error: Time,
   last_stamp: Time?,
 ) -> Timer {
@@ -36,7 +36,7 @@ pub fn Timer.new(
   Timer {
     id,
     cyclic,
-    longest_cycle: cyclic.cycle_time + cyclic.tolerance(tolerance),
+    longest_cycle: cyclic.cycle_time + cyclic.tolerance(tolerance_percent),
     longest_gap: cyclic.timeout + timestamp_error,
     last_stamp,
   }

@@ -9,7 +9,7 @@ const min_window_frames = 24
 
 pub type Tracker {
   pub readonly schedule: Schedule,  // Its slot 0 is the last frame's.
-  tolerance: Percent,
+  tolerance_percent: Percent,
   slot: Int,  // That frame's slot, as `window` numbers them.
   window: List<Sample>,
   unfitted: Int = 0,
@@ -17,11 +17,11 @@ pub type Tracker {
 }
 
 // Returns none if the samples have no stable period.
-pub fn learn(samples: [Sample], tolerance: Percent, known: Period? = none) -> Tracker? {
-  schedule = try rhythm.fit(samples, tolerance, known)
+pub fn learn(samples: [Sample], tolerance_percent: Percent, known: Period? = none) -> Tracker? {
+  schedule = try rhythm.fit(samples, tolerance_percent, known)
   slot = samples[samples.size - 1].slot
   window = samples.filter(sample => sample.wait.from <= schedule.deadline(sample.slot - slot))
-  Tracker { schedule, tolerance, slot, is_settled: has_enough_unhindered(window), window }
+  Tracker { schedule, tolerance_percent, slot, is_settled: has_enough_unhindered(window), window }
 }
 
 // A schedule that's just been learned numbers its frames one after another, but the last of them
@@ -101,6 +101,6 @@ fn Tracker.add_sample(edit self, wait: Wait) {
 
   @unfitted = 0
   if @window.size > window_frames { @window.remove_range(0, @window.size - window_frames) }
-  @schedule = rhythm.fit(@window, @tolerance, @schedule.period) else return
+  @schedule = rhythm.fit(@window, @tolerance_percent, @schedule.period) else return
   @is_settled = has_enough_unhindered(@window)
 }

@@ -26,7 +26,7 @@ pub fn before_frame(
 
   woke_at = previous.woke_at else return
   if not keeps_new_schedule(known.schedule, previous, wait, step) { return }
-  drafts.withdraw_delays_from(woke_at)
+  drafts.withdraw_unconfirmed_delays_from(woke_at)
   begin_again(edit known, edit previous)
 }
 
@@ -49,7 +49,9 @@ pub fn after_frame(edit known: Tracker, found: Verdict, wait: Wait) {
 pub fn at_end(previous: Previous, edit drafts: Drafts) {
   claim drafts.add_no_blame_to(old drafts)
 
-  if previous.is_behind and previous.woke_at is some(time) { drafts.withdraw_delays_from(time) }
+  if previous.is_behind and previous.woke_at is some(time) {
+    drafts.withdraw_unconfirmed_delays_from(time)
+  }
 }
 
 // The last frame began a new schedule, and wasn't early or late.
