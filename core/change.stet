@@ -5,7 +5,9 @@
 
 import ./counter { Jump }
 import ./doubt { settling_frames }
+import ./episode { silent_periods }
 import ./history { History }
+import ./margins { slides_per_tolerance }
 import ./rhythm { Percent, Sample }
 import ./wire { Wait }
 
@@ -46,11 +48,12 @@ fn Change.gaps_suit(self, samples: [Sample], cycle: Int) -> Bool {
   true
 }
 
-// Whether two frames may have been queued this many cycles apart. A fifth of the tolerance in each
-// further cycle allows for the sender's clock.
+// Whether two frames may have been queued this many cycles apart. The first has the whole
+// tolerance, and the sender may slide in each of the others.
 fn Change.are_apart(self, before: Wait, after: Wait, cycles: Int, cycle: Int) -> Bool {
   gap = i128(cycles) * i128(cycle)
-  margin = i128(cycles + 4) * i128(cycle / 500 * @tolerance_percent)
+  slides = slides_per_tolerance + (cycles - 1)
+  margin = i128(slides) * i128(margins.slide(cycle, @tolerance_percent))
   i128(after.from - before.latest) - margin <= gap <= i128(after.latest - before.from) + margin
 }
 
@@ -59,13 +62,13 @@ fn Change.are_apart(self, before: Wait, after: Wait, cycles: Int, cycle: Int) ->
 pub fn Change.is_complete(self, history: History, period: Int) -> Bool {
   needed = if @is_close_to(period) { settling_frames } else { changing_frames }
   history.frames - @frames_before >= needed
-    and (period - @cycle_time).abs() <= @cycle_time * @tolerance_percent / 100
+    and (period - @cycle_time).abs() <= margins.of_cycle(@cycle_time, @tolerance_percent)
     and @gaps_suit(history.recent.last_items(2), @cycle_time)
 }
 
 // Whether a sender with this period is so near the cycle time that it has nothing to change.
 pub fn Change.is_close_to(self, period: Int) -> Bool {
-  (period - @cycle_time).abs() < @cycle_time * @tolerance_percent / 1000
+  (period - @cycle_time).abs() < margins.same_cycle(@cycle_time, @tolerance_percent)
 }
 
 // Whether the frames that a counter skipped would fill the gap at the new cycle time. While the
@@ -73,7 +76,10 @@ pub fn Change.is_close_to(self, period: Int) -> Bool {
 pub fn Change.suits_loss(self, before: Wait, wait: Wait, jump: Jump, is_open: Bool) -> Bool {
   cycles = jump.skipped + 1
   if @are_apart(before, wait, cycles, @cycle_time) { return true }
-  is_open
-    and (@are_apart(before, wait, cycles, @longest)
-      or (not jump.looks_like_restart() and (wait.from - before.latest) / @longest < cycles + 2))
+  if not is_open { return false }
+  if @are_apart(before, wait, cycles, @longest) { return true }
+
+  // A new schedule may begin anywhere, so long as the rest of the gap isn't a silence.
+  left_empty = (wait.from - before.latest) / @longest - cycles
+  not jump.looks_like_restart() and left_empty < silent_periods
 }

@@ -2,10 +2,10 @@
 // period that's wrong.
 
 import ./change { Change }
-import ./declaration { Cyclic }
 import ./doubt { Doubt }
 import ./episode { WrongCycle }
 import ./history { History, learning_frames }
+import ./margins
 import ./rhythm { Percent, Period, Sample }
 
 const smallest_counter = 2
@@ -85,7 +85,7 @@ pub fn Cycle.change_behind(self, history: History, period: Int, doubt: Doubt) ->
 // Returns a finding if the period has just been found to differ from the cycle time.
 pub fn Cycle.check(
   edit self,
-  cyclic: Cyclic,
+  cycle_time: Int,
   period: Period,
   history: History,
   tolerance_percent: Percent,
@@ -93,21 +93,22 @@ pub fn Cycle.check(
   claim identical(self, Cycle { ..old self, is_wrong: @is_wrong })
 
   if @change is some(asked) and not asked.has_had_its_time(history) { return none }
-  excess = (period.length - cyclic.cycle_time).abs() - cyclic.tolerance(tolerance_percent)
+  tolerance = margins.of_cycle(cycle_time, tolerance_percent)
+  excess = (period.length - cycle_time).abs() - tolerance
   if excess <= 0 { @is_wrong = false }
   if @is_wrong or excess <= period.error { return none }
 
   // Frames that wait for long enough suit any schedule, so an earlier mode's period can live on.
   // The frames have to show the fault in both of their halves, since a planned sleep may be in
   // either. Having no counter hides as much as the smallest does.
-  is_slow = period.length > cyclic.cycle_time
+  is_slow = period.length > cycle_time
   counter_size = history.last_counter?.size()
   if @was_declared_late {
     for half in history.recent.chunks(learning_frames / 2) {
       shows_fault = if is_slow {
-        are_too_far_apart(cyclic, half, counter_size else smallest_counter, tolerance_percent)
+        are_too_far_apart(cycle_time, half, counter_size else smallest_counter, tolerance_percent)
       } else {
-        are_too_close(cyclic, half, tolerance_percent)
+        are_too_close(cycle_time, half, tolerance_percent)
       }
 
       if not shows_fault { return none }
@@ -117,48 +118,44 @@ pub fn Cycle.check(
   // A message with a counter gets no benefit of the doubt, but can still drop frames unseen.
   if is_slow
       and counter_size is some(size)
-      and not are_too_far_apart(cyclic, history.recent, size, tolerance_percent) {
+      and not are_too_far_apart(cycle_time, history.recent, size, tolerance_percent) {
     return none
   }
 
   @is_wrong = true
-  WrongCycle { cycle_time: cyclic.cycle_time, period: period.length }
+  WrongCycle { cycle_time, period: period.length }
 }
 
 // Whether the frames came slower than the cycle allows, whatever their sender dropped. They're
 // numbered by a counter with `size` values, which can't show a whole turn that's dropped in a wait.
 fn are_too_far_apart(
-  cyclic: Cyclic,
+  cycle_time: Int,
   samples: [Sample],
   size: Int,
   tolerance_percent: Percent,
 ) -> Bool {
-  tolerance = cyclic.tolerance(tolerance_percent)
+  tolerance = margins.of_cycle(cycle_time, tolerance_percent)
 
   // Whatever a sender drops, it queues a frame within a cycle of its last one getting the wire.
   for at in 1..samples.size {
-    if samples[at].wait.from - samples[at - 1].wait.latest > cyclic.cycle_time + tolerance {
-      return true
-    }
+    if samples[at].wait.from - samples[at - 1].wait.latest > cycle_time + tolerance { return true }
   }
 
   // A turn less one frame makes the counter repeat, which shows nothing either.
-  turn = i128(size - 1) * i128(cyclic.cycle_time) - i128(tolerance)
+  turn = i128(size - 1) * i128(cycle_time) - i128(tolerance)
   if samples.any(sample => i128(sample.wait.longest()) >= turn) { return false }
 
-  // Otherwise the counter is right. Half of the tolerance allows for the sender's clock.
+  // Otherwise the counter is right.
+  slowest = cycle_time + margins.clock_error(cycle_time, tolerance_percent)
   first = samples[0]
   last = samples[samples.size - 1]
-  i128(last.wait.from - first.wait.latest)
-    > i128(last.slot - first.slot) * i128(cyclic.cycle_time + tolerance / 2)
+  i128(last.wait.from - first.wait.latest) > i128(last.slot - first.slot) * i128(slowest)
 }
 
-// Whether the frames came faster than the cycle allows, however long they waited. Half of the
-// tolerance allows for the sender's clock.
-fn are_too_close(cyclic: Cyclic, samples: [Sample], tolerance_percent: Percent) -> Bool {
+// Whether the frames came faster than the cycle allows, however long they waited.
+fn are_too_close(cycle_time: Int, samples: [Sample], tolerance_percent: Percent) -> Bool {
+  fastest = cycle_time - margins.clock_error(cycle_time, tolerance_percent)
   first = samples[0]
   last = samples[samples.size - 1]
-  i128(last.wait.latest - first.wait.from)
-    < i128(last.slot - first.slot)
-      * i128(cyclic.cycle_time - cyclic.tolerance(tolerance_percent) / 2)
+  i128(last.wait.latest - first.wait.from) < i128(last.slot - first.slot) * i128(fastest)
 }

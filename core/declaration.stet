@@ -1,7 +1,5 @@
 // What a bench expects of a message.
 
-import ./rhythm { Percent }
-
 // A message comes every `cycle_time` from the time `expected_from`, and is never away for longer
 // than its `timeout`. All are in nanoseconds.
 pub data Cyclic { cycle_time: Int, timeout: Int, expected_from: Int }
@@ -22,6 +20,3 @@ const hour = 3_600_000_000_000
 pub fn Cyclic.has_valid_timeout(self) -> Bool {
   @timeout <= hour and 2 * i128(@timeout) >= 3 * i128(@cycle_time)
 }
-
-// How far the time between two frames may be from the cycle time.
-pub fn Cyclic.tolerance(self, percent: Percent) -> Int { @cycle_time * percent / 100 }

@@ -7,10 +7,17 @@ import ./episode { Delay, Episode, Finding, delays_in, irregulars_in, lost_in }
 import ./tracker { window_frames }
 import ./wire { Wire }
 
+// Most episodes go on only in the very next frame. `end_frame` counts the one that's being added
+// too.
+const usually_open_for = 2
+
+// It takes a window of frames to leave the last period behind, and another to measure more drift.
+const drift_open_for = 2 * window_frames
+
 // One frame's finding, with the time that it's about and the number of frames that it affects.
 pub data Incident { finding: Finding, from: Int, to: Int, frames: Int }
 
-// The episode may still grow in the message's next `open_for` frames.
+// The episode may still grow until `open_for` more of the message's frames have ended.
 data Draft { episode: Episode, open_for: Size, is_confirmed: Bool }
 
 pub type Drafts {
@@ -97,8 +104,7 @@ pub fn Drafts.add(edit self, incident: Incident, wire: Wire) {
 fn gather(edit drafts: List<Draft>, id: Id, incident: Incident, wire: Wire) -> Size {
   Incident { finding, from, to, frames } = incident
 
-  // Most episodes go on only in the very next frame, but it takes many to measure more drift.
-  open_for = if finding is :drift(_) { 2 * window_frames } else { 2 }
+  open_for = if finding is :drift(_) { drift_open_for } else { usually_open_for }
   is_confirmed = not finding.needs_schedule()
   found = drafts.find_where(draft => draft.open_for > 0 and draft.episode.finding.is_like(finding))
   at = found else {

@@ -3,6 +3,9 @@
 import ./can { Id }
 import ./wire { Traffic }
 
+// A gap that leaves this many periods empty is a silence. A shorter one may be a late frame's.
+pub const silent_periods = 2
+
 // A sender that's silent for this many periods has stopped, and isn't just late.
 pub const longest_stall = 32
 

@@ -489,14 +489,14 @@ fn Message.check_cycle(edit self, wire: Wire, edit out: List<Episode>) {
       and last.id == @drafts.id
       and last.finding is :wrong_cycle(_))
 
-  some(:cyclic(cyclic)) = @declaration else return
+  cycle_time = @declaration?.cycle_time() else return
   known = @tracker else return
 
   // Dropped frames may have stretched the period, so it shows neither a wrong cycle nor a right
   // one.
   if @previous.has_benefit { return }
   wrong =
-    @cycle.check(cyclic, known.schedule.period, @history, @limits.tolerance_percent) else return
+    @cycle.check(cycle_time, known.schedule.period, @history, @limits.tolerance_percent) else return
   out.push(@episode(:wrong_cycle(wrong), known.measured_from(), @history.last_stamp, wire))
 }
 

@@ -1,9 +1,22 @@
 // Finds the schedule that a message's frames keep, if there is one.
 
+import ./margins { slides_per_tolerance }
 import ./wire { Wait, max_time }
 
 pub type Percent = Int where 1 <= it <= 25
 pub type PartsPerMillion = Int where 0 <= it <= 1_000_000
+
+// A period isn't measured from fewer samples than this.
+const fewest_samples = 8
+
+// With fewer samples than this, half of them may line up by chance, so none is taken for a stray.
+const enough_for_strays = 24
+
+// The middle half of the starts understates how far they can scatter, so it's multiplied by this.
+const scatter_allowance = 4
+
+// Only the frames of this many latest slots set a schedule's phase.
+const fresh_slots = 64
 
 // A frame, and its place in the message's sequence.
 pub data Sample { slot: Int, wait: Wait }
@@ -37,8 +50,10 @@ fn Schedule.early_margin(self, slot: Int) -> Int {
   @tolerance + @lead + max(slot, 1) * @period.error
 }
 
-// The longest period of a sender that's sliding. The rest of the tolerance is left for its jitter.
-pub fn Schedule.slowest_period(self) -> Int { @period.length + @period.error + @tolerance / 5 }
+// The longest period of a sender that's sliding.
+pub fn Schedule.slowest_period(self) -> Int {
+  @period.length + @period.error + @tolerance / slides_per_tolerance
+}
 
 // Renumbers the slots so that `slot` is 0. The error in the period adds up along the way.
 pub fn Schedule.advance(edit self, slot: Int) {
@@ -161,9 +176,10 @@ fn fit_period(samples: [Sample], period: Period, tolerance_percent: Percent) -> 
 
   // Waiting can only make a frame later, so the schedule goes by the earliest. Old frames are left
   // out, since a small error in the period adds up over the slots since then.
-  fresh = samples[samples.partition_point(sample => last - sample.slot >= 64)..]
+  fresh = samples[samples.partition_point(sample => last - sample.slot >= fresh_slots)..]
   origin = try fresh.map(sample => origin_by(sample, last, period.length)).min()
-  var schedule = Schedule { origin, period, tolerance: period.length / 100 * tolerance_percent }
+  tolerance = margins.of_period(period.length, tolerance_percent)
+  var schedule = Schedule { origin, period, tolerance }
   if not is_kept_by(schedule, samples, last) { return none }
 
   schedule.lead = period.length
@@ -178,13 +194,10 @@ fn fit_period(samples: [Sample], period: Period, tolerance_percent: Percent) -> 
   schedule
 }
 
-// With fewer samples than this, half of them may line up by chance, so none is taken for a stray.
-const enough_for_strays = 24
-
 // Pairs each frame in the first half with one in the second, and takes the median of their periods,
 // so that a few strays don't matter.
 fn measure(samples: [Sample], tolerance_percent: Percent) -> Period? {
-  if samples.size < 8 { return none }
+  if samples.size < fewest_samples { return none }
   lengths = sorted_pairs(samples, (a, b) => (b.wait.latest - a.wait.latest) / (b.slot - a.slot))
   var length = median(lengths)
   if not is_plausible(length, samples) { return none }
@@ -204,13 +217,14 @@ fn measure(samples: [Sample], tolerance_percent: Percent) -> Period? {
   }))
 
   span = median(sorted_pairs(samples, (a, b) => b.slot - a.slot))
-  error = max(4 * (scatter / span), scatter / span + hidden)
+  scatter_error = scatter_allowance * (scatter / span)
+  error = max(scatter_error, scatter / span + hidden)
 
   // Jitter that repeats can leave no pair near the true period, so those that differ only by jitter
   // are averaged. That would let waits count too, so then the median stands.
   if samples.all(sample => sample.wait.is_unhindered()) {
-    length =
-      mean_near(lengths, length, min(4 * (scatter / span), length / 50 * tolerance_percent / span))
+    reach = min(scatter_error, margins.jitter_of_pair(length, tolerance_percent) / span)
+    length = mean_near(lengths, length, reach)
   }
 
   if error < length { Period { length, error } } else { none }

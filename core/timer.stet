@@ -3,6 +3,7 @@
 import ./can { Id }
 import ./declaration { Cyclic }
 import ./episode { Cause, Episode, Timeout, only_adds_timeouts }
+import ./margins
 import ./rhythm { Percent }
 import ./wire { Passage, Time, Wire, was_held_through }
 
@@ -36,7 +37,7 @@ pub fn Timer.new(
   Timer {
     id,
     cyclic,
-    longest_cycle: cyclic.cycle_time + cyclic.tolerance(tolerance_percent),
+    longest_cycle: cyclic.cycle_time + margins.of_cycle(cyclic.cycle_time, tolerance_percent),
     longest_gap: cyclic.timeout + timestamp_error,
     last_stamp,
   }

@@ -7,6 +7,19 @@ import ./wire { Wait }
 pub const window_frames = 128
 const min_window_frames = 24
 
+// It's fitted again once one frame in this many of the window is new.
+const refit_share = 8
+
+// It's settled once this many of the window's frames found the wire idle.
+const enough_unhindered = 16
+
+// Between fits, a frame moves it by one part in this many of how late it seems, to smooth out
+// jitter.
+const smoothing = 8
+
+// A clock slides by at most one part in this many of its period in a frame.
+const clock_slide = 1000
+
 pub type Tracker {
   pub readonly schedule: Schedule,  // Its slot 0 is the last frame's.
   tolerance_percent: Percent,
@@ -51,8 +64,8 @@ pub fn Tracker.follow(edit self, slots: Int, wait: Wait) {
   } else if wait.from > @schedule.origin {
     // A long spell of congestion gives nothing to fit to, but still shows if the schedule is early.
     // A clock slides slowly, so more than that is its sender being nearly late.
-    most = @schedule.lag + @schedule.period.length / 1000
-    shift = min((wait.from - @schedule.origin) / 8, most)
+    most = @schedule.lag + @schedule.period.length / clock_slide
+    shift = min((wait.from - @schedule.origin) / smoothing, most)
     @schedule.origin += shift
     @schedule.lag = max(@schedule.lag - shift, 0)
   }
@@ -85,7 +98,7 @@ fn Tracker.is_evidence(self, wait: Wait) -> Bool {
 }
 
 fn has_enough_unhindered(window: [Sample]) -> Bool {
-  window.count(sample => sample.wait.is_unhindered()) >= 16
+  window.count(sample => sample.wait.is_unhindered()) >= enough_unhindered
 }
 
 // A short window gives a rough schedule, so it's fitted more often.
@@ -97,7 +110,7 @@ fn Tracker.add_sample(edit self, wait: Wait) {
 
   @window.push(Sample { slot: @slot, wait })
   @unfitted += 1
-  if @window.size < min_window_frames or 8 * @unfitted < min(@window.size, window_frames) { return }
+  if @has_just_begun() or refit_share * @unfitted < min(@window.size, window_frames) { return }
 
   @unfitted = 0
   if @window.size > window_frames { @window.remove_range(0, @window.size - window_frames) }

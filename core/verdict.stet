@@ -2,12 +2,9 @@
 
 import ./change { Change }
 import ./counter { Jump, Step }
-import ./episode { Cause, Delay, Loss, Restart, longest_stall }
+import ./episode { Cause, Delay, Loss, Restart, longest_stall, silent_periods }
 import ./rhythm { Period, Schedule, Slots }
 import ./wire { Wait }
-
-// A gap that leaves this many periods empty is a silence. A shorter one may be a late frame's.
-const silent_periods = 2
 
 // What has to be known of the message's last frame.
 pub data Previous {
@@ -261,7 +258,8 @@ pub fn judge_silence(
 
   length = max(learned.period.length, longest else learned.period.length)
   schedule = Schedule { ..learned, period: Period { ..learned.period, length } }
-  missing = schedule.first_due_from(end - schedule.late_margin(1)) - 2 - Int(previous.was_early)
+  last_overdue = schedule.first_due_from(end - schedule.late_margin(1)) - 1
+  missing = last_overdue - 1 - Int(previous.was_early)
   if missing < 1 { return none }
   Loss { cause: cause_of_loss(schedule, previous, wait, missing), missing, is_counted: false }
 }
