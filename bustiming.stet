@@ -433,20 +433,59 @@ export fn Reader.finish(edit self, time: Int) fails Refusal {
   }
 }
 
-// A frame that's still on the wire hasn't been pushed, and others may be waiting for it. This is
-// how long it can take.
-fn longest_frame(settings: Settings) -> Int {
-  frame = Frame { time: 0, id: Id { number: 0, is_extended: true }, format: :fd, length: 64 }
-  switched = Frame { ..frame, format: :fd_switched }
-  max(length_of(frame, settings).longest, length_of(switched, settings).longest)
-}
-
 // Hands over the episodes that have ended since the last call.
 export fn Reader.take_episodes(edit self) -> List<Episode> {
   claim result == old @episodes
   claim identical(self, Reader { ..old self, episodes: [] })
 
   replace(edit @episodes, [])
+}
+
+// Lists the messages that have been seen or declared, most urgent first.
+export fn Reader.summaries(self) -> List<Summary> {
+  var summaries = @messages.map((id, known) => {
+    Summary {
+      id,
+      frames: known.history.frames,
+      last_sent: known.previous.wait.start,
+      period: known.period(),
+      declaration: known.declaration,
+      longest_gap: known.history.longest_gap,
+    }
+  })
+
+  for id, declared in @declarations {
+    if not @messages.has(id) { summaries.push(Summary { id, declaration: declared }) }
+  }
+
+  summaries.sort_by(summary => summary.id.rank())
+  summaries
+}
+
+// Lists the stretches when the wire was busy between two times, as far back as the history goes.
+export fn Reader.stretches(self, from: Int, to: Int) -> List<Stretch> { @wire.stretches(from, to) }
+
+fn Reader.check_time(self, nanoseconds: Int) -> Time fails Refusal {
+  if @is_finished { fail :finished }
+  time = Time.of(nanoseconds) else fail :bad_time
+  if time < @now() { fail :out_of_order }
+  time
+}
+
+// The time of the last frame or clock call.
+fn Reader.now(self) -> Time { max(@wire.heard_to(), @clock else 0) }
+
+fn length_of(frame: Frame, settings: Settings) -> can.Length {
+  rates = can.Rates { nominal: settings.bit_rate, data: settings.data_bit_rate }
+  can.length(frame.id, frame.format, frame.length, rates)
+}
+
+// A frame that's still on the wire hasn't been pushed, and others may be waiting for it. This is
+// how long it can take.
+fn longest_frame(settings: Settings) -> Int {
+  frame = Frame { time: 0, id: Id { number: 0, is_extended: true }, format: :fd, length: 64 }
+  switched = Frame { ..frame, format: :fd_switched }
+  max(length_of(frame, settings).longest, length_of(switched, settings).longest)
 }
 
 // The run hasn't finished, and no frame or clock call has had a later time.
@@ -522,42 +561,3 @@ spec fn Reader.period_of(self, id: Id) -> Int? {
 }
 
 spec fn Reader.has_period(self, id: Id) -> Bool { @period_of(id) is not none }
-
-fn length_of(frame: Frame, settings: Settings) -> can.Length {
-  rates = can.Rates { nominal: settings.bit_rate, data: settings.data_bit_rate }
-  can.length(frame.id, frame.format, frame.length, rates)
-}
-
-fn Reader.check_time(self, nanoseconds: Int) -> Time fails Refusal {
-  if @is_finished { fail :finished }
-  time = Time.of(nanoseconds) else fail :bad_time
-  if time < @now() { fail :out_of_order }
-  time
-}
-
-// The time of the last frame or clock call.
-fn Reader.now(self) -> Time { max(@wire.heard_to(), @clock else 0) }
-
-// Lists the messages that have been seen or declared, most urgent first.
-export fn Reader.summaries(self) -> List<Summary> {
-  var summaries = @messages.map((id, known) => {
-    Summary {
-      id,
-      frames: known.history.frames,
-      last_sent: known.previous.wait.start,
-      period: known.period(),
-      declaration: known.declaration,
-      longest_gap: known.history.longest_gap,
-    }
-  })
-
-  for id, declared in @declarations {
-    if not @messages.has(id) { summaries.push(Summary { id, declaration: declared }) }
-  }
-
-  summaries.sort_by(summary => summary.id.rank())
-  summaries
-}
-
-// Lists the stretches when the wire was busy between two times, as far back as the history goes.
-export fn Reader.stretches(self, from: Int, to: Int) -> List<Stretch> { @wire.stretches(from, to) }
