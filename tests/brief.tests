@@ -2,11 +2,10 @@
 
 import bustiming { Counter, Frame, Loss, Reader }
 import random { Rng }
-import ./bench { ms, new_reader, us }
-import ./expected {
-  counted, every_cycle, expecting, frames_at, has_period, hear, hear_all, times, watched,
-}
-import ./rig { one_of }
+import ./helpers/bench { ms, us }
+import ./helpers/rig { one_of }
+import ./helpers/runs { every_cycle, expecting, has_period, hear, hear_all, new_reader }
+import ./helpers/timestamps { counted, frames_at, times, watched }
 
 // Message 200 comes every 100 ms up to 20 s, every second up to 40 s, and every 100 ms from `back`.
 fn slow_spell(back: Int = 40_100 * ms) -> List<Int> {

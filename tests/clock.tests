@@ -1,8 +1,9 @@
 // The clock call reports timeouts on a quiet wire.
 
 import bustiming { Frame, Id, Reader, Settings, Summary, Timeout }
-import ./bench { ms, new_reader, us }
-import ./expected { at_time, counted, every_10_ms, expecting, hear, stamped, times, watched }
+import ./helpers/bench { ms, us }
+import ./helpers/runs { at_time, every_10_ms, expecting, hear, new_reader }
+import ./helpers/timestamps { counted, stamped, times, watched }
 
 test "a message that never comes is reported, though nothing is ever pushed" {
   declaration = every_10_ms(expected_from: 500 * ms)

@@ -1,11 +1,12 @@
 // A cyclic message's learned period is compared with its cycle time.
 
 import bustiming { Counter, Frame, Reader, Settings, WrongCycle }
-import ./bench {
-  Queued, burst, cyclic, frame_time, ms, transmit, us, with_overrun, without_counters,
+import ./helpers/bench {
+  Queued, burst, crowd, cyclic, dropper, frame_time, ms, transmit, us, with_overrun,
+  without_counters,
 }
-import ./dropped { crowd, dropper }
-import ./expected { counted, every_10_ms, expecting, hear, hear_all, stamped, times, watched }
+import ./helpers/runs { every_10_ms, expecting, hear, hear_all }
+import ./helpers/timestamps { counted, stamped, times, watched }
 
 // Message 200 comes at 10 ms, and then after each spell's gap in microseconds, that many times.
 fn in_spells(spells: [(Int, Int)]) -> List<Frame> {

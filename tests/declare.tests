@@ -1,6 +1,7 @@
 import bustiming { Cyclic, Declaration, Id, Refusal, Summary }
-import ./bench { ms, new_reader, us }
-import ./expected { counted, every_10_ms, expecting, hear, hear_all, stamped, transfers, watched }
+import ./helpers/bench { ms, us }
+import ./helpers/runs { every_10_ms, expecting, hear, hear_all, new_reader }
+import ./helpers/timestamps { counted, stamped, transfers, watched }
 
 const hour = 3_600_000 * ms
 

@@ -1,7 +1,6 @@
 import bustiming { Delay, Id, Share }
-import ./bench {
-  Queued, burst, cyclic, episodes_of, healthy, ms, postponed, reader_after, story, us,
-}
+import ./helpers/bench { Queued, burst, cyclic, healthy, ms, postponed, transmit, us }
+import ./helpers/runs { episodes_of, reader_after, story }
 
 expect story(healthy()) == []
 
@@ -105,7 +104,7 @@ test "an episode is handed over once, and nothing follows the end of a run" {
   expect reader.finish(1 * ms) fails :out_of_order
   reader.finish(2000 * ms)
   expect reader.finish(2000 * ms) fails :finished
-  expect reader.push(bench.transmit(cyclic(5, 3000 * ms, 1, 1))[0]) fails :finished
+  expect reader.push(transmit(cyclic(5, 3000 * ms, 1, 1))[0]) fails :finished
 }
 
 test "a frame that's nearly a period late doesn't pull the schedule forward" {

@@ -1,6 +1,5 @@
-import ./bench {
-  Queued, burst, cyclic, episodes_of, healthy, ms, postponed, story, us, without_counters,
-}
+import ./helpers/bench { Queued, burst, cyclic, healthy, ms, us, without_counters }
+import ./helpers/runs { story }
 
 // Message 5 has a period of 10 ms for 200 frames, and then the gap before each frame is `gap`.
 fn retimed(gap: fn(Int) -> Int) -> List<Queued> {

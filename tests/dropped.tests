@@ -2,24 +2,14 @@
 
 import bustiming { Episode, Percent, Reader, Settings }
 import random { Rng }
-import ./bench {
-  Overrun, Queued, burst, cyclic, frame_time, ms, postponed, story, without, transmit, us,
-  with_overrun, without_counters,
+import ./helpers/bench {
+  Overrun, Queued, burst, crowd, cyclic, dropper, frame_time, ms, postponed, transmit, us,
+  with_overrun, without, without_counters,
 }
-import ./expected { every_10_ms, watched }
-import ./rig { finished_reader }
+import ./helpers/runs { every_10_ms, finished_reader, story }
+import ./helpers/timestamps { watched }
 
 const defaults = bustiming.default_settings(500_000)
-
-// Message 200 (hex) is queued every 10 ms, and drops a new frame while its last is still waiting.
-pub fn dropper(start: Int, frames: Size) -> List<Queued> {
-  with_overrun(without_counters(cyclic(0x200, start, 10 * ms, frames)), :drops)
-}
-
-// Fifty more urgent messages are all queued every 25 ms.
-pub fn crowd(rounds: Size) -> List<Queued> {
-  List.filled_by(50, at => cyclic(u32(0x100 + at), 0, 25 * ms, rounds)).flat_map(all => all)
-}
 
 fn is_congestion(episode: Episode) -> Bool {
   match episode.finding {

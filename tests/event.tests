@@ -1,10 +1,11 @@
 // A message becomes event-driven during the run, or stops being so.
 
 import bustiming { Declaration, Irregular }
-import ./bench { Queued, burst, cyclic, ms, new_reader, postponed, reader_after, told }
-import ./expected {
-  at_time, awake_until, counted, every_10_ms, expecting, hear, hear_all, times, transfers, watched,
+import ./helpers/bench { Queued, burst, cyclic, ms, postponed }
+import ./helpers/runs {
+  at_time, awake_until, every_10_ms, expecting, hear, hear_all, new_reader, reader_after, told,
 }
+import ./helpers/timestamps { counted, times, transfers, watched }
 
 test "a message that becomes event-driven has no timer and gets no period" {
   frames = counted(0x200, times(10 * ms, 100 * ms, 10 * ms) + transfers())

@@ -1,10 +1,11 @@
 // Healthy senders are never blamed, whatever the settings are.
 
 import bustiming { Episode, Frame, Id, Percent, Reader, Settings }
-import ./bench {
-  Queued, burst, cyclic, frame_time, healthy, ms, story, us, without, without_counters,
+import ./helpers/bench {
+  Queued, burst, cyclic, frame_time, healthy, ms, us, without, without_counters,
 }
-import ./rig { Rig }
+import ./helpers/rig { Rig }
+import ./helpers/runs { story }
 
 const defaults = bustiming.default_settings(500_000)
 

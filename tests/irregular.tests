@@ -1,10 +1,8 @@
 // A message never loses its period without an episode that says so.
 
 import bustiming { Irregular }
-import ./bench {
-  Queued, burst, cyclic, episodes_of, ms, postponed, reader_after, story, us, without,
-  without_counters,
-}
+import ./helpers/bench { Queued, burst, cyclic, ms, postponed, us, without, without_counters }
+import ./helpers/runs { episodes_of, reader_after, story }
 
 // Message 200 (hex) is on time for 200 frames, then 3, 7 and 4 ms late in turn, and then on time.
 fn struggling(uneven: Size, after: Size) -> List<Queued> {

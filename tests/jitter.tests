@@ -1,10 +1,11 @@
 // A sender whose frames jitter, and whose period changes.
 
 import bustiming { Frame }
-import random { Rng }
-import ./bench { ms, new_reader, told, us }
-import ./expected { frames_at, has_period, hear, stamped, times }
-import ./rig { one_of }
+import random
+import ./helpers/bench { ms, us }
+import ./helpers/rig { one_of }
+import ./helpers/runs { has_period, hear, new_reader, told }
+import ./helpers/timestamps { frames_at, jittered, stamped, times }
 
 // 1,000 frames every 10 ms and then 5,000 every 10.1 ms, with the `jitter` added to them in turn.
 fn slowing(jitter: [Int]) -> List<Int> {
@@ -46,14 +47,6 @@ test "with no counter, it has only lost the frames that are missing" {
   frames = stamped(0x200, slowing([500, 250, 0]))
   expect after_drift(frames) == []
   expect after_drift(frames[..5000] + frames[5020..]) == ["512: 20 lost by sender, 50400-50612"]
-}
-
-// Each frame is up to `most` late, at random or in a pattern that repeats.
-pub fn jittered(edit rng: Rng, stamps: [Int], most: Int) -> List<Int> {
-  turn = one_of(edit rng, [1, 2, 3, 7])
-  List.filled_by(stamps.size, at => {
-    stamps[at] + if turn == 1 { rng.below(most + 1) } else { most * (at % turn) / (turn - 1) }
-  })
 }
 
 fn period_after(frames: [Frame]) -> Int? {

@@ -1,8 +1,8 @@
 import bustiming { Counter, Id, Loss }
-import ./bench {
-  Queued, burst, cyclic, episodes_of, frame_time, healthy, ms, postponed, story, us, without,
-  without_counters,
+import ./helpers/bench {
+  Queued, burst, cyclic, frame_time, healthy, ms, postponed, us, without, without_counters,
 }
+import ./helpers/runs { episodes_of, story }
 
 test "a counter that wraps around is no loss, whatever its range and however late the frame" {
   (first, last) = each((0, 1), (0, 14), (1, 14), (0, 255), (0xFFFFFF80, 0xFFFFFFFF))

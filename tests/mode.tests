@@ -1,8 +1,9 @@
 // A sender that's given a new cycle time has 100 frames to change to it.
 
 import bustiming { Cyclic, Declaration, Frame, Reader, WrongCycle }
-import ./bench { burst, cyclic, ms, new_reader, transmit, us, without_counters }
-import ./expected { counted, every_10_ms, expecting, hear, hear_all, times, watched }
+import ./helpers/bench { burst, cyclic, ms, transmit, us, without_counters }
+import ./helpers/runs { every_10_ms, expecting, hear, hear_all, new_reader }
+import ./helpers/timestamps { counted, times, watched }
 
 fn every_50_ms(expected_from: Int) -> Declaration {
   :cyclic(Cyclic { cycle_time: 50 * ms, timeout: 150 * ms, expected_from })

@@ -1,8 +1,8 @@
 // Healthy senders that sleep and change their modes just as the bench declares.
 
 import bustiming { Counter, Cyclic, Declaration, Episode, Percent, Reader, Timeout }
-import ./bench { Overrun, Queued, burst, with_overrun, without_counters }
-import ./rig { Rig }
+import ./helpers/bench { Overrun, Queued, burst, with_overrun, without_counters }
+import ./helpers/rig { Rig }
 
 const messages = 6
 

@@ -1,5 +1,6 @@
 import bustiming { Counter, Frame, Id, Reader, Settings, Stretch }
-import ./bench { burst, cyclic, ms, new_reader, reader_after, us }
+import ./helpers/bench { burst, cyclic, ms, us }
+import ./helpers/runs { new_reader, reader_after }
 
 test "each message's period is learned, and they're listed most urgent first" {
   reader =

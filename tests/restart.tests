@@ -1,5 +1,6 @@
 import bustiming { Counter }
-import ./bench { Queued, burst, cyclic, healthy, ms, postponed, story, without_counters }
+import ./helpers/bench { Queued, burst, cyclic, healthy, ms, postponed, without_counters }
+import ./helpers/runs { story }
 
 // The sender stops after its frame at 490 ms, whose counter is 1, and begins again from 0 at
 // `back`.

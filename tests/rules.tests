@@ -2,7 +2,8 @@
 
 import bustiming { Counter, Cyclic, Frame, Id, Reader }
 import random
-import ./bench { burst, episodes_of, frame_time, healthy, ms, postponed, transmit, us }
+import ./helpers/bench { burst, cyclic, frame_time, healthy, ms, transmit, us }
+import ./helpers/runs { episodes_of }
 
 type Slot = Int where 40 <= it < 100
 type Micros = Int where 0 <= it < 8000

@@ -1,8 +1,11 @@
 // Each setting takes effect, and faults are found and fairly blamed whatever the settings are.
 
 import bustiming { Episode, Percent, Settings }
-import ./bench { Queued, Sent, burst, cyclic, healthy, ms, postponed, transmit, us, without }
-import ./rig { Rig, finished_reader }
+import ./helpers/bench {
+  Queued, Sent, burst, cyclic, healthy, ms, postponed, transmit, us, without,
+}
+import ./helpers/rig { Rig }
+import ./helpers/runs { finished_reader }
 
 const defaults = bustiming.default_settings(500_000)
 

@@ -2,7 +2,8 @@
 
 import bustiming { Counter }
 import random { Rng }
-import ./bench { Queued, episodes_of, healthy, ms, reader_after }
+import ./helpers/bench { Queued, healthy, ms }
+import ./helpers/runs { episodes_of, reader_after }
 
 type Manner = steady | uneven | irregular | retimed
 type Frames = Int where 0 <= it <= 120

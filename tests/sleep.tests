@@ -1,10 +1,9 @@
 // A cyclic declaration during the run replaces its message's timer.
 
 import bustiming { Id, Timeout }
-import ./bench { ms, new_reader, us }
-import ./expected {
-  at_time, awake_until, counted, every_10_ms, expecting, hear, hear_all, stamped, times, watched,
-}
+import ./helpers/bench { ms, us }
+import ./helpers/runs { at_time, awake_until, every_10_ms, expecting, hear, hear_all, new_reader }
+import ./helpers/timestamps { counted, stamped, times, watched }
 
 test "a planned sleep is no timeout, and waking is a restart" {
   var reader = awake_until(2000 * ms)

@@ -2,12 +2,10 @@
 
 import bustiming { Delay, Episode, Loss }
 import random
-import ./bench {
-  Queued, burst, cyclic, episodes_of, ms, new_reader, postponed, transmit, us, without_counters,
-}
-import ./expected { has_period, hear_all, times, watched }
-import ./jitter { jittered }
-import ./rig { one_of }
+import ./helpers/bench { Queued, burst, cyclic, ms, postponed, transmit, us, without_counters }
+import ./helpers/rig { one_of }
+import ./helpers/runs { episodes_of, has_period, hear_all, new_reader }
+import ./helpers/timestamps { jittered, times, watched }
 
 // Message 200 is queued every 10 ms up to 3 s, and then every 10.01 ms.
 fn sliding() -> List<Queued> {

@@ -1,9 +1,9 @@
 import bustiming { Episode, Reader, Settings }
 import random
-import ./bench {
-  Queued, burst, cyclic, episodes_of, healthy, ms, postponed, reader_after, story, transmit, us,
-  without_counters,
+import ./helpers/bench {
+  Queued, burst, cyclic, healthy, ms, postponed, transmit, us, without_counters,
 }
+import ./helpers/runs { episodes_of, reader_after, story }
 
 // Message 5 keeps its period for `steady` frames. After that each gap is 10 ms, give or take
 // `spread`.

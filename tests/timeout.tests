@@ -1,7 +1,7 @@
 import bustiming { Frame, Id, Reader, Settings, Timeout }
-import ./bench { ms, told, transmit, us }
-import ./dropped { crowd, dropper }
-import ./expected { counted, every_10_ms, expecting, hear, hear_all, stamped, times, watched }
+import ./helpers/bench { crowd, dropper, ms, transmit, us }
+import ./helpers/runs { every_10_ms, expecting, hear, hear_all }
+import ./helpers/timestamps { counted, stamped, times, watched }
 
 // Message 200 comes at 10, 20 and so on to 100 ms, and then at these times.
 fn ten_frames(more: [Int] = []) -> List<Frame> {

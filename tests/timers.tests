@@ -1,8 +1,8 @@
 // Timeouts on generated benches, against a slow model and against what the bench really did.
 
 import bustiming { Cause, Cyclic, Episode, Frame, Id, Percent, Reader, Timeout }
-import ./bench { Overrun, Queued, burst, with_overrun }
-import ./rig { Rig, Shape }
+import ./helpers/bench { Overrun, Queued, burst, with_overrun }
+import ./helpers/rig { Rig, Shape }
 
 // A timeout's message, its start and end, and what it says.
 data Report { id: Id, from: Int, to: Int, timeout: Timeout }

@@ -2,13 +2,12 @@
 
 import bustiming { Counter }
 import random
-import ./bench {
-  Queued, burst, cyclic, frame_time, ms, new_reader, postponed, story, transmit, us, without,
-  without_counters,
+import ./helpers/bench {
+  Queued, burst, cyclic, frame_time, ms, postponed, transmit, us, without, without_counters,
 }
-import ./expected { counted, every_cycle, expecting, has_period, hear, hear_all, times, watched }
-import ./jitter { jittered }
-import ./rig { one_of }
+import ./helpers/rig { one_of }
+import ./helpers/runs { every_cycle, expecting, has_period, hear, hear_all, new_reader, story }
+import ./helpers/timestamps { counted, jittered, times, watched }
 
 // Message 200 comes every second up to 40 s, and 100 more times from 45.5 s.
 fn napping() -> List<Int> {

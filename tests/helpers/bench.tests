@@ -1,6 +1,6 @@
 // A simulated bench. Frames are queued, and the most urgent one that's waiting gets the wire.
 
-import bustiming { Counter, Episode, Frame, Id, Reader }
+import bustiming { Counter, Frame, Id }
 
 pub const us = 1000
 pub const ms = 1_000_000
@@ -75,21 +75,6 @@ pub fn transmit(queued: [Queued], duration: Int = frame_time) -> List<Frame> {
   })
 }
 
-pub fn new_reader() -> Reader { Reader(bustiming.default_settings(500_000)) }
-
-pub fn reader_after(queued: [Queued]) -> Reader {
-  var reader = new_reader()
-  for frame in transmit(queued) { reader.push(frame) }
-  reader
-}
-
-// The episodes of a run that ends with its last frame.
-pub fn episodes_of(queued: [Queued]) -> List<Episode> {
-  var reader = reader_after(queued)
-  reader.finish(transmit(queued).last()?.time else 0)
-  reader.take_episodes()
-}
-
 // Message 5, every 10 ms for two seconds.
 pub fn healthy() -> List<Queued> { cyclic(5, 0, 10 * ms, 200) }
 
@@ -104,21 +89,12 @@ pub fn without(queued: [Queued], from: Size, to: Size) -> List<Queued> {
   queued[..from] + queued[to..]
 }
 
-// Each episode in a few words, with times in milliseconds.
-pub fn story(queued: [Queued]) -> List<Text> { told(episodes_of(queued)) }
+// Message 200 (hex) is queued every 10 ms, and drops a new frame while its last is still waiting.
+pub fn dropper(start: Int, frames: Size) -> List<Queued> {
+  with_overrun(without_counters(cyclic(0x200, start, 10 * ms, frames)), :drops)
+}
 
-pub fn told(episodes: [Episode]) -> List<Text> {
-  episodes.map(episode => {
-    what = match episode.finding {
-      :delay(delay) => "{episode.frames} late by {delay.cause.name}"
-      :loss(loss) => "{episode.frames} lost by {loss.cause.name}"
-      :restart(_) => "restart"
-      :drift(drift) => "drift from {drift.old_period / us} to {drift.new_period / us} us"
-      :irregular(irregular) => "lost its period of {irregular.period / us} us"
-      :timeout(timeout) => "timeout by {timeout.cause.name}"
-      :wrong_cycle(wrong) => "cycle of {wrong.period / us} for {wrong.cycle_time / us} us"
-    }
-
-    "{episode.id.number}: {what}, {episode.from / ms}-{episode.to / ms}"
-  })
+// Fifty more urgent messages are all queued every 25 ms.
+pub fn crowd(rounds: Size) -> List<Queued> {
+  List.filled_by(50, at => cyclic(u32(0x100 + at), 0, 25 * ms, rounds)).flat_map(all => all)
 }

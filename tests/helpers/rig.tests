@@ -1,8 +1,9 @@
 // A generated bench, with any settings, any kind of frame and timestamps as rough as they may be.
 
-import bustiming { Episode, Format, Frame, Id, Percent, Reader, Settings }
+import bustiming { Episode, Format, Frame, Id, Percent, Settings }
 import random { Rng }
-import ./bench { Queued, Sent, arbitrate, cyclic, ms, us }
+import ./bench { Queued, Sent, arbitrate, cyclic, ms, us, without_counters }
+import ./runs { finished_reader }
 
 // How the interface's timestamps are wrong. With `extreme`, each is exact or as late as it may be.
 pub type Stamping = rounded | noisy | extreme
@@ -79,7 +80,7 @@ pub fn Rig.round(self) -> Int {
 // A healthy message, which may have a counter. Its clock is up to 1,000 ppm out.
 pub fn Rig.healthy(edit self, number: u32, start: Int, period: Int, frames: Size) -> List<Queued> {
   queued = cyclic(number, start, period + period * (@rng.below(2001) - 1000) / 1_000_000, frames)
-  if @rng.below(2) == 0 { queued } else { bench.without_counters(queued) }
+  if @rng.below(2) == 0 { queued } else { without_counters(queued) }
 }
 
 // Two thirds of the frames have no stuff bits, or as many as they can.
@@ -105,14 +106,6 @@ pub fn Rig.stamp(edit self, sent: [Sent]) -> List<Frame> {
   }
 
   frames
-}
-
-// This fails if a frame is refused.
-pub fn finished_reader(settings: Settings, frames: [Frame]) -> Reader {
-  var reader = Reader(settings)
-  for frame in frames { reader.push(frame) }
-  reader.finish(frames.last()?.time else 0)
-  reader
 }
 
 pub fn Rig.episodes_of(edit self, sent: [Sent]) -> List<Episode> {
