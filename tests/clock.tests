@@ -2,7 +2,7 @@
 
 import bustiming { Frame, Id, Reader, Settings, Summary, Timeout }
 import ./helpers/bench { ms, us }
-import ./helpers/runs { at_time, every_10_ms, expecting, hear, new_reader }
+import ./helpers/runs { at_time, defaults, every_10_ms, expecting, hear, new_reader }
 import ./helpers/timestamps { counted, stamped, times, watched }
 
 test "a message that never comes is reported, though nothing is ever pushed" {
@@ -24,7 +24,7 @@ test "a message that never comes is reported, though nothing is ever pushed" {
 test "a clock call and finishing leave out just the time that the longest frame takes" {
   timestamp_error = each(0, 1 * ms)
   (extra, episodes) = each((0, 0), (1, 1))
-  var reader = Reader(Settings { ..bustiming.default_settings(500_000), timestamp_error })
+  var reader = Reader(Settings { ..defaults, timestamp_error })
   reader.declare(watched, every_10_ms())
 
   // An extended frame of 64 bytes can take 1,472 us.

@@ -5,7 +5,7 @@ import ./helpers/bench {
   Queued, burst, crowd, cyclic, dropper, frame_time, ms, transmit, us, with_overrun,
   without_counters,
 }
-import ./helpers/runs { every_10_ms, expecting, hear, hear_all }
+import ./helpers/runs { about_watched, defaults, every_10_ms, expecting, hear, hear_all }
 import ./helpers/timestamps { counted, stamped, times, watched }
 
 // Message 200 comes at 10 ms, and then after each spell's gap in microseconds, that many times.
@@ -18,13 +18,9 @@ fn in_spells(spells: [(Int, Int)]) -> List<Frame> {
   counted(0x200, stamps)
 }
 
-fn story_of(frames: [Frame]) -> List<Text> {
-  var reader = expecting()
-  hear_all(edit reader, frames)
-}
-
 fn wrong_cycles(frames: [Frame]) -> List<Text> {
-  story_of(frames).filter(line => line.contains("cycle of"))
+  var reader = expecting()
+  hear_all(edit reader, frames).filter(line => line.contains("cycle of"))
 }
 
 test "a wrong cycle is reported once, as soon as the period is learned" {
@@ -41,19 +37,22 @@ test "a wrong cycle is reported once, as soon as the period is learned" {
 
 test "a period may differ by the tolerance, and by the error in measuring it" {
   (gap, episodes) = each((10_900, 0), (11_003, 0), (11_004, 1), (9100, 0), (8997, 0), (8996, 1))
-  expect story_of(in_spells([(gap, 31)])).size == episodes
-  expect story_of(in_spells([(10_900, 199)])) == []
+  var reader = expecting()
+  expect hear_all(edit reader, in_spells([(gap, 31)])).size == episodes
+  reader = expecting()
+  expect hear_all(edit reader, in_spells([(10_900, 199)])) == []
 }
 
 test "the tolerance is the one in the settings" {
   (tolerance_percent, gap, episodes) = each((1, 10_099, 0), (1, 10_110, 1), (25, 12_499, 0))
-  var reader = Reader(Settings { ..bustiming.default_settings(500_000), tolerance_percent })
+  var reader = Reader(Settings { ..defaults, tolerance_percent })
   reader.declare(watched, every_10_ms())
   expect hear_all(edit reader, in_spells([(gap, 199)])).size == episodes
 }
 
 test "a period that drifts out of the tolerance is a drift and a wrong cycle" {
-  expect story_of(in_spells([(10_000, 199), (12_000, 200)])) == [
+  var reader = expecting()
+  expect hear_all(edit reader, in_spells([(10_000, 199), (12_000, 200)])) == [
     "512: cycle of 12000 for 10000 us, 2011-2384",
     "512: drift from 10000 to 12000 us, 2011-2383",
   ]
@@ -66,7 +65,8 @@ test "there's no second until the period has been within the tolerance" {
 
 test "losing the period doesn't allow a second" {
   uneven = List.filled_by(200, at => (3000 + at * at * 7919 % 20_000, 1))
-  story = story_of(in_spells([(12_000, 100)] + uneven + [(12_000, 100)]))
+  var reader = expecting()
+  story = hear_all(edit reader, in_spells([(12_000, 100)] + uneven + [(12_000, 100)]))
   expect story.count(line => line.contains("lost its period")) == 1
   expect story.count(line => line.contains("cycle of")) == 1
 }
@@ -131,6 +131,7 @@ test "waits of a third of a turn don't hide a slow sender whose counter has two 
   var own = cyclic(0x200, 12 * ms, 12 * ms, 100)
   for at, edit frame in own { frame.counter = Counter { value: u32(at % 2), last: 1 } }
   ahead = own.flat_map(queued => burst(0x010, queued.at, 12))
-  expect story_of(transmit(own + ahead, 250 * us)).filter(line => line.starts_with("512:"))
+  var reader = expecting()
+  expect about_watched(hear_all(edit reader, transmit(own + ahead, 250 * us)))
     == ["512: cycle of 12000 for 10000 us, 15-387"]
 }

@@ -6,12 +6,10 @@ import ./helpers/bench {
   Overrun, Queued, burst, crowd, cyclic, dropper, frame_time, ms, postponed, transmit, us,
   with_overrun, without, without_counters,
 }
-import ./helpers/runs { every_10_ms, finished_reader, story }
+import ./helpers/runs { defaults, every_10_ms, new_reader, run_to_end, story }
 import ./helpers/timestamps { watched }
 
-const defaults = bustiming.default_settings(500_000)
-
-fn is_congestion(episode: Episode) -> Bool {
+fn blames_congestion(episode: Episode) -> Bool {
   match episode.finding {
     :delay(delay) => delay.cause is :congestion
     :loss(loss) => loss.cause is :congestion
@@ -29,8 +27,9 @@ test "a healthy sender that drops frames on a half-empty wire isn't blamed" {
     dropper(1 * ms, 1000)
   }
 
-  var reader = finished_reader(defaults, transmit(own + crowd(400), duration))
-  expect reader.take_episodes().count(episode => not is_congestion(episode)) == 0
+  var reader = new_reader()
+  episodes = run_to_end(edit reader, transmit(own + crowd(400), duration))
+  expect episodes.count(episode => not blames_congestion(episode)) == 0
   if has_counter { expect reader.summaries().last()?.period == 10 * ms }
 }
 
@@ -139,18 +138,17 @@ test "no healthy sender is blamed, whatever it drops and however the bursts arou
   for overrun in Overrun.all {
     frames = transmit(traffic + with_overrun(own, overrun)).filter(frame => frame.time <= last)
     settings = Settings { ..defaults, tolerance_percent }
-    var reader = finished_reader(settings, frames), declared = Reader(settings)
+    var reader = Reader(settings), declared = Reader(settings)
     declared.declare(watched, every_10_ms(15 * ms))
-    for frame in frames { declared.push(frame) }
-    declared.finish(frames.last()?.time else 0)
 
     // Declaring the message adds nothing but timeouts.
-    episodes = declared.take_episodes()
-    expect episodes.filter(episode => episode.finding is not :timeout(_)) == reader.take_episodes()
+    episodes = run_to_end(edit declared, frames)
+    expect episodes.filter(episode => episode.finding is not :timeout(_))
+      == run_to_end(edit reader, frames)
     for episode in episodes {
       // A period that was learned wrong may be given up, which names no cause.
       expect episode.id.number != 0x200
-        or is_congestion(episode)
+        or blames_congestion(episode)
         or episode.finding is :irregular(_)
     }
   }

@@ -3,7 +3,8 @@
 import bustiming { Declaration, Irregular }
 import ./helpers/bench { Queued, burst, cyclic, ms, postponed }
 import ./helpers/runs {
-  at_time, awake_until, every_10_ms, expecting, hear, hear_all, new_reader, reader_after, told,
+  about_watched, at_time, awake_until, every_10_ms, expecting, hear, hear_all, new_reader,
+  reader_after, told,
 }
 import ./helpers/timestamps { counted, times, transfers, watched }
 
@@ -52,7 +53,7 @@ fn cut_short(queued: [Queued]) -> List<Text> {
   reader.declare(watched, :event_driven)
   ready = told(reader.take_episodes())
   expect hear_all(edit reader, [], end: 20_000 * ms) == []
-  ready.filter(line => line.starts_with("512:"))
+  about_watched(ready)
 }
 
 test "a delay that's confirmed is reported, though it was still going on" {

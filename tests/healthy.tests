@@ -1,40 +1,37 @@
 // Healthy senders are never blamed, whatever the settings are.
 
-import bustiming { Episode, Frame, Id, Percent, Reader, Settings }
+import bustiming { Frame, Id, Percent, Reader, Settings }
 import ./helpers/bench {
   Queued, burst, cyclic, frame_time, healthy, ms, us, without, without_counters,
 }
 import ./helpers/rig { Rig }
-import ./helpers/runs { story }
+import ./helpers/runs { defaults, new_reader, run_to_end, story }
+import ./helpers/timestamps { stamped }
 
-const defaults = bustiming.default_settings(500_000)
-
-// The episodes of one message of eight bytes, whose frames have these timestamps.
-fn lone_message(settings: Settings, stamps: [Int]) -> List<Episode> {
+// A lone message whose frames have these timestamps has to get a period, and no episode.
+fn expect_faultless(settings: Settings, stamps: [Int]) {
   var reader = Reader(settings)
-  for time in stamps { reader.push(Frame { time, id: Id { number: 5 }, length: 8 }) }
-  reader.finish(stamps[stamps.size - 1])
+  expect run_to_end(edit reader, stamped(5, stamps)) == []
   expect reader.summaries()[0].period is not none
-  reader.take_episodes()
 }
 
 test "stuff bits don't make a sender late" {
   tolerance_percent = each(1, 2)
   (usual, odd) = each((0, 16), (0, 24), (24, 0))
   stamps = List.filled_by(200, at => at * ms + 2 * us * (111 + if at == 100 { odd } else { usual }))
-  expect lone_message(Settings { ..defaults, tolerance_percent }, stamps) == []
+  expect_faultless(Settings { ..defaults, tolerance_percent }, stamps)
 }
 
 test "timestamps that are rounded to a millisecond don't make a sender late, or make it drift" {
   period = each(4999, 5001, 5020, 9990, 10_001, 10_030, 10_500) * us
   tolerance_percent = each(1, 10)
   settings = Settings { ..defaults, timestamp_error: 1 * ms, tolerance_percent, drift_ppm: 0 }
-  expect lone_message(settings, List.filled_by(1200, at => at * period / ms * ms)) == []
+  expect_faultless(settings, List.filled_by(1200, at => at * period / ms * ms))
 }
 
 test "a message may be stuck behind a frame that's still on the wire when the run ends" {
   (wait, episodes) = each((1400, 0), (3000, 1))
-  var reader = Reader(defaults)
+  var reader = new_reader()
   for at in 1..=100 {
     reader.push(Frame { time: at * 500 * us, id: Id { number: 5 }, length: 0 })
   }

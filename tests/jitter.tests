@@ -4,7 +4,7 @@ import bustiming { Frame }
 import random
 import ./helpers/bench { ms, us }
 import ./helpers/rig { one_of }
-import ./helpers/runs { has_period, hear, new_reader, told }
+import ./helpers/runs { has_period, hear, new_reader, run_to_end, told }
 import ./helpers/timestamps { frames_at, jittered, stamped, times }
 
 // 1,000 frames every 10 ms and then 5,000 every 10.1 ms, with the `jitter` added to them in turn.
@@ -18,9 +18,7 @@ fn slowing(jitter: [Int]) -> List<Int> {
 // The first episode has to be a drift to 10.1 ms. This tells the rest.
 fn after_drift(frames: [Frame], end: Int? = none) -> List<Text> {
   var reader = new_reader()
-  for frame in frames { reader.push(frame) }
-  reader.finish(end else (frames[frames.size - 1].time + 1 * ms))
-  episodes = reader.take_episodes()
+  episodes = run_to_end(edit reader, frames, end else (frames[frames.size - 1].time + 1 * ms))
   expect episodes[0].finding is :drift(drift)
     and (drift.old_period - 10 * ms).abs() <= 10 * us
     and (drift.new_period - 10_100 * us).abs() <= 10 * us

@@ -1,6 +1,6 @@
 import bustiming { Counter, Frame, Id, Reader, Settings, Stretch }
 import ./helpers/bench { burst, cyclic, ms, us }
-import ./helpers/runs { new_reader, reader_after }
+import ./helpers/runs { defaults, new_reader, reader_after }
 
 test "each message's period is learned, and they're listed most urgent first" {
   reader =
@@ -45,7 +45,7 @@ test "a frame that can't have been on the wire is refused" {
 }
 
 test "frames may have the same timestamp if the clock is rough enough" {
-  var reader = Reader(Settings { ..bustiming.default_settings(500_000), timestamp_error: 1 * ms })
+  var reader = Reader(Settings { ..defaults, timestamp_error: 1 * ms })
   frame = Frame { time: 0, id: Id { number: 1 }, length: 8 }
   for time in [5, 5, 5, 6, 6, 9] { reader.push(Frame { ..frame, time: time * ms }) }
   expect reader.push(Frame { ..frame, time: 9 * ms - 1 }) fails :out_of_order
@@ -60,7 +60,7 @@ test "frames may have the same timestamp if the clock is rough enough" {
 
 test "and only if its error is as long as the frame" {
   timestamp_error = each(0, 222 * us - 1, 222 * us)
-  var reader = Reader(Settings { ..bustiming.default_settings(500_000), timestamp_error })
+  var reader = Reader(Settings { ..defaults, timestamp_error })
   frame = Frame { time: 1 * ms, id: Id { number: 1 }, length: 8 }
   reader.push(frame)
   if timestamp_error < 222 * us {

@@ -3,7 +3,7 @@
 import bustiming { Counter, Cyclic, Frame, Id, Reader }
 import random
 import ./helpers/bench { burst, cyclic, frame_time, healthy, ms, transmit, us }
-import ./helpers/runs { episodes_of }
+import ./helpers/runs { episodes_of, new_reader }
 
 type Slot = Int where 40 <= it < 100
 type Micros = Int where 0 <= it < 8000
@@ -117,7 +117,7 @@ test "no timing or counter is too strange to read" (
 }
 
 test "a period whose error is nearly as long as itself can be read" {
-  var reader = Reader(bustiming.default_settings(500_000)), time = 0, value: u32 = 0
+  var reader = new_reader(), time = 0, value: u32 = 0
   for at in 0..32 {
     time += 100 * us + if at < 9 { 1 << 14 } else { 1 << 41 }
     value += if at < 9 { 15 } else { 2 }

@@ -1,36 +1,25 @@
 // Each setting takes effect, and faults are found and fairly blamed whatever the settings are.
 
 import bustiming { Episode, Percent, Settings }
-import ./helpers/bench {
-  Queued, Sent, burst, cyclic, healthy, ms, postponed, transmit, us, without,
-}
+import ./helpers/bench { Sent, burst, cyclic, healthy, ms, postponed, us, without }
 import ./helpers/rig { Rig }
-import ./helpers/runs { finished_reader }
-
-const defaults = bustiming.default_settings(500_000)
-
-fn episodes_with(settings: Settings, queued: [Queued]) -> List<Episode> {
-  var reader = finished_reader(settings, transmit(queued))
-  reader.take_episodes()
-}
+import ./helpers/runs { defaults, episodes_of }
 
 test "the tolerance and the timestamps' error decide how late a frame may be" {
   tolerance_percent = each(1, 2, 25)
   timestamp_error = each(0, 1 * ms)
   settings = Settings { ..defaults, tolerance_percent, timestamp_error }
   allowed = tolerance_percent * 100 * us + timestamp_error + 48 * us
-  expect episodes_with(settings, postponed(healthy(), 150, 151, allowed)).size == 0
-  expect episodes_with(settings, postponed(healthy(), 150, 151, allowed + 20 * us)).size == 1
+  expect episodes_of(postponed(healthy(), 150, 151, allowed), settings).size == 0
+  expect episodes_of(postponed(healthy(), 150, 151, allowed + 20 * us), settings).size == 1
 }
 
 test "rough timestamps don't make congestion out of an idle wire" {
   slot = each(10, 100)  // Before and after the period has been learned.
   queued =
     without(postponed(cyclic(5, 0, 2 * ms, 200), slot, slot + 1, 700 * us), slot + 1, slot + 2)
-  [episode] = episodes_with(
-    Settings { ..defaults, timestamp_error: 1 * ms, tolerance_percent: 25 },
-    queued,
-  ) else panic("not one episode")
+  settings = Settings { ..defaults, timestamp_error: 1 * ms, tolerance_percent: 25 }
+  [episode] = episodes_of(queued, settings) else panic("not one episode")
   expect episode.finding is :loss(loss) and loss.cause is :sender
 }
 
@@ -39,7 +28,7 @@ test "the drift limit decides how much a period may change" {
   direction = each(1, -1)
   (change, drifts) = each((small, 0), (large, 1))
   queued = cyclic(5, 0, 10 * ms, 208) + cyclic(5, 2080 * ms, 10 * ms + direction * change * us, 400)
-  episodes = episodes_with(Settings { ..defaults, drift_ppm }, queued)
+  episodes = episodes_of(queued, Settings { ..defaults, drift_ppm })
   expect episodes.count(episode => episode.finding is :drift(_)) == drifts
 
   // A change that's within the limit still makes frames late if each slips by more than the
@@ -50,9 +39,8 @@ test "the drift limit decides how much a period may change" {
 test "a short history cuts an episode's traffic short, and changes nothing else" {
   history_frames = each(0, 1, 2, 10, 14)
   queued = healthy() + burst(1, 499 * ms, 17)
-  [whole] = episodes_with(defaults, queued) else panic("not one episode")
-  [cut] =
-    episodes_with(Settings { ..defaults, history_frames }, queued) else panic("not one episode")
+  [whole] = episodes_of(queued) else panic("not one episode")
+  [cut] = episodes_of(queued, Settings { ..defaults, history_frames }) else panic("not one episode")
   expect Episode { ..cut, traffic: whole.traffic } == whole
 
   // The late frame waited for 13 others, and takes up a place in the history itself.
@@ -84,10 +72,11 @@ test "each fault is found once, with any settings and any kind of frame" (
   sent = rig.transmit(faulty + bystander)
   found = rig.episodes_of(sent)
   expect found.count(episode => episode.id == rig.id(1) and is_report_of(fault, episode)) == 1
-  expect found.count(episode => not is_congestion(episode)) == Int(fault is not :congestion)
+  expect found.count(episode => not is_delay_by_congestion(episode))
+    == Int(fault is not :congestion)
 }
 
-fn is_congestion(episode: Episode) -> Bool {
+fn is_delay_by_congestion(episode: Episode) -> Bool {
   episode.finding is :delay(delay) and delay.cause is :congestion
 }
 

@@ -4,7 +4,7 @@ import bustiming { Delay, Episode, Loss }
 import random
 import ./helpers/bench { Queued, burst, cyclic, ms, postponed, transmit, us, without_counters }
 import ./helpers/rig { one_of }
-import ./helpers/runs { episodes_of, has_period, hear_all, new_reader }
+import ./helpers/runs { about_watched, episodes_of, has_period, hear_all, new_reader }
 import ./helpers/timestamps { jittered, times, watched }
 
 // Message 200 is queued every 10 ms up to 3 s, and then every 10.01 ms.
@@ -14,34 +14,34 @@ fn sliding() -> List<Queued> {
   queued
 }
 
-// What's said of message 200, which has to end with this period.
-fn own_story(own: [Queued], traffic: [Queued], has_counter: Bool, period: Int) -> List<Text> {
-  frames = transmit(traffic + if has_counter { own } else { without_counters(own) }, 250 * us)
-  var reader = new_reader()
-  lines = hear_all(edit reader, frames)
-  expect has_period(reader, period)
-  lines.filter(line => line.starts_with("512:"))
-}
-
 fn eight_every_10_ms() -> List<Queued> {
   times(10_250 * us, 10_000_250 * us, 10 * ms).flat_map(at => burst(0x100, at, 8))
 }
 
 test "a clock that slows by 0.1% has only its delays by congestion" {
-  expect own_story(sliding(), eight_every_10_ms(), each(true, false), 10_010 * us)
-    == ["512: 203 late by congestion, 3250-5272"]
+  own = each(sliding(), without_counters(sliding()))
+  var reader = new_reader()
+  lines = about_watched(hear_all(edit reader, transmit(eight_every_10_ms() + own, 250 * us)))
+  expect lines == ["512: 203 late by congestion, 3250-5272"]
+  expect has_period(reader, 10_010 * us)
 }
 
 test "and a frame that's really late afterward is found" {
   late = postponed(sliding(), 799, 800, 3 * ms)
-  expect own_story(late, eight_every_10_ms(), each(true, false), 10_010 * us)
-    == ["512: 203 late by congestion, 3250-5272", "512: 1 late by sender, 8005-8008"]
+  own = each(late, without_counters(late))
+  var reader = new_reader()
+  lines = about_watched(hear_all(edit reader, transmit(eight_every_10_ms() + own, 250 * us)))
+  expect lines == ["512: 203 late by congestion, 3250-5272", "512: 1 late by sender, 8005-8008"]
+  expect has_period(reader, 10_010 * us)
 }
 
 test "so is one that follows a single long wait" {
   late = postponed(cyclic(0x200, 10 * ms, 10 * ms, 200), 100, 101, 3 * ms)
-  expect own_story(late, burst(0x010, 999 * ms, 30), true, 10 * ms)
-    == ["512: 1 late by congestion, 1000-1006", "512: 1 late by sender, 1010-1013"]
+  var reader = new_reader()
+  lines =
+    about_watched(hear_all(edit reader, transmit(burst(0x010, 999 * ms, 30) + late, 250 * us)))
+  expect lines == ["512: 1 late by congestion, 1000-1006", "512: 1 late by sender, 1010-1013"]
+  expect has_period(reader, 10 * ms)
 }
 
 test "each frame in a row that waits lets its sender slide by 2% unseen" {
@@ -49,7 +49,10 @@ test "each frame in a row that waits lets its sender slide by 2% unseen" {
   (lateness, delays) = each((spared, 0), (blamed, 1))
   traffic = times(1000 * ms, (990 + 10 * waits) * ms, 10 * ms).flat_map(at => burst(1, at, 12))
   late = postponed(cyclic(0x200, 0, 10 * ms, 200), 100 + waits, 101 + waits, lateness * us)
-  expect own_story(late, traffic, true, 10 * ms).count(line => line.contains("by sender")) == delays
+  var reader = new_reader()
+  lines = about_watched(hear_all(edit reader, transmit(traffic + late, 250 * us)))
+  expect lines.count(line => line.contains("by sender")) == delays
+  expect has_period(reader, 10 * ms)
 }
 
 // Its period changes by up to 2%, with up to 5% of jitter, among bursts that have about that

@@ -3,7 +3,7 @@ import random
 import ./helpers/bench {
   Queued, burst, cyclic, healthy, ms, postponed, transmit, us, without_counters,
 }
-import ./helpers/runs { episodes_of, reader_after, story }
+import ./helpers/runs { defaults, episodes_of, reader_after, story }
 
 // Message 5 keeps its period for `steady` frames. After that each gap is 10 ms, give or take
 // `spread`.
@@ -56,7 +56,7 @@ test "a period that's gained by luck is soon lost, whatever the tolerance and ho
   var frames_with_period = 0
   for seed in 0..10 {
     own = wandering(u64(seed), 1, tolerance_percent * 120 * us, 6000)
-    var reader = Reader(Settings { ..bustiming.default_settings(500_000), tolerance_percent })
+    var reader = Reader(Settings { ..defaults, tolerance_percent })
     for frame in transmit(traffic + if has_counter { own } else { without_counters(own) }) {
       reader.push(frame)
       if frame.id.number == 5 and reader.summaries().last()?.period is not none {

@@ -1,6 +1,6 @@
 import bustiming { Frame, Id, Reader, Settings, Timeout }
 import ./helpers/bench { crowd, dropper, ms, transmit, us }
-import ./helpers/runs { every_10_ms, expecting, hear, hear_all }
+import ./helpers/runs { defaults, every_10_ms, expecting, hear, hear_all }
 import ./helpers/timestamps { counted, stamped, times, watched }
 
 // Message 200 comes at 10, 20 and so on to 100 ms, and then at these times.
@@ -108,7 +108,7 @@ test "and until the timeout's end, which the message's own frame may do" {
 }
 
 test "room that comes within the timestamps' error of the end doesn't change the cause" {
-  var reader = Reader(Settings { ..bustiming.default_settings(500_000), timestamp_error: 1 * ms })
+  var reader = Reader(Settings { ..defaults, timestamp_error: 1 * ms })
   reader.declare(watched, every_10_ms())
   traffic = flood(0x010, 105_000, 130_000) + flood(0x700, 130_250, 130_500)
   expect hear_all(edit reader, ten_frames() + traffic, end: 1000 * ms)

@@ -6,7 +6,9 @@ import ./helpers/bench {
   Queued, burst, cyclic, frame_time, ms, postponed, transmit, us, without, without_counters,
 }
 import ./helpers/rig { one_of }
-import ./helpers/runs { every_cycle, expecting, has_period, hear, hear_all, new_reader, story }
+import ./helpers/runs {
+  about_watched, every_cycle, expecting, has_period, hear, hear_all, new_reader, story,
+}
 import ./helpers/timestamps { counted, jittered, times, watched }
 
 // Message 200 comes every second up to 40 s, and 100 more times from 45.5 s.
@@ -105,7 +107,7 @@ fn expect_clean_waking(seed: u64, counting: Counting, is_planned: Bool, has_to_w
     reader.declare(watched, every_cycle(period, back - period / 2 + rng.below(period)))
   }
 
-  lines = hear_all(edit reader, frames[before..]).filter(line => line.starts_with("512:"))
+  lines = about_watched(hear_all(edit reader, frames[before..]))
 
   // Only the frame that waited may have been held up.
   [silence, delay] =

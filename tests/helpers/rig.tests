@@ -1,9 +1,9 @@
 // A generated bench, with any settings, any kind of frame and timestamps as rough as they may be.
 
-import bustiming { Episode, Format, Frame, Id, Percent, Settings }
+import bustiming { Episode, Format, Frame, Id, Percent, Reader, Settings }
 import random { Rng }
 import ./bench { Queued, Sent, arbitrate, cyclic, ms, us, without_counters }
-import ./runs { finished_reader }
+import ./runs { run_to_end }
 
 // How the interface's timestamps are wrong. With `extreme`, each is exact or as late as it may be.
 pub type Stamping = rounded | noisy | extreme
@@ -109,7 +109,6 @@ pub fn Rig.stamp(edit self, sent: [Sent]) -> List<Frame> {
 }
 
 pub fn Rig.episodes_of(edit self, sent: [Sent]) -> List<Episode> {
-  frames = @stamp(sent)
-  var reader = finished_reader(@settings, frames)
-  reader.take_episodes()
+  var reader = Reader(@settings)
+  run_to_end(edit reader, @stamp(sent))
 }

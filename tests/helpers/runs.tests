@@ -4,7 +4,9 @@ import bustiming { Cyclic, Declaration, Episode, Frame, Reader, Settings }
 import ./bench { Queued, ms, transmit, us }
 import ./timestamps { counted, times, watched }
 
-pub fn new_reader() -> Reader { Reader(bustiming.default_settings(500_000)) }
+pub const defaults = bustiming.default_settings(500_000)
+
+pub fn new_reader() -> Reader { Reader(defaults) }
 
 pub fn every_10_ms(timeout: Int = 30 * ms, expected_from: Int = 0) -> Declaration {
   :cyclic(Cyclic { cycle_time: 10 * ms, timeout, expected_from })
@@ -34,22 +36,19 @@ pub fn reader_after(queued: [Queued]) -> Reader {
   reader
 }
 
-// This fails if a frame is refused.
-pub fn finished_reader(settings: Settings, frames: [Frame]) -> Reader {
-  var reader = Reader(settings)
+// Pushes the frames, finishes at `end` or else with the last of them, and takes all the episodes.
+pub fn run_to_end(edit reader: Reader, frames: [Frame], end: Int? = none) -> List<Episode> {
   for frame in frames { reader.push(frame) }
-  reader.finish(frames.last()?.time else 0)
-  reader
-}
-
-// The episodes of a run that ends with its last frame.
-pub fn episodes_of(queued: [Queued]) -> List<Episode> {
-  var reader = reader_after(queued)
-  reader.finish(transmit(queued).last()?.time else 0)
+  reader.finish(end else frames.last()?.time else 0)
   reader.take_episodes()
 }
 
-// Each episode in a few words, with times in milliseconds.
+// The episodes of a bench's run, which ends with its last frame.
+pub fn episodes_of(queued: [Queued], settings: Settings = defaults) -> List<Episode> {
+  var reader = Reader(settings)
+  run_to_end(edit reader, transmit(queued))
+}
+
 pub fn story(queued: [Queued]) -> List<Text> { told(episodes_of(queued)) }
 
 // Pushes the frames in order of time, and tells the episodes that are then ready.
@@ -60,9 +59,8 @@ pub fn hear(edit reader: Reader, frames: [Frame]) -> List<Text> {
 
 // The same, for a run that then finishes at `end`, or else 1 ms after its last frame.
 pub fn hear_all(edit reader: Reader, frames: [Frame], end: Int? = none) -> List<Text> {
-  during = hear(edit reader, frames)
-  reader.finish(end else ((frames.map(frame => frame.time).max() else 0) + 1 * ms))
-  during + told(reader.take_episodes())
+  in_order = frames.sorted_by(frame => frame.time)
+  told(run_to_end(edit reader, in_order, end else ((in_order.last()?.time else 0) + 1 * ms)))
 }
 
 // Makes a clock call, and tells the episodes that are then ready.
@@ -71,12 +69,16 @@ pub fn at_time(edit reader: Reader, time: Int) -> List<Text> {
   told(reader.take_episodes())
 }
 
+// The lines that are about message 200.
+pub fn about_watched(lines: [Text]) -> List<Text> { lines.filter(line => line.starts_with("512:")) }
+
 // Whether message 200's period is within 0.1% of this one.
 pub fn has_period(reader: Reader, period: Int) -> Bool {
   summary = reader.summaries().first_where(each => each.id == watched) else return false
   summary.period is some(found) and (found - period).abs() <= period / 1000
 }
 
+// Each episode in a few words, with times in milliseconds.
 pub fn told(episodes: [Episode]) -> List<Text> {
   episodes.map(episode => {
     what = match episode.finding {
