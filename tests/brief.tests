@@ -1,8 +1,8 @@
 // A sender that takes up a new cycle time isn't blamed for that, however brief the mode is.
 
-import bustiming { Counter, Frame, Loss, Reader }
+import bustiming { Frame, Loss, Reader }
 import random { Rng }
-import ./helpers/bench { ms, us }
+import ./helpers/bench { counter_at, ms, us }
 import ./helpers/rig { one_of }
 import ./helpers/runs { every_cycle, expecting, has_period, hear, hear_all, new_reader }
 import ./helpers/timestamps { counted, frames_at, times, watched }
@@ -159,12 +159,11 @@ data Sender { jitter: Int, has_counter: Bool, due: Int = 0, last: Int = 0, count
 fn Sender.send(edit self, edit rng: Rng, gap: Int, cycle: Int, edit reader: Reader) {
   @due += gap
   @last = @due + rng.below(cycle * @jitter / 100 + 1)
-  counter = Counter { value: u32(@count % 16), last: 15 }
   reader.push(Frame {
     time: @last,
     id: watched,
     length: 8,
-    counter: if @has_counter { counter } else { none },
+    counter: if @has_counter { counter_at(@count) } else { none },
   })
 
   @count += 1

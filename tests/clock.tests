@@ -2,11 +2,11 @@
 
 import bustiming { Frame, Id, Reader, Settings, Summary, Timeout }
 import ./helpers/bench { ms, us }
-import ./helpers/runs { at_time, defaults, every_10_ms, expecting, hear, new_reader }
+import ./helpers/runs { at_time, defaults, every_cycle, expecting, hear, new_reader }
 import ./helpers/timestamps { counted, stamped, times, watched }
 
 test "a message that never comes is reported, though nothing is ever pushed" {
-  declaration = every_10_ms(expected_from: 500 * ms)
+  declaration = every_cycle(10 * ms, expected_from: 500 * ms)
   var reader = expecting(declaration)
   expect at_time(edit reader, 530 * ms) == []
   reader.advance(532 * ms)
@@ -25,7 +25,7 @@ test "a clock call and finishing leave out just the time that the longest frame 
   timestamp_error = each(0, 1 * ms)
   (extra, episodes) = each((0, 0), (1, 1))
   var reader = Reader(Settings { ..defaults, timestamp_error })
-  reader.declare(watched, every_10_ms())
+  reader.declare(watched, every_cycle(10 * ms))
 
   // An extended frame of 64 bytes can take 1,472 us.
   time = 30 * ms + timestamp_error + 1472 * us + extra
@@ -55,10 +55,13 @@ test "after a clock call an earlier time is out of order, and its own isn't" {
 test "a message can't be expected before a clock call, unless that was refused" {
   var reader = new_reader()
   expect reader.advance(-1) fails :bad_time
-  reader.declare(watched, every_10_ms())
+  reader.declare(watched, every_cycle(10 * ms))
   reader.advance(5 * ms)
-  expect reader.declare(watched, every_10_ms(expected_from: 5 * ms - 1)) fails :out_of_order
-  expect reader.declare(watched, every_10_ms(expected_from: 5 * ms)) succeeds
+  expect reader.declare(
+    watched,
+    every_cycle(10 * ms, expected_from: 5 * ms - 1),
+  ) fails :out_of_order
+  expect reader.declare(watched, every_cycle(10 * ms, expected_from: 5 * ms)) succeeds
 }
 
 test "a clock call shows that the wire has had room since a flood" {
@@ -81,7 +84,7 @@ test "but it doesn't take a long frame that's still on the wire for room" {
 test "a message may be expected from the end of time, by the roughest clock" {
   last = 4_000_000_000_000_000_000
   var reader = Reader(Settings { ..bustiming.default_settings(1), timestamp_error: last })
-  reader.declare(watched, every_10_ms(3_600_000 * ms, expected_from: last))
+  reader.declare(watched, every_cycle(10 * ms, expected_from: last, timeout: 3_600_000 * ms))
   reader.advance(0)
   expect hear(edit reader, stamped(0x100, [0, last])) == []
   expect at_time(edit reader, last) == []

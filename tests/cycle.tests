@@ -1,11 +1,11 @@
 // A cyclic message's learned period is compared with its cycle time.
 
-import bustiming { Counter, Frame, Reader, Settings, WrongCycle }
+import bustiming { Frame, Reader, Settings, WrongCycle }
 import ./helpers/bench {
-  Queued, burst, crowd, cyclic, dropper, frame_time, ms, transmit, us, with_overrun,
+  Queued, burst, counter_at, crowd, cyclic, dropper, frame_time, ms, transmit, us, with_overrun,
   without_counters,
 }
-import ./helpers/runs { about_watched, defaults, every_10_ms, expecting, hear, hear_all }
+import ./helpers/runs { about_watched, defaults, every_cycle, expecting, hear, hear_all }
 import ./helpers/timestamps { counted, stamped, times, watched }
 
 // Message 200 comes at 10 ms, and then after each spell's gap in microseconds, that many times.
@@ -46,7 +46,7 @@ test "a period may differ by the tolerance, and by the error in measuring it" {
 test "the tolerance is the one in the settings" {
   (tolerance_percent, gap, episodes) = each((1, 10_099, 0), (1, 10_110, 1), (25, 12_499, 0))
   var reader = Reader(Settings { ..defaults, tolerance_percent })
-  reader.declare(watched, every_10_ms())
+  reader.declare(watched, every_cycle(10 * ms))
   expect hear_all(edit reader, in_spells([(gap, 199)])).size == episodes
 }
 
@@ -102,9 +102,7 @@ fn bursts(first: Int, gap: Int, length: Int) -> List<Queued> {
 test "a healthy sender that drops whole turns of its counter has no wrong cycle" {
   size = each(2, 4, 16)
   var own = with_overrun(cyclic(0x200, 0, 10 * ms, 1000), each(:drops, :replaces))
-  for at, edit frame in own {
-    frame.counter = Counter { value: u32(at % size), last: u32(size - 1) }
-  }
+  for at, edit frame in own { frame.counter = counter_at(at, size) }
 
   // Only two frames get through between bursts, so the period seems to be half of the bursts'.
   gap = (size + 2) * 10 * ms
@@ -129,7 +127,7 @@ test "nor do waits that are too short to hide a turn" {
 
 test "waits of a third of a turn don't hide a slow sender whose counter has two values" {
   var own = cyclic(0x200, 12 * ms, 12 * ms, 100)
-  for at, edit frame in own { frame.counter = Counter { value: u32(at % 2), last: 1 } }
+  for at, edit frame in own { frame.counter = counter_at(at, size: 2) }
   ahead = own.flat_map(queued => burst(0x010, queued.at, 12))
   var reader = expecting()
   expect about_watched(hear_all(edit reader, transmit(own + ahead, 250 * us)))

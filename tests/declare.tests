@@ -1,33 +1,35 @@
-import bustiming { Cyclic, Declaration, Id, Refusal, Summary }
+import bustiming { Declaration, Id, Refusal, Summary }
 import ./helpers/bench { ms, us }
-import ./helpers/runs { every_10_ms, expecting, hear, hear_all, new_reader }
+import ./helpers/runs { every_cycle, expecting, hear, hear_all, new_reader }
 import ./helpers/timestamps { counted, stamped, transfers, watched }
 
 const hour = 3_600_000 * ms
 
 test "a timeout may be from one and a half cycles to an hour" {
   timeout = each(15 * ms, hour)
-  expect expecting(every_10_ms(timeout)).summaries()
-    == [Summary { id: watched, frames: 0, period: none, declaration: every_10_ms(timeout) }]
-}
-
-fn with_cycle(cycle_time: Int, timeout: Int) -> Declaration {
-  :cyclic(Cyclic { cycle_time, timeout, expected_from: 0 })
+  expect expecting(every_cycle(10 * ms, timeout: timeout)).summaries() == [
+    Summary {
+      id: watched,
+      frames: 0,
+      period: none,
+      declaration: every_cycle(10 * ms, timeout: timeout),
+    },
+  ]
 }
 
 test "a bad declaration is refused with its reason, and the run goes on without it" {
   (number, declaration, reason) = each(
-    (0x200, every_10_ms(15 * ms - 1), Refusal.bad_timeout),
-    (0x200, every_10_ms(hour + 1), Refusal.bad_timeout),
-    (0x200, every_10_ms(Int.min_value()), Refusal.bad_timeout),
-    (0x200, with_cycle(3, 4), Refusal.bad_timeout),
-    (0x200, with_cycle(Int.max_value(), hour), Refusal.bad_timeout),
-    (0x200, with_cycle(0, 30 * ms), Refusal.bad_cycle_time),
-    (0x200, with_cycle(-1, 30 * ms), Refusal.bad_cycle_time),
-    (0x800, every_10_ms(), Refusal.bad_id),
+    (0x200, every_cycle(10 * ms, timeout: 15 * ms - 1), Refusal.bad_timeout),
+    (0x200, every_cycle(10 * ms, timeout: hour + 1), Refusal.bad_timeout),
+    (0x200, every_cycle(10 * ms, timeout: Int.min_value()), Refusal.bad_timeout),
+    (0x200, every_cycle(3, timeout: 4), Refusal.bad_timeout),
+    (0x200, every_cycle(Int.max_value(), timeout: hour), Refusal.bad_timeout),
+    (0x200, every_cycle(0, timeout: 30 * ms), Refusal.bad_cycle_time),
+    (0x200, every_cycle(-1, timeout: 30 * ms), Refusal.bad_cycle_time),
+    (0x800, every_cycle(10 * ms), Refusal.bad_id),
     (0x800, Declaration.event_driven, Refusal.bad_id),
-    (0x200, every_10_ms(expected_from: -1), Refusal.bad_time),
-    (0x200, every_10_ms(expected_from: Int.max_value()), Refusal.bad_time),
+    (0x200, every_cycle(10 * ms, expected_from: -1), Refusal.bad_time),
+    (0x200, every_cycle(10 * ms, expected_from: Int.max_value()), Refusal.bad_time),
   )
 
   var reader = new_reader(), refusal: Refusal? = none
@@ -39,21 +41,21 @@ test "a bad declaration is refused with its reason, and the run goes on without 
 }
 
 test "a declaration replaces the last, but an extended identifier is another message" {
-  var reader = expecting(each(every_10_ms(15 * ms), Declaration.event_driven))
-  reader.declare(watched, every_10_ms())
+  var reader = expecting(each(every_cycle(10 * ms, timeout: 15 * ms), Declaration.event_driven))
+  reader.declare(watched, every_cycle(10 * ms))
   extended = Id { number: 0x200, is_extended: true }
   reader.declare(extended, :event_driven)
   expect reader.summaries() == [
     Summary { id: extended, declaration: :event_driven },
-    Summary { id: watched, declaration: every_10_ms() },
+    Summary { id: watched, declaration: every_cycle(10 * ms) },
   ]
 }
 
 test "a message can't be expected before the last frame, or declared after finishing" {
-  declaration = each(every_10_ms(), Declaration.event_driven)
+  declaration = each(every_cycle(10 * ms), Declaration.event_driven)
   var reader = new_reader()
   _ = hear(edit reader, stamped(0x100, [1]))
-  expect reader.declare(watched, every_10_ms()) fails :out_of_order
+  expect reader.declare(watched, every_cycle(10 * ms)) fails :out_of_order
   expect reader.summaries().size == 1
 
   reader = new_reader()
@@ -64,7 +66,7 @@ test "a message can't be expected before the last frame, or declared after finis
 test "a frame that's refused doesn't start the run" {
   var reader = new_reader()
   expect hear(edit reader, stamped(0x100, [-1])) fails :bad_time
-  expect reader.declare(watched, every_10_ms()) succeeds
+  expect reader.declare(watched, every_cycle(10 * ms)) succeeds
 }
 
 test "summaries give each message's declaration, whether or not it came" {
@@ -74,7 +76,7 @@ test "summaries give each message's declaration, whether or not it came" {
   expect reader.summaries().map(each => (Int(each.id.number), each.frames, each.declaration)) == [
     (0x050, 0, some(Declaration.event_driven)),
     (0x100, 2, none),
-    (0x200, 1, some(every_10_ms())),
+    (0x200, 1, some(every_cycle(10 * ms))),
   ]
 }
 

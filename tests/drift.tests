@@ -1,4 +1,4 @@
-import ./helpers/bench { Queued, burst, cyclic, healthy, ms, us, without_counters }
+import ./helpers/bench { Queued, burst, counted_if, cyclic, healthy, ms, us }
 import ./helpers/runs { story }
 
 // Message 5 has a period of 10 ms for 200 frames, and then the gap before each frame is `gap`.
@@ -26,8 +26,7 @@ test "a new period is one drift, and no frame is called late or lost" {
   )
   has_counter = each(true, false)
   queued = retimed(_ => period * us)
-  [line] =
-    story(if has_counter { queued } else { without_counters(queued) }) else panic("not one episode")
+  [line] = story(counted_if(has_counter, queued)) else panic("not one episode")
   expect line.starts_with("5: drift from 10000 to {period} us")
 }
 

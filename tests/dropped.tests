@@ -6,7 +6,7 @@ import ./helpers/bench {
   Overrun, Queued, burst, crowd, cyclic, dropper, frame_time, ms, postponed, transmit, us,
   with_overrun, without, without_counters,
 }
-import ./helpers/runs { defaults, every_10_ms, new_reader, run_to_end, story }
+import ./helpers/runs { defaults, every_cycle, new_reader, run_to_end, story }
 import ./helpers/timestamps { watched }
 
 fn blames_congestion(episode: Episode) -> Bool {
@@ -139,7 +139,7 @@ test "no healthy sender is blamed, whatever it drops and however the bursts arou
     frames = transmit(traffic + with_overrun(own, overrun)).filter(frame => frame.time <= last)
     settings = Settings { ..defaults, tolerance_percent }
     var reader = Reader(settings), declared = Reader(settings)
-    declared.declare(watched, every_10_ms(15 * ms))
+    declared.declare(watched, every_cycle(10 * ms, timeout: 15 * ms))
 
     // Declaring the message adds nothing but timeouts.
     episodes = run_to_end(edit declared, frames)

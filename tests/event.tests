@@ -3,7 +3,7 @@
 import bustiming { Declaration, Irregular }
 import ./helpers/bench { Queued, burst, cyclic, ms, postponed }
 import ./helpers/runs {
-  about_watched, at_time, awake_until, every_10_ms, expecting, hear, hear_all, new_reader,
+  about_watched, at_time, awake_until, every_cycle, expecting, hear, hear_all, new_reader,
   reader_after, told,
 }
 import ./helpers/timestamps { counted, times, transfers, watched }
@@ -77,7 +77,7 @@ test "a drift is reported as it was, and a later period isn't another" {
   var reader = new_reader()
   expect hear(edit reader, frames[..200]) == []
   reader.declare(watched, :event_driven)
-  reader.declare(watched, every_10_ms(expected_from: 2300 * ms))
+  reader.declare(watched, every_cycle(10 * ms, expected_from: 2300 * ms))
   expect hear_all(edit reader, frames[200..]) == [
     "512: drift from 12000 to 11000 us, 1232-1573",
     "512: lost its period of 11000 us, 2300-2300",
@@ -88,7 +88,7 @@ test "an event-driven message that becomes cyclic gets a period and a timer" {
   frames = counted(0x200, times(10 * ms, 2000 * ms, 10 * ms))
   var reader = expecting(:event_driven)
   expect hear(edit reader, frames[..100]) == []
-  reader.declare(watched, every_10_ms(expected_from: 1000 * ms))
+  reader.declare(watched, every_cycle(10 * ms, expected_from: 1000 * ms))
   expect hear(edit reader, frames[100..]) == []
   var longer = copy reader
   expect at_time(edit longer, 2032 * ms) == ["512: timeout by sender, 2000-2030"]
@@ -100,7 +100,7 @@ test "which isn't learned from the burst that it has just sent" {
   frames = counted(0x200, times(1 * ms, 100 * ms, 1 * ms) + times(101 * ms, 2000 * ms, 10 * ms))
   var reader = expecting(:event_driven)
   _ = hear(edit reader, frames[..100])
-  reader.declare(watched, every_10_ms(expected_from: 100 * ms))
+  reader.declare(watched, every_cycle(10 * ms, expected_from: 100 * ms))
   expect hear(edit reader, frames[100..131]) == [] and reader.summaries()[0].period is none
   expect hear(edit reader, frames[131..132]) == [] and reader.summaries()[0].period == 10 * ms
   expect hear_all(edit reader, frames[132..]) == []

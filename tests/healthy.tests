@@ -2,7 +2,7 @@
 
 import bustiming { Frame, Id, Percent, Reader, Settings }
 import ./helpers/bench {
-  Queued, burst, cyclic, frame_time, healthy, ms, us, without, without_counters,
+  Queued, burst, counted_if, cyclic, frame_time, healthy, ms, us, without, without_counters,
 }
 import ./helpers/rig { Rig }
 import ./helpers/runs { defaults, new_reader, run_to_end, story }
@@ -48,7 +48,7 @@ test "a sender isn't blamed for the error that its schedule gathers during a lon
   var queued = without(cyclic(5, 0, 10 * ms, 1100), 41, 1041)
   for at in 0..=40 { queued[at].at += at * 2 * us }
   flood = without_counters(cyclic(1, 399 * ms, frame_time, 10_005 * ms / frame_time))
-  expect story(flood + if has_counter { queued } else { without_counters(queued) })
+  expect story(flood + counted_if(has_counter, queued))
     == ["5: 1 late by congestion, 400-10404", "5: 1000 lost by congestion, 410-10410"]
 }
 

@@ -1,6 +1,7 @@
 import bustiming { Counter, Id, Loss }
 import ./helpers/bench {
-  Queued, burst, cyclic, frame_time, healthy, ms, postponed, us, without, without_counters,
+  Queued, burst, counted_if, counter_at, cyclic, frame_time, healthy, ms, postponed, us, without,
+  without_counters,
 }
 import ./helpers/runs { episodes_of, story }
 
@@ -21,7 +22,7 @@ test "missing frames are counted, even across a wrap or for more than a turn of 
   missing = each(1, 3, 14, 15, 17, 40)
   has_counter = each(true, false)
   queued = without(healthy(), 62, 62 + missing)
-  expect story(if has_counter { queued } else { without_counters(queued) })
+  expect story(counted_if(has_counter, queued))
     == ["5: {missing} lost by sender, 610-{620 + 10 * missing}"]
 }
 
@@ -41,8 +42,7 @@ test "a counter that skips with no gap in time shows a loss" {
 
 test "a frame that's repeated, or whose counter is stuck, is no loss" {
   expect story(healthy() + [healthy()[50]]) == []
-  expect story(healthy().map(each => Queued { ..each, counter: Counter { value: 3, last: 15 } }))
-    == []
+  expect story(healthy().map(each => Queued { ..each, counter: counter_at(3) })) == []
 }
 
 test "an early frame with no counter is no loss" {

@@ -1,7 +1,7 @@
 // Healthy senders that sleep and change their modes just as the bench declares.
 
-import bustiming { Counter, Cyclic, Declaration, Episode, Percent, Reader, Timeout }
-import ./helpers/bench { Overrun, Queued, burst, with_overrun, without_counters }
+import bustiming { Cyclic, Declaration, Episode, Percent, Reader, Timeout }
+import ./helpers/bench { Overrun, Queued, burst, counter_at, with_overrun, without_counters }
 import ./helpers/rig { Rig }
 
 const messages = 6
@@ -27,9 +27,7 @@ fn plan(
     start = awake + rig.rng.below(cycle_time)
     var frames = rig.healthy(number, start, cycle_time, length / cycle_time + 3)
     first = if rig.rng.below(2) == 0 { own.size } else { 0 }
-    for at, edit each in frames {
-      each.counter = Counter { value: u32((first + at) % 16), last: 15 }
-    }
+    for at, edit each in frames { each.counter = counter_at(first + at) }
 
     own.append(frames.filter(each => mode == 2 or each.at < time + length))
 

@@ -1,9 +1,9 @@
 // The rules, tried on generated runs, against what the bench really did.
 
-import bustiming { Counter, Cyclic, Frame, Id, Reader }
+import bustiming { Counter, Frame, Id, Reader }
 import random
 import ./helpers/bench { burst, cyclic, frame_time, healthy, ms, transmit, us }
-import ./helpers/runs { episodes_of, new_reader }
+import ./helpers/runs { episodes_of, every_cycle, new_reader }
 
 type Slot = Int where 40 <= it < 100
 type Micros = Int where 0 <= it < 8000
@@ -82,8 +82,7 @@ test "no timing or counter is too strange to read" (
 ) {
   var reader = Reader(bustiming.default_settings(if is_fast { 1_000_000_000 } else { 500_000 }))
   if expectation is some(Expectation { cycle, from }) {
-    cyclic = Cyclic { cycle_time: 1 << cycle, timeout: 3 << cycle, expected_from: 1 << from }
-    reader.declare(Id { number: 0 }, :cyclic(cyclic))
+    reader.declare(Id { number: 0 }, every_cycle(1 << cycle, expected_from: 1 << from))
   }
 
   var rng = random.new(seed), time = 0, value: u32 = 0
@@ -92,11 +91,7 @@ test "no timing or counter is too strange to read" (
     match if has_changes { spell.change } else { :same } {
       :same => {}
       :event_driven => reader.declare(id, :event_driven)
-      :cyclic(cycle) => reader.declare(id, :cyclic(Cyclic {
-        cycle_time: 1 << cycle,
-        timeout: 3 << cycle,
-        expected_from: time,
-      }))
+      :cyclic(cycle) => reader.declare(id, every_cycle(1 << cycle, expected_from: time))
     }
 
     for _ in 0..spell.repeats {

@@ -1,16 +1,12 @@
 // A message that has a period can't be silent for long unnoticed, whatever else it does.
 
-import bustiming { Counter }
 import random { Rng }
-import ./helpers/bench { Queued, healthy, ms }
+import ./helpers/bench { Counting, counted_if, cyclic, healthy, ms, postponed, with_silence }
 import ./helpers/runs { episodes_of, reader_after }
 
 type Manner = steady | uneven | irregular | retimed
 type Frames = Int where 0 <= it <= 120
 data Spell { manner: Manner, frames: Frames }
-
-// What the counter does while the message is silent.
-type Counting = absent | stands_still | counts_on | begins_again
 
 type Periods = Int where 100 <= it <= 1000
 
@@ -26,13 +22,6 @@ fn times_of(spell: Spell, start: Int, edit rng: Rng) -> List<Int> {
   times
 }
 
-fn numbered(times: [Int], first: Int, counting: Counting) -> List<Queued> {
-  List.filled_by(times.size, at => {
-    counter = Counter { value: u32((first + at) % 16), last: 15 }
-    Queued { at: times[at], number: 5, counter: if counting is :absent { none } else { counter } }
-  })
-}
-
 test "a long silence is reported once, whatever comes before and after it" (
   before: Spell,
   after: Spell,
@@ -42,18 +31,13 @@ test "a long silence is reported once, whatever comes before and after it" (
 ) {
   var rng = random.new(seed)
   earlier = healthy().map(each => each.at) + times_of(before, 2000 * ms, edit rng)
-  if reader_after(numbered(earlier, 0, counting)).summaries()[0].period is none { return }
-
   stop = earlier[earlier.size - 1]
   back = stop + periods * 10 * ms + rng.below(10 * ms)
   later = times_of(after, back, edit rng)
-  first = match counting {
-    :absent | :begins_again => 0
-    :stands_still => earlier.size
-    :counts_on => earlier.size + periods
-  }
+  queued = with_silence(5, earlier + later, earlier.size, periods, counting)
+  if reader_after(queued[..earlier.size]).summaries()[0].period is none { return }
 
-  var reader = reader_after(numbered(earlier, 0, counting) + numbered(later, first, counting))
+  var reader = reader_after(queued)
   reader.finish((later.last() else back) + 1 * ms)
   reports = reader.take_episodes().count(episode => {
     episode.finding is :loss(_) | :restart(_)
@@ -74,16 +58,15 @@ test "a loss counts only the empty periods between its two times, wherever they 
   gaps: Gaps,
   has_counter: Bool,
 ) {
-  var times = List.filled_by(80, at => at * 10 * ms)
+  var queued = cyclic(5, 0, 10 * ms, 80)
   for gap in gaps {
-    for edit time in times[gap.position..] { time += gap.periods * 10 * ms }
+    queued = postponed(queued, gap.position, 80, gap.periods * 10 * ms)
   }
 
-  for episode in episodes_of(
-    numbered(times, 0, if has_counter { :stands_still } else { :absent })
-  ) {
+  for episode in episodes_of(counted_if(has_counter, queued)) {
     if episode.finding is not :loss(_) { continue }
-    inside = times.filter(time => episode.from - 1 * ms < time < episode.to + 1 * ms)
+    inside =
+      queued.map(each => each.at).filter(time => episode.from - 1 * ms < time < episode.to + 1 * ms)
     empty = (inside[inside.size - 1] - inside[0]) / (10 * ms) + 1 - inside.size
     expect not has_counter and episode.frames == empty
   }

@@ -2,7 +2,9 @@
 
 import bustiming { Delay, Episode, Loss }
 import random
-import ./helpers/bench { Queued, burst, cyclic, ms, postponed, transmit, us, without_counters }
+import ./helpers/bench {
+  Queued, burst, counted_if, cyclic, ms, postponed, transmit, us, without_counters,
+}
 import ./helpers/rig { one_of }
 import ./helpers/runs { about_watched, episodes_of, has_period, hear_all, new_reader }
 import ./helpers/timestamps { jittered, times, watched }
@@ -71,8 +73,7 @@ fn episodes_of_slide(seed: u64, has_counter: Bool) -> List<Episode> {
     traffic.append(times(rng.below(10 * ms), 6900 * ms, gap).flat_map(at => burst(1, at, frames)))
   }
 
-  episodes_of(traffic + if has_counter { own } else { without_counters(own) })
-    .filter(episode => episode.id == watched)
+  episodes_of(traffic + counted_if(has_counter, own)).filter(episode => episode.id == watched)
 }
 
 test "no sender whose period changes by up to 2% is blamed for a delay, whatever it slides through" (

@@ -1,8 +1,6 @@
 import bustiming { Episode, Reader, Settings }
 import random
-import ./helpers/bench {
-  Queued, burst, cyclic, healthy, ms, postponed, transmit, us, without_counters,
-}
+import ./helpers/bench { Queued, burst, counted_if, cyclic, healthy, ms, postponed, transmit, us }
 import ./helpers/runs { defaults, episodes_of, reader_after, story }
 
 // Message 5 keeps its period for `steady` frames. After that each gap is 10 ms, give or take
@@ -18,14 +16,12 @@ fn wandering(seed: u64, steady: Size, spread: Int, frames: Size = 600) -> List<Q
 
 test "a message with no stable period is never called late" (seed: u64, has_counter: Bool) {
   queued = wandering(seed, 1, 8 * ms)
-  expect story(if has_counter { queued } else { without_counters(queued) }) == []
+  expect story(counted_if(has_counter, queued)) == []
 }
 
 test "nor is one that turns irregular, and it loses its period" (seed: u64, has_counter: Bool) {
   queued = wandering(seed, 100, 8 * ms)
-  [episode] = episodes_of(if has_counter { queued } else { without_counters(queued) }) else {
-    panic("not one episode")
-  }
+  [episode] = episodes_of(counted_if(has_counter, queued)) else { panic("not one episode") }
 
   expect episode.finding is :irregular(_)
   expect reader_after(queued).summaries()[0].period is none
@@ -57,7 +53,7 @@ test "a period that's gained by luck is soon lost, whatever the tolerance and ho
   for seed in 0..10 {
     own = wandering(u64(seed), 1, tolerance_percent * 120 * us, 6000)
     var reader = Reader(Settings { ..defaults, tolerance_percent })
-    for frame in transmit(traffic + if has_counter { own } else { without_counters(own) }) {
+    for frame in transmit(traffic + counted_if(has_counter, own)) {
       reader.push(frame)
       if frame.id.number == 5 and reader.summaries().last()?.period is not none {
         frames_with_period += 1

@@ -1,6 +1,6 @@
 import bustiming { Frame, Id, Reader, Settings, Timeout }
 import ./helpers/bench { crowd, dropper, ms, transmit, us }
-import ./helpers/runs { defaults, every_10_ms, expecting, hear, hear_all }
+import ./helpers/runs { defaults, every_cycle, expecting, hear, hear_all }
 import ./helpers/timestamps { counted, stamped, times, watched }
 
 // Message 200 comes at 10, 20 and so on to 100 ms, and then at these times.
@@ -46,7 +46,7 @@ test "each silence is a timeout" {
 
 test "a timer doesn't start until its message is expected, though that may have come already" {
   has_come = each(false, true)
-  var reader = expecting(every_10_ms(expected_from: 500 * ms))
+  var reader = expecting(every_cycle(10 * ms, expected_from: 500 * ms))
   if has_come { _ = hear(edit reader, ten_frames()) }
   reader.push(stamped(0x200, [600 * ms])[0])
   [episode] = reader.take_episodes() else panic("not one episode")
@@ -109,7 +109,7 @@ test "and until the timeout's end, which the message's own frame may do" {
 
 test "room that comes within the timestamps' error of the end doesn't change the cause" {
   var reader = Reader(Settings { ..defaults, timestamp_error: 1 * ms })
-  reader.declare(watched, every_10_ms())
+  reader.declare(watched, every_cycle(10 * ms))
   traffic = flood(0x010, 105_000, 130_000) + flood(0x700, 130_250, 130_500)
   expect hear_all(edit reader, ten_frames() + traffic, end: 1000 * ms)
     == [crowded_out, "512: timeout by sender, 130-160"]
@@ -118,7 +118,7 @@ test "room that comes within the timestamps' error of the end doesn't change the
 test "a healthy sender that drops frames only ever times out by congestion" {
   duration = each(222 * us, 270 * us)
   timeout = each(30 * ms, 15 * ms)
-  var reader = expecting(every_10_ms(timeout))
+  var reader = expecting(every_cycle(10 * ms, timeout: timeout))
   story = hear_all(edit reader, transmit(dropper(1 * ms, 1000) + crowd(400), duration))
   expect story.any(line => line.contains("timeout")) == (timeout == 15 * ms)
   expect story.all(line => line.contains("by congestion"))

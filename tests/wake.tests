@@ -1,9 +1,9 @@
 // A message that wakes isn't late, on whatever schedule it wakes.
 
-import bustiming { Counter }
 import random
 import ./helpers/bench {
-  Queued, burst, cyclic, frame_time, ms, postponed, transmit, us, without, without_counters,
+  Counting, burst, counted_if, cyclic, frame_time, ms, postponed, transmit, us, with_silence,
+  without, without_counters,
 }
 import ./helpers/rig { one_of }
 import ./helpers/runs {
@@ -56,7 +56,7 @@ test "a message isn't late if its first frame after a silence has to wait" {
 test "nor if it comes back from a loss on a new schedule" {
   (missing, has_counter) = each((1, false), (1, true), (5, true))
   queued = without(postponed(cyclic(5, 0, 10 * ms, 200), 50, 200, 3 * ms), 50, 50 + missing)
-  expect story(if has_counter { queued } else { without_counters(queued) })
+  expect story(counted_if(has_counter, queued))
     == ["5: {missing} lost by sender, 490-{503 + 10 * missing}"]
 }
 
@@ -65,9 +65,6 @@ test "or if the run ends before a second frame can show which schedule that is" 
     == ["5: 2 lost by sender, 490-523"]
 }
 
-// What the counter does while the message is silent.
-type Counting = absent | stands_still | counts_on | begins_again
-
 fn expect_clean_waking(seed: u64, counting: Counting, is_planned: Bool, has_to_wait: Bool) {
   var rng = random.new(seed)
   period = one_of(edit rng, [10, 20, 100]) * ms
@@ -75,21 +72,8 @@ fn expect_clean_waking(seed: u64, counting: Counting, is_planned: Bool, has_to_w
   missing = one_of(edit rng, [1, 1, 2, 3, 7, 25, 40, 100])
   back = (before + missing) * period + rng.below(period * 8 / 10)
   due = times(0, (before - 1) * period, period) + times(back, back + 99 * period, period)
-  var queued = List<Queued>()
-  for at, time in jittered(edit rng, due, rng.below(2) * period / 21) {
-    value = match counting {
-      :counts_on if at >= before => at + missing
-      :begins_again if at >= before => at - before
-      else => at
-    }
-
-    counter = Counter { value: u32(value % 16), last: 15 }
-    queued.push(Queued {
-      at: time,
-      number: 0x200,
-      counter: if counting is :absent { none } else { counter },
-    })
-  }
+  queued_at = jittered(edit rng, due, rng.below(2) * period / 21)
+  var queued = with_silence(0x200, queued_at, before, missing, counting)
 
   // Its new schedule has to be the one that it's judged by.
   late = queued[before + 20].at + period * 4 / 10

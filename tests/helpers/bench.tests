@@ -13,15 +13,48 @@ pub type Overrun = queues | drops | replaces
 
 pub data Queued { at: Int, number: u32, counter: Counter? = none, overrun: Overrun = :queues }
 
+// The reading in the frame that has `count` before it, of a counter that begins at 0.
+pub fn counter_at(count: Int, size: Int = 16) -> Counter {
+  Counter { value: u32(count % size), last: u32(size - 1) }
+}
+
 // A message that's queued every `period`, from `start`, with a counter from 0 to 15.
 pub fn cyclic(number: u32, start: Int, period: Int, frames: Size) -> List<Queued> {
   List.filled_by(frames, at => {
-    Queued { at: start + at * period, number, counter: Counter { value: u32(at % 16), last: 15 } }
+    Queued { at: start + at * period, number, counter: counter_at(at) }
   })
 }
 
 pub fn without_counters(queued: [Queued]) -> List<Queued> {
   queued.map(each => Queued { ..each, counter: none })
+}
+
+pub fn counted_if(has_counter: Bool, queued: [Queued]) -> List<Queued> {
+  if has_counter { queued } else { without_counters(queued) }
+}
+
+// What the counter does while its message is silent.
+pub type Counting = absent | stands_still | counts_on | begins_again
+
+// A message that's queued at these times. It leaves out `missing` frames after the first `before`.
+pub fn with_silence(
+  number: u32,
+  times: [Int],
+  before: Size,
+  missing: Int,
+  counting: Counting,
+) -> List<Queued> {
+  queued = List.filled_by(times.size, at => {
+    count = match counting {
+      :counts_on if at >= before => at + missing
+      :begins_again if at >= before => at - before
+      else => at
+    }
+
+    Queued { at: times[at], number, counter: counter_at(count) }
+  })
+
+  counted_if(counting is not :absent, queued)
 }
 
 pub fn with_overrun(queued: [Queued], overrun: Overrun) -> List<Queued> {

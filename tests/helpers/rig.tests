@@ -2,7 +2,7 @@
 
 import bustiming { Episode, Format, Frame, Id, Percent, Reader, Settings }
 import random { Rng }
-import ./bench { Queued, Sent, arbitrate, cyclic, ms, us, without_counters }
+import ./bench { Queued, Sent, arbitrate, counted_if, cyclic, ms, us }
 import ./runs { run_to_end }
 
 // How the interface's timestamps are wrong. With `extreme`, each is exact or as late as it may be.
@@ -80,7 +80,7 @@ pub fn Rig.round(self) -> Int {
 // A healthy message, which may have a counter. Its clock is up to 1,000 ppm out.
 pub fn Rig.healthy(edit self, number: u32, start: Int, period: Int, frames: Size) -> List<Queued> {
   queued = cyclic(number, start, period + period * (@rng.below(2001) - 1000) / 1_000_000, frames)
-  if @rng.below(2) == 0 { queued } else { without_counters(queued) }
+  counted_if(@rng.below(2) == 0, queued)
 }
 
 // Two thirds of the frames have no stuff bits, or as many as they can.

@@ -8,16 +8,12 @@ pub const defaults = bustiming.default_settings(500_000)
 
 pub fn new_reader() -> Reader { Reader(defaults) }
 
-pub fn every_10_ms(timeout: Int = 30 * ms, expected_from: Int = 0) -> Declaration {
-  :cyclic(Cyclic { cycle_time: 10 * ms, timeout, expected_from })
+// A cyclic declaration. Its timeout is three cycles, unless one is given.
+pub fn every_cycle(cycle_time: Int, expected_from: Int = 0, timeout: Int? = none) -> Declaration {
+  :cyclic(Cyclic { cycle_time, timeout: timeout else (3 * cycle_time), expected_from })
 }
 
-// Its timeout is three cycles.
-pub fn every_cycle(cycle_time: Int, expected_from: Int = 0) -> Declaration {
-  :cyclic(Cyclic { cycle_time, timeout: 3 * cycle_time, expected_from })
-}
-
-pub fn expecting(declaration: Declaration = every_10_ms()) -> Reader {
+pub fn expecting(declaration: Declaration = every_cycle(10 * ms)) -> Reader {
   var reader = new_reader()
   reader.declare(watched, declaration)
   reader

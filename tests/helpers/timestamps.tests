@@ -1,8 +1,8 @@
 // Frames that are given by their timestamps, with no bench to queue them.
 
-import bustiming { Counter, Frame, Id }
+import bustiming { Frame, Id }
 import random { Rng }
-import ./bench { ms, us }
+import ./bench { counter_at, ms, us }
 import ./rig { one_of }
 
 // Message 200 (hex) is the one that most tests watch. Episodes are told with its number as 512.
@@ -20,7 +20,7 @@ pub fn stamped(number: u32, stamps: [Int]) -> List<Frame> {
 // The frames have a counter from 0 to 15.
 pub fn counted(number: u32, stamps: [Int]) -> List<Frame> {
   var frames = stamped(number, stamps)
-  for at, edit frame in frames { frame.counter = Counter { value: u32(at % 16), last: 15 } }
+  for at, edit frame in frames { frame.counter = counter_at(at) }
   frames
 }
 
