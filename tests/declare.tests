@@ -1,7 +1,9 @@
-import bustiming { Declaration, Id, Refusal, Summary }
+// Which declarations are accepted, and how one replaces the last, along with its timer.
+
+import bustiming { Declaration, Id, Refusal, Summary, Timeout }
 import ./helpers/bench { ms, us }
-import ./helpers/runs { every_cycle, expecting, hear, hear_all, new_reader }
-import ./helpers/timestamps { counted, stamped, transfers, watched }
+import ./helpers/runs { awake_until, every_cycle, expecting, hear, hear_all, new_reader }
+import ./helpers/timestamps { counted, stamped, times, watched }
 
 const hour = 3_600_000 * ms
 
@@ -80,35 +82,58 @@ test "summaries give each message's declaration, whether or not it came" {
   ]
 }
 
-test "pauses between diagnostic transfers aren't episodes if the message is event-driven" {
+test "a timeout that's ready stays so, and the same silence can have another" {
+  var reader = awake_until(100 * ms)
+  reader.advance(200 * ms)
+  reader.declare(watched, every_cycle(10 * ms, expected_from: 300 * ms))
+  expect hear_all(edit reader, [], end: 400 * ms)
+    == ["512: timeout by sender, 100-130", "512: timeout by sender, 300-330"]
+}
+
+test "a timer that's waiting for the wire to have room is dropped too" {
+  var reader = awake_until(100 * ms)
+  reader.declare(Id { number: 0x010 }, :event_driven)
+  expect hear(edit reader, stamped(0x010, times(105 * ms, 150 * ms, 250 * us)))
+    == ["512: timeout by congestion, 100-130"]
+  reader.declare(watched, every_cycle(10 * ms, expected_from: 1000 * ms))
+  rest = stamped(0x010, times(150_250 * us, 205 * ms, 250 * us))
+  expect hear_all(edit reader, rest, end: 900 * ms) == []
+}
+
+test "a new timer may run out before the old one would have" {
+  var reader = expecting(every_cycle(10 * ms, expected_from: 7000 * ms))
+  reader.advance(100 * ms)
+  reader.declare(watched, every_cycle(10 * ms, expected_from: 100 * ms, timeout: 15 * ms))
+  reader.advance(117 * ms)
+  [episode] = reader.take_episodes() else panic("not one episode")
+  expect episode.finding == :timeout(Timeout { cause: :sender, has_come: false })
+  expect (episode.from, episode.to) == (100 * ms, 115 * ms)
+  expect hear_all(edit reader, [], end: 10_000 * ms) == []
+}
+
+test "a message may be first declared after its frames, and a refusal leaves its timer running" {
   var reader = new_reader()
-  expect hear_all(edit reader, stamped(0x7E8, transfers()), end: 20_000 * ms).size == 10
-
-  reader = new_reader()
-  reader.declare(Id { number: 0x7E8 }, :event_driven)
-  expect hear_all(edit reader, stamped(0x7E8, transfers()), end: 20_000 * ms) == []
-  expect reader.summaries()[0].period is none
+  _ = hear(edit reader, counted(0x200, times(10 * ms, 100 * ms, 10 * ms)))
+  expect reader.declare(
+    watched,
+    every_cycle(10 * ms, expected_from: 100 * ms - 1),
+  ) fails :out_of_order
+  reader.declare(watched, every_cycle(10 * ms, expected_from: 100 * ms))
+  expect reader.declare(
+    watched,
+    every_cycle(10 * ms, expected_from: 500 * ms, timeout: 14 * ms),
+  ) fails :bad_timeout
+  reader.finish(132 * ms)
+  [episode] = reader.take_episodes() else panic("not one episode")
+  expect episode.finding == :timeout(Timeout { cause: :sender, has_come: true })
+  expect (episode.from, episode.to) == (100 * ms, 130 * ms)
+  expect reader.declare(watched, every_cycle(10 * ms, expected_from: 500 * ms)) fails :finished
+  expect reader.declare(watched, :event_driven) fails :finished
 }
 
-test "an event-driven message's counter still shows a loss" {
-  var reader = new_reader(), frames = counted(0x7E8, transfers())
-  frames.remove(5)
-  reader.declare(Id { number: 0x7E8 }, :event_driven)
-  expect hear_all(edit reader, frames, end: 20_000 * ms) == ["2024: 1 lost by sender, 1004-1006"]
-}
-
-test "and a restart" {
-  var reader = expecting(:event_driven)
-  frames = counted(0x200, transfers()[..100]) + counted(0x200, transfers()[100..])
-  expect hear_all(edit reader, frames) == ["512: restart, 1099-2000"]
-}
-
-test "summaries give the longest gap between a message's timestamps, declared or not" {
-  var reader = expecting()
-  _ = hear(edit reader, counted(0x200, [40 * ms]) + stamped(0x100, [5 * ms]))
-  expect reader.summaries().all(each => each.longest_gap is none)
-
-  later = counted(0x200, [50 * ms, 80_005 * us, 90 * ms]) + stamped(0x100, [45 * ms, 46 * ms])
-  _ = hear(edit reader, later)
-  expect reader.summaries().map(each => each.longest_gap) == [some(40 * ms), some(30_005 * us)]
+test "a bad value is refused as that, even if it's out of order too" {
+  var reader = awake_until(100 * ms)
+  expect reader.declare(Id { number: 0x800 }, every_cycle(10 * ms)) fails :bad_id
+  expect reader.declare(watched, every_cycle(10 * ms, expected_from: -1)) fails :bad_time
+  expect reader.declare(watched, every_cycle(10 * ms, timeout: 14 * ms)) fails :bad_timeout
 }

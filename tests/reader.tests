@@ -1,6 +1,7 @@
 import bustiming { Counter, Frame, Id, Reader, Settings, Stretch }
 import ./helpers/bench { burst, cyclic, ms, us }
-import ./helpers/runs { defaults, new_reader, reader_after }
+import ./helpers/runs { defaults, expecting, hear, new_reader, reader_after }
+import ./helpers/timestamps { counted, stamped }
 
 test "each message's period is learned, and they're listed most urgent first" {
   reader =
@@ -68,4 +69,14 @@ test "and only if its error is as long as the frame" {
   } else {
     expect reader.push(frame) succeeds
   }
+}
+
+test "summaries give the longest gap between a message's timestamps, declared or not" {
+  var reader = expecting()
+  _ = hear(edit reader, counted(0x200, [40 * ms]) + stamped(0x100, [5 * ms]))
+  expect reader.summaries().all(each => each.longest_gap is none)
+
+  later = counted(0x200, [50 * ms, 80_005 * us, 90 * ms]) + stamped(0x100, [45 * ms, 46 * ms])
+  _ = hear(edit reader, later)
+  expect reader.summaries().map(each => each.longest_gap) == [some(40 * ms), some(30_005 * us)]
 }

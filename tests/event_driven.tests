@@ -1,12 +1,12 @@
-// A message becomes event-driven during the run, or stops being so.
+// Event-driven messages, and those that become so during the run or stop being so.
 
-import bustiming { Declaration, Irregular }
+import bustiming { Declaration, Id, Irregular }
 import ./helpers/bench { Queued, burst, cyclic, ms, postponed }
 import ./helpers/runs {
   about_watched, at_time, awake_until, every_cycle, expecting, hear, hear_all, new_reader,
   reader_after, told,
 }
-import ./helpers/timestamps { counted, times, transfers, watched }
+import ./helpers/timestamps { counted, stamped, times, transfers, watched }
 
 test "a message that becomes event-driven has no timer and gets no period" {
   frames = counted(0x200, times(10 * ms, 100 * ms, 10 * ms) + transfers())
@@ -104,4 +104,27 @@ test "which isn't learned from the burst that it has just sent" {
   expect hear(edit reader, frames[100..131]) == [] and reader.summaries()[0].period is none
   expect hear(edit reader, frames[131..132]) == [] and reader.summaries()[0].period == 10 * ms
   expect hear_all(edit reader, frames[132..]) == []
+}
+
+test "pauses between diagnostic transfers aren't episodes if the message is event-driven" {
+  var reader = new_reader()
+  expect hear_all(edit reader, stamped(0x7E8, transfers()), end: 20_000 * ms).size == 10
+
+  reader = new_reader()
+  reader.declare(Id { number: 0x7E8 }, :event_driven)
+  expect hear_all(edit reader, stamped(0x7E8, transfers()), end: 20_000 * ms) == []
+  expect reader.summaries()[0].period is none
+}
+
+test "an event-driven message's counter still shows a loss" {
+  var reader = new_reader(), frames = counted(0x7E8, transfers())
+  frames.remove(5)
+  reader.declare(Id { number: 0x7E8 }, :event_driven)
+  expect hear_all(edit reader, frames, end: 20_000 * ms) == ["2024: 1 lost by sender, 1004-1006"]
+}
+
+test "and a restart" {
+  var reader = expecting(:event_driven)
+  frames = counted(0x200, transfers()[..100]) + counted(0x200, transfers()[100..])
+  expect hear_all(edit reader, frames) == ["512: restart, 1099-2000"]
 }
