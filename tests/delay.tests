@@ -1,5 +1,7 @@
+// Late frames, and whether congestion or the sender is blamed.
+
 import bustiming { Delay, Id, Share }
-import ./helpers/bench { Queued, burst, cyclic, healthy, ms, postponed, transmit, us }
+import ./helpers/bench { Queued, burst, frame_time, healthy, ms, postponed, transmit, us }
 import ./helpers/runs { episodes_of, reader_after, story }
 
 expect story(healthy()) == []
@@ -98,17 +100,84 @@ test "an early frame doesn't make the next one late" {
   expect story(postponed(healthy(), 50, 200, -3 * ms)) == []
 }
 
-test "an episode is handed over once, and nothing follows the end of a run" {
-  var reader = reader_after(postponed(healthy(), 50, 51, 3 * ms))
-  expect reader.take_episodes().size == 1 and reader.take_episodes().is_empty()
-  expect reader.finish(1 * ms) fails :out_of_order
-  reader.finish(2000 * ms)
-  expect reader.finish(2000 * ms) fails :finished
-  expect reader.push(transmit(cyclic(5, 3000 * ms, 1, 1))[0]) fails :finished
-}
-
 test "a frame that's nearly a period late doesn't pull the schedule forward" {
   slot = each(96..112)
   queued = postponed(healthy(), slot, slot + 1, 9100 * us) + burst(1, 1_299_900 * us, 3)
   expect story(queued) == ["5: 1 late by sender, {10 * slot}-{10 * slot + 9}"]
+}
+
+test "a late sender is reported once 16 frames have kept the schedule again" {
+  late = postponed(healthy(), 50, 51, 3 * ms)
+  var before = reader_after(late[..66]), after = reader_after(late[..67])
+  expect before.take_episodes().is_empty() and after.take_episodes().size == 1
+}
+
+test "a sender that's late for a long time and recovers is reported" {
+  frames = each(15, 20, 28, 31)
+  expect story(postponed(healthy(), 50, 50 + frames, 3 * ms))
+    == ["5: {frames} late by sender, 500-{493 + 10 * frames}"]
+}
+
+test "a schedule that slips for good is reported, and then relearned" {
+  expect story(postponed(postponed(healthy(), 50, 200, 3 * ms), 150, 151, 2 * ms))
+    == ["5: 32 late by sender, 500-813", "5: 1 late by sender, 1503-1505"]
+}
+
+test "a sender that's late for every third frame is reported each time" {
+  var queued = healthy()
+  for at in 50..200 by 3 { queued[at].at += 3 * ms }
+  expect story(queued).size == 50
+}
+
+test "a sender that's still late when the run ends is reported" {
+  frames = each(1, 10, 16, 17, 25)
+  expect story(postponed(healthy(), 200 - frames, 200, 3 * ms))
+    == ["5: {frames} late by sender, {2000 - 10 * frames}-1993"]
+}
+
+type Slot = Int where 40 <= it < 100
+type Micros = Int where 0 <= it < 8000
+type Frames = Int where 1 <= it <= 40
+
+// A frame of message 5 is postponed, and a burst of another message is queued near it.
+data Upset { slot: Slot, lateness: Micros, lead: Micros, frames: Frames, is_urgent: Bool }
+type Upsets = List<Upset> where it.size <= 6
+
+test "a delay is blamed on congestion just when the wire was held against the message" (
+  upsets: Upsets,
+) {
+  var queued = healthy()
+  for upset in upsets {
+    queued[upset.slot].at = upset.slot * 10 * ms + upset.lateness * us
+    at = upset.slot * 10 * ms + 4 * ms - upset.lead * us
+    queued.append(burst(if upset.is_urgent { 1 } else { 9 }, at, upset.frames))
+  }
+
+  sent = transmit(queued)
+  for episode in episodes_of(queued) {
+    :delay(delay) = episode.finding else continue
+
+    // The frames from the one that ended last before the deadline, up to the late one.
+    first = sent.partition_point(frame => frame.time <= delay.deadline)
+    late = sent.partition_point(frame => frame.time <= delay.sent)
+    expect sent[late].id == episode.id
+    var longest_gap = sent[first].time - frame_time - delay.deadline, was_passed = false
+    var was_surely_passed = false
+    for at in first + 1..=late {
+      longest_gap = max(longest_gap, sent[at].time - frame_time - sent[at - 1].time)
+      if sent[at].id.number > episode.id.number {
+        was_passed = true
+
+        // Timestamp error could hide that it began before the deadline.
+        if sent[at - 1].time > delay.deadline + 5 * us { was_surely_passed = true }
+      }
+    }
+
+    // Stuff bits and timestamp error could hide a gap of 45 us, or seem to make one of 8.
+    if delay.cause is :congestion {
+      expect longest_gap <= 45 * us and not was_surely_passed
+    } else {
+      expect longest_gap > -8 * us or was_passed
+    }
+  }
 }

@@ -1,5 +1,9 @@
+// A sender's period changes, with or without jitter.
+
+import bustiming { Frame }
 import ./helpers/bench { Queued, burst, counted_if, cyclic, healthy, ms, us }
-import ./helpers/runs { story }
+import ./helpers/runs { has_period, new_reader, run_to_end, story, told }
+import ./helpers/timestamps { frames_at, stamped, times }
 
 // Message 5 has a period of 10 ms for 200 frames, and then the gap before each frame is `gap`.
 fn retimed(gap: fn(Int) -> Int) -> List<Queued> {
@@ -62,4 +66,44 @@ test "congestion that grows steadily is no drift" {
 
   expect story(queued).filter(line => line.starts_with("5:"))
     == ["5: 130 late by congestion, 700-1996"]
+}
+
+// 1,000 frames every 10 ms and then 5,000 every 10.1 ms, with the `jitter` added to them in turn.
+fn slowing(jitter: [Int]) -> List<Int> {
+  var stamps =
+    times(10 * ms, 10_000 * ms, 10 * ms) + times(10_010_100 * us, 60_500 * ms, 10_100 * us)
+  for at, edit stamp in stamps { stamp += jitter[at % jitter.size] * us }
+  stamps
+}
+
+// The first episode has to be a drift to 10.1 ms. This tells the rest.
+fn after_drift(frames: [Frame], end: Int? = none) -> List<Text> {
+  var reader = new_reader()
+  episodes = run_to_end(edit reader, frames, end else (frames[frames.size - 1].time + 1 * ms))
+  expect episodes[0].finding is :drift(drift)
+    and (drift.old_period - 10 * ms).abs() <= 10 * us
+    and (drift.new_period - 10_100 * us).abs() <= 10 * us
+  expect has_period(reader, 10_100 * us)
+  told(episodes[1..])
+}
+
+test "a sender that slows while every other frame is a little later has drifted" {
+  expect after_drift(frames_at(slowing([600, 0]), each(true, false))) == []
+}
+
+test "and a late frame is found after that" {
+  var stamps = slowing([600, 0])
+  stamps[4999] += 5 * ms
+  expect after_drift(frames_at(stamps, each(true, false))) == ["512: 1 late by sender, 50399-50404"]
+}
+
+test "so is its dying" {
+  expect after_drift(frames_at(slowing([600, 0]), each(true, false)), end: 65_500 * ms)
+    == ["512: 493 lost by sender, 60499-65500"]
+}
+
+test "with no counter, it has only lost the frames that are missing" {
+  frames = stamped(0x200, slowing([500, 250, 0]))
+  expect after_drift(frames) == []
+  expect after_drift(frames[..5000] + frames[5020..]) == ["512: 20 lost by sender, 50400-50612"]
 }

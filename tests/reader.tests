@@ -1,6 +1,9 @@
+// Which frames a reader accepts, and the episodes, summaries and stretches that it hands back.
+
 import bustiming { Counter, Frame, Id, Reader, Settings, Stretch }
-import ./helpers/bench { burst, cyclic, ms, us }
-import ./helpers/runs { defaults, expecting, hear, new_reader, reader_after }
+import random
+import ./helpers/bench { burst, cyclic, healthy, ms, postponed, transmit, us }
+import ./helpers/runs { defaults, every_cycle, expecting, hear, new_reader, reader_after }
 import ./helpers/timestamps { counted, stamped }
 
 test "each message's period is learned, and they're listed most urgent first" {
@@ -8,15 +11,6 @@ test "each message's period is learned, and they're listed most urgent first" {
     reader_after(cyclic(9, 0, 10 * ms, 80) + cyclic(4, 3 * ms, 25 * ms, 32) + burst(6, 5 * ms, 40))
   learned = reader.summaries().map(each => (Int(each.id.number), each.frames, each.period))
   expect learned == [(4, 32, some(25 * ms)), (6, 40, none), (9, 80, some(10 * ms))]
-}
-
-test "a period takes 32 frames to learn" {
-  expect reader_after(cyclic(1, 0, 10 * ms, 31)).summaries()[0].period is none
-}
-
-test "a counter lets a period be learned while frames are being lost" {
-  lossy = cyclic(1, 0, 10 * ms, 60).filter(each => each.at % (50 * ms) != 0)
-  expect reader_after(lossy).summaries()[0].period == 10 * ms
 }
 
 test "busy stretches are reconstructed" {
@@ -79,4 +73,84 @@ test "summaries give the longest gap between a message's timestamps, declared or
   later = counted(0x200, [50 * ms, 80_005 * us, 90 * ms]) + stamped(0x100, [45 * ms, 46 * ms])
   _ = hear(edit reader, later)
   expect reader.summaries().map(each => each.longest_gap) == [some(40 * ms), some(30_005 * us)]
+}
+
+test "an episode is handed over once, and nothing follows the end of a run" {
+  var reader = reader_after(postponed(healthy(), 50, 51, 3 * ms))
+  expect reader.take_episodes().size == 1 and reader.take_episodes().is_empty()
+  expect reader.finish(1 * ms) fails :out_of_order
+  reader.finish(2000 * ms)
+  expect reader.finish(2000 * ms) fails :finished
+  expect reader.push(transmit(cyclic(5, 3000 * ms, 1, 1))[0]) fails :finished
+}
+
+type Power = Int where 0 <= it <= 61
+type Repeats = Int where 1 <= it <= 50
+
+// Some frames of one message, `2^gap` ns apart plus up to `2^jitter`, whose counter goes up by
+// `step`. It may be declared afresh before them.
+data Spell {
+  is_urgent: Bool,
+  gap: Power,
+  jitter: Power,
+  step: u32?,
+  repeats: Repeats,
+  change: Change,
+}
+
+type Change = same | event_driven | cyclic(CyclePower)
+type Spells = List<Spell> where it.size <= 12
+
+// A cycle time of `2^cycle` ns, from the time `2^from`.
+type CyclePower = Int where 0 <= it <= 40
+data Expectation { cycle: CyclePower, from: Power }
+
+test "no timing or counter is too strange to read" (
+  spells: Spells,
+  seed: u64,
+  is_fast: Bool,
+  expectation: Expectation?,
+  has_changes: Bool,
+) {
+  var reader = Reader(bustiming.default_settings(if is_fast { 1_000_000_000 } else { 500_000 }))
+  if expectation is some(Expectation { cycle, from }) {
+    reader.declare(Id { number: 0 }, every_cycle(1 << cycle, expected_from: 1 << from))
+  }
+
+  var rng = random.new(seed), time = 0, value: u32 = 0
+  for spell in spells {
+    id = Id { number: u32(spell.is_urgent) }
+    match if has_changes { spell.change } else { :same } {
+      :same => {}
+      :event_driven => reader.declare(id, :event_driven)
+      :cyclic(cycle) => reader.declare(id, every_cycle(1 << cycle, expected_from: time))
+    }
+
+    for _ in 0..spell.repeats {
+      gap = (if is_fast { 50 } else { 100 * us }) + (1 << spell.gap) + rng.below(1 << spell.jitter)
+      if gap > 4_000_000_000_000_000_000 - time { continue }
+      time += gap
+      value = value +% (spell.step else 0)
+      counter = spell.step.map(_ => Counter { value, last: u32.max_value() })
+      reader.push(Frame { time, id, length: 0, counter })
+    }
+  }
+
+  reader.finish(4_000_000_000_000_000_000)
+  for episode in reader.take_episodes() {
+    expect episode.from <= episode.to and episode.frames >= 0
+    expect 0 <= episode.traffic.busy <= episode.traffic.to - episode.traffic.from
+  }
+}
+
+test "a period whose error is nearly as long as itself can be read" {
+  var reader = new_reader(), time = 0, value: u32 = 0
+  for at in 0..32 {
+    time += 100 * us + if at < 9 { 1 << 14 } else { 1 << 41 }
+    value += if at < 9 { 15 } else { 2 }
+    counter = Counter { value, last: u32.max_value() }
+    reader.push(Frame { time, id: Id { number: 0 }, length: 0, counter })
+  }
+
+  expect reader.finish(4_000_000_000_000_000_000) succeeds
 }

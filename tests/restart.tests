@@ -1,3 +1,5 @@
+// A sender begins again with no plan, as its counter or its schedule shows.
+
 import bustiming { Counter }
 import ./helpers/bench { Queued, burst, cyclic, healthy, ms, postponed, without_counters }
 import ./helpers/runs { story }

@@ -1,7 +1,11 @@
-import bustiming { Episode, Reader, Settings }
+// Which messages are given a period. One that has none is never called late.
+
+import bustiming { Episode, Frame, Reader, Settings }
 import random
-import ./helpers/bench { Queued, burst, counted_if, cyclic, healthy, ms, postponed, transmit, us }
-import ./helpers/runs { defaults, episodes_of, reader_after, story }
+import ./helpers/bench { Queued, burst, counted_if, cyclic, ms, transmit, us }
+import ./helpers/rig { one_of }
+import ./helpers/runs { defaults, episodes_of, hear, new_reader, reader_after, story }
+import ./helpers/timestamps { frames_at, jittered, times }
 
 // Message 5 keeps its period for `steady` frames. After that each gap is 10 ms, give or take
 // `spread`.
@@ -64,31 +68,39 @@ test "a period that's gained by luck is soon lost, whatever the tolerance and ho
   expect frames_with_period < 10 * 6000 / 3
 }
 
-test "a late sender is reported once 16 frames have kept the schedule again" {
-  late = postponed(healthy(), 50, 51, 3 * ms)
-  var before = reader_after(late[..66]), after = reader_after(late[..67])
-  expect before.take_episodes().is_empty() and after.take_episodes().size == 1
+fn period_after(frames: [Frame]) -> Int? {
+  var reader = new_reader()
+  _ = hear(edit reader, frames)
+  reader.summaries()[0].period
 }
 
-test "a sender that's late for a long time and recovers is reported" {
-  frames = each(15, 20, 28, 31)
-  expect story(postponed(healthy(), 50, 50 + frames, 3 * ms))
-    == ["5: {frames} late by sender, 500-{493 + 10 * frames}"]
+test "a lone message that settles on a period gets it, as it would have from the start" (
+  seed: u64,
+  has_counter: Bool,
+) {
+  var rng = random.new(seed)
+  steady = times(10 * ms, (1 + rng.below(400)) * 10 * ms, 10 * ms)
+  var before = jittered(edit rng, steady, rng.below(2) * rng.below(900 * us))
+  for _ in 0..rng.below(2) * rng.below(150) {
+    before.push(before[before.size - 1] + 1 * ms + rng.below(20 * ms))
+  }
+
+  change = one_of(edit rng, [20, 50, 200, 8000]) * us
+  period = 10 * ms - change + rng.below(2 * change)
+  start = before[before.size - 1] + period + rng.below(2) * rng.below(period)
+  settled = jittered(edit rng, times(start, start + 1000 * period, period), rng.below(period / 12))
+
+  // Jitter makes either measurement a little rough, but the past mustn't add to that.
+  fresh = period_after(frames_at(settled, has_counter)) else return
+  expect period_after(frames_at(before + settled, has_counter)) is some(found)
+    and (found - period).abs() <= max((fresh - period).abs(), period / 1000)
 }
 
-test "a schedule that slips for good is reported, and then relearned" {
-  expect story(postponed(postponed(healthy(), 50, 200, 3 * ms), 150, 151, 2 * ms))
-    == ["5: 32 late by sender, 500-813", "5: 1 late by sender, 1503-1505"]
+test "a period takes 32 frames to learn" {
+  expect reader_after(cyclic(1, 0, 10 * ms, 31)).summaries()[0].period is none
 }
 
-test "a sender that's late for every third frame is reported each time" {
-  var queued = healthy()
-  for at in 50..200 by 3 { queued[at].at += 3 * ms }
-  expect story(queued).size == 50
-}
-
-test "a sender that's still late when the run ends is reported" {
-  frames = each(1, 10, 16, 17, 25)
-  expect story(postponed(healthy(), 200 - frames, 200, 3 * ms))
-    == ["5: {frames} late by sender, {2000 - 10 * frames}-1993"]
+test "a counter lets a period be learned while frames are being lost" {
+  lossy = cyclic(1, 0, 10 * ms, 60).filter(each => each.at % (50 * ms) != 0)
+  expect reader_after(lossy).summaries()[0].period == 10 * ms
 }

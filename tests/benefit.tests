@@ -1,4 +1,5 @@
-// With no counter, nothing shows the frames that a controller drops while it waits for the wire.
+// The benefit of the doubt. With no counter, nothing shows the frames that a controller drops while
+// it waits for the wire.
 
 import bustiming { Episode, Percent, Reader, Settings }
 import random { Rng }
