@@ -73,7 +73,7 @@ test "with jitter, the true period is within the stated error" (seed: u64) {
   expect_honest_error(seed)
 }
 
-test "even if the middle half of the frames happen to scatter very little" {
+test "the stated error holds even if the middle half of the frames happen to scatter very little" {
   expect_honest_error(1308404268474148847)
 }
 

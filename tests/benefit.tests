@@ -47,7 +47,7 @@ test "a late frame is blamed on its sender once the long waits are over" {
     == ["512: 1 late by sender, 3000-3003"]
 }
 
-test "so is one that only ever waits briefly" {
+test "a late frame is blamed on a sender that only ever waits briefly" {
   ahead = [0x100, 0x101, 0x102].flat_map(number => cyclic(u32(number), 0, 10 * ms, 400))
   expect story(postponed(dropper(0, 400), 300, 301, 3 * ms) + ahead)
     == ["512: 1 late by sender, 3000-3003"]
@@ -63,20 +63,20 @@ test "the benefit hides a frame that's no later than the last one waited, for 32
   expect blame(masked(dropper(0, 400), 142) + flood()) == ["512: 1 late by sender, 1420-1423"]
 }
 
-test "it takes a wait of half a period, and no counter" {
+test "the benefit takes a wait of half a period, and no counter" {
   late: List<Text> = ["512: 1 late by sender, 1200-1203"]
   expect blame(masked(dropper(0, 400), 120) + burst(0x10, 1000 * ms - 1, 22)) == []
   expect blame(masked(dropper(0, 400), 120) + burst(0x10, 1000 * ms - 1, 21)) == late
   expect blame(masked(with_overrun(cyclic(0x200, 0, 10 * ms, 400), :drops), 120) + flood()) == late
 }
 
-test "it doesn't hide a frame that's late or lost when timed from the last one" {
+test "the benefit doesn't hide a frame that's late or lost when timed from the last one" {
   expect blame(postponed(dropper(0, 400), 120, 123, 3 * ms) + flood())
     == ["512: 3 late by sender, 1200-1223"]
   expect blame(without(dropper(0, 400), 120, 122) + flood()) == ["512: 2 lost by sender, 1190-1220"]
 }
 
-test "nor a long silence on a wire that had room, whether or not the message comes back" {
+test "the benefit doesn't hide a long silence on a wire that had room, however it ends" {
   back = each(600, 1000)
   [line] = blame(without(dropper(1 * ms, 1000), 500, back) + crowd(400)) else {
     panic("not one episode")

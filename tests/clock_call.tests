@@ -73,7 +73,7 @@ test "a clock call shows that the wire has had room since a flood" {
   expect at_time(edit reader, 1000 * ms) == []
 }
 
-test "but it doesn't take a long frame that's still on the wire for room" {
+test "a clock call doesn't take a long frame that's still on the wire for room" {
   var reader = expecting()
   _ = hear(edit reader, stamped(0x010, times(5 * ms, 29_750 * us, 250 * us)))
   expect at_time(edit reader, 31 * ms) == []

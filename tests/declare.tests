@@ -65,9 +65,10 @@ test "a message can't be expected before the last frame, or declared after finis
   expect reader.declare(watched, declaration) fails :finished
 }
 
-test "a frame that's refused doesn't start the run" {
+test "a message may be expected from before a frame that was refused" {
   var reader = new_reader()
   expect hear(edit reader, stamped(0x100, [-1])) fails :bad_time
+  expect hear(edit reader, stamped(0x800, [5 * ms])) fails :bad_id
   expect reader.declare(watched, every_cycle(10 * ms)) succeeds
 }
 
@@ -82,7 +83,7 @@ test "summaries give each message's declaration, whether or not it came" {
   ]
 }
 
-test "a timeout that's ready stays so, and the same silence can have another" {
+test "a timeout that's ready outlives a declaration, and the same silence can have another" {
   var reader = awake_until(100 * ms)
   reader.advance(200 * ms)
   reader.declare(watched, every_cycle(10 * ms, expected_from: 300 * ms))
@@ -90,7 +91,7 @@ test "a timeout that's ready stays so, and the same silence can have another" {
     == ["512: timeout by sender, 100-130", "512: timeout by sender, 300-330"]
 }
 
-test "a timer that's waiting for the wire to have room is dropped too" {
+test "a declaration drops a timer that's waiting for the wire to have room" {
   var reader = awake_until(100 * ms)
   reader.declare(Id { number: 0x010 }, :event_driven)
   expect hear(edit reader, stamped(0x010, times(105 * ms, 150 * ms, 250 * us)))
@@ -131,7 +132,7 @@ test "a message may be first declared after its frames, and a refusal leaves its
   expect reader.declare(watched, :event_driven) fails :finished
 }
 
-test "a bad value is refused as that, even if it's out of order too" {
+test "a declaration is refused for its bad value, even if it's out of order too" {
   var reader = awake_until(100 * ms)
   expect reader.declare(Id { number: 0x800 }, every_cycle(10 * ms)) fails :bad_id
   expect reader.declare(watched, every_cycle(10 * ms, expected_from: -1)) fails :bad_time

@@ -91,18 +91,18 @@ test "a sender that slows while every other frame is a little later has drifted"
   expect after_drift(frames_at(slowing([600, 0]), each(true, false))) == []
 }
 
-test "and a late frame is found after that" {
+test "a late frame is found after a jittery sender has drifted" {
   var stamps = slowing([600, 0])
   stamps[4999] += 5 * ms
   expect after_drift(frames_at(stamps, each(true, false))) == ["512: 1 late by sender, 50399-50404"]
 }
 
-test "so is its dying" {
+test "a jittery sender that drifts and then dies has lost frames" {
   expect after_drift(frames_at(slowing([600, 0]), each(true, false)), end: 65_500 * ms)
     == ["512: 493 lost by sender, 60499-65500"]
 }
 
-test "with no counter, it has only lost the frames that are missing" {
+test "with no counter, a jittery sender that drifts has only lost the frames that are missing" {
   frames = stamped(0x200, slowing([500, 250, 0]))
   expect after_drift(frames) == []
   expect after_drift(frames[..5000] + frames[5020..]) == ["512: 20 lost by sender, 50400-50612"]

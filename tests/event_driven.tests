@@ -17,7 +17,7 @@ test "a message that becomes event-driven has no timer and gets no period" {
     == [(1010, none, some(Declaration.event_driven))]
 }
 
-test "if it had a period, one episode says that it has lost it" {
+test "a message that becomes event-driven loses its period, and one episode says so" {
   frames = counted(0x200, times(10 * ms, 1000 * ms, 10 * ms) + transfers())
   var reader = each(new_reader(), expecting())
   _ = hear(edit reader, frames[..100])
@@ -31,7 +31,7 @@ test "if it had a period, one episode says that it has lost it" {
   expect hear_all(edit reader, frames[100..], end: 20_000 * ms) == []
 }
 
-test "that episode spans a silence before the declaration, whose timeout stays ready" {
+test "becoming event-driven in a silence gives an episode that spans it, and keeps its timeout" {
   var reader = awake_until(1000 * ms)
   reader.advance(5000 * ms)
   reader.declare(watched, :event_driven)
@@ -39,7 +39,7 @@ test "that episode spans a silence before the declaration, whose timeout stays r
     == ["512: timeout by sender, 1000-1030", "512: lost its period of 10000 us, 1009-5000"]
 }
 
-test "its counter and its longest gap carry on" {
+test "a message that becomes event-driven keeps its counter and its longest gap" {
   var reader = awake_until(100 * ms)
   reader.declare(watched, :event_driven)
   later = counted(0x200, times(80 * ms, 106 * ms, 2 * ms))[12..] + counted(0x200, [110 * ms])
@@ -56,22 +56,22 @@ fn cut_short(queued: [Queued]) -> List<Text> {
   about_watched(ready)
 }
 
-test "a delay that's confirmed is reported, though it was still going on" {
+test "becoming event-driven reports a delay that's confirmed, though it was still going on" {
   expect cut_short(cyclic(0x200, 0, 10 * ms, 100) + burst(1, 989 * ms, 20))
     == ["512: 1 late by congestion, 990-993", "512: lost its period of 10000 us, 993-993"]
 }
 
-test "one that's still in doubt is only part of the lost period" {
+test "becoming event-driven makes a delay that's still in doubt part of the lost period" {
   expect cut_short(postponed(cyclic(0x200, 0, 10 * ms, 100), 95, 96, 3 * ms))
     == ["512: lost its period of 10000 us, 950-990"]
 }
 
-test "but a long outage stands" {
+test "a long outage stands when its message becomes event-driven" {
   expect cut_short(postponed(cyclic(0x200, 0, 10 * ms, 100), 95, 100, 1000 * ms))
     == ["512: restart, 940-1950", "512: lost its period of 10000 us, 950-1990"]
 }
 
-test "a drift is reported as it was, and a later period isn't another" {
+test "becoming event-driven reports a drift as it was, and a later period isn't another" {
   stamps = times(12 * ms, 1200 * ms, 12 * ms) + times(1211 * ms, 2300 * ms, 11 * ms)
   frames = counted(0x200, stamps + times(2310 * ms, 6000 * ms, 10 * ms))
   var reader = new_reader()
@@ -96,7 +96,7 @@ test "an event-driven message that becomes cyclic gets a period and a timer" {
   expect reader.summaries()[0].period == 10 * ms
 }
 
-test "which isn't learned from the burst that it has just sent" {
+test "a message that becomes cyclic doesn't learn its period from the burst that it just sent" {
   frames = counted(0x200, times(1 * ms, 100 * ms, 1 * ms) + times(101 * ms, 2000 * ms, 10 * ms))
   var reader = expecting(:event_driven)
   _ = hear(edit reader, frames[..100])
@@ -123,7 +123,7 @@ test "an event-driven message's counter still shows a loss" {
   expect hear_all(edit reader, frames, end: 20_000 * ms) == ["2024: 1 lost by sender, 1004-1006"]
 }
 
-test "and a restart" {
+test "an event-driven message's counter still shows a restart" {
   var reader = expecting(:event_driven)
   frames = counted(0x200, transfers()[..100]) + counted(0x200, transfers()[100..])
   expect hear_all(edit reader, frames) == ["512: restart, 1099-2000"]

@@ -121,11 +121,11 @@ test "a healthy message keeps a rough period if it waits just too long to be lea
   expect_no_blame(7, 1, 6, 60, is_in_step: true, has_jitter: false)
 }
 
-test "or if its waits are short, but long beside a tight tolerance" {
+test "a healthy message keeps its period if its waits are short, but long beside the tolerance" {
   expect_no_blame(1011, 2, 3, 46, is_in_step: each(true, false), has_jitter: each(true, false))
 }
 
-test "or if the run ends just before it would have been learned afresh" {
+test "a healthy message keeps its period if the run ends just before it would be learned afresh" {
   expect_no_blame(412_862, 22, 5, 77, is_in_step: false, has_jitter: false)
 }
 
@@ -212,12 +212,12 @@ test "no sender that keeps to the plan has a wrong cycle or is blamed for a time
   expect blame_in_plan(seed, tolerance, load) == []
 }
 
-test "not if an earlier cycle's period lives on, because the frames wait" {
+test "a sender that keeps to the plan isn't blamed if waits keep an earlier period alive" {
   (seed, tolerance, load) = each((192, 18, 35), (15_166, 17, 25), (20_465, 16, 34), (4991, 17, 48))
   expect blame_in_plan(u64(seed), tolerance, load) == []
 }
 
-test "or if it then sleeps, and wakes with a new schedule" {
+test "a sender that keeps to the plan isn't blamed if it sleeps while an earlier period lives on" {
   (seed, tolerance, load) = each((3469, 20, 52), (8662, 13, 49), (16_689, 15, 28), (16_775, 1, 46))
   expect blame_in_plan(u64(seed), tolerance, load) == []
 }

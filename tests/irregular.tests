@@ -17,7 +17,7 @@ test "a sender that's unevenly late is reported once, however long that lasts" {
   expect episode.from / ms == 2000
 }
 
-test "after 80 frames that's a delay, and after 81 it's a lost period" {
+test "80 unevenly late frames are a delay, and 81 are a lost period" {
   expect story(struggling(80, 200)) == ["512: 80 late by sender, 2000-2797"]
   expect story(struggling(81, 200)) == ["512: lost its period of 10000 us, 2000-2950"]
 }
@@ -54,14 +54,14 @@ test "each time that the period is lost is an episode" {
   ]
 }
 
-test "it takes in an earlier late frame only if that hasn't been reported" {
+test "a lost period takes in an earlier late frame only if that hasn't been reported" {
   expect story(postponed(struggling(200, 0), 190, 191, 3 * ms))
     == ["512: lost its period of 10000 us, 1900-2857"]
   expect story(postponed(struggling(200, 0), 180, 181, 3 * ms))
     == ["512: 1 late by sender, 1800-1803", "512: lost its period of 10000 us, 2000-2954"]
 }
 
-test "it doesn't take in the frames that were lost to congestion just before" {
+test "a lost period doesn't take in the frames that were lost to congestion just before" {
   queued = without(struggling(200, 0), 151, 200) + burst(1, 1499 * ms, 2160)
   expect story(without_counters(queued)).any(line => line.contains("period of 10000 us, 2000-"))
 }

@@ -63,7 +63,7 @@ test "frames that are replaced while they wait for the wire are lost to congesti
   expect episodes_of(queued)[0].traffic.shares[0].id == Id { number: 1 }
 }
 
-test "so are frames that are dropped while an older one waits" {
+test "frames that are dropped while an older one waits are lost to congestion" {
   queued = without(healthy(), 51, 54) + burst(1, 499 * ms, 150)
   expect story(queued) == ["5: 1 late by congestion, 500-533", "5: 3 lost by congestion, 510-540"]
 }
@@ -80,7 +80,7 @@ test "a message that falls silent is lost until the end of the run" {
   expect story(healthy()[..20] + other) == []
 }
 
-test "so is one that was late by uneven amounts just before" {
+test "a message that's unevenly late and then falls silent is lost until the end of the run" {
   var struggling = cyclic(5, 0, 10 * ms, 100)
   for at in 80..100 { struggling[at].at += (3 + at * at % 5) * ms }
   expect story(struggling + cyclic(9, 0, 10 * ms, 200)) == ["5: 98 lost by sender, 994-1990"]
@@ -111,7 +111,7 @@ test "congestion explains a loss before a period has been learned, and it's no r
   expect episode.finding == :loss(Loss { cause: :congestion, missing, is_counted: true })
 }
 
-test "but not if it was too short" {
+test "congestion that was too short doesn't explain a loss before a period has been learned" {
   expect story(without(healthy()[..25], 6, 9) + burst(1, 49 * ms, 60))
     == ["5: 3 lost by sender, 62-90"]
 }

@@ -34,7 +34,7 @@ test "a sender that changes to its new cycle time has only drifted" {
   expect hear_all(edit reader, frames[200..]) == ["512: drift from 10000 to 50000 us, 2049-3599"]
 }
 
-test "one that doesn't has a wrong cycle at its 100th frame" {
+test "a sender that ignores its new cycle time has a wrong cycle at its 100th frame" {
   frames = two_speeds(10 * ms, 10 * ms)
   var reader = expecting()
   expect hear(edit reader, frames[..200]) == []
@@ -47,7 +47,7 @@ test "one that doesn't has a wrong cycle at its 100th frame" {
   expect hear_all(edit reader, frames[300..]) == []
 }
 
-test "so does one that's only just too fast or too slow, though each of its frames waits" {
+test "a sender that only just misses its new cycle time has a wrong cycle, though it always waits" {
   gap = each(8500 * us, 11_500 * us)
   own = cyclic(0x200, 0, gap, 400)
   ahead = own.flat_map(queued => burst(1, queued.at, 8))
@@ -60,7 +60,7 @@ test "so does one that's only just too fast or too slow, though each of its fram
   expect wrong_at(edit reader, frames[9 * 200..]) == [frames[9 * 300 - 1].time / ms]
 }
 
-test "a sender that changes late has none, if its last 16 frames keep the new cycle" {
+test "a sender that changes late has no wrong cycle, if its last 16 frames keep the new one" {
   (slow_from, wrong) = each((284, 0), (285, 0), (286, 1))
   change = slow_from * 10 * ms
   frames =
@@ -71,7 +71,7 @@ test "a sender that changes late has none, if its last 16 frames keep the new cy
   expect wrong_at(edit reader, frames[200..]).size == wrong
 }
 
-test "a run that ends before the 100th frame has none" {
+test "a run that ends before the 100th frame of a new cycle time has no wrong cycle" {
   frames = two_speeds(10 * ms, 10 * ms)
   var reader = expecting()
   _ = hear(edit reader, frames[..200])
@@ -89,7 +89,7 @@ test "declaring the same cycle time again allows no second wrong cycle" {
   expect hear_all(edit reader, frames[100..]) == []
 }
 
-test "but a new one does, even if it's changed straight back" {
+test "a new cycle time allows a second wrong cycle, even if it's changed straight back" {
   frames = two_speeds(20 * ms, 20 * ms)
   var reader = expecting()
   expect wrong_at(edit reader, frames[..100]) == [640]
@@ -101,7 +101,7 @@ test "but a new one does, even if it's changed straight back" {
   expect wrong_at(edit reader, frames[100..]) == [4000]
 }
 
-test "the same cycle time doesn't start the wait, end it or start it afresh" {
+test "the same cycle time doesn't start the wait for a wrong cycle, end it or start it afresh" {
   (first, at) = each((every_cycle(10 * ms), 640), (every_cycle(50 * ms), 2200))
   frames = two_speeds(20 * ms, 20 * ms)
   var reader = expecting(first)
@@ -112,7 +112,7 @@ test "the same cycle time doesn't start the wait, end it or start it afresh" {
   expect wrong_at(edit reader, frames[20..]) == [at]
 }
 
-test "a message that had no cycle time waits too, but only if it has had frames" {
+test "a first cycle time starts the wait for a wrong cycle, if the message has had frames" {
   (before, at) = each((0, 640), (1, 2020), (50, 3000))
   frames = two_speeds(20 * ms, 20 * ms)
   var reader = each(new_reader(), expecting(:event_driven), expecting(every_cycle(50 * ms)))
@@ -150,11 +150,11 @@ test "twenty frames at a declared cycle of 1 s are neither late nor lost" {
   expect faults_among(frames_at(slow_spell(each(40_100, 40_137) * ms), each(true, false))) == []
 }
 
-test "not even if the run ends among them" {
+test "the frames of a brief mode are neither late nor lost if the run ends among them" {
   expect faults_among(frames_at(slow_spell(), each(true, false))[..each(201..=220)]) == []
 }
 
-test "a frame that the counter shows to be missing is still lost" {
+test "a frame of a brief mode that the counter shows to be missing is still lost" {
   var frames = counted(0x200, slow_spell())
   slot = each(200..219)
   frames.remove(slot)
@@ -162,7 +162,7 @@ test "a frame that the counter shows to be missing is still lost" {
   expect line.starts_with("512: 1 lost by sender") and line.ends_with("-{(slot - 178) * 1000 - 1}")
 }
 
-test "with no declarations, the same frames are late or lost" {
+test "the frames of a brief mode that wasn't declared are late or lost" {
   (has_counter, line) = each((true, "512: 20 late by sender"), (false, "512: 180 lost by sender"))
   var reader = new_reader()
   [found] =
@@ -170,7 +170,7 @@ test "with no declarations, the same frames are late or lost" {
   expect found.starts_with(line)
 }
 
-test "a late frame is found once the sender is back on a schedule" {
+test "a late frame is found after a brief mode, once the sender is back on a schedule" {
   (back, slot) = each((40_100, 20), (40_137, 40))
   var stamps = slow_spell(back * ms)
   stamps[220 + slot] += 30 * ms
@@ -179,7 +179,7 @@ test "a late frame is found once the sender is back on a schedule" {
     == ["512: 1 late by sender, {due}-{due + 30}"]
 }
 
-test "so is one that came just before the change" {
+test "a late frame that came just before a change of mode is found" {
   var stamps = slow_spell()
   stamps[195] += 30 * ms
   expect faults_among(frames_at(stamps, each(true, false)))
@@ -290,7 +290,7 @@ test "a sender that keeps to each declared mode is only blamed for frames that a
   expect_only_missing_frames(seed, has_counter)
 }
 
-test "nor has it lost its period if the run ends after several brief ones" {
+test "a sender hasn't lost its period if the run ends after several brief modes" {
   expect_only_missing_frames(8733409905465639671, has_counter: true)
 }
 

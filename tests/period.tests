@@ -23,7 +23,10 @@ test "a message with no stable period is never called late" (seed: u64, has_coun
   expect story(counted_if(has_counter, queued)) == []
 }
 
-test "nor is one that turns irregular, and it loses its period" (seed: u64, has_counter: Bool) {
+test "a message that turns irregular isn't called late, and loses its period" (
+  seed: u64,
+  has_counter: Bool,
+) {
   queued = wandering(seed, 100, 8 * ms)
   [episode] = episodes_of(counted_if(has_counter, queued)) else { panic("not one episode") }
 
@@ -31,7 +34,9 @@ test "nor is one that turns irregular, and it loses its period" (seed: u64, has_
   expect reader_after(queued).summaries()[0].period is none
 }
 
-test "nor is one that's timed from its last frame, and wanders a little each time" (seed: u64) {
+test "a message that's timed from its last frame, and wanders a little, isn't called late" (
+  seed: u64,
+) {
   expect not story(wandering(seed, 1, 400 * us)).any(line => line.contains("late"))
 }
 
@@ -39,7 +44,7 @@ fn delays_among(episodes: [Episode]) -> Int {
   episodes.count(episode => episode.id.number == 5 and episode.finding is :delay(_))
 }
 
-test "one whose gaps vary by just over the tolerance is seldom called late" {
+test "a message whose gaps vary by just over the tolerance is seldom called late" {
   set_time_limit(120s)
   delays =
     List.filled_by(100, seed => delays_among(episodes_of(wandering(u64(seed), 1, 1200 * us, 6001))))

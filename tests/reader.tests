@@ -53,7 +53,7 @@ test "frames may have the same timestamp if the clock is rough enough" {
   expect reader.stretches(5 * ms, 6 * ms) == [Stretch { from: 5 * ms, to: 6 * ms, frames: 2 }]
 }
 
-test "and only if its error is as long as the frame" {
+test "two frames may share a timestamp only if its error is as long as the frame" {
   timestamp_error = each(0, 222 * us - 1, 222 * us)
   var reader = Reader(Settings { ..defaults, timestamp_error })
   frame = Frame { time: 1 * ms, id: Id { number: 1 }, length: 8 }

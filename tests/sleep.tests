@@ -63,7 +63,7 @@ test "a short planned sleep is a restart, though the counter carries on" {
   expect planned(napping(), each(45_000, 46_000) * ms) == ["512: restart, 39999-45499"]
 }
 
-test "and a frame that's late for the new schedule is found" {
+test "a frame that's late for the schedule on which its message woke is found" {
   var stamps = napping()
   stamps[99] += 300 * ms
   expect planned(stamps, 45_000 * ms)
@@ -85,14 +85,14 @@ test "a message isn't late if its first frame after a silence has to wait" {
   expect hear_all(edit reader, frames[100..]) == ["512: 250 lost by sender, 1980-7006"]
 }
 
-test "nor if it comes back from a loss on a new schedule" {
+test "a message isn't late if it comes back from a loss on a new schedule" {
   (missing, has_counter) = each((1, false), (1, true), (5, true))
   queued = without(postponed(cyclic(5, 0, 10 * ms, 200), 50, 200, 3 * ms), 50, 50 + missing)
   expect story(counted_if(has_counter, queued))
     == ["5: {missing} lost by sender, 490-{503 + 10 * missing}"]
 }
 
-test "or if the run ends before a second frame can show which schedule that is" {
+test "the first frame after a loss isn't late if the run ends before a second" {
   expect story(without(postponed(cyclic(5, 0, 10 * ms, 53), 52, 53, 3 * ms), 50, 52))
     == ["5: 2 lost by sender, 490-523"]
 }
@@ -143,7 +143,7 @@ test "a silence is one episode, and then only a frame that leaves the new schedu
   expect_clean_waking(seed, counting, is_planned or counting is :stands_still, has_to_wait)
 }
 
-test "even if the error in its old schedule, or a frame lost in the wait, could explain the new one" {
+test "a message is judged by the schedule that it woke on, even if the old one could explain it" {
   expect_clean_waking(u64(each(17, 1_245_216)), :absent, is_planned: false, has_to_wait: true)
 }
 

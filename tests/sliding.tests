@@ -28,7 +28,7 @@ test "a clock that slows by 0.1% has only its delays by congestion" {
   expect has_period(reader, 10_010 * us)
 }
 
-test "and a frame that's really late afterward is found" {
+test "a frame that's really late is found after its sender has slid through traffic" {
   late = postponed(sliding(), 799, 800, 3 * ms)
   own = each(late, without_counters(late))
   var reader = new_reader()
@@ -37,7 +37,7 @@ test "and a frame that's really late afterward is found" {
   expect has_period(reader, 10_010 * us)
 }
 
-test "so is one that follows a single long wait" {
+test "a frame that's really late is found after a single long wait" {
   late = postponed(cyclic(0x200, 10 * ms, 10 * ms, 200), 100, 101, 3 * ms)
   var reader = new_reader()
   lines =
@@ -91,10 +91,13 @@ fn expect_no_loss(seed: u64, has_counter: Bool) {
   }
 }
 
-test "with no counter, one that slides a whole period between schedules has lost nothing" {
+test "with no counter, a sender that slides a whole period between schedules has lost nothing" {
   expect_no_loss(u64(each(64, 185, 212, 542, 563)), has_counter: false)
 }
 
-test "nor is any of them blamed for a loss" (seed: u64, has_counter: Bool) {
+test "no sender whose period changes by up to 2% is blamed for a loss" (
+  seed: u64,
+  has_counter: Bool,
+) {
   expect_no_loss(seed, has_counter)
 }

@@ -77,35 +77,35 @@ test "a message that's kept off the wire times out by congestion" {
   expect flooded(flood(0x010, 105_000, 205_000), [205_250 * us]) == [crowded_out]
 }
 
-test "its timer starts again when the wire has room, and then blames the sender" {
+test "after congestion a timer starts again when the wire has room, and then blames the sender" {
   after = each(List<Frame>(), flood(0x700, 205_250, 300_000), flood(0x010, 206_000, 300_000))
   expect flooded(flood(0x010, 105_000, 205_000) + after)
     == [crowded_out, "512: timeout by sender, 205-235"]
 }
 
-test "unless it comes in time" {
+test "a message that comes in time once the wire has room has no second timeout" {
   (back, episodes) = each((235_005 * us, 1), (235_006 * us, 2))
   expect flooded(flood(0x010, 105_000, 205_000), [back]).size == episodes
 }
 
-test "less urgent traffic doesn't excuse a sender" {
+test "less urgent traffic doesn't excuse a sender's timeout" {
   expect flooded(flood(0x700, 105_000, 205_000), [205_250 * us]) == [silent]
   expect flooded(flood(0x700, 105_000, 205_000)) == [silent]
 }
 
-test "the wire has to be held from a cycle plus the tolerance after the start" {
+test "a timeout by congestion needs the wire held from a cycle plus the tolerance after its start" {
   // A frame can have begun 275 us before its timestamp.
   (first, episode) = each((111_275, crowded_out), (111_276, silent))
   expect flooded(flood(0x010, first, first + 30_000), [(first + 30_250) * us]) == [episode]
 }
 
-test "which one less urgent frame may do, if it had begun by then" {
+test "one less urgent frame counts toward a timeout by congestion, if it had begun in time" {
   (first, episode) = each((111_275, crowded_out), (111_276, silent))
   traffic = flood(0x700, first, first) + flood(0x010, first + 250, first + 30_000)
   expect flooded(traffic, [(first + 30_250) * us]) == [episode]
 }
 
-test "and until the timeout's end, which the message's own frame may do" {
+test "a timeout by congestion needs the wire held to its end, if only by the message's own frame" {
   expect flooded(flood(0x010, 105_000, 130_000), [135 * ms]) == [crowded_out]
   expect flooded(flood(0x010, 104_999, 129_999), [135 * ms]) == [silent]
   expect flooded(flood(0x010, 104_999, 129_999), [130_249 * us]) == [crowded_out]

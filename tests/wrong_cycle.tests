@@ -35,7 +35,7 @@ test "a wrong cycle is reported once, as soon as the period is learned" {
   expect hear_all(edit reader, frames[32..]) == []
 }
 
-test "a period may differ by the tolerance, and by the error in measuring it" {
+test "a period may differ from its cycle time by the tolerance, and by the error in measuring it" {
   (gap, episodes) = each((10_900, 0), (11_003, 0), (11_004, 1), (9100, 0), (8997, 0), (8996, 1))
   var reader = expecting()
   expect hear_all(edit reader, in_spells([(gap, 31)])).size == episodes
@@ -43,7 +43,7 @@ test "a period may differ by the tolerance, and by the error in measuring it" {
   expect hear_all(edit reader, in_spells([(10_900, 199)])) == []
 }
 
-test "the tolerance is the one in the settings" {
+test "the tolerance for a wrong cycle is the one in the settings" {
   (tolerance_percent, gap, episodes) = each((1, 10_099, 0), (1, 10_110, 1), (25, 12_499, 0))
   var reader = Reader(Settings { ..defaults, tolerance_percent })
   reader.declare(watched, every_cycle(10 * ms))
@@ -58,12 +58,12 @@ test "a period that drifts out of the tolerance is a drift and a wrong cycle" {
   ]
 }
 
-test "there's no second until the period has been within the tolerance" {
+test "there's no second wrong cycle until the period has been within the tolerance" {
   (between, episodes) = each((10_000, 2), (11_000, 2), (11_001, 1), (8000, 1), (20_000, 1))
   expect wrong_cycles(in_spells([(12_000, 100), (between, 300), (13_000, 100)])).size == episodes
 }
 
-test "losing the period doesn't allow a second" {
+test "losing the period doesn't allow a second wrong cycle" {
   uneven = List.filled_by(200, at => (3000 + at * at * 7919 % 20_000, 1))
   var reader = expecting()
   story = hear_all(edit reader, in_spells([(12_000, 100)] + uneven + [(12_000, 100)]))
@@ -71,7 +71,7 @@ test "losing the period doesn't allow a second" {
   expect story.count(line => line.contains("cycle of")) == 1
 }
 
-test "a period that's learned as the run ends is compared too" {
+test "a period that's learned as the run ends can be a wrong cycle" {
   expect wrong_cycles(in_spells([(10_000, 199), (12_000, 20)]))
     == ["512: cycle of 12000 for 10000 us, 2059-2240"]
 }
@@ -113,13 +113,13 @@ test "a healthy sender that drops whole turns of its counter has no wrong cycle"
   expect wrong_cycles(transmit(own + turns + later)) == []
 }
 
-test "but a long flood doesn't hide a sender that's too slow when the wire has room" {
+test "a long flood doesn't hide a sender that's too slow when the wire has room" {
   own = with_overrun(cyclic(0x200, 0, 20 * ms, 100), :drops)
   expect wrong_cycles(transmit(own + burst(1, 200 * ms - 1, 900)))
     == ["512: cycle of 20000 for 10000 us, 0-820"]
 }
 
-test "nor do waits that are too short to hide a turn" {
+test "waits that are shorter than a turn of its counter don't hide a sender that's too slow" {
   ahead = times(0, 1200 * ms, 12 * ms).flat_map(at => burst(1, at, 13))
   expect wrong_cycles(transmit(cyclic(0x200, 0, 12 * ms, 100) + ahead))
     == ["512: cycle of 12000 for 10000 us, 2-375"]
