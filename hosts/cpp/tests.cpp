@@ -164,6 +164,20 @@ void periods_and_stretches_match_the_bench() {
   EXPECT(at == sent.size());
 }
 
+// Runs the bench, and pushes the frames that end by `heard_until`. It finishes with the last of them,
+// and returns them all.
+std::vector<Sent> run_to_end(Reader &reader, const std::vector<Sender> &senders, int64_t end, const Bus &bus = {},
+                             int64_t heard_until = INT64_MAX) {
+  std::vector<Sent> sent;
+  run(senders, end, seed, [&](const Sent &each) {
+    if (each.frame.time > heard_until) return;
+    reader.push(each.frame);
+    sent.push_back(each);
+  }, bus);
+  reader.finish(sent.back().frame.time);
+  return sent;
+}
+
 // Whatever is said of a delay has to agree with when frames were really queued and sent.
 void check_blame(const bustiming::Episode &episode, const std::vector<Sent> &sent) {
   const bustiming_Delay &delay = episode.finding.delay;
@@ -189,12 +203,7 @@ void check_blame(const bustiming::Episode &episode, const std::vector<Sent> &sen
 // Their lists of shares aren't kept.
 std::vector<bustiming::Episode> faults_found(const std::vector<Sender> &senders, int64_t end) {
   Reader reader(bustiming::default_settings(bit_rate));
-  std::vector<Sent> sent;
-  run(senders, end, seed, [&](const Sent &each) {
-    reader.push(each.frame);
-    sent.push_back(each);
-  });
-  reader.finish(sent.back().frame.time);
+  std::vector<Sent> sent = run_to_end(reader, senders, end);
 
   std::vector<bustiming::Episode> found;
   for (bustiming::Episode episode : reader.take_episodes()) {
@@ -361,6 +370,14 @@ bool blames_congestion(const bustiming_Finding &finding) {
          (finding.kind == bustiming_Finding_loss && finding.loss.cause == bustiming_Cause_congestion);
 }
 
+Findings take_all_but_congestion(Reader &reader) {
+  Findings found;
+  for (const auto &episode : reader.take_episodes()) {
+    if (!blames_congestion(episode.finding)) found.insert({episode.id.number, episode.finding.kind});
+  }
+  return found;
+}
+
 // What's found in a run, apart from what's blamed on congestion. The car's own messages are declared,
 // with the shortest timeouts that are allowed.
 Findings blamed_on_senders(const std::vector<Sender> &senders, int64_t end, const bustiming::Settings &settings) {
@@ -369,19 +386,8 @@ Findings blamed_on_senders(const std::vector<Sender> &senders, int64_t end, cons
     if (sender.id >= 0x100) reader.declare_cyclic(id_of(sender), sender.period, (3 * sender.period + 1) / 2, 0);
   }
 
-  int64_t last = 0;
-  run(senders, end, seed, [&](const Sent &each) {
-    if (each.frame.time > end) return;
-    reader.push(each.frame);
-    last = each.frame.time;
-  });
-  reader.finish(last);
-
-  Findings found;
-  for (const auto &episode : reader.take_episodes()) {
-    if (!blames_congestion(episode.finding)) found.insert({episode.id.number, episode.finding.kind});
-  }
-  return found;
+  run_to_end(reader, senders, end, Bus{}, end);
+  return take_all_but_congestion(reader);
 }
 
 // For up to 45 seconds the wire is flooded, or is so full that messages only get through now and then.
@@ -451,18 +457,8 @@ void a_mixed_car_is_read_with_other_settings() {
   for (int64_t at : {200 * ms, 5 * second}) senders.push_back(burst(0x10, at, 200));
 
   Reader reader(settings);
-  int64_t end = 0;
-  run(senders, 40 * second, seed, [&](const Sent &each) {
-    reader.push(each.frame);
-    end = each.frame.time;
-  }, bus);
-  reader.finish(end);
-
-  Findings found;
-  for (const auto &episode : reader.take_episodes()) {
-    if (!blames_congestion(episode.finding)) found.insert({episode.id.number, episode.finding.kind});
-  }
-  EXPECT(found == planted);
+  int64_t end = run_to_end(reader, senders, 40 * second, bus).back().frame.time;
+  EXPECT(take_all_but_congestion(reader) == planted);
 
   int64_t remembered = 0;
   for (const auto &stretch : reader.stretches(0, end)) remembered += stretch.frames;
