@@ -47,12 +47,12 @@ bool is_fast_enough(const Scene &scene) {
   std::vector<bustiming::Frame> frames;
   run(senders, 60 * second, 1, [&](const Sent &each) { frames.push_back(each.frame); });
 
-  // Whatever else the machine is doing can only add time, so the best of several tries counts.
-  double plain = 1e9, declared = 1e9;
-  for (int tries = 0; tries < 9; tries++) {
-    plain = std::min(plain, seconds_to_read(scene, frames, false));
-    declared = std::min(declared, seconds_to_read(scene, frames, true));
-  }
+  // The machine's own speed comes and goes, so each try times the two runs back to back. The try
+  // with the median ratio counts.
+  std::vector<std::pair<double, double>> tries(21);
+  for (auto &times : tries) times = {seconds_to_read(scene, frames, false), seconds_to_read(scene, frames, true)};
+  std::sort(tries.begin(), tries.end(), [](auto a, auto b) { return a.second / a.first < b.second / b.first; });
+  auto [plain, declared] = tries[tries.size() / 2];
   double scale = 1e9 / double(frames.size());
   std::printf("%s: %.0f ns a frame, and %.0f with declarations\n", scene.name, plain * scale, declared * scale);
   return declared <= 1.5 * plain;
