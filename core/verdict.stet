@@ -195,7 +195,7 @@ pub fn judge_by_schedule(
   if slot == 0 { return Verdict { slots: 0, loss } }
 
   // If the counter shows that nothing is missing, the frame is late however well it suits a slot.
-  owed = if step is :next { min(slot, latest_owed(schedule, previous)) } else { slot }
+  owed = if step is :next and slot > 1 { min(slot, latest_owed(schedule, previous)) } else { slot }
 
   // A gap that only the timing shows may mean that the period has grown.
   is_bare_gap = loss is some(Loss { cause: :sender, is_counted: false, .. })
@@ -272,6 +272,8 @@ fn choose_slot(slots: Slots, step: Step) -> Int {
 }
 
 fn is_restart(schedule: Schedule, previous: Previous, wait: Wait, slot: Int, step: Step) -> Bool {
+  // Most frames come in the very next slot, which only a counter can show to be a restart.
+  if slot <= 1 and step is not :jump(_) { return false }
   passed_over = slot - latest_owed(schedule, previous)
   was_silent = passed_over >= silent_periods
 
