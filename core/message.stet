@@ -407,7 +407,7 @@ fn Message.settle(edit self, take ruling: Ruling, wire: Wire) {
   claim @is_review_of(old self) and @history == old @history
 
   // This goes by the doubt and the old period, so it comes first.
-  @excuse_change()
+  if @doubt.frames > 0 { @excuse_change() }
   match take ruling {
     :kept_schedule => @trust()
     :found_schedule(learned) => {
