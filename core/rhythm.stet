@@ -177,7 +177,8 @@ fn fit_period(samples: [Sample], period: Period, tolerance_percent: Percent) -> 
   // Waiting can only make a frame later, so the schedule goes by the earliest. Old frames are left
   // out, since a small error in the period adds up over the slots since then.
   fresh = samples[samples.partition_point(sample => last - sample.slot >= fresh_slots)..]
-  origin = try fresh.map(sample => origin_by(sample, last, period.length)).min()
+  earliest = try fresh.min_by(sample => origin_by(sample, last, period.length))
+  origin = origin_by(earliest, last, period.length)
   tolerance = margins.of_period(period.length, tolerance_percent)
   var schedule = Schedule { origin, period, tolerance }
   if not is_kept_by(schedule, samples, last) { return none }
