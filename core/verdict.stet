@@ -120,6 +120,10 @@ pub fn judge(
     result.delay?.cause is not some(:sender)
   }
 
+  // Wherever the plan overrules the schedule, the frame isn't late.
+  spec unplanned = judge_by_schedule(schedule, previous, wait, step)
+  claim result.delay is none or result == Verdict { ..unplanned, ends_silence: result.ends_silence }
+
   timed = judge_by_schedule(schedule, previous, wait, step)
 
   // At a new cycle time, a counter's jump is a loss of just the frames that it skipped.
